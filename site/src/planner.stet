@@ -1,0 +1,83 @@
+// Builds the hierarchy for a network. Whatever it chooses, a Hierarchy keeps its own rules.
+import ./hierarchy { Hierarchy }
+import ./network { Network, bicycle_range }
+import ./sorting { Site }
+
+// Each stage costs this many ticks on top of the ride, for waiting and for sorting.
+const stage_ticks = 50
+
+// How a place is reached from a hub.
+data Reach { parent: Site?, tier: Int, ticks: Int }
+
+type Tree = Map<Site, Reach>
+
+pub fn plan(network: Network) -> Hierarchy {
+  var hierarchy = Hierarchy(network.site_count()), planned = List<Site>()
+  for place in 0..network.places.size {
+    if planned.has(place) { continue }
+    hub = best_hub(network, place)
+    attach_branches(edit hierarchy, grow(network, hub), hub, edit planned)
+  }
+
+  attach_doors(edit hierarchy, network, planned)
+  hierarchy
+}
+
+// Tries each place that's linked to this one as the hub. The best gives the shortest codes, and
+// then the quickest journeys.
+fn best_hub(network: Network, place: Site) -> Site {
+  hub = grow(network, place).keys().sorted().min_by(candidate => cost(grow(network, candidate)))
+  hub else panic("a place is always in its own tree")
+}
+
+fn cost(tree: Tree) -> (Int, Int) {
+  reaches = tree.values()
+  (reaches.map(reach => reach.tier).max() else 0, reaches.sum(reach => reach.ticks))
+}
+
+// The quickest ways out from a hub. A link that closes a loop is left spare.
+fn grow(network: Network, hub: Site) -> Tree {
+  var tree = Tree()
+  tree[hub] = Reach { parent: none, tier: 0, ticks: 0 }
+  while next_branch(network, tree) is some((place, reach)) { tree[place] = reach }
+  tree
+}
+
+// The user's own links come before any others, so that drawing one makes a difference.
+fn next_branch(network: Network, tree: Tree) -> (Site, Reach)? {
+  var best: (Site, Reach)? = none, best_rank = (true, Int.max_value())
+  for link in network.links {
+    (parent, place) = if tree.has(link.from) { (link.from, link.to) } else { (link.to, link.from) }
+    above = tree.get(parent) else continue
+    if tree.has(place) { continue }
+
+    ticks = above.ticks + stage_ticks + network.travel_ticks(parent, place)
+    rank = (not link.is_drawn, ticks)
+    if rank < best_rank {
+      best = (place, Reach { parent, tier: above.tier + 1, ticks })
+      best_rank = rank
+    }
+  }
+
+  best
+}
+
+// Going depth first gives neighboring marks to places whose routes have the most in common.
+fn attach_branches(edit hierarchy: Hierarchy, tree: Tree, parent: Site, edit planned: List<Site>) {
+  planned.push(parent)
+  for place in tree.keys().sorted() {
+    if tree.get(place)?.parent != parent { continue }
+    hierarchy.attach(place, parent)
+    attach_branches(edit hierarchy, tree, place, edit planned)
+  }
+}
+
+// Doors come last, which leaves the first marks of each tier for the places.
+fn attach_doors(edit hierarchy: Hierarchy, network: Network, places: [Site]) {
+  served_by = network.doors.map(door => network.nearest_place(door.at, within: bicycle_range))
+  for place in places {
+    for index, server in served_by {
+      if server == place { hierarchy.attach(network.places.size + index, place) }
+    }
+  }
+}

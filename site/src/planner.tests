@@ -1,0 +1,61 @@
+import shading { vec2 }
+import ./network { Door, Link, Place }
+import ./routing
+
+// Five places in a row, 200 units apart.
+fn row(links: [(Site, Site)], doors_at: [F32] = []) -> Network {
+  Network {
+    places: List.filled_by(5, k => Place { name: "{k}", at: vec2(F32(k) * 200, 0) }),
+    links: links.map(((from, to)) => Link { from, to }),
+    doors: doors_at.map(x => Door { at: vec2(x, 0), facing: vec2(1, 0), kind: :lane }),
+  }
+}
+
+fn parents(network: Network) -> List<Site> { plan(network).nodes.map(node => node.parent else -1) }
+
+test "the hub is the place that keeps the codes shortest" {
+  expect parents(row([(0, 1), (1, 2), (2, 3), (3, 4)])) == [1, 2, -1, 2, 3]
+  expect parents(row([(0, 4), (1, 4), (2, 4), (3, 4)])) == [4, 4, 4, 4, -1]
+}
+
+test "a slow link is left spare, until it's needed or the user draws it" {
+  var network = row([(0, 1), (1, 2), (2, 3), (3, 4), (0, 3)])
+  network.places[0].at = vec2(0, 2000)
+  expect parents(network) == [3, 2, 3, -1, 3]
+
+  var cut = copy network
+  cut.cut_link(3, 0)
+  expect parents(cut)[0] == 1
+
+  network.draw_link(0, 1)
+  expect parents(network)[0] == 1
+}
+
+test "a door is served by the nearest place, if a bicycle can reach it" {
+  expect parents(row([], doors_at: [90, 110, 960, 980]))[5..] == [0, 1, 4, -1]
+}
+
+type SomePlace = Int where 0 <= it < 5
+
+test "a tin arrives just when links lead there, and only travels by links" (
+  links: List<(SomePlace, SomePlace, Bool)>,
+  from: SomePlace,
+  goal: SomePlace,
+) {
+  var network = row([])
+  network.links = links.map(((a, b, is_drawn)) => Link { from: a, to: b, is_drawn })
+
+  var linked = Set.of([Int(from)])
+  for _ in 0..5 {
+    for (a, b, _) in links {
+      if linked.has(a) or linked.has(b) {
+        linked.add(a)
+        linked.add(b)
+      }
+    }
+  }
+
+  route = routing.route(plan(network), from, goal)
+  expect (route.last() == goal) == linked.has(goal)
+  for stage in 1..route.size { expect network.has_link(route[stage - 1], route[stage]) }
+}
