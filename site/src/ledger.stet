@@ -1,0 +1,56 @@
+// Where every tin is. A holder is anything that tins can be in: a crate, a heap or a building.
+// Other modules can only move a tin from one holder to another, so none is ever lost or doubled.
+
+pub type Tin = Int
+pub type Holder = Int
+
+// `slot` is a tin's position among its holder's contents.
+pub data Spot { holder: Holder, slot: Int }
+
+pub type Ledger { pub readonly spots: List<Spot>, pub readonly contents: List<List<Tin>> }
+  // Every tin is somewhere.
+  claim every tin, spot in @spots {
+    0 <= spot.holder < @contents.size and @contents[spot.holder].get(spot.slot) == tin
+  }
+  // No tin is in two places, and the holders have nothing else in them.
+  claim every holder, tins in @contents {
+    every slot, tin in tins { @spots.get(tin) == Spot { holder, slot } }
+  }
+
+// All the tins start out in holder 0.
+pub fn Ledger.new(tin_count: Size, holder_count: Size) -> Ledger {
+  require holder_count > 0
+  claim result.spots.size == tin_count
+
+  var contents = List.filled(holder_count, List<Tin>())
+  contents[0] = List.filled_by(tin_count, tin => Tin(tin))
+  Ledger { spots: List.filled_by(tin_count, slot => Spot { holder: 0, slot }), contents }
+}
+
+pub fn Ledger.add_holder(edit self) -> Holder {
+  claim @spots == old @spots and @contents[result].is_empty()
+
+  @contents.push([])
+  @contents.size - 1
+}
+
+// The last tin of the old holder fills the gap.
+pub fn Ledger.move(edit self, tin: Tin, holder: Holder) {
+  require 0 <= tin < @spots.size and 0 <= holder < @contents.size
+  claim @spots.size == old @spots.size and @spots[tin].holder == holder
+  claim every other in 0..@spots.size {
+    other == tin or @spots[other].holder == (old @spots)[other].holder
+  }
+
+  gap = @spots[tin]
+  if gap.holder == holder { return }
+
+  last = @contents[gap.holder].pop() else panic("the tin is in there")
+  if last != tin {
+    @contents[gap.holder][gap.slot] = last
+    @spots[last] = gap
+  }
+
+  @spots[tin] = Spot { holder, slot: @contents[holder].size }
+  @contents[holder].push(tin)
+}
