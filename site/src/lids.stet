@@ -1,0 +1,29 @@
+// Whose lunch each tin holds, and which side of its lid is up.
+import ./hierarchy { Hierarchy }
+import ./ledger { Tin }
+import ./sorting { Mark, Site }
+
+// `seat` numbers the kitchens in a lane, or the desks in an office.
+pub data Address { door: Site, seat: Int }
+
+pub data Lunch { kitchen: Address, desk: Address }
+
+// One side of a lid has the marks for the desk, and the other has those for the kitchen.
+pub type Lids { pub readonly lunches: List<Lunch>, pub readonly shows_desk: List<Bool> }
+
+// Every tin starts at home, as if it had just come back.
+pub fn Lids.new(take lunches: List<Lunch>) -> Lids {
+  Lids { shows_desk: List.filled(lunches.size, false), lunches }
+}
+
+pub fn Lids.turn_over(edit self, tin: Tin) { @shows_desk[tin] = not @shows_desk[tin] }
+
+pub fn Lids.goal(self, tin: Tin) -> read Address {
+  if @shows_desk[tin] { @lunches[tin].desk } else { @lunches[tin].kitchen }
+}
+
+// All the lids that are bound for one door share its code, so a new hierarchy repaints them at
+// once.
+pub fn Lids.marks(self, tin: Tin, hierarchy: Hierarchy) -> [Mark] {
+  hierarchy.nodes[@goal(tin).door].code
+}
