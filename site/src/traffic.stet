@@ -1,0 +1,132 @@
+// The whole delivery, a tick at a time: bicycles, handcarts and trains between the yards and doors.
+import ./clock
+import ./doorsteps { Doorstep }
+import ./ledger { Ledger }
+import ./lids { Lids, Lunch }
+import ./network { Carrier, Network }
+import ./planner
+import ./sorting { Site }
+import ./yards { Crate, Yards, crate_size }
+
+// A carrier stands at the platform for this long, while it's loaded.
+pub const loading_ticks = 10
+
+// A carrier that has set off always finishes its trip, even if its link is cut behind it.
+pub data Trip { from: Site, to: Site, carrier: Carrier, crates: List<Crate>, start: Int, end: Int }
+
+// When a bay last sent a carrier, and for how many ticks it has had something to send.
+data Departures { last: Int = 0, waited: Int = 0 }
+
+// What has happened since the lunches were packed. `opened` and `passed` count the crates that came
+// to a sorting place.
+pub data Score { on_time: Int = 0, late: Int = 0, opened: Int = 0, passed: Int = 0 }
+
+pub type Traffic {
+  pub readonly network: Network,
+  pub readonly ledger: Ledger,
+  pub readonly lids: Lids,
+  pub readonly yards: Yards,
+  pub readonly doorsteps: List<Doorstep>,
+  pub readonly trips: List<Trip> = [],
+  pub readonly tick: Int = clock.lunches_packed,
+  pub readonly score: Score = Score {},
+  departures: List<Departures>,
+}
+
+// It starts on the first morning, with every tin in its kitchen.
+pub fn Traffic.new(take network: Network, take lunches: List<Lunch>) -> Traffic {
+  var ledger = Ledger(lunches.size, 1), doorsteps = List<Doorstep>()
+  for site in network.places.size..network.site_count() {
+    (delivered, ready) = (ledger.add_holder(), ledger.add_holder())
+    doorsteps.push(Doorstep { site, kind: network.door(site).kind, delivered, ready })
+  }
+
+  for tin, lunch in lunches {
+    ledger.move(tin, doorsteps[lunch.kitchen.door - network.places.size].delivered)
+  }
+
+  yards = Yards(planner.plan(network), edit ledger)
+  departures = List.filled(yards.bays.size, Departures {})
+  Traffic { network, ledger, lids: Lids(lunches), yards, doorsteps, departures }
+}
+
+// The places may have moved and the links may have changed, but the sites are the same ones.
+pub fn Traffic.change_network(edit self, take network: Network) {
+  require network.places.size == @network.places.size and network.doors == @network.doors
+
+  hierarchy = planner.plan(network)
+  @network = network
+  if hierarchy != @yards.hierarchy { @yards.rebuild(hierarchy, @lids, edit @ledger) }
+}
+
+pub fn Traffic.step(edit self) {
+  if clock.time_of_day(@tick) == clock.lunches_packed { @score = Score {} }
+  for doorstep in @doorsteps { doorstep.step(@tick, @yards, edit @lids, edit @ledger) }
+  for index in 0..@departures.size { @serve_bay(index) }
+
+  @tick += 1
+  arriving = @trips.filter(trip => trip.end <= @tick)
+  @trips.retain(trip => trip.end > @tick)
+  for trip in arriving {
+    for crate in trip.crates { @unload(crate, trip.to) }
+  }
+}
+
+// Sends a carrier from this bay, if one is due.
+fn Traffic.serve_bay(edit self, index: Int) {
+  waiting = @yards.bays[index].tin_count(@ledger)
+  if waiting == 0 { return }
+
+  from = @yards.bays[index].at
+  to = @yards.bays[index].to else return
+  carrier = @network.carrier(from, to)
+  edit departures = @departures[index]
+  departures.waited += 1
+  is_due = waiting >= carrier.crates * crate_size or departures.waited >= carrier.patience
+  if not is_due or @tick - departures.last < carrier.headway { return }
+
+  departures = Departures { last: @tick }
+  crates = @yards.load(index, carrier.crates, @lids, edit @ledger)
+  end = @tick + loading_ticks + @network.travel_ticks(from, to)
+  @trips.push(Trip { from, to, carrier, crates, start: @tick, end })
+}
+
+fn Traffic.unload(edit self, crate: Crate, site: Site) {
+  if not @network.is_door(site) {
+    is_opened = @yards.sort_crate(site, crate, @lids, edit @ledger)
+    if is_opened { @score.opened += 1 } else { @score.passed += 1 }
+    return
+  }
+
+  doorstep = @doorsteps[site - @network.places.size]
+  if doorstep.kind == :office { @score.add_lunches(@ledger.contents[crate].size, @tick) }
+  doorstep.hand_in(crate, @lids, edit @ledger)
+  @yards.take_back(crate)
+}
+
+fn Score.add_lunches(edit self, count: Int, tick: Int) {
+  is_on_time = clock.lunches_packed < clock.time_of_day(tick) <= clock.lunchtime
+  if is_on_time { @on_time += count } else { @late += count }
+}
+
+// How many tins are in each sort of place.
+pub data Census { at_home: Int = 0, on_the_way: Int = 0, at_desks: Int = 0, cut_off: Int = 0 }
+
+pub fn Traffic.census(self) -> Census {
+  var census = Census {}
+  for doorstep in @doorsteps {
+    count = doorstep.tin_count(@ledger)
+    if doorstep.kind == :lane { census.at_home += count } else { census.at_desks += count }
+  }
+
+  for bay in @yards.bays {
+    count = bay.tin_count(@ledger)
+    if bay.to is none { census.cut_off += count } else { census.on_the_way += count }
+  }
+
+  for trip in @trips {
+    census.on_the_way += trip.crates.sum(crate => @ledger.contents[crate].size)
+  }
+
+  census
+}

@@ -1,0 +1,157 @@
+import shading { vec2 }
+import ./ledger { Tin }
+import ./lids { Address }
+import ./network { Door, DoorKind, Link, Place }
+
+const tin_count = 240
+
+// Five places in a row, with a door beside each but the middle one. Sites 5 and 6 are lanes, and 7
+// and 8 are offices. Each lane sends a quarter of the tins to each office.
+fn village() -> Traffic {
+  xs: List<F32> = [0, 100, 300, 500, 600]
+  places = xs.map(x => Place { name: "{x}", at: vec2(x, 0) })
+  links = List.filled_by(4, from => Link { from, to: from + 1 })
+  doors = [door(0, :lane), door(100, :lane), door(500, :office), door(600, :office)].list()
+  lunches = List.filled_by(tin_count, tin => Lunch {
+    kitchen: Address { door: 5 + tin / 120, seat: tin % 120 },
+    desk: Address { door: 7 + tin % 2, seat: tin / 2 },
+  })
+
+  Traffic(Network { places, links, doors }, lunches)
+}
+
+fn door(x: F32, kind: DoorKind) -> Door { Door { at: vec2(x, 30), facing: vec2(1, 0), kind } }
+
+// The door that each tin is at, leaving out those that aren't at one.
+fn doors_holding(traffic: Traffic) -> List<Site> {
+  traffic.ledger.spots.filter_map(spot => {
+    traffic.doorsteps.first_where(
+      step => spot.holder == step.delivered or spot.holder == step.ready
+    )?.site
+  })
+}
+
+// The next site toward a door, worked out from the tree and without any marks.
+fn next_toward(traffic: Traffic, site: Site, door: Site) -> Site? {
+  nodes = traffic.yards.hierarchy.nodes
+  var below = door
+  while nodes[below].parent is some(above) {
+    if above == site { return below }
+    below = above
+  }
+
+  nodes[site].parent
+}
+
+// Takes a step, and checks that the crates which came to a place were opened just if their tins
+// part there, and that every tin is still counted.
+fn checked_step(edit traffic: Traffic) {
+  due = traffic.trips.filter(
+    trip => trip.end == traffic.tick + 1 and not traffic.network.is_door(trip.to)
+  )
+  crates = due.flat_map(
+    trip => trip.crates.map(crate => (trip.to, crate, copy traffic.ledger.contents[crate]))
+  )
+  traffic.step()
+  for (site, crate, tins) in crates {
+    ways = Set.of(tins.map(tin => next_toward(traffic, site, traffic.lids.goal(tin).door)))
+    expect 0 < tins.size <= 50
+    expect traffic.ledger.contents[crate] == (if ways.size == 1 { tins } else { List<Tin>() })
+  }
+
+  census = traffic.census()
+  expect census.at_home + census.on_the_way + census.at_desks + census.cut_off == tin_count
+}
+
+fn run_until(edit traffic: Traffic, day: Int, hour: Int) {
+  while traffic.tick < clock.at((day - 1) * 24 + hour, 0) { checked_step(edit traffic) }
+}
+
+fn change(edit traffic: Traffic, make_change: fn(edit Network)) {
+  var network = traffic.network
+  make_change(edit network)
+  traffic.change_network(network)
+}
+
+fn are_all_at_their_desks(traffic: Traffic) -> Bool {
+  doors_holding(traffic) == List.filled_by(tin_count, tin => 7 + tin % 2)
+}
+
+fn are_all_home(traffic: Traffic) -> Bool {
+  doors_holding(traffic) == List.filled_by(tin_count, tin => 5 + tin / 120)
+}
+
+test "each day, every tin is at its own desk for lunch, and in its own kitchen by evening" {
+  var traffic = village()
+  for day in 1..=2 {
+    run_until(edit traffic, day, 13)
+    expect are_all_at_their_desks(traffic)
+    expect (traffic.score.on_time, traffic.score.late) == (tin_count, 0)
+    expect traffic.score.opened > 0 and traffic.score.passed > 0
+    run_until(edit traffic, day, 19)
+    expect are_all_home(traffic)
+  }
+}
+
+test "an empty comes home by the stages that it went out by" {
+  var traffic = village(), stages = List<Text>()
+  while traffic.tick < clock.at(19, 0) {
+    traffic.step()
+    trip = traffic.trips.first_where(trip => trip.crates.has(traffic.ledger.spots[0].holder))
+      else continue
+    if trip.start == traffic.tick - 1 { stages.push("{trip.carrier.name} to {trip.to}") }
+  }
+
+  expect stages[..5].join(", ")
+    == "bicycle to 0, handcart to 1, train to 2, train to 3, bicycle to 7"
+  expect stages[5..].join(", ")
+    == "bicycle to 3, train to 2, train to 1, handcart to 0, bicycle to 5"
+}
+
+test "tins that are cut off wait, and go on late once there's a way" {
+  var traffic = village()
+  change(edit traffic, (edit network) => network.cut_link(3, 4))
+  run_until(edit traffic, 1, 13)
+  expect traffic.census() == Census { at_desks: 120, cut_off: 120 }
+
+  change(edit traffic, (edit network) => network.draw_link(2, 4))
+  run_until(edit traffic, 1, 22)
+  expect (traffic.score.on_time, traffic.score.late) == (120, 120)
+  expect are_all_home(traffic)
+}
+
+test "tins wait at their own door if no bicycle can reach it" {
+  var traffic = village()
+  change(edit traffic, (edit network) => {
+    for place in 0..2 { network.places[place].at = vec2(260, F32(place) * -20) }
+  })
+
+  run_until(edit traffic, 1, 13)
+  expect traffic.census() == Census { at_desks: 120, cut_off: 120 }
+  expect traffic.yards.bays[yards.bay_index(5, :up)].tin_count(traffic.ledger) == 120
+}
+
+type SomePlace = Int where 0 <= it < 5
+type Meddling = draw(SomePlace, SomePlace) | cut(SomePlace, SomePlace) | move(SomePlace, u8, u8)
+
+test "after any meddling, a mended network brings every tin to its desk and home" (
+  steps: List<(u8, Meddling)>,
+) {
+  set_time_limit(120s)
+  var traffic = village()
+  for (ticks, meddling) in steps {
+    for _ in 0..ticks { checked_step(edit traffic) }
+    change(edit traffic, (edit network) => match meddling {
+      :draw(from, to) => network.draw_link(from, to)
+      :cut(from, to) => network.cut_link(from, to)
+      :move(place, x, y) => network.places[place].at = vec2(F32(x) * 3, F32(y))
+    })
+  }
+
+  traffic.change_network(village().network)
+  day = clock.day(traffic.tick) + 2
+  run_until(edit traffic, day, 13)
+  expect are_all_at_their_desks(traffic)
+  run_until(edit traffic, day, 19)
+  expect are_all_home(traffic)
+}
