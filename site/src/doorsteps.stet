@@ -7,7 +7,7 @@ import ./sorting { Site }
 import ./yards { Crate, Yards, crate_size }
 
 // It takes this long to collect all of a door's tins, a crate at a time.
-const collection_ticks = 2 * clock.ticks_an_hour
+const collection_ticks = 100 * clock.ticks_a_minute
 
 // The tins of both holders stand at their own seats. Those that are `ready` can be collected.
 pub data Doorstep { site: Site, kind: DoorKind, delivered: Holder, ready: Holder }

@@ -28,7 +28,7 @@ pub fn Link.joins(self, a: Site, b: Site) -> Bool {
 // A door leads to a lane of kitchens, or to an office full of desks.
 pub table DoorKind | seats: Size {
   lane             | 250
-  office           | 625
+  office           | 400
 }
 
 // `facing` is the direction of the street that the building stands on.
