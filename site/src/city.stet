@@ -9,81 +9,88 @@ import ./network { Door, DoorKind, Network }
 pub const tin_count = 100_000
 
 // The distance from one block to the next, street included.
-pub const block_pitch: F32 = 22
+const block_pitch: F32 = 22
 
 // A district's blocks are looked for this many to each side of its sorting place.
 const district_reach = 8
 
-pub data Block { at: Vec2, facing: Vec2 }
+// A piece of ground to build on, and the direction of its street.
+pub data Plot { at: Vec2, facing: Vec2, district: District }
 
-// `other_blocks` are those that send and receive no lunches.
-pub data City { network: Network, lunches: List<Lunch>, other_blocks: List<Block> }
+// `houses` fill the gaps between the doors. They send and receive no lunches.
+pub data City { network: Network, lunches: List<Lunch>, houses: List<Plot> }
+
+// What has to be kept clear of buildings.
+data Survey { network: Network, coast: List<Vec2> }
 
 pub fn build() -> City {
   var network = Network { places: mumbai.places(), links: mumbai.links(), doors: [] }
-  var other_blocks = List<Block>()
-  coast = mumbai.coast()
-  for kind in DoorKind.all {
-    blocks = District.all
-      .filter(district => district.doors == kind)
-      .flat_map(district => blocks_of(district, network, coast))
-      .sorted_by(block => remoteness(block, kind, network))
-    door_count = tin_count / kind.seats
-    network.doors.extend(blocks[..door_count].map(block => Door {
-      at: block.at,
-      facing: block.facing,
-      kind,
-    }))
+  survey = Survey { network, coast: mumbai.coast() }
+  blocks = District.all.flat_map(district => survey.grid_of(district))
 
-    other_blocks.extend(blocks[door_count..])
+  var taken = List<Plot>()
+  for kind in DoorKind.all {
+    best = blocks
+      .filter(block => block.district.doors == kind and survey.has_room(block, 11))
+      .sorted_by(remoteness)
+    for block in best[..tin_count / kind.seats] {
+      network.doors.push(Door { at: block.at, facing: block.facing, kind })
+      taken.push(block)
+    }
   }
 
-  City { lunches: match_up(network), network, other_blocks }
+  houses = blocks
+    .filter(block => is_in_district(block, -8) and not taken.has(block))
+    .flat_map(quarters)
+    .filter(house => survey.has_room(house, 5))
+  City { lunches: match_up(network), network, houses }
 }
 
 // Each district has a grid of streets, which lines up with one of its links.
-fn blocks_of(district: District, network: Network, coast: [Vec2]) -> List<Block> {
-  link = network.links.first_where(link => Int(district) == link.from or Int(district) == link.to)
+fn Survey.grid_of(self, district: District) -> List<Plot> {
+  link = @network.links.first_where(link => Int(district) == link.from or Int(district) == link.to)
     else panic("every district begins linked")
-  facing = (network.position(link.to) - network.position(link.from)).normalize_or_zero()
+  facing = (@network.position(link.to) - @network.position(link.from)).normalize_or_zero()
 
-  var blocks = List<Block>()
+  var blocks = List<Plot>()
   for row in -district_reach..district_reach {
     for column in -district_reach..district_reach {
       // The rows stand back from the link on both sides, to leave an avenue for it.
       setback: F32 = if row < 0 { -8 } else { 8 }
       offset = vec2(F32(column) + 0.5, F32(row) + 0.5) * block_pitch + vec2(0, setback)
-      at = district.center() + offset.rotate(facing)
-      if is_in_district(at, district) and is_clear(at, network, coast) {
-        blocks.push(Block { at, facing })
-      }
+      blocks.push(Plot { at: district.center() + offset.rotate(facing), facing, district })
     }
   }
 
   blocks
 }
 
-// A block keeps back from its district's border, since the next one's grid runs another way.
-fn is_in_district(at: Vec2, district: District) -> Bool {
+fn quarters(block: Plot) -> List<Plot> {
+  corners = [vec2(-1, -1), vec2(1, -1), vec2(-1, 1), vec2(1, 1)]
+  corners.map(corner => Plot { ..block, at: block.at + corner.rotate(block.facing) * 4.8 })
+}
+
+fn Survey.has_room(self, plot: Plot, radius: F32) -> Bool {
+  is_in_district(plot, radius + 0.5)
+    and mumbai.depth_in_forest(plot.at) < -radius
+    and (plot.at - plot.district.center()).length() > radius + 20
+    and @network.links.all(link => @network.distance_to_link(plot.at, link) > radius + 6)
+    and geometry.to_outline(plot.at, @coast) < -radius - 6
+}
+
+// A building keeps back from its district's border, since the next one's grid runs another way.
+fn is_in_district(plot: Plot, margin: F32) -> Bool {
+  center = plot.district.center()
   District.all.all(other => {
-    toward_other = (other.center() - district.center()).normalize_or_zero()
-    other == district or (district.center().mix(other.center(), 0.5) - at).dot(toward_other) > 11.5
+    toward_other = (other.center() - center).normalize_or_zero()
+    other == plot.district or (center.mix(other.center(), 0.5) - plot.at).dot(toward_other) > margin
   })
 }
 
-fn is_clear(at: Vec2, network: Network, coast: [Vec2]) -> Bool {
-  mumbai.depth_in_forest(at) < -8
-    and network.places.all(place => (place.at - at).length() > 31)
-    and network.links.all(
-      link => geometry.to_segment(at, network.position(link.from), network.position(link.to)) > 17
-    )
-    and geometry.to_outline(at, coast) < -16
-}
-
 // Offices crowd around their sorting places, and kitchens are more scattered.
-fn remoteness(block: Block, kind: DoorKind, network: Network) -> F32 {
-  distance = network.places.map(place => (place.at - block.at).length()).min() else 0
-  if kind == :office { distance } else { distance + noise(block.at * 0.06) * 50 }
+fn remoteness(block: Plot) -> F32 {
+  distance = (block.district.center() - block.at).length()
+  if block.district.doors == :office { distance } else { distance + noise(block.at * 0.06) * 50 }
 }
 
 // Anyone may live anywhere, so each desk gets a kitchen at random.

@@ -4,7 +4,7 @@ pub const ticks_a_minute = 6
 pub const ticks_an_hour = 60 * ticks_a_minute
 pub const ticks_a_day = 24 * ticks_an_hour
 
-pub const lunches_packed = at(8, 30)
+pub const lunches_packed = at(8, 20)
 pub const lunchtime = at(13, 0)
 pub const lunch_over = at(13, 10)
 

@@ -23,3 +23,9 @@ pub fn to_outline(at: Vec2, corners: [Vec2]) -> F32 {
 
   if is_inside { -nearest } else { nearest }
 }
+
+// The box is centered on the origin, and its corners are rounded off by `radius`.
+pub fn to_box(at: Vec2, half_size: Vec2, radius: F32) -> F32 {
+  beyond = at.abs() - half_size + radius
+  beyond.max(Vec2.zero()).length() + min(max(beyond.x, beyond.y), 0) - radius
+}

@@ -1,5 +1,6 @@
 // The sorting places, the links between them, and the doors that they serve.
 import shading { Vec2 }
+import ./geometry
 import ./sorting { Site }
 
 // A door that's farther than this from every sorting place has no bicycle.
@@ -48,6 +49,10 @@ pub fn Network.position(self, site: Site) -> Vec2 {
 }
 
 pub fn Network.distance(self, a: Site, b: Site) -> F32 { (@position(a) - @position(b)).length() }
+
+pub fn Network.distance_to_link(self, at: Vec2, link: Link) -> F32 {
+  geometry.to_segment(at, @position(link.from), @position(link.to))
+}
 
 pub fn Network.nearest_place(self, at: Vec2, within: F32) -> Site? {
   var nearest: Site? = none, least = within * within

@@ -1,0 +1,36 @@
+// The part of the map that the window shows.
+import shading { Camera2d, Vec2, clamp, vec2 }
+import extra/gestures { Motion }
+import ./mumbai { map_size }
+
+// At this many pixels to each of the map's units, the marks on a lid are easy to read.
+pub const closest_scale: F32 = 140
+
+// `window` is in CSS pixels. At a `zoom` of 1, the whole map just fits in it.
+pub data Camera { window: Vec2 = map_size, center: Vec2 = map_size / 2, zoom: F32 = 1 }
+
+fn Camera.fitting_scale(self) -> F32 { min(@window.x / map_size.x, @window.y / map_size.y) * 0.97 }
+
+// Pixels for each of the map's units.
+pub fn Camera.scale(self) -> F32 { @fitting_scale() * @zoom }
+
+pub fn Camera.closest_zoom(self) -> F32 { max(closest_scale / @fitting_scale(), 1) }
+
+pub fn Camera.to_map(self, pixel: Vec2) -> Vec2 { @center + (pixel - @window / 2) / @scale() }
+
+pub fn Camera.to_window(self, at: Vec2) -> Vec2 { (at - @center) * @scale() + @window / 2 }
+
+pub fn Camera.frame(self) -> Camera2d {
+  size = @window / @scale()
+  Camera2d { top_left: @center - size / 2, size }
+}
+
+// What was under a drag or a pinch stays under it, until the middle of the window leaves the map.
+pub fn Camera.follow(edit self, motion: Motion) {
+  pointer = vec2(F32(motion.x), F32(motion.y))
+  held = @to_map(pointer - vec2(F32(motion.dx), F32(motion.dy)))
+  @zoom = clamp(@zoom * F32(motion.scale), 1, @closest_zoom())
+  @center = on_map(@center + held - @to_map(pointer))
+}
+
+pub fn on_map(at: Vec2) -> Vec2 { at.max(Vec2.zero()).min(map_size) }

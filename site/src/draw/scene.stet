@@ -1,0 +1,34 @@
+// Draws the world. Everything here can be made again from the World, if the GPU is lost.
+import browser
+import gpu
+import graphics { Frame }
+import shading { black }
+import ../camera { Camera }
+import ../world { World }
+import ./buildings { Building }
+import ./ground { Ground }
+import ./look { Look }
+
+pub type Scene { ground: Ground, buildings: gpu.Buffer<Building>, seconds: F32 = 0 }
+
+pub fn Scene.new(world: World) -> Scene {
+  Scene { ground: Ground(), buildings: buildings.of(world.city) }
+}
+
+// `seconds` have passed since the last frame.
+pub fn Scene.draw(
+  edit self,
+  canvas: HTMLCanvasElement,
+  world: World,
+  camera: Camera,
+  seconds: F32,
+) {
+  @seconds = shading.modulo(@seconds + seconds, 3600)
+  frame = Frame.new(canvas)
+  look = Look(camera.frame().size.x / F32(frame.width), @seconds, world.hour())
+  frame.render_to_screen(black, (edit pass) => {
+    pass.camera = camera.frame()
+    @ground.draw(edit pass, look)
+    buildings.draw(edit pass, @buildings, look)
+  })
+}

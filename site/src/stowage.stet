@@ -1,0 +1,52 @@
+// How tins are arranged in whatever holds them. The GPU uses this to draw them, and the CPU to find
+// the one under the pointer.
+import shading { Vec2, direction, sqrt, vec2 }
+
+// A building is made of square rooms, each with five rows of five seats.
+pub const seat_pitch: F32 = 0.86
+pub const room_pitch: F32 = 4.6
+
+// A crate has five rows of ten tins.
+pub const packed_pitch: F32 = 0.62
+pub const crate_half_size = vec2(3.35, 1.8)
+
+// Turning by this much for each tin packs a heap evenly, like the seeds of a sunflower.
+const golden_angle: F32 = 2.399963
+
+pub type Arrangement = lane | office | heap | crate
+
+// Where a holder is, and which way it's turned.
+pub data Stand {
+  at: Vec2 = Vec2.zero(),
+  facing: Vec2 = vec2(1, 0),
+  arrangement: Arrangement = :heap,
+}
+
+// Indoors a tin goes by its seat, and elsewhere by its slot.
+pub fn Stand.place_of(self, slot: u32, seat: u32) -> Vec2 {
+  offset = match @arrangement {
+    :lane => seat_offset(lane_room(seat / 25), seat)
+    :office => seat_offset(vec2(F32(seat / 25 % 4), F32(seat / 100)) - 1.5, seat)
+    :heap => direction(F32(slot % 6765) * golden_angle) * heap_radius(F32(slot))
+    :crate => vec2(F32(slot / 5) - 4.5, F32(slot % 5) - 2) * packed_pitch
+  }
+
+  @at + offset.rotate(@facing)
+}
+
+// Tins are drawn a little larger where they have more room.
+pub fn Stand.tin_radius(self) -> F32 {
+  if @arrangement is :lane | :office { 0.4 } else { 0.3 }
+}
+
+pub fn heap_radius(count: F32) -> F32 { sqrt(count + 0.5) * packed_pitch * 0.61 }
+
+// A lane's ten houses stand around a courtyard, in rows of four, two and four.
+fn lane_room(house: u32) -> Vec2 {
+  cell = if house < 5 { house } else { house +% 2 }
+  vec2(F32(cell % 4) - 1.5, F32(cell / 4) - 1)
+}
+
+fn seat_offset(room: Vec2, seat: u32) -> Vec2 {
+  room * room_pitch + (vec2(F32(seat % 5), F32(seat / 5 % 5)) - 2) * seat_pitch
+}
