@@ -1,6 +1,8 @@
 import shading { Vec2, vec2 }
 import test_tabs { BrowserTab, TestColor, css, open_blank_tab, open_tab, wait }
 import ./camera { Camera }
+import ./city
+import ./paints
 
 with test_tabs
 
@@ -43,6 +45,33 @@ test "the island has a forest, and lies in a blue sea" {
   expect sea.b > sea.g > sea.r
   expect land.r > land.b
   expect forest.g > max(forest.r, forest.b)
+}
+
+// The colors of a grid of points around this one, a pixel apart.
+fn colors_around(tab: BrowserTab, at: Vec2, reach: Int) -> List<TestColor> {
+  side = reach * 2 + 1
+  pixel = 1 / Camera { window }.scale()
+  List.filled_by(
+    side * side,
+    k => color_on_map(tab, at + vec2(F32(k % side - reach), F32(k / side - reach)) * pixel),
+  )
+}
+
+fn hex(color: TestColor) -> u32 { u32((color.r << 16) | (color.g << 8) | color.b) }
+
+// The tins' paints that show around a point.
+fn paints_around(tab: BrowserTab, at: Vec2, reach: Int = 3) -> Set<u32> {
+  Set.of(colors_around(tab, at, reach).map(hex).filter(color => paints.rainbow.has(color)))
+}
+
+test "in the morning, a lane's tins are of many colors, and the farthest offices are empty" {
+  set_time_limit(3m)
+  tab = open_city()
+  doors = city.build().network.doors
+  expect paints_around(tab, doors[0].at).size >= 6
+
+  farthest = doors.max_by(door => door.at.x) else panic("there are doors")
+  expect paints_around(tab, farthest.at).is_empty()
 }
 
 test "a browser with no GPU is told so" {

@@ -9,6 +9,7 @@ pub const room_pitch: F32 = 4.6
 // A crate has five rows of ten tins.
 pub const packed_pitch: F32 = 0.62
 pub const crate_half_size = vec2(3.35, 1.8)
+pub const crate_pitch = vec2(6.9, 3.8)
 
 // Turning by this much for each tin packs a heap evenly, like the seeds of a sunflower.
 const golden_angle: F32 = 2.399963

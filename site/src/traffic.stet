@@ -9,7 +9,7 @@ import ./sorting { Site }
 import ./yards { Crate, Yards, crate_size }
 
 // A carrier stands at the platform for this long, while it's loaded.
-pub const loading_ticks = 10
+pub const loading_ticks = 7
 
 // A carrier that has set off always finishes its trip, even if its link is cut behind it.
 pub data Trip { from: Site, to: Site, carrier: Carrier, crates: List<Crate>, start: Int, end: Int }

@@ -2,11 +2,12 @@
 import math { pi }
 import shading { Rgb, Rgba, Vec2, cos, rgb, saturate, smoothstep, vec2 }
 
-// `pixel` is the width of one in the map's units, and `seconds` is real time, for what ripples or
-// blinks. `shadow` is the shadow that's cast by something one unit high.
-pub data Look { pixel: F32, seconds: F32, light: Rgb, night: F32, shadow: Vec2 }
+// `pixel` and `point` are the widths of a screen's pixel and a CSS pixel, in the map's units.
+// `seconds` is real time, for what ripples or blinks. `shadow` is the shadow that's cast by
+// something one unit high.
+pub data Look { pixel: F32, point: F32, seconds: F32, light: Rgb, night: F32, shadow: Vec2 }
 
-pub fn Look.new(pixel: F32, seconds: F32, hour: F32) -> Look {
+pub fn Look.new(pixel: F32, point: F32, seconds: F32, hour: F32) -> Look {
   from_noon = (hour - 12.5) / 12 * pi
   sun_height = cos(from_noon)
   night = smoothstep(0.15, -0.25, sun_height)
@@ -16,7 +17,7 @@ pub fn Look.new(pixel: F32, seconds: F32, hour: F32) -> Look {
 
   // East is at the top of the map, so the morning's shadows point down.
   shadow = vec2(-0.35, shading.clamp(-from_noon, -1.4, 1.4)) * (1 - night)
-  Look { pixel, seconds, light, night, shadow }
+  Look { pixel, point, seconds, light, night, shadow }
 }
 
 // How much of a pixel is inside a shape, from its distance to the shape's edge.

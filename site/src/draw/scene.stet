@@ -2,17 +2,18 @@
 import browser
 import gpu
 import graphics { Frame }
-import shading { black }
+import shading { black, srgb }
 import ../camera { Camera }
 import ../world { World }
 import ./buildings { Building }
 import ./ground { Ground }
 import ./look { Look }
+import ./tins { Tins }
 
-pub type Scene { ground: Ground, buildings: gpu.Buffer<Building>, seconds: F32 = 0 }
+pub type Scene { ground: Ground, buildings: gpu.Buffer<Building>, tins: Tins, seconds: F32 = 0 }
 
 pub fn Scene.new(world: World) -> Scene {
-  Scene { ground: Ground(), buildings: buildings.of(world.city) }
+  Scene { ground: Ground(), buildings: buildings.of(world.city), tins: Tins(world.city.lunches) }
 }
 
 // `seconds` have passed since the last frame.
@@ -24,11 +25,15 @@ pub fn Scene.draw(
   seconds: F32,
 ) {
   @seconds = shading.modulo(@seconds + seconds, 3600)
+  stands = gpu.Buffer.of(world.layout.stands)
+  @tins.update(world, stands, gpu.Buffer.of(world.paints.map(srgb)), seconds)
+
   frame = Frame.new(canvas)
-  look = Look(camera.frame().size.x / F32(frame.width), @seconds, world.hour())
+  look = Look(camera.frame().size.x / F32(frame.width), 1 / camera.scale(), @seconds, world.hour())
   frame.render_to_screen(black, (edit pass) => {
     pass.camera = camera.frame()
     @ground.draw(edit pass, look)
     buildings.draw(edit pass, @buildings, look)
+    @tins.draw(edit pass, look)
   })
 }
