@@ -2,6 +2,7 @@ import shading { Vec2, vec2 }
 import test_tabs { BrowserTab, TestColor, css, open_blank_tab, open_tab, wait }
 import ./camera { Camera }
 import ./city
+import ./mumbai { District }
 import ./paints
 
 with test_tabs
@@ -72,6 +73,34 @@ test "in the morning, a lane's tins are of many colors, and the farthest offices
 
   farthest = doors.max_by(door => door.at.x) else panic("there are doors")
   expect paints_around(tab, farthest.at).is_empty()
+}
+
+// A point `share` of the way between two places, and `aside` to the right of the line.
+fn between(from: District, to: District, share: F32, aside: F32 = 0) -> Vec2 {
+  from.center().mix(to.center(), share)
+    + (to.center() - from.center()).normalize_or_zero().perpendicular() * aside
+}
+
+fn is_near(color: TestColor, wanted: u32) -> Bool {
+  [
+    color.r - Int(wanted >> 16),
+    color.g - Int((wanted >> 8) & 255),
+    color.b - Int(wanted & 255),
+  ].all(difference => difference.abs() <= 14)
+}
+
+const ballast: u32 = 0x201e24
+const road: u32 = 0x5f5044
+
+test "a long link is a railway, a short one is a road, and they meet in yards" {
+  set_time_limit(3m)
+  tab = open_city()
+  expect is_near(color_on_map(tab, between(:dadar, :chembur, 0.6)), ballast)
+  expect is_near(color_on_map(tab, between(:chembur, :trombay, 0.5, aside: -4)), road)
+
+  // Ballard Estate's yard has a pink ring, which is its color.
+  expect colors_around(tab, District.ballard.center() + vec2(0, -21), 1)
+    .any(color => color.r > 150 and color.r > color.b > color.g)
 }
 
 test "a browser with no GPU is told so" {

@@ -14,7 +14,7 @@ const shortest_railway: F32 = 160
 pub table Carrier | crates: Size | speed: F32 | headway: Int | patience: Int {
   bicycle         | 1            | 0.8        | 12           | 30
   handcart        | 8            | 1.4        | 16           | 45
-  train           | 36           | 4.2        | 22           | 45
+  train           | 36           | 4.8        | 22           | 45
 }
 
 pub data Place { name: Text, at: Vec2 }

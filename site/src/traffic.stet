@@ -3,7 +3,7 @@ import ./clock
 import ./doorsteps { Doorstep }
 import ./ledger { Ledger }
 import ./lids { Lids, Lunch }
-import ./network { Carrier, Network }
+import ./network { Carrier, Link, Network }
 import ./planner
 import ./sorting { Site }
 import ./yards { Crate, Yards, crate_size }
@@ -57,6 +57,12 @@ pub fn Traffic.change_network(edit self, take network: Network) {
   hierarchy = planner.plan(network)
   @network = network
   if hierarchy != @yards.hierarchy { @yards.rebuild(hierarchy, @lids, edit @ledger) }
+}
+
+// Whether a link is a stage of the hierarchy. If not, it's spare.
+pub fn Traffic.uses(self, link: Link) -> Bool {
+  nodes = @yards.hierarchy.nodes
+  nodes[link.from].parent == link.to or nodes[link.to].parent == link.from
 }
 
 pub fn Traffic.step(edit self) {

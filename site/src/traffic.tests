@@ -1,7 +1,7 @@
 import shading { vec2 }
 import ./ledger { Tin }
 import ./lids { Address }
-import ./network { Door, DoorKind, Link, Place }
+import ./network { Door, DoorKind, Place }
 
 const tin_count = 240
 

@@ -6,8 +6,10 @@ import shading { black, srgb }
 import ../camera { Camera }
 import ../world { World }
 import ./buildings { Building }
+import ./carriers
 import ./ground { Ground }
 import ./look { Look }
+import ./routes
 import ./tins { Tins }
 
 pub type Scene { ground: Ground, buildings: gpu.Buffer<Building>, tins: Tins, seconds: F32 = 0 }
@@ -34,6 +36,8 @@ pub fn Scene.draw(
     pass.camera = camera.frame()
     @ground.draw(edit pass, look)
     buildings.draw(edit pass, @buildings, look)
+    routes.draw(edit pass, world, look)
+    carriers.draw(edit pass, world.layout, look)
     @tins.draw(edit pass, look)
   })
 }
