@@ -2,8 +2,14 @@
 import browser
 import gpu
 import graphics
-import ./controls
+import widgets/tooltips
 import ./draw/scene { Scene }
+import ./page/controls
+import ./page/labels { Labels }
+import ./page/pace { PaceButtons }
+import ./page/status { Status }
+import ./report { Report }
+import ./mumbai
 import ./world { World }
 
 // A hidden tab gets no frames, so a longer gap than this counts as this long.
@@ -12,6 +18,7 @@ const longest_frame_seconds = 0.1
 var screen: HTMLCanvasElement? = none
 var has_gpu: Bool? = none
 var gpus_lost = 0
+var report: Report? = none
 
 // A browser may take its GPU away, as after a long sleep, and then have none for a while.
 task find_gpu {
@@ -48,7 +55,8 @@ fn play_until_gpu_is_lost(canvas: HTMLCanvasElement, edit world: World) {
     last_frame = now
     graphics.resize_to_display(canvas)
     controls.resize(canvas.client_width, canvas.client_height)
-    world.advance(seconds)
+    world.advance(seconds, pace: pace.factor)
+    @report = Report(world)
     scene.draw(canvas, world, controls.camera, seconds)
   }
 }
@@ -65,6 +73,16 @@ view Page() {
       on.pointercancel={controls.cancel(event)}
       on.wheel.prevent={controls.turn_wheel(event)}
     ></canvas>
+    if @report is some(report) {
+      <Labels places={mumbai.places()} labels={report.labels} camera={controls.camera}/>
+      <div class="panels"><Status report={report}/></div>
+    }
+    <div class="toolbar"><PaceButtons/></div>
+    <header class="title">
+      <h1>"Lunch by Its Markings"</h1>
+      <p>"100,000 tins cross Mumbai, and none has an address."</p>
+    </header>
+    <tooltips.Tooltips/>
     if @has_gpu == false {
       <p class="no-gpu" role="alert">"This page needs a browser that has WebGPU."</p>
     }

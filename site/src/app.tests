@@ -1,106 +1,138 @@
 import shading { Vec2, vec2 }
-import test_tabs { BrowserTab, TestColor, css, open_blank_tab, open_tab, wait }
-import ./camera { Camera }
-import ./city
+import test_tabs { css, open_tab, wait }
+import ./loads { Load }
 import ./mumbai { District }
-import ./paints
+import ./network { Carrier }
+import ./viewer { Viewer, between, is_near }
 
 with test_tabs
 
-const window = vec2(840, 480)
+const ballast: u32 = 0x201e24
+const road: u32 = 0x5f5044
+const crate_slats: u32 = 0xa9794a
 
-// The GPU is drawn in software, which is slow. So after its first frames, a tab only draws when
-// `look` asks it to.
-fn open_city() -> BrowserTab {
-  tab = open_blank_tab()
-  tab.add_gpu()
-  tab.resize(840, 480)
-  tab.set_frame_rate(10)
-  tab.visit("/")
-  wait(250ms)
-  tab.set_gpu_drawing(false)
-  tab
+// The world that a Viewer opens on.
+fn opening_world() -> World {
+  var world = World()
+  world.advance(0)
+  world
 }
 
-fn look(tab: BrowserTab) {
-  tab.set_gpu_drawing(true)
-  wait(100ms)
-  tab.set_gpu_drawing(false)
-}
-
-// The color at a point on the map, while the window shows all of it.
-fn color_on_map(tab: BrowserTab, at: Vec2) -> TestColor {
-  pixel = Camera { window }.to_window(at)
-  tab.color_at(css("canvas"), F64(pixel.x), F64(pixel.y))
-}
-
-test "the island has a forest, and lies in a blue sea" {
-  set_time_limit(3m)
-  tab = open_city()
+test "the first screen shows the island, its links and its tins" {
+  set_time_limit(5m)
+  (viewer, world) = (Viewer(), opening_world())
   (sea, land, forest) = (
-    color_on_map(tab, vec2(1300, 60)),
-    color_on_map(tab, vec2(840, 480)),
-    color_on_map(tab, vec2(100, 410)),
+    viewer.color_at(vec2(1300, 60)),
+    viewer.color_at(vec2(845, 495)),
+    viewer.color_at(vec2(100, 410)),
   )
 
   expect sea.b > sea.g > sea.r
   expect land.r > land.b
   expect forest.g > max(forest.r, forest.b)
-}
 
-// The colors of a grid of points around this one, a pixel apart.
-fn colors_around(tab: BrowserTab, at: Vec2, reach: Int) -> List<TestColor> {
-  side = reach * 2 + 1
-  pixel = 1 / Camera { window }.scale()
-  List.filled_by(
-    side * side,
-    k => color_on_map(tab, at + vec2(F32(k % side - reach), F32(k / side - reach)) * pixel),
-  )
-}
-
-fn hex(color: TestColor) -> u32 { u32((color.r << 16) | (color.g << 8) | color.b) }
-
-// The tins' paints that show around a point.
-fn paints_around(tab: BrowserTab, at: Vec2, reach: Int = 3) -> Set<u32> {
-  Set.of(colors_around(tab, at, reach).map(hex).filter(color => paints.rainbow.has(color)))
-}
-
-test "in the morning, a lane's tins are of many colors, and the farthest offices are empty" {
-  set_time_limit(3m)
-  tab = open_city()
-  doors = city.build().network.doors
-  expect paints_around(tab, doors[0].at).size >= 6
-
-  farthest = doors.max_by(door => door.at.x) else panic("there are doors")
-  expect paints_around(tab, farthest.at).is_empty()
-}
-
-// A point `share` of the way between two places, and `aside` to the right of the line.
-fn between(from: District, to: District, share: F32, aside: F32 = 0) -> Vec2 {
-  from.center().mix(to.center(), share)
-    + (to.center() - from.center()).normalize_or_zero().perpendicular() * aside
-}
-
-fn is_near(color: TestColor, wanted: u32) -> Bool {
-  [
-    color.r - Int(wanted >> 16),
-    color.g - Int((wanted >> 8) & 255),
-    color.b - Int(wanted & 255),
-  ].all(difference => difference.abs() <= 14)
-}
-
-const ballast: u32 = 0x201e24
-const road: u32 = 0x5f5044
-
-test "a long link is a railway, a short one is a road, and they meet in yards" {
-  set_time_limit(3m)
-  tab = open_city()
-  expect is_near(color_on_map(tab, between(:dadar, :chembur, 0.6)), ballast)
-  expect is_near(color_on_map(tab, between(:chembur, :trombay, 0.5, aside: -4)), road)
+  expect is_near(viewer.color_at(between(:dadar, :chembur, 0.6)), ballast)
+  expect is_near(viewer.color_at(between(:chembur, :trombay, 0.5, aside: -4)), road)
 
   // Ballard Estate's yard has a pink ring, which is its color.
-  expect colors_around(tab, District.ballard.center() + vec2(0, -21), 1)
-    .any(color => color.r > 150 and color.r > color.b > color.g)
+  ring = viewer.colors_around(District.ballard.center() + vec2(0, -21), 1)
+  expect ring.any(color => color.r > 150 and color.r > color.b > color.g)
+
+  // A lane's tins are of many colors, and none has reached the farthest office yet.
+  doors = world.traffic.network.doors
+  farthest = doors.max_by(door => door.at.x) else panic("there are doors")
+  expect viewer.paints_around(doors[0].at).size >= 6
+  expect viewer.paints_around(farthest.at).is_empty()
+}
+
+test "the page tells the time, counts the tins, and labels each place with its mark" {
+  set_time_limit(5m)
+  (viewer, traffic) = (Viewer(), opening_world().traffic)
+  census = traffic.census()
+  expect viewer.tab.is_visible("9:30 am") and viewer.tab.is_visible("Day 1")
+  expect viewer.figure("In kitchens") == census.at_home.with_commas()
+  expect viewer.figure("On the way") == census.on_the_way.with_commas()
+  expect viewer.figure("At desks") == census.at_desks.with_commas()
+  expect viewer.figure("Crates opened") == traffic.score.opened.with_commas()
+  expect viewer.figure("Passed on shut") == traffic.score.passed.with_commas()
+  expect (viewer.figure("Cut off"), viewer.figure("Longest code")) == ("0", "4")
+
+  expect viewer.tab.texts(css(".labels .mark"))[..7] == ["", "●", "A", "B", "C", "D", "a"]
+  badge = viewer.tab.bounding_box(css(".labels .mark", text: "▲"))
+  middle = vec2(F32(badge.x + badge.width / 2), F32(badge.y + badge.height / 2))
+  expect (middle - viewer.camera.to_window(District.kurla.center())).length() < 1
+
+  viewer.run("Normal", 3s)
+  wait(3s)
+  expect viewer.tab.is_visible("9:40 am")
+}
+
+// Of the carriers of this kind, the one that's farthest from any other.
+fn lone(world: World, carrier: Carrier) -> Load {
+  loads = world.layout.loads
+  found = loads
+    .filter(load => load.carrier == carrier and load.loaded == 1)
+    .max_by(
+      load => loads.filter(other => other != load).map(other => (other.at - load.at).length()).min()
+        else 0
+    )
+  found else panic("every kind is on the move")
+}
+
+test "close up, a carrier shows its crew or its cab, its crates, and their tins" {
+  set_time_limit(10m)
+  world = opening_world()
+  parts: List<(Carrier, Vec2, u32)> = [
+    (:bicycle, vec2(5.45, 0), 0xf6f1e7),
+    (:handcart, vec2(0, 4.9), 0x0e0d10),
+    (:train, vec2(12, 0), 0x8c2f4b),
+  ]
+
+  for (carrier, part, color) in parts {
+    var viewer = Viewer(480, 300)
+    load = lone(world, carrier)
+    viewer.zoom_in(load.coach_position(0), 12)
+    viewer.look()
+    expect is_near(
+      viewer.color_at(load.coach_position(0) + part.rotate(load.facing)),
+      color,
+      within: 24,
+    )
+
+    crate = load.crate_stand(0)
+    expect is_near(
+      viewer.color_at(crate.at + vec2(0, 1.7).rotate(crate.facing)),
+      crate_slats,
+      within: 30,
+    )
+    expect viewer.paints_around(crate.place_of(0, 0), reach: 0).size == 1
+    viewer.tab.close()
+  }
+}
+
+test "the colors separate by lunchtime, and mingle again by evening, and then night falls" {
+  set_time_limit(10m)
+  (viewer, world) = (Viewer(), opening_world())
+  doors = world.traffic.network.doors
+  office_in = [District.andheri, District.worli, District.ballard].map(district => {
+    office =
+      doors.min_by(door => (door.at - district.center()).length()) else panic("there are doors")
+    office.at
+  })
+
+  viewer.run("Fast", 15s)
+  viewer.look()
+  expect (viewer.figure("At desks"), viewer.figure("On time")) == ("100,000", "100,000")
+  expect office_in.map(at => viewer.paints_around(at)) == [[0xff4f5e], [0xb4e63a], [0xff8fb8]]
+  expect viewer.paints_around(doors[0].at).is_empty()
+  sea_at_noon = viewer.color_at(vec2(1300, 60))
+
+  viewer.run("Fast", 21s)
+  viewer.look()
+  expect viewer.figure("In kitchens") == "100,000"
+  expect office_in.all(at => viewer.paints_around(at).is_empty())
+  expect viewer.paints_around(doors[0].at).size >= 6
+  expect viewer.color_at(vec2(1300, 60)).g < sea_at_noon.g - 8
 }
 
 test "a browser with no GPU is told so" {

@@ -3,7 +3,7 @@ import ./world { World }
 
 test "no two tins stand in the same place indoors, and each is inside its own building" {
   var world = World()
-  while world.traffic.tick < clock.lunchtime { world.advance(1) }
+  while world.traffic.tick < clock.lunchtime { world.advance(0.1) }
 
   var taken = Set<(Int, Int)>()
   for tin, lunch in world.city.lunches {

@@ -11,13 +11,14 @@ const ticks_a_second: F32 = 20
 const opening_time = clock.at(9, 30)
 
 // `part_tick` is how far it is to the next tick, from 0 to 1. `version` goes up whenever a tin may
-// have changed holders.
+// have changed holders. `handling_seconds` is how long the porters had in the last frame.
 pub type World {
   pub readonly city: City,
   pub readonly traffic: Traffic,
   pub readonly layout: Layout = Layout(),
   pub readonly paints: List<u32>,
   pub readonly version: Int = 0,
+  pub readonly handling_seconds: F32 = 0,
   part_tick: F32 = 0,
 }
 
@@ -28,15 +29,25 @@ pub fn World.new() -> World {
   World { city: built, paints: paints.for_sites(traffic.network, traffic.yards.hierarchy), traffic }
 }
 
-pub fn World.advance(edit self, seconds: F32) {
-  @part_tick += seconds * ticks_a_second
+// `seconds` have really passed, and the clock runs at `pace` times its usual speed.
+pub fn World.advance(edit self, seconds: F32, pace: F32 = 1) {
+  @part_tick += seconds * pace * ticks_a_second * @haste()
   while @part_tick >= 1 {
     @traffic.step()
     @part_tick -= 1
     @version += 1
   }
 
-  @layout.update(@traffic, @part_tick, seconds)
+  // While the clock is stopped, whatever is in midair still comes to rest.
+  @handling_seconds = if pace == 0 { seconds } else { seconds * pace }
+  @layout.update(@traffic, @part_tick, @handling_seconds)
+}
+
+// The clock hurries while nothing is on the way: a little through lunch, and a lot through the
+// night.
+fn World.haste(self) -> F32 {
+  if not @traffic.trips.is_empty() or @traffic.census().on_the_way > 0 { return 1 }
+  if 7.75 <= @hour() < 16 { 3 } else { 30 }
 }
 
 pub fn World.hour(self) -> F32 {

@@ -28,7 +28,7 @@ pub fn Scene.draw(
 ) {
   @seconds = shading.modulo(@seconds + seconds, 3600)
   stands = gpu.Buffer.of(world.layout.stands)
-  @tins.update(world, stands, gpu.Buffer.of(world.paints.map(srgb)), seconds)
+  @tins.update(world, stands, gpu.Buffer.of(world.paints.map(srgb)))
 
   frame = Frame.new(canvas)
   look = Look(camera.frame().size.x / F32(frame.width), 1 / camera.scale(), @seconds, world.hour())

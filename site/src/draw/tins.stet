@@ -27,7 +27,7 @@ pub data Sprite {
 // `version` is that of the traffic that `entries` came from.
 pub type Tins {
   owners: gpu.Buffer<Owner>,
-  entries: gpu.Buffer<Entry>,
+  entries: gpu.Buffer<u32>,
   sprites: gpu.Buffer<Sprite>,
   version: Int? = none,
 }
@@ -42,23 +42,19 @@ pub fn Tins.new(lunches: [Lunch]) -> Tins {
 
   Tins {
     owners: gpu.Buffer.of(owners),
-    entries: gpu.Buffer.of(List<Entry>()),
+    entries: gpu.Buffer.of(List<u32>()),
     sprites: gpu.Buffer.filled_by(lunches.size, _ => Sprite {}),
   }
 }
 
-pub fn Tins.update(
-  edit self,
-  world: World,
-  stands: gpu.Buffer<Stand>,
-  paints: gpu.Buffer<Rgb>,
-  seconds: F32,
-) {
-  is_first = @version is none
-  if replace(edit @version, world.version) != world.version { @entries = entries_of(world.traffic) }
+pub fn Tins.update(edit self, world: World, stands: gpu.Buffer<Stand>, paints: gpu.Buffer<Rgb>) {
+  (is_first, seconds) = (@version is none, world.handling_seconds)
+  if replace(edit @version, world.version) != world.version {
+    @entries = entry_words(world.traffic)
+  }
 
   @sprites.each((tin, edit sprite) => {
-    (owner, entry) = (@owners.items()[tin], @entries.items()[tin])
+    (owner, entry) = (@owners.items()[tin], Entry.read(@entries.items(), u32.wrap(tin)))
     stand = stands.items()[entry.holder]
     target = stand.place_of(
       entry.slot,
@@ -77,13 +73,20 @@ pub fn Tins.update(
   })
 }
 
-fn entries_of(traffic: Traffic) -> gpu.Buffer<Entry> {
-  spots = traffic.ledger.spots
-  gpu.Buffer.of(List.filled_by(spots.size, tin => Entry {
-    holder: u32(spots[tin].holder),
-    slot: u32(spots[tin].slot),
-    shows_desk: traffic.lids.shows_desk[tin],
-  }))
+// Plain words are much quicker to send than records, and these are sent at every tick.
+fn entry_words(traffic: Traffic) -> gpu.Buffer<u32> {
+  var words = List.filled(traffic.ledger.spots.size * 2, u32(0))
+  for tin, spot in traffic.ledger.spots {
+    words[tin * 2] = u32(spot.holder)
+    words[tin * 2 + 1] = u32(spot.slot * 2 + (if traffic.lids.shows_desk[tin] { 1 } else { 0 }))
+  }
+
+  gpu.Buffer.of(words)
+}
+
+fn Entry.read(words: [u32], tin: u32) -> Entry {
+  (first, second) = (words[tin *% 2], words[tin *% 2 +% 1])
+  Entry { holder: first, slot: second / 2, shows_desk: second % 2 == 1 }
 }
 
 // Each tin is cut out of one triangle, and they're all drawn as a single mesh.

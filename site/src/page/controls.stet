@@ -1,7 +1,7 @@
 // What the pointer does on the map.
 import shading { vec2 }
 import extra/gestures { Pointers }
-import ./camera { Camera }
+import ../camera { Camera }
 
 pub var camera = Camera {}
 var pointers = Pointers()

@@ -1,0 +1,34 @@
+// What the page says about the world, as plain values.
+import ./signs
+import ./sorting { Site }
+import ./traffic { Census, Score }
+import ./world { World }
+import ./yards
+
+// A sorting place's label. A hub has no `sign`, since its code is empty. `cut_off` counts the tins
+// that wait there with no way on.
+pub data Label { sign: Text?, paint: u32, cut_off: Int }
+
+// `longest_code` counts the marks that sorters read, which leaves out the number of the seat.
+pub data Report { tick: Int, census: Census, score: Score, longest_code: Int, labels: List<Label> }
+
+pub fn Report.new(world: World) -> Report {
+  traffic = world.traffic
+  Report {
+    tick: traffic.tick,
+    census: traffic.census(),
+    score: traffic.score,
+    longest_code: traffic.yards.hierarchy.nodes.map(node => node.tier()).max() else 0,
+    labels: List.filled_by(traffic.network.places.size, place => label(world, place)),
+  }
+}
+
+fn label(world: World, place: Site) -> Label {
+  node = world.traffic.yards.hierarchy.nodes[place]
+  way_up = world.traffic.yards.bays[yards.bay_index(place, :up)]
+  Label {
+    sign: node.mark().map(mark => signs.for_place(node.tier() - 1, mark)),
+    paint: world.paints[place],
+    cut_off: if way_up.to is none { way_up.tin_count(world.traffic.ledger) } else { 0 },
+  }
+}

@@ -1,0 +1,103 @@
+// Opens the page in a tab that has a GPU, and looks at its picture by the map's own coordinates.
+import shading { Vec2, vec2 }
+import test_tabs { BrowserTab, TestColor, css, open_blank_tab, wait }
+import extra/gestures
+import ./camera { Camera }
+import ./mumbai { District }
+import ./paints
+
+// `camera` is kept in step with the page's.
+pub data Viewer { tab: BrowserTab, camera: Camera }
+
+// The city is paused before its first frame, so it's just as `World()` makes it. The GPU is drawn
+// in software, which is slow, so after that it only draws for `look`.
+pub fn Viewer.new(width: Int = 840, height: Int = 480) -> Viewer {
+  tab = open_blank_tab()
+  tab.add_gpu()
+  tab.resize(width, height)
+  tab.set_frame_rate(10)
+  tab.visit("/")
+  tab.click("Pause")
+  wait(250ms)
+  Viewer { tab, camera: Camera { window: vec2(F32(width), F32(height)) } }
+}
+
+// Lets the city run unseen at this pace, and pauses it again.
+pub fn Viewer.run(self, pace: Str, time: Duration) {
+  @tab.set_gpu_drawing(false)
+  @tab.click(pace)
+  wait(time)
+  @tab.click("Pause")
+}
+
+// Draws the picture, once whatever was moving has had time to settle.
+pub fn Viewer.look(self) {
+  @tab.set_gpu_drawing(false)
+  wait(2s)
+  @tab.set_gpu_drawing(true)
+  wait(100ms)
+}
+
+pub fn Viewer.point_at(self, at: Vec2) {
+  pixel = @camera.to_window(at)
+  @tab.point_at(css("canvas"), F64(pixel.x), F64(pixel.y))
+}
+
+// Drags the map until a point is in the middle, and turns the wheel until there are at least
+// `scale` pixels to a unit. The drag starts at sea.
+pub fn Viewer.zoom_in(edit self, at: Vec2, scale: F32) {
+  middle = (@camera.window / 2).to_f64()
+  pull = (middle - @camera.to_window(at).to_f64()).map(F64.round)
+  @tab.set_gpu_drawing(false)
+  corner = middle - (middle - 2) * pull.map(way => if way < 0 { -1.0 } else { 1.0 })
+  @tab.point_at(css("canvas"), corner.x, corner.y)
+  @tab.pointer_down()
+  @tab.point_at(css("canvas"), corner.x + pull.x, corner.y + pull.y)
+  @tab.pointer_up()
+  @camera.follow(gestures.Motion { x: 0.0, y: 0.0, dx: pull.x, dy: pull.y })
+
+  turn = PointerEvent { x: middle.x, y: middle.y, dy: -100.0 }
+  while @camera.scale() < scale {
+    @tab.scroll_by(css("canvas"), 0.0, turn.dy)
+    @camera.follow(gestures.wheel(turn, always_zooms: true))
+  }
+}
+
+pub fn Viewer.color_at(self, at: Vec2) -> TestColor {
+  pixel = @camera.to_window(at)
+  @tab.color_at(css("canvas"), F64(pixel.x), F64(pixel.y))
+}
+
+// The colors of a square of pixels around a point.
+pub fn Viewer.colors_around(self, at: Vec2, reach: Int) -> List<TestColor> {
+  side = reach * 2 + 1
+  List.filled_by(side * side, k => {
+    @color_at(at + vec2(F32(k % side - reach), F32(k / side - reach)) / @camera.scale())
+  })
+}
+
+// The tins' paints that show around a point.
+pub fn Viewer.paints_around(self, at: Vec2, reach: Int = 3) -> List<u32> {
+  colors = @colors_around(at, reach)
+  paints.rainbow.filter(paint => colors.any(color => is_near(color, paint, within: 2)))
+}
+
+pub fn is_near(color: TestColor, wanted: u32, within: Int = 14) -> Bool {
+  [
+    color.r - Int(wanted >> 16),
+    color.g - Int((wanted >> 8) & 255),
+    color.b - Int(wanted & 255),
+  ].all(difference => difference.abs() <= within)
+}
+
+// A point `share` of the way between two places, and `aside` to the right of the line.
+pub fn between(from: District, to: District, share: F32, aside: F32 = 0) -> Vec2 {
+  right = (to.center() - from.center()).normalize_or_zero().perpendicular()
+  from.center().mix(to.center(), share) + right * aside
+}
+
+// A figure from the panel that counts the tins.
+pub fn Viewer.figure(self, name: Str) -> Text {
+  row = @tab.texts(css(".status-panel dt")).find(name) else panic("there's no such figure")
+  @tab.texts(css(".status-panel dd"))[row]
+}
