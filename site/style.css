@@ -2,7 +2,8 @@
 @palette { color: #f2a541; gray: cool }
 
 html, body { margin: 0; height: 100%; overflow: hidden; background: #0a2233; }
-canvas { position: fixed; inset: 0; width: 100%; height: 100%; touch-action: none; }
+canvas { position: fixed; inset: 0; width: 100%; height: 100%; touch-action: none; cursor: grab; }
+canvas.aiming { cursor: pointer; }
 .no-gpu { position: fixed; inset: 45% 1rem auto; text-align: center; }
 
 main {
@@ -52,3 +53,6 @@ main {
 /* The toolbar */
 .toolbar { position: fixed; inset: auto 0.5em 0.7em; display: flex; flex-wrap: wrap; gap: 0.4em 0.7em; justify-content: center; align-items: center; pointer-events: none; }
 .toolbar > * { pointer-events: auto; }
+.toolbar .segmented { background: var(--glass); border: 1px solid var(--edge); }
+.toolbar button[aria-pressed="true"] { color: #14121a; background: var(--ink); }
+.toolbar .hint { flex-basis: 100%; margin: 0; text-align: center; color: #c5d6dc; text-shadow: 0 1px 4px #06141f, 0 0 8px #06141f; pointer-events: none; }

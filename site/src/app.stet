@@ -5,11 +5,11 @@ import graphics
 import widgets/tooltips
 import ./draw/scene { Scene }
 import ./page/controls
+import ./page/editor { HistoryButtons, ToolButtons }
 import ./page/labels { Labels }
 import ./page/pace { PaceButtons }
 import ./page/status { Status }
 import ./report { Report }
-import ./mumbai
 import ./world { World }
 
 // A hidden tab gets no frames, so a longer gap than this counts as this long.
@@ -55,9 +55,10 @@ fn play_until_gpu_is_lost(canvas: HTMLCanvasElement, edit world: World) {
     last_frame = now
     graphics.resize_to_display(canvas)
     controls.resize(canvas.client_width, canvas.client_height)
+    world.adopt(editor.plan)
     world.advance(seconds, pace: pace.factor)
     @report = Report(world)
-    scene.draw(canvas, world, controls.camera, seconds)
+    scene.draw(canvas, world, controls.camera, controls.aim, seconds)
   }
 }
 
@@ -66,18 +67,25 @@ view Page() {
     <canvas
       role="img"
       aria-label="A map of Mumbai, where lunch tins travel between kitchens and desks."
+      class.aiming={controls.aim != :nothing}
       on.mount={@screen = element}
       on.pointerdown={controls.press(event)}
       on.pointermove={controls.move(event)}
       on.pointerup={controls.lift(event)}
       on.pointercancel={controls.cancel(event)}
+      on.pointerleave={controls.leave()}
       on.wheel.prevent={controls.turn_wheel(event)}
     ></canvas>
     if @report is some(report) {
-      <Labels places={mumbai.places()} labels={report.labels} camera={controls.camera}/>
+      <Labels places={editor.plan.places} labels={report.labels} camera={controls.camera}/>
       <div class="panels"><Status report={report}/></div>
     }
-    <div class="toolbar"><PaceButtons/></div>
+    <div class="toolbar">
+      <p class="hint">{editor.tool.hint}</p>
+      <ToolButtons on.choose={controls.choose_tool(value)}/>
+      <HistoryButtons/>
+      <PaceButtons/>
+    </div>
     <header class="title">
       <h1>"Lunch by Its Markings"</h1>
       <p>"100,000 tins cross Mumbai, and none has an address."</p>

@@ -3,12 +3,14 @@ import test_tabs { css, open_tab, wait }
 import ./loads { Load }
 import ./mumbai { District }
 import ./network { Carrier }
+import ./stowage
 import ./viewer { Viewer, between, is_near }
 
 with test_tabs
 
 const ballast: u32 = 0x201e24
 const road: u32 = 0x5f5044
+const alarm: u32 = 0xff5a4d
 const crate_slats: u32 = 0xa9794a
 
 // The world that a Viewer opens on.
@@ -133,6 +135,69 @@ test "the colors separate by lunchtime, and mingle again by evening, and then ni
   expect office_in.all(at => viewer.paints_around(at).is_empty())
   expect viewer.paints_around(doors[0].at).size >= 6
   expect viewer.color_at(vec2(1300, 60)).g < sea_at_noon.g - 8
+}
+
+// How many tins are cut off at lunchtime, if this link is cut as the page opens.
+fn stranded_by_cutting(from: District, to: District) -> Int {
+  var world = World(), plan = copy world.traffic.network
+  plan.cut_link(Int(from), Int(to))
+  world.adopt(plan)
+  while world.hour() < 13 { world.advance(0.1) }
+  world.traffic.census().cut_off
+}
+
+test "cutting a link leaves tins waiting in plain sight, until a new link is drawn" {
+  set_time_limit(10m)
+  viewer = Viewer()
+  viewer.tab.click("Cut")
+  viewer.tap(between(:fort, :ballard, 0.5))
+  viewer.run("Fast", 15s)
+  viewer.look()
+
+  // Ballard Estate's lunches get as far as the hub, and are heaped there.
+  stranded = stranded_by_cutting(:fort, :ballard)
+  expect stranded > 7000 and viewer.figure("Cut off") == stranded.with_commas()
+  expect viewer.figure("At desks") == (100_000 - stranded).with_commas()
+  expect viewer.tab.texts(css(".waiting")) == ["{stranded.with_commas()} cut off"]
+  expect viewer.paints_around(District.dadar.center() + vec2(10, 10), reach: 2).size == 1
+  ring = District.dadar.center() + vec2(0, stowage.heap_radius(F32(stranded)) * 1.5 + 4)
+  expect viewer.colors_around(ring, 1).any(color => is_near(color, alarm))
+  expect not is_near(viewer.color_at(between(:fort, :ballard, 0.5, aside: -4)), road)
+
+  viewer.tab.click("Link")
+  viewer.drag(District.colaba.center(), District.ballard.center())
+  viewer.look()
+  expect viewer.figure("Cut off") == "0" and viewer.tab.count(css(".waiting")) == 0
+  expect viewer.figure("Longest code") == "5"
+  expect is_near(viewer.color_at(between(:colaba, :ballard, 0.5, aside: -4)), road)
+}
+
+test "moving a place moves its yard and its links, and Undo takes it back" {
+  set_time_limit(10m)
+  viewer = Viewer()
+  (home, at_sea) = (District.wadala.center(), vec2(1000, 190))
+  viewer.drag(home, at_sea)
+  viewer.look()
+  expect is_near(viewer.color_at(District.dadar.center().mix(at_sea, 0.87)), ballast)
+  expect viewer.color_at(at_sea).r > viewer.color_at(at_sea + vec2(60, 0)).r + 20
+
+  viewer.tab.click("Undo")
+  viewer.look()
+  expect viewer.color_at(at_sea).r < 25
+  expect viewer.tab.is_disabled("Undo") and viewer.tab.is_disabled("Reset the map")
+}
+
+test "redrawing the links gives the places fresh marks" {
+  set_time_limit(5m)
+  viewer = Viewer()
+  viewer.tab.click("Link")
+  viewer.tap(District.dadar.center())
+  viewer.tap(District.bkc.center())
+  expect (viewer.mark_of(:bkc), viewer.mark_of(:chembur)) == ("■", "◆")
+
+  viewer.tab.click("Reset the map")
+  wait(200ms)
+  expect (viewer.mark_of(:bkc), viewer.mark_of(:chembur)) == ("E", "■")
 }
 
 test "a browser with no GPU is told so" {

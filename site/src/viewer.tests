@@ -101,3 +101,21 @@ pub fn Viewer.figure(self, name: Str) -> Text {
   row = @tab.texts(css(".status-panel dt")).find(name) else panic("there's no such figure")
   @tab.texts(css(".status-panel dd"))[row]
 }
+
+// The pointer then moves out to sea, so that it highlights nothing.
+pub fn Viewer.drag(self, from: Vec2, to: Vec2) {
+  @tab.set_gpu_drawing(false)
+  @point_at(from)
+  @tab.pointer_down()
+  @point_at(from.mix(to, 0.5))
+  @point_at(to)
+  @tab.pointer_up()
+  @tab.point_at(css("canvas"), 2.0, 2.0)
+  wait(200ms)
+}
+
+pub fn Viewer.tap(self, at: Vec2) { @drag(at, at) }
+
+pub fn Viewer.mark_of(self, district: District) -> Text {
+  @tab.texts(css(".labels .mark"))[Int(district)]
+}

@@ -2,6 +2,7 @@
 import ./city { City }
 import ./clock
 import ./layout { Layout }
+import ./network { Network }
 import ./paints
 import ./traffic { Traffic }
 
@@ -27,6 +28,15 @@ pub fn World.new() -> World {
   var traffic = Traffic(built.network, built.lunches)
   while traffic.tick < opening_time { traffic.step() }
   World { city: built, paints: paints.for_sites(traffic.network, traffic.yards.hierarchy), traffic }
+}
+
+// Takes up the plan's places and links, if they've changed.
+pub fn World.adopt(edit self, plan: Network) {
+  if plan.places == @traffic.network.places and plan.links == @traffic.network.links { return }
+
+  @traffic.change_network(Network { ..plan, doors: @traffic.network.doors })
+  @paints = paints.for_sites(@traffic.network, @traffic.yards.hierarchy)
+  @version += 1
 }
 
 // `seconds` have really passed, and the clock runs at `pace` times its usual speed.

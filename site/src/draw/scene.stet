@@ -8,6 +8,7 @@ import ../world { World }
 import ./buildings { Building }
 import ./carriers
 import ./ground { Ground }
+import ./highlights { Aim }
 import ./look { Look }
 import ./routes
 import ./tins { Tins }
@@ -24,6 +25,7 @@ pub fn Scene.draw(
   canvas: HTMLCanvasElement,
   world: World,
   camera: Camera,
+  aim: Aim,
   seconds: F32,
 ) {
   @seconds = shading.modulo(@seconds + seconds, 3600)
@@ -32,6 +34,8 @@ pub fn Scene.draw(
 
   frame = Frame.new(canvas)
   look = Look(camera.frame().size.x / F32(frame.width), 1 / camera.scale(), @seconds, world.hour())
+  outlines = highlights.for_cut_off(world.traffic, look)
+    + highlights.for_aim(aim, world.traffic.network, look)
   frame.render_to_screen(black, (edit pass) => {
     pass.camera = camera.frame()
     @ground.draw(edit pass, look)
@@ -39,5 +43,6 @@ pub fn Scene.draw(
     routes.draw(edit pass, world, look)
     carriers.draw(edit pass, world.layout, look)
     @tins.draw(edit pass, look)
+    highlights.draw(edit pass, outlines, look)
   })
 }

@@ -1,24 +1,117 @@
 // What the pointer does on the map.
-import shading { vec2 }
+import shading { Vec2, vec2 }
 import extra/gestures { Pointers }
 import ../camera { Camera }
+import ../draw/highlights { Aim }
+import ../network { Link }
+import ../sorting { Site }
+import ./editor
+
+// A place or a link can be picked up from this many pixels away.
+const reach: F32 = 20
+
+// A place that's held keeps its `offset` from the pointer, so that it doesn't jump.
+type Grip = free | moving(place: Site, offset: Vec2) | linking(from: Site)
 
 pub var camera = Camera {}
 var pointers = Pointers()
+var grip = Grip.free
+
+// Where the pointer is in the window, unless it has left.
+var pixel: Vec2? = none
+
+// What a press would act on, or what the pointer is doing.
+pub live aim: Aim = aim_of(@grip, @pixel)
+
+fn aim_of(held: Grip, pointer: Vec2?) -> Aim {
+  at = @camera.to_map(pointer else return :nothing)
+  match (held, editor.tool) {
+    (:moving(place, _), _) => :moving(place)
+    (:linking(from), :link) =>
+      :linking(from, to: place_near(at).map(place => editor.plan.position(place)) else at)
+    (_, :cut) => link_near(at).map(link => Aim.link(link)) else :nothing
+    else => place_near(at).map(place => Aim.place(place)) else :nothing
+  }
+}
+
+fn place_near(at: Vec2) -> Site? {
+  editor.plan.nearest_place(at, within: reach / @camera.scale())
+}
+
+fn link_near(at: Vec2) -> Link? {
+  link = try editor.plan.links.min_by(link => editor.plan.distance_to_link(at, link))
+  if editor.plan.distance_to_link(at, link) < max(reach / @camera.scale(), 12) {
+    link
+  } else {
+    none
+  }
+}
 
 pub fn resize(width: Int, height: Int) {
   window = vec2(F32(max(width, 1)), F32(max(height, 1)))
   if window != @camera.window { @camera.window = window }
 }
 
-pub fn press(event: PointerEvent) { @pointers.press(event) }
-
-pub fn move(event: PointerEvent) {
-  if @pointers.move(event) is some(motion) { @camera.follow(motion) }
+// Notes where the pointer is, and returns that point of the map.
+fn track(event: PointerEvent) -> Vec2 {
+  pointer = vec2(F32(event.x), F32(event.y))
+  @pixel = pointer
+  @camera.to_map(pointer)
 }
 
-pub fn lift(event: PointerEvent) { @pointers.lift(event) }
+pub fn press(event: PointerEvent) {
+  if event.button != 0 { return }
+  @pointers.press(event)
+  at = track(event)
 
-pub fn cancel(event: PointerEvent) { @pointers.cancel(event) }
+  // A second finger means a pinch.
+  if @pointers.count() > 1 { return let_go() }
+  place = place_near(at) else return let_go()
+  match editor.tool {
+    :move => @grip = :moving(place, offset: editor.plan.position(place) - at)
+    :link => if @grip is not :linking(_) { @grip = :linking(from: place) }
+    :cut => {}
+  }
+}
+
+pub fn move(event: PointerEvent) {
+  at = track(event)
+  motion = @pointers.move(event) else return
+  match @grip {
+    :free => @camera.follow(motion)
+    :moving(place, offset) => editor.move_place(place, at + offset)
+    :linking(_) => {}
+  }
+}
+
+pub fn lift(event: PointerEvent) {
+  at = track(event)
+  is_tap = @pointers.lift(event)
+  if @grip is :linking(from) and place_near(at) is some(to) {
+    // A link can also be drawn by two taps, so it stays in hand after the first.
+    if to == from and is_tap { return }
+    if to != from { editor.draw_link(from, to) }
+  }
+
+  if is_tap and editor.tool == :cut and link_near(at) is some(link) { editor.cut_link(link) }
+  let_go()
+}
+
+pub fn cancel(event: PointerEvent) {
+  @pointers.cancel(event)
+  let_go()
+}
+
+pub fn leave() { @pixel = none }
+
+pub fn choose_tool(tool: editor.Tool) {
+  let_go()
+  editor.choose(tool)
+}
+
+fn let_go() {
+  @grip = :free
+  editor.finish_move()
+}
 
 pub fn turn_wheel(event: PointerEvent) { @camera.follow(gestures.wheel(event, always_zooms: true)) }
