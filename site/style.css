@@ -41,6 +41,22 @@ main {
 .status-panel dd { margin: 0; font-variant-numeric: tabular-nums; }
 .status-panel .nothing { opacity: 0.55; }
 
+.lid-card { display: flex; gap: 0.9em; align-items: center; width: 24.5em; min-height: 9.85em; }
+.lid { flex: none; display: grid; place-content: center; width: 7.6em; height: 7.6em; border-radius: 50%; color: #17131c; text-align: center; font-weight: 700;
+  background: radial-gradient(circle at 35% 25%, rgb(255 255 255 / 0.3), transparent 60%), var(--paint);
+  box-shadow: inset 0 0 0 0.3em #c9ced6, inset 0 0 0 0.42em #59606b; }
+.lid.turned { background: radial-gradient(circle at 35% 25%, #eef1f5, #9aa2ad); box-shadow: inset 0 0 0 0.5em var(--paint), inset 0 0 0 0.6em #59606b; }
+.lid p { margin: 0; }
+.lid .code { display: flex; flex-wrap: wrap; justify-content: center; max-width: 4.6em; margin-top: 0.2em; font-size: 1.45em; line-height: 1.2; }
+.lid.long .code { max-width: 7.5em; font-size: 0.8em; }
+.lid .code span { padding: 0 0.13em; border-radius: 0.25em; }
+.lid .code span:last-child { margin: 0 1.2em; }
+.lid .code .read { color: #fff; background: #17131c; }
+.lid .seat { font-size: 0.9em; opacity: 0.7; }
+.story { display: grid; grid-template-rows: auto 1fr auto; justify-items: start; align-self: stretch; gap: 0.2em; font-size: 0.9em; line-height: 1.25; }
+.story p { margin: 0; color: #a9c0ca; }
+.story button { min-height: 0; height: auto; padding: 0.25em 0.7em; font-size: 0.95em; color: var(--ink); background: none; border: 1px solid var(--edge); }
+
 /* The places' labels. The canvas under them hears the pointer. */
 .labels { position: fixed; inset: 0; margin: 0; padding: 0; list-style: none; overflow: hidden; pointer-events: none; }
 .labels li { position: absolute; margin: 0; }
@@ -54,5 +70,5 @@ main {
 .toolbar { position: fixed; inset: auto 0.5em 0.7em; display: flex; flex-wrap: wrap; gap: 0.4em 0.7em; justify-content: center; align-items: center; pointer-events: none; }
 .toolbar > * { pointer-events: auto; }
 .toolbar .segmented { background: var(--glass); border: 1px solid var(--edge); }
-.toolbar button[aria-pressed="true"] { color: #14121a; background: var(--ink); }
+main button[aria-pressed="true"] { color: #14121a; background: var(--ink); }
 .toolbar .hint { flex-basis: 100%; margin: 0; text-align: center; color: #c5d6dc; text-shadow: 0 1px 4px #06141f, 0 0 8px #06141f; pointer-events: none; }

@@ -7,6 +7,7 @@ import ./draw/scene { Scene }
 import ./page/controls
 import ./page/editor { HistoryButtons, ToolButtons }
 import ./page/labels { Labels }
+import ./page/lid_card { LidCard }
 import ./page/pace { PaceButtons }
 import ./page/status { Status }
 import ./report { Report }
@@ -57,6 +58,7 @@ fn play_until_gpu_is_lost(canvas: HTMLCanvasElement, edit world: World) {
     controls.resize(canvas.client_width, canvas.client_height)
     world.adopt(editor.plan)
     world.advance(seconds, pace: pace.factor)
+    controls.update(edit world, seconds)
     @report = Report(world)
     scene.draw(canvas, world, controls.camera, controls.aim, seconds)
   }
@@ -78,7 +80,10 @@ view Page() {
     ></canvas>
     if @report is some(report) {
       <Labels places={editor.plan.places} labels={report.labels} camera={controls.camera}/>
-      <div class="panels"><Status report={report}/></div>
+      <div class="panels">
+        <LidCard story={report.story} paint={report.followed_paint}/>
+        <Status report={report}/>
+      </div>
     }
     <div class="toolbar">
       <p class="hint">{editor.tool.hint}</p>

@@ -1,8 +1,10 @@
 import shading { Vec2, vec2 }
 import test_tabs { css, open_tab, wait }
+import ./ledger { Tin }
 import ./loads { Load }
 import ./mumbai { District }
 import ./network { Carrier }
+import ./story { Story }
 import ./stowage
 import ./viewer { Viewer, between, is_near }
 
@@ -13,16 +15,9 @@ const road: u32 = 0x5f5044
 const alarm: u32 = 0xff5a4d
 const crate_slats: u32 = 0xa9794a
 
-// The world that a Viewer opens on.
-fn opening_world() -> World {
-  var world = World()
-  world.advance(0)
-  world
-}
-
 test "the first screen shows the island, its links and its tins" {
   set_time_limit(5m)
-  (viewer, world) = (Viewer(), opening_world())
+  (viewer, world) = (Viewer(), World())
   (sea, land, forest) = (
     viewer.color_at(vec2(1300, 60)),
     viewer.color_at(vec2(845, 495)),
@@ -49,7 +44,7 @@ test "the first screen shows the island, its links and its tins" {
 
 test "the page tells the time, counts the tins, and labels each place with its mark" {
   set_time_limit(5m)
-  (viewer, traffic) = (Viewer(), opening_world().traffic)
+  (viewer, traffic) = (Viewer(), World().traffic)
   census = traffic.census()
   expect viewer.tab.is_visible("9:30 am") and viewer.tab.is_visible("Day 1")
   expect viewer.figure("In kitchens") == census.at_home.with_commas()
@@ -83,7 +78,7 @@ fn lone(world: World, carrier: Carrier) -> Load {
 
 test "close up, a carrier shows its crew or its cab, its crates, and their tins" {
   set_time_limit(10m)
-  world = opening_world()
+  world = World()
   parts: List<(Carrier, Vec2, u32)> = [
     (:bicycle, vec2(5.45, 0), 0xf6f1e7),
     (:handcart, vec2(0, 4.9), 0x0e0d10),
@@ -114,7 +109,7 @@ test "close up, a carrier shows its crew or its cab, its crates, and their tins"
 
 test "the colors separate by lunchtime, and mingle again by evening, and then night falls" {
   set_time_limit(10m)
-  (viewer, world) = (Viewer(), opening_world())
+  (viewer, world) = (Viewer(), World())
   doors = world.traffic.network.doors
   office_in = [District.andheri, District.worli, District.ballard].map(district => {
     office =
@@ -198,6 +193,44 @@ test "redrawing the links gives the places fresh marks" {
   viewer.tab.click("Reset the map")
   wait(200ms)
   expect (viewer.mark_of(:bkc), viewer.mark_of(:chembur)) == ("E", "■")
+}
+
+// The first tin that's still in its kitchen, in a lane that's well away from any sorting place.
+fn tin_at_home(world: World) -> Tin {
+  (network, lunches) = (world.traffic.network, world.city.lunches)
+  for tin, lunch in lunches {
+    is_remote = network.nearest_place(network.position(lunch.kitchen.door), within: 70) is none
+    if is_remote and not world.traffic.lids.shows_desk[tin] { return tin }
+  }
+
+  panic("the kitchens aren't empty yet")
+}
+
+test "a click on a tin shows its lid, and the camera can ride along with it" {
+  set_time_limit(10m)
+  var viewer = Viewer()
+  world = World()
+  first = Story(world.followed.tin, world.traffic)
+  expect viewer.tab.is_visible(first.whereabouts) and viewer.tab.is_visible(first.decision)
+  expect viewer.tab.texts(css(".lid .read")) == [first.marks[first.reading else -1]]
+
+  tin = tin_at_home(world)
+  (at, story) = (world.layout.position_of(tin, world.traffic), Story(tin, world.traffic))
+  viewer.zoom_in(at, 20)
+  viewer.tap(at)
+  expect viewer.tab.texts(css(".lid .code span")) == story.marks
+  expect viewer.tab.texts(css(".lid .seat")) == ["{world.city.lunches[tin].kitchen.seat + 1}"]
+  expect viewer.tab.is_visible(story.whereabouts)
+
+  // Later it's far from home, and still in the middle of the window, in its white ring.
+  viewer.tab.click("Ride along")
+  viewer.run("Fast", 3s)
+  viewer.look()
+  expect not viewer.tab.is_visible(story.whereabouts)
+  paint = world.paints[world.city.lunches[tin].desk.door]
+  expect viewer.paints_around(viewer.camera.center, reach: 1) == [paint]
+  expect viewer.colors_around(viewer.camera.center + vec2(0.46, 0), 1)
+    .any(color => is_near(color, 0xfff6e0))
 }
 
 test "a browser with no GPU is told so" {

@@ -1,10 +1,10 @@
 // The part of the map that the window shows.
-import shading { Camera2d, Vec2, clamp, vec2 }
+import shading { Camera2d, Vec2, clamp, exp, vec2 }
 import extra/gestures { Motion }
 import ./mumbai { map_size }
 
 // At this many pixels to each of the map's units, the marks on a lid are easy to read.
-pub const closest_scale: F32 = 140
+const closest_scale: F32 = 140
 
 // `window` is in CSS pixels. At a `zoom` of 1, the whole map just fits in it.
 pub data Camera { window: Vec2 = map_size, center: Vec2 = map_size / 2, zoom: F32 = 1 }
@@ -14,7 +14,7 @@ fn Camera.fitting_scale(self) -> F32 { min(@window.x / map_size.x, @window.y / m
 // Pixels for each of the map's units.
 pub fn Camera.scale(self) -> F32 { @fitting_scale() * @zoom }
 
-pub fn Camera.closest_zoom(self) -> F32 { max(closest_scale / @fitting_scale(), 1) }
+pub fn Camera.zoom_for(self, scale: F32) -> F32 { max(scale / @fitting_scale(), 1) }
 
 pub fn Camera.to_map(self, pixel: Vec2) -> Vec2 { @center + (pixel - @window / 2) / @scale() }
 
@@ -29,8 +29,20 @@ pub fn Camera.frame(self) -> Camera2d {
 pub fn Camera.follow(edit self, motion: Motion) {
   pointer = vec2(F32(motion.x), F32(motion.y))
   held = @to_map(pointer - vec2(F32(motion.dx), F32(motion.dy)))
-  @zoom = clamp(@zoom * F32(motion.scale), 1, @closest_zoom())
+  @zoom = clamp(@zoom * F32(motion.scale), 1, @zoom_for(closest_scale))
   @center = on_map(@center + held - @to_map(pointer))
+}
+
+// Going all the way out also brings the map back to the middle.
+pub fn Camera.glide_to_zoom(edit self, zoom: F32, seconds: F32) {
+  share = 1 - exp(-seconds * 2.5)
+  @zoom *= (zoom / @zoom).pow(share)
+  if zoom == 1 { @center = @center.mix(map_size / 2, share / @zoom) }
+}
+
+// Keeps pace with something that has just moved, and closes in on it.
+pub fn Camera.glide_with(edit self, before: Vec2, now: Vec2, seconds: F32) {
+  @center = now + (@center - before) * exp(-seconds * 6)
 }
 
 pub fn on_map(at: Vec2) -> Vec2 { at.max(Vec2.zero()).min(map_size) }

@@ -119,3 +119,13 @@ pub fn Layout.position_of(self, tin: Tin, traffic: Traffic) -> Vec2 {
   spot = traffic.ledger.spots[tin]
   @stands[spot.holder].place_of(u32(spot.slot), u32(traffic.lids.goal(tin).seat))
 }
+
+pub fn Layout.nearest_tin(self, at: Vec2, traffic: Traffic, within: F32) -> Tin? {
+  var nearest: Tin? = none, least = within
+  for tin in 0..traffic.ledger.spots.size {
+    distance = (@position_of(tin, traffic) - at).length()
+    if distance < least { (nearest, least) = (tin, distance) }
+  }
+
+  nearest
+}

@@ -1,6 +1,7 @@
 // What the page says about the world, as plain values.
 import ./signs
 import ./sorting { Site }
+import ./story { Story }
 import ./traffic { Census, Score }
 import ./world { World }
 import ./yards
@@ -10,7 +11,15 @@ import ./yards
 pub data Label { sign: Text?, paint: u32, cut_off: Int }
 
 // `longest_code` counts the marks that sorters read, which leaves out the number of the seat.
-pub data Report { tick: Int, census: Census, score: Score, longest_code: Int, labels: List<Label> }
+pub data Report {
+  tick: Int,
+  census: Census,
+  score: Score,
+  longest_code: Int,
+  labels: List<Label>,
+  story: Story,
+  followed_paint: u32,
+}
 
 pub fn Report.new(world: World) -> Report {
   traffic = world.traffic
@@ -20,6 +29,8 @@ pub fn Report.new(world: World) -> Report {
     score: traffic.score,
     longest_code: traffic.yards.hierarchy.nodes.map(node => node.tier()).max() else 0,
     labels: List.filled_by(traffic.network.places.size, place => label(world, place)),
+    story: Story(world.followed.tin, traffic),
+    followed_paint: world.paints[traffic.lids.lunches[world.followed.tin].desk.door],
   }
 }
 

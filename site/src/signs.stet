@@ -22,4 +22,18 @@ pub fn sign_index(position: Int, mark: Mark) -> Int {
 
 pub fn for_place(position: Int, mark: Mark) -> Text { signs[sign_index(position, mark)] }
 
+pub fn door_number(mark: Mark) -> Int { mark + 1 }
+
+// The last mark on a lid is its door's.
+pub fn for_lid(lid: [Mark]) -> List<Text> {
+  List.filled_by(lid.size, position => {
+    if position == lid.size - 1 {
+      "{door_number(lid[position])}"
+    } else {
+      for_place(position, lid[position])
+    }
+  })
+}
+
+expect for_lid([2, 1, 40]) == ["■", "B", "41"]
 expect [for_place(0, 1), for_place(1, 0), for_place(2, 0), for_place(2, 15)] == ["▲", "A", "a", "●"]

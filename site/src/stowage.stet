@@ -1,6 +1,6 @@
 // How tins are arranged in whatever holds them. The GPU uses this to draw them, and the CPU to find
 // the one under the pointer.
-import shading { Vec2, direction, sqrt, vec2 }
+import shading { Vec2, direction, exp, random, sqrt, vec2 }
 
 // A building is made of square rooms, each with five rows of five seats.
 pub const seat_pitch: F32 = 0.86
@@ -50,4 +50,15 @@ fn lane_room(house: u32) -> Vec2 {
 
 fn seat_offset(room: Vec2, seat: u32) -> Vec2 {
   room * room_pitch + (vec2(F32(seat % 5), F32(seat / 5 % 5)) - 2) * seat_pitch
+}
+
+// A tin that changes holders lags behind its new place, and then catches up. This is the share of
+// the lag that's left after some seconds. Each tin has its own pace, so a crate empties in a
+// stream.
+pub fn lag_left(tin: Int, seconds: F32) -> F32 { exp(-seconds * (4 + random(tin) * 9)) }
+
+// Each tin also swerves a little to one side.
+pub fn catch_up(lag: Vec2, tin: Int, left: F32) -> Vec2 {
+  swerve = (random(tin +% 1) - 0.5) * (1 - left) * 0.7
+  (lag + lag.perpendicular() * swerve) * left
 }

@@ -1,7 +1,7 @@
 // The whole delivery, a tick at a time: bicycles, handcarts and trains between the yards and doors.
 import ./clock
 import ./doorsteps { Doorstep }
-import ./ledger { Ledger }
+import ./ledger { Ledger, Tin }
 import ./lids { Lids, Lunch }
 import ./network { Carrier, Link, Network }
 import ./planner
@@ -135,4 +135,24 @@ pub fn Traffic.census(self) -> Census {
   }
 
   census
+}
+
+// A tin that's waiting with nowhere to go `to` is cut off.
+pub type Whereabouts =
+  | indoors(door: Site)
+  | waiting(at: Site, to: Site?)
+  | riding(Carrier, to: Site)
+
+pub fn Traffic.whereabouts(self, tin: Tin) -> Whereabouts {
+  holder = @ledger.spots[tin].holder
+  for trip in @trips {
+    if trip.crates.has(holder) { return :riding(trip.carrier, to: trip.to) }
+  }
+
+  for bay in @yards.bays {
+    if bay.heap == holder or bay.crates.has(holder) { return :waiting(at: bay.at, to: bay.to) }
+  }
+
+  doorstep = @doorsteps.first_where(step => step.delivered == holder or step.ready == holder)
+  :indoors(door: doorstep?.site else panic("a tin is in a holder that nobody has"))
 }

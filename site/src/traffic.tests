@@ -1,26 +1,6 @@
 import shading { vec2 }
 import ./ledger { Tin }
-import ./lids { Address }
-import ./network { Door, DoorKind, Place }
-
-const tin_count = 240
-
-// Five places in a row, with a door beside each but the middle one. Sites 5 and 6 are lanes, and 7
-// and 8 are offices. Each lane sends a quarter of the tins to each office.
-fn village() -> Traffic {
-  xs: List<F32> = [0, 100, 300, 500, 600]
-  places = xs.map(x => Place { name: "{x}", at: vec2(x, 0) })
-  links = List.filled_by(4, from => Link { from, to: from + 1 })
-  doors = [door(0, :lane), door(100, :lane), door(500, :office), door(600, :office)].list()
-  lunches = List.filled_by(tin_count, tin => Lunch {
-    kitchen: Address { door: 5 + tin / 120, seat: tin % 120 },
-    desk: Address { door: 7 + tin % 2, seat: tin / 2 },
-  })
-
-  Traffic(Network { places, links, doors }, lunches)
-}
-
-fn door(x: F32, kind: DoorKind) -> Door { Door { at: vec2(x, 30), facing: vec2(1, 0), kind } }
+import ./village { tin_count }
 
 // The door that each tin is at, leaving out those that aren't at one.
 fn doors_holding(traffic: Traffic) -> List<Site> {
@@ -82,7 +62,7 @@ fn are_all_home(traffic: Traffic) -> Bool {
 }
 
 test "each day, every tin is at its own desk for lunch, and in its own kitchen by evening" {
-  var traffic = village()
+  var traffic = village.traffic()
   for day in 1..=2 {
     run_until(edit traffic, day, 13)
     expect are_all_at_their_desks(traffic)
@@ -94,7 +74,7 @@ test "each day, every tin is at its own desk for lunch, and in its own kitchen b
 }
 
 test "an empty comes home by the stages that it went out by" {
-  var traffic = village(), stages = List<Text>()
+  var traffic = village.traffic(), stages = List<Text>()
   while traffic.tick < clock.at(19, 0) {
     traffic.step()
     trip = traffic.trips.first_where(trip => trip.crates.has(traffic.ledger.spots[0].holder))
@@ -109,7 +89,7 @@ test "an empty comes home by the stages that it went out by" {
 }
 
 test "tins that are cut off wait, and go on late once there's a way" {
-  var traffic = village()
+  var traffic = village.traffic()
   change(edit traffic, (edit network) => network.cut_link(3, 4))
   run_until(edit traffic, 1, 13)
   expect traffic.census() == Census { at_desks: 120, cut_off: 120 }
@@ -121,7 +101,7 @@ test "tins that are cut off wait, and go on late once there's a way" {
 }
 
 test "tins wait at their own door if no bicycle can reach it" {
-  var traffic = village()
+  var traffic = village.traffic()
   change(edit traffic, (edit network) => {
     for place in 0..2 { network.places[place].at = vec2(260, F32(place) * -20) }
   })
@@ -138,7 +118,7 @@ test "after any meddling, a mended network brings every tin to its desk and home
   steps: List<(u8, Meddling)>,
 ) {
   set_time_limit(120s)
-  var traffic = village()
+  var traffic = village.traffic()
   for (ticks, meddling) in steps {
     for _ in 0..ticks { checked_step(edit traffic) }
     change(edit traffic, (edit network) => match meddling {
@@ -148,7 +128,7 @@ test "after any meddling, a mended network brings every tin to its desk and home
     })
   }
 
-  traffic.change_network(village().network)
+  traffic.change_network(village.traffic().network)
   day = clock.day(traffic.tick) + 2
   run_until(edit traffic, day, 13)
   expect are_all_at_their_desks(traffic)

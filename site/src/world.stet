@@ -1,6 +1,8 @@
 // The city as time passes in it.
+import shading { Vec2 }
 import ./city { City }
 import ./clock
+import ./follower { Follower }
 import ./layout { Layout }
 import ./network { Network }
 import ./paints
@@ -16,7 +18,8 @@ const opening_time = clock.at(9, 30)
 pub type World {
   pub readonly city: City,
   pub readonly traffic: Traffic,
-  pub readonly layout: Layout = Layout(),
+  pub readonly layout: Layout,
+  pub readonly followed: Follower,
   pub readonly paints: List<u32>,
   pub readonly version: Int = 0,
   pub readonly handling_seconds: F32 = 0,
@@ -27,7 +30,22 @@ pub fn World.new() -> World {
   built = city.build()
   var traffic = Traffic(built.network, built.lunches)
   while traffic.tick < opening_time { traffic.step() }
-  World { city: built, paints: paints.for_sites(traffic.network, traffic.yards.hierarchy), traffic }
+
+  var layout = Layout()
+  layout.update(traffic, 0, 0)
+  World {
+    city: built,
+    paints: paints.for_sites(traffic.network, traffic.yards.hierarchy),
+    followed: Follower(follower.most_interesting(traffic), traffic, layout),
+    layout,
+    traffic,
+  }
+}
+
+// Follows the tin that's nearest to a point, if there's one within this distance.
+pub fn World.follow_tin_near(edit self, at: Vec2, within: F32) {
+  tin = @layout.nearest_tin(at, @traffic, within) else return
+  @followed = Follower(tin, @traffic, @layout)
 }
 
 // Takes up the plan's places and links, if they've changed.
@@ -51,6 +69,7 @@ pub fn World.advance(edit self, seconds: F32, pace: F32 = 1) {
   // While the clock is stopped, whatever is in midair still comes to rest.
   @handling_seconds = if pace == 0 { seconds } else { seconds * pace }
   @layout.update(@traffic, @part_tick, @handling_seconds)
+  @followed.update(@traffic, @layout, @handling_seconds)
 }
 
 // The clock hurries while nothing is on the way: a little through lunch, and a lot through the

@@ -1,7 +1,8 @@
 // The rings and lines that are drawn over the map, to show what the pointer is on and what's wrong.
 import gpu
 import graphics { RenderPass }
-import shading { Quad, Rgba, Vec2, abs, fract, srgb }
+import shading { Quad, Rgba, Vec2, abs, black, fract, srgb }
+import ../follower { Follower }
 import ../geometry { to_segment }
 import ../network { Link, Network, bicycle_range }
 import ../sorting { Site }
@@ -85,3 +86,23 @@ pub fn for_cut_off(traffic: Traffic, look: Look) -> List<Outline> {
 
   rings
 }
+
+// A ring around the followed tin, and a thread along the rest of its route.
+pub fn for_followed(followed: Follower, traffic: Traffic, look: Look) -> List<Outline> {
+  radius = max(8 * look.point, 0.46)
+  var outlines: List<Outline> = [
+    Outline { ..ring(followed.at, radius, color: black.with_alpha(0.85)), width: 6 },
+    ring(followed.at, radius),
+  ]
+
+  if traffic.whereabouts(followed.tin) is :indoors(_) { return outlines }
+
+  stops = follower.sites_ahead(followed.tin, traffic).map(site => traffic.network.position(site))
+  outlines.insert(0, thread(followed.at + (stops[0] - followed.at).normalize_or_zero() * radius, stops[0]))
+  for stage in 1..stops.size { outlines.insert(0, thread(stops[stage - 1], stops[stage])) }
+
+  goal = traffic.network.position(traffic.lids.goal(followed.tin).door)
+  outlines + [ring(goal, 14, color: chalk.with_alpha(0.7))]
+}
+
+fn thread(from: Vec2, to: Vec2) -> Outline { Outline { from, to, width: 1.4, color: chalk.with_alpha(0.7) } }

@@ -35,6 +35,7 @@ pub fn Scene.draw(
   frame = Frame.new(canvas)
   look = Look(camera.frame().size.x / F32(frame.width), 1 / camera.scale(), @seconds, world.hour())
   outlines = highlights.for_cut_off(world.traffic, look)
+    + highlights.for_followed(world.followed, world.traffic, look)
     + highlights.for_aim(aim, world.traffic.network, look)
   frame.render_to_screen(black, (edit pass) => {
     pass.camera = camera.frame()

@@ -2,7 +2,7 @@
 import gpu
 import graphics { RenderPass }
 import math { tau }
-import shading { Rgb, Vec2, direction, exp, mix, random }
+import shading { Rgb, Vec2, direction, mix }
 import ../lids { Lunch }
 import ../stowage { Stand }
 import ../traffic { Traffic }
@@ -62,10 +62,8 @@ pub fn Tins.update(edit self, world: World, stands: gpu.Buffer<Stand>, paints: g
     )
     if entry != sprite.entry { sprite.lag = sprite.at - target }
 
-    // Each tin goes at its own pace and swerves a little, so a crate empties in a stream.
-    remaining = if is_first { 0 } else { exp(-seconds * (4 + random(tin) * 9)) }
-    swerve = (random(tin +% 1) - 0.5) * (1 - remaining) * 0.7
-    sprite.lag = (sprite.lag + sprite.lag.perpendicular() * swerve) * remaining
+    remaining = if is_first { 0 } else { stowage.lag_left(tin, seconds) }
+    sprite.lag = stowage.catch_up(sprite.lag, tin, remaining)
     sprite.entry = entry
     sprite.at = target + sprite.lag
     sprite.radius = mix(stand.tin_radius(), sprite.radius, remaining)

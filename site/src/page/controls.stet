@@ -1,14 +1,18 @@
 // What the pointer does on the map.
 import shading { Vec2, vec2 }
-import extra/gestures { Pointers }
+import extra/gestures { Motion, Pointers }
 import ../camera { Camera }
 import ../draw/highlights { Aim }
 import ../network { Link }
 import ../sorting { Site }
+import ../world { World }
 import ./editor
 
 // A place or a link can be picked up from this many pixels away.
 const reach: F32 = 20
+
+// Pixels to a unit of the map, at which a whole handcart fits in the window.
+const riding_scale: F32 = 9
 
 // A place that's held keeps its `offset` from the pointer, so that it doesn't jump.
 type Grip = free | moving(place: Site, offset: Vec2) | linking(from: Site)
@@ -16,6 +20,18 @@ type Grip = free | moving(place: Site, offset: Vec2) | linking(from: Site)
 pub var camera = Camera {}
 var pointers = Pointers()
 var grip = Grip.free
+
+// While this is true, the camera stays on the followed tin.
+pub var is_riding = false
+
+// The camera glides to this zoom, until the user takes over.
+var wanted_zoom: F32? = none
+
+// Where the followed tin was at the last frame.
+var ridden = Vec2.zero()
+
+// A point of the map where the user has asked for a tin.
+var tapped: Vec2? = none
 
 // Where the pointer is in the window, unless it has left.
 var pixel: Vec2? = none
@@ -78,7 +94,7 @@ pub fn move(event: PointerEvent) {
   at = track(event)
   motion = @pointers.move(event) else return
   match @grip {
-    :free => @camera.follow(motion)
+    :free => steer(motion)
     :moving(place, offset) => editor.move_place(place, at + offset)
     :linking(_) => {}
   }
@@ -93,6 +109,7 @@ pub fn lift(event: PointerEvent) {
     if to != from { editor.draw_link(from, to) }
   }
 
+  if is_tap and editor.tool == :move and @grip == :free { @tapped = at }
   if is_tap and editor.tool == :cut and link_near(at) is some(link) { editor.cut_link(link) }
   let_go()
 }
@@ -114,4 +131,28 @@ fn let_go() {
   editor.finish_move()
 }
 
-pub fn turn_wheel(event: PointerEvent) { @camera.follow(gestures.wheel(event, always_zooms: true)) }
+pub fn turn_wheel(event: PointerEvent) { steer(gestures.wheel(event, always_zooms: true)) }
+
+// Dragging the map ends a ride, but zooming doesn't.
+pub fn steer(motion: Motion) {
+  @wanted_zoom = none
+  if motion.scale == 1 { @is_riding = false }
+  @camera.follow(motion)
+}
+
+pub fn toggle_ride() {
+  @is_riding = not @is_riding
+  @wanted_zoom = if @is_riding { max(@camera.zoom, @camera.zoom_for(riding_scale)) } else { 1 }
+}
+
+// Called at each frame, to pass a tap to the world and to move the camera.
+pub fn update(edit world: World, seconds: F32) {
+  if @tapped is some(at) {
+    world.follow_tin_near(at, within: max(reach / @camera.scale(), 0.5))
+    (@tapped, @ridden) = (none, world.followed.at)
+  }
+
+  if @wanted_zoom is some(zoom) { @camera.glide_to_zoom(zoom, seconds) }
+  if @is_riding { @camera.glide_with(@ridden, world.followed.at, seconds) }
+  @ridden = world.followed.at
+}

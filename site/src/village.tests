@@ -1,0 +1,24 @@
+// A city that's small enough to follow every tin by hand.
+import shading { vec2 }
+import ./lids { Address, Lunch }
+import ./network { Door, DoorKind, Link, Network, Place }
+import ./traffic { Traffic }
+
+pub const tin_count = 240
+
+// Five places in a row, with a door beside each but the middle one. Sites 5 and 6 are lanes, and 7
+// and 8 are offices. Each lane sends half of its tins to each office.
+pub fn traffic() -> Traffic {
+  xs: List<F32> = [0, 100, 300, 500, 600]
+  places = xs.map(x => Place { name: "P{x}", at: vec2(x, 0) })
+  links = List.filled_by(4, from => Link { from, to: from + 1 })
+  doors = [door(0, :lane), door(100, :lane), door(500, :office), door(600, :office)].list()
+  lunches = List.filled_by(tin_count, tin => Lunch {
+    kitchen: Address { door: 5 + tin / 120, seat: tin % 120 },
+    desk: Address { door: 7 + tin % 2, seat: tin / 2 },
+  })
+
+  Traffic(Network { places, links, doors }, lunches)
+}
+
+fn door(x: F32, kind: DoorKind) -> Door { Door { at: vec2(x, 30), facing: vec2(1, 0), kind } }
