@@ -8,7 +8,7 @@ canvas.aiming { cursor: pointer; }
 
 main {
   --ink: #f4ecdc;
-  --glass: rgb(9 20 31 / 0.8);
+  --glass: rgb(9 20 31 / 0.88);
   --edge: rgb(244 236 220 / 0.14);
   --alarm: #ff5a4d;
   color: var(--ink);
@@ -18,7 +18,7 @@ main {
 }
 
 /* The title */
-.title { position: fixed; top: 0.8em; left: 1.3em; pointer-events: none; text-shadow: 0 1px 6px #06141f; }
+.title { position: fixed; top: 0; left: 0; padding: 0.6em 1.2em; border-radius: 0 0 0.8em; background: rgb(10 34 51 / 0.85); pointer-events: none; }
 .title h1 { margin: 0; font: italic 600 1.75em/1.1 Georgia, "Liberation Serif", serif; letter-spacing: 0; }
 .title p { margin: 0.1em 0 0; font-size: 1em; color: #a9c0ca; }
 
@@ -71,4 +71,5 @@ main {
 .toolbar > * { pointer-events: auto; }
 .toolbar .segmented { background: var(--glass); border: 1px solid var(--edge); }
 main button[aria-pressed="true"] { color: #14121a; background: var(--ink); }
-.toolbar .hint { flex-basis: 100%; margin: 0; text-align: center; color: #c5d6dc; text-shadow: 0 1px 4px #06141f, 0 0 8px #06141f; pointer-events: none; }
+.toolbar .hint { flex-basis: 100%; margin: 0; text-align: center; pointer-events: none; }
+.hint span { padding: 0.2em 0.7em; border-radius: 1em; color: #c5d6dc; background: rgb(10 34 51 / 0.85); }

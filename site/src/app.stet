@@ -86,7 +86,7 @@ view Page() {
       </div>
     }
     <div class="toolbar">
-      <p class="hint">{editor.tool.hint}</p>
+      <p class="hint"><span>{editor.tool.hint}</span></p>
       <ToolButtons on.choose={controls.choose_tool(value)}/>
       <HistoryButtons/>
       <PaceButtons/>

@@ -13,6 +13,7 @@ with test_tabs
 const ballast: u32 = 0x201e24
 const road: u32 = 0x5f5044
 const alarm: u32 = 0xff5a4d
+const ink: u32 = 0x17131c
 const crate_slats: u32 = 0xa9794a
 
 test "the first screen shows the island, its links and its tins" {
@@ -231,6 +232,33 @@ test "a click on a tin shows its lid, and the camera can ride along with it" {
   expect viewer.paints_around(viewer.camera.center, reach: 1) == [paint]
   expect viewer.colors_around(viewer.camera.center + vec2(0.46, 0), 1)
     .any(color => is_near(color, 0xfff6e0))
+}
+
+test "closer still, each lid shows its own marks" {
+  set_time_limit(10m)
+  var viewer = Viewer()
+  world = World()
+
+  // These two share a crate, and their codes begin with a disc and with a cross.
+  tins = world.traffic.ledger.contents[world.traffic.ledger.spots[world.followed.tin].holder]
+  lids = ["●", "✚"].map(sign => {
+    tin = tins.first_where(tin => {
+      marks = Story(tin, world.traffic).marks
+      marks.size == 3 and marks[0] == sign
+    })
+
+    world.layout.position_of(tin else panic("the crate is well mixed"), world.traffic)
+  })
+
+  for index, lid in lids {
+    viewer.zoom_in(lid, 130)
+    viewer.look()
+    sign = lid + vec2(-0.232, -0.33) * 0.3
+    expect is_near(viewer.color_at(sign), ink)
+    expect is_near(viewer.color_at(sign + vec2(0.028, 0.028)), ink) == (index == 0)
+    expect viewer.colors_around(lid + vec2(0, 0.06), 4).any(color => is_near(color, ink))
+    expect viewer.paints_around(lid + vec2(0.22, 0), reach: 0).size == 1
+  }
 }
 
 test "a browser with no GPU is told so" {

@@ -43,14 +43,14 @@ pub fn Layout.update(edit self, traffic: Traffic, part_tick: F32, seconds: F32) 
   easing = 1 - exp(-seconds * carrying_rate)
   for bay in traffic.yards.bays { @lay_out_bay(bay, traffic, easing) }
 
-  @loads = traffic.trips.map(
-    trip => Load(trip, traffic.network, F32(traffic.tick - trip.start) + part_tick)
-  )
+  @loads.clear()
   for index, trip in traffic.trips {
-    load = copy @loads[index]
+    load = Load(trip, traffic.network, F32(traffic.tick - trip.start) + part_tick, index)
     for slot, crate in trip.crates {
       @carry(crate, load.crate_stand(slot), traffic, max(easing, load.loaded.powi(3)))
     }
+
+    @loads.push(load)
   }
 }
 
@@ -68,7 +68,7 @@ fn Layout.lay_out_bay(edit self, bay: Bay, traffic: Traffic, easing: F32) {
     some(_) => vec2(10 + radius * 0.6, -9 - radius * 0.8)
   }
 
-  @stands[bay.heap] = Stand { at: center + heap.rotate(facing) }
+  @stands[bay.heap] = Stand { at: center + heap.rotate(facing), layer: 0.15 }
   for index, crate in bay.crates {
     offset = if bay.to is none {
       ring_around(index, radius)
@@ -78,7 +78,7 @@ fn Layout.lay_out_bay(edit self, bay: Bay, traffic: Traffic, easing: F32) {
 
     @carry(
       crate,
-      Stand { at: center + offset.rotate(facing), facing, arrangement: :crate },
+      Stand { at: center + offset.rotate(facing), facing, arrangement: :crate, layer: 0.2 },
       traffic,
       easing,
     )

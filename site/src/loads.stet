@@ -19,10 +19,10 @@ table shape_of(carrier: Carrier) -> Shape {
 data Shape { abreast: Int, keep_left: F32, short_by: F32 }
 
 // The middle of a carrier. `loaded` goes from 0 to 1 while it stands at the platform.
-pub data Load { at: Vec2, facing: Vec2, carrier: Carrier, crates: Int, loaded: F32 }
+pub data Load { at: Vec2, facing: Vec2, carrier: Carrier, crates: Int, loaded: F32, layer: F32 }
 
-// The trip started `elapsed` ticks ago.
-pub fn Load.new(trip: Trip, network: Network, elapsed: F32) -> Load {
+// The trip started `elapsed` ticks ago. It passes over the `earlier` trips that are still going.
+pub fn Load.new(trip: Trip, network: Network, elapsed: F32, earlier: Int) -> Load {
   (from, to) = (network.position(trip.from), network.position(trip.to))
   facing = (to - from).normalize() else vec2(1, 0)
   shape = shape_of(trip.carrier)
@@ -38,6 +38,7 @@ pub fn Load.new(trip: Trip, network: Network, elapsed: F32) -> Load {
     carrier: trip.carrier,
     crates: trip.crates.size,
     loaded: saturate(elapsed / loading_ticks),
+    layer: 0.3 + F32(earlier) * 1e-5,
   }
 }
 
@@ -63,5 +64,6 @@ pub fn Load.crate_stand(self, index: Int) -> Stand {
     at: @coach_position(row / rows) + offset.rotate(@facing),
     facing: @facing,
     arrangement: :crate,
+    layer: @layer + 3e-6,
   }
 }

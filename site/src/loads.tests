@@ -11,7 +11,7 @@ fn train_at(elapsed: F32, crates: Size) -> Load {
     end: 157,
   }
 
-  Load(trip, Network { places, links: [], doors: [] }, elapsed)
+  Load(trip, Network { places, links: [], doors: [] }, elapsed, 0)
 }
 
 test "a train stands while it's loaded, and then runs along the left-hand track" {

@@ -16,11 +16,13 @@ const golden_angle: F32 = 2.399963
 
 pub type Arrangement = lane | office | heap | crate
 
-// Where a holder is, and which way it's turned.
+// Where a holder is, and which way it's turned. It hides what has a lower `layer`, which runs from
+// 0 to 1.
 pub data Stand {
   at: Vec2 = Vec2.zero(),
   facing: Vec2 = vec2(1, 0),
   arrangement: Arrangement = :heap,
+  layer: F32 = 0.1,
 }
 
 // Indoors a tin goes by its seat, and elsewhere by its slot.

@@ -108,7 +108,15 @@ fn Building.roof(self, at: Vec2, look: Look) -> Rgba {
     return look.paint(transparent, leaves * look.light * (0.6 + noise(at * 0.9) * 0.5), to_crown)
   }
 
-  slope: F32 = if at.y > 0 { 0.8 } else { 1.05 }
-  roof = if chance < 0.58 { tiled_roof * slope } else { flat_roof * (0.75 + shade * 0.4) }
-  look.paint(transparent, roof * look.light, to_box(at, @half_size(), 0.2))
+  // A tiled roof has a ridge, and a flat one has a parapet and a water tank.
+  edge = to_box(at, @half_size(), 0.2)
+  if chance < 0.58 {
+    slope: F32 = if at.y > 0 { 0.8 } else { 1.05 }
+    tiles = 1 + (fract(at.x * 1.6) - 0.5) * 0.4 * look.detail(0.6)
+    return look.paint(transparent, tiled_roof * look.light * slope * tiles, edge)
+  }
+
+  concrete = flat_roof * look.light * (0.75 + shade * 0.4)
+  terrace = look.paint(look.paint(transparent, concrete * 1.35, edge), concrete * 0.9, edge + 0.35)
+  look.paint(terrace, concrete * 0.35, (at - vec2(shade * 4 - 2, 1.2)).length() - 0.75)
 }

@@ -1,13 +1,14 @@
 // The bicycles, handcarts and trains, and the crates that they carry.
 import gpu
 import graphics { RenderPass }
-import shading { Quad, Rgb, Rgba, Vec2, abs, black, sin, smoothstep, srgb, transparent, vec2 }
+import shading { Rgb, Rgba, Vec2, abs, fract, sin, smoothstep, srgb, transparent, vec2 }
 import ../geometry { to_box, to_segment }
 import ../layout { Layout }
 import ../loads { Load }
 import ../network { Carrier }
 import ../stowage { Stand, crate_half_size }
-import ./look { Look, seen_from }
+import ./layers
+import ./look { Look }
 
 const slats = srgb(0xa9794a)
 const crate_floor = srgb(0x1c1410)
@@ -22,24 +23,21 @@ const cab = srgb(0x8c2f4b)
 const headlamp = srgb(0xffe9a8)
 
 // A bicycle, a handcart, or one coach of a train. It fades in as it's `loaded`.
-pub data Vehicle { at: Vec2, facing: Vec2, carrier: Carrier, is_in_front: Bool, loaded: F32 }
+pub data Vehicle { stand: Stand, carrier: Carrier, is_in_front: Bool, loaded: F32 }
 
 pub fn draw(edit pass: RenderPass, layout: Layout, look: Look) {
-  pass.draw_quads(
+  layers.draw(
+    edit pass,
     gpu.Buffer.of(layout.loads.flat_map(vehicles)),
-    :premultiplied,
-    vehicle => facing_quad(vehicle.at, vehicle.facing, vehicle.reach()),
-    (pixel, vehicle) => vehicle.color_at(
-      seen_from(pixel.position_2d(), vehicle.at, vehicle.facing),
-      look,
-    ),
+    vehicle => (vehicle.stand, vehicle.reach()),
+    (at, vehicle) => vehicle.color_at(at, look),
   )
-  pass.draw_quads(
+  layers.draw(
+    edit pass,
     gpu.Buffer.of(layout.crates.map(crate => layout.stands[crate])),
-    :premultiplied,
-    crate => facing_quad(crate.at, crate.facing, crate_half_size + look.pixel),
-    (pixel, crate) => {
-      edge = to_box(seen_from(pixel.position_2d(), crate.at, crate.facing), crate_half_size, 0.12)
+    crate => (crate, crate_half_size + look.pixel),
+    (at, _) => {
+      edge = to_box(at, crate_half_size, 0.12)
       look.paint(look.paint(transparent, slats * look.light, edge), crate_floor, edge + 0.2)
     },
   )
@@ -47,16 +45,11 @@ pub fn draw(edit pass: RenderPass, layout: Layout, look: Look) {
 
 fn vehicles(load: Load) -> List<Vehicle> {
   List.filled_by(load.coaches(), coach => Vehicle {
-    at: load.coach_position(coach),
-    facing: load.facing,
+    stand: Stand { at: load.coach_position(coach), facing: load.facing, layer: load.layer },
     carrier: load.carrier,
     is_in_front: coach == 0,
     loaded: load.loaded,
   })
-}
-
-fn facing_quad(center: Vec2, facing: Vec2, reach: Vec2) -> Quad {
-  Quad { center, across: facing * reach.x, down: facing.perpendicular() * reach.y }
 }
 
 fn Vehicle.reach(self) -> Vec2 {
@@ -71,7 +64,7 @@ fn Vehicle.reach(self) -> Vec2 {
 fn Vehicle.color_at(self, at: Vec2, look: Look) -> Rgba {
   color = match @carrier {
     :bicycle => bicycle(at, look)
-    :handcart => handcart(at, @at.x + @at.y, look)
+    :handcart => handcart(at, @stand.at.dot(@stand.facing), look)
     :train => coach(at, @is_in_front, look)
   }
 
@@ -90,7 +83,8 @@ fn bicycle(at: Vec2, look: Look) -> Rgba {
 fn handcart(at: Vec2, stride: F32, look: Look) -> Rgba {
   mirrored = vec2(at.x, abs(at.y))
   var color = look.paint(transparent, tire, to_box(mirrored - vec2(0, 4.9), vec2(4, 0.45), 0.3))
-  color = look.paint(color, planks * look.light, to_box(at, vec2(14.3, 4.2), 0.4))
+  grain = 1 + (fract(at.y * 0.7) - 0.5) * 0.5 * look.detail(1.4)
+  color = look.paint(color, planks * look.light * grain, to_box(at, vec2(14.3, 4.2), 0.4))
   color = look.paint(
     color,
     slats * look.light,
@@ -120,7 +114,7 @@ fn porter(under: Rgba, at: Vec2, look: Look) -> Rgba {
 
 fn coach(at: Vec2, is_in_front: Bool, look: Look) -> Rgba {
   body = to_box(at, vec2(11.1, 8.3), 1)
-  var color = black.with_alpha(smoothstep(1.6, -0.5, body) * 0.6)
+  var color = transparent
   if is_in_front {
     nose = to_box(at - vec2(10, 0), vec2(7, 8.3), 5)
     color = look.paint(color, cab * look.light, nose)

@@ -98,11 +98,16 @@ pub fn for_followed(followed: Follower, traffic: Traffic, look: Look) -> List<Ou
   if traffic.whereabouts(followed.tin) is :indoors(_) { return outlines }
 
   stops = follower.sites_ahead(followed.tin, traffic).map(site => traffic.network.position(site))
-  outlines.insert(0, thread(followed.at + (stops[0] - followed.at).normalize_or_zero() * radius, stops[0]))
+  outlines.insert(
+    0,
+    thread(followed.at + (stops[0] - followed.at).normalize_or_zero() * radius, stops[0]),
+  )
   for stage in 1..stops.size { outlines.insert(0, thread(stops[stage - 1], stops[stage])) }
 
   goal = traffic.network.position(traffic.lids.goal(followed.tin).door)
   outlines + [ring(goal, 14, color: chalk.with_alpha(0.7))]
 }
 
-fn thread(from: Vec2, to: Vec2) -> Outline { Outline { from, to, width: 1.4, color: chalk.with_alpha(0.7) } }
+fn thread(from: Vec2, to: Vec2) -> Outline {
+  Outline { from, to, width: 1.4, color: chalk.with_alpha(0.7) }
+}

@@ -2,12 +2,17 @@
 import gpu
 import graphics { RenderPass }
 import math { tau }
-import shading { Rgb, Vec2, direction, mix }
+import shading { Rgb, Rgba, Vec2, direction, mix, random, saturate, smoothstep, srgb }
 import ../lids { Lunch }
 import ../stowage { Stand }
 import ../traffic { Traffic }
 import ../world { World }
+import ./layers
+import ./lettering { Lettering }
 import ./look { Look }
+
+const steel = srgb(0xd5dae2)
+const ink = srgb(0x17131c)
 
 // A lunch's two addresses, in numbers that are quick on a GPU.
 pub data Owner { kitchen_door: u32, kitchen_seat: u32, desk_door: u32, desk_seat: u32 }
@@ -20,6 +25,7 @@ pub data Sprite {
   entry: Entry = Entry { holder: 0, slot: 0, shows_desk: false },
   at: Vec2 = Vec2.zero(),
   lag: Vec2 = Vec2.zero(),
+  layer: F32 = 0,
   radius: F32 = 0,
   color: Rgb = shading.black,
 }
@@ -29,6 +35,7 @@ pub type Tins {
   owners: gpu.Buffer<Owner>,
   entries: gpu.Buffer<u32>,
   sprites: gpu.Buffer<Sprite>,
+  lettering: Lettering,
   version: Int? = none,
 }
 
@@ -44,6 +51,7 @@ pub fn Tins.new(lunches: [Lunch]) -> Tins {
     owners: gpu.Buffer.of(owners),
     entries: gpu.Buffer.of(List<u32>()),
     sprites: gpu.Buffer.filled_by(lunches.size, _ => Sprite {}),
+    lettering: Lettering(),
   }
 }
 
@@ -51,6 +59,7 @@ pub fn Tins.update(edit self, world: World, stands: gpu.Buffer<Stand>, paints: g
   (is_first, seconds) = (@version is none, world.handling_seconds)
   if replace(edit @version, world.version) != world.version {
     @entries = entry_words(world.traffic)
+    @lettering.repaint(world.traffic.yards.hierarchy)
   }
 
   @sprites.each((tin, edit sprite) => {
@@ -66,6 +75,9 @@ pub fn Tins.update(edit self, world: World, stands: gpu.Buffer<Stand>, paints: g
     sprite.lag = stowage.catch_up(sprite.lag, tin, remaining)
     sprite.entry = entry
     sprite.at = target + sprite.lag
+
+    // A tin that's being handed across a yard passes over everything.
+    sprite.layer = if sprite.lag.length() > 0.3 { 0.9 } else { stand.layer + 3e-6 }
     sprite.radius = mix(stand.tin_radius(), sprite.radius, remaining)
     sprite.color = paints.items()[owner.desk_door].mix(sprite.color, remaining)
   })
@@ -87,7 +99,10 @@ fn Entry.read(words: [u32], tin: u32) -> Entry {
   Entry { holder: first, slot: second / 2, shows_desk: second % 2 == 1 }
 }
 
-// Each tin is cut out of one triangle, and they're all drawn as a single mesh.
+// A corner of the triangle that a tin is cut out of. `on_lid` is in radii from the lid's middle.
+pub data Corner { on_lid: Vec2, radius: F32, color: Rgb, is_full: Bool, door: u32, seat: u32 }
+
+// They're all drawn as one mesh, which is much quicker than a quad for each.
 pub fn Tins.draw(self, edit pass: RenderPass, look: Look) {
   camera = pass.camera
   pass.draw(
@@ -96,24 +111,47 @@ pub fn Tins.draw(self, edit pass: RenderPass, look: Look) {
     1,
     :alpha,
     (vertex, _) => {
-      sprite = @sprites.items()[u32(vertex) / 3]
-
-      // From far off a tin is smaller than a pixel. It keeps a few to itself, or the colors would
-      // blur into gray.
-      radius = max(sprite.radius, look.point * 0.85)
-      corner = direction(F32(u32(vertex) % 3) * (tau / 3)) * 2
-      (
-        camera.project(sprite.at + corner * radius),
-        Corner { on_lid: corner, radius, color: sprite.color },
-      )
+      tin = u32(vertex) / 3
+      sprite = @sprites.items()[tin]
+      corner = sprite.corner(tin, u32(vertex) % 3, @owners.items()[tin], look)
+      (layers.project(camera, sprite.at + corner.on_lid * corner.radius, sprite.layer), corner)
     },
-    (_, corner, _) => {
-      edge = (corner.on_lid.length() - 1) * corner.radius
-      if edge > 0 { return none }
-      corner.color.with_alpha(mix(1, look.cover(edge + look.pixel / 2), look.detail(corner.radius)))
-    },
+    (_, corner, _) => corner.lid_color(@lettering, look),
+    depth: :test_and_write,
   )
 }
 
-// `on_lid` is measured in radii from the middle of the lid.
-pub data Corner { on_lid: Vec2, radius: F32, color: Rgb }
+fn Sprite.corner(self, tin: u32, index: u32, owner: Owner, look: Look) -> Corner {
+  // From far off a tin is smaller than a pixel. A packed one keeps a few pixels to itself, or the
+  // colors would blur into gray. Some are shaded, so that a mass of one color still has a grain.
+  least_radius = look.point * mix(0.85, 0.6, smoothstep(0.3, 0.4, @radius))
+  shade = max(random(tin) - 0.5, 0) * (1 - look.detail(@radius))
+  is_full = @entry.shows_desk
+  Corner {
+    on_lid: direction(F32(index) * (tau / 3)) * 2,
+    radius: max(@radius, least_radius),
+    color: @color * (1 - shade),
+    is_full,
+    door: if is_full { owner.desk_door } else { owner.kitchen_door },
+    seat: if is_full { owner.desk_seat } else { owner.kitchen_seat },
+  }
+}
+
+// A full tin's lid is painted, inside a steel rim. An empty's is turned over, so it's the reverse.
+fn Corner.lid_color(self, lettering: Lettering, look: Look) -> Rgba? {
+  (from_middle, pixel) = (@on_lid.length(), look.pixel / @radius)
+  if from_middle > 1 { return none }
+  if pixel > 0.5 { return @color.opaque() }
+
+  metal = steel * (0.8 - @on_lid.x * 0.2 - @on_lid.y * 0.35)
+  (face, rim) = if @is_full { (@color, metal * 0.7) } else { (metal, @color) }
+  rim_width: F32 = if @is_full { 0.11 } else { mix(0.16, 0.45, smoothstep(0.05, 0.2, pixel)) }
+  var color = face.mix(rim, saturate((from_middle - 1 + rim_width) / pixel + 0.5))
+  if pixel < 0.15 {
+    color =
+      color.mix(ink, lettering.ink(@on_lid, @door, @seat, pixel) * smoothstep(0.15, 0.1, pixel))
+  }
+
+  closeness = smoothstep(0.5, 0.22, pixel)
+  @color.mix(color, closeness).with_alpha(mix(1, saturate((1 - from_middle) / pixel), closeness))
+}
