@@ -2,12 +2,14 @@
 import browser
 import gpu
 import graphics
+import widgets/toasts
 import widgets/tooltips
 import ./draw/scene { Scene }
 import ./page/controls
 import ./page/editor { HistoryButtons, ToolButtons }
 import ./page/labels { Labels }
 import ./page/lid_card { LidCard }
+import ./page/news { MonsoonButton }
 import ./page/pace { PaceButtons }
 import ./page/status { Status }
 import ./report { Report }
@@ -56,12 +58,17 @@ fn play_until_gpu_is_lost(canvas: HTMLCanvasElement, edit world: World) {
     last_frame = now
     graphics.resize_to_display(canvas)
     controls.resize(canvas.client_width, canvas.client_height)
-    world.adopt(editor.plan)
+    world.adopt(editor.plan, has_monsoon: news.has_monsoon)
     world.advance(seconds, pace: pace.factor)
     controls.update(edit world, seconds)
-    @report = Report(world)
+    publish(Report(world))
     scene.draw(canvas, world, controls.camera, controls.aim, seconds)
   }
+}
+
+fn publish(take latest: Report) {
+  if @report is some(before) { news.announce(before, latest) }
+  @report = latest
 }
 
 view Page() {
@@ -90,11 +97,13 @@ view Page() {
       <ToolButtons on.choose={controls.choose_tool(value)}/>
       <HistoryButtons/>
       <PaceButtons/>
+      <div class="segmented"><MonsoonButton/></div>
     </div>
     <header class="title">
       <h1>"Lunch by Its Markings"</h1>
       <p>"100,000 tins cross Mumbai, and none has an address."</p>
     </header>
+    <toasts.ToastList/>
     <tooltips.Tooltips/>
     if @has_gpu == false {
       <p class="no-gpu" role="alert">"This page needs a browser that has WebGPU."</p>

@@ -108,7 +108,7 @@ test "close up, a carrier shows its crew or its cab, its crates, and their tins"
   }
 }
 
-test "the colors separate by lunchtime, and mingle again by evening, and then night falls" {
+test "the colors separate by lunchtime and mingle by evening, and then come night and the rain" {
   set_time_limit(10m)
   (viewer, world) = (Viewer(), World())
   doors = world.traffic.network.doors
@@ -120,6 +120,7 @@ test "the colors separate by lunchtime, and mingle again by evening, and then ni
 
   viewer.run("Fast", 15s)
   viewer.look()
+  expect viewer.tab.is_visible("It's one o'clock, and every lunch is on its desk.")
   expect (viewer.figure("At desks"), viewer.figure("On time")) == ("100,000", "100,000")
   expect office_in.map(at => viewer.paints_around(at)) == [[0xff4f5e], [0xb4e63a], [0xff8fb8]]
   expect viewer.paints_around(doors[0].at).is_empty()
@@ -131,6 +132,22 @@ test "the colors separate by lunchtime, and mingle again by evening, and then ni
   expect office_in.all(at => viewer.paints_around(at).is_empty())
   expect viewer.paints_around(doors[0].at).size >= 6
   expect viewer.color_at(vec2(1300, 60)).g < sea_at_noon.g - 8
+
+  // The next morning, Hindmata floods, and Byculla's lunches have to go around by Churchgate.
+  expect viewer.mark_of(:byculla) == "▼"
+  viewer.run("Fast", 7s)
+  viewer.look()
+  expect viewer.tab.has_text(
+    css(".toasts"),
+    "flooded Hindmata. Links through the water are closed until 10:50 am.",
+  )
+  expect viewer.mark_of(:byculla) != "▼" and viewer.figure("Cut off") == "0"
+  water = viewer.color_at(vec2(1030, 480))
+  expect water.b > water.r + 25
+
+  viewer.tab.click("Monsoon")
+  wait(200ms)
+  expect viewer.mark_of(:byculla) == "▼"
 }
 
 // How many tins are cut off at lunchtime, if this link is cut as the page opens.
@@ -153,6 +170,10 @@ test "cutting a link leaves tins waiting in plain sight, until a new link is dra
   // Ballard Estate's lunches get as far as the hub, and are heaped there.
   stranded = stranded_by_cutting(:fort, :ballard)
   expect stranded > 7000 and viewer.figure("Cut off") == stranded.with_commas()
+  expect viewer.tab.has_text(
+    css(".toasts"),
+    "{stranded.with_commas()} of the lunches didn't come in time",
+  )
   expect viewer.figure("At desks") == (100_000 - stranded).with_commas()
   expect viewer.tab.texts(css(".waiting")) == ["{stranded.with_commas()} cut off"]
   expect viewer.paints_around(District.dadar.center() + vec2(10, 10), reach: 2).size == 1

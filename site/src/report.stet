@@ -1,4 +1,5 @@
 // What the page says about the world, as plain values.
+import ./monsoon { Flood }
 import ./signs
 import ./sorting { Site }
 import ./story { Story }
@@ -17,6 +18,7 @@ pub data Report {
   score: Score,
   longest_code: Int,
   labels: List<Label>,
+  flood: Flood?,
   story: Story,
   followed_paint: u32,
 }
@@ -29,6 +31,7 @@ pub fn Report.new(world: World) -> Report {
     score: traffic.score,
     longest_code: traffic.yards.hierarchy.nodes.map(node => node.tier()).max() else 0,
     labels: List.filled_by(traffic.network.places.size, place => label(world, place)),
+    flood: world.flood,
     story: Story(world.followed.tin, traffic),
     followed_paint: world.paints[traffic.lids.lunches[world.followed.tin].desk.door],
   }

@@ -4,7 +4,8 @@ import ./city { City }
 import ./clock
 import ./follower { Follower }
 import ./layout { Layout }
-import ./network { Network }
+import ./monsoon { Flood }
+import ./network { Link, Network }
 import ./paints
 import ./traffic { Traffic }
 
@@ -21,6 +22,8 @@ pub type World {
   pub readonly layout: Layout,
   pub readonly followed: Follower,
   pub readonly paints: List<u32>,
+  pub readonly flood: Flood? = none,
+  pub readonly flooded_links: List<Link> = [],
   pub readonly version: Int = 0,
   pub readonly handling_seconds: F32 = 0,
   part_tick: F32 = 0,
@@ -48,11 +51,15 @@ pub fn World.follow_tin_near(edit self, at: Vec2, within: F32) {
   @followed = Follower(tin, @traffic, @layout)
 }
 
-// Takes up the plan's places and links, if they've changed.
-pub fn World.adopt(edit self, plan: Network) {
-  if plan.places == @traffic.network.places and plan.links == @traffic.network.links { return }
+// Takes up the plan's places, and those of its links that aren't flooded, if they've changed.
+pub fn World.adopt(edit self, plan: Network, has_monsoon: Bool = true) {
+  flood = if has_monsoon { monsoon.flood_at(@traffic.tick) } else { none }
+  @flood = flood
+  @flooded_links = plan.links.filter(link => flood is some(water) and water.closes(link, plan))
+  links = plan.links.filter(link => not @flooded_links.has(link))
+  if plan.places == @traffic.network.places and links == @traffic.network.links { return }
 
-  @traffic.change_network(Network { ..plan, doors: @traffic.network.doors })
+  @traffic.change_network(Network { places: plan.places, links, doors: @traffic.network.doors })
   @paints = paints.for_sites(@traffic.network, @traffic.yards.hierarchy)
   @version += 1
 }

@@ -51,7 +51,7 @@ fn rounds(world: World) -> List<Route> {
 
 fn links(world: World) -> List<Route> {
   network = world.traffic.network
-  network.links
+  (network.links + world.flooded_links)
     .map(link => Route {
       from: network.position(link.from),
       to: network.position(link.to),

@@ -10,6 +10,7 @@ import ./carriers
 import ./ground { Ground }
 import ./highlights { Aim }
 import ./look { Look }
+import ./rain
 import ./routes
 import ./tins { Tins }
 
@@ -42,8 +43,10 @@ pub fn Scene.draw(
     @ground.draw(edit pass, look)
     buildings.draw(edit pass, @buildings, look)
     routes.draw(edit pass, world, look)
+    rain.draw_water(edit pass, world, look)
     carriers.draw(edit pass, world.layout, look)
     @tins.draw(edit pass, look)
+    rain.draw_cloud(edit pass, world, look)
     highlights.draw(edit pass, outlines, look)
   })
 }
