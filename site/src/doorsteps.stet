@@ -35,9 +35,10 @@ pub fn Doorstep.step(self, tick: Int, yards: Yards, edit lids: Lids, edit ledger
     :office => is_visited and not (clock.lunches_packed <= time < clock.lunch_over)
   }
 
-  if puts_out {
-    while ledger.contents[@delivered].last() is some(tin) { ledger.move(tin, @ready) }
-  }
+  if not puts_out { return }
+
+  // They're lined up by seat, so a crate takes one or two rooms, whatever order the tins came in.
+  for tin in ledger.contents[@delivered].sorted_by(tin => lids.goal(tin).seat) { ledger.move(tin, @ready) }
 }
 
 // The doors' visits are staggered, so that the bicycles don't all set off together.

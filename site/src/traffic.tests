@@ -73,6 +73,14 @@ test "each day, every tin is at its own desk for lunch, and in its own kitchen b
   }
 }
 
+test "a lane is collected room by room, on later days too" {
+  var traffic = village.traffic()
+  run_until(edit traffic, 2, 8)
+  while traffic.doorsteps[0].tin_count(traffic.ledger) == 120 { traffic.step() }
+  expect traffic.ledger.contents[traffic.doorsteps[0].ready]
+    == List.filled_by(70, seat => Int(seat))
+}
+
 test "an empty comes home by the stages that it went out by" {
   var traffic = village.traffic(), stages = List<Text>()
   while traffic.tick < clock.at(19, 0) {
