@@ -18,9 +18,9 @@ main {
 }
 
 /* The title */
-.title { position: fixed; top: 0; left: 0; padding: 0.6em 1.2em; border-radius: 0 0 0.8em; background: rgb(10 34 51 / 0.85); pointer-events: none; }
-.title h1 { margin: 0; font: italic 600 1.75em/1.1 Georgia, "Liberation Serif", serif; letter-spacing: 0; }
-.title p { margin: 0.1em 0 0; font-size: 1em; color: #a9c0ca; }
+.panel.title { position: fixed; top: 0.8em; left: 0.8em; padding-block: 0.4em 0.5em; pointer-events: none; }
+.title h1 { margin: 0; font: italic 600 1.6em/1.1 Georgia, "Liberation Serif", serif; letter-spacing: 0; }
+.title p { margin: 0.1em 0 0; font-size: 0.9em; color: #a9c0ca; }
 
 /* The panels, which float over the harbor */
 .panels { position: fixed; top: 0.8em; right: 0.8em; display: flex; gap: 0.6em; align-items: start; pointer-events: none; }
@@ -72,4 +72,22 @@ main {
 .toolbar .segmented { background: var(--glass); border: 1px solid var(--edge); }
 main button[aria-pressed="true"] { color: #14121a; background: var(--ink); }
 .toolbar .hint { flex-basis: 100%; margin: 0; text-align: center; pointer-events: none; }
-.hint span { padding: 0.2em 0.7em; border-radius: 1em; color: #c5d6dc; background: rgb(10 34 51 / 0.85); }
+.hint span { padding: 0.2em 0.7em; border-radius: 1em; color: #c5d6dc; background: var(--glass); }
+
+.help { width: 48rem; max-width: calc(100vw - 2rem); font-size: 0.92rem; user-select: text; background: #0b1824; }
+.help p { color: #d5e0e5; }
+.help h2 { outline: none; font-family: Georgia, "Liberation Serif", serif; }
+.help dl.shortcuts { display: grid; grid-template-columns: repeat(3, 1fr); column-gap: 2em; font-size: 0.9em; }
+
+/* A narrow window has no harbor to put the panels in, so they go above and below the map. */
+@media (max-width: 820px) {
+  .panel.title { padding-block: 0.3em; max-width: calc(100vw - 22.8em); }
+  .title h1 { font-size: 1.35em; }
+  .lid-card { position: fixed; inset: auto auto 7.4em 0.8em; }
+  .toasts { --toasts-inset: 11em 0.8em auto auto; }
+}
+
+@media (max-width: 560px) {
+  .lid-card { inset: auto 0.8em 10.6em; width: auto; min-height: 0; }
+  .help dl.shortcuts { display: none; }
+}

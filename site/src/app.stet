@@ -7,6 +7,7 @@ import widgets/tooltips
 import ./draw/scene { Scene }
 import ./page/controls
 import ./page/editor { HistoryButtons, ToolButtons }
+import ./page/help { Help, HelpButton }
 import ./page/labels { Labels }
 import ./page/lid_card { LidCard }
 import ./page/news { MonsoonButton }
@@ -72,7 +73,7 @@ fn publish(take latest: Report) {
 }
 
 view Page() {
-  <main class="dark">
+  <main class="dark" on.keydown={help.press_key(event)}>
     <canvas
       role="img"
       aria-label="A map of Mumbai, where lunch tins travel between kitchens and desks."
@@ -97,12 +98,13 @@ view Page() {
       <ToolButtons on.choose={controls.choose_tool(value)}/>
       <HistoryButtons/>
       <PaceButtons/>
-      <div class="segmented"><MonsoonButton/></div>
+      <div class="segmented"><MonsoonButton/><HelpButton/></div>
     </div>
-    <header class="title">
+    <header class="panel title">
       <h1>"Lunch by Its Markings"</h1>
       <p>"100,000 tins cross Mumbai, and none has an address."</p>
     </header>
+    <Help/>
     <toasts.ToastList/>
     <tooltips.Tooltips/>
     if @has_gpu == false {

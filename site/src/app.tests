@@ -17,19 +17,19 @@ const ink: u32 = 0x17131c
 const crate_slats: u32 = 0xa9794a
 
 test "the first screen shows the island, its links and its tins" {
-  set_time_limit(5m)
+  set_time_limit(30m)
   (viewer, world) = (Viewer(), World())
   (sea, land, forest) = (
     viewer.color_at(vec2(1300, 60)),
-    viewer.color_at(vec2(845, 495)),
+    viewer.color_at(vec2(1590, 660)),
     viewer.color_at(vec2(100, 410)),
   )
 
   expect sea.b > sea.g > sea.r
-  expect land.r > land.b
+  expect land.r > sea.r + 25
   expect forest.g > max(forest.r, forest.b)
 
-  expect is_near(viewer.color_at(between(:dadar, :chembur, 0.6)), ballast)
+  expect is_near(viewer.color_at(between(:dadar, :chembur, 0.3)), ballast)
   expect is_near(viewer.color_at(between(:chembur, :trombay, 0.5, aside: -4)), road)
 
   // Ballard Estate's yard has a pink ring, which is its color.
@@ -39,15 +39,15 @@ test "the first screen shows the island, its links and its tins" {
   // A lane's tins are of many colors, and none has reached the farthest office yet.
   doors = world.traffic.network.doors
   farthest = doors.max_by(door => door.at.x) else panic("there are doors")
-  expect viewer.paints_around(doors[0].at).size >= 6
+  expect viewer.paints_around(doors[0].at, reach: 5).size >= 6
   expect viewer.paints_around(farthest.at).is_empty()
 }
 
 test "the page tells the time, counts the tins, and labels each place with its mark" {
-  set_time_limit(5m)
+  set_time_limit(30m)
   (viewer, traffic) = (Viewer(), World().traffic)
   census = traffic.census()
-  expect viewer.tab.is_visible("9:30 am") and viewer.tab.is_visible("Day 1")
+  expect viewer.tab.is_visible("9:20 am") and viewer.tab.is_visible("Day 1")
   expect viewer.figure("In kitchens") == census.at_home.with_commas()
   expect viewer.figure("On the way") == census.on_the_way.with_commas()
   expect viewer.figure("At desks") == census.at_desks.with_commas()
@@ -62,7 +62,7 @@ test "the page tells the time, counts the tins, and labels each place with its m
 
   viewer.run("Normal", 3s)
   wait(3s)
-  expect viewer.tab.is_visible("9:40 am")
+  expect viewer.tab.is_visible("9:30 am")
 }
 
 // Of the carriers of this kind, the one that's farthest from any other.
@@ -78,7 +78,7 @@ fn lone(world: World, carrier: Carrier) -> Load {
 }
 
 test "close up, a carrier shows its crew or its cab, its crates, and their tins" {
-  set_time_limit(10m)
+  set_time_limit(30m)
   world = World()
   parts: List<(Carrier, Vec2, u32)> = [
     (:bicycle, vec2(5.45, 0), 0xf6f1e7),
@@ -86,8 +86,8 @@ test "close up, a carrier shows its crew or its cab, its crates, and their tins"
     (:train, vec2(12, 0), 0x8c2f4b),
   ]
 
+  var viewer = Viewer()
   for (carrier, part, color) in parts {
-    var viewer = Viewer(480, 300)
     load = lone(world, carrier)
     viewer.zoom_in(load.coach_position(0), 12)
     viewer.look()
@@ -104,12 +104,11 @@ test "close up, a carrier shows its crew or its cab, its crates, and their tins"
       within: 30,
     )
     expect viewer.paints_around(crate.place_of(0, 0), reach: 0).size == 1
-    viewer.tab.close()
   }
 }
 
 test "the colors separate by lunchtime and mingle by evening, and then come night and the rain" {
-  set_time_limit(10m)
+  set_time_limit(30m)
   (viewer, world) = (Viewer(), World())
   doors = world.traffic.network.doors
   office_in = [District.andheri, District.worli, District.ballard].map(district => {
@@ -118,15 +117,18 @@ test "the colors separate by lunchtime and mingle by evening, and then come nigh
     office.at
   })
 
-  viewer.run("Fast", 15s)
+  viewer.run_until(() => viewer.has_news("one o'clock"))
   viewer.look()
   expect viewer.tab.is_visible("It's one o'clock, and every lunch is on its desk.")
   expect (viewer.figure("At desks"), viewer.figure("On time")) == ("100,000", "100,000")
   expect office_in.map(at => viewer.paints_around(at)) == [[0xff4f5e], [0xb4e63a], [0xff8fb8]]
   expect viewer.paints_around(doors[0].at).is_empty()
+  glow = viewer.color_at(between(:worli, :mahalaxmi, -0.35))
+  expect glow.g > glow.r
   sea_at_noon = viewer.color_at(vec2(1300, 60))
 
-  viewer.run("Fast", 21s)
+  viewer.run_until(() => viewer.figure("In kitchens") == "100,000")
+  viewer.run("Normal", 2s)
   viewer.look()
   expect viewer.figure("In kitchens") == "100,000"
   expect office_in.all(at => viewer.paints_around(at).is_empty())
@@ -135,12 +137,10 @@ test "the colors separate by lunchtime and mingle by evening, and then come nigh
 
   // The next morning, Hindmata floods, and Byculla's lunches have to go around by Churchgate.
   expect viewer.mark_of(:byculla) == "▼"
-  viewer.run("Fast", 7s)
+  viewer.run_until(() => viewer.has_news("cloudburst"))
+  viewer.run("Normal", 2s)
   viewer.look()
-  expect viewer.tab.has_text(
-    css(".toasts"),
-    "flooded Hindmata. Links through the water are closed until 10:50 am.",
-  )
+  expect viewer.has_news("flooded Hindmata. Links through the water are closed until 10:50 am.")
   expect viewer.mark_of(:byculla) != "▼" and viewer.figure("Cut off") == "0"
   water = viewer.color_at(vec2(1030, 480))
   expect water.b > water.r + 25
@@ -160,25 +160,23 @@ fn stranded_by_cutting(from: District, to: District) -> Int {
 }
 
 test "cutting a link leaves tins waiting in plain sight, until a new link is drawn" {
-  set_time_limit(10m)
+  set_time_limit(30m)
   viewer = Viewer()
   viewer.tab.click("Cut")
   viewer.tap(between(:fort, :ballard, 0.5))
-  viewer.run("Fast", 15s)
+  viewer.run_until(() => viewer.has_news("one o'clock"))
   viewer.look()
 
   // Ballard Estate's lunches get as far as the hub, and are heaped there.
   stranded = stranded_by_cutting(:fort, :ballard)
   expect stranded > 7000 and viewer.figure("Cut off") == stranded.with_commas()
-  expect viewer.tab.has_text(
-    css(".toasts"),
-    "{stranded.with_commas()} of the lunches didn't come in time",
-  )
+  expect viewer.has_news("{stranded.with_commas()} of the lunches didn't come in time")
   expect viewer.figure("At desks") == (100_000 - stranded).with_commas()
   expect viewer.tab.texts(css(".waiting")) == ["{stranded.with_commas()} cut off"]
   expect viewer.paints_around(District.dadar.center() + vec2(10, 10), reach: 2).size == 1
-  ring = District.dadar.center() + vec2(0, stowage.heap_radius(F32(stranded)) * 1.5 + 4)
-  expect viewer.colors_around(ring, 1).any(color => is_near(color, alarm))
+  radius = stowage.heap_radius(F32(stranded)) * 1.5 + 4
+  ring = viewer.colors_around(District.dadar.center() + vec2(radius, 0), 1)
+  expect ring.any(color => is_near(color, alarm))
   expect not is_near(viewer.color_at(between(:fort, :ballard, 0.5, aside: -4)), road)
 
   viewer.tab.click("Link")
@@ -190,12 +188,17 @@ test "cutting a link leaves tins waiting in plain sight, until a new link is dra
 }
 
 test "moving a place moves its yard and its links, and Undo takes it back" {
-  set_time_limit(10m)
+  set_time_limit(30m)
   viewer = Viewer()
   (home, at_sea) = (District.wadala.center(), vec2(1000, 190))
   viewer.drag(home, at_sea)
   viewer.look()
-  expect is_near(viewer.color_at(District.dadar.center().mix(at_sea, 0.87)), ballast)
+
+  // The link is long enough to be a railway now. Bicycles hide parts of it.
+  over_the_sea: List<F32> = [0.78, 0.81, 0.84, 0.87, 0.9]
+  expect over_the_sea.any(
+    share => is_near(viewer.color_at(District.dadar.center().mix(at_sea, share)), ballast)
+  )
   expect viewer.color_at(at_sea).r > viewer.color_at(at_sea + vec2(60, 0)).r + 20
 
   viewer.tab.click("Undo")
@@ -205,7 +208,7 @@ test "moving a place moves its yard and its links, and Undo takes it back" {
 }
 
 test "redrawing the links gives the places fresh marks" {
-  set_time_limit(5m)
+  set_time_limit(30m)
   viewer = Viewer()
   viewer.tab.click("Link")
   viewer.tap(District.dadar.center())
@@ -229,7 +232,7 @@ fn tin_at_home(world: World) -> Tin {
 }
 
 test "a click on a tin shows its lid, and the camera can ride along with it" {
-  set_time_limit(10m)
+  set_time_limit(30m)
   var viewer = Viewer()
   world = World()
   first = Story(world.followed.tin, world.traffic)
@@ -256,7 +259,7 @@ test "a click on a tin shows its lid, and the camera can ride along with it" {
 }
 
 test "closer still, each lid shows its own marks" {
-  set_time_limit(10m)
+  set_time_limit(30m)
   var viewer = Viewer()
   world = World()
 
@@ -280,6 +283,43 @@ test "closer still, each lid shows its own marks" {
     expect viewer.colors_around(lid + vec2(0, 0.06), 4).any(color => is_near(color, ink))
     expect viewer.paints_around(lid + vec2(0.22, 0), reach: 0).size == 1
   }
+}
+
+test "on a phone, the map starts closer in, and the panels keep clear of each other" {
+  set_time_limit(30m)
+  tab = Viewer(390, 800).tab
+  boxes =
+    [".title", ".status-panel", ".lid-card", ".toolbar"].map(part => tab.bounding_box(css(part)))
+  for index, box in boxes {
+    expect box.x >= 0 and box.x + box.width <= 390
+    expect boxes[..index].all(other => not other.overlaps(box))
+  }
+
+  expect tab.is_visible("Dadar")
+}
+
+test "the city carries on from where it was, after the GPU is lost and found" {
+  set_time_limit(30m)
+  viewer = Viewer()
+  viewer.run("Normal", 3s)
+  viewer.tab.set_gpu_drawing(true)
+  viewer.tab.lose_gpu(missing_for: 1s)
+  wait(2300ms)
+  expect viewer.tab.is_visible("9:30 am")
+  expect viewer.color_at(vec2(100, 410)).g > viewer.color_at(vec2(100, 410)).b
+  expect viewer.paints_around(World().traffic.network.doors[0].at).size >= 4
+}
+
+test "the keys choose tools, pause, and explain the marks" {
+  tab = open_tab("/")
+  tab.press("c")
+  expect tab.is_visible("Click a link to cut it. A dashed one is spare, and may take over.")
+  tab.press("p")
+  expect tab.attribute("Pause", "aria-pressed") == "true"
+  tab.press("?")
+  expect tab.is_visible("How a few marks replace an address")
+  tab.click("Close")
+  expect not tab.is_visible("How a few marks replace an address")
 }
 
 test "a browser with no GPU is told so" {

@@ -25,12 +25,22 @@ pub fn Camera.frame(self) -> Camera2d {
   Camera2d { top_left: @center - size / 2, size }
 }
 
+// A tall window would show the whole map as a thin strip, so it starts closer in.
+pub fn Camera.resize(edit self, window: Vec2) {
+  turns_tall = window.y > window.x and @window.y <= @window.x
+  @window = window
+  if turns_tall { @zoom = max(@zoom, @zoom_for(window.y * 0.62 / map_size.y)) }
+}
+
 // What was under a drag or a pinch stays under it, until the middle of the window leaves the map.
 pub fn Camera.follow(edit self, motion: Motion) {
   pointer = vec2(F32(motion.x), F32(motion.y))
   held = @to_map(pointer - vec2(F32(motion.dx), F32(motion.dy)))
   @zoom = clamp(@zoom * F32(motion.scale), 1, @zoom_for(closest_scale))
   @center = on_map(@center + held - @to_map(pointer))
+
+  // Going on zooming out brings the whole map back to the middle.
+  if @zoom == 1 and motion.scale < 1 { @center = (map_size / 2).mix(@center, F32(motion.scale)) }
 }
 
 // Going all the way out also brings the map back to the middle.

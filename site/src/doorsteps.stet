@@ -38,7 +38,9 @@ pub fn Doorstep.step(self, tick: Int, yards: Yards, edit lids: Lids, edit ledger
   if not puts_out { return }
 
   // They're lined up by seat, so a crate takes one or two rooms, whatever order the tins came in.
-  for tin in ledger.contents[@delivered].sorted_by(tin => lids.goal(tin).seat) { ledger.move(tin, @ready) }
+  for tin in ledger.contents[@delivered].sorted_by(tin => lids.goal(tin).seat) {
+    ledger.move(tin, @ready)
+  }
 }
 
 // The doors' visits are staggered, so that the bicycles don't all set off together.

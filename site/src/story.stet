@@ -1,7 +1,7 @@
 // What's on a tin's lid, where the tin is, and what the next sorter will make of it.
 import ./ledger { Tin }
 import ./signs
-import ./sorting { Site }
+import ./sorting { Mark, Site }
 import ./traffic { Traffic }
 
 // `marks` ends with the door's number, unless no place serves the door. `reading` is the position
@@ -10,52 +10,52 @@ pub data Story {
   marks: List<Text>,
   seat: Int,
   is_full: Bool,
-  whereabouts: Text,
+  whereabouts: Text = "",
   reading: Int? = none,
   decision: Text = "",
 }
 
 pub fn Story.new(tin: Tin, traffic: Traffic) -> Story {
-  goal = traffic.lids.goal(tin)
-  story = Story {
-    marks: signs.for_lid(traffic.lids.marks(tin, traffic.yards.hierarchy)),
-    seat: goal.seat + 1,
-    is_full: traffic.lids.shows_desk[tin],
-    whereabouts: "",
-  }
+  (goal, is_full) = (traffic.lids.goal(tin), traffic.lids.shows_desk[tin])
+  lid = traffic.lids.marks(tin, traffic.yards.hierarchy)
+  seat = "{if is_full { "desk" } else { "kitchen" }} {goal.seat + 1}"
+  address = "{seat}, {street(goal.door, traffic)}"
+  var story = Story { marks: signs.for_lid(lid), seat: goal.seat + 1, is_full }
 
   match traffic.whereabouts(tin) {
-    :indoors(door) => Story {
-      ..story,
-      whereabouts: "{if story.is_full { "At" } else { "Home in" }} {story.seat_name()}, {near(door, traffic)}.",
+    :indoors(_) if is_full => {
+      story.whereabouts = "At {address}."
+      story.decision = "After lunch its lid is turned over, to show the marks for home."
     }
-    :riding(carrier, to) =>
-      story.at_sorter("On a {carrier.name} to {name(to, traffic)}.", to, tin, traffic)
-    :waiting(site, some(to)) => story.at_sorter(
-      "Waiting at {name(site, traffic)} for a {traffic.network.carrier(site, to).name}.",
-      site,
-      tin,
-      traffic,
-    )
-    :waiting(site, none) => Story {
-      ..story,
-      whereabouts: "Cut off at {name(site, traffic)}.",
-      decision: "It will wait there until there's a way to {story.seat_name()}, {near(goal.door, traffic)}.",
+    :indoors(_) => {
+      story.whereabouts = "Home in {address}."
+      story.decision = "When it's collected its lid is turned over, to show the marks for its desk."
+    }
+    :riding(carrier, to) => {
+      story.whereabouts = "On a {carrier.name} to {name(to, traffic)}."
+      story.add_sorter(to, lid, traffic)
+      if to == goal.door { story.decision = "The last number takes it to {seat}." }
+    }
+    :waiting(site, some(to)) => {
+      story.whereabouts =
+        "Waiting at {name(site, traffic)} for a {traffic.network.carrier(site, to).name}."
+      story.add_sorter(site, lid, traffic)
+    }
+    :waiting(site, none) => {
+      story.whereabouts = "Cut off at {name(site, traffic)}."
+      story.decision = "It will wait until there's a way to {address}."
     }
   }
+
+  story
 }
 
-fn Story.seat_name(self) -> Text { "{if @is_full { "desk" } else { "kitchen" }} {@seat}" }
-
-fn Story.at_sorter(self, whereabouts: Str, site: Site, tin: Tin, traffic: Traffic) -> Story {
-  if site == traffic.lids.goal(tin).door {
-    return Story { ..self, whereabouts, decision: "The last number takes it to {@seat_name()}." }
-  }
-
-  if traffic.network.is_door(site) { return Story { ..self, whereabouts } }
+// Says what the sorter at this site makes of the lid. A door has no sorter.
+fn Story.add_sorter(edit self, site: Site, lid: [Mark], traffic: Traffic) {
+  if traffic.network.is_door(site) { return }
 
   hierarchy = traffic.yards.hierarchy
-  (sorter, lid) = (hierarchy.nodes[site].sorter, traffic.lids.marks(tin, hierarchy))
+  sorter = hierarchy.nodes[site].sorter
   seen = match (@marks.get(sorter.position), sorter.way_for(lid)) {
     (some(sign), :down(_)) => "sees {sign}, a mark of its own"
     (some(sign), :up) => "sees {sign}, which isn't its own"
@@ -64,8 +64,8 @@ fn Story.at_sorter(self, whereabouts: Str, site: Site, tin: Tin, traffic: Traffi
 
   outcome = hierarchy.next_site(site, lid).map(next => "on to {name(next, traffic)}")
     else "there's no way on"
-  decision = "{name(site, traffic)} reads only mark {sorter.position + 1}, and {seen}: {outcome}."
-  Story { ..self, whereabouts, reading: sorter.position, decision }
+  @reading = sorter.position
+  @decision = "{name(site, traffic)} reads only mark {sorter.position + 1}, and {seen}: {outcome}."
 }
 
 fn name(site: Site, traffic: Traffic) -> Text {
@@ -75,7 +75,7 @@ fn name(site: Site, traffic: Traffic) -> Text {
   "{kind.name} {signs.door_number(mark)}"
 }
 
-fn near(door: Site, traffic: Traffic) -> Text {
+fn street(door: Site, traffic: Traffic) -> Text {
   place = traffic.yards.hierarchy.nodes[door].parent else return "beyond any bicycle's reach"
   "{name(door, traffic)}, {name(place, traffic)}"
 }

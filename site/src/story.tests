@@ -21,14 +21,14 @@ test "a tin's story says which mark each sorter reads, and what he does about it
     "▲B2/1 Waiting at P100 for a train. P100 reads only mark 2, and sees B, which isn't its own: on to P300."
   )
   expect told.filter(line => not line.contains("Waiting")) == [
-    "●A1/2 Home in kitchen 2, lane 1, P0.",
+    "●A1/2 Home in kitchen 2, lane 1, P0. When it's collected its lid is turned over, to show the marks for its desk.",
     "▲B2/1 On a bicycle to P0. P0 reads only mark 3, and sees 2, which isn't its own: on to P100.",
     "▲B2/1 On a handcart to P100. P100 reads only mark 2, and sees B, which isn't its own: on to P300.",
     "▲B2/1 On a train to P300. P300 reads only mark 1, and sees ▲, a mark of its own: on to P500.",
     "▲B2/1 On a train to P500. P500 reads only mark 2, and sees B, a mark of its own: on to P600.",
     "▲B2/1 On a handcart to P600. P600 reads only mark 3, and sees 2, a mark of its own: on to office 2.",
     "▲B2/1 On a bicycle to office 2. The last number takes it to desk 1.",
-    "▲B2/1 At desk 1, office 2, P600.",
+    "▲B2/1 At desk 1, office 2, P600. After lunch its lid is turned over, to show the marks for home.",
   ]
 }
 
@@ -37,5 +37,5 @@ test "a tin that's cut off says so" {
   network.cut_link(3, 4)
   traffic.change_network(network)
   expect tell(edit traffic, 13).last()
-    == "4/1 Cut off at P100. It will wait there until there's a way to desk 1, office 4, P600."
+    == "4/1 Cut off at P100. It will wait until there's a way to desk 1, office 4, P600."
 }

@@ -1,6 +1,6 @@
 // Opens the page in a tab that has a GPU, and looks at its picture by the map's own coordinates.
 import shading { Vec2, vec2 }
-import test_tabs { BrowserTab, TestColor, css, open_blank_tab, wait }
+import test_tabs { BrowserTab, TestColor, becomes_true, css, open_blank_tab, wait }
 import extra/gestures
 import ./camera { Camera }
 import ./mumbai { District }
@@ -30,6 +30,17 @@ pub fn Viewer.run(self, pace: Str, time: Duration) {
   @tab.click("Pause")
 }
 
+pub fn Viewer.run_until(self, is_done: fn() -> Bool) {
+  @tab.set_gpu_drawing(false)
+  @tab.click("Fast")
+  expect becomes_true(1m, is_done)
+  @tab.click("Pause")
+}
+
+pub fn Viewer.has_news(self, words: Str) -> Bool {
+  @tab.texts(css(".toast")).any(news => news.contains(words))
+}
+
 // Draws the picture, once whatever was moving has had time to settle.
 pub fn Viewer.look(self) {
   @tab.set_gpu_drawing(false)
@@ -43,24 +54,42 @@ pub fn Viewer.point_at(self, at: Vec2) {
   @tab.point_at(css("canvas"), F64(pixel.x), F64(pixel.y))
 }
 
-// Drags the map until a point is in the middle, and turns the wheel until there are at least
-// `scale` pixels to a unit. The drag starts at sea.
+// Brings a point to the middle of the window, with at least `scale` pixels to a unit. It holds
+// the scissors meanwhile, since a drag with those can't pick up a place.
 pub fn Viewer.zoom_in(edit self, at: Vec2, scale: F32) {
+  @tab.click("Cut")
+  @tab.set_gpu_drawing(false)
+  while (@camera.to_window(at) - @camera.window / 2).length() > @camera.window.y - 10 {
+    @turn_wheel(100.0)
+  }
+
+  @drag_to_middle(at)
+  while @camera.scale() < scale {
+    @turn_wheel(-100.0)
+    @drag_to_middle(at)
+  }
+
+  @tab.click("Move")
+}
+
+// The drag starts in a corner, to have room. One that's too short would be a click.
+fn Viewer.drag_to_middle(edit self, at: Vec2) {
   middle = (@camera.window / 2).to_f64()
   pull = (middle - @camera.to_window(at).to_f64()).map(F64.round)
-  @tab.set_gpu_drawing(false)
+  if pull.length() < 20 { return }
+
   corner = middle - (middle - 2) * pull.map(way => if way < 0 { -1.0 } else { 1.0 })
   @tab.point_at(css("canvas"), corner.x, corner.y)
   @tab.pointer_down()
   @tab.point_at(css("canvas"), corner.x + pull.x, corner.y + pull.y)
   @tab.pointer_up()
   @camera.follow(gestures.Motion { x: 0.0, y: 0.0, dx: pull.x, dy: pull.y })
+}
 
-  turn = PointerEvent { x: middle.x, y: middle.y, dy: -100.0 }
-  while @camera.scale() < scale {
-    @tab.scroll_by(css("canvas"), 0.0, turn.dy)
-    @camera.follow(gestures.wheel(turn, always_zooms: true))
-  }
+fn Viewer.turn_wheel(edit self, dy: F64) {
+  middle = (@camera.window / 2).to_f64()
+  @tab.scroll_by(css("canvas"), 0.0, dy)
+  @camera.follow(gestures.wheel(PointerEvent { x: middle.x, y: middle.y, dy }, always_zooms: true))
 }
 
 pub fn Viewer.color_at(self, at: Vec2) -> TestColor {

@@ -12,7 +12,7 @@ import ./traffic { Traffic }
 const ticks_a_second: F32 = 20
 
 // The page opens in mid-morning, when every kind of carrier is on the move.
-const opening_time = clock.at(9, 30)
+const opening_time = clock.at(9, 20)
 
 // `part_tick` is how far it is to the next tick, from 0 to 1. `version` goes up whenever a tin may
 // have changed holders. `handling_seconds` is how long the porters had in the last frame.

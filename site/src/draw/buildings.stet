@@ -49,7 +49,8 @@ pub fn draw(edit pass: RenderPass, buildings: gpu.Buffer<Building>, look: Look) 
     building => building.quad(Vec2.zero()),
     (pixel, building) => {
       at = seen_from(pixel.position_2d(), building.at, building.facing)
-      if building.use == :house { building.roof(at, look) } else { building.rooms(at, look) }
+      if building.use != :house { return building.rooms(at, look) }
+      look.paint(building.roof(at, look), lamplight, building.to_lamp(at, look))
     },
   )
 }
@@ -87,8 +88,9 @@ fn Building.rooms(self, at: Vec2, look: Look) -> Rgba {
 
   // After dark, the lamps are lit in most of the homes and in a few of the offices.
   chance = noise(on_grid.map(floor) * 5.7 + @at)
-  lamp = lamplight
-    * (look.night * shading.smoothstep(0.3, 0.9, chance) * (if @use == :lane { 0.4 } else { 0.03 }))
+  lamp = lamplight * (
+    look.night * shading.smoothstep(0.3, 0.9, chance) * (if @use == :lane { 0.1 } else { 0.015 })
+  )
   inside = ground.mix(wall, seat * 0.16) * look.light + lamp
 
   var color = look.paint(transparent, wall * look.light, outside - 0.35)
@@ -119,4 +121,10 @@ fn Building.roof(self, at: Vec2, look: Look) -> Rgba {
   concrete = flat_roof * look.light * (0.75 + shade * 0.4)
   terrace = look.paint(look.paint(transparent, concrete * 1.35, edge), concrete * 0.9, edge + 0.35)
   look.paint(terrace, concrete * 0.35, (at - vec2(shade * 4 - 2, 1.2)).length() - 0.75)
+}
+
+// Some houses light a lamp as night falls.
+fn Building.to_lamp(self, at: Vec2, look: Look) -> F32 {
+  is_lit = noise(@at * 13) < look.night * 0.42
+  if is_lit { (at - vec2(2, 1.5)).length() - 0.55 } else { 99 }
 }

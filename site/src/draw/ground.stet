@@ -12,7 +12,7 @@ const deep_sea = srgb(0x0a2233)
 const shallows = srgb(0x15566a)
 const foam = srgb(0x8fd0cf)
 const sand = srgb(0x94795a)
-const earth = srgb(0x352e2e)
+const earth = srgb(0x312b2d)
 const undergrowth = srgb(0x16291f)
 const leaves = srgb(0x30503a)
 

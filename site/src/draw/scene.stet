@@ -7,6 +7,7 @@ import ../camera { Camera }
 import ../world { World }
 import ./buildings { Building }
 import ./carriers
+import ./glow
 import ./ground { Ground }
 import ./highlights { Aim }
 import ./look { Look }
@@ -33,7 +34,8 @@ pub fn Scene.draw(
   stands = gpu.Buffer.of(world.layout.stands)
   @tins.update(world, stands, gpu.Buffer.of(world.paints.map(srgb)))
 
-  frame = Frame.new(canvas)
+  var frame = Frame.new(canvas)
+  tint = glow.gather(edit frame, @tins.sprites)
   look = Look(camera.frame().size.x / F32(frame.width), 1 / camera.scale(), @seconds, world.hour())
   outlines = highlights.for_cut_off(world.traffic, look)
     + highlights.for_followed(world.followed, world.traffic, look)
@@ -41,6 +43,7 @@ pub fn Scene.draw(
   frame.render_to_screen(black, (edit pass) => {
     pass.camera = camera.frame()
     @ground.draw(edit pass, look)
+    glow.draw(edit pass, tint, look)
     buildings.draw(edit pass, @buildings, look)
     routes.draw(edit pass, world, look)
     rain.draw_water(edit pass, world, look)

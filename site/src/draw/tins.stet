@@ -34,7 +34,7 @@ pub data Sprite {
 pub type Tins {
   owners: gpu.Buffer<Owner>,
   entries: gpu.Buffer<u32>,
-  sprites: gpu.Buffer<Sprite>,
+  pub readonly sprites: gpu.Buffer<Sprite>,
   lettering: Lettering,
   version: Int? = none,
 }

@@ -65,7 +65,7 @@ fn link_near(at: Vec2) -> Link? {
 
 pub fn resize(width: Int, height: Int) {
   window = vec2(F32(max(width, 1)), F32(max(height, 1)))
-  if window != @camera.window { @camera.window = window }
+  if window != @camera.window { @camera.resize(window) }
 }
 
 // Notes where the pointer is, and returns that point of the map.

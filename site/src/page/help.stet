@@ -1,0 +1,74 @@
+// The keyboard's shortcuts, and the dialog that explains the world.
+import icons { Icon }
+import extra/gestures
+import widgets/dialog
+import widgets/shortcuts { Command }
+import ./controls
+import ./editor { Tool }
+import ./pace
+
+type Action = take_tool(Tool) | undo | redo | pause | ride | explain
+
+const commands: List<Command<Action>> = [
+  Command { id: :take_tool(:move), label: "Move places", keys: "m" },
+  Command { id: :take_tool(:link), label: "Draw links", keys: "l" },
+  Command { id: :take_tool(:cut), label: "Cut links", keys: "c" },
+  Command { id: :undo, label: "Undo", keys: "mod+z" },
+  Command { id: :redo, label: "Redo", keys: "mod+shift+z" },
+  Command { id: :pause, label: "Pause", keys: "p" },
+  Command { id: :ride, label: "Ride along", keys: "r" },
+  Command { id: :explain, label: "How it works", keys: "?" },
+]
+
+var listener = shortcuts.Listener()
+var is_explaining = false
+
+pub fn press_key(event: KeyEvent) {
+  window = controls.camera.window.to_f64()
+  if gestures.key(event, window.x, window.y) is some(motion) { return controls.steer(motion) }
+
+  chosen = @listener.press(event, commands) else return
+  match chosen {
+    :take_tool(tool) => controls.choose_tool(tool)
+    :undo => editor.go_back()
+    :redo => editor.go_forward()
+    :pause => pace.toggle_pause()
+    :ride => controls.toggle_ride()
+    :explain => @is_explaining = true
+  }
+}
+
+pub view HelpButton() {
+  <button aria-label="How it works" data-tip="How it works" on.click={@is_explaining = true}>
+    <Icon name={icons.circle_question_mark}/>
+  </button>
+}
+
+pub view Help() {
+  if @is_explaining {
+    <dialog.Dialog class="help" aria-label="How it works" on.close={@is_explaining = false}>
+      <h2 tabindex="-1" autofocus>"How a few marks replace an address"</h2>
+      <p>
+        "The sorting places form a tree, with a crown on its hub. Each place has a mark that no other in its tier has. "
+        "A lid lists the marks on the way down from the hub, then a door's number, and then a desk's."
+      </p>
+      <p>
+        "The hub reads only the first mark, the places below it only the second, and so on. "
+        "If a sorter sees the mark of one of his branches, the tin goes down it. If not, it goes toward the hub."
+      </p>
+      <p>
+        "Tins that go the same way share a crate, which stays shut until they part. "
+        "A tin's color is that of its desk's district, so the colors separate as noon comes. "
+        "After lunch each lid is turned over, to show the marks for home."
+      </p>
+      <p>
+        "Change the map, and every lid is repainted. Can you shorten the longest code, and still get every lunch there by one o'clock? "
+        "Zoom all the way in to read the lids."
+      </p>
+      <shortcuts.Sheet commands={commands}/>
+      <footer>
+        <button class="primary" on.click={@is_explaining = false}>"Close"</button>
+      </footer>
+    </dialog.Dialog>
+  }
+}
