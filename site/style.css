@@ -29,6 +29,7 @@ main {
 
 .status-panel { width: 20.5em; }
 .clock { font: 600 1.7em/1.1 Georgia, "Liberation Serif", serif; font-variant-numeric: tabular-nums lining-nums; }
+.late { color: #ffb52e; }
 .home { --tone: #e0905f; }
 .moving { --tone: #f4ecdc; }
 .desk { --tone: #6fb1f5; }

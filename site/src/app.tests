@@ -185,6 +185,9 @@ test "cutting a link leaves tins waiting in plain sight, until a new link is dra
   expect viewer.figure("Cut off") == "0" and viewer.tab.count(css(".waiting")) == 0
   expect viewer.figure("Longest code") == "5"
   expect is_near(viewer.color_at(between(:colaba, :ballard, 0.5, aside: -4)), road)
+
+  expect viewer.tab.count(css(".late")) == 0
+  viewer.run_until(() => viewer.tab.texts(css(".late")) == ["{stranded.with_commas()} late"])
 }
 
 test "moving a place moves its yard and its links, and Undo takes it back" {

@@ -66,6 +66,9 @@ pub fn Hierarchy.attach(edit self, site: Site, parent: Site) {
 
 // Where the sorter at `site` sends a lid. It's none if that's up and there's nothing above him.
 pub fn Hierarchy.next_site(self, site: Site, lid: [Mark]) -> Site? {
+  require 0 <= site < @nodes.size
+  claim terminates
+
   node = @nodes[site]
   match node.sorter.way_for(lid) {
     :up => node.parent

@@ -8,6 +8,9 @@ pub view Status(report: Report) {
   <section class="panel status-panel" aria-label="The day so far">
     <header>
       <strong class="clock">{clock.text(report.tick)}</strong>
+      if report.score.late > 0 {
+        <span class="late">"{report.score.late.with_commas()} late"</span>
+      }
       <span class="muted">"Day {clock.day(report.tick)}"</span>
     </header>
     <div class="shares" aria-hidden="true">

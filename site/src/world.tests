@@ -1,0 +1,70 @@
+import shading { vec2 }
+import ./report { Report }
+import ./traffic { Census }
+
+// Runs as the page does, until the clock shows this hour of this day.
+fn run_until(edit world: World, plan: Network, day: Int, hour: Int, has_monsoon: Bool = false) {
+  while world.traffic.tick < clock.at((day - 1) * 24 + hour, 0) {
+    world.adopt(plan, has_monsoon: has_monsoon)
+    world.advance(0.1, pace: 4)
+    census = Report(world).census
+    expect census.at_home + census.on_the_way + census.at_desks + census.cut_off == 100_000
+    expect world.followed.at.is_finite()
+  }
+}
+
+test "the night passes in seconds" {
+  var world = World(), seconds = 0
+  run_until(edit world, copy world.city.network, 1, 19)
+  while world.traffic.tick < clock.at(24 + 7, 0) {
+    world.advance(1)
+    seconds += 1
+  }
+
+  expect 5 <= seconds <= 8
+}
+
+test "with every link cut, or every place in one corner, the tins wait, and all go on afterward" {
+  set_time_limit(5m)
+  var world = World()
+  first = copy world.city.network
+  run_until(edit world, Network { ..first, links: [] }, 2, 12)
+  expect world.traffic.census().on_the_way == 0 and world.traffic.census().cut_off > 90_000
+
+  cornered = Network {
+    ..first,
+    places: first.places.map(place => network.Place { ..place, at: vec2(0, 0) }),
+  }
+
+  run_until(edit world, cornered, 3, 12)
+  expect world.traffic.census().cut_off == 100_000
+
+  run_until(edit world, first, 5, 13)
+  expect world.traffic.census() == Census { at_desks: 100_000 }
+}
+
+test "one long chain of places makes long codes and great jams, but loses nothing" {
+  set_time_limit(5m)
+  var world = World()
+  first = copy world.city.network
+  chain = Network {
+    ..first,
+    links: List.filled_by(first.places.size - 1, from => Link { from, to: from + 1 }),
+  }
+
+  run_until(edit world, chain, 2, 13)
+  expect Report(world).longest_code == 18
+  expect world.traffic.score.on_time < 90_000 and world.traffic.census().cut_off == 0
+
+  run_until(edit world, first, 4, 13)
+  expect world.traffic.census() == Census { at_desks: 100_000 }
+}
+
+test "after each kind of flood, every tin is home before morning" {
+  set_time_limit(5m)
+  var world = World()
+  for day in [3, 5, 7, 9] {
+    run_until(edit world, copy world.city.network, day, 5, has_monsoon: true)
+    expect world.traffic.census() == Census { at_home: 100_000 }
+  }
+}
