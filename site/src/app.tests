@@ -14,6 +14,8 @@ const ballast: u32 = 0x201e24
 const road: u32 = 0x5f5044
 const alarm: u32 = 0xff5a4d
 const ink: u32 = 0x17131c
+const steel: u32 = 0xc4c9d1
+const chalk: u32 = 0xfff6e0
 const crate_slats: u32 = 0xa9794a
 
 test "the first screen shows the island, its links and its tins" {
@@ -41,6 +43,19 @@ test "the first screen shows the island, its links and its tins" {
   farthest = doors.max_by(door => door.at.x) else panic("there are doors")
   expect viewer.paints_around(doors[0].at, reach: 5).size >= 6
   expect viewer.paints_around(farthest.at).is_empty()
+
+  // An office is slate blue, and a lane is brick red.
+  expect viewer.colors_around(farthest.at, 2).all(color => color.b > color.r + 10)
+  expect viewer.colors_around(doors[0].at, 5)
+      .count(color => color.r > color.b + 30 and color.r < 130)
+    > 10
+
+  // A spare link is dashed, and a thread shows the followed tin's way to its desk.
+  dashes =
+    List.filled_by(20, k => viewer.color_at(between(:ghatkopar, :trombay, 0.4 + F32(k) / 100)))
+  expect dashes.any(color => color.g > 130) and dashes.any(color => color.g < 80)
+  expect viewer.colors_around(between(:byculla, :fort, 0.4), 1).any(color => color.g > 180)
+  expect viewer.colors_around(between(:mahalaxmi, :churchgate, 0.7), 0).all(color => color.g < 90)
 }
 
 test "the page tells the time, counts the tins, and labels each place with its mark" {
@@ -218,6 +233,12 @@ test "redrawing the links gives the places fresh marks" {
   viewer.tap(District.bkc.center())
   expect (viewer.mark_of(:bkc), viewer.mark_of(:chembur)) == ("■", "◆")
 
+  // A link that's being drawn follows the pointer.
+  viewer.tap(District.colaba.center())
+  viewer.point_at(vec2(1650, 400))
+  viewer.look()
+  expect is_near(viewer.color_at(District.colaba.center().mix(vec2(1650, 400), 0.8)), chalk)
+
   viewer.tab.click("Reset the map")
   wait(200ms)
   expect (viewer.mark_of(:bkc), viewer.mark_of(:chembur)) == ("E", "■")
@@ -245,6 +266,8 @@ test "a click on a tin shows its lid, and the camera can ride along with it" {
   tin = tin_at_home(world)
   (at, story) = (world.layout.position_of(tin, world.traffic), Story(tin, world.traffic))
   viewer.zoom_in(at, 20)
+  viewer.look()
+  expect is_near(viewer.color_at(at + vec2(-0.2, 0)), steel, within: 45)
   viewer.tap(at)
   expect viewer.tab.texts(css(".lid .code span")) == story.marks
   expect viewer.tab.texts(css(".lid .seat")) == ["{world.city.lunches[tin].kitchen.seat + 1}"]
@@ -258,7 +281,7 @@ test "a click on a tin shows its lid, and the camera can ride along with it" {
   paint = world.paints[world.city.lunches[tin].desk.door]
   expect viewer.paints_around(viewer.camera.center, reach: 1) == [paint]
   expect viewer.colors_around(viewer.camera.center + vec2(0.46, 0), 1)
-    .any(color => is_near(color, 0xfff6e0))
+    .any(color => is_near(color, chalk))
 }
 
 test "closer still, each lid shows its own marks" {

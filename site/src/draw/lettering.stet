@@ -81,7 +81,7 @@ pub fn Lettering.ink(self, at: Vec2, door: u32, seat: u32, pixel: F32) -> F32 {
     }
 
     (index, in_cell) = line.locate(at) else return 0
-    return @sample(digit(number, line.count -% 1 -% index), in_cell, pixel / line.height)
+    return @sample(digit(number, index), in_cell, pixel / line.height)
   }
 
   height = min(0.58, 1.75 / F32(max(spelling.count, 1)))
@@ -115,9 +115,14 @@ fn digit_count(number: u32) -> u32 {
   if number >= 100 { 3 } else if number >= 10 { 2 } else { min(number, 1) }
 }
 
-fn digit(number: u32, from_right: u32) -> u32 {
-  (if from_right == 2 { number / 100 } else if from_right == 1 { number / 10 } else { number }) % 10
+// `index` counts from the left.
+fn digit(number: u32, index: u32) -> u32 {
+  match digit_count(number) -% index {
+    3 => number / 100
+    2 => number / 10 % 10
+    else => number % 10
+  }
 }
 
-expect [digit(207, 2), digit(207, 1), digit(207, 0)] == [2, 0, 7]
+expect [digit(207, 0), digit(207, 1), digit(207, 2), digit(41, 0), digit(5, 0)] == [2, 0, 7, 4, 5]
 expect [digit_count(0), digit_count(9), digit_count(10), digit_count(400)] == [0, 1, 2, 3]
