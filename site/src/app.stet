@@ -13,6 +13,7 @@ import ./page/lid_card { LidCard }
 import ./page/news { MonsoonButton }
 import ./page/pace { PaceButtons }
 import ./page/status { Status }
+import ./page/viewpoint
 import ./report { Report }
 import ./world { World }
 
@@ -58,16 +59,20 @@ fn play_until_gpu_is_lost(canvas: HTMLCanvasElement, edit world: World) {
     seconds = F32(min((now - (last_frame else now)) / 1000.0, longest_frame_seconds))
     last_frame = now
     graphics.resize_to_display(canvas)
-    controls.resize(canvas.client_width, canvas.client_height)
-    world.adopt(editor.plan, has_monsoon: news.has_monsoon)
-    world.advance(seconds, pace: pace.factor)
-    controls.update(edit world, seconds)
-    publish(Report(world))
-    scene.draw(canvas, world, controls.camera, controls.aim, seconds)
+    viewpoint.resize(canvas.client_width, canvas.client_height)
+    advance(edit world, seconds)
+    scene.draw(canvas, world, viewpoint.camera, controls.aim, seconds)
   }
 }
 
-fn publish(take latest: Report) {
+fn advance(edit world: World, seconds: F32) {
+  controls.pass_tap_to(edit world)
+  followed_from = world.followed.at
+  world.adopt(editor.plan, has_monsoon: news.has_monsoon)
+  world.advance(seconds, pace: pace.factor)
+  viewpoint.glide(followed_from, world.followed.at, seconds)
+
+  latest = Report(world)
   if @report is some(before) { news.announce(before, latest) }
   @report = latest
 }
@@ -87,7 +92,7 @@ view Page() {
       on.wheel.prevent={controls.turn_wheel(event)}
     ></canvas>
     if @report is some(report) {
-      <Labels places={editor.plan.places} labels={report.labels} camera={controls.camera}/>
+      <Labels places={editor.plan.places} labels={report.labels} camera={viewpoint.camera}/>
       <div class="panels">
         <LidCard story={report.story} paint={report.followed_paint}/>
         <Status report={report}/>

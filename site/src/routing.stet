@@ -28,6 +28,8 @@ pub fn route(hierarchy: Hierarchy, from: Site, goal: Site) -> List<Site> {
     invariant top(hierarchy, site) == top(hierarchy, from)
     invariant visited.size - 1 + stages_left(hierarchy, site, goal)
       <= tier(hierarchy, from) + tier(hierarchy, goal)
+
+    // It climbs from `from` until its goal is below it, and never goes back down the way it came.
     invariant is_under(hierarchy, from, site) or is_under(hierarchy, goal, site)
     invariant every branch in 0..hierarchy.nodes.size {
       if hierarchy.nodes[branch].parent == site and is_under(hierarchy, goal, branch) {

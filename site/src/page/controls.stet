@@ -1,34 +1,21 @@
 // What the pointer does on the map.
 import shading { Vec2, vec2 }
-import extra/gestures { Motion, Pointers }
-import ../camera { Camera }
+import extra/gestures { Pointers }
 import ../draw/highlights { Aim }
 import ../network { Link }
 import ../sorting { Site }
 import ../world { World }
 import ./editor
+import ./viewpoint
 
 // A place or a link can be picked up from this many pixels away.
 const reach: F32 = 20
 
-// Pixels to a unit of the map, at which a whole handcart fits in the window.
-const riding_scale: F32 = 9
-
 // A place that's held keeps its `offset` from the pointer, so that it doesn't jump.
 type Grip = free | moving(place: Site, offset: Vec2) | linking(from: Site)
 
-pub var camera = Camera {}
 var pointers = Pointers()
 var grip = Grip.free
-
-// While this is true, the camera stays on the followed tin.
-pub var is_riding = false
-
-// The camera glides to this zoom, until the user takes over.
-var wanted_zoom: F32? = none
-
-// Where the followed tin was at the last frame.
-var ridden = Vec2.zero()
 
 // A point of the map where the user has asked for a tin.
 var tapped: Vec2? = none
@@ -40,7 +27,7 @@ var pixel: Vec2? = none
 pub live aim: Aim = aim_of(@grip, @pixel)
 
 fn aim_of(held: Grip, pointer: Vec2?) -> Aim {
-  at = @camera.to_map(pointer else return :nothing)
+  at = viewpoint.camera.to_map(pointer else return :nothing)
   match (held, editor.tool) {
     (:moving(place, _), _) => :moving(place)
     (:linking(from), :link) =>
@@ -50,29 +37,23 @@ fn aim_of(held: Grip, pointer: Vec2?) -> Aim {
   }
 }
 
+fn reach_on_map() -> F32 { reach / viewpoint.camera.scale() }
+
 fn place_near(at: Vec2) -> Site? {
-  editor.plan.nearest_place(at, within: reach / @camera.scale())
+  editor.plan.nearest_place(at, within: reach_on_map())
 }
 
 fn link_near(at: Vec2) -> Link? {
   link = try editor.plan.links.min_by(link => editor.plan.distance_to_link(at, link))
-  if editor.plan.distance_to_link(at, link) < max(reach / @camera.scale(), 12) {
-    link
-  } else {
-    none
-  }
-}
-
-pub fn resize(width: Int, height: Int) {
-  window = vec2(F32(max(width, 1)), F32(max(height, 1)))
-  if window != @camera.window { @camera.resize(window) }
+  is_in_reach = editor.plan.distance_to_link(at, link) < max(reach_on_map(), 12)
+  if is_in_reach { link } else { none }
 }
 
 // Notes where the pointer is, and returns that point of the map.
 fn track(event: PointerEvent) -> Vec2 {
   pointer = vec2(F32(event.x), F32(event.y))
   @pixel = pointer
-  @camera.to_map(pointer)
+  viewpoint.camera.to_map(pointer)
 }
 
 pub fn press(event: PointerEvent) {
@@ -94,7 +75,7 @@ pub fn move(event: PointerEvent) {
   at = track(event)
   motion = @pointers.move(event) else return
   match @grip {
-    :free => steer(motion)
+    :free => viewpoint.steer(motion)
     :moving(place, offset) => editor.move_place(place, at + offset)
     :linking(_) => {}
   }
@@ -131,28 +112,11 @@ fn let_go() {
   editor.finish_move()
 }
 
-pub fn turn_wheel(event: PointerEvent) { steer(gestures.wheel(event, always_zooms: true)) }
+pub fn turn_wheel(event: PointerEvent) { viewpoint.steer(gestures.wheel(event, always_zooms: true)) }
 
-// Dragging the map ends a ride, but zooming doesn't.
-pub fn steer(motion: Motion) {
-  @wanted_zoom = none
-  if motion.scale == 1 { @is_riding = false }
-  @camera.follow(motion)
-}
-
-pub fn toggle_ride() {
-  @is_riding = not @is_riding
-  @wanted_zoom = if @is_riding { max(@camera.zoom, @camera.zoom_for(riding_scale)) } else { 1 }
-}
-
-// Called at each frame, to pass a tap to the world and to move the camera.
-pub fn update(edit world: World, seconds: F32) {
-  if @tapped is some(at) {
-    world.follow_tin_near(at, within: max(reach / @camera.scale(), 0.5))
-    (@tapped, @ridden) = (none, world.followed.at)
-  }
-
-  if @wanted_zoom is some(zoom) { @camera.glide_to_zoom(zoom, seconds) }
-  if @is_riding { @camera.glide_with(@ridden, world.followed.at, seconds) }
-  @ridden = world.followed.at
+// If the user has asked for a tin since the last frame, the world follows that one from now on.
+pub fn pass_tap_to(edit world: World) {
+  at = @tapped else return
+  world.follow_tin_near(at, within: max(reach_on_map(), 0.5))
+  @tapped = none
 }

@@ -6,6 +6,7 @@ import widgets/shortcuts { Command }
 import ./controls
 import ./editor { Tool }
 import ./pace
+import ./viewpoint
 
 type Action = take_tool(Tool) | undo | redo | pause | ride | explain
 
@@ -24,8 +25,8 @@ var listener = shortcuts.Listener()
 var is_explaining = false
 
 pub fn press_key(event: KeyEvent) {
-  window = controls.camera.window.to_f64()
-  if gestures.key(event, window.x, window.y) is some(motion) { return controls.steer(motion) }
+  window = viewpoint.camera.window.to_f64()
+  if gestures.key(event, window.x, window.y) is some(motion) { return viewpoint.steer(motion) }
 
   chosen = @listener.press(event, commands) else return
   match chosen {
@@ -33,7 +34,7 @@ pub fn press_key(event: KeyEvent) {
     :undo => editor.go_back()
     :redo => editor.go_forward()
     :pause => pace.toggle_pause()
-    :ride => controls.toggle_ride()
+    :ride => viewpoint.toggle_ride()
     :explain => @is_explaining = true
   }
 }

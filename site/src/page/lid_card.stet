@@ -1,7 +1,7 @@
 // The lid of the tin that's being followed, and its story.
 import icons { Icon }
 import ../story { Story }
-import ./controls
+import ./viewpoint
 
 pub view LidCard(story: Story, paint: u32) {
   <section class="panel lid-card" aria-label="The tin that you're following">
@@ -21,7 +21,7 @@ pub view LidCard(story: Story, paint: u32) {
     <div class="story">
       <strong>{story.whereabouts}</strong>
       <p>{story.decision}</p>
-      <button class="small" aria-pressed={controls.is_riding} on.click={controls.toggle_ride()}>
+      <button class="small" aria-pressed={viewpoint.is_riding} on.click={viewpoint.toggle_ride()}>
         <Icon name={icons.locate_fixed}/>
         "Ride along"
       </button>
