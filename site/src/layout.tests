@@ -22,3 +22,12 @@ test "crates that wait are stacked without overlapping" {
     expect offsets[..index].all(other => (other - offset).length() > 3.7)
   }
 }
+
+test "the tins in a heap don't overlap, even at the edge of the largest" {
+  for first in [u32(1), u32(99_000)] {
+    places = List.filled_by(1000, k => Stand {}.place_of(first + u32(k), 0))
+    for index, at in places {
+      expect places[..index].all(other => (other - at).length() > 0.58)
+    }
+  }
+}

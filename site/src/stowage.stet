@@ -11,8 +11,10 @@ pub const packed_pitch: F32 = 0.62
 pub const crate_half_size = vec2(3.35, 1.8)
 pub const crate_pitch = vec2(6.9, 3.8)
 
-// Turning by this much for each tin packs a heap evenly, like the seeds of a sunflower.
-const golden_angle: F32 = 2.399963
+// Turning by this much for each tin packs a heap evenly, like the seeds of a sunflower. A whole turn
+// is 2^32, so the angle stays exact however large the heap grows.
+const golden_turn: u32 = 1_640_531_527
+const radians_a_step: F32 = 1.4629181e-9
 
 pub type Arrangement = lane | office | heap | crate
 
@@ -30,7 +32,7 @@ pub fn Stand.place_of(self, slot: u32, seat: u32) -> Vec2 {
   offset = match @arrangement {
     :lane => seat_offset(lane_room(seat / 25), seat)
     :office => seat_offset(vec2(F32(seat / 25 % 4), F32(seat / 100)) - 1.5, seat)
-    :heap => direction(F32(slot % 6765) * golden_angle) * heap_radius(F32(slot))
+    :heap => direction(F32(slot *% golden_turn) * radians_a_step) * heap_radius(F32(slot))
     :crate => vec2(F32(slot / 5) - 4.5, F32(slot % 5) - 2) * packed_pitch
   }
 
