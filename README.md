@@ -23,7 +23,7 @@ These are proved, for any hierarchy and any tins:
 - **Each tin is in exactly one crate, heap or building,** and moving one takes no other out of its holder (ledger.stet).
 
 Those proofs are about the sorters' decisions and the ledger. That the day's traffic carries them out is only tested:
-- Every tin gets to its own desk and back to its own kitchen, by the same stages. One that's cut off waits, and goes on once there's a way. This is tested on a village with random changes to its map, and on the whole city with floods and with ruinous maps. A tin's door is also checked at every delivery.
+- Every tin gets to its own desk and back to its own kitchen. One that's cut off waits, and goes on once there's a way. This is tested on a village with random changes to its map, and on the whole city with floods and with ruinous maps. A tin's door is also checked at every delivery. That the stages home are the stages out is tested for one tin.
 - A crate that comes to a place is opened just if its tins part there. That's checked on the village, against the tree and without the marks.
 - Places that are linked end up in one tree, and tins travel only by links.
 - Each kind of thing is drawn where it should be, and the panels say what's so. site/src/app.tests looks at the picture, on a software GPU, which takes some minutes. Of the lettering on the drawn lids, it only tells one shape from another. Nothing has been run on a real GPU.
