@@ -11,8 +11,8 @@ pub const packed_pitch: F32 = 0.62
 pub const crate_half_size = vec2(3.35, 1.8)
 pub const crate_pitch = vec2(6.9, 3.8)
 
-// Turning by this much for each tin packs a heap evenly, like the seeds of a sunflower. A whole turn
-// is 2^32, so the angle stays exact however large the heap grows.
+// Turning by this much for each tin packs a heap evenly, like the seeds of a sunflower. A whole
+// turn is 2^32, so the angle stays exact however large the heap grows.
 const golden_turn: u32 = 1_640_531_527
 const radians_a_step: F32 = 1.4629181e-9
 

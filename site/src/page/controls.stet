@@ -39,9 +39,7 @@ fn aim_of(held: Grip, pointer: Vec2?) -> Aim {
 
 fn reach_on_map() -> F32 { reach / viewpoint.camera.scale() }
 
-fn place_near(at: Vec2) -> Site? {
-  editor.plan.nearest_place(at, within: reach_on_map())
-}
+fn place_near(at: Vec2) -> Site? { editor.plan.nearest_place(at, within: reach_on_map()) }
 
 fn link_near(at: Vec2) -> Link? {
   link = try editor.plan.links.min_by(link => editor.plan.distance_to_link(at, link))
@@ -112,7 +110,9 @@ fn let_go() {
   editor.finish_move()
 }
 
-pub fn turn_wheel(event: PointerEvent) { viewpoint.steer(gestures.wheel(event, always_zooms: true)) }
+pub fn turn_wheel(event: PointerEvent) {
+  viewpoint.steer(gestures.wheel(event, always_zooms: true))
+}
 
 // If the user has asked for a tin since the last frame, the world follows that one from now on.
 pub fn pass_tap_to(edit world: World) {
