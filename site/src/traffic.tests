@@ -23,34 +23,56 @@ fn next_toward(traffic: Traffic, site: Site, door: Site) -> Site? {
   nodes[site].parent
 }
 
-// Takes a step, and checks that the crates which came to a place were opened just if their tins
-// part there, and that every tin is still counted.
-fn checked_step(edit traffic: Traffic) {
-  due = traffic.trips.filter(
-    trip => trip.end == traffic.tick + 1 and not traffic.network.is_door(trip.to)
-  )
-  crates = due.flat_map(
-    trip => trip.crates.map(crate => (trip.to, crate, copy traffic.ledger.contents[crate]))
-  )
-  traffic.step()
-  for (site, crate, tins) in crates {
-    ways = Set.of(tins.map(tin => next_toward(traffic, site, traffic.lids.goal(tin).door)))
-    expect 0 < tins.size <= 50
-    expect traffic.ledger.contents[crate] == (if ways.size == 1 { tins } else { List<Tin>() })
+// A crate as it was packed. `sorted_at` is the site where it's about to be sorted, if any.
+data Packed { crate: Crate, tins: List<Tin>, sorted_at: Site? }
+
+fn packed(traffic: Traffic, crates: [Crate], sorted_at: Site?) -> List<Packed> {
+  crates.map(crate => Packed { crate, tins: traffic.ledger.contents[crate], sorted_at })
+}
+
+// Checks that a crate was opened just if it was sorted where its tins part, or came to their door.
+// It also checks that every tin is still counted.
+fn check_crates(traffic: Traffic, before: [Packed]) {
+  for was in before {
+    expect 0 < was.tins.size <= 50
+    is_opened = was.sorted_at is some(site) and do_part(traffic, was.tins, site)
+    expect traffic.ledger.contents[was.crate] == (if is_opened { List<Tin>() } else { was.tins })
   }
 
   census = traffic.census()
   expect census.at_home + census.on_the_way + census.at_desks + census.cut_off == tin_count
 }
 
+fn do_part(traffic: Traffic, tins: [Tin], site: Site) -> Bool {
+  doors = tins.map(tin => traffic.lids.goal(tin).door)
+  doors.all(door => door == site)
+    or Set.of(doors.map(door => next_toward(traffic, site, door))).size > 1
+}
+
+// A step sorts the crates that arrive, and no others.
+fn checked_step(edit traffic: Traffic) {
+  waiting = traffic.yards.bays.flat_map(bay => packed(traffic, bay.crates, none))
+  riding = traffic.trips.flat_map(
+    trip => packed(traffic, trip.crates, if trip.end == traffic.tick + 1 { trip.to } else { none })
+  )
+
+  traffic.step()
+  check_crates(traffic, waiting + riding)
+}
+
 fn run_until(edit traffic: Traffic, day: Int, hour: Int) {
   while traffic.tick < clock.at((day - 1) * 24 + hour, 0) { checked_step(edit traffic) }
 }
 
+// A change of the map sorts the crates that are waiting, and no others.
 fn change(edit traffic: Traffic, make_change: fn(edit Network)) {
+  waiting = traffic.yards.bays.flat_map(bay => packed(traffic, bay.crates, bay.at))
+  riding = traffic.trips.flat_map(trip => packed(traffic, trip.crates, none))
+
   var network = traffic.network
   make_change(edit network)
   traffic.change_network(network)
+  check_crates(traffic, waiting + riding)
 }
 
 fn are_all_at_their_desks(traffic: Traffic) -> Bool {
@@ -119,6 +141,18 @@ test "tins wait at their own door if no bicycle can reach it" {
   expect traffic.yards.bays[yards.bay_index(5, :up)].tin_count(traffic.ledger) == 120
 }
 
+test "crates that are cut off stay shut when the map is mended, and go on as they are" {
+  var traffic = village.traffic()
+  change(edit traffic, (edit network) => network.cut_link(1, 2))
+  run_until(edit traffic, 1, 12)
+  expect traffic.yards.bays.sum(bay => bay.crates.size) > 0
+
+  change(edit traffic, (edit network) => network.draw_link(1, 3))
+  expect traffic.yards.bays.sum(bay => bay.crates.size) > 0
+  run_until(edit traffic, 1, 22)
+  expect are_all_home(traffic)
+}
+
 type SomePlace = Int where 0 <= it < 5
 type Meddling = draw(SomePlace, SomePlace) | cut(SomePlace, SomePlace) | move(SomePlace, u8, u8)
 
@@ -136,7 +170,7 @@ test "after any meddling, a mended network brings every tin to its desk and home
     })
   }
 
-  traffic.change_network(village.traffic().network)
+  change(edit traffic, (edit network) => { network = village.traffic().network })
   day = clock.day(traffic.tick) + 2
   run_until(edit traffic, day, 13)
   expect are_all_at_their_desks(traffic)

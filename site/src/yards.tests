@@ -63,3 +63,26 @@ test "a new hierarchy sorts what's waiting again, where it stands" {
   expect (bench.waiting(1, :down(2)), bench.waiting(1, :up)) == (2, 1)
   expect bench.yards.bays[bay_index(1, :up)].to is none
 }
+
+test "a new hierarchy opens a waiting crate only if its tins now part there" {
+  // One crate leaves. Of those that wait, the first is all for door 4, and the second is mixed.
+  var bench = Bench(List.filled(120, 4) + List.filled(80, 5))
+  _ = bench.load(1)
+  [plain, mixed, last] = copy bench.yards.bays[bay_index(1, :up)].crates else panic("three wait")
+  before = copy bench.ledger.contents
+
+  // Site 1 gets other marks, but everything still goes up from there.
+  deeper = hierarchy_with([(3, 0), (2, 0), (1, 3), (4, 2), (5, 3)])
+  bench.yards.rebuild(deeper, bench.lids, edit bench.ledger)
+  expect bench.yards.bays[bay_index(1, :up)].crates == [plain, mixed, last]
+  expect bench.ledger.contents == before
+
+  // Now door 4 is below site 1, and door 5 isn't.
+  forked = hierarchy_with([(1, 0), (2, 1), (3, 0), (4, 2), (5, 3)])
+  bench.yards.rebuild(forked, bench.lids, edit bench.ledger)
+  expect bench.yards.bays[bay_index(1, :down(2))].crates == [plain]
+  expect bench.yards.bays[bay_index(1, :up)].crates == [last]
+  expect [plain, last].all(crate => bench.ledger.contents[crate] == before[crate])
+  expect bench.ledger.contents[mixed].is_empty()
+  expect (bench.waiting(1, :down(2)), bench.waiting(1, :up)) == (70, 80)
+}
