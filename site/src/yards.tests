@@ -1,7 +1,9 @@
 import ./lids { Address, Lunch }
 
 // Site 0 is the hub, and 1, 2 and 3 are places below it. Door 4 hangs from 2, and door 5 from 3.
-fn hierarchy_with(stages: [(Site, Site)] = [(1, 0), (2, 0), (3, 0), (4, 2), (5, 3)]) -> Hierarchy {
+const star: List<(Site, Site)> = [(1, 0), (2, 0), (3, 0), (4, 2), (5, 3)]
+
+fn hierarchy_with(stages: [(Site, Site)]) -> Hierarchy {
   var hierarchy = Hierarchy(6)
   for (site, parent) in stages { hierarchy.attach(site, parent) }
   hierarchy
@@ -9,13 +11,14 @@ fn hierarchy_with(stages: [(Site, Site)] = [(1, 0), (2, 0), (3, 0), (4, 2), (5, 
 
 data Bench { yards: Yards, ledger: Ledger, lids: Lids }
 
-// The tins are bound for these doors, and have just been sorted at site 1.
-fn Bench.new(doors: [Site]) -> Bench {
+// The tins are bound for these doors, and have just been sorted at site 1. Their seats and the
+// backs of their lids are in other orders, which a sorter mustn't go by.
+fn Bench.new(doors: [Site], stages: [(Site, Site)] = star) -> Bench {
   var ledger = Ledger(doors.size, 1)
-  yards = Yards(hierarchy_with(), edit ledger)
-  lids = Lids(doors.map(door => Lunch {
-    kitchen: Address { door, seat: 0 },
-    desk: Address { door, seat: 0 },
+  yards = Yards(hierarchy_with(stages), edit ledger)
+  lids = Lids(List.filled_by(doors.size, tin => Lunch {
+    kitchen: Address { door: doors[tin], seat: doors.size - tin },
+    desk: Address { door: 4 + tin % 2, seat: tin % 7 },
   }))
 
   for tin in 0..doors.size { yards.sort_tin(1, tin, lids, edit ledger) }
@@ -85,4 +88,31 @@ test "a new hierarchy opens a waiting crate only if its tins now part there" {
   expect [plain, last].all(crate => bench.ledger.contents[crate] == before[crate])
   expect bench.ledger.contents[mixed].is_empty()
   expect (bench.waiting(1, :down(2)), bench.waiting(1, :up)) == (70, 80)
+}
+
+// The tins of each crate that leaves site 1, if its heap is bound for these doors.
+fn packing(doors: [Site], stages: [(Site, Site)]) -> List<List<Tin>> {
+  var bench = Bench(doors, stages: stages)
+  bench.load(8).map(crate => copy bench.ledger.contents[crate])
+}
+
+// Site 1 reads the second mark. That's 0 for door 4 and 1 for door 3, which both hang from 2. Door
+// 5 hangs from the hub, so its code has no second mark.
+const crossed: List<(Site, Site)> = [(1, 0), (2, 0), (4, 2), (3, 2), (5, 0)]
+
+test "a heap is packed in the order of the one mark, which needn't be the order of the doors" {
+  expect packing([3, 4, 5, 3, 4, 5], crossed) == [[2, 5, 1, 4, 0, 3]]
+}
+
+// Doors 4 and 5 both hang from 3, so their codes differ only in a third mark.
+const neighbors: List<(Site, Site)> = [(1, 0), (2, 0), (3, 2), (4, 3), (5, 3)]
+
+type Neighbor = Int where 4 <= it <= 5
+
+test "a sorter packs the same crates, whatever the lids say beyond his one mark" (
+  pattern: List<Neighbor>,
+) {
+  choices = pattern.map(door => Int(door)) + [5, 4]
+  doors = List.filled_by(120, tin => choices[tin % choices.size])
+  expect packing(doors, neighbors) == packing(List.filled(120, 4), neighbors)
 }
