@@ -1,4 +1,5 @@
 import ./clock
+import ./lids { Address }
 import ./world { World }
 
 test "no two tins stand in the same place indoors, and each is inside its own building" {
@@ -13,6 +14,42 @@ test "no two tins stand in the same place indoors, and each is inside its own bu
   }
 
   expect taken.size == 100_000
+}
+
+// Where a seat is on the floor plan, worked out without the stowage. Each room has 25 seats, row by
+// row. An office has four rows of four rooms, and a lane's ten leave a courtyard in the middle.
+fn seat_on_map(address: Address, network: Network) -> Vec2 {
+  door = network.door(address.door)
+  (room, chair) = (address.seat / 25, address.seat % 25)
+  (column, row) = match door.kind {
+    :office => (room % 4, room / 4)
+    :lane => ([0, 1, 2, 3, 0, 3, 0, 1, 2, 3][room], [0, 0, 0, 0, 1, 1, 2, 2, 2, 2][room])
+  }
+
+  middle = if door.kind == :office { vec2(1.5, 1.5) } else { vec2(1.5, 1) }
+  on_plan =
+    (vec2(F32(column), F32(row)) - middle) * 4.6 + (vec2(F32(chair % 5), F32(chair / 5)) - 2) * 0.86
+  door.at + on_plan.rotate(door.facing)
+}
+
+// Seats are 0.86 apart.
+fn tins_away_from(world: World, seats: [Address]) -> Int {
+  var count = 0
+  for tin, seat in seats {
+    at = world.layout.position_of(tin, world.traffic)
+    if not ((at - seat_on_map(seat, world.traffic.network)).length() < 0.01) { count += 1 }
+  }
+
+  count
+}
+
+test "each tin stands on its own desk at lunchtime, and in its own kitchen by evening" {
+  var world = World()
+  while world.traffic.tick < clock.lunchtime { world.advance(0.1) }
+  expect tins_away_from(world, world.city.lunches.map(lunch => lunch.desk)) == 0
+
+  while world.traffic.tick < clock.at(18, 0) { world.advance(0.1) }
+  expect tins_away_from(world, world.city.lunches.map(lunch => lunch.kitchen)) == 0
 }
 
 test "crates that wait are stacked without overlapping" {
