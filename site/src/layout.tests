@@ -1,4 +1,5 @@
 import ./clock
+import ./geometry
 import ./lids { Address }
 import ./world { World }
 
@@ -50,6 +51,48 @@ test "each tin stands on its own desk at lunchtime, and in its own kitchen by ev
 
   while world.traffic.tick < clock.at(18, 0) { world.advance(0.1) }
   expect tins_away_from(world, world.city.lunches.map(lunch => lunch.kitchen)) == 0
+}
+
+// A heap or a stack takes up room by the square root of its count. Any crate counts as full.
+fn is_where_it_says(world: World, tin: Tin) -> Bool {
+  (traffic, network) = (world.traffic, world.traffic.network)
+  at = world.layout.position_of(tin, traffic)
+  match traffic.whereabouts(tin) {
+    :indoors(door) => (at - network.position(door)).length() < 13
+    :waiting(site, to) => {
+      count = traffic.yards.bays
+        .filter(bay => (bay.at, bay.to) == (site, to))
+        .sum(bay => traffic.ledger.contents[bay.heap].size + bay.crates.size * 50)
+      (at - network.position(site)).length() < 25 + F32(count).sqrt() * 1.2
+    }
+    :riding(_, to) => traffic.trips.any(trip => {
+      trip.crates.has(traffic.ledger.spots[tin].holder)
+        and geometry.to_segment(at, network.position(trip.from), network.position(to)) < 20
+    })
+  }
+}
+
+test "each holder that has tins is laid out at its door, in its yard or on its way" {
+  set_time_limit(120s)
+  var world = World(), plan = copy world.city.network
+
+  // Cutting more and more of the links strands heaps, and crates that are already packed.
+  for (hour, links_left) in [(10, 32), (11, 28), (14, 20), (15, 0)] {
+    while world.traffic.tick < clock.at(hour, 0) { world.advance(0.1) }
+    plan.links.truncate(Size(links_left))
+    world.adopt(plan)
+    world.advance(5, pace: 0)
+
+    (ledger, drawn) = (world.traffic.ledger, Set.of(world.layout.crates))
+    for holder, tins in ledger.contents {
+      is_crate = world.traffic.yards.bays.any(bay => bay.crates.has(holder))
+        or world.traffic.trips.any(trip => trip.crates.has(holder))
+      expect drawn.has(holder) == is_crate
+      if tins.last() is some(tin) { expect is_where_it_says(world, tin) }
+    }
+  }
+
+  expect world.traffic.yards.bays.any(bay => bay.to is none and not bay.crates.is_empty())
 }
 
 test "crates that wait are stacked without overlapping" {

@@ -10,15 +10,16 @@ import ./carriers
 import ./glow
 import ./ground { Ground }
 import ./highlights { Aim }
+import ./lettering { Lettering }
 import ./look { Look }
 import ./rain
 import ./routes
 import ./tins { Tins }
 
-pub type Scene { ground: Ground, buildings: gpu.Buffer<Building>, tins: Tins, seconds: F32 = 0 }
+pub type Scene { ground: Ground, buildings: gpu.Buffer<Building>, tins: Tins, lettering: Lettering, seconds: F32 = 0 }
 
 pub fn Scene.new(world: World) -> Scene {
-  Scene { ground: Ground(), buildings: buildings.of(world.city), tins: Tins(world.city.lunches) }
+  Scene { ground: Ground(), buildings: buildings.of(world.city), tins: Tins(world.city.lunches), lettering: Lettering() }
 }
 
 // `seconds` have passed since the last frame.
@@ -32,6 +33,7 @@ pub fn Scene.draw(
 ) {
   @seconds = shading.modulo(@seconds + seconds, 3600)
   stands = gpu.Buffer.of(world.layout.stands)
+  if @tins.version != world.version { @lettering.repaint(world.traffic.yards.hierarchy) }
   @tins.update(world, stands, gpu.Buffer.of(world.paints.map(srgb)))
 
   var frame = Frame.new(canvas)
@@ -48,7 +50,7 @@ pub fn Scene.draw(
     routes.draw(edit pass, world, look)
     rain.draw_water(edit pass, world, look)
     carriers.draw(edit pass, world.layout, look)
-    @tins.draw(edit pass, look)
+    @tins.draw(edit pass, @lettering, look)
     rain.draw_cloud(edit pass, world, look)
     highlights.draw(edit pass, outlines, look)
   })

@@ -35,8 +35,7 @@ pub type Tins {
   owners: gpu.Buffer<Owner>,
   entries: gpu.Buffer<u32>,
   pub readonly sprites: gpu.Buffer<Sprite>,
-  lettering: Lettering,
-  version: Int? = none,
+  pub readonly version: Int? = none,
 }
 
 pub fn Tins.new(lunches: [Lunch]) -> Tins {
@@ -51,7 +50,6 @@ pub fn Tins.new(lunches: [Lunch]) -> Tins {
     owners: gpu.Buffer.of(owners),
     entries: gpu.Buffer.of(List<u32>()),
     sprites: gpu.Buffer.filled_by(lunches.size, _ => Sprite {}),
-    lettering: Lettering(),
   }
 }
 
@@ -59,7 +57,6 @@ pub fn Tins.update(edit self, world: World, stands: gpu.Buffer<Stand>, paints: g
   (is_first, seconds) = (@version is none, world.handling_seconds)
   if replace(edit @version, world.version) != world.version {
     @entries = entry_words(world.traffic)
-    @lettering.repaint(world.traffic.yards.hierarchy)
   }
 
   @sprites.each((tin, edit sprite) => {
@@ -103,7 +100,7 @@ fn Entry.read(words: [u32], tin: u32) -> Entry {
 pub data Corner { on_lid: Vec2, radius: F32, color: Rgb, is_full: Bool, door: u32, seat: u32 }
 
 // They're all drawn as one mesh, which is much quicker than a quad for each.
-pub fn Tins.draw(self, edit pass: RenderPass, look: Look) {
+pub fn Tins.draw(self, edit pass: RenderPass, lettering: Lettering, look: Look) {
   camera = pass.camera
   pass.draw(
     :triangles,
@@ -116,7 +113,7 @@ pub fn Tins.draw(self, edit pass: RenderPass, look: Look) {
       corner = sprite.corner(tin, u32(vertex) % 3, @owners.items()[tin], look)
       (layers.project(camera, sprite.at + corner.on_lid * corner.radius, sprite.layer), corner)
     },
-    (_, corner, _) => corner.lid_color(@lettering, look),
+    (_, corner, _) => corner.lid_color(lettering, look),
     depth: :test_and_write,
   )
 }
