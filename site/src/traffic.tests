@@ -1,4 +1,5 @@
 import shading { vec2 }
+import ./city
 import ./ledger { Tin }
 import ./village { tin_count }
 
@@ -156,6 +157,14 @@ test "crates that are cut off stay shut when the map is mended, and go on as the
 type SomePlace = Int where 0 <= it < 5
 type Meddling = draw(SomePlace, SomePlace) | cut(SomePlace, SomePlace) | move(SomePlace, u8, u8)
 
+fn meddle(edit traffic: Traffic, meddling: Meddling) {
+  change(edit traffic, (edit network) => match meddling {
+    :draw(from, to) => network.draw_link(from, to)
+    :cut(from, to) => network.cut_link(from, to)
+    :move(place, x, y) => network.places[place].at = vec2(F32(x) * 3, F32(y))
+  })
+}
+
 test "after any meddling, a mended network brings every tin to its desk and home" (
   steps: List<(u8, Meddling)>,
 ) {
@@ -163,11 +172,7 @@ test "after any meddling, a mended network brings every tin to its desk and home
   var traffic = village.traffic()
   for (ticks, meddling) in steps {
     for _ in 0..ticks { checked_step(edit traffic) }
-    change(edit traffic, (edit network) => match meddling {
-      :draw(from, to) => network.draw_link(from, to)
-      :cut(from, to) => network.cut_link(from, to)
-      :move(place, x, y) => network.places[place].at = vec2(F32(x) * 3, F32(y))
-    })
+    meddle(edit traffic, meddling)
   }
 
   change(edit traffic, (edit network) => { network = village.traffic().network })
@@ -176,4 +181,68 @@ test "after any meddling, a mended network brings every tin to its desk and home
   expect are_all_at_their_desks(traffic)
   run_until(edit traffic, day, 19)
   expect are_all_home(traffic)
+}
+
+// The sites that each tin is carried to before the second morning, starting from its kitchen. It
+// checks that each carrier leaves from where its tins are, by a link or on a door's round.
+fn journeys(edit traffic: Traffic) -> List<List<Site>> {
+  var visited = traffic.lids.lunches.map(lunch => [lunch.kitchen.door].list())
+  while traffic.tick < clock.at(24 + 8, 0) {
+    traffic.step()
+    for trip in traffic.trips {
+      if trip.start != traffic.tick - 1 { continue }
+      expect 0 < trip.crates.size <= trip.carrier.crates
+      expect traffic.network.has_link(trip.from, trip.to) == (trip.carrier != :bicycle)
+      for tin in trip.crates.flat_map(crate => copy traffic.ledger.contents[crate]) {
+        expect visited[tin].last() == trip.from
+        visited[tin].push(trip.to)
+      }
+    }
+  }
+
+  visited
+}
+
+// Through the tree to the desk and back by the same sites, or else as far as there's a way.
+fn round_trip(traffic: Traffic, lunch: Lunch) -> List<Site> {
+  var way_out: List<Site> = [lunch.kitchen.door], site = lunch.kitchen.door
+  while site != lunch.desk.door {
+    site = next_toward(traffic, site, lunch.desk.door) else return way_out
+    way_out.push(site)
+  }
+
+  way_out + way_out.reversed()[1..]
+}
+
+fn check_journeys(edit traffic: Traffic) {
+  for tin, journey in journeys(edit traffic) {
+    expect journey == round_trip(traffic, traffic.lids.lunches[tin])
+  }
+}
+
+test "each of the city's tins goes through the tree to its desk, and retraces every stage" {
+  set_time_limit(120s)
+  built = city.build()
+  var traffic = Traffic(built.network, built.lunches)
+  check_journeys(edit traffic)
+  expect traffic.census() == Census { at_home: 100_000 }
+}
+
+test "on any map, each tin retraces its way out, or waits at the top of its own tree" (
+  meddlings: List<Meddling>,
+) {
+  set_time_limit(120s)
+  var traffic = village.traffic()
+  for meddling in meddlings { meddle(edit traffic, meddling) }
+  check_journeys(edit traffic)
+
+  for tin, lunch in traffic.lids.lunches {
+    last = round_trip(traffic, lunch).last() else panic("it starts somewhere")
+    expect traffic.whereabouts(tin)
+      == if traffic.lids.shows_desk[tin] {
+        Whereabouts.waiting(at: last, to: none)
+      } else {
+        Whereabouts.indoors(door: lunch.kitchen.door)
+      }
+  }
 }
