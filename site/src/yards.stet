@@ -3,7 +3,7 @@
 import ./hierarchy { Hierarchy }
 import ./ledger { Holder, Ledger, Tin }
 import ./lids { Lids }
-import ./sorting { Site, Sorter, Way }
+import ./sorting { Mark, Site, Sorter, Way }
 
 pub const crate_size = 50
 
@@ -18,6 +18,25 @@ pub type Yards {
   pub readonly hierarchy: Hierarchy,
   pub readonly bays: List<Bay>,
   empty_crates: List<Crate> = [],
+}
+  claim @bays.size == @hierarchy.nodes.size * 2
+  claim every index, bay in @bays { (bay.at, bay.to) == stage_of(@hierarchy, index) }
+
+spec fn stage_of(hierarchy: Hierarchy, index: Int) -> (Site, Site?) {
+  require 0 <= index < hierarchy.nodes.size * 2
+
+  site = index / 2
+  parent = hierarchy.nodes[site].parent else return (site, none)
+  if index % 2 == 0 { (site, parent) } else { (parent, site) }
+}
+
+// The bay that a sorter chooses is in his own yard, and leads to the next site of the tin's route.
+pub proof fn bay_leads_on(yards: Yards, site: Site, lid: [Mark]) {
+  require 0 <= site < yards.hierarchy.nodes.size
+
+  spec index = bay_index(site, yards.hierarchy.nodes[site].sorter.way_for(lid))
+  claim 0 <= index < yards.bays.size and yards.bays[index].at == site
+  claim yards.bays[index].to == yards.hierarchy.next_site(site, lid)
 }
 
 pub fn Yards.new(take hierarchy: Hierarchy, edit ledger: Ledger) -> Yards {
@@ -112,6 +131,8 @@ pub fn Yards.load(
 // Changes to a new hierarchy. Everything that's waiting is sorted again where it stands, by its
 // fresh marks.
 pub fn Yards.rebuild(edit self, take hierarchy: Hierarchy, lids: Lids, edit ledger: Ledger) {
+  require hierarchy.nodes.size == @hierarchy.nodes.size
+
   heaps = @bays.map(bay => copy ledger.contents[bay.heap])
   fresh_bays = List.filled_by(@bays.size, index => lay_bay(hierarchy, index, @bays[index].heap))
   old_bays = replace(edit @bays, fresh_bays)
