@@ -16,10 +16,21 @@ import ./rain
 import ./routes
 import ./tins { Tins }
 
-pub type Scene { ground: Ground, buildings: gpu.Buffer<Building>, tins: Tins, lettering: Lettering, seconds: F32 = 0 }
+pub type Scene {
+  ground: Ground,
+  buildings: gpu.Buffer<Building>,
+  tins: Tins,
+  lettering: Lettering,
+  seconds: F32 = 0,
+}
 
 pub fn Scene.new(world: World) -> Scene {
-  Scene { ground: Ground(), buildings: buildings.of(world.city), tins: Tins(world.city.lunches), lettering: Lettering() }
+  Scene {
+    ground: Ground(),
+    buildings: buildings.of(world.city),
+    tins: Tins(world.city.lunches),
+    lettering: Lettering(),
+  }
 }
 
 // `seconds` have passed since the last frame.
