@@ -20,7 +20,7 @@ pub type Ledger { pub readonly spots: List<Spot>, pub readonly contents: List<Li
 // All the tins start out in holder 0.
 pub fn Ledger.new(tin_count: Size, holder_count: Size) -> Ledger {
   require holder_count > 0
-  claim result.spots.size == tin_count
+  claim result.spots.size == tin_count and result.contents.size == holder_count
 
   var contents = List.filled(holder_count, List<Tin>())
   contents[0] = List.filled_by(tin_count, tin => Tin(tin))
@@ -29,6 +29,7 @@ pub fn Ledger.new(tin_count: Size, holder_count: Size) -> Ledger {
 
 pub fn Ledger.add_holder(edit self) -> Holder {
   claim @spots == old @spots and @contents[result].is_empty()
+  claim result == old @contents.size and @contents == old @contents + [[]]
 
   @contents.push([])
   @contents.size - 1
@@ -40,6 +41,13 @@ pub fn Ledger.move(edit self, tin: Tin, holder: Holder) {
   claim @spots.size == old @spots.size and @spots[tin].holder == holder
   claim every other in 0..@spots.size {
     other == tin or @spots[other].holder == (old @spots)[other].holder
+  }
+
+  claim @contents.size == old @contents.size
+  claim every other in 0..@contents.size {
+    other == holder
+      or other == (old @spots)[tin].holder
+      or @contents[other] == (old @contents)[other]
   }
 
   gap = @spots[tin]

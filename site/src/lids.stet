@@ -10,6 +10,7 @@ pub data Lunch { kitchen: Address, desk: Address }
 
 // One side of a lid has the marks for the desk, and the other has those for the kitchen.
 pub type Lids { pub readonly lunches: List<Lunch>, pub readonly shows_desk: List<Bool> }
+  claim @shows_desk.size == @lunches.size
 
 // Every tin starts at home, as if it had just come back.
 pub fn Lids.new(take lunches: List<Lunch>) -> Lids {

@@ -1,12 +1,12 @@
 // The whole delivery, a tick at a time: bicycles, handcarts and trains between the yards and doors.
 import ./clock
 import ./doorsteps { Doorstep }
-import ./ledger { Ledger, Tin }
+import ./ledger { Holder, Ledger, Tin }
 import ./lids { Lids, Lunch }
 import ./network { Carrier, Link, Network }
 import ./planner
 import ./sorting { Site }
-import ./yards { Crate, Yards, crate_size }
+import ./yards { Crate, Yards, are_distinct, crate_size }
 
 // A carrier stands at the platform for this long, while it's loaded.
 pub const loading_ticks = 7
@@ -32,6 +32,32 @@ pub type Traffic {
   pub readonly score: Score = Score {},
   departures: List<Departures>,
 }
+  claim @yards.accounts_for(@ledger)
+  // A crate that has left its bay is on just one carrier, which is going where the crate is bound.
+  claim every trip in @trips {
+    every crate in trip.crates { @yards.post_outside(crate) == :bound(trip.to) }
+  }
+  claim every holder: Holder {
+    if @yards.post_outside(holder) is some(:bound(_)) {
+      any trip in @trips { trip.crates.has(holder) }
+    }
+  }
+  claim every trip in @trips { are_distinct(trip.crates) }
+  claim every later, trip in @trips {
+    every earlier in 0..later {
+      every crate in trip.crates { not @trips[earlier].crates.has(crate) }
+    }
+  }
+  // Each door has two holders of its own.
+  claim every index, doorstep in @doorsteps {
+    doorstep.site == @network.places.size + index
+      and doorstep.delivered == index * 2 + 1
+      and doorstep.ready == index * 2 + 2
+  }
+  claim every doorstep in @doorsteps {
+    @yards.post_outside(doorstep.delivered) == :indoors
+      and @yards.post_outside(doorstep.ready) == :indoors
+  }
 
 // It starts on the first morning, with every tin in its kitchen.
 pub fn Traffic.new(take network: Network, take lunches: List<Lunch>) -> Traffic {
@@ -67,14 +93,18 @@ pub fn Traffic.uses(self, link: Link) -> Bool {
 
 pub fn Traffic.step(edit self) {
   if clock.time_of_day(@tick) == clock.lunches_packed { @score = Score {} }
-  for doorstep in @doorsteps { doorstep.step(@tick, @yards, edit @lids, edit @ledger) }
+  for doorstep in @doorsteps {
+    invariant @yards.accounts_for(@ledger)
+
+    doorstep.step(@tick, @yards, edit @lids, edit @ledger)
+  }
+
   for index in 0..@departures.size { @serve_bay(index) }
 
   @tick += 1
-  arriving = @trips.filter(trip => trip.end <= @tick)
-  @trips.retain(trip => trip.end > @tick)
-  for trip in arriving {
-    for crate in trip.crates { @unload(crate, trip.to) }
+  var index = 0
+  while index < @trips.size {
+    if @trips[index].end <= @tick { @end_trip(index) } else { index += 1 }
   }
 }
 
@@ -97,17 +127,27 @@ fn Traffic.serve_bay(edit self, index: Int) {
   @trips.push(Trip { from, to, carrier, crates, start: @tick, end })
 }
 
-fn Traffic.unload(edit self, crate: Crate, site: Site) {
-  if not @network.is_door(site) {
-    is_opened = @yards.sort_crate(site, crate, @lids, edit @ledger)
-    if is_opened { @score.opened += 1 } else { @score.passed += 1 }
-    return
-  }
+// Unloads a carrier that has arrived.
+fn Traffic.end_trip(edit self, index: Int) {
+  trip = @trips.remove(index)
+  for done, crate in trip.crates {
+    invariant @yards.accounts_for(@ledger)
+    invariant every holder: Holder {
+      @yards.post_outside(holder)
+        == if trip.crates[..done].has(holder) { none } else { (old @yards).post_outside(holder) }
+    }
 
-  doorstep = @doorsteps[site - @network.places.size]
-  if doorstep.kind == :office { @score.add_lunches(@ledger.contents[crate].size, @tick) }
-  doorstep.hand_in(crate, @lids, edit @ledger)
-  @yards.take_back(crate)
+    if not @network.is_door(trip.to) {
+      is_opened = @yards.sort_crate(trip.to, crate, @lids, edit @ledger)
+      if is_opened { @score.opened += 1 } else { @score.passed += 1 }
+      continue
+    }
+
+    doorstep = @doorsteps[trip.to - @network.places.size]
+    if doorstep.kind == :office { @score.add_lunches(@ledger.contents[crate].size, @tick) }
+    doorstep.hand_in(crate, @lids, edit @ledger)
+    @yards.take_back(crate, @ledger)
+  }
 }
 
 fn Score.add_lunches(edit self, count: Int, tick: Int) {
@@ -153,6 +193,6 @@ pub fn Traffic.whereabouts(self, tin: Tin) -> Whereabouts {
     if bay.heap == holder or bay.crates.has(holder) { return :waiting(at: bay.at, to: bay.to) }
   }
 
-  doorstep = @doorsteps.first_where(step => step.delivered == holder or step.ready == holder)
+  doorstep = @doorsteps.first_where(step => step.has(holder))
   :indoors(door: doorstep?.site else panic("a tin is in a holder that nobody has"))
 }

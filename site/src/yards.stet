@@ -13,14 +13,48 @@ pub type Crate = Holder
 // none, there's no way on from here, and they're cut off.
 pub data Bay { at: Site, to: Site?, heap: Holder, crates: List<Crate> = [] }
 
-// Each site has two bays, for the two directions of the stage between it and its parent.
+// What a holder is being used for. A crate that has left its bay is `bound` for a site, where it
+// will be sorted or handed in.
+pub type Post = indoors | heap(bay: Int) | queued(bay: Int) | bound(to: Site) | spare
+
+// Each site has two bays, for the two directions of the stage between it and its parent. `posts`
+// has an entry for each of the ledger's holders, and is only there for the proofs.
 pub type Yards {
   pub readonly hierarchy: Hierarchy,
   pub readonly bays: List<Bay>,
   empty_crates: List<Crate> = [],
+  pub readonly posts: ProofOnly<List<Post>>,
 }
   claim @bays.size == @hierarchy.nodes.size * 2
   claim every index, bay in @bays { (bay.at, bay.to) == stage_of(@hierarchy, index) }
+  // Each heap, each waiting crate and each spare is listed just once, and just where its post says.
+  claim every index, bay in @bays { @posts.get(bay.heap) == :heap(index) }
+  claim every index, bay in @bays {
+    every crate in bay.crates { @posts.get(crate) == :queued(index) }
+  }
+  claim every crate in @empty_crates { @posts.get(crate) == :spare }
+  claim every bay in @bays { are_distinct(bay.crates) }
+  claim are_distinct(@empty_crates)
+  claim every holder, post in @posts {
+    match post {
+      :heap(index) => 0 <= index < @bays.size and @bays[index].heap == holder
+      :queued(index) => 0 <= index < @bays.size and @bays[index].crates.has(holder)
+      else => true
+    }
+  }
+
+pub spec fn are_distinct(crates: [Crate]) -> Bool {
+  every later in 0..crates.size {
+    every earlier in 0..later { crates[earlier] != crates[later] }
+  }
+}
+
+// The yards know of each of the ledger's holders, and no tin is in a crate that they take for
+// empty.
+pub spec fn Yards.accounts_for(self, ledger: Ledger) -> Bool {
+  @posts.size == ledger.contents.size
+    and every spot in ledger.spots { @posts[spot.holder] != :spare }
+}
 
 spec fn stage_of(hierarchy: Hierarchy, index: Int) -> (Site, Site?) {
   require 0 <= index < hierarchy.nodes.size * 2
@@ -39,13 +73,38 @@ pub proof fn bay_leads_on(yards: Yards, site: Site, lid: [Mark]) {
   claim yards.bays[index].to == yards.hierarchy.next_site(site, lid)
 }
 
+// A holder's post, if it's at a door or on the way, and so out of the yards' hands.
+pub spec fn Yards.post_outside(self, holder: Holder) -> Post? {
+  post = try @posts.get(holder)
+  if post is :indoors | :bound(_) { post } else { none }
+}
+
 pub fn Yards.new(take hierarchy: Hierarchy, edit ledger: Ledger) -> Yards {
+  claim result.accounts_for(ledger) and ledger.spots == old ledger.spots
+  claim every holder: Holder {
+    result.post_outside(holder)
+      == if 0 <= holder < old ledger.contents.size { some(Post.indoors) } else { none }
+  }
+
+  spec first_heap = ledger.contents.size
   var bays = List<Bay>()
   for index in 0..hierarchy.nodes.size * 2 {
+    invariant ledger.contents.size == first_heap + index and ledger.spots == old ledger.spots
+
     bays.push(lay_bay(hierarchy, index, ledger.add_holder()))
   }
 
-  Yards { hierarchy, bays }
+  Yards {
+    hierarchy,
+    bays,
+    posts: proof_only(
+      range_list(0, ledger.contents.size).map(holder => if holder < first_heap {
+        Post.indoors
+      } else {
+        Post.heap(holder - first_heap)
+      })
+    ),
+  }
 }
 
 // The index of the bay that a tin waits in, to leave `site` by this way.
@@ -72,6 +131,13 @@ fn Yards.sorter(self, site: Site) -> read Sorter { @hierarchy.nodes[site].sorter
 
 // Puts a loose tin on the heap for its next stage.
 pub fn Yards.sort_tin(self, site: Site, tin: Tin, lids: Lids, edit ledger: Ledger) {
+  proved require @accounts_for(ledger)
+  claim @accounts_for(ledger) and ledger.spots.size == old ledger.spots.size
+  claim @posts[ledger.spots[tin].holder] is :heap(_)
+  claim every other, spot in ledger.spots {
+    other == tin or spot.holder == (old ledger.spots)[other].holder
+  }
+
   way = @sorter(site).way_for(lids.marks(tin, @hierarchy))
   ledger.move(tin, @bays[bay_index(site, way)].heap)
 }
@@ -84,20 +150,48 @@ pub fn Yards.sort_crate(
   lids: Lids,
   edit ledger: Ledger,
 ) -> ignorable Bool {
+  proved require @accounts_for(ledger) and @posts.get(crate) == :bound(site)
+  claim @accounts_for(ledger)
+  claim every holder: Holder {
+    @post_outside(holder) == if holder == crate { none } else { old @post_outside(holder) }
+  }
+
   shared =
     @sorter(site).way_for_crate(ledger.contents[crate].map(tin => lids.marks(tin, @hierarchy)))
   if shared is some(way) {
     @bays[bay_index(site, way)].crates.push(crate)
+    @posts = proof_only(posted(@posts, [crate], :queued(bay_index(site, way))))
     return false
   }
 
-  while ledger.contents[crate].last() is some(tin) { @sort_tin(site, tin, lids, edit ledger) }
-  @take_back(crate)
+  while ledger.contents[crate].last() is some(tin) {
+    invariant @accounts_for(ledger)
+
+    @sort_tin(site, tin, lids, edit ledger)
+  }
+
+  @take_back(crate, ledger)
   true
 }
 
-// The crate has to be empty.
-pub fn Yards.take_back(edit self, crate: Crate) { @empty_crates.push(crate) }
+pub fn Yards.take_back(edit self, crate: Crate, ledger: Ledger) {
+  proved require @accounts_for(ledger) and @posts.get(crate) is some(:bound(_))
+  require ledger.contents[crate].is_empty()
+  claim @accounts_for(ledger)
+  claim @posts == posted(old @posts, [crate], :spare)
+
+  @empty_crates.push(crate)
+  @posts = proof_only(posted(@posts, [crate], :spare))
+}
+
+spec fn posted(posts: [Post], holders: [Holder], post: Post) -> [Post] {
+  claim result.size == posts.size
+  claim every holder in 0..posts.size {
+    result[holder] == if holders.has(holder) { post } else { posts[holder] }
+  }
+
+  range_list(0, posts.size).map(holder => if holders.has(holder) { post } else { posts[holder] })
+}
 
 // Takes up to `most` crates from a bay, oldest first, after packing what it can of the heap.
 pub fn Yards.load(
@@ -107,6 +201,19 @@ pub fn Yards.load(
   lids: Lids,
   edit ledger: Ledger,
 ) -> List<Crate> {
+  proved require @accounts_for(ledger)
+  require @bays[index].to is not none
+  claim @accounts_for(ledger) and are_distinct(result)
+  claim every crate in result {
+    old @post_outside(crate) is none
+      and @posts.get(crate) is some(:bound(to))
+      and @bays[index].to == to
+  }
+
+  claim every holder: Holder {
+    result.has(holder) or @post_outside(holder) == old @post_outside(holder)
+  }
+
   // Tins with the same mark share every stage up to the place that has that mark, and tins with
   // neighboring marks share most of them. So packing in that order keeps crates shut for longest.
   sorter = @hierarchy.nodes[@bays[index].at].sorter
@@ -115,30 +222,92 @@ pub fn Yards.load(
   )
 
   for tins in heap.chunks(crate_size) {
+    invariant @accounts_for(ledger) and identical(@hierarchy, old @hierarchy)
+    invariant every holder: Holder { @post_outside(holder) == old @post_outside(holder) }
+
     // A few tins that couldn't leave now anyway can wait for enough to fill a crate.
     if tins.size < crate_size and @bays[index].crates.size >= most { break }
-    crate = @empty_crates.pop() else ledger.add_holder()
-    for tin in tins { ledger.move(tin, crate) }
-    @bays[index].crates.push(crate)
+    @pack(index, tins, edit ledger)
   }
 
   edit queue = @bays[index].crates
   loaded = queue[..min(most, queue.size)].list()
   queue.remove_range(0, loaded.size)
+  @posts = proof_only(posted(@posts, loaded, :bound(@bays[index].to else 0)))
   loaded
+}
+
+// Puts these tins in an empty crate, at the back of a bay's queue.
+fn Yards.pack(edit self, index: Int, tins: [Tin], edit ledger: Ledger) {
+  proved require @accounts_for(ledger)
+  claim @accounts_for(ledger) and identical(@hierarchy, old @hierarchy)
+  claim every holder: Holder { @post_outside(holder) == old @post_outside(holder) }
+
+  crate = @empty_crates.pop() else ledger.add_holder()
+  @bays[index].crates.push(crate)
+  @posts = proof_only(
+    if crate < @posts.size {
+      posted(@posts, [crate], :queued(index))
+    } else {
+      @posts + [Post.queued(index)]
+    }
+  )
+  for tin in tins {
+    invariant @accounts_for(ledger)
+
+    ledger.move(tin, crate)
+  }
 }
 
 // Changes to a new hierarchy. Everything that's waiting is sorted again where it stands, by its
 // fresh marks.
 pub fn Yards.rebuild(edit self, take hierarchy: Hierarchy, lids: Lids, edit ledger: Ledger) {
   require hierarchy.nodes.size == @hierarchy.nodes.size
+  proved require @accounts_for(ledger)
+  claim @accounts_for(ledger)
+  claim every holder: Holder { @post_outside(holder) == old @post_outside(holder) }
 
   heaps = @bays.map(bay => copy ledger.contents[bay.heap])
   fresh_bays = List.filled_by(@bays.size, index => lay_bay(hierarchy, index, @bays[index].heap))
   old_bays = replace(edit @bays, fresh_bays)
   @hierarchy = hierarchy
+  @posts = proof_only(
+    @posts.map(post => if post is :queued(index) {
+      Post.bound(old_bays.get(index)?.at else 0)
+    } else {
+      post
+    })
+  )
   for index, bay in old_bays {
-    for tin in heaps[index] { @sort_tin(bay.at, tin, lids, edit ledger) }
-    for crate in bay.crates { @sort_crate(bay.at, crate, lids, edit ledger) }
+    invariant @accounts_for(ledger)
+    invariant every holder: Holder {
+      @post_outside(holder)
+        == if (old @posts).get(holder) is some(:queued(i)) and i >= index {
+          Post.bound(old_bays[i].at)
+        } else {
+          old @post_outside(holder)
+        }
+    }
+
+    for tin in heaps[index] {
+      invariant @accounts_for(ledger)
+
+      @sort_tin(bay.at, tin, lids, edit ledger)
+    }
+
+    for done, crate in bay.crates {
+      invariant @accounts_for(ledger)
+      invariant every holder: Holder {
+        @post_outside(holder)
+          == if (old @posts).get(holder) is some(:queued(i))
+              and (i > index or bay.crates[done..].has(holder)) {
+                Post.bound(old_bays[i].at)
+              } else {
+                old @post_outside(holder)
+              }
+      }
+
+      @sort_crate(bay.at, crate, lids, edit ledger)
+    }
   }
 }
