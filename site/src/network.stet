@@ -75,6 +75,10 @@ pub fn Network.travel_ticks(self, a: Site, b: Site) -> Int {
 
 pub fn Network.has_link(self, a: Site, b: Site) -> Bool { @links.any(link => link.joins(a, b)) }
 
+pub fn Network.links_only_places(self) -> Bool {
+  @links.all(link => not @is_door(link.from) and not @is_door(link.to))
+}
+
 pub fn Network.draw_link(edit self, from: Site, to: Site) {
   @cut_link(from, to)
   if from != to { @links.push(Link { from, to, is_drawn: true }) }

@@ -12,20 +12,39 @@ data Reach { parent: Site?, tier: Int, ticks: Int }
 type Tree = Map<Site, Reach>
 
 pub fn plan(network: Network) -> Hierarchy {
+  require network.links_only_places()
+  claim result.nodes.size == network.site_count()
+
+  // Nothing hangs from a door, so no tin is sent to one on its way to somewhere else.
+  claim hangs_from_places(result, network)
+
   var hierarchy = Hierarchy(network.site_count()), planned = List<Site>()
   for place in 0..network.places.size {
+    invariant hierarchy.nodes.size == network.site_count() and hangs_from_places(hierarchy, network)
+    invariant every site in planned { not network.is_door(site) }
+
     if planned.has(place) { continue }
     hub = best_hub(network, place)
-    attach_branches(edit hierarchy, grow(network, hub), hub, edit planned)
+    attach_branches(edit hierarchy, network, grow(network, hub), hub, edit planned)
   }
 
   attach_doors(edit hierarchy, network, planned)
   hierarchy
 }
 
+pub spec fn hangs_from_places(hierarchy: Hierarchy, network: Network) -> Bool {
+  every node in hierarchy.nodes {
+    if node.parent is some(parent) { not network.is_door(parent) }
+  }
+}
+
 // Tries each place that's linked to this one as the hub. The best gives the shortest codes, and
 // then the quickest journeys.
 fn best_hub(network: Network, place: Site) -> Site {
+  claim if network.links_only_places() and not network.is_door(place) {
+    not network.is_door(result)
+  }
+
   hub = grow(network, place).keys().sorted().min_by(candidate => cost(grow(network, candidate)))
   hub else panic("a place is always in its own tree")
 }
@@ -37,6 +56,10 @@ fn cost(tree: Tree) -> (Int, Int) {
 
 // The quickest ways out from a hub. A link that closes a loop is left spare.
 fn grow(network: Network, hub: Site) -> Tree {
+  claim if network.links_only_places() {
+    every site, _ in result { site == hub or not network.is_door(site) }
+  }
+
   var tree = Tree()
   tree[hub] = Reach { parent: none, tier: 0, ticks: 0 }
   while next_branch(network, tree) is some((place, reach)) { tree[place] = reach }
@@ -45,6 +68,8 @@ fn grow(network: Network, hub: Site) -> Tree {
 
 // The user's own links come before any others, so that drawing one makes a difference.
 fn next_branch(network: Network, tree: Tree) -> (Site, Reach)? {
+  claim if network.links_only_places() and result is some((place, _)) { not network.is_door(place) }
+
   var best: (Site, Reach)? = none, best_rank = (true, Int.max_value())
   for link in network.links {
     (parent, place) = if tree.has(link.from) { (link.from, link.to) } else { (link.to, link.from) }
@@ -63,17 +88,33 @@ fn next_branch(network: Network, tree: Tree) -> (Site, Reach)? {
 }
 
 // Going depth first gives neighboring marks to places whose routes have the most in common.
-fn attach_branches(edit hierarchy: Hierarchy, tree: Tree, parent: Site, edit planned: List<Site>) {
+fn attach_branches(
+  edit hierarchy: Hierarchy,
+  network: Network,
+  tree: Tree,
+  parent: Site,
+  edit planned: List<Site>,
+) {
+  proved require not network.is_door(parent) and every site, _ in tree { not network.is_door(site) }
+  proved require hangs_from_places(hierarchy, network)
+    and every site in planned { not network.is_door(site) }
+  claim hierarchy.nodes.size == old hierarchy.nodes.size and hangs_from_places(hierarchy, network)
+  claim every site in planned { not network.is_door(site) }
+
   planned.push(parent)
   for place in tree.keys().sorted() {
     if tree.get(place)?.parent != parent { continue }
     hierarchy.attach(place, parent)
-    attach_branches(edit hierarchy, tree, place, edit planned)
+    attach_branches(edit hierarchy, network, tree, place, edit planned)
   }
 }
 
 // Doors come last, which leaves the first marks of each tier for the places.
 fn attach_doors(edit hierarchy: Hierarchy, network: Network, places: [Site]) {
+  proved require hangs_from_places(hierarchy, network)
+    and every site in places { not network.is_door(site) }
+  claim hierarchy.nodes.size == old hierarchy.nodes.size and hangs_from_places(hierarchy, network)
+
   served_by = network.doors.map(door => network.nearest_place(door.at, within: bicycle_range))
   for place in places {
     for index, server in served_by {
