@@ -28,3 +28,9 @@ pub fn Lids.goal(self, tin: Tin) -> read Address {
 pub fn Lids.marks(self, tin: Tin, hierarchy: Hierarchy) -> [Mark] {
   hierarchy.nodes[@goal(tin).door].code
 }
+
+// The door that a tin is bound for, as the claims know it.
+pub spec fn Lids.door_shown(self, tin: Tin) -> Site? {
+  lunch = try @lunches.get(tin)
+  if @shows_desk[tin] { lunch.desk.door } else { lunch.kitchen.door }
+}

@@ -79,6 +79,28 @@ pub spec fn Yards.post_outside(self, holder: Holder) -> Post? {
   if post is :indoors | :bound(_) { post } else { none }
 }
 
+// Where the sorter at `site` sends a tin. This is the step that routing.stet's proofs are about.
+pub spec fn Yards.next_site(self, site: Site, tin: Tin, lids: Lids) -> Site? {
+  door = try @hierarchy.nodes.get(try lids.door_shown(tin))
+  if 0 <= site < @hierarchy.nodes.size { @hierarchy.next_site(site, door.code) } else { none }
+}
+
+pub spec fn Yards.post_of(self, tin: Tin, ledger: Ledger) -> Post? {
+  @posts.get((try ledger.spots.get(tin)).holder)
+}
+
+// The bay that a tin is waiting in, whether it's loose or packed.
+pub spec fn Yards.bay_of(self, tin: Tin, ledger: Ledger) -> Int? {
+  if @post_of(tin, ledger) is some(:heap(index) | :queued(index)) { index } else { none }
+}
+
+// A tin is waiting at this site, in the bay that leads to the next site of its route.
+pub spec fn Yards.has_sorted(self, tin: Tin, site: Site, lids: Lids, ledger: Ledger) -> Bool {
+  index = @bay_of(tin, ledger) else return false
+  bay = @bays.get(index) else return false
+  bay.at == site and bay.to == @next_site(site, tin, lids)
+}
+
 pub fn Yards.new(take hierarchy: Hierarchy, edit ledger: Ledger) -> Yards {
   claim result.accounts_for(ledger) and ledger.spots == old ledger.spots
   claim every holder: Holder {
@@ -133,7 +155,7 @@ fn Yards.sorter(self, site: Site) -> read Sorter { @hierarchy.nodes[site].sorter
 pub fn Yards.sort_tin(self, site: Site, tin: Tin, lids: Lids, edit ledger: Ledger) {
   proved require @accounts_for(ledger)
   claim @accounts_for(ledger) and ledger.spots.size == old ledger.spots.size
-  claim @posts[ledger.spots[tin].holder] is :heap(_)
+  claim @post_of(tin, ledger) is some(:heap(_)) and @has_sorted(tin, site, lids, ledger)
   claim every other, spot in ledger.spots {
     other == tin or spot.holder == (old ledger.spots)[other].holder
   }
@@ -156,6 +178,18 @@ pub fn Yards.sort_crate(
     @post_outside(holder) == if holder == crate { none } else { old @post_outside(holder) }
   }
 
+  claim identical(@hierarchy, old @hierarchy) and ledger.spots.size == old ledger.spots.size
+  claim @posts == posted(old @posts, [crate], @posts[crate])
+
+  // Opened or not, each of its tins ends up in the bay for its own next stage. No other tin moves.
+  claim every tin, was in old ledger.spots {
+    if was.holder == crate {
+      @has_sorted(tin, site, lids, ledger)
+    } else {
+      ledger.spots[tin].holder == was.holder
+    }
+  }
+
   shared =
     @sorter(site).way_for_crate(ledger.contents[crate].map(tin => lids.marks(tin, @hierarchy)))
   if shared is some(way) {
@@ -165,7 +199,13 @@ pub fn Yards.sort_crate(
   }
 
   while ledger.contents[crate].last() is some(tin) {
-    invariant @accounts_for(ledger)
+    invariant @accounts_for(ledger) and ledger.spots.size == old ledger.spots.size
+    invariant every other, was in old ledger.spots {
+      ledger.spots[other].holder == was.holder
+        or (was.holder == crate
+          and @post_of(other, ledger) is some(:heap(_))
+          and @has_sorted(other, site, lids, ledger))
+    }
 
     @sort_tin(site, tin, lids, edit ledger)
   }
@@ -179,6 +219,7 @@ pub fn Yards.take_back(edit self, crate: Crate, ledger: Ledger) {
   require ledger.contents[crate].is_empty()
   claim @accounts_for(ledger)
   claim @posts == posted(old @posts, [crate], :spare)
+  claim identical(@hierarchy, old @hierarchy) and @bays == old @bays
 
   @empty_crates.push(crate)
   @posts = proof_only(posted(@posts, [crate], :spare))
@@ -214,6 +255,18 @@ pub fn Yards.load(
     result.has(holder) or @post_outside(holder) == old @post_outside(holder)
   }
 
+  claim identical(@hierarchy, old @hierarchy) and ledger.spots.size == old ledger.spots.size
+
+  // The tins that leave are from this bay, and every other tin stays where it was waiting.
+  claim every tin, spot in ledger.spots {
+    if (old self).bay_of(tin, old ledger) == index {
+      result.has(spot.holder) or @bay_of(tin, ledger) == index
+    } else {
+      spot.holder == (old ledger.spots)[tin].holder
+        and @post_of(tin, ledger) == (old self).post_of(tin, old ledger)
+    }
+  }
+
   // Tins with the same mark share every stage up to the place that has that mark, and tins with
   // neighboring marks share most of them. So packing in that order keeps crates shut for longest.
   sorter = @hierarchy.nodes[@bays[index].at].sorter
@@ -221,12 +274,21 @@ pub fn Yards.load(
     tin => sorter.mark_on(lids.marks(tin, @hierarchy)) else -1
   )
 
+  prove every tin in heap { @post_of(tin, ledger) == :heap(index) }
   for tins in heap.chunks(crate_size) {
     invariant @accounts_for(ledger) and identical(@hierarchy, old @hierarchy)
     invariant every holder: Holder { @post_outside(holder) == old @post_outside(holder) }
+    invariant ledger.spots.size == old ledger.spots.size
+    invariant every tin, spot in ledger.spots {
+      (spot.holder == (old ledger.spots)[tin].holder
+          and @post_of(tin, ledger) == (old self).post_of(tin, old ledger))
+        or ((old self).post_of(tin, old ledger) == :heap(index)
+          and @post_of(tin, ledger) == :queued(index))
+    }
 
     // A few tins that couldn't leave now anyway can wait for enough to fill a crate.
     if tins.size < crate_size and @bays[index].crates.size >= most { break }
+    prove every tin in tins { heap.has(tin) }
     @pack(index, tins, edit ledger)
   }
 
@@ -242,6 +304,15 @@ fn Yards.pack(edit self, index: Int, tins: [Tin], edit ledger: Ledger) {
   proved require @accounts_for(ledger)
   claim @accounts_for(ledger) and identical(@hierarchy, old @hierarchy)
   claim every holder: Holder { @post_outside(holder) == old @post_outside(holder) }
+  claim ledger.spots.size == old ledger.spots.size
+  claim every tin, spot in ledger.spots {
+    if tins.has(tin) {
+      @post_of(tin, ledger) == :queued(index)
+    } else {
+      spot.holder == (old ledger.spots)[tin].holder
+        and @post_of(tin, ledger) == (old self).post_of(tin, old ledger)
+    }
+  }
 
   crate = @empty_crates.pop() else ledger.add_holder()
   @bays[index].crates.push(crate)
@@ -252,8 +323,11 @@ fn Yards.pack(edit self, index: Int, tins: [Tin], edit ledger: Ledger) {
       @posts + [Post.queued(index)]
     }
   )
-  for tin in tins {
-    invariant @accounts_for(ledger)
+  for done, tin in tins {
+    invariant @accounts_for(ledger) and ledger.spots.size == old ledger.spots.size
+    invariant every other, spot in ledger.spots {
+      spot.holder == if tins[..done].has(other) { crate } else { (old ledger.spots)[other].holder }
+    }
 
     ledger.move(tin, crate)
   }
@@ -266,6 +340,14 @@ pub fn Yards.rebuild(edit self, take hierarchy: Hierarchy, lids: Lids, edit ledg
   proved require @accounts_for(ledger)
   claim @accounts_for(ledger)
   claim every holder: Holder { @post_outside(holder) == old @post_outside(holder) }
+  claim identical(@hierarchy, old hierarchy) and ledger.spots.size == old ledger.spots.size
+  claim every tin, was in old ledger.spots {
+    if (old self).bay_of(tin, old ledger) is some(index) {
+      @has_sorted(tin, (old @bays)[index].at, lids, ledger)
+    } else {
+      ledger.spots[tin].holder == was.holder
+    }
+  }
 
   heaps = @bays.map(bay => copy ledger.contents[bay.heap])
   fresh_bays = List.filled_by(@bays.size, index => lay_bay(hierarchy, index, @bays[index].heap))
@@ -289,8 +371,26 @@ pub fn Yards.rebuild(edit self, take hierarchy: Hierarchy, lids: Lids, edit ledg
         }
     }
 
-    for tin in heaps[index] {
+    invariant identical(@hierarchy, old hierarchy) and ledger.spots.size == old ledger.spots.size
+    invariant every other, was in old ledger.spots {
+      if (old self).bay_of(other, old ledger) is some(i) and (i < index) {
+        @has_sorted(other, old_bays[i].at, lids, ledger)
+      } else {
+        ledger.spots[other].holder == was.holder
+      }
+    }
+
+    for done, tin in heaps[index] {
       invariant @accounts_for(ledger)
+      invariant ledger.spots.size == old ledger.spots.size
+      invariant every other, was in old ledger.spots {
+        if (old self).bay_of(other, old ledger) is some(i)
+            and (i < index or (was.holder == bay.heap and was.slot < done)) {
+          @has_sorted(other, old_bays[i].at, lids, ledger)
+        } else {
+          ledger.spots[other].holder == was.holder
+        }
+      }
 
       @sort_tin(bay.at, tin, lids, edit ledger)
     }
@@ -305,6 +405,16 @@ pub fn Yards.rebuild(edit self, take hierarchy: Hierarchy, lids: Lids, edit ledg
               } else {
                 old @post_outside(holder)
               }
+      }
+
+      invariant identical(@hierarchy, old hierarchy) and ledger.spots.size == old ledger.spots.size
+      invariant every other, was in old ledger.spots {
+        if (old self).bay_of(other, old ledger) is some(i)
+            and (i < index or (i == index and not bay.crates[done..].has(was.holder))) {
+          @has_sorted(other, old_bays[i].at, lids, ledger)
+        } else {
+          ledger.spots[other].holder == was.holder
+        }
       }
 
       @sort_crate(bay.at, crate, lids, edit ledger)
