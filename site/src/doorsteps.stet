@@ -18,8 +18,28 @@ pub fn Doorstep.tin_count(self, ledger: Ledger) -> Int {
 
 pub fn Doorstep.has(self, holder: Holder) -> Bool { holder == @delivered or holder == @ready }
 
+// Every tin that's indoors is at the door that its lid shows.
+pub spec fn are_at_own_doors(
+  doorsteps: [Doorstep],
+  yards: Yards,
+  lids: Lids,
+  ledger: Ledger,
+) -> Bool {
+  every tin, spot in ledger.spots {
+    if yards.post_of(tin, ledger) == :indoors {
+      any doorstep in doorsteps {
+        doorstep.has(spot.holder) and lids.door_shown(tin) == doorstep.site
+      }
+    }
+  }
+}
+
 // Here a crate's tins all part, each to its own seat.
 pub fn Doorstep.hand_in(self, crate: Crate, lids: Lids, edit ledger: Ledger) {
+  proved require every tin, spot in ledger.spots {
+    if spot.holder == crate { lids.door_shown(tin) == @site }
+  }
+
   claim ledger.spots.size == old ledger.spots.size
     and ledger.contents.size == old ledger.contents.size
   claim every tin, was in old ledger.spots {
@@ -39,9 +59,34 @@ pub fn Doorstep.hand_in(self, crate: Crate, lids: Lids, edit ledger: Ledger) {
   }
 }
 
+// Only this door's tins have moved. Those that have left it were turned over and sorted.
+pub spec fn Doorstep.only_sends_out(
+  self,
+  yards: Yards,
+  lids_before: Lids,
+  before: Ledger,
+  lids: Lids,
+  ledger: Ledger,
+) -> Bool {
+  yards.accounts_for(ledger)
+    and lids.lunches == lids_before.lunches
+    and ledger.spots.size == before.spots.size
+    and every tin, was in before.spots {
+      if lids.shows_desk.get(tin) == lids_before.shows_desk.get(tin) {
+        ledger.spots[tin].holder == was.holder
+          or (@has(was.holder) and @has(ledger.spots[tin].holder))
+      } else {
+        @has(was.holder)
+          and yards.post_of(tin, ledger) is some(:heap(_))
+          and yards.has_sorted(tin, @site, lids, ledger)
+      }
+    }
+}
+
 pub fn Doorstep.step(self, tick: Int, yards: Yards, edit lids: Lids, edit ledger: Ledger) {
-  proved require yards.accounts_for(ledger) and yards.posts.get(@ready) == :indoors
-  claim yards.accounts_for(ledger)
+  proved require yards.accounts_for(ledger)
+  proved require yards.posts.get(@delivered) == :indoors and yards.posts.get(@ready) == :indoors
+  claim @only_sends_out(yards, old lids, old ledger, lids, ledger)
 
   time = clock.time_of_day(tick)
   is_visited = @is_visited(tick)
@@ -57,7 +102,7 @@ pub fn Doorstep.step(self, tick: Int, yards: Yards, edit lids: Lids, edit ledger
 
   // They're lined up by seat, so a crate takes one or two rooms, whatever order the tins came in.
   for tin in ledger.contents[@delivered].sorted_by(tin => lids.goal(tin).seat) {
-    invariant yards.accounts_for(ledger)
+    invariant @only_sends_out(yards, old lids, old ledger, lids, ledger)
 
     ledger.move(tin, @ready)
   }
@@ -69,11 +114,11 @@ fn Doorstep.is_visited(self, tick: Int) -> Bool {
 }
 
 fn Doorstep.collect(self, yards: Yards, edit lids: Lids, edit ledger: Ledger) {
-  proved require yards.accounts_for(ledger)
-  claim yards.accounts_for(ledger)
+  proved require yards.accounts_for(ledger) and yards.posts.get(@ready) == :indoors
+  claim @only_sends_out(yards, old lids, old ledger, lids, ledger)
 
   for _ in 0..crate_size {
-    invariant yards.accounts_for(ledger)
+    invariant @only_sends_out(yards, old lids, old ledger, lids, ledger)
 
     tin = ledger.contents[@ready].last() else return
     lids.turn_over(tin)

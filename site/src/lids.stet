@@ -14,6 +14,9 @@ pub type Lids { pub readonly lunches: List<Lunch>, pub readonly shows_desk: List
 
 // Every tin starts at home, as if it had just come back.
 pub fn Lids.new(take lunches: List<Lunch>) -> Lids {
+  claim result.lunches == old lunches
+    and every tin, lunch in result.lunches { result.door_shown(tin) == lunch.kitchen.door }
+
   Lids { shows_desk: List.filled(lunches.size, false), lunches }
 }
 

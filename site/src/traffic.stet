@@ -1,10 +1,11 @@
 // The whole delivery, a tick at a time: bicycles, handcarts and trains between the yards and doors.
 import ./clock
-import ./doorsteps { Doorstep }
+import ./doorsteps { Doorstep, are_at_own_doors }
 import ./ledger { Holder, Ledger, Tin }
 import ./lids { Lids, Lunch }
 import ./network { Carrier, Link, Network }
 import ./planner
+import ./routing
 import ./sorting { Site }
 import ./yards { Crate, Yards, are_distinct, crate_size }
 
@@ -33,6 +34,17 @@ pub type Traffic {
   departures: List<Departures>,
 }
   claim @yards.accounts_for(@ledger)
+  claim @yards.are_in_order(@lids, @ledger)
+  claim are_at_own_doors(@doorsteps, @yards, @lids, @ledger)
+  // No tin is carried to a door but its own.
+  claim every tin in 0..@ledger.spots.size {
+    if @yards.post_of(tin, @ledger) is some(:bound(to)) and @network.is_door(to) {
+      @lids.door_shown(tin) == to
+    }
+  }
+  claim @yards.hierarchy.nodes.size == @network.site_count()
+    and planner.hangs_from_places(@yards.hierarchy, @network)
+  claim @lids.lunches.size == @ledger.spots.size and @doorsteps.size == @network.doors.size
   // A crate that has left its bay is on just one carrier, which is going where the crate is bound.
   claim every trip in @trips {
     every crate in trip.crates { @yards.post_outside(crate) == :bound(trip.to) }
@@ -63,16 +75,35 @@ pub type Traffic {
 pub fn Traffic.new(take network: Network, take lunches: List<Lunch>) -> Traffic {
   var ledger = Ledger(lunches.size, 1), doorsteps = List<Doorstep>()
   for site in network.places.size..network.site_count() {
+    invariant doorsteps.size == site - network.places.size
+      and ledger.contents.size == doorsteps.size * 2 + 1
+      and ledger.spots.size == lunches.size
+    invariant every index, doorstep in doorsteps {
+      doorstep.site == network.places.size + index
+        and doorstep.delivered == index * 2 + 1
+        and doorstep.ready == index * 2 + 2
+    }
+
     (delivered, ready) = (ledger.add_holder(), ledger.add_holder())
     doorsteps.push(Doorstep { site, kind: network.door(site).kind, delivered, ready })
   }
 
   for tin, lunch in lunches {
+    invariant ledger.spots.size == lunches.size and ledger.contents.size == doorsteps.size * 2 + 1
+    invariant every done in 0..tin {
+      index = lunches[done].kitchen.door - network.places.size
+      0 <= index < doorsteps.size and ledger.spots[done].holder == doorsteps[index].delivered
+    }
+
     ledger.move(tin, doorsteps[lunch.kitchen.door - network.places.size].delivered)
   }
 
   yards = Yards(planner.plan(network), edit ledger)
   departures = List.filled(yards.bays.size, Departures {})
+  prove every lunch in lunches {
+    doorsteps[lunch.kitchen.door - network.places.size].site == lunch.kitchen.door
+  }
+
   Traffic { network, ledger, lids: Lids(lunches), yards, doorsteps, departures }
 }
 
@@ -80,10 +111,16 @@ pub fn Traffic.new(take network: Network, take lunches: List<Lunch>) -> Traffic 
 pub fn Traffic.change_network(edit self, take network: Network) {
   require network.places.size == @network.places.size and network.doors == @network.doors
 
+  // A change of the map moves no tin to another site, and turns no lid over.
+  claim identical(@lids, old @lids)
+    and every tin in 0..@ledger.spots.size { @site_of(tin) == old @site_of(tin) }
+
   hierarchy = planner.plan(network)
   @network = network
   if hierarchy != @yards.hierarchy { @yards.rebuild(hierarchy, @lids, edit @ledger) }
 }
+
+pub spec fn Traffic.site_of(self, tin: Tin) -> Site? { @yards.site_of(tin, @lids, @ledger) }
 
 // Whether a link is a stage of the hierarchy. If not, it's spare.
 pub fn Traffic.uses(self, link: Link) -> Bool {
@@ -92,29 +129,81 @@ pub fn Traffic.uses(self, link: Link) -> Bool {
 }
 
 pub fn Traffic.step(edit self) {
+  // A tin stays at its site, or sets off for the next site of its route.
+  claim every tin in 0..@ledger.spots.size {
+    old @site_of(tin) is some(site)
+      and (@site_of(tin) == site or @site_of(tin) == @yards.next_site(site, tin, @lids))
+  }
+
+  // Its lid is only turned over once it has been handed in at the door that the lid showed.
+  claim @lids.lunches == old @lids.lunches and every tin in 0..@ledger.spots.size {
+    @lids.shows_desk[tin] == (old @lids).shows_desk[tin]
+      or old @yards.post_of(tin, @ledger) == :indoors
+  }
+
+  claim identical(@yards.hierarchy, old @yards.hierarchy)
+
   if clock.time_of_day(@tick) == clock.lunches_packed { @score = Score {} }
   for doorstep in @doorsteps {
     invariant @yards.accounts_for(@ledger)
+      and @lids.lunches == old @lids.lunches
+      and @ledger.spots.size == old @ledger.spots.size
+    invariant @yards.are_in_order(@lids, @ledger)
+      and are_at_own_doors(@doorsteps, @yards, @lids, @ledger)
+    invariant every tin, spot in @ledger.spots {
+      @yards.site_of(tin, @lids, @ledger) == old @site_of(tin)
+        and if old @yards.post_of(tin, @ledger) == :indoors {
+          @yards.post_of(tin, @ledger) is some(:indoors | :heap(_))
+        } else {
+          spot.holder == (old @ledger).spots[tin].holder
+            and @lids.shows_desk[tin] == (old @lids).shows_desk[tin]
+        }
+    }
 
     doorstep.step(@tick, @yards, edit @lids, edit @ledger)
   }
 
-  for index in 0..@departures.size { @serve_bay(index) }
+  spec lids = @lids
+  for index in 0..@departures.size {
+    invariant identical(@lids, lids) and identical(@yards.hierarchy, old @yards.hierarchy)
+    invariant every tin in 0..@ledger.spots.size {
+      old @site_of(tin) is some(site)
+        and (@site_of(tin) == site
+          or (@yards.bay_of(tin, @ledger) is none
+            and @site_of(tin) == @yards.next_site(site, tin, @lids)))
+    }
+
+    @serve_bay(index)
+  }
 
   @tick += 1
   var index = 0
+  spec sent = self
   while index < @trips.size {
+    invariant identical(@lids, lids) and identical(@yards.hierarchy, old @yards.hierarchy)
+    invariant every tin in 0..@ledger.spots.size { @site_of(tin) == sent.site_of(tin) }
+
     if @trips[index].end <= @tick { @end_trip(index) } else { index += 1 }
   }
 }
 
 // Sends a carrier from this bay, if one is due.
 fn Traffic.serve_bay(edit self, index: Int) {
+  claim identical(@lids, old @lids) and identical(@yards.hierarchy, old @yards.hierarchy)
+  claim every tin in 0..@ledger.spots.size {
+    (@site_of(tin) == old @site_of(tin)
+        and @yards.bay_of(tin, @ledger) == old @yards.bay_of(tin, @ledger))
+      or (old @yards.bay_of(tin, @ledger) == index
+        and @yards.bay_of(tin, @ledger) is none
+        and @site_of(tin) == (old @yards).bays[index].to)
+  }
+
   waiting = @yards.bays[index].tin_count(@ledger)
   if waiting == 0 { return }
 
   from = @yards.bays[index].at
   to = @yards.bays[index].to else return
+  proof sends_only_its_own(self, index)
   carrier = @network.carrier(from, to)
   edit departures = @departures[index]
   departures.waited += 1
@@ -127,14 +216,55 @@ fn Traffic.serve_bay(edit self, index: Int) {
   @trips.push(Trip { from, to, carrier, crates, start: @tick, end })
 }
 
+// The tins that wait to go to a door are all that door's own.
+proof fn sends_only_its_own(traffic: Traffic, index: Int) {
+  require 0 <= index < traffic.yards.bays.size
+
+  spec bay = traffic.yards.bays[index]
+  claim every tin in 0..traffic.ledger.spots.size {
+    if traffic.yards.bay_of(tin, traffic.ledger) == index
+        and bay.to is some(to)
+        and traffic.network.is_door(to) {
+      traffic.lids.door_shown(tin) == to
+    }
+  }
+
+  spec hierarchy = traffic.yards.hierarchy
+  if bay.to is some(door) and traffic.network.is_door(door) {
+    prove every mark, branch in hierarchy.nodes[door].sorter.branches { false }
+    prove hierarchy.nodes[door].sorter.branches.is_empty()
+    prove every goal in 0..hierarchy.nodes.size {
+      if hierarchy.next_site(bay.at, hierarchy.nodes[goal].code) == door { goal == door }
+    } by {
+      routing.no_wrong_door(hierarchy, bay.at, goal, door)
+    }
+  }
+}
+
 // Unloads a carrier that has arrived.
 fn Traffic.end_trip(edit self, index: Int) {
+  claim identical(@lids, old @lids) and identical(@yards.hierarchy, old @yards.hierarchy)
+  claim every tin in 0..@ledger.spots.size { @site_of(tin) == old @site_of(tin) }
+
   trip = @trips.remove(index)
   for done, crate in trip.crates {
     invariant @yards.accounts_for(@ledger)
     invariant every holder: Holder {
       @yards.post_outside(holder)
         == if trip.crates[..done].has(holder) { none } else { (old @yards).post_outside(holder) }
+    }
+
+    invariant identical(@yards.hierarchy, old @yards.hierarchy)
+      and @ledger.spots.size == old @ledger.spots.size
+    invariant every tin, was in old @ledger.spots {
+      if not trip.crates[..done].has(was.holder) {
+        @ledger.spots[tin].holder == was.holder
+          and @yards.post_of(tin, @ledger) == old @yards.post_of(tin, @ledger)
+      } else if @network.is_door(trip.to) {
+        @doorsteps.get(trip.to - @network.places.size)?.delivered == @ledger.spots[tin].holder
+      } else {
+        @yards.has_sorted(tin, trip.to, @lids, @ledger)
+      }
     }
 
     if not @network.is_door(trip.to) {

@@ -101,7 +101,26 @@ pub spec fn Yards.has_sorted(self, tin: Tin, site: Site, lids: Lids, ledger: Led
   bay.at == site and bay.to == @next_site(site, tin, lids)
 }
 
+// Every tin that's waiting is in the right bay of its yard.
+pub spec fn Yards.are_in_order(self, lids: Lids, ledger: Ledger) -> Bool {
+  every tin in 0..ledger.spots.size {
+    if @bay_of(tin, ledger) is some(index) { @has_sorted(tin, @bays[index].at, lids, ledger) }
+  }
+}
+
+// The site that a tin is at, or is being carried to.
+pub spec fn Yards.site_of(self, tin: Tin, lids: Lids, ledger: Ledger) -> Site? {
+  post = try @post_of(tin, ledger)
+  match post {
+    :indoors => lids.door_shown(tin)
+    :heap(index) | :queued(index) => @bays[index].at
+    :bound(to) => to
+    :spare => none
+  }
+}
+
 pub fn Yards.new(take hierarchy: Hierarchy, edit ledger: Ledger) -> Yards {
+  claim identical(result.hierarchy, old hierarchy)
   claim result.accounts_for(ledger) and ledger.spots == old ledger.spots
   claim every holder: Holder {
     result.post_outside(holder)
