@@ -46,12 +46,20 @@ pub fn Doorstep.hand_in(self, crate: Crate, lids: Lids, edit ledger: Ledger) {
     ledger.spots[tin].holder == if was.holder == crate { @delivered } else { was.holder }
   }
 
+  claim every other, tins in old ledger.contents {
+    other == crate or other == @delivered or ledger.contents[other] == tins
+  }
+
   while ledger.contents[crate].last() is some(tin) {
     invariant ledger.spots.size == old ledger.spots.size
       and ledger.contents.size == old ledger.contents.size
     invariant every other, was in old ledger.spots {
       ledger.spots[other].holder == was.holder
         or (was.holder == crate and ledger.spots[other].holder == @delivered)
+    }
+
+    invariant every other, tins in old ledger.contents {
+      other == crate or other == @delivered or ledger.contents[other] == tins
     }
 
     if lids.goal(tin).door != @site { panic("a tin has come to the wrong door") }
@@ -69,6 +77,7 @@ pub spec fn Doorstep.only_sends_out(
   ledger: Ledger,
 ) -> Bool {
   yards.accounts_for(ledger)
+    and yards.keeps_shut(before, ledger)
     and lids.lunches == lids_before.lunches
     and ledger.spots.size == before.spots.size
     and every tin, was in before.spots {

@@ -115,6 +115,18 @@ pub fn Traffic.change_network(edit self, take network: Network) {
   claim identical(@lids, old @lids)
     and every tin in 0..@ledger.spots.size { @site_of(tin) == old @site_of(tin) }
 
+  // It opens no crate, but for a waiting one whose tins now part where it stands.
+  claim every bay in old @yards.bays {
+    every crate in bay.crates {
+      @ledger.contents[crate] == (old @ledger).contents[crate]
+        or @yards.do_part((old @ledger).contents[crate], bay.at, @lids)
+    }
+  }
+
+  claim every trip in old @trips {
+    every crate in trip.crates { @ledger.contents[crate] == (old @ledger).contents[crate] }
+  }
+
   hierarchy = planner.plan(network)
   @network = network
   if hierarchy != @yards.hierarchy { @yards.rebuild(hierarchy, @lids, edit @ledger) }
@@ -141,6 +153,21 @@ pub fn Traffic.step(edit self) {
       or old @yards.post_of(tin, @ledger) == :indoors
   }
 
+  // A crate that's waiting stays shut. One on a carrier is only opened as it arrives, at its tins'
+  // door or where they part.
+  claim every bay in old @yards.bays {
+    every crate in bay.crates { @ledger.contents[crate] == (old @ledger).contents[crate] }
+  }
+
+  claim every trip in old @trips {
+    every crate in trip.crates {
+      @ledger.contents[crate] == (old @ledger).contents[crate]
+        or (trip.end <= @tick
+          and (@network.is_door(trip.to)
+            or @yards.do_part((old @ledger).contents[crate], trip.to, @lids)))
+    }
+  }
+
   claim identical(@yards.hierarchy, old @yards.hierarchy)
 
   if clock.time_of_day(@tick) == clock.lunches_packed { @score = Score {} }
@@ -160,6 +187,8 @@ pub fn Traffic.step(edit self) {
         }
     }
 
+    invariant @yards.keeps_shut(old @ledger, @ledger)
+
     doorstep.step(@tick, @yards, edit @lids, edit @ledger)
   }
 
@@ -173,6 +202,23 @@ pub fn Traffic.step(edit self) {
             and @site_of(tin) == @yards.next_site(site, tin, @lids)))
     }
 
+    invariant (old @yards).keeps_shut(old @ledger, @ledger)
+      and @tick == old @tick
+      and @network.places.size == old @network.places.size
+    invariant every crate, post in old @yards.posts {
+      if post is :queued(_) { @yards.posts.get(crate) is some(:queued(_) | :bound(_)) }
+    }
+
+    invariant @trips.size >= old @trips.size and every k, trip in @trips {
+      if k < old @trips.size {
+        trip.crates == (old @trips)[k].crates
+          and trip.to == (old @trips)[k].to
+          and trip.end == (old @trips)[k].end
+      } else {
+        trip.end > @tick + 1
+      }
+    }
+
     @serve_bay(index)
   }
 
@@ -182,6 +228,30 @@ pub fn Traffic.step(edit self) {
   while index < @trips.size {
     invariant identical(@lids, lids) and identical(@yards.hierarchy, old @yards.hierarchy)
     invariant every tin in 0..@ledger.spots.size { @site_of(tin) == sent.site_of(tin) }
+    invariant @tick == old @tick + 1 and @network.places.size == old @network.places.size
+    invariant every trip in @trips {
+      trip.end > @tick or any first in old @trips {
+        trip.crates == first.crates and trip.to == first.to and trip.end == first.end
+      }
+    }
+
+    invariant every crate, post in old @yards.posts {
+      if post is :queued(_) {
+        @yards.posts.get(crate) is some(:queued(_) | :bound(_))
+          and @ledger.contents.get(crate) == (old @ledger).contents.get(crate)
+      }
+    }
+
+    invariant every trip in old @trips {
+      every crate in trip.crates {
+        (@yards.posts.get(crate) is some(:queued(_) | :bound(_))
+            and @ledger.contents.get(crate) == (old @ledger).contents[crate])
+          or (@yards.posts.get(crate) == :spare
+            and trip.end <= @tick
+            and (@network.is_door(trip.to)
+              or @yards.do_part((old @ledger).contents[crate], trip.to, @lids)))
+      }
+    }
 
     if @trips[index].end <= @tick { @end_trip(index) } else { index += 1 }
   }
@@ -196,6 +266,17 @@ fn Traffic.serve_bay(edit self, index: Int) {
       or (old @yards.bay_of(tin, @ledger) == index
         and @yards.bay_of(tin, @ledger) is none
         and @site_of(tin) == (old @yards).bays[index].to)
+  }
+
+  claim (old @yards).keeps_shut(old @ledger, @ledger)
+    and @tick == old @tick
+    and @network.places.size == old @network.places.size
+  claim every crate, post in old @yards.posts {
+    if post is :queued(_) | :bound(_) { @yards.posts.get(crate) is some(:queued(_) | :bound(_)) }
+  }
+
+  claim @trips.size >= old @trips.size and every k, trip in @trips {
+    if k < old @trips.size { trip == (old @trips)[k] } else { trip.end > @tick + 1 }
   }
 
   waiting = @yards.bays[index].tin_count(@ledger)
@@ -243,8 +324,24 @@ proof fn sends_only_its_own(traffic: Traffic, index: Int) {
 
 // Unloads a carrier that has arrived.
 fn Traffic.end_trip(edit self, index: Int) {
+  require 0 <= index < @trips.size
   claim identical(@lids, old @lids) and identical(@yards.hierarchy, old @yards.hierarchy)
   claim every tin in 0..@ledger.spots.size { @site_of(tin) == old @site_of(tin) }
+  spec ending = (old @trips)[index]
+  claim @tick == old @tick and @network.places.size == old @network.places.size
+  claim @trips == (old @trips)[..index] + (old @trips)[index + 1..]
+  claim @yards.keeps_shut(old @ledger, @ledger)
+  claim every holder, post in old @yards.posts {
+    ending.crates.has(holder) or @yards.posts.get(holder) == post
+  }
+
+  claim every crate in ending.crates {
+    if @network.is_door(ending.to) {
+      @yards.posts[crate] == :spare
+    } else {
+      @yards.has_passed_or_opened(crate, ending.to, @lids, old @ledger)
+    }
+  }
 
   trip = @trips.remove(index)
   for done, crate in trip.crates {
@@ -264,6 +361,19 @@ fn Traffic.end_trip(edit self, index: Int) {
         @doorsteps.get(trip.to - @network.places.size)?.delivered == @ledger.spots[tin].holder
       } else {
         @yards.has_sorted(tin, trip.to, @lids, @ledger)
+      }
+    }
+
+    invariant @yards.keeps_shut(old @ledger, @ledger)
+    invariant every holder, post in old @yards.posts {
+      trip.crates[..done].has(holder) or @yards.posts.get(holder) == post
+    }
+
+    invariant every unloaded in trip.crates[..done] {
+      if @network.is_door(trip.to) {
+        @yards.posts[unloaded] == :spare
+      } else {
+        @yards.has_passed_or_opened(unloaded, trip.to, @lids, old @ledger)
       }
     }
 

@@ -43,9 +43,9 @@ pub type Yards {
     }
   }
 
-pub spec fn are_distinct(crates: [Crate]) -> Bool {
-  every later in 0..crates.size {
-    every earlier in 0..later { crates[earlier] != crates[later] }
+pub spec fn are_distinct(items: [Int]) -> Bool {
+  every later in 0..items.size {
+    every earlier in 0..later { items[earlier] != items[later] }
   }
 }
 
@@ -105,6 +105,37 @@ pub spec fn Yards.has_sorted(self, tin: Tin, site: Site, lids: Lids, ledger: Led
 pub spec fn Yards.are_in_order(self, lids: Lids, ledger: Ledger) -> Bool {
   every tin in 0..ledger.spots.size {
     if @bay_of(tin, ledger) is some(index) { @has_sorted(tin, @bays[index].at, lids, ledger) }
+  }
+}
+
+// Some two of these tins go on from `site` to different places.
+pub spec fn Yards.do_part(self, tins: [Tin], site: Site, lids: Lids) -> Bool {
+  any a in tins {
+    any b in tins { @next_site(site, a, lids) != @next_site(site, b, lids) }
+  }
+}
+
+// A crate has been emptied if the tins that it had before part at `site`, and otherwise it's
+// queued.
+pub spec fn Yards.has_passed_or_opened(
+  self,
+  crate: Crate,
+  site: Site,
+  lids: Lids,
+  before: Ledger,
+) -> Bool {
+  tins = before.contents.get(crate) else return false
+  if @do_part(tins, site, lids) {
+    @posts.get(crate) == :spare
+  } else {
+    @posts.get(crate) is some(:queued(_))
+  }
+}
+
+// Each crate that's waiting or on the way has just the tins that it had before.
+pub spec fn Yards.keeps_shut(self, before: Ledger, after: Ledger) -> Bool {
+  every holder, post in @posts {
+    if post is :queued(_) | :bound(_) { after.contents.get(holder) == before.contents.get(holder) }
   }
 }
 
@@ -179,6 +210,10 @@ pub fn Yards.sort_tin(self, site: Site, tin: Tin, lids: Lids, edit ledger: Ledge
     other == tin or spot.holder == (old ledger.spots)[other].holder
   }
 
+  claim if (old self).post_of(tin, old ledger) is some(:indoors | :heap(_)) {
+    @keeps_shut(old ledger, ledger)
+  }
+
   way = @sorter(site).way_for(lids.marks(tin, @hierarchy))
   ledger.move(tin, @bays[bay_index(site, way)].heap)
 }
@@ -199,6 +234,9 @@ pub fn Yards.sort_crate(
 
   claim identical(@hierarchy, old @hierarchy) and ledger.spots.size == old ledger.spots.size
   claim @posts == posted(old @posts, [crate], @posts[crate])
+
+  claim result == @do_part((old ledger).contents[crate], site, lids)
+  claim @has_passed_or_opened(crate, site, lids, old ledger) and @keeps_shut(old ledger, ledger)
 
   // Opened or not, each of its tins ends up in the bay for its own next stage. No other tin moves.
   claim every tin, was in old ledger.spots {
@@ -224,6 +262,12 @@ pub fn Yards.sort_crate(
         or (was.holder == crate
           and @post_of(other, ledger) is some(:heap(_))
           and @has_sorted(other, site, lids, ledger))
+    }
+
+    invariant every holder, post in @posts {
+      if holder != crate and post is :queued(_) | :bound(_) {
+        ledger.contents[holder] == (old ledger).contents[holder]
+      }
     }
 
     @sort_tin(site, tin, lids, edit ledger)
@@ -276,6 +320,11 @@ pub fn Yards.load(
 
   claim identical(@hierarchy, old @hierarchy) and ledger.spots.size == old ledger.spots.size
 
+  claim (old self).keeps_shut(old ledger, ledger)
+  claim every holder, post in old @posts {
+    post == :spare or @posts[holder] == post or (post == :queued(index) and result.has(holder))
+  }
+
   // The tins that leave are from this bay, and every other tin stays where it was waiting.
   claim every tin, spot in ledger.spots {
     if (old self).bay_of(tin, old ledger) == index {
@@ -294,7 +343,9 @@ pub fn Yards.load(
   )
 
   prove every tin in heap { @post_of(tin, ledger) == :heap(index) }
-  for tins in heap.chunks(crate_size) {
+  prove are_distinct(heap)
+  for start in 0..heap.size by crate_size {
+    invariant every later in start..heap.size { @post_of(heap[later], ledger) == :heap(index) }
     invariant @accounts_for(ledger) and identical(@hierarchy, old @hierarchy)
     invariant every holder: Holder { @post_outside(holder) == old @post_outside(holder) }
     invariant ledger.spots.size == old ledger.spots.size
@@ -305,9 +356,15 @@ pub fn Yards.load(
           and @post_of(tin, ledger) == :queued(index))
     }
 
+    invariant (old self).keeps_shut(old ledger, ledger)
+    invariant every holder, post in old @posts { post == :spare or @posts.get(holder) == post }
+
+    tins = heap[start..min(start + crate_size, heap.size)]
+
     // A few tins that couldn't leave now anyway can wait for enough to fill a crate.
     if tins.size < crate_size and @bays[index].crates.size >= most { break }
     prove every tin in tins { heap.has(tin) }
+    prove every tin in tins { @post_of(tin, ledger) == :heap(index) }
     @pack(index, tins, edit ledger)
   }
 
@@ -333,6 +390,11 @@ fn Yards.pack(edit self, index: Int, tins: [Tin], edit ledger: Ledger) {
     }
   }
 
+  claim every holder, post in old @posts { post == :spare or @posts.get(holder) == post }
+  claim if every tin in tins { (old self).post_of(tin, old ledger) == :heap(index) } {
+    (old self).keeps_shut(old ledger, ledger)
+  }
+
   crate = @empty_crates.pop() else ledger.add_holder()
   @bays[index].crates.push(crate)
   @posts = proof_only(
@@ -346,6 +408,10 @@ fn Yards.pack(edit self, index: Int, tins: [Tin], edit ledger: Ledger) {
     invariant @accounts_for(ledger) and ledger.spots.size == old ledger.spots.size
     invariant every other, spot in ledger.spots {
       spot.holder == if tins[..done].has(other) { crate } else { (old ledger.spots)[other].holder }
+    }
+
+    invariant if every loose in tins { (old self).post_of(loose, old ledger) == :heap(index) } {
+      (old self).keeps_shut(old ledger, ledger)
     }
 
     ledger.move(tin, crate)
@@ -367,6 +433,13 @@ pub fn Yards.rebuild(edit self, take hierarchy: Hierarchy, lids: Lids, edit ledg
       ledger.spots[tin].holder == was.holder
     }
   }
+
+  // A waiting crate is opened just if its tins now part where it stands, and no other crate is.
+  claim every bay in old @bays {
+    every crate in bay.crates { @has_passed_or_opened(crate, bay.at, lids, old ledger) }
+  }
+
+  claim @keeps_shut(old ledger, ledger)
 
   heaps = @bays.map(bay => copy ledger.contents[bay.heap])
   fresh_bays = List.filled_by(@bays.size, index => lay_bay(hierarchy, index, @bays[index].heap))
@@ -399,6 +472,13 @@ pub fn Yards.rebuild(edit self, take hierarchy: Hierarchy, lids: Lids, edit ledg
       }
     }
 
+    invariant @keeps_shut(old ledger, ledger)
+    invariant every crate, post in old @posts {
+      if post is :queued(i) and i < index {
+        @has_passed_or_opened(crate, old_bays[i].at, lids, old ledger)
+      }
+    }
+
     for done, tin in heaps[index] {
       invariant @accounts_for(ledger)
       invariant ledger.spots.size == old ledger.spots.size
@@ -410,6 +490,8 @@ pub fn Yards.rebuild(edit self, take hierarchy: Hierarchy, lids: Lids, edit ledg
           ledger.spots[other].holder == was.holder
         }
       }
+
+      invariant @keeps_shut(old ledger, ledger)
 
       @sort_tin(bay.at, tin, lids, edit ledger)
     }
@@ -433,6 +515,13 @@ pub fn Yards.rebuild(edit self, take hierarchy: Hierarchy, lids: Lids, edit ledg
           @has_sorted(other, old_bays[i].at, lids, ledger)
         } else {
           ledger.spots[other].holder == was.holder
+        }
+      }
+
+      invariant @keeps_shut(old ledger, ledger)
+      invariant every sorted, post in old @posts {
+        if post is :queued(i) and (i < index or bay.crates[..done].has(sorted)) {
+          @has_passed_or_opened(sorted, old_bays[i].at, lids, old ledger)
         }
       }
 
