@@ -44,6 +44,7 @@ pub fn Ledger.move(edit self, tin: Tin, holder: Holder) {
   }
 
   claim @contents.size == old @contents.size
+  claim (old @spots)[tin].holder == holder or @contents[holder] == (old @contents)[holder] + [tin]
   claim every other in 0..@contents.size {
     other == holder
       or other == (old @spots)[tin].holder

@@ -335,17 +335,34 @@ pub fn Yards.load(
     }
   }
 
-  // Tins with the same mark share every stage up to the place that has that mark, and tins with
-  // neighboring marks share most of them. So packing in that order keeps crates shut for longest.
-  sorter = @hierarchy.nodes[@bays[index].at].sorter
-  heap = ledger.contents[@bays[index].heap].sorted_by(
-    tin => sorter.mark_on(lids.marks(tin, @hierarchy)) else -1
-  )
+  // The crates are filled from the packing order, and queue behind those that were there. So
+  // nothing but the one mark says which tins travel together.
+  spec order = (old self).packing_order(index, lids, old ledger)
+  spec waiting = (old @bays)[index].crates
+  spec count = crates_to_fill(order.size, waiting.size, most)
+  claim result.size == min(most, waiting.size + count)
+    and result.size + @bays[index].crates.size == waiting.size + count
+  claim every k, crate in waiting { (result + @bays[index].crates)[k] == crate }
+  claim every k in 0..count {
+    ledger.contents[(result + @bays[index].crates)[waiting.size + k]]
+      == order[k * crate_size..min((k + 1) * crate_size, order.size)]
+  }
 
+  heap = @packing_order(index, lids, ledger)
   prove every tin in heap { @post_of(tin, ledger) == :heap(index) }
   prove are_distinct(heap)
-  for start in 0..heap.size by crate_size {
-    invariant every later in start..heap.size { @post_of(heap[later], ledger) == :heap(index) }
+  for filled in 0..crates_to_fill(heap.size, @bays[index].crates.size, most) {
+    invariant @bays[index].crates.size == waiting.size + filled
+      and @bays[index].crates[..waiting.size] == waiting
+    invariant every k in 0..filled {
+      ledger.contents[@bays[index].crates[waiting.size + k]]
+        == heap[k * crate_size..min((k + 1) * crate_size, heap.size)]
+    }
+
+    invariant every later in filled * crate_size..heap.size {
+      @post_of(heap[later], ledger) == :heap(index)
+    }
+
     invariant @accounts_for(ledger) and identical(@hierarchy, old @hierarchy)
     invariant every holder: Holder { @post_outside(holder) == old @post_outside(holder) }
     invariant ledger.spots.size == old ledger.spots.size
@@ -359,10 +376,7 @@ pub fn Yards.load(
     invariant (old self).keeps_shut(old ledger, ledger)
     invariant every holder, post in old @posts { post == :spare or @posts.get(holder) == post }
 
-    tins = heap[start..min(start + crate_size, heap.size)]
-
-    // A few tins that couldn't leave now anyway can wait for enough to fill a crate.
-    if tins.size < crate_size and @bays[index].crates.size >= most { break }
+    tins = heap[filled * crate_size..min((filled + 1) * crate_size, heap.size)]
     prove every tin in tins { heap.has(tin) }
     prove every tin in tins { @post_of(tin, ledger) == :heap(index) }
     @pack(index, tins, edit ledger)
@@ -375,9 +389,52 @@ pub fn Yards.load(
   loaded
 }
 
+// A few tins that couldn't leave now anyway can wait for enough to fill a crate.
+fn crates_to_fill(loose: Size, waiting: Size, most: Size) -> Size {
+  full = loose / crate_size
+  if waiting + full >= most { full } else { loose.ceil_div(crate_size) }
+}
+
+// Tins with the same mark share every stage up to the place that has that mark, and tins with
+// neighboring marks share most of them. So packing in that order keeps crates shut for longest.
+pub fn Yards.packing_order(self, index: Int, lids: Lids, ledger: Ledger) -> List<Tin> {
+  require 0 <= index < @bays.size
+  proved require @accounts_for(ledger)
+
+  spec site = @bays[index].at
+  claim is_permutation(result, ledger.contents[@bays[index].heap])
+
+  // Tins that agree in the sorter's mark stay as they lay, whatever else is true of them.
+  claim every later, b in result {
+    every earlier in 0..later {
+      a = result[earlier]
+      @mark_read(site, a, lids) < @mark_read(site, b, lids)
+        or (@mark_read(site, a, lids) == @mark_read(site, b, lids)
+          and ledger.spots[a].slot < ledger.spots[b].slot)
+    }
+  }
+
+  sorter = @sorter(@bays[index].at)
+  ledger.contents[@bays[index].heap].sorted_by(
+    tin => sorter.mark_on(lids.marks(tin, @hierarchy)) else -1
+  )
+}
+
+// The mark for the tier below a site's. A lid whose code is too short comes before all the others.
+pub spec fn Yards.mark_read(self, site: Site, tin: Tin, lids: Lids) -> Mark {
+  require 0 <= site < @hierarchy.nodes.size
+
+  door = lids.door_shown(tin) else return -1
+  @hierarchy.nodes.get(door)?.code.get(@hierarchy.nodes[site].tier()) else -1
+}
+
 // Puts these tins in an empty crate, at the back of a bay's queue.
 fn Yards.pack(edit self, index: Int, tins: [Tin], edit ledger: Ledger) {
-  proved require @accounts_for(ledger)
+  require 0 <= index < @bays.size
+  proved require @accounts_for(ledger) and are_distinct(tins)
+  claim @bays[index].crates.last() is some(crate)
+    and @bays[index].crates == (old @bays)[index].crates + [crate]
+    and ledger.contents[crate] == tins
   claim @accounts_for(ledger) and identical(@hierarchy, old @hierarchy)
   claim every holder: Holder { @post_outside(holder) == old @post_outside(holder) }
   claim ledger.spots.size == old ledger.spots.size
@@ -404,6 +461,7 @@ fn Yards.pack(edit self, index: Int, tins: [Tin], edit ledger: Ledger) {
       @posts + [Post.queued(index)]
     }
   )
+  prove ledger.contents[crate].first() is none
   for done, tin in tins {
     invariant @accounts_for(ledger) and ledger.spots.size == old ledger.spots.size
     invariant every other, spot in ledger.spots {
@@ -413,6 +471,8 @@ fn Yards.pack(edit self, index: Int, tins: [Tin], edit ledger: Ledger) {
     invariant if every loose in tins { (old self).post_of(loose, old ledger) == :heap(index) } {
       (old self).keeps_shut(old ledger, ledger)
     }
+
+    invariant ledger.contents[crate] == tins[..done]
 
     ledger.move(tin, crate)
   }
