@@ -12,7 +12,11 @@ const collection_ticks = 100 * clock.ticks_a_minute
 // The tins of both holders stand at their own seats. Those that are `ready` can be collected.
 pub data Doorstep { site: Site, kind: DoorKind, delivered: Holder, ready: Holder }
 
+pub spec fn Doorstep.holders(self) -> [Holder] { [@delivered, @ready] }
+
 pub fn Doorstep.tin_count(self, ledger: Ledger) -> Int {
+  claim result == ledger.count_in(@holders())
+
   ledger.contents[@delivered].size + ledger.contents[@ready].size
 }
 

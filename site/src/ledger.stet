@@ -16,6 +16,7 @@ pub type Ledger { pub readonly spots: List<Spot>, pub readonly contents: List<Li
   claim every holder, tins in @contents {
     every slot, tin in tins { @spots.get(tin) == Spot { holder, slot } }
   }
+  claim every holder, tins in @contents { tins.size == @spots.count(spot => spot.holder == holder) }
 
 // All the tins start out in holder 0.
 pub fn Ledger.new(tin_count: Size, holder_count: Size) -> Ledger {
@@ -62,4 +63,27 @@ pub fn Ledger.move(edit self, tin: Tin, holder: Holder) {
 
   @spots[tin] = Spot { holder, slot: @contents[holder].size }
   @contents[holder].push(tin)
+}
+
+pub spec fn Ledger.count_in(self, holders: [Holder]) -> Int {
+  holders.sum(holder => @contents.get(holder)?.size else 0)
+}
+
+// Counting the contents of some holders counts every tin, if each tin's holder is among them once.
+pub proof fn counts_every_tin(ledger: Ledger, holders: [Holder]) {
+  require every spot in ledger.spots { holders.count_of(spot.holder) == 1 }
+  claim ledger.count_in(holders) == ledger.spots.size
+
+  prove every holder in holders {
+    (ledger.contents.get(holder)?.size else 0) == ledger.spots.count(spot => spot.holder == holder)
+  }
+
+  counts_spots(ledger.spots, holders)
+}
+
+proof fn counts_spots(spots: [Spot], holders: [Holder]) {
+  claim holders.sum(holder => spots.count(spot => spot.holder == holder))
+    == spots.sum(spot => holders.count_of(spot.holder))
+
+  if holders.size > 0 { counts_spots(spots, holders[..holders.size - 1]) }
 }

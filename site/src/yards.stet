@@ -195,7 +195,11 @@ fn lay_bay(hierarchy: Hierarchy, index: Int, heap: Holder) -> Bay {
   Bay { at: site, to: parent, heap }
 }
 
+pub spec fn Bay.holders(self) -> [Holder] { [@heap] + @crates }
+
 pub fn Bay.tin_count(self, ledger: Ledger) -> Int {
+  claim result == ledger.count_in(@holders())
+
   ledger.contents[@heap].size + @crates.sum(crate => ledger.contents[crate].size)
 }
 
