@@ -9,6 +9,12 @@ pub fn route(hierarchy: Hierarchy, from: Site, goal: Site) -> List<Site> {
   claim terminates
   claim result.first() == from
 
+  // Each stage is the one that a sorter chooses, which is the one that the traffic takes.
+  claim every stage in 1..result.size {
+    has(hierarchy, result[stage - 1])
+      and hierarchy.next_site(result[stage - 1], hierarchy.nodes[goal].code) == result[stage]
+  }
+
   // It arrives, or else it's cut off and waits at the top of its own tree.
   claim result.last()
     == (if top(hierarchy, from) == top(hierarchy, goal) { goal } else { top(hierarchy, from) })
@@ -40,6 +46,11 @@ pub fn route(hierarchy: Hierarchy, from: Site, goal: Site) -> List<Site> {
     invariant every stage in 1..visited.size {
       has(hierarchy, visited[stage])
         and hierarchy.next_site(visited[stage], hierarchy.nodes[from].code) == visited[stage - 1]
+    }
+
+    invariant every stage in 1..visited.size {
+      has(hierarchy, visited[stage - 1])
+        and hierarchy.next_site(visited[stage - 1], hierarchy.nodes[goal].code) == visited[stage]
     }
 
     decreases stages_left(hierarchy, site, goal)
