@@ -55,15 +55,9 @@ pub fn Doorstep.hand_in(self, crate: Crate, lids: Lids, edit ledger: Ledger) {
   }
 
   while ledger.contents[crate].last() is some(tin) {
-    invariant ledger.spots.size == old ledger.spots.size
-      and ledger.contents.size == old ledger.contents.size
     invariant every other, was in old ledger.spots {
       ledger.spots[other].holder == was.holder
         or (was.holder == crate and ledger.spots[other].holder == @delivered)
-    }
-
-    invariant every other, tins in old ledger.contents {
-      other == crate or other == @delivered or ledger.contents[other] == tins
     }
 
     if lids.goal(tin).door != @site { panic("a tin has come to the wrong door") }
@@ -131,8 +125,6 @@ fn Doorstep.collect(self, yards: Yards, edit lids: Lids, edit ledger: Ledger) {
   claim @only_sends_out(yards, old lids, old ledger, lids, ledger)
 
   for _ in 0..crate_size {
-    invariant @only_sends_out(yards, old lids, old ledger, lids, ledger)
-
     tin = ledger.contents[@ready].last() else return
     lids.turn_over(tin)
     yards.sort_tin(@site, tin, lids, edit ledger)

@@ -74,10 +74,6 @@ pub proof fn counts_every_tin(ledger: Ledger, holders: [Holder]) {
   require every spot in ledger.spots { holders.count_of(spot.holder) == 1 }
   claim ledger.count_in(holders) == ledger.spots.size
 
-  prove every holder in holders {
-    (ledger.contents.get(holder)?.size else 0) == ledger.spots.count(spot => spot.holder == holder)
-  }
-
   counts_spots(ledger.spots, holders)
 }
 

@@ -89,7 +89,6 @@ pub fn Traffic.new(take network: Network, take lunches: List<Lunch>) -> Traffic 
   }
 
   for tin, lunch in lunches {
-    invariant ledger.spots.size == lunches.size and ledger.contents.size == doorsteps.size * 2 + 1
     invariant every done in 0..tin {
       index = lunches[done].kitchen.door - network.places.size
       0 <= index < doorsteps.size and ledger.spots[done].holder == doorsteps[index].delivered
@@ -224,11 +223,8 @@ pub fn Traffic.step(edit self) {
 
   @tick += 1
   var index = 0
-  spec sent = self
   while index < @trips.size {
     invariant identical(@lids, lids) and identical(@yards.hierarchy, old @yards.hierarchy)
-    invariant every tin in 0..@ledger.spots.size { @site_of(tin) == sent.site_of(tin) }
-    invariant @tick == old @tick + 1 and @network.places.size == old @network.places.size
     invariant every trip in @trips {
       trip.end > @tick or any first in old @trips {
         trip.crates == first.crates and trip.to == first.to and trip.end == first.end
@@ -312,8 +308,6 @@ proof fn sends_only_its_own(traffic: Traffic, index: Int) {
 
   spec hierarchy = traffic.yards.hierarchy
   if bay.to is some(door) and traffic.network.is_door(door) {
-    prove every mark, branch in hierarchy.nodes[door].sorter.branches { false }
-    prove hierarchy.nodes[door].sorter.branches.is_empty()
     prove every goal in 0..hierarchy.nodes.size {
       if hierarchy.next_site(bay.at, hierarchy.nodes[goal].code) == door { goal == door }
     } by {
@@ -351,8 +345,6 @@ fn Traffic.end_trip(edit self, index: Int) {
         == if trip.crates[..done].has(holder) { none } else { (old @yards).post_outside(holder) }
     }
 
-    invariant identical(@yards.hierarchy, old @yards.hierarchy)
-      and @ledger.spots.size == old @ledger.spots.size
     invariant every tin, was in old @ledger.spots {
       if not trip.crates[..done].has(was.holder) {
         @ledger.spots[tin].holder == was.holder

@@ -353,7 +353,6 @@ pub fn Yards.load(
   }
 
   heap = @packing_order(index, lids, ledger)
-  prove every tin in heap { @post_of(tin, ledger) == :heap(index) }
   prove are_distinct(heap)
   for filled in 0..crates_to_fill(heap.size, @bays[index].crates.size, most) {
     invariant @bays[index].crates.size == waiting.size + filled
@@ -367,9 +366,6 @@ pub fn Yards.load(
       @post_of(heap[later], ledger) == :heap(index)
     }
 
-    invariant @accounts_for(ledger) and identical(@hierarchy, old @hierarchy)
-    invariant every holder: Holder { @post_outside(holder) == old @post_outside(holder) }
-    invariant ledger.spots.size == old ledger.spots.size
     invariant every tin, spot in ledger.spots {
       (spot.holder == (old ledger.spots)[tin].holder
           and @post_of(tin, ledger) == (old self).post_of(tin, old ledger))
@@ -377,12 +373,9 @@ pub fn Yards.load(
           and @post_of(tin, ledger) == :queued(index))
     }
 
-    invariant (old self).keeps_shut(old ledger, ledger)
     invariant every holder, post in old @posts { post == :spare or @posts.get(holder) == post }
 
     tins = heap[filled * crate_size..min((filled + 1) * crate_size, heap.size)]
-    prove every tin in tins { heap.has(tin) }
-    prove every tin in tins { @post_of(tin, ledger) == :heap(index) }
     @pack(index, tins, edit ledger)
   }
 
@@ -465,15 +458,10 @@ fn Yards.pack(edit self, index: Int, tins: [Tin], edit ledger: Ledger) {
       @posts + [Post.queued(index)]
     }
   )
-  prove ledger.contents[crate].first() is none
   for done, tin in tins {
     invariant @accounts_for(ledger) and ledger.spots.size == old ledger.spots.size
     invariant every other, spot in ledger.spots {
       spot.holder == if tins[..done].has(other) { crate } else { (old ledger.spots)[other].holder }
-    }
-
-    invariant if every loose in tins { (old self).post_of(loose, old ledger) == :heap(index) } {
-      (old self).keeps_shut(old ledger, ledger)
     }
 
     invariant ledger.contents[crate] == tins[..done]
@@ -517,26 +505,6 @@ pub fn Yards.rebuild(edit self, take hierarchy: Hierarchy, lids: Lids, edit ledg
     })
   )
   for index, bay in old_bays {
-    invariant @accounts_for(ledger)
-    invariant every holder: Holder {
-      @post_outside(holder)
-        == if (old @posts).get(holder) is some(:queued(i)) and i >= index {
-          Post.bound(old_bays[i].at)
-        } else {
-          old @post_outside(holder)
-        }
-    }
-
-    invariant identical(@hierarchy, old hierarchy) and ledger.spots.size == old ledger.spots.size
-    invariant every other, was in old ledger.spots {
-      if (old self).bay_of(other, old ledger) is some(i) and (i < index) {
-        @has_sorted(other, old_bays[i].at, lids, ledger)
-      } else {
-        ledger.spots[other].holder == was.holder
-      }
-    }
-
-    invariant @keeps_shut(old ledger, ledger)
     invariant every crate, post in old @posts {
       if post is :queued(i) and i < index {
         @has_passed_or_opened(crate, old_bays[i].at, lids, old ledger)
@@ -545,7 +513,6 @@ pub fn Yards.rebuild(edit self, take hierarchy: Hierarchy, lids: Lids, edit ledg
 
     for done, tin in heaps[index] {
       invariant @accounts_for(ledger)
-      invariant ledger.spots.size == old ledger.spots.size
       invariant every other, was in old ledger.spots {
         if (old self).bay_of(other, old ledger) is some(i)
             and (i < index or (was.holder == bay.heap and was.slot < done)) {
@@ -561,7 +528,6 @@ pub fn Yards.rebuild(edit self, take hierarchy: Hierarchy, lids: Lids, edit ledg
     }
 
     for done, crate in bay.crates {
-      invariant @accounts_for(ledger)
       invariant every holder: Holder {
         @post_outside(holder)
           == if (old @posts).get(holder) is some(:queued(i))
@@ -572,7 +538,6 @@ pub fn Yards.rebuild(edit self, take hierarchy: Hierarchy, lids: Lids, edit ledg
               }
       }
 
-      invariant identical(@hierarchy, old hierarchy) and ledger.spots.size == old ledger.spots.size
       invariant every other, was in old ledger.spots {
         if (old self).bay_of(other, old ledger) is some(i)
             and (i < index or (i == index and not bay.crates[done..].has(was.holder))) {
