@@ -16,6 +16,7 @@ pub type Ledger { pub readonly spots: List<Spot>, pub readonly contents: List<Li
   claim every holder, tins in @contents {
     every slot, tin in tins { @spots.get(tin) == Spot { holder, slot } }
   }
+  // So a holder's size is the number of tins that are there.
   claim every holder, tins in @contents { tins.size == @spots.count(spot => spot.holder == holder) }
 
 // All the tins start out in holder 0.

@@ -32,6 +32,7 @@ pub fn plan(network: Network) -> Hierarchy {
   hierarchy
 }
 
+// Every site's parent is a sorting place.
 pub spec fn hangs_from_places(hierarchy: Hierarchy, network: Network) -> Bool {
   every node in hierarchy.nodes {
     if node.parent is some(parent) { not network.is_door(parent) }

@@ -35,6 +35,8 @@ pub type Traffic {
   pub readonly score: Score = Score {},
   departures: List<Departures>,
 }
+  // No tin is in a spare crate. One that's waiting is in the bay for its next stage, and one that's
+  // indoors is at its own door.
   claim @yards.accounts_for(@ledger)
   claim @yards.are_in_order(@lids, @ledger)
   claim are_at_own_doors(@doorsteps, @yards, @lids, @ledger)
@@ -44,6 +46,7 @@ pub type Traffic {
       @lids.door_shown(tin) == to
     }
   }
+  // The parts are all of the same city.
   claim @yards.hierarchy.nodes.size == @network.site_count()
     and planner.hangs_from_places(@yards.hierarchy, @network)
   claim @lids.lunches.size == @ledger.spots.size and @doorsteps.size == @network.doors.size
@@ -133,6 +136,7 @@ pub fn Traffic.change_network(edit self, take network: Network) {
   if hierarchy != @yards.hierarchy { @yards.rebuild(hierarchy, @lids, edit @ledger) }
 }
 
+// The site that a tin is at, or is being carried to.
 pub spec fn Traffic.site_of(self, tin: Tin) -> Site? { @yards.site_of(tin, @lids, @ledger) }
 
 // Whether a link is a stage of the hierarchy. If not, it's spare.
@@ -172,6 +176,24 @@ pub fn Traffic.step(edit self) {
   claim identical(@yards.hierarchy, old @yards.hierarchy)
 
   if clock.time_of_day(@tick) == clock.lunches_packed { @score = Score {} }
+  @visit_doors()
+  @send_carriers()
+  @tick += 1
+  @end_trips()
+}
+
+fn Traffic.visit_doors(edit self) {
+  claim identical(@yards, old @yards)
+    and identical(@trips, old @trips)
+    and @tick == old @tick
+    and @network.places.size == old @network.places.size
+  claim @lids.lunches == old @lids.lunches and @yards.keeps_shut(old @ledger, @ledger)
+  claim every tin in 0..@ledger.spots.size {
+    @site_of(tin) == old @site_of(tin)
+      and (@lids.shows_desk[tin] == (old @lids).shows_desk[tin]
+        or old @yards.post_of(tin, @ledger) == :indoors)
+  }
+
   for doorstep in @doorsteps {
     invariant @yards.accounts_for(@ledger)
       and @lids.lunches == old @lids.lunches
@@ -191,66 +213,5 @@ pub fn Traffic.step(edit self) {
     invariant @yards.keeps_shut(old @ledger, @ledger)
 
     doorstep.step(@tick, @yards, edit @lids, edit @ledger)
-  }
-
-  spec lids = @lids
-  for index in 0..@departures.size {
-    invariant identical(@lids, lids) and identical(@yards.hierarchy, old @yards.hierarchy)
-    invariant every tin in 0..@ledger.spots.size {
-      old @site_of(tin) is some(site)
-        and (@site_of(tin) == site
-          or (@yards.bay_of(tin, @ledger) is none
-            and @site_of(tin) == @yards.next_site(site, tin, @lids)))
-    }
-
-    invariant (old @yards).keeps_shut(old @ledger, @ledger)
-      and @tick == old @tick
-      and @network.places.size == old @network.places.size
-    invariant every crate, post in old @yards.posts {
-      if post is :queued(_) { @yards.posts.get(crate) is some(:queued(_) | :bound(_)) }
-    }
-
-    invariant @trips.size >= old @trips.size and every k, trip in @trips {
-      if k < old @trips.size {
-        trip.crates == (old @trips)[k].crates
-          and trip.to == (old @trips)[k].to
-          and trip.end == (old @trips)[k].end
-      } else {
-        trip.end > @tick + 1
-      }
-    }
-
-    @serve_bay(index)
-  }
-
-  @tick += 1
-  var index = 0
-  while index < @trips.size {
-    invariant identical(@lids, lids) and identical(@yards.hierarchy, old @yards.hierarchy)
-    invariant every trip in @trips {
-      trip.end > @tick or any first in old @trips {
-        trip.crates == first.crates and trip.to == first.to and trip.end == first.end
-      }
-    }
-
-    invariant every crate, post in old @yards.posts {
-      if post is :queued(_) {
-        @yards.posts.get(crate) is some(:queued(_) | :bound(_))
-          and @ledger.contents.get(crate) == (old @ledger).contents.get(crate)
-      }
-    }
-
-    invariant every trip in old @trips {
-      every crate in trip.crates {
-        (@yards.posts.get(crate) is some(:queued(_) | :bound(_))
-            and @ledger.contents.get(crate) == (old @ledger).contents[crate])
-          or (@yards.posts.get(crate) == :spare
-            and trip.end <= @tick
-            and (@network.is_door(trip.to)
-              or @yards.do_part((old @ledger).contents[crate], trip.to, @lids)))
-      }
-    }
-
-    if @trips[index].end <= @tick { @end_trip(index) } else { index += 1 }
   }
 }

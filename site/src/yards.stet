@@ -41,6 +41,7 @@ pub type Yards {
     }
   }
 
+// Where a bay is, and where it leads.
 spec fn stage_of(hierarchy: Hierarchy, index: Int) -> (Site, Site?) {
   require 0 <= index < hierarchy.nodes.size * 2
 
@@ -147,6 +148,7 @@ pub fn Yards.sort_crate(
   claim identical(@hierarchy, old @hierarchy) and ledger.spots.size == old ledger.spots.size
   claim @posts == posted(old @posts, [crate], @posts[crate])
 
+  // It's opened just if its tins part here, and no other crate is.
   claim result == @do_part((old ledger).contents[crate], site, lids)
   claim @has_passed_or_opened(crate, site, lids, old ledger) and @keeps_shut(old ledger, ledger)
 
@@ -189,6 +191,7 @@ pub fn Yards.sort_crate(
   true
 }
 
+// Keeps an empty crate, to be packed again.
 pub fn Yards.take_back(edit self, crate: Crate, ledger: Ledger) {
   proved require @accounts_for(ledger) and @posts.get(crate) is some(:bound(_))
   require ledger.contents[crate].is_empty()

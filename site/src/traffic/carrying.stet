@@ -1,26 +1,53 @@
 // When the carriers set off, and what happens as they arrive.
 part of traffic
 
+// The lids, the hierarchy and the time are as they were.
+spec fn Traffic.has_settings_of(self, before: Traffic) -> Bool {
+  identical(@lids, before.lids)
+    and identical(@yards.hierarchy, before.yards.hierarchy)
+    and @tick == before.tick
+    and @network.places.size == before.network.places.size
+}
+
+// Nothing has happened, but that waiting tins have set off for their next sites, on carriers that
+// won't arrive in this tick.
+spec fn Traffic.has_only_sent_off(self, before: Traffic) -> Bool {
+  @has_settings_of(before)
+    and before.yards.keeps_shut(before.ledger, @ledger)
+    and (every crate: Crate { not before.yards.is_packed(crate) or @yards.is_packed(crate) })
+    and (every tin in 0..@ledger.spots.size {
+      before.site_of(tin) is some(site)
+        and (@site_of(tin) == site
+          or (@yards.post_of(tin, @ledger) is some(:bound(to))
+            and @yards.next_site(site, tin, @lids) == to))
+    })
+    and @trips.size >= before.trips.size
+    and every index, trip in @trips {
+      if index < before.trips.size {
+        identical(trip, before.trips[index])
+      } else {
+        trip.end > @tick + 1
+      }
+    }
+}
+
+fn Traffic.send_carriers(edit self) {
+  claim @has_only_sent_off(old self)
+
+  for index in 0..@departures.size {
+    invariant @has_only_sent_off(old self)
+
+    @serve_bay(index)
+  }
+}
+
 // Sends a carrier from this bay, if one is due.
 fn Traffic.serve_bay(edit self, index: Int) {
-  claim identical(@lids, old @lids) and identical(@yards.hierarchy, old @yards.hierarchy)
+  claim @has_only_sent_off(old self)
   claim every tin in 0..@ledger.spots.size {
-    (@site_of(tin) == old @site_of(tin)
-        and @yards.bay_of(tin, @ledger) == old @yards.bay_of(tin, @ledger))
-      or (old @yards.bay_of(tin, @ledger) == index
-        and @yards.bay_of(tin, @ledger) is none
-        and @site_of(tin) == (old @yards).bays[index].to)
-  }
-
-  claim (old @yards).keeps_shut(old @ledger, @ledger)
-    and @tick == old @tick
-    and @network.places.size == old @network.places.size
-  claim every crate, post in old @yards.posts {
-    if post is :queued(_) | :bound(_) { @yards.posts.get(crate) is some(:queued(_) | :bound(_)) }
-  }
-
-  claim @trips.size >= old @trips.size and every k, trip in @trips {
-    if k < old @trips.size { trip == (old @trips)[k] } else { trip.end > @tick + 1 }
+    if old @yards.post_of(tin, @ledger) is some(:bound(to)) {
+      @yards.post_of(tin, @ledger) == :bound(to)
+    }
   }
 
   waiting = @yards.bays[index].tin_count(@ledger)
@@ -64,14 +91,49 @@ proof fn sends_only_its_own(traffic: Traffic, index: Int) {
   }
 }
 
+// A crate is as it was, unless it has come to the end of its trip, at a door or where its tins
+// part.
+spec fn Traffic.has_kept_or_unloaded(self, crate: Crate, before: Traffic) -> Bool {
+  tins = before.ledger.contents.get(crate) else return false
+  if @yards.is_packed(crate) { return @ledger.contents.get(crate) == tins }
+  any trip in before.trips {
+    trip.crates.has(crate)
+      and trip.end <= @tick
+      and (@network.is_door(trip.to) or @yards.do_part(tins, trip.to, @lids))
+  }
+}
+
+fn Traffic.end_trips(edit self) {
+  claim @has_settings_of(old self)
+  claim every tin in 0..@ledger.spots.size { @site_of(tin) == old @site_of(tin) }
+  claim every crate: Crate {
+    if old @yards.is_packed(crate) { @has_kept_or_unloaded(crate, old self) }
+  }
+
+  var index = 0
+  while index < @trips.size {
+    invariant @has_settings_of(old self)
+    invariant every tin in 0..@ledger.spots.size { @site_of(tin) == old @site_of(tin) }
+    invariant every trip in @trips {
+      any first in old @trips { identical(trip, first) }
+    }
+
+    invariant every crate: Crate {
+      if old @yards.is_packed(crate) { @has_kept_or_unloaded(crate, old self) }
+    }
+
+    if @trips[index].end <= @tick { @end_trip(index) } else { index += 1 }
+  }
+}
+
 // Unloads a carrier that has arrived.
 fn Traffic.end_trip(edit self, index: Int) {
   require 0 <= index < @trips.size
-  claim identical(@lids, old @lids) and identical(@yards.hierarchy, old @yards.hierarchy)
-  claim every tin in 0..@ledger.spots.size { @site_of(tin) == old @site_of(tin) }
+
   spec ending = (old @trips)[index]
-  claim @tick == old @tick and @network.places.size == old @network.places.size
-  claim @trips == (old @trips)[..index] + (old @trips)[index + 1..]
+  claim @has_settings_of(old self)
+  claim every tin in 0..@ledger.spots.size { @site_of(tin) == old @site_of(tin) }
+  claim identical(@trips, (old @trips)[..index] + (old @trips)[index + 1..])
   claim @yards.keeps_shut(old @ledger, @ledger)
   claim every holder, post in old @yards.posts {
     ending.crates.has(holder) or @yards.posts.get(holder) == post

@@ -13,13 +13,13 @@ pub spec fn Traffic.holders_in_sight(self) -> [Holder] {
     + @trips.flat_map(trip => trip.crates)
 }
 
+// Whatever holds a tin is at just one door, in just one bay, or on just one carrier.
 pub proof fn every_tin_is_in_sight(traffic: Traffic, tin: Tin) {
   require 0 <= tin < traffic.ledger.spots.size
 
   spec holder = traffic.ledger.spots[tin].holder
   claim traffic.holders_in_sight().count_of(holder) == 1
 
-  spec post = traffic.yards.posts[holder]
   listed_at_most_once(traffic.doorsteps, doorstep => doorstep.holders(), holder)
   listed_at_most_once(traffic.yards.bays, bay => bay.holders(), holder)
   listed_at_most_once(traffic.trips, trip => trip.crates, holder)

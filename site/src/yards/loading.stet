@@ -12,6 +12,8 @@ pub fn Yards.load(
   proved require @accounts_for(ledger)
   require @bays[index].to is not none
   claim @accounts_for(ledger) and are_distinct(result)
+
+  // The crates that leave are bound for where the bay leads.
   claim every crate in result {
     old @post_outside(crate) is none
       and @posts.get(crate) is some(:bound(to))
@@ -24,6 +26,7 @@ pub fn Yards.load(
 
   claim identical(@hierarchy, old @hierarchy) and ledger.spots.size == old ledger.spots.size
 
+  // No crate that was already packed is opened or added to.
   claim (old self).keeps_shut(old ledger, ledger)
   claim every holder, post in old @posts {
     post == :spare or @posts[holder] == post or (post == :queued(index) and result.has(holder))

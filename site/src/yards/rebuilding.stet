@@ -9,6 +9,8 @@ pub fn Yards.rebuild(edit self, take hierarchy: Hierarchy, lids: Lids, edit ledg
   claim @accounts_for(ledger)
   claim every holder: Holder { @post_outside(holder) == old @post_outside(holder) }
   claim identical(@hierarchy, old hierarchy) and ledger.spots.size == old ledger.spots.size
+
+  // Each waiting tin ends up in the right bay of the same yard, and no other tin moves.
   claim every tin, was in old ledger.spots {
     if (old self).bay_of(tin, old ledger) is some(index) {
       @has_sorted(tin, (old @bays)[index].at, lids, ledger)
@@ -28,6 +30,8 @@ pub fn Yards.rebuild(edit self, take hierarchy: Hierarchy, lids: Lids, edit ledg
   fresh_bays = List.filled_by(@bays.size, index => lay_bay(hierarchy, index, @bays[index].heap))
   old_bays = replace(edit @bays, fresh_bays)
   @hierarchy = hierarchy
+
+  // Until it's sorted again, a crate counts as having just arrived.
   @posts = proof_only(
     @posts.map(post => if post is :queued(index) {
       Post.bound(old_bays.get(index)?.at else 0)

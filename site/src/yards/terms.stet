@@ -87,10 +87,15 @@ pub spec fn Yards.has_passed_or_opened(
   }
 }
 
+// Whether a holder is a crate that's waiting or on the way.
+pub spec fn Yards.is_packed(self, holder: Holder) -> Bool {
+  @posts.get(holder) is some(:queued(_) | :bound(_))
+}
+
 // Each crate that's waiting or on the way has just the tins that it had before.
 pub spec fn Yards.keeps_shut(self, before: Ledger, after: Ledger) -> Bool {
-  every holder, post in @posts {
-    if post is :queued(_) | :bound(_) { after.contents.get(holder) == before.contents.get(holder) }
+  every holder in 0..@posts.size {
+    if @is_packed(holder) { after.contents.get(holder) == before.contents.get(holder) }
   }
 }
 
