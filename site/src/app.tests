@@ -311,6 +311,33 @@ test "closer still, each lid shows its own marks" {
   }
 }
 
+test "a change of the map repaints the drawn lids" {
+  set_time_limit(30m)
+  var viewer = Viewer(), world = World(), plan = copy world.traffic.network
+  before = copy world.traffic
+  viewer.tab.click("Cut")
+  viewer.tap(between(:dadar, :santacruz, 0.5))
+  plan.cut_link(Int(District.dadar), Int(District.santacruz))
+  world.adopt(plan)
+  world.advance(5, pace: 0)
+
+  // Chembur had the square, and now has the diamond. This tin is still at home there.
+  tin = List.filled_by(100_000, tin => Int(tin)).first_where(tin => {
+    (was, now) = (Story(tin, before), Story(tin, world.traffic))
+    (was.marks[0], now.marks[0], was.marks.size, now.marks.size) == ("■", "◆", 3, 3)
+      and not now.is_full
+  }) else panic("Chembur has many kitchens")
+
+  lid = world.layout.position_of(tin, world.traffic)
+  viewer.zoom_in(lid, 130)
+  viewer.look()
+
+  // A square would have ink in its corner too.
+  sign = lid + vec2(-0.232, -0.33) * 0.4
+  expect is_near(viewer.color_at(sign), ink)
+  expect not is_near(viewer.color_at(sign + vec2(0.055, 0.055)), ink)
+}
+
 test "on a phone, the map starts closer in, and the panels keep clear of each other" {
   set_time_limit(30m)
   tab = Viewer(390, 800).tab
