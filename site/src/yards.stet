@@ -194,7 +194,7 @@ pub fn Yards.sort_crate(
 // Keeps an empty crate, to be packed again.
 pub fn Yards.take_back(edit self, crate: Crate, ledger: Ledger) {
   proved require @accounts_for(ledger) and @posts.get(crate) is some(:bound(_))
-  require ledger.contents[crate].is_empty()
+  proved require ledger.contents[crate].is_empty()
   claim @accounts_for(ledger)
   claim @posts == posted(old @posts, [crate], :spare)
   claim identical(@hierarchy, old @hierarchy) and @bays == old @bays

@@ -50,6 +50,11 @@ fn Traffic.serve_bay(edit self, index: Int) {
     }
   }
 
+  // A carrier starts from the yard where its tins were waiting.
+  claim every trip in @trips[old @trips.size..] {
+    trip.from == @yards.bays[index].at and trip.to == @yards.bays[index].to
+  }
+
   waiting = @yards.bays[index].tin_count(@ledger)
   if waiting == 0 { return }
 
