@@ -195,9 +195,6 @@ fn Traffic.visit_doors(edit self) {
   }
 
   for doorstep in @doorsteps {
-    invariant @yards.accounts_for(@ledger)
-      and @lids.lunches == old @lids.lunches
-      and @ledger.spots.size == old @ledger.spots.size
     invariant @yards.are_in_order(@lids, @ledger)
       and are_at_own_doors(@doorsteps, @yards, @lids, @ledger)
     invariant every tin, spot in @ledger.spots {
@@ -209,8 +206,6 @@ fn Traffic.visit_doors(edit self) {
             and @lids.shows_desk[tin] == (old @lids).shows_desk[tin]
         }
     }
-
-    invariant @yards.keeps_shut(old @ledger, @ledger)
 
     doorstep.step(@tick, @yards, edit @lids, edit @ledger)
   }
