@@ -15,20 +15,28 @@ The places and the doors form a tree. Each has a mark that nothing else in its t
 The hub is the place whose tree of quickest ways gives the shortest codes. A link that closes a loop is spare, and is dashed, but the links that you draw are used before the others. A door is served by the nearest place, if a bicycle can reach it. A carrier that has set off finishes its trip even if its link is cut, and an empty goes home by the map as it is then.
 
 ## The rules
-These are proved, for any hierarchy and any tins:
-- **A sorter decides from one mark.** Two lids that agree in that mark go the same way (sorting.stet).
-- **The marks lead to the right door.** If a door is in the same tree, following the sorters reaches it, in no more stages than the two codes have marks. If not, it ends at the top of the tin's own tree. No sorter sends a tin down to another door (routing.stet).
+These are proved of the marks, for any hierarchy:
+- **The marks lead to the right door.** If a door is in the same tree, following the sorters reaches it, in no more stages than the two codes have marks. If not, it ends at the top of the tin's own tree (routing.stet).
 - **The way home retraces the way out,** while the hierarchy stays the same (routing.stet).
-- **A sorter asks for a crate to be opened just when two of its tins go different ways.** Otherwise he names the way that they all go (sorting.stet).
-- **Each tin is in exactly one crate, heap or building,** and moving one takes no other out of its holder (ledger.stet).
+- **A sorter decides from one mark.** Two lids that agree in that mark go the same way (sorting.stet). He packs a heap in the order of that mark, and tins that agree in it stay in the order that they lay in (yards/loading.stet).
 
-Those proofs are about the sorters' decisions and the ledger. That the day's traffic carries them out is only tested:
-- Every tin gets to its own desk and back to its own kitchen. One that's cut off waits, and goes on once there's a way. This is tested on a village with random changes to its map, and on the whole city with floods and with ruinous maps. A tin's door is also checked at every delivery. That the stages home are the stages out is tested for one tin.
-- A crate that comes to a place is opened just if its tins part there. That's checked on the village, against the tree and without the marks.
-- Places that are linked end up in one tree, and tins travel only by links.
-- Each kind of thing is drawn where it should be, and the panels say what's so. site/src/app.tests looks at the picture, on a software GPU, which takes some minutes. Of the lettering on the drawn lids, it only tells one shape from another. Nothing has been run on a real GPU.
+These are proved of the traffic, for any city, through any ticks and changes of the map:
+- **A tin keeps to its route.** One that's waiting is in the bay that leads to the next site of its route, or to nowhere if there's none. In a tick it stays at its site or sets off for that next one. A change of the map moves it to no other site (traffic.stet).
+- **A tin comes to no door but its own.** It's only carried to the door that its lid shows, and the lid is only turned over once it has been handed in there (traffic.stet).
+- **A crate is opened only where its tins part ways,** or at their door. A tick opens only crates that arrive, and a change of the map only crates that are waiting. Any other keeps just the tins that it had (traffic.stet).
+- **No tin is lost or out of sight.** Each is in exactly one crate, heap or building (ledger.stet), which is at just one door, in just one bay or on just one carrier. A crate that's kept for reuse is empty, and the four counts of tins add up to all of them (traffic/counting.stet).
+
+The proofs stop there. They'd also hold of a city where no carrier ever left, and they say nothing of a call that panics. They end at a tin's door, and don't reach its seat or the picture. So these are only tested:
+- Every tin does get to its desk and back, and one that's cut off goes on once there's a way. This is tested on a village with random changes to its map, and on the whole city with floods and with ruinous maps.
+- On a map that stays the same, every stage of every tin's day is the one that the tree gives, worked out without the marks. That's tested on the city's first map, and on random maps of the village.
+- Places that are linked end up in one tree, and tins travel only by links or on a door's bicycle.
+- Each tin stands at its own seat, on its desk or in its kitchen, and each heap and crate stands in its yard or on its way. The loop that moves the tins on the GPU agrees, when it's run on the CPU.
+- Each tin is in the right one of the four counts, and a red ring marks each place or door where tins are cut off.
+- Each kind of thing is drawn where it should be, and the panels say what's so. site/src/app.tests looks at the picture, on a software GPU, which takes some minutes. Of the lettering on the drawn lids, it only tells one shape from another, before and after a change of the map. Nothing has been run on a real GPU.
+
+These are checked as it runs, and a breach is a panic: a link doesn't end at a door, a change of the map keeps the same doors and as many places, the planner attaches each site only once, and a crate that comes to a sorter isn't empty.
 
 ## The code
-It's all in site/src. The rules build up through sorting, hierarchy, routing, planner, ledger, yards and doorsteps to traffic, which runs one tick. mumbai and city lay out the map, world runs the clock, and layout says where each crate and heap stands. draw/ has the shaders, and page/ has the controls. The CPU decides which holder each tin is in, and the GPU carries it there.
+It's all in site/src. The rules build up through sorting, hierarchy, routing, planner, ledger, yards and doorsteps to traffic, which runs one tick. yards/ and traffic/ hold further parts of those modules, and yards/terms.stet defines the words that their claims use. mumbai and city lay out the map, world runs the clock, and layout says where each crate and heap stands. draw/ has the shaders, and page/ has the controls. The CPU decides which holder each tin is in, and the GPU carries it there.
 
 The page uses Stet's look, icons, dialog, toasts, tooltips and shortcuts, with extra/gestures and extra/undo. It leaves extra/zoomable, which enlarges markup, because the canvas has to be drawn afresh at each scale. It leaves extra/tree_view because the map itself shows the hierarchy, and extra/data_table because the eight figures aren't rows to sort.
