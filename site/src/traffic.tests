@@ -131,6 +131,16 @@ test "tins that are cut off wait, and go on late once there's a way" {
   expect are_all_home(traffic)
 }
 
+test "a lunch that has waited overnight is late, even if it comes before one o'clock" {
+  var traffic = village.traffic()
+  change(edit traffic, (edit network) => network.cut_link(3, 4))
+  run_until(edit traffic, 2, 9)
+  change(edit traffic, (edit network) => network.draw_link(3, 4))
+  run_until(edit traffic, 2, 13)
+  expect are_all_at_their_desks(traffic)
+  expect (traffic.score.on_time, traffic.score.late) == (120, 120)
+}
+
 test "tins wait at their own door if no bicycle can reach it" {
   var traffic = village.traffic()
   change(edit traffic, (edit network) => {
