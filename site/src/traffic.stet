@@ -24,6 +24,7 @@ data Departures { last: Int = 0, waited: Int = 0 }
 // to a sorting place.
 pub data Score { on_time: Int = 0, late: Int = 0, opened: Int = 0, passed: Int = 0 }
 
+// `is_stale` marks the lunches that were already out when the day's were packed.
 pub type Traffic {
   pub readonly network: Network,
   pub readonly ledger: Ledger,
@@ -34,6 +35,7 @@ pub type Traffic {
   pub readonly tick: Int = clock.lunches_packed,
   pub readonly score: Score = Score {},
   departures: List<Departures>,
+  is_stale: List<Bool>,
 }
   // No tin is in a spare crate. One that's waiting is in the bay for its next stage, and one that's
   // indoors is at its own door.
@@ -108,7 +110,8 @@ pub fn Traffic.new(take network: Network, take lunches: List<Lunch>) -> Traffic 
     doorsteps[lunch.kitchen.door - network.places.size].site == lunch.kitchen.door
   }
 
-  Traffic { network, ledger, lids: Lids(lunches), yards, doorsteps, departures }
+  is_stale = List.filled(lunches.size, false)
+  Traffic { network, ledger, lids: Lids(lunches), yards, doorsteps, departures, is_stale }
 }
 
 // The places may have moved and the links may have changed, but the sites are the same ones.
@@ -175,7 +178,11 @@ pub fn Traffic.step(edit self) {
 
   claim identical(@yards.hierarchy, old @yards.hierarchy)
 
-  if clock.time_of_day(@tick) == clock.lunches_packed { @score = Score {} }
+  if clock.time_of_day(@tick) == clock.lunches_packed {
+    @score = Score {}
+    @is_stale = @lids.shows_desk
+  }
+
   @visit_doors()
   @send_carriers()
   @tick += 1

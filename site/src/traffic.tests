@@ -257,27 +257,26 @@ test "on any map, each tin retraces its way out, or waits at the top of its own 
   }
 }
 
-// When each tin was last seen in its kitchen, and the score that follows from watching the doors.
-data Watcher { last_home: List<Int>, on_time: Int = 0, late: Int = 0 }
+// Keeps a score of its own, by watching the doors. `due` has each tin's deadline, which is one
+// o'clock on the day that it was last seen in its kitchen, until it's seen at its desk.
+data Watcher { due: List<Int?> = List.filled(tin_count, none), on_time: Int = 0, late: Int = 0 }
 
 fn Watcher.step(edit self, edit traffic: Traffic) {
   if clock.time_of_day(traffic.tick) == clock.at(8, 20) { (@on_time, @late) = (0, 0) }
-  were_at_desks = List.filled_by(tin_count, tin => is_indoors(traffic, tin, :office))
+  one_oclock = clock.at((clock.day(traffic.tick) - 1) * 24 + 13, 0)
+  for door in traffic.doorsteps[..2] {
+    for tin in traffic.ledger.contents[door.ready] { @due[tin] = one_oclock }
+  }
+
   traffic.step()
-
-  for tin in 0..tin_count {
-    if is_indoors(traffic, tin, :lane) { @last_home[tin] = traffic.tick }
-    if were_at_desks[tin] or not is_indoors(traffic, tin, :office) { continue }
-
-    due = clock.at((clock.day(@last_home[tin]) - 1) * 24 + 13, 0)
-    if traffic.tick <= due { @on_time += 1 } else { @late += 1 }
+  for door in traffic.doorsteps[2..] {
+    for tin in traffic.ledger.contents[door.delivered] {
+      due = @due[tin].take() else continue
+      if traffic.tick <= due { @on_time += 1 } else { @late += 1 }
+    }
   }
 
   expect (traffic.score.on_time, traffic.score.late) == (@on_time, @late)
-}
-
-fn is_indoors(traffic: Traffic, tin: Tin, kind: network.DoorKind) -> Bool {
-  traffic.doorsteps.any(step => step.kind == kind and step.has(traffic.ledger.spots[tin].holder))
 }
 
 type Hours = Int where 0 <= it <= 30
@@ -288,7 +287,7 @@ test "a lunch is on time just if it's at its desk by one on the day that it left
   lasting: Hours,
 ) {
   set_time_limit(120s)
-  var traffic = village.traffic(), watcher = Watcher { last_home: List.filled(tin_count, 0) }
+  var traffic = village.traffic(), watcher = Watcher {}
   for _ in 0..clock.at(before, 0) { watcher.step(edit traffic) }
   for meddling in meddlings { meddle(edit traffic, meddling) }
   for _ in 0..clock.at(lasting, 0) { watcher.step(edit traffic) }
