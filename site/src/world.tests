@@ -1,4 +1,5 @@
 import shading { vec2 }
+import ./mumbai { District }
 import ./report { Report }
 import ./traffic { Census }
 
@@ -67,4 +68,21 @@ test "after each kind of flood, every tin is home before morning" {
     run_until(edit world, copy world.city.network, day, 5, has_monsoon: true)
     expect world.traffic.census() == Census { at_home: 100_000 }
   }
+}
+
+test "places that serve no door make no code longer" {
+  var world = World(), plan = copy world.city.network
+
+  // These three are dragged out to sea, where they hang from Churchgate in a string.
+  (colaba, nariman, ballard) = (Int(District.colaba), Int(District.nariman), Int(District.ballard))
+  plan.places[colaba].at = vec2(1680, 0)
+  plan.places[nariman].at = vec2(1680, 900)
+  plan.places[ballard].at = vec2(1500, 0)
+  plan.cut_link(Int(District.churchgate), nariman)
+  plan.cut_link(Int(District.fort), ballard)
+  plan.draw_link(colaba, nariman)
+  plan.draw_link(nariman, ballard)
+  world.adopt(plan)
+  expect Report(world).longest_code == 4
+  expect Report(world).labels[Int(District.dadar)].sign is none
 }
