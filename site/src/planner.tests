@@ -59,3 +59,31 @@ test "a tin arrives just when links lead there, and only travels by links" (
   expect (route.last() == goal) == linked.has(goal)
   for stage in 1..route.size { expect network.has_link(route[stage - 1], route[stage]) }
 }
+
+// The most marks that a lid needs if this is the hub. Place k + 1 is linked to place `above[k]`.
+fn longest_lid(above: [Site], servers: [Site], hub: Site) -> Int {
+  lids = servers.map(server => {
+    var a = hub, b = server, marks = 1
+    while a != b {
+      (a, b) = (min(a, b), above[max(a, b) - 1])
+      marks += 1
+    }
+
+    marks
+  })
+
+  lids.max() else 0
+}
+
+test "no other hub would give the lids shorter codes, whichever places have doors" (
+  choices: [u8; 4],
+  doors: List<SomePlace>,
+) {
+  above = List.filled_by(4, k => Int(choices[k]) % (k + 1))
+  servers = doors.map(place => Int(place))
+  network =
+    row(List.filled_by(4, k => (above[k], k + 1)), doors_at: servers.map(place => F32(place) * 200))
+
+  expect (plan(network).nodes[5..].map(door => door.code.size).max() else 0)
+    == List.filled_by(5, hub => longest_lid(above, servers, hub)).min()
+}

@@ -86,3 +86,17 @@ test "places that serve no door make no code longer" {
   expect Report(world).longest_code == 4
   expect Report(world).labels[Int(District.dadar)].sign is none
 }
+
+test "the longest code is that of some tin's lid, as more and more places are dragged out to sea" {
+  var world = World(), plan = copy world.city.network
+  for place in reverse 0..plan.places.size {
+    plan.places[place].at = vec2(1680, 0)
+    world.adopt(plan)
+    nodes = world.traffic.yards.hierarchy.nodes
+    lids = world.city.lunches.map(
+      lunch => max(nodes[lunch.kitchen.door].code.size, nodes[lunch.desk.door].code.size)
+    )
+
+    expect Report(world).longest_code == lids.max()
+  }
+}
