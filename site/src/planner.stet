@@ -18,17 +18,20 @@ pub fn plan(network: Network) -> Hierarchy {
   // Nothing hangs from a door, so no tin is sent to one on its way to somewhere else.
   claim hangs_from_places(result, network)
 
+  served_by = network.doors.map(door => network.nearest_place(door.at, within: bicycle_range))
+  servers = Set.of(served_by.filter_map(server => server))
+
   var hierarchy = Hierarchy(network.site_count()), planned = List<Site>()
   for place in 0..network.places.size {
     invariant hierarchy.nodes.size == network.site_count() and hangs_from_places(hierarchy, network)
     invariant every site in planned { not network.is_door(site) }
 
     if planned.has(place) { continue }
-    hub = best_hub(network, place)
+    hub = best_hub(network, servers, place)
     attach_branches(edit hierarchy, network, grow(network, hub), hub, edit planned)
   }
 
-  attach_doors(edit hierarchy, network, planned)
+  attach_doors(edit hierarchy, network, planned, served_by)
   hierarchy
 }
 
@@ -39,20 +42,25 @@ pub spec fn hangs_from_places(hierarchy: Hierarchy, network: Network) -> Bool {
   }
 }
 
-// Tries each place that's linked to this one as the hub. The best gives the shortest codes, and
-// then the quickest journeys.
-fn best_hub(network: Network, place: Site) -> Site {
+// Tries each place that's linked to this one as the hub. The `servers` are those that have doors.
+fn best_hub(network: Network, servers: Set<Site>, place: Site) -> Site {
   claim if network.links_only_places() and not network.is_door(place) {
     not network.is_door(result)
   }
 
-  hub = grow(network, place).keys().sorted().min_by(candidate => cost(grow(network, candidate)))
+  hub = grow(network, place)
+    .keys()
+    .sorted()
+    .min_by(candidate => cost(grow(network, candidate), servers))
   hub else panic("a place is always in its own tree")
 }
 
-fn cost(tree: Tree) -> (Int, Int) {
+// The best tree gives the lids the shortest codes, and then has the fewest tiers, and then the
+// quickest journeys.
+fn cost(tree: Tree, servers: Set<Site>) -> (Int, Int, Int) {
+  lowest_server = servers.keys().filter_map(place => tree.get(place)?.tier).max() else 0
   reaches = tree.values()
-  (reaches.map(reach => reach.tier).max() else 0, reaches.sum(reach => reach.ticks))
+  (lowest_server, reaches.map(reach => reach.tier).max() else 0, reaches.sum(reach => reach.ticks))
 }
 
 // The quickest ways out from a hub. A link that closes a loop is left spare.
@@ -111,12 +119,11 @@ fn attach_branches(
 }
 
 // Doors come last, which leaves the first marks of each tier for the places.
-fn attach_doors(edit hierarchy: Hierarchy, network: Network, places: [Site]) {
+fn attach_doors(edit hierarchy: Hierarchy, network: Network, places: [Site], served_by: [Site?]) {
   proved require hangs_from_places(hierarchy, network)
     and every site in places { not network.is_door(site) }
   claim hierarchy.nodes.size == old hierarchy.nodes.size and hangs_from_places(hierarchy, network)
 
-  served_by = network.doors.map(door => network.nearest_place(door.at, within: bicycle_range))
   for place in places {
     for index, server in served_by {
       if server == place { hierarchy.attach(network.places.size + index, place) }

@@ -11,7 +11,7 @@ import ./yards
 // that wait there with no way on.
 pub data Label { sign: Text?, paint: u32, cut_off: Int }
 
-// `longest_code` counts the marks that sorters read, which leaves out the number of the seat.
+// `longest_code` counts the marks that sorters read on a lid, which leaves out the seat's number.
 pub data Report {
   tick: Int,
   census: Census,
@@ -25,11 +25,12 @@ pub data Report {
 
 pub fn Report.new(world: World) -> Report {
   traffic = world.traffic
+  doors = traffic.yards.hierarchy.nodes[traffic.network.places.size..]
   Report {
     tick: traffic.tick,
     census: traffic.census(),
     score: traffic.score,
-    longest_code: traffic.yards.hierarchy.nodes.map(node => node.tier()).max() else 0,
+    longest_code: doors.map(door => door.code.size).max() else 0,
     labels: List.filled_by(traffic.network.places.size, place => label(world, place)),
     flood: world.flood,
     story: Story(world.followed.tin, traffic),
