@@ -10,10 +10,12 @@ import ./paints
 pub data Viewer { tab: BrowserTab, camera: Camera }
 
 // The city is paused before its first frame, so it's just as `World()` makes it. The GPU is drawn
-// in software, which is slow, so after that it only draws for `look`.
-pub fn Viewer.new(width: Int = 840, height: Int = 480) -> Viewer {
+// in software, which is slow, so after that it only draws for `look`. A test that needs no picture
+// can do without the first ones too.
+pub fn Viewer.new(width: Int = 840, height: Int = 480, draws: Bool = true) -> Viewer {
   tab = open_blank_tab()
   tab.add_gpu()
+  tab.set_gpu_drawing(draws)
   tab.resize(width, height)
   tab.set_frame_rate(10)
   tab.visit("/")
@@ -146,5 +148,19 @@ pub fn Viewer.drag(self, from: Vec2, to: Vec2) {
 pub fn Viewer.tap(self, at: Vec2) { @drag(at, at) }
 
 pub fn Viewer.mark_of(self, district: District) -> Text {
-  @tab.texts(css(".labels .mark"))[Int(district)]
+  @marks()[Int(district)]
+}
+
+// Where a place's label is in the window.
+pub fn Viewer.pixel_of(self, district: District) -> Vec2 {
+  badge = @tab.bounding_box(css(".labels li:nth-child({Int(district) + 1}) .mark"))
+  vec2(F32(badge.x + badge.width / 2), F32(badge.y + badge.height / 2))
+}
+
+pub fn Viewer.marks(self) -> List<Text> { @tab.texts(css(".labels .mark")) }
+
+pub fn Viewer.reload(self) {
+  @tab.reload()
+  @tab.click("Pause")
+  wait(250ms)
 }
