@@ -1,8 +1,8 @@
 // Changing the map and steering the camera, on the page. These go by the labels, not the picture.
-import shading { vec2 }
+import shading { Vec2, vec2 }
 import test_tabs { wait }
 import ./mumbai { District }
-import ./viewer { Viewer }
+import ./viewer { Viewer, between }
 
 with test_tabs
 
@@ -15,4 +15,45 @@ test "the user's map is still there after a reload" {
   viewer.reload()
   expect viewer.mark_of(:bkc) == "■"
   expect (viewer.pixel_of(:wadala) - viewer.camera.to_window(vec2(1000, 190))).length() < 1.5
+}
+
+type Edit = move | link | cut | undo | redo | reset
+
+fn make(viewer: Viewer, change: Edit) {
+  match change {
+    :move => {
+      viewer.tab.click("Move")
+      viewer.drag(District.worli.center(), vec2(1000, 790))
+    }
+    :link => {
+      viewer.tab.click("Link")
+      viewer.drag(District.dadar.center(), District.bkc.center())
+    }
+    :cut => {
+      viewer.tab.click("Cut")
+      viewer.tap(between(:fort, :ballard, 0.5))
+    }
+    :undo => viewer.tab.click("Undo")
+    :redo => viewer.tab.click("Redo")
+    :reset => viewer.tab.click("Reset the map")
+  }
+
+  wait(200ms)
+}
+
+// Each kind of edit changes the marks, or else where Worli is.
+fn map_shown(viewer: Viewer) -> (List<Text>, Vec2) { (viewer.marks(), viewer.pixel_of(:worli)) }
+
+test "after each kind of edit, a page that has just been opened shows the same map" {
+  set_time_limit(10m)
+  viewer = Viewer(draws: false)
+  for change in Edit.all {
+    before = map_shown(viewer)
+    make(viewer, change)
+    expect map_shown(viewer) != before
+
+    fresh = Viewer(draws: false)
+    expect map_shown(fresh) == map_shown(viewer)
+    fresh.tab.close()
+  }
 }
