@@ -4,7 +4,7 @@ A hundred thousand lunch tins cross a sketch of Mumbai by bicycle, handcart and 
 
     stet run    # serves it at http://127.0.0.1:8080
 
-- **Move** a sorting place, **link** two, or **cut** a link. The hierarchy is rebuilt as you go, and every lid is repainted. Undo takes a change back.
+- **Move** a sorting place, **link** two, or **cut** a link. The hierarchy is rebuilt as you go, and every lid is repainted. Undo takes a change back. Your map is saved in the browser, and is the same in every tab, until you reset it. The clock and Undo start afresh at each visit.
 - **Click a tin** to see its lid, its route, and the one mark that the next sorter will read. **Ride along** keeps the camera on it.
 - **Zoom in** to watch crates being unpacked, and further to read the lids.
 - Every second day a **cloudburst** closes a link for a while, unless you turn the monsoon off.
@@ -37,6 +37,6 @@ The proofs stop there. They'd also hold of a city where no carrier ever left, an
 These are checked as it runs, and a breach is a panic: a link doesn't end at a door, a change of the map keeps the same doors and as many places, the planner attaches each site only once, and a crate that comes to a sorter isn't empty.
 
 ## The code
-It's all in site/src. The rules build up through sorting, hierarchy, routing, planner, ledger, yards and doorsteps to traffic, which runs one tick. yards/ and traffic/ hold further parts of those modules, and yards/terms.stet defines the words that their claims use. mumbai and city lay out the map, world runs the clock, and layout says where each crate and heap stands. draw/ has the shaders, and page/ has the controls. The CPU decides which holder each tin is in, and the GPU carries it there.
+It's all in site/src. The rules build up through sorting, hierarchy, routing, planner, ledger, yards and doorsteps to traffic, which runs one tick. yards/ and traffic/ hold further parts of those modules, and yards/terms.stet defines the words that their claims use. mumbai and city lay out the map, sketch is the user's map as it's saved, world runs the clock, and layout says where each crate and heap stands. draw/ has the shaders, and page/ has the controls. The CPU decides which holder each tin is in, and the GPU carries it there.
 
-The page uses Stet's look, icons, dialog, toasts, tooltips and shortcuts, with extra/gestures and extra/undo. It leaves extra/zoomable, which enlarges markup, because the canvas has to be drawn afresh at each scale. It leaves extra/tree_view because the map itself shows the hierarchy, and extra/data_table because the eight figures aren't rows to sort.
+The page uses Stet's look, icons, dialog, toasts, tooltips and shortcuts, with storage, extra/gestures and extra/undo. It leaves extra/zoomable, which enlarges markup, because the canvas has to be drawn afresh at each scale. It leaves extra/tree_view because the map itself shows the hierarchy, and extra/data_table because the eight figures aren't rows to sort.

@@ -57,3 +57,31 @@ test "after each kind of edit, a page that has just been opened shows the same m
     fresh.tab.close()
   }
 }
+
+test "another tab's edit shows here, and Undo can't erase it" {
+  set_time_limit(10m)
+  viewer = Viewer(draws: false)
+  make(viewer, :move)
+  other = Viewer(draws: false)
+  make(other, :link)
+  expect viewer.mark_of(:bkc) == "■" and map_shown(viewer) == map_shown(other)
+  expect viewer.tab.is_disabled("Undo") and not other.tab.is_disabled("Undo")
+}
+
+test "the map can still be edited if what's saved is damaged, or if nothing more can be saved" {
+  set_time_limit(10m)
+  viewer = Viewer(draws: false)
+  first = map_shown(viewer)
+  viewer.tab.store(:local, "map", `{"pins":[],"lines":[{"from":"dadar","to":"pune"}]}`)
+  viewer.reload()
+  expect map_shown(viewer) == first
+
+  viewer.tab.set_storage_full(true)
+  make(viewer, :link)
+  expect viewer.mark_of(:bkc) == "■"
+  make(viewer, :move)
+  expect viewer.mark_of(:bkc) == "■" and viewer.pixel_of(:worli) != first.1
+  make(viewer, :undo)
+  make(viewer, :undo)
+  expect map_shown(viewer) == first
+}

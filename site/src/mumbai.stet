@@ -1,5 +1,6 @@
 // A loose sketch of Mumbai, lying on its side so that it fills a window. North is to the left, the
 // harbor is above, and the Arabian Sea is below.
+import json { Json }
 import shading { Vec2, vec2 }
 import ./network { DoorKind, Link, Place }
 
@@ -42,6 +43,8 @@ pub table District | title: Str       | x: F32 | y: F32 | doors: DoorKind {
   fort             | "Fort"           | 1350   | 475    | :office
   ballard          | "Ballard Estate" | 1475   | 445    | :office
 }
+
+District is Json
 
 pub fn District.center(self) -> Vec2 { vec2(@x, @y) }
 

@@ -147,9 +147,7 @@ pub fn Viewer.drag(self, from: Vec2, to: Vec2) {
 
 pub fn Viewer.tap(self, at: Vec2) { @drag(at, at) }
 
-pub fn Viewer.mark_of(self, district: District) -> Text {
-  @marks()[Int(district)]
-}
+pub fn Viewer.mark_of(self, district: District) -> Text { @marks()[Int(district)] }
 
 // Where a place's label is in the window.
 pub fn Viewer.pixel_of(self, district: District) -> Vec2 {

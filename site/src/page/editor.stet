@@ -1,10 +1,12 @@
 // The user's plan of the places and links, and the buttons for changing it.
 import icons { Icon }
 import shading { Vec2 }
+import storage
 import extra/undo
 import ../camera
 import ../mumbai
 import ../network { Link, Network }
+import ../sketch { Sketch }
 import ../sorting { Site }
 
 pub table Tool | label: Str | hint: Str {
@@ -15,12 +17,19 @@ pub table Tool | label: Str | hint: Str {
 
 pub var tool = Tool.move
 
-// The plan has no doors, since the user can't change those.
-pub var plan = first_plan()
+// Undo would erase what another tab has done, so it starts afresh after that.
+live saved = storage.slot("map", Sketch.of(first_plan()), on.outside_change: @history.clear())
 var history = undo.History<Network>.new()
 
-// A whole drag is one step to undo, so this keeps the plan from before it.
-var before_move: Network? = none
+// A whole drag is one step to undo, so its place is only saved when it's put down.
+var in_hand: (Site, Vec2)? = none
+
+pub live plan: Network = with_place_at(@saved.value.plan(), @in_hand)
+
+fn with_place_at(take plan: Network, moved: (Site, Vec2)?) -> Network {
+  if moved is some((place, at)) { plan.places[place].at = at }
+  plan
+}
 
 fn first_plan() -> Network {
   Network { places: mumbai.places(), links: mumbai.links(), doors: [] }
@@ -28,35 +37,40 @@ fn first_plan() -> Network {
 
 pub fn choose(chosen: Tool) { @tool = chosen }
 
-pub fn move_place(place: Site, at: Vec2) {
-  if @before_move is none { @before_move = @plan }
-  @plan.places[place].at = camera.on_map(at)
-}
+pub fn move_place(place: Site, at: Vec2) { @in_hand = (place, camera.on_map(at)) }
 
 pub fn finish_move() {
-  if @before_move.take() is some(before) { @history.record(before) }
+  (place, at) = @in_hand.take() else return
+  change((edit it) => it.places[place].at = at)
 }
 
-pub fn draw_link(from: Site, to: Site) {
-  @history.change(edit @plan, (edit it) => it.draw_link(from, to))
-}
+pub fn draw_link(from: Site, to: Site) { change((edit it) => it.draw_link(from, to)) }
 
-pub fn cut_link(link: Link) {
-  @history.change(edit @plan, (edit it) => it.cut_link(link.from, link.to))
+pub fn cut_link(link: Link) { change((edit it) => it.cut_link(link.from, link.to)) }
+
+fn start_over() {
+  change((edit it) => { it = first_plan() })
 }
 
 pub fn go_back() {
   finish_move()
-  @history.undo(edit @plan)
+  revise((edit it) => { @history.undo(edit it) })
 }
 
 pub fn go_forward() {
   finish_move()
-  @history.redo(edit @plan)
+  revise((edit it) => { @history.redo(edit it) })
 }
 
-fn start_over() {
-  @history.change(edit @plan, (edit it) => { it = first_plan() })
+// Makes a change as one step to undo.
+fn change(make_change: fn(edit Network)) {
+  revise((edit it) => @history.change(edit it, make_change))
+}
+
+fn revise(make_change: fn(edit Network)) {
+  var revised = @saved.value.plan()
+  make_change(edit revised)
+  @saved.set(Sketch.of(revised))
 }
 
 pub view ToolButtons(on.choose: Tool) {

@@ -1,0 +1,42 @@
+// The user's map as it's saved in the browser. Places go by their districts' names, so whatever
+// can be read as a sketch is a map that the city can run on.
+import json { Json }
+import shading { vec2 }
+import ./camera
+import ./mumbai { District }
+import ./network { Link, Network }
+
+pub type Coordinate = F32 where it.is_finite()
+
+pub data Pin is Json { place: District, x: Coordinate, y: Coordinate }
+
+pub data Line is Json { from: District, to: District, is_drawn: Bool }
+
+// A place that has no pin is where it began.
+pub data Sketch is Json { pins: List<Pin>, lines: List<Line> }
+
+pub fn Sketch.of(plan: Network) -> Sketch {
+  Sketch {
+    pins: District.all.map(place => {
+      at = plan.position(Int(place))
+      Pin { place, x: at.x, y: at.y }
+    }),
+    lines: plan.links.map(link => Line {
+      from: District.all[link.from],
+      to: District.all[link.to],
+      is_drawn: link.is_drawn,
+    }),
+  }
+}
+
+// A plan has no doors, since the user can't change those.
+pub fn Sketch.plan(self) -> Network {
+  var places = mumbai.places()
+  for pin in @pins {
+    places[Int(pin.place)].at = camera.on_map(vec2(pin.x, pin.y))
+  }
+
+  links =
+    @lines.map(line => Link { from: Int(line.from), to: Int(line.to), is_drawn: line.is_drawn })
+  Network { places, links, doors: [] }
+}
