@@ -1,7 +1,9 @@
 // Changing the map and steering the camera, on the page. These go by the labels, not the picture.
+import json
 import shading { Vec2, vec2 }
 import test_tabs { wait }
 import ./mumbai { District }
+import ./sketch { Sketch }
 import ./viewer { Viewer, between }
 
 with test_tabs
@@ -84,4 +86,18 @@ test "the map can still be edited if what's saved is damaged, or if nothing more
   make(viewer, :undo)
   make(viewer, :undo)
   expect map_shown(viewer) == first
+}
+
+fn drawn_links(viewer: Viewer) -> List<(District, District)> {
+  saved = json.decode<Sketch>(viewer.tab.stored(:local, "map") else return [])
+  saved.lines.filter(line => line.is_drawn).map(line => (line.from, line.to))
+}
+
+test "a drag links its own two places, even after a stray tap on a third" {
+  set_time_limit(10m)
+  viewer = Viewer(draws: false)
+  viewer.tab.click("Link")
+  viewer.tap(District.colaba.center())
+  viewer.drag(District.dadar.center(), District.bkc.center())
+  expect drawn_links(viewer) == [(:dadar, :bkc)]
 }
