@@ -239,6 +239,12 @@ test "redrawing the links gives the places fresh marks" {
   viewer.look()
   expect is_near(viewer.color_at(District.colaba.center().mix(vec2(1650, 400), 0.8)), chalk)
 
+  // Its first place keeps a ring when there's no pointer, as after a finger is lifted.
+  viewer.tab.hover("Cut")
+  viewer.look()
+  ring = viewer.colors_around(District.colaba.center() + vec2(17, 0) / viewer.camera.scale(), 1)
+  expect ring.any(color => is_near(color, chalk))
+
   viewer.tab.click("Reset the map")
   wait(200ms)
   expect (viewer.mark_of(:bkc), viewer.mark_of(:chembur)) == ("E", "■")

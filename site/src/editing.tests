@@ -101,3 +101,39 @@ test "a drag links its own two places, even after a stray tap on a third" {
   viewer.drag(District.dadar.center(), District.bkc.center())
   expect drawn_links(viewer) == [(:dadar, :bkc)]
 }
+
+// What the Link tool can be asked to do. `wobble` is a tap that slips a little.
+type Stroke = tap(District) | wobble(District) | drag(District, District) | tap_sea
+
+const strokes: List<Stroke> = [
+  :tap(:thane), :wobble(:worli), :drag(:worli, :colaba), :drag(:colaba, :thane), :tap_sea,
+]
+
+fn draw(viewer: Viewer, stroke: Stroke) {
+  match stroke {
+    :tap(place) => viewer.tap(place.center())
+    :wobble(place) => viewer.drag(place.center(), place.center() + vec2(0, 30))
+    :drag(from, to) => viewer.drag(from.center(), to.center())
+    :tap_sea => viewer.tap(vec2(1100, 850))
+  }
+}
+
+test "whatever came before, a drag links its two ends, and two taps link their places" {
+  set_time_limit(10m)
+  viewer = Viewer(draws: false)
+  for first in strokes {
+    for second in strokes {
+      viewer.tab.click("Link")
+      draw(viewer, first)
+      if not viewer.tab.is_disabled("Reset the map") { viewer.tab.click("Reset the map") }
+      draw(viewer, second)
+      wanted: List<(District, District)> = match (first, second) {
+        (_, :drag(from, to)) => [(from, to)]
+        (:tap(from), :tap(to) | :wobble(to)) if from != to => [(from, to)]
+        else => []
+      }
+
+      expect drawn_links(viewer) == wanted
+    }
+  }
+}
