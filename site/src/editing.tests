@@ -121,6 +121,7 @@ fn draw(viewer: Viewer, stroke: Stroke) {
 test "whatever came before, a drag links its two ends, and two taps link their places" {
   set_time_limit(10m)
   viewer = Viewer(draws: false)
+  viewer.tab.set_frame_rate(1)
   for first in strokes {
     for second in strokes {
       viewer.tab.click("Link")

@@ -11,8 +11,9 @@ import ./viewpoint
 // A place or a link can be picked up from this many pixels away.
 const reach: F32 = 20
 
-// A place that's held keeps its `offset` from the pointer, so that it doesn't jump.
-type Grip = free | moving(place: Site, offset: Vec2) | linking(from: Site)
+// A place that's held keeps its `offset` from the pointer, so that it doesn't jump. A link may
+// be `from` a place that was tapped before the one that was last `pressed`.
+type Grip = free | moving(place: Site, offset: Vec2) | linking(from: Site, pressed: Site)
 
 var pointers = Pointers()
 var grip = Grip.free
@@ -27,10 +28,13 @@ var pixel: Vec2? = none
 pub live aim: Aim = aim_of(@grip, @pixel)
 
 fn aim_of(held: Grip, pointer: Vec2?) -> Aim {
+  // A link that has been begun still shows after a finger is lifted.
+  if pointer is none and held is :linking(from, _) { return :place(from) }
+
   at = viewpoint.camera.to_map(pointer else return :nothing)
   match (held, editor.tool) {
     (:moving(place, _), _) => :moving(place)
-    (:linking(from), :link) =>
+    (:linking(from, _), :link) =>
       :linking(from, to: place_near(at).map(place => editor.plan.position(place)) else at)
     (_, :cut) => link_near(at).map(link => Aim.link(link)) else :nothing
     else => place_near(at).map(place => Aim.place(place)) else :nothing
@@ -64,7 +68,10 @@ pub fn press(event: PointerEvent) {
   place = place_near(at) else return let_go()
   match editor.tool {
     :move => @grip = :moving(place, offset: editor.plan.position(place) - at)
-    :link => if @grip is not :linking(_) { @grip = :linking(from: place) }
+    :link => {
+      from = if @grip is :linking(begun, _) { begun } else { place }
+      @grip = :linking(from, pressed: place)
+    }
     :cut => {}
   }
 }
@@ -75,14 +82,18 @@ pub fn move(event: PointerEvent) {
   match @grip {
     :free => viewpoint.steer(motion)
     :moving(place, offset) => editor.move_place(place, at + offset)
-    :linking(_) => {}
+
+    // A drag is a link of its own, whatever was tapped before it.
+    :linking(_, pressed) => if place_near(at) != pressed {
+      @grip = :linking(from: pressed, pressed)
+    }
   }
 }
 
 pub fn lift(event: PointerEvent) {
   at = track(event)
   is_tap = @pointers.lift(event)
-  if @grip is :linking(from) and place_near(at) is some(to) {
+  if @grip is :linking(from, _) and place_near(at) is some(to) {
     // A link can also be drawn by two taps, so it stays in hand after the first.
     if to == from and is_tap { return }
     if to != from { editor.draw_link(from, to) }
