@@ -17,24 +17,23 @@ fn riding_at_malad() -> Viewer {
   viewer
 }
 
-// Drags a place 40 pixels to the right in four steps. Returns how far it went, against Dadar.
-fn nudge(viewer: Viewer, place: District) -> Vec2 {
-  (start, before) =
-    (viewer.pixel_of(place).to_f64(), viewer.pixel_of(place) - viewer.pixel_of(:dadar))
-  viewer.tab.point_at(css("canvas"), start.x, start.y)
-  viewer.tab.pointer_down()
-  for step in 1..=4 {
-    viewer.tab.point_at(css("canvas"), start.x + F64(step) * 10, start.y)
-    wait(200ms)
+// Drags in four steps, with frames between them. This goes by the window's pixels.
+fn drag(viewer: Viewer, from: Vec2, by_pixels: Vec2) {
+  for step in 0..=4 {
+    at = (from + by_pixels * (F32(step) / 4)).to_f64()
+    viewer.tab.point_at(css("canvas"), at.x, at.y)
+    if step == 0 { viewer.tab.pointer_down() } else { wait(200ms) }
   }
 
   viewer.tab.pointer_up()
-  viewer.pixel_of(place) - viewer.pixel_of(:dadar) - before
 }
 
 test "a place goes only as far as it's dragged, while the camera rides with a tin in its yard" {
   set_time_limit(30m)
-  expect (nudge(riding_at_malad(), :malad) - vec2(40, 0)).length() < 2
+  viewer = riding_at_malad()
+  before = viewer.pixel_of(:malad) - viewer.pixel_of(:dadar)
+  drag(viewer, viewer.pixel_of(:malad), vec2(40, 0))
+  expect (viewer.pixel_of(:malad) - viewer.pixel_of(:dadar) - before - vec2(40, 0)).length() < 2
 }
 
 fn is_riding(viewer: Viewer) -> Bool {
@@ -47,4 +46,43 @@ test "a scroll that slips sideways doesn't end a ride" {
   viewer.tab.click("Ride along")
   viewer.tab.scroll_by(css("canvas"), 2.0, 0.0)
   expect is_riding(viewer)
+}
+
+table Gesture     | ends_ride: Bool {
+  scroll_down     | false
+  scroll_sideways | false
+  tap_place       | false
+  drag_place      | true
+  drag_map        | true
+}
+
+test "a ride ends just when something is dragged, and a drag moves only what it holds" {
+  set_time_limit(30m)
+  viewer = riding_at_malad()
+  tab = viewer.tab
+  for gesture in Gesture.all {
+    if not is_riding(viewer) {
+      tab.click("Ride along")
+      wait(2s)
+    }
+
+    (malad, dadar) = (viewer.pixel_of(:malad), viewer.pixel_of(:dadar))
+    match gesture {
+      :scroll_down => tab.scroll_by(css("canvas"), 0.0, 20.0)
+      :scroll_sideways => tab.scroll_by(css("canvas"), -20.0, 0.0)
+      :tap_place => drag(viewer, malad, vec2(0, 0))
+      :drag_place => {
+        drag(viewer, malad, vec2(-60, -40))
+        expect (viewer.pixel_of(:malad) - malad - vec2(-60, -40)).length() < 2
+        expect (viewer.pixel_of(:dadar) - dadar).length() < 2
+      }
+      :drag_map => {
+        drag(viewer, vec2(100, 300), vec2(60, 40))
+        expect (viewer.pixel_of(:malad) - malad - vec2(60, 40)).length() < 2
+        expect (viewer.pixel_of(:dadar) - dadar - vec2(60, 40)).length() < 2
+      }
+    }
+
+    expect is_riding(viewer) == not gesture.ends_ride
+  }
 }
