@@ -81,13 +81,19 @@ pub fn move(event: PointerEvent) {
   motion = @pointers.move(event) else return
   match @grip {
     :free => viewpoint.steer(motion)
-    :moving(place, offset) => editor.move_place(place, at + offset)
+    :moving(place, offset) => carry(place, at + offset)
 
     // A drag is a link of its own, whatever was tapped before it.
     :linking(_, pressed) => if place_near(at) != pressed {
       @grip = :linking(from: pressed, pressed)
     }
   }
+}
+
+// This ends a ride. Otherwise the camera could follow the place, while the place follows the camera.
+fn carry(place: Site, to: Vec2) {
+  viewpoint.hold_still()
+  editor.move_place(place, to)
 }
 
 pub fn lift(event: PointerEvent) {

@@ -19,12 +19,19 @@ pub fn resize(width: Int, height: Int) {
   if window != @camera.window { @camera.resize(window) }
 }
 
-// Dragging the map ends a ride, but zooming doesn't.
+// Dragging the map ends a ride, but zooming doesn't. A sideways scroll does neither.
 pub fn steer(motion: Motion) {
-  @wanted_zoom = none
-  if motion.scale == 1 { @is_riding = false }
+  if motion.scale != 1 {
+    @wanted_zoom = none
+  } else if motion.dx != 0 or motion.dy != 0 {
+    hold_still()
+  }
+
   @camera.follow(motion)
 }
+
+// The camera stops moving by itself.
+pub fn hold_still() { (@is_riding, @wanted_zoom) = (false, none) }
 
 pub fn toggle_ride() {
   @is_riding = not @is_riding
