@@ -86,3 +86,12 @@ test "a ride ends just when something is dragged, and a drag moves only what it 
     expect is_riding(viewer) == not gesture.ends_ride
   }
 }
+
+test "the arrow keys still move the map after a button has been pressed" {
+  set_time_limit(30m)
+  viewer = Viewer(draws: false)
+  before = viewer.pixel_of(:dadar)
+  viewer.tab.click("Slow")
+  viewer.tab.press("left")
+  expect (viewer.pixel_of(:dadar) - before - vec2(84, 0)).length() < 1
+}
