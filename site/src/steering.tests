@@ -95,3 +95,22 @@ test "the arrow keys still move the map after a button has been pressed" {
   viewer.tab.press("left")
   expect (viewer.pixel_of(:dadar) - before - vec2(84, 0)).length() < 1
 }
+
+test "the keys pan and zoom, whichever button has the focus" {
+  set_time_limit(30m)
+  viewer = Viewer(draws: false)
+  (middle, first) = (viewer.camera.window / 2, viewer.pixel_of(:fort))
+  steps: List<(Text, Vec2)> = [
+    ("+", middle + (first - middle) * 2),
+    ("down", middle + (first - middle) * 2 - vec2(0, 48)),
+    ("0", first),
+  ]
+
+  for button in ["Ride along", "Link", "Pause", "Monsoon", "How it works"] {
+    viewer.tab.focus(button)
+    for (key, wanted) in steps {
+      viewer.tab.press(key)
+      expect (viewer.pixel_of(:fort) - wanted).length() < 1
+    }
+  }
+}
