@@ -26,7 +26,10 @@ var is_explaining = false
 
 pub fn press_key(event: KeyEvent) {
   window = viewpoint.camera.window.to_f64()
-  if gestures.key(event, window.x, window.y) is some(motion) { return viewpoint.steer(motion) }
+
+  // No button has a use for the keys that steer, so they're the page's wherever the focus is.
+  steering = gestures.key(KeyEvent { ..event, target_is_self: true }, window.x, window.y)
+  if steering is some(motion) { return viewpoint.steer(motion) }
 
   chosen = @listener.press(event, commands) else return
   match chosen {
