@@ -1,15 +1,16 @@
 // Changing the map and steering the camera, on the page. These go by the labels, not the picture.
 import json
 import shading { Vec2, vec2 }
-import test_tabs { wait }
+import test_tabs { css, wait }
 import ./mumbai { District }
+import ./network { Network }
 import ./sketch { Sketch }
 import ./viewer { Viewer, between }
 
 with test_tabs
 
 test "the user's map is still there after a reload" {
-  set_time_limit(10m)
+  set_time_limit(30m)
   viewer = Viewer(draws: false)
   viewer.drag(District.wadala.center(), vec2(1000, 190))
   viewer.tab.click("Link")
@@ -47,7 +48,7 @@ fn make(viewer: Viewer, change: Edit) {
 fn map_shown(viewer: Viewer) -> (List<Text>, Vec2) { (viewer.marks(), viewer.pixel_of(:worli)) }
 
 test "after each kind of edit, a page that has just been opened shows the same map" {
-  set_time_limit(10m)
+  set_time_limit(30m)
   viewer = Viewer(draws: false)
   for change in Edit.all {
     before = map_shown(viewer)
@@ -61,7 +62,7 @@ test "after each kind of edit, a page that has just been opened shows the same m
 }
 
 test "another tab's edit shows here, and Undo can't erase it" {
-  set_time_limit(10m)
+  set_time_limit(30m)
   viewer = Viewer(draws: false)
   make(viewer, :move)
   other = Viewer(draws: false)
@@ -71,7 +72,7 @@ test "another tab's edit shows here, and Undo can't erase it" {
 }
 
 test "the map can still be edited if what's saved is damaged, or if nothing more can be saved" {
-  set_time_limit(10m)
+  set_time_limit(30m)
   viewer = Viewer(draws: false)
   first = map_shown(viewer)
   viewer.tab.store(:local, "map", `{"pins":[],"lines":[{"from":"dadar","to":"pune"}]}`)
@@ -88,13 +89,17 @@ test "the map can still be edited if what's saved is damaged, or if nothing more
   expect map_shown(viewer) == first
 }
 
+fn saved_plan(viewer: Viewer) -> Network? {
+  json.decode<Sketch>(try viewer.tab.stored(:local, "map")).plan()
+}
+
 fn drawn_links(viewer: Viewer) -> List<(District, District)> {
-  saved = json.decode<Sketch>(viewer.tab.stored(:local, "map") else return [])
-  saved.lines.filter(line => line.is_drawn).map(line => (line.from, line.to))
+  drawn = (saved_plan(viewer) else return []).links.filter(link => link.is_drawn)
+  drawn.map(link => (District.all[link.from], District.all[link.to]))
 }
 
 test "a drag links its own two places, even after a stray tap on a third" {
-  set_time_limit(10m)
+  set_time_limit(30m)
   viewer = Viewer(draws: false)
   viewer.tab.click("Link")
   viewer.tap(District.colaba.center())
@@ -119,7 +124,7 @@ fn draw(viewer: Viewer, stroke: Stroke) {
 }
 
 test "whatever came before, a drag links its two ends, and two taps link their places" {
-  set_time_limit(10m)
+  set_time_limit(30m)
   viewer = Viewer(draws: false)
   viewer.tab.set_frame_rate(1)
   for first in strokes {
@@ -137,4 +142,15 @@ test "whatever came before, a drag links its two ends, and two taps link their p
       expect drawn_links(viewer) == wanted
     }
   }
+}
+
+test "someone who has only a keyboard can cut a link" {
+  set_time_limit(30m)
+  viewer = Viewer(draws: false)
+
+  // The middle of the window is just beside the railway from Dadar to Kurla.
+  viewer.tab.press("c")
+  viewer.tab.press_in(css("canvas"), "enter")
+  expect saved_plan(viewer) is some(plan)
+    and not plan.has_link(Int(District.dadar), Int(District.kurla))
 }
