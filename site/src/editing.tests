@@ -154,3 +154,62 @@ test "someone who has only a keyboard can cut a link" {
   expect saved_plan(viewer) is some(plan)
     and not plan.has_link(Int(District.dadar), Int(District.kurla))
 }
+
+// Brings a point of the map near the middle of the window, at 20 pixels to each press of an arrow.
+fn aim_by_keys(edit viewer: Viewer, at: Vec2) {
+  for (key, way) in [
+    ("left", vec2(-1, 0)), ("right", vec2(1, 0)), ("up", vec2(0, -1)), ("down", vec2(0, 1)),
+  ] {
+    while (at - viewer.camera.center).dot(way) * viewer.camera.scale() > 10 {
+      viewer.tab.press(key)
+      viewer.camera.center += way * (20 / viewer.camera.scale())
+    }
+  }
+}
+
+fn click_by_keys(edit viewer: Viewer, at: Vec2) {
+  aim_by_keys(edit viewer, at)
+  viewer.tab.press("enter")
+}
+
+test "each tool does by the keys what it does by the mouse, in one step to undo" {
+  set_time_limit(30m)
+  var viewer = Viewer(draws: false)
+  for (change, key, points) in [
+    (Edit.move, "m", [District.worli.center(), vec2(1000, 790)].list()),
+    (Edit.link, "l", [District.dadar.center(), District.bkc.center()].list()),
+    (Edit.cut, "c", [between(:fort, :ballard, 0.5)].list()),
+  ] {
+    make(viewer, change)
+    wanted = saved_plan(viewer) else panic("the mouse works")
+    make(viewer, :undo)
+
+    viewer.tab.press_in(css("canvas"), key)
+    for point in points { click_by_keys(edit viewer, point) }
+    plan = saved_plan(viewer) else panic("it was saved before")
+    expect plan.links == wanted.links
+
+    // A place is put down to within one press of an arrow.
+    for site, place in plan.places {
+      miss = (place.at - wanted.places[site].at).abs() * viewer.camera.scale()
+      expect max(miss.x, miss.y) <= (if site == Int(District.worli) { 20 } else { 0 })
+    }
+
+    make(viewer, :undo)
+    expect viewer.tab.is_disabled("Reset the map")
+  }
+}
+
+test "Enter follows the same tin as a click there would" {
+  set_time_limit(30m)
+  var viewer = Viewer(draws: false)
+  lid = css(".lid-card")
+  first = viewer.tab.texts(lid)
+  viewer.tab.press_in(css("canvas"), "enter")
+  wait(200ms)
+  by_key = viewer.tab.texts(lid)
+
+  viewer.reload()
+  viewer.tap(viewer.camera.center)
+  expect by_key != first and by_key == viewer.tab.texts(lid)
+}
