@@ -7,6 +7,7 @@ A hundred thousand lunch tins cross a sketch of Mumbai by bicycle, handcart and 
 - **Move** a sorting place, **link** two, or **cut** a link. The hierarchy is rebuilt as you go, and every lid is repainted. Undo takes a change back. Your map is saved in the browser, and is the same in every tab, until you reset it. The clock and Undo start afresh at each visit.
 - **Click a tin** to see its lid, its route, and the one mark that the next sorter will read. **Ride along** keeps the camera on it.
 - **Zoom in** to watch crates being unpacked, and further to read the lids.
+- **With a keyboard,** the arrows pan, and + and - zoom. Tab to the map, and Enter clicks on what's in the middle of the window, or picks up a place and puts it down.
 - Every second day a **cloudburst** closes a link for a while, unless you turn the monsoon off.
 
 ## How the marks work

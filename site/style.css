@@ -17,6 +17,11 @@ main {
   user-select: none;
 }
 
+/* The keyboard's pointer, and its hint, show while the keys are at work on the map. */
+.crosshair { position: fixed; z-index: 1; top: 50%; left: 50%; width: 26px; height: 26px; translate: -50% -50%; pointer-events: none; filter: drop-shadow(0 0 2px #000);
+  background: linear-gradient(var(--ink) 0 0) center / 2px 100% no-repeat, linear-gradient(var(--ink) 0 0) center / 100% 2px no-repeat; }
+main:not(:has(canvas:focus-visible)) :is(.crosshair, .hint.keys) { display: none; }
+
 /* The title */
 .panel.title { position: fixed; top: 0.8em; left: 0.8em; padding-block: 0.4em 0.5em; pointer-events: none; }
 .title h1 { margin: 0; font: italic 600 1.6em/1.1 Georgia, "Liberation Serif", serif; letter-spacing: 0; }

@@ -80,7 +80,8 @@ fn advance(edit world: World, seconds: F32) {
 view Page() {
   <main class="dark" on.keydown={help.press_key(event)}>
     <canvas
-      role="img"
+      role="application"
+      tabindex="0"
       aria-label="A map of Mumbai, where lunch tins travel between kitchens and desks."
       class.aiming={controls.aim != :nothing}
       on.mount={@screen = element}
@@ -90,7 +91,10 @@ view Page() {
       on.pointercancel={controls.cancel(event)}
       on.pointerleave={controls.leave()}
       on.wheel.prevent={controls.turn_wheel(event)}
+      on.keydown={controls.press_key(event)}
+      on.blur={controls.lose_focus()}
     ></canvas>
+    <div class="crosshair"></div>
     if @report is some(report) {
       <Labels places={editor.plan.places} labels={report.labels} camera={viewpoint.camera}/>
       <div class="panels">
@@ -99,6 +103,7 @@ view Page() {
       </div>
     }
     <div class="toolbar">
+      <p class="hint keys"><span>"Aim with the arrows, and press Enter to click, or to pick up and put down."</span></p>
       <p class="hint"><span>{editor.tool.hint}</span></p>
       <ToolButtons on.choose={controls.choose_tool(value)}/>
       <HistoryButtons/>

@@ -126,7 +126,6 @@ fn draw(viewer: Viewer, stroke: Stroke) {
 test "whatever came before, a drag links its two ends, and two taps link their places" {
   set_time_limit(30m)
   viewer = Viewer(draws: false)
-  viewer.tab.set_frame_rate(1)
   for first in strokes {
     for second in strokes {
       viewer.tab.click("Link")
@@ -195,6 +194,8 @@ test "each tool does by the keys what it does by the mouse, in one step to undo"
       expect max(miss.x, miss.y) <= (if site == Int(District.worli) { 20 } else { 0 })
     }
 
+    viewer.tab.press("0")
+    viewer.camera.center = mumbai.map_size / 2
     make(viewer, :undo)
     expect viewer.tab.is_disabled("Reset the map")
   }
@@ -212,4 +213,21 @@ test "Enter follows the same tin as a click there would" {
   viewer.reload()
   viewer.tap(viewer.camera.center)
   expect by_key != first and by_key == viewer.tab.texts(lid)
+}
+
+test "a place that the keys hold is put down when the focus leaves, or the mouse takes another" {
+  set_time_limit(30m)
+  var viewer = Viewer(draws: false)
+  viewer.tab.focus(css("canvas"))
+  click_by_keys(edit viewer, District.dadar.center())
+  viewer.tab.press("up")
+  viewer.tab.press("tab")
+  expect saved_plan(viewer)?.places.get(0)?.at.y.round() == 439
+
+  viewer.tab.press_in(css("canvas"), "enter")
+  viewer.tab.press("down")
+  viewer.drag(District.worli.center(), vec2(1000, 790))
+  plan = saved_plan(viewer) else panic("it was saved before")
+  expect plan.places[0].at.y.round() == 480
+  expect plan.position(Int(District.worli)) != District.worli.center()
 }

@@ -1,6 +1,6 @@
-// What the pointer does on the map.
+// What the pointer does on the map. The keyboard's pointer is the middle of the window.
 import shading { Vec2, vec2 }
-import extra/gestures { Pointers }
+import extra/gestures { Motion, Pointers }
 import ../draw/highlights { Aim }
 import ../network { Link }
 import ../sorting { Site }
@@ -52,8 +52,9 @@ fn link_near(at: Vec2) -> Link? {
 }
 
 // Notes where the pointer is, and returns that point of the map.
-fn track(event: PointerEvent) -> Vec2 {
-  pointer = vec2(F32(event.x), F32(event.y))
+fn track(event: PointerEvent) -> Vec2 { point_at(vec2(F32(event.x), F32(event.y))) }
+
+fn point_at(pointer: Vec2) -> Vec2 {
   @pixel = pointer
   viewpoint.camera.to_map(pointer)
 }
@@ -64,7 +65,12 @@ pub fn press(event: PointerEvent) {
   at = track(event)
 
   // A second finger means a pinch.
-  if @pointers.count() > 1 { return let_go() }
+  if @pointers.count() > 1 { let_go() } else { grab(at) }
+}
+
+fn grab(at: Vec2) {
+  // The keys may have left a place in hand.
+  editor.finish_move()
   place = place_near(at) else return let_go()
   match editor.tool {
     :move => @grip = :moving(place, offset: editor.plan.position(place) - at)
@@ -98,7 +104,10 @@ fn carry(place: Site, to: Vec2) {
 
 pub fn lift(event: PointerEvent) {
   at = track(event)
-  is_tap = @pointers.lift(event)
+  release(at, @pointers.lift(event))
+}
+
+fn release(at: Vec2, is_tap: Bool) {
   if @grip is :linking(from, _) and place_near(at) is some(to) {
     // A link can also be drawn by two taps, so it stays in hand after the first.
     if to == from and is_tap { return }
@@ -116,6 +125,31 @@ pub fn cancel(event: PointerEvent) {
 }
 
 pub fn leave() { @pixel = none }
+
+// Hears the keys while the map has the focus, unless it's being dragged.
+pub fn press_key(event: KeyEvent) {
+  if @pointers.count() > 0 { return }
+  middle = viewpoint.camera.window / 2
+  if event.key == "Enter" and not event.repeat { return click(point_at(middle)) }
+
+  // An arrow moves by a tenth of this frame, so it can't step over a place or a link.
+  motion = gestures.key(event, F64(reach) * 10, F64(reach) * 10) else return
+  event.stop_propagation()
+  viewpoint.steer(Motion { ..motion, x: F64(middle.x), y: F64(middle.y) })
+  at = point_at(middle)
+  if @grip is :moving(place, offset) { carry(place, at + offset) }
+}
+
+// Enter is a tap, except that it keeps hold of a place until it's pressed again.
+fn click(at: Vec2) {
+  if @grip is :moving(_, _) { return let_go() }
+  grab(at)
+  if @grip is :moving(_, _) { viewpoint.hold_still() } else { release(at, true) }
+}
+
+pub fn lose_focus() {
+  if @grip is :moving(_, _) { let_go() }
+}
 
 pub fn choose_tool(tool: editor.Tool) {
   let_go()

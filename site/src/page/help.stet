@@ -69,6 +69,9 @@ pub view Help() {
         "Change the map, and every lid is repainted. Can you shorten the longest code, and still get every lunch there by one o'clock? "
         "Zoom all the way in to read the lids."
       </p>
+      <p>
+        "The arrow keys move the map, and + and - zoom. Tab to the map, and Enter clicks on whatever is in the middle."
+      </p>
       <shortcuts.Sheet commands={commands}/>
       <footer>
         <button class="primary" on.click={@is_explaining = false}>"Close"</button>
