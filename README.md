@@ -5,15 +5,21 @@ A hundred thousand lunch tins cross a sketch of Mumbai by bicycle, handcart and 
     stet run    # serves it at http://127.0.0.1:8080
 
 - **Move** a sorting place, **link** two, or **cut** a link. The hierarchy is rebuilt as you go, and every lid is repainted. Undo takes a change back. Your map is saved in the browser, and is the same in every tab, until you reset it. The clock and Undo start afresh at each visit.
-- **Click a tin** to see its lid, its route, and the one mark that the next sorter will read. **Ride along** keeps the camera on it.
+- **Click a tin** to see its lid, its route, and the one mark that the next sorter will read. **Ride along** keeps the camera on it, until you drag the map or a place.
 - **Zoom in** to watch crates being unpacked, and further to read the lids.
 - **With a keyboard,** the arrows pan, and + and - zoom. Tab to the map, and Enter clicks on what's in the middle of the window, or picks up a place and puts it down.
 - Every second day a **cloudburst** closes a link for a while, unless you turn the monsoon off.
 
+## Questions for the owner
+- **Should an empty retrace its way out after the map has changed?** It goes home by the map as it is then, since its lid is all that a sorter reads. So the second day's flood alone makes about 24,000 tins come home by another way than they went. Retracing would need each tin to remember its stages.
+- **Should a cut or a flood stop a carrier that has set off?** It finishes its trip, so a train can be seen running with no track, or through the water. It could turn back instead.
+- **Should a tin that misses the morning's packing go out late?** One that isn't home by 8:20 waits for the next day, so a long cut costs it two lunches.
+- **Should each district keep one color?** There are 13, shared out afresh among the places that serve offices. So a change of the map can recolor every tin, and if more than 13 places serve offices, some share a color.
+
 ## How the marks work
 The places and the doors form a tree. Each has a mark that nothing else in its tier has, and a lid lists the marks from the hub down to a door, and then a seat's number. The hub reads only the first mark, the places below it only the second, and so on. If a sorter sees the mark of one of his branches, the tin goes down it, and otherwise it goes up. He packs crates in the order of that same mark, so tins that share their next stages travel together. The other side of the lid has the marks for home.
 
-The hub is the place whose tree of quickest ways gives the shortest codes. A link that closes a loop is spare, and is dashed, but the links that you draw are used before the others. A door is served by the nearest place, if a bicycle can reach it. A carrier that has set off finishes its trip even if its link is cut, and an empty goes home by the map as it is then.
+The hub is the place whose tree of quickest ways gives the lids the shortest codes. A link that closes a loop is spare, and is dashed, but the links that you draw are used before the others. A door is served by the nearest place, if a bicycle can reach it. A lunch is on time if it's on its desk by one o'clock on the day that it was packed.
 
 ## The rules
 These are proved of the marks, for any hierarchy:
@@ -30,9 +36,10 @@ These are proved of the traffic, for any city, through any ticks and changes of 
 The proofs stop there. They'd also hold of a city where no carrier ever left, and they say nothing of a call that panics. They end at a tin's door, and don't reach its seat or the picture. So these are only tested:
 - Every tin does get to its desk and back, and one that's cut off goes on once there's a way. This is tested on a village with random changes to its map, and on the whole city with floods and with ruinous maps.
 - On a map that stays the same, every stage of every tin's day is the one that the tree gives, worked out without the marks. That's tested on the city's first map, and on random maps of the village.
-- Places that are linked end up in one tree, and tins travel only by links or on a door's bicycle.
+- Places that are linked end up in one tree, and tins travel only by links or on a door's bicycle. On small maps with no loops, no other hub gives shorter codes.
 - Each tin stands at its own seat, on its desk or in its kitchen, and each heap and crate stands in its yard or on its way. The loop that moves the tins on the GPU agrees, when it's run on the CPU.
-- Each tin is in the right one of the four counts, and a red ring marks each place or door where tins are cut off.
+- Each tin is in the right one of the four counts, each lunch is rightly counted as on time or late, and a red ring marks each place or door where tins are cut off.
+- Every edit of the map is saved, and each tool does by the keys what it does by the mouse.
 - Each kind of thing is drawn where it should be, and the panels say what's so. site/src/app.tests looks at the picture, on a software GPU, which takes some minutes. Of the lettering on the drawn lids, it only tells one shape from another, before and after a change of the map. Nothing has been run on a real GPU.
 
 These are checked as it runs, and a breach is a panic: a link doesn't end at a door, a change of the map keeps the same doors and as many places, the planner attaches each site only once, and a crate that comes to a sorter isn't empty.

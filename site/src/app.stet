@@ -103,7 +103,9 @@ view Page() {
       </div>
     }
     <div class="toolbar">
-      <p class="hint keys"><span>"Aim with the arrows, and press Enter to click, or to pick up and put down."</span></p>
+      <p class="hint keys">
+        <span>"Aim with the arrows, and press Enter to click, or to pick up and put down."</span>
+      </p>
       <p class="hint"><span>{editor.tool.hint}</span></p>
       <ToolButtons on.choose={controls.choose_tool(value)}/>
       <HistoryButtons/>

@@ -96,7 +96,8 @@ pub fn move(event: PointerEvent) {
   }
 }
 
-// This ends a ride. Otherwise the camera could follow the place, while the place follows the camera.
+// This ends a ride. Otherwise the camera could follow the place, while the place follows the
+// camera.
 fn carry(place: Site, to: Vec2) {
   viewpoint.hold_still()
   editor.move_place(place, to)
