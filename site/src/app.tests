@@ -205,6 +205,19 @@ test "cutting a link leaves tins waiting in plain sight, until a new link is dra
   viewer.run_until(() => viewer.tab.texts(css(".late")) == ["{stranded.with_commas()} late"])
 }
 
+test "the followed tin is still pink after a cut, on the map and on its card" {
+  set_time_limit(30m)
+  var viewer = Viewer()
+  (at, marks) = (World().followed.at, viewer.tab.texts(css(".lid .code span")))
+  viewer.tab.click("Cut")
+  viewer.tap(between(:fort, :ballard, 0.5))
+  viewer.zoom_in(at, 20)
+  viewer.look()
+  expect viewer.tab.texts(css(".lid .code span")) != marks
+  expect viewer.paints_around(at, reach: 0) == [0xff8fb8]
+  expect viewer.tab.attribute(css(".lid"), "style") is some(style) and style.contains("255 143 184")
+}
+
 test "moving a place moves its yard and its links, and Undo takes it back" {
   set_time_limit(30m)
   viewer = Viewer()

@@ -1,0 +1,135 @@
+// The colors that the tins and the places wear, as the map changes.
+import shading { Vec2, vec2 }
+import ./clock
+import ./mumbai { District }
+import ./network { Network }
+import ./paints { unpainted }
+import ./report { Report }
+import ./sorting { Site }
+import ./world { World }
+
+const forest = vec2(160, 410)
+
+table first_color(district: District) -> u32 {
+  :andheri    => 0xff4f5e
+  :bkc        => 0xff8238
+  :powai      => 0xffb52e
+  :mahalaxmi  => 0xffe95c
+  :worli      => 0xb4e63a
+  :churchgate => 0x45d962
+  :nariman    => 0x1fd9b0
+  :colaba     => 0x45d6ff
+  :byculla    => 0x3a8cff
+  :sewri      => 0x8378ff
+  :mazgaon    => 0xbb62ff
+  :fort       => 0xf255e8
+  :ballard    => 0xff8fb8
+  else        => unpainted
+}
+
+fn tin_colors(world: World) -> List<u32> {
+  world.city.lunches.map(lunch => world.paints[lunch.desk.door])
+}
+
+fn place_colors(world: World) -> List<u32> { Report(world).labels.map(label => label.paint) }
+
+fn color_of(world: World, place: District) -> u32 { place_colors(world)[Int(place)] }
+
+fn drag(edit world: World, place: District, to: Vec2) {
+  var plan = copy world.traffic.network
+  plan.places[Int(place)].at = to
+  world.adopt(plan)
+}
+
+// The district where a door stands, worked out from the map alone.
+fn district_of(door: Site, network: Network) -> District {
+  District.all.min_by(district => (district.center() - network.position(door)).length())
+    else panic("there are districts")
+}
+
+fn offices(network: Network) -> List<Site> {
+  List
+    .filled_by(network.doors.size, index => network.places.size + index)
+    .filter(door => network.door(door).kind == :office)
+}
+
+// For each office of a district, the place that serves it.
+fn servers(world: World, district: District) -> List<District?> {
+  offices(world.city.network)
+    .filter(door => district_of(door, world.city.network) == district)
+    .map(door => world.traffic.yards.hierarchy.nodes[door].parent.map(place => District.all[place]))
+}
+
+test "on the first map, each office district's place has its color, and the other 21 have none" {
+  colors = place_colors(World())
+  expect colors == District.all.map(first_color)
+  expect colors.count(color => color == unpainted) == 21
+}
+
+test "a cut repaints the marks, and changes no color" {
+  var world = World(), plan = copy world.city.network
+  (tins, places, before) = (tin_colors(world), place_colors(world), Report(world))
+  plan.cut_link(Int(District.fort), Int(District.ballard))
+  world.adopt(plan)
+  expect Report(world).story.marks != before.story.marks
+  expect Report(world).followed_paint == first_color(:ballard)
+  expect tin_colors(world) == tins and place_colors(world) == places
+}
+
+test "no color changes when a flood begins or ends" {
+  set_time_limit(2m)
+  var world = World()
+  (plan, tins, places) = (copy world.city.network, tin_colors(world), place_colors(world))
+  for (hour, is_flooded) in [(9, false), (10, true), (11, false)] {
+    while world.traffic.tick < clock.at(24 + hour, 0) {
+      world.adopt(plan)
+      world.advance(0.1, pace: 4)
+    }
+
+    expect world.flooded_links.is_empty() != is_flooded
+    expect place_colors(world) == places and tin_colors(world) == tins
+  }
+}
+
+test "a district's color stays with its offices, and goes to the place that comes to serve them" {
+  var world = World()
+  tins = tin_colors(world)
+  drag(edit world, :fort, forest)
+  expect color_of(world, :fort) == unpainted
+  expect tin_colors(world) == tins and tins.count(color => color == first_color(:fort)) == 6800
+
+  heirs: List<District> = [:ballard, :churchgate, :mazgaon]
+  expect servers(world, :fort).all(server => server is some(place) and heirs.has(place))
+  expect heirs.all(place => color_of(world, place) == first_color(place))
+
+  drag(edit world, :wadala, District.fort.center())
+  expect color_of(world, :wadala) == first_color(:fort)
+}
+
+test "places that share a district's offices all wear its color, until they give them back" {
+  var world = World()
+  heirs: List<District> = [:bhandup, :aarey, :saki_naka]
+  drag(edit world, :powai, forest)
+  expect servers(world, :powai).count(server => server is some(place) and heirs.has(place)) == 22
+  expect heirs.all(place => color_of(world, place) == first_color(:powai))
+
+  drag(edit world, :powai, District.powai.center())
+  expect heirs.all(place => color_of(world, place) == unpainted)
+}
+
+test "an office that no place serves keeps its color, and a place goes by most of its offices" {
+  var world = World()
+  tins = tin_colors(world)
+  for place in [District.colaba, District.nariman, District.churchgate] {
+    drag(edit world, place, forest)
+  }
+
+  expect servers(world, :nariman) == List.filled(17, none)
+  expect tin_colors(world) == tins and tins.count(color => color == first_color(:nariman)) == 6800
+
+  expect servers(world, :fort).count(server => server == :fort) == 17
+  expect servers(world, :churchgate).count(server => server == :fort) == 8
+  expect color_of(world, :fort) == first_color(:fort)
+  expect servers(world, :churchgate).count(server => server == :malabar) == 5
+  expect color_of(world, :malabar) == first_color(:churchgate)
+}
