@@ -1,4 +1,5 @@
 // The colors that the tins and the places wear, as the map changes.
+import random
 import shading { Vec2, vec2 }
 import ./clock
 import ./mumbai { District }
@@ -132,4 +133,47 @@ test "an office that no place serves keeps its color, and a place goes by most o
   expect color_of(world, :fort) == first_color(:fort)
   expect servers(world, :churchgate).count(server => server == :malabar) == 5
   expect color_of(world, :malabar) == first_color(:churchgate)
+}
+
+const alphabet: List<District> = [
+  :andheri, :ballard, :bkc, :byculla, :churchgate, :colaba, :fort, :mahalaxmi, :mazgaon, :nariman,
+  :powai, :sewri, :worli,
+]
+
+// For each place, the districts in which it serves the most offices, in the alphabet's order.
+fn leaders(world: World) -> List<List<District>> {
+  served = alphabet.map(district => servers(world, district))
+  District.all.map(place => {
+    counts = served.map(servers => servers.count(server => server == place))
+    var found = List<District>()
+    for index, count in counts {
+      if count > 0 and count == counts.max() { found.push(alphabet[index]) }
+    }
+
+    found
+  })
+}
+
+test "on any map, a tin has its own district's color, and a place that of most of its offices" {
+  set_time_limit(2m)
+  var world = World(), plan = copy world.city.network, rng = random.new(11), ties = 0
+  wanted = world.city.lunches.map(lunch => first_color(district_of(lunch.desk.door, plan)))
+  for _ in 0..200 {
+    (place, other) = (rng.below(plan.places.size), rng.below(plan.places.size))
+    match rng.below(4) {
+      0 => plan.draw_link(place, other)
+      1 => plan.links.retain(link => link.from != place)
+      else => plan.places[place].at = vec2(F32(rng.below(1680)), F32(rng.below(900)))
+    }
+
+    world.adopt(plan)
+    expect tin_colors(world) == wanted
+
+    leading = leaders(world)
+    expect place_colors(world)
+      == leading.map(found => found.first().map(first_color) else unpainted)
+    ties += leading.count(found => found.size > 1)
+  }
+
+  expect ties > 20
 }

@@ -53,6 +53,12 @@ pub fn World.follow_tin_near(edit self, at: Vec2, within: F32) {
 
 // Takes up the plan's places, and those of its links that aren't flooded, if they've changed.
 pub fn World.adopt(edit self, plan: Network, has_monsoon: Bool = true) {
+  // No tin changes color, since each keeps its desk, and each door keeps its paint.
+  claim @traffic.lids.lunches == old @traffic.lids.lunches
+  claim every door in @traffic.network.places.size..@traffic.network.site_count() {
+    @paints.get(door) == (old @paints).get(door)
+  }
+
   flood = if has_monsoon { monsoon.flood_at(@traffic.tick) } else { none }
   @flood = flood
   @flooded_links = plan.links.filter(link => flood is some(water) and water.closes(link, plan))
