@@ -14,12 +14,14 @@ A hundred thousand lunch tins cross a sketch of Mumbai by bicycle, handcart and 
 - **Should an empty retrace its way out after the map has changed?** It goes home by the map as it is then, since its lid is all that a sorter reads. So the second day's flood alone makes about 24,000 tins come home by another way than they went. Retracing would need each tin to remember its stages.
 - **Should a cut or a flood stop a carrier that has set off?** It finishes its trip, so a train can be seen running with no track, or through the water. It could turn back instead.
 - **Should a tin that misses the morning's packing go out late?** One that isn't home by 8:20 waits for the next day, so a long cut costs it two lunches.
-- **Should each district keep one color?** There are 13, shared out afresh among the places that serve offices. So a change of the map can recolor every tin, and if more than 13 places serve offices, some share a color.
 
 ## How the marks work
 The places and the doors form a tree. Each has a mark that nothing else in its tier has, and a lid lists the marks from the hub down to a door, and then a seat's number. The hub reads only the first mark, the places below it only the second, and so on. If a sorter sees the mark of one of his branches, the tin goes down it, and otherwise it goes up. He packs crates in the order of that same mark, so tins that share their next stages travel together. The other side of the lid has the marks for home.
 
 The hub is the place whose tree of quickest ways gives the lids the shortest codes. A link that closes a loop is spare, and is dashed, but the links that you draw are used before the others. A door is served by the nearest place, if a bicycle can reach it. A lunch is on time if it's on its desk by one o'clock on the day that it was packed.
+
+## The colors
+Each of the 13 office districts has a color for good. An office belongs to the district where it stands, whichever place serves it, or if none does, and its tins have that color, full or empty. A sorting place wears the color of the district in which it serves the most offices, and on a tie, of the one that comes first in the alphabet. A place that serves no office has no color.
 
 ## The rules
 These are proved of the marks, for any hierarchy:
@@ -32,6 +34,7 @@ These are proved of the traffic, for any city, through any ticks and changes of 
 - **A tin comes to no door but its own.** It's only carried to the door that its lid shows, and the lid is only turned over once it has been handed in there (traffic.stet).
 - **A crate is opened only where its tins part ways,** or at their door. A tick opens only crates that arrive, and a change of the map only crates that are waiting. Any other keeps just the tins that it had (traffic.stet).
 - **No tin is lost or out of sight.** Each is in exactly one crate, heap or building (ledger.stet), which is at just one door, in just one bay or on just one carrier. A crate that's kept for reuse is empty, and the four counts of tins add up to all of them (traffic/counting.stet).
+- **A change of the map recolors no tin.** Each keeps its desk, and each door keeps its color (world.stet).
 
 The proofs stop there. They'd also hold of a city where no carrier ever left, and they say nothing of a call that panics. They end at a tin's door, and don't reach its seat or the picture. So these are only tested:
 - Every tin does get to its desk and back, and one that's cut off goes on once there's a way. This is tested on a village with random changes to its map, and on the whole city with floods and with ruinous maps.
@@ -39,6 +42,7 @@ The proofs stop there. They'd also hold of a city where no carrier ever left, an
 - Places that are linked end up in one tree, and tins travel only by links or on a door's bicycle. On small maps with no loops, no other hub gives shorter codes.
 - Each tin stands at its own seat, on its desk or in its kitchen, and each heap and crate stands in its yard or on its way. The loop that moves the tins on the GPU agrees, when it's run on the CPU.
 - Each tin is in the right one of the four counts, each lunch is rightly counted as on time or late, and a red ring marks each place or door where tins are cut off.
+- Each tin has the color of its desk's district, and each place that of most of its offices, on random maps and through a flood.
 - Every edit of the map is saved, and each tool does by the keys what it does by the mouse.
 - Each kind of thing is drawn where it should be, and the panels say what's so. site/src/app.tests looks at the picture, on a software GPU, which takes some minutes. Of the lettering on the drawn lids, it only tells one shape from another, before and after a change of the map. Nothing has been run on a real GPU.
 

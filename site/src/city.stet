@@ -17,8 +17,14 @@ const district_reach = 8
 // A piece of ground to build on, and the direction of its street.
 pub data Plot { at: Vec2, facing: Vec2, district: District }
 
-// `houses` fill the gaps between the doors. They send and receive no lunches.
-pub data City { network: Network, lunches: List<Lunch>, houses: List<Plot> }
+// `districts` says where each of the network's doors stands. `houses` fill the gaps between the
+// doors, and send and receive no lunches.
+pub data City {
+  network: Network,
+  districts: List<District>,
+  lunches: List<Lunch>,
+  houses: List<Plot>,
+}
 
 // What has to be kept clear of buildings.
 data Survey { network: Network, coast: List<Vec2> }
@@ -43,7 +49,7 @@ pub fn build() -> City {
     .filter(block => is_in_district(block, -8) and not taken.has(block))
     .flat_map(quarters)
     .filter(house => survey.has_room(house, 5))
-  City { lunches: match_up(network), network, houses }
+  City { lunches: match_up(network), network, districts: taken.map(plot => plot.district), houses }
 }
 
 // Each district has a grid of streets, which lines up with one of its links.

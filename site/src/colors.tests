@@ -158,7 +158,7 @@ test "on any map, a tin has its own district's color, and a place that of most o
   set_time_limit(2m)
   var world = World(), plan = copy world.city.network, rng = random.new(11), ties = 0
   wanted = world.city.lunches.map(lunch => first_color(district_of(lunch.desk.door, plan)))
-  for _ in 0..200 {
+  for _ in 0..500 {
     (place, other) = (rng.below(plan.places.size), rng.below(plan.places.size))
     match rng.below(4) {
       0 => plan.draw_link(place, other)

@@ -89,6 +89,27 @@ test "the map can still be edited if what's saved is damaged, or if nothing more
   expect map_shown(viewer) == first
 }
 
+test "a place's mark takes the color of the offices that it takes over, until Undo" {
+  set_time_limit(30m)
+  viewer = Viewer(draws: false)
+  (amber, no_color) = ("255, 181, 46", "207, 200, 189")
+  expect wearing(viewer, amber) == [:powai] and wearing(viewer, no_color).size == 21
+
+  viewer.drag(District.powai.center(), vec2(160, 410))
+  expect wearing(viewer, amber) == [:aarey, :saki_naka, :bhandup]
+  expect wearing(viewer, no_color).has(:powai)
+
+  make(viewer, :undo)
+  expect wearing(viewer, amber) == [:powai] and wearing(viewer, no_color).size == 21
+}
+
+fn wearing(viewer: Viewer, color: Str) -> List<District> {
+  District.all.filter(place => {
+    style = viewer.tab.attribute(css(".labels li:nth-child({Int(place) + 1}) .mark"), "style")
+    style is some(text) and text.contains(color)
+  })
+}
+
 fn saved_plan(viewer: Viewer) -> Network? {
   json.decode<Sketch>(try viewer.tab.stored(:local, "map")).plan()
 }

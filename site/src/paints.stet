@@ -1,29 +1,47 @@
-// The color of each sorting place that serves offices, which is painted on the lids bound for them.
+// The color of each office district, which its offices, their tins and their sorting places wear.
+import ./city { City }
 import ./hierarchy { Hierarchy }
-import ./network { Network }
+import ./mumbai { District }
+import ./sorting { Site }
 
-pub const rainbow: List<u32> = [
-  0xff4f5e, 0xff8238, 0xffb52e, 0xffe95c, 0xb4e63a, 0x45d962, 0x1fd9b0, 0x45d6ff, 0x3a8cff,
-  0x8378ff, 0xbb62ff, 0xf255e8, 0xff8fb8,
-]
-
-// A place with no offices has no color of its own, and nor does an office that no place serves.
+// A district of kitchens has no color of its own, and nor does a place that serves no office.
 pub const unpainted: u32 = 0xcfc8bd
 
-// A color for each site, as 0xrrggbb. The rainbow is shared out in the order of the places' codes,
-// so each branch gets a family of hues, and each sorting narrows the range in a crate.
-pub fn for_sites(network: Network, hierarchy: Hierarchy) -> List<u32> {
-  offices = List
-    .filled_by(network.doors.size, index => network.places.size + index)
-    .filter(door => network.door(door).kind == :office)
-  var servers = Set.of(offices.filter_map(door => hierarchy.nodes[door].parent)).keys()
-  servers.sort_by(place => (hierarchy.nodes[place].code[..], place))
+// As 0xrrggbb. The rainbow runs in the order of the first map's codes, so there each branch has a
+// family of hues, and each sorting narrows the range in a crate.
+pub table of_district(district: District) -> u32 {
+  :andheri    => 0xff4f5e
+  :bkc        => 0xff8238
+  :powai      => 0xffb52e
+  :mahalaxmi  => 0xffe95c
+  :worli      => 0xb4e63a
+  :churchgate => 0x45d962
+  :nariman    => 0x1fd9b0
+  :colaba     => 0x45d6ff
+  :byculla    => 0x3a8cff
+  :sewri      => 0x8378ff
+  :mazgaon    => 0xbb62ff
+  :fort       => 0xf255e8
+  :ballard    => 0xff8fb8
+  else        => unpainted
+}
 
-  var paints = List.filled(network.site_count(), unpainted)
-  for rank, place in servers { paints[place] = rainbow[rank * rainbow.size / servers.size] }
-  for door in offices {
-    if hierarchy.nodes[door].parent is some(place) { paints[door] = paints[place] }
+// The color of the district in which a place serves the most offices. A tie goes by the alphabet.
+pub fn of_place(place: Site, city: City, hierarchy: Hierarchy) -> u32 {
+  var served = List<District>()
+  for index, district in city.districts {
+    server = hierarchy.nodes[city.network.places.size + index].parent
+    if server == place and district.doors == :office { served.push(district) }
   }
 
-  paints
+  leader = served.min_by(
+    district => (-served.count(other => other == district), district.title.lower_ascii())
+  )
+  leader.map(of_district) else unpainted
+}
+
+// A color for each site. A door has that of the district where it stands, whoever serves it.
+pub fn for_sites(city: City, hierarchy: Hierarchy) -> List<u32> {
+  List.filled_by(city.network.places.size, place => of_place(place, city, hierarchy))
+    + city.districts.map(of_district)
 }

@@ -107,10 +107,14 @@ pub fn Viewer.colors_around(self, at: Vec2, reach: Int) -> List<TestColor> {
   })
 }
 
+fn rainbow() -> List<u32> {
+  District.all.filter(district => district.doors == :office).map(paints.of_district)
+}
+
 // The tins' paints that show around a point.
 pub fn Viewer.paints_around(self, at: Vec2, reach: Int = 3) -> List<u32> {
   colors = @colors_around(at, reach)
-  paints.rainbow.filter(paint => colors.any(color => is_near(color, paint, within: 2)))
+  rainbow().filter(paint => colors.any(color => is_near(color, paint, within: 2)))
 }
 
 pub fn is_near(color: TestColor, wanted: u32, within: Int = 14) -> Bool {

@@ -14,8 +14,9 @@ const ticks_a_second: F32 = 20
 // The page opens in mid-morning, when every kind of carrier is on the move.
 const opening_time = clock.at(9, 20)
 
-// `part_tick` is how far it is to the next tick, from 0 to 1. `version` goes up whenever a tin may
-// have changed holders. `handling_seconds` is how long the porters had in the last frame.
+// `paints` has a color for each site, and a tin has that of its desk's door. `part_tick` is how far
+// it is to the next tick, from 0 to 1. `version` goes up whenever a tin may have changed holders.
+// `handling_seconds` is how long the porters had in the last frame.
 pub type World {
   pub readonly city: City,
   pub readonly traffic: Traffic,
@@ -37,8 +38,8 @@ pub fn World.new() -> World {
   var layout = Layout()
   layout.update(traffic, 0, 0)
   World {
+    paints: paints.for_sites(built, traffic.yards.hierarchy),
     city: built,
-    paints: paints.for_sites(traffic.network, traffic.yards.hierarchy),
     followed: Follower(follower.most_interesting(traffic), traffic, layout),
     layout,
     traffic,
@@ -66,7 +67,10 @@ pub fn World.adopt(edit self, plan: Network, has_monsoon: Bool = true) {
   if plan.places == @traffic.network.places and links == @traffic.network.links { return }
 
   @traffic.change_network(Network { places: plan.places, links, doors: @traffic.network.doors })
-  @paints = paints.for_sites(@traffic.network, @traffic.yards.hierarchy)
+  for place in 0..@traffic.network.places.size {
+    @paints[place] = paints.of_place(place, @city, @traffic.yards.hierarchy)
+  }
+
   @version += 1
 }
 

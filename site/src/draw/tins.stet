@@ -76,7 +76,7 @@ pub fn Tins.update(edit self, world: World, stands: gpu.Buffer<Stand>, paints: g
     // A tin that's being handed across a yard passes over everything.
     sprite.layer = if sprite.lag.length() > 0.3 { 0.9 } else { stand.layer + 3e-6 }
     sprite.radius = mix(stand.tin_radius(), sprite.radius, remaining)
-    sprite.color = paints.items()[owner.desk_door].mix(sprite.color, remaining)
+    sprite.color = paints.items()[owner.desk_door]
   })
 }
 

@@ -63,6 +63,7 @@ pub view Help() {
       <p>
         "Tins that go the same way share a crate, which stays shut until they part. "
         "A tin's color is that of its desk's district, so the colors separate as noon comes. "
+        "A sorting place wears the color of the district where it serves the most offices. "
         "After lunch each lid is turned over, to show the marks for home."
       </p>
       <p>
