@@ -122,6 +122,30 @@ test "close up, a carrier shows its crew or its cab, its crates, and their tins"
   }
 }
 
+test "close in on Dadar, each heap and waiting crate shows its own tins" {
+  set_time_limit(30m)
+  var viewer = Viewer()
+  world = World()
+  viewer.zoom_in(District.dadar.center(), 4.8)
+  viewer.look()
+  expect ["In kitchens", "On the way", "At desks"].map(name => viewer.figure(name))
+    == ["40,150", "59,637", "213"]
+
+  waiting = world.traffic.yards.bays
+    .filter(bay => bay.at == Int(District.dadar))
+    .flat_map(bay => [bay.heap].list() + bay.crates)
+    .filter(holder => not world.traffic.ledger.contents[holder].is_empty())
+  expect waiting.size > 10
+  for holder in waiting {
+    own = world.traffic.ledger.contents[holder].map(
+      tin => world.paints[world.city.lunches[tin].desk.door]
+    )
+
+    seen = viewer.paints_around(world.layout.stands[holder].at, reach: 2)
+    expect not seen.is_empty() and seen.all(paint => own.has(paint))
+  }
+}
+
 test "the colors separate by lunchtime and mingle by evening, and then come night and the rain" {
   set_time_limit(30m)
   (viewer, world) = (Viewer(), World())

@@ -1,0 +1,131 @@
+// What the carriers hide. This runs their own shader on the CPU, to see where each of them paints.
+import ../clock
+import ../ledger { Holder }
+import ../mumbai { District }
+import ../sorting { Site }
+import ../world { World }
+import ./look { seen_from }
+
+const close_up = Look(0.001, 0.001, 0, 12)
+
+fn paints(vehicle: Vehicle, at: Vec2) -> Bool {
+  on_vehicle = seen_from(at, vehicle.stand.at, vehicle.stand.facing)
+  on_vehicle.abs().x <= vehicle.reach().x
+    and on_vehicle.abs().y <= vehicle.reach().y
+    and vehicle.color_at(on_vehicle, close_up).a > 0
+}
+
+// A heap or a crate. `load` is the index of the carrier that it's on, unless it's waiting.
+data Pile { stand: Stand, tins: Int, load: Int? = none }
+
+// No tin of the pile is farther than this from its middle.
+fn radius(pile: Pile) -> F32 {
+  is_heap = pile.stand.arrangement == :heap
+  if is_heap { stowage.heap_radius(F32(pile.tins)) } else { 3.9 }
+}
+
+fn covers(pile: Pile, at: Vec2) -> Bool {
+  if pile.stand.arrangement == :heap { return (at - pile.stand.at).length() < radius(pile) }
+  to_box(seen_from(at, pile.stand.at, pile.stand.facing), crate_half_size, 0) < 0
+}
+
+fn has_tin_where(pile: Pile, is_there: fn(Vec2) -> Bool) -> Bool {
+  for slot in 0..pile.tins {
+    if is_there(pile.stand.place_of(u32(slot), 0)) { return true }
+  }
+
+  false
+}
+
+// What's waiting in a yard, and what's on the trains and handcarts that come and go there.
+fn piles_at(place: Site, world: World) -> List<Pile> {
+  var holders = List<(Holder, Int?)>()
+  for bay in world.traffic.yards.bays {
+    if bay.at != place { continue }
+    holders.push((bay.heap, none))
+    for crate in bay.crates { holders.push((crate, none)) }
+  }
+
+  for index in loads_at(place, world) {
+    for crate in world.traffic.trips[index].crates { holders.push((crate, index)) }
+  }
+
+  holders
+    .map(((holder, load)) => Pile {
+      stand: world.layout.stands[holder],
+      tins: world.traffic.ledger.contents[holder].size,
+      load,
+    })
+    .filter(pile => pile.tins > 0)
+}
+
+fn loads_at(place: Site, world: World) -> List<Int> {
+  trips = world.traffic.trips
+  List.filled_by(trips.size, index => Int(index)).filter(index => {
+    trips[index].carrier != :bicycle and (trips[index].from == place or trips[index].to == place)
+  })
+}
+
+// Two coaches can't cross unless a corner or the nose of one is inside the other.
+fn runs_into(coach: Vehicle, other: Vehicle) -> Bool {
+  nose: F32 = if coach.is_in_front { 16.5 } else { 11 }
+  [vec2(nose, 0), vec2(10.5, 7.8), vec2(10.5, -7.8), vec2(-10.5, 7.8), vec2(-10.5, -7.8)].any(
+    part => paints(other, coach.stand.at + part.rotate(coach.stand.facing))
+  )
+}
+
+type Overlap = carrier_on_waiting | carrier_on_carried | pile_on_pile | train_on_train
+
+fn overlaps_at(place: Site, world: World) -> List<Overlap> {
+  var found = Set<Overlap>()
+  piles = piles_at(place, world)
+  fleet = loads_at(place, world).flat_map(
+    index => vehicles(Load { ..world.layout.loads[index], loaded: 1 }).map(part => (index, part))
+  )
+
+  for (index, vehicle) in fleet {
+    reach = vehicle.reach().length()
+    for pile in piles {
+      is_close = (pile.stand.at - vehicle.stand.at).length() < radius(pile) + reach
+      if is_close and pile.load != index and has_tin_where(pile, at => paints(vehicle, at)) {
+        found.add(if pile.load is none { :carrier_on_waiting } else { :carrier_on_carried })
+      }
+    }
+
+    for (other_index, other) in fleet {
+      are_trains = vehicle.carrier == :train and other.carrier == :train and index != other_index
+      if are_trains and runs_into(vehicle, other) { found.add(:train_on_train) }
+    }
+  }
+
+  waiting = piles.filter(pile => pile.load is none)
+  for index, pile in waiting {
+    for other_index, other in waiting {
+      is_close = (pile.stand.at - other.stand.at).length() < radius(pile) + radius(other)
+      if is_close and index != other_index and has_tin_where(pile, at => covers(other, at)) {
+        found.add(:pile_on_pile)
+      }
+    }
+  }
+
+  found.keys()
+}
+
+// Runs as the page does, and then pauses until whatever was in midair has come to rest.
+fn run_until(edit world: World, tick: Int) {
+  while world.traffic.tick < tick {
+    world.adopt(copy world.city.network)
+    world.advance(0.05 * F32(min(tick - world.traffic.tick, 8)))
+  }
+
+  world.advance(5, pace: 0)
+}
+
+test "nothing hides the sorting at Dadar, at 9:20, at 10:30, or as the empties come through" {
+  var world = World()
+  for tick in [clock.at(9, 20), clock.at(10, 30), clock.at(14, 45)] {
+    run_until(edit world, tick)
+    expect piles_at(Int(District.dadar), world).count(pile => pile.load is none) > 5
+    expect overlaps_at(Int(District.dadar), world) == []
+  }
+}
