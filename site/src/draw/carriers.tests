@@ -129,3 +129,18 @@ test "nothing hides the sorting at Dadar, at 9:20, at 10:30, or as the empties c
     expect overlaps_at(Int(District.dadar), world) == []
   }
 }
+
+test "on the first map, nothing is hidden in any yard at any hour, through each kind of flood" {
+  set_time_limit(10m)
+  var world = World(), busy_moments = 0
+  while world.traffic.tick < clock.at(8 * 24, 0) {
+    run_until(edit world, world.traffic.tick + 7)
+    if not world.traffic.trips.is_empty() { busy_moments += 1 }
+    for place in District.all {
+      expect (place, world.traffic.tick, overlaps_at(Int(place), world))
+        == (place, world.traffic.tick, [])
+    }
+  }
+
+  expect busy_moments > 3000
+}
