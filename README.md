@@ -23,6 +23,11 @@ The hub is the place whose tree of quickest ways gives the lids the shortest cod
 ## The colors
 Each of the 13 office districts has a color for good. An office belongs to the district where it stands, whichever place serves it, or if none does, and its tins have that color, full or empty. A sorting place wears the color of the district in which it serves the most offices, and on a tie, of the one that comes first in the alphabet. A place that serves no office has no color.
 
+## The yards
+Each way out of a yard has a wedge of its floor, with a heap toward the middle and rows of crates along the edge. What doesn't fit in its wedge is drawn smaller. Tins that are cut off are piled in the middle, and the yard spreads out around them. Carriers load and unload outside the yard, and they and their crates are drawn small enough to follow each other along a link. A train that leaves too soon after another, as one can when a flood begins or ends, sends the first down the middle of the line.
+
+Bicycles go straight to their doors, so they pass over the other carriers and each other. Where places or links are crowded together, carriers may overlap each other and the yards.
+
 ## The rules
 These are proved of the marks, for any hierarchy:
 - **The marks lead to the right door.** If a door is in the same tree, following the sorters reaches it, in no more stages than the two codes have marks. If not, it ends at the top of the tin's own tree (routing.stet).
@@ -41,6 +46,7 @@ The proofs stop there. They'd also hold of a city where no carrier ever left, an
 - On a map that stays the same, every stage of every tin's day is the one that the tree gives, worked out without the marks. That's tested on the city's first map, and on random maps of the village.
 - Places that are linked end up in one tree, and tins travel only by links or on a door's bicycle. On small maps with no loops, no other hub gives shorter codes.
 - Each tin stands at its own seat, on its desk or in its kitchen, and each heap and crate stands in its yard or on its way. The loop that moves the tins on the GPU agrees, when it's run on the CPU.
+- On the first map, no train or handcart hides a waiting tin or another's load, no heap or waiting crate hides another, and no train runs into another. That's looked at every 70 seconds of the city's time, for eight days that have each kind of flood, once whatever was being carried across a yard has come to rest. However much is waiting, it stays in its own wedge.
 - Each tin is in the right one of the four counts, each lunch is rightly counted as on time or late, and a red ring marks each place or door where tins are cut off.
 - Each tin has the color of its desk's district, and each place that of most of its offices, on random maps and through a flood.
 - Every edit of the map is saved, and each tool does by the keys what it does by the mouse.
@@ -49,6 +55,6 @@ The proofs stop there. They'd also hold of a city where no carrier ever left, an
 These are checked as it runs, and a breach is a panic: a link doesn't end at a door, a change of the map keeps the same doors and as many places, the planner attaches each site only once, and a crate that comes to a sorter isn't empty.
 
 ## The code
-It's all in site/src. The rules build up through sorting, hierarchy, routing, planner, ledger, yards and doorsteps to traffic, which runs one tick. yards/ and traffic/ hold further parts of those modules, and yards/terms.stet defines the words that their claims use. mumbai and city lay out the map, sketch is the user's map as it's saved, world runs the clock, and layout says where each crate and heap stands. draw/ has the shaders, and page/ has the controls. The CPU decides which holder each tin is in, and the GPU carries it there.
+It's all in site/src. The rules build up through sorting, hierarchy, routing, planner, ledger, yards and doorsteps to traffic, which runs one tick. yards/ and traffic/ hold further parts of those modules, and yards/terms.stet defines the words that their claims use. mumbai and city lay out the map, sketch is the user's map as it's saved, world runs the clock, and layout says where each crate and heap stands, with plots for the yards and loads for the carriers. draw/ has the shaders, and page/ has the controls. The CPU decides which holder each tin is in, and the GPU carries it there.
 
 The page uses Stet's look, icons, dialog, toasts, tooltips and shortcuts, with storage, extra/gestures and extra/undo. It leaves extra/zoomable, which enlarges markup, because the canvas has to be drawn afresh at each scale. It leaves extra/tree_view because the map itself shows the hierarchy, and extra/data_table because the eight figures aren't rows to sort.

@@ -5,7 +5,7 @@ import ./loads { Load }
 import ./mumbai { District }
 import ./network { Carrier }
 import ./story { Story }
-import ./stowage
+import ./stowage { outdoor_scale }
 import ./viewer { Viewer, between, is_near }
 
 with test_tabs
@@ -35,7 +35,7 @@ test "the first screen shows the island, its links and its tins" {
   expect is_near(viewer.color_at(between(:chembur, :trombay, 0.5, aside: -4)), road)
 
   // Ballard Estate's yard has a pink ring, which is its color.
-  ring = viewer.colors_around(District.ballard.center() + vec2(0, -21), 1)
+  ring = viewer.colors_around(District.ballard.center() + vec2(0, -25), 1)
   expect ring.any(color => color.r > 150 and color.r > color.b > color.g)
 
   // A lane's tins are of many colors, and none has reached the farthest office yet.
@@ -97,24 +97,24 @@ test "close up, a carrier shows its crew or its cab, its crates, and their tins"
   world = World()
   parts: List<(Carrier, Vec2, u32)> = [
     (:bicycle, vec2(5.45, 0), 0xf6f1e7),
-    (:handcart, vec2(0, 4.9), 0x0e0d10),
+    (:handcart, vec2(0, 8.5), 0x0e0d10),
     (:train, vec2(12, 0), 0x8c2f4b),
   ]
 
   var viewer = Viewer()
   for (carrier, part, color) in parts {
     load = lone(world, carrier)
-    viewer.zoom_in(load.coach_position(0), 12)
+    viewer.zoom_in(load.coach_position(0), 24)
     viewer.look()
     expect is_near(
-      viewer.color_at(load.coach_position(0) + part.rotate(load.facing)),
+      viewer.color_at(load.coach_position(0) + part.rotate(load.facing) * outdoor_scale),
       color,
       within: 24,
     )
 
     crate = load.crate_stand(0)
     expect is_near(
-      viewer.color_at(crate.at + vec2(0, 1.7).rotate(crate.facing)),
+      viewer.color_at(crate.at + vec2(0, 1.7).rotate(crate.facing) * outdoor_scale),
       crate_slats,
       within: 30,
     )
@@ -235,7 +235,7 @@ test "the followed tin is still pink after a cut, on the map and on its card" {
   (at, marks) = (World().followed.at, viewer.tab.texts(css(".lid .code span")))
   viewer.tab.click("Cut")
   viewer.tap(between(:fort, :ballard, 0.5))
-  viewer.zoom_in(at, 20)
+  viewer.zoom_in(at, 40)
   viewer.look()
   expect viewer.tab.texts(css(".lid .code span")) != marks
   expect viewer.paints_around(at, reach: 0) == [0xff8fb8]
@@ -317,13 +317,14 @@ test "a click on a tin shows its lid, and the camera can ride along with it" {
   expect viewer.tab.is_visible(story.whereabouts)
 
   // Later it's far from home, and still in the middle of the window, in its white ring.
+  viewer.zoom_in(at, 40)
   viewer.tab.click("Ride along")
   viewer.run("Fast", 3s)
   viewer.look()
   expect not viewer.tab.is_visible(story.whereabouts)
   paint = world.paints[world.city.lunches[tin].desk.door]
   expect viewer.paints_around(viewer.camera.center, reach: 1) == [paint]
-  expect viewer.colors_around(viewer.camera.center + vec2(0.46, 0), 1)
+  expect viewer.colors_around(viewer.camera.center + vec2(0.23, 0), 1)
     .any(color => is_near(color, chalk))
 }
 
@@ -344,13 +345,13 @@ test "closer still, each lid shows its own marks" {
   })
 
   for index, lid in lids {
-    viewer.zoom_in(lid, 130)
+    viewer.zoom_in(lid, 260)
     viewer.look()
-    sign = lid + vec2(-0.232, -0.33) * 0.3
+    sign = lid + vec2(-0.232, -0.33) * 0.15
     expect is_near(viewer.color_at(sign), ink)
-    expect is_near(viewer.color_at(sign + vec2(0.028, 0.028)), ink) == (index == 0)
-    expect viewer.colors_around(lid + vec2(0, 0.06), 4).any(color => is_near(color, ink))
-    expect viewer.paints_around(lid + vec2(0.22, 0), reach: 0).size == 1
+    expect is_near(viewer.color_at(sign + vec2(-0.014, 0.014)), ink) == (index == 0)
+    expect viewer.colors_around(lid + vec2(0, 0.03), 4).any(color => is_near(color, ink))
+    expect viewer.paints_around(lid + vec2(0.11, 0), reach: 0).size == 1
   }
 }
 

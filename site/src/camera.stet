@@ -4,7 +4,7 @@ import extra/gestures { Motion }
 import ./mumbai { map_size }
 
 // At this many pixels to each of the map's units, the marks on a lid are easy to read.
-const closest_scale: F32 = 140
+const closest_scale: F32 = 280
 
 // `window` is in CSS pixels. At a `zoom` of 1, the whole map just fits in it.
 pub data Camera { window: Vec2 = map_size, center: Vec2 = map_size / 2, zoom: F32 = 1 }

@@ -7,16 +7,24 @@ import ./sorting { Site }
 import ./stowage
 import ./traffic { Traffic }
 
-// `at` is just where the GPU draws the tin, since both catch up by the same formula.
+// `at` is just where the GPU draws the tin, since both catch up by the same formula. `scale` is
+// that of its holder.
 pub type Follower {
   pub readonly tin: Tin,
   pub readonly at: Vec2,
+  pub readonly scale: F32,
   spot: Spot,
   lag: Vec2 = Vec2.zero(),
 }
 
 pub fn Follower.new(tin: Tin, traffic: Traffic, layout: Layout) -> Follower {
-  Follower { tin, at: layout.position_of(tin, traffic), spot: traffic.ledger.spots[tin] }
+  spot = traffic.ledger.spots[tin]
+  Follower {
+    tin,
+    at: layout.position_of(tin, traffic),
+    scale: layout.stands[spot.holder].scale,
+    spot,
+  }
 }
 
 // Of the tins on bicycles, one with the most stages ahead of it, which has just set off.
@@ -31,6 +39,7 @@ pub fn Follower.update(edit self, traffic: Traffic, layout: Layout, seconds: F32
   (spot, target) = (traffic.ledger.spots[@tin], layout.position_of(@tin, traffic))
   if spot != @spot { @lag = @at - target }
   @spot = spot
+  @scale = layout.stands[spot.holder].scale
   @lag = stowage.catch_up(@lag, @tin, stowage.lag_left(@tin, seconds))
   @at = target + @lag
 }

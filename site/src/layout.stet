@@ -1,14 +1,20 @@
 // Where each holder stands on the map, from frame to frame.
-import shading { Vec2, exp, vec2 }
+import shading { Vec2, clamp, exp, mix, vec2 }
 import ./ledger { Tin }
-import ./loads { Load, left_of }
+import ./loads { Load }
 import ./network { Network }
-import ./stowage { Stand, crate_pitch, heap_radius }
+import ./plots { Queue }
+import ./sorting { Site }
+import ./stowage { Stand, crate_pitch, heap_radius, outdoor_scale }
 import ./traffic { Traffic }
 import ./yards { Bay, Crate }
 
 // A crate that's carried across a yard closes this much of the gap in a second, as an exponent.
 const carrying_rate: F32 = 14
+
+// A pile is drawn at full size, so that tins that are cut off show from far away, until it would
+// reach farther than this.
+const largest_full_pile: F32 = 36
 
 // `stands` has an entry for each holder, and `crates` lists the holders that are packed crates.
 // `first_tins` remembers what each crate held, to tell when it has been packed afresh.
@@ -41,11 +47,23 @@ pub fn Layout.update(edit self, traffic: Traffic, part_tick: F32, seconds: F32) 
   }
 
   easing = 1 - exp(-seconds * carrying_rate)
-  for bay in traffic.yards.bays { @lay_out_bay(bay, traffic, easing) }
+  var bays_at = List.filled(traffic.network.places.size, List<Int>())
+  for index, bay in traffic.yards.bays {
+    if not traffic.network.is_door(bay.at) {
+      bays_at[bay.at].push(index)
+    } else if bay.tin_count(traffic.ledger) > 0 {
+      @pile_up(bay, outside_door(bay, traffic.network), traffic, easing)
+    }
+  }
+
+  // A door has no yard, so a bicycle rides right up to it.
+  var edges = List.filled(traffic.network.site_count(), F32(0))
+  for place, bays in bays_at { edges[place] = @lay_out_yard(place, bays, traffic, easing) }
 
   @loads.clear()
   for index, trip in traffic.trips {
-    load = Load(trip, traffic.network, F32(traffic.tick - trip.start) + part_tick, index)
+    load =
+      Load(traffic.trips, index, traffic.network, edges, F32(traffic.tick - trip.start) + part_tick)
     for slot, crate in trip.crates {
       @carry(crate, load.crate_stand(slot), traffic, max(easing, load.loaded.powi(3)))
     }
@@ -54,40 +72,68 @@ pub fn Layout.update(edit self, traffic: Traffic, part_tick: F32, seconds: F32) 
   }
 }
 
-// A heap lies to the left of the way out, with the crates stacked beyond it. Tins that are cut off
-// have no way out, so they're heaped in the middle.
-fn Layout.lay_out_bay(edit self, bay: Bay, traffic: Traffic, easing: F32) {
-  loose = traffic.ledger.contents[bay.heap].size
-  if loose == 0 and bay.crates.is_empty() { return }
-
-  radius = heap_radius(F32(loose))
-  (center, facing) = (traffic.network.position(bay.at), way_out(bay, traffic.network))
-  heap = match bay.to {
-    none => Vec2.zero()
-    some(to) if traffic.network.carrier(bay.at, to) == :bicycle => vec2(13 + radius, 0)
-    some(_) => vec2(10 + radius * 0.6, -9 - radius * 0.8)
-  }
-
-  @stands[bay.heap] = Stand { at: center + heap.rotate(facing), layer: 0.15 }
-  for index, crate in bay.crates {
-    offset = if bay.to is none {
-      ring_around(index, radius)
-    } else {
-      heap + vec2(radius + 4, 0) + stacked(index)
+// Lays out the bays at a sorting place, and returns how far its yard reaches. Tins that are cut off
+// have no way out, so they're piled in the middle.
+fn Layout.lay_out_yard(edit self, place: Site, bays: [Int], traffic: Traffic, easing: F32) -> F32 {
+  center = traffic.network.position(place)
+  var cut_off_radius: F32 = 0, ways = List<(Int, Queue)>()
+  for index in bays {
+    bay = traffic.yards.bays[index]
+    to = bay.to else {
+      cut_off_radius = max(cut_off_radius, @pile_up(bay, center, traffic, easing))
+      continue
     }
 
-    @carry(
-      crate,
-      Stand { at: center + offset.rotate(facing), facing, arrangement: :crate, layer: 0.2 },
-      traffic,
-      easing,
-    )
+    way = traffic.network.position(to) - center
+    queue = Queue {
+      bearing: way.y.atan2(way.x),
+      carrier: traffic.network.carrier(place, to),
+      loose: traffic.ledger.contents[bay.heap].size,
+      crates: bay.crates.size,
+    }
+
+    ways.push((index, queue))
   }
+
+  ways.sort_by(((_, queue)) => queue.bearing)
+  for k, plot in plots.share_out(center, cut_off_radius, ways.map(((_, queue)) => queue)) {
+    (index, queue) = ways[k]
+    bay = traffic.yards.bays[index]
+    (heap, crates) = plot.arrange(queue)
+    @stands[bay.heap] = heap
+    for slot, crate in bay.crates { @carry(crate, crates[slot], traffic, easing) }
+  }
+
+  plots.edge(cut_off_radius)
 }
 
-fn way_out(bay: Bay, network: Network) -> Vec2 {
-  to = bay.to else return vec2(1, 0)
-  (network.position(to) - network.position(bay.at)).normalize() else vec2(1, 0)
+// Stacks a bay's crates around its heap, and returns how far from `center` they reach.
+fn Layout.pile_up(
+  edit self,
+  bay: Bay,
+  center: Vec2,
+  traffic: Traffic,
+  easing: F32,
+) -> ignorable F32 {
+  radius = heap_radius(F32(traffic.ledger.contents[bay.heap].size)) + 0.5
+  offsets = List.filled_by(bay.crates.size, index => ring_around(index, radius))
+  reach = offsets.map(offset => (offset.abs() + crate_pitch / 2).length()).max() else radius
+  scale = clamp(largest_full_pile / reach, outdoor_scale, 1)
+
+  @stands[bay.heap] = Stand { at: center, layer: 0.15, scale }
+  for index, crate in bay.crates {
+    stand = Stand { at: center + offsets[index] * scale, arrangement: :crate, layer: 0.2, scale }
+    @carry(crate, stand, traffic, easing)
+  }
+
+  reach * scale
+}
+
+// Tins wait just outside their door, on the side that the bicycle comes from.
+fn outside_door(bay: Bay, network: Network) -> Vec2 {
+  door = network.position(bay.at)
+  to = bay.to else return door
+  door + ((network.position(to) - door).normalize() else vec2(1, 0)) * 13
 }
 
 // A stack grows by a row and a column in turn, so it stays compact and no crate has to move.
@@ -110,7 +156,13 @@ fn Layout.carry(edit self, crate: Crate, stand: Stand, traffic: Traffic, share: 
   moved: F32 = if replace(edit @first_tins[crate], first_tin) == first_tin { share } else { 1 }
   before = @stands[crate]
   facing = before.facing.mix(stand.facing, moved).normalize() else stand.facing
-  @stands[crate] = Stand { ..stand, at: before.at.mix(stand.at, moved), facing }
+  @stands[crate] = Stand {
+    ..stand,
+    at: before.at.mix(stand.at, moved),
+    facing,
+    scale: mix(before.scale, stand.scale, moved),
+  }
+
   @crates.push(crate)
 }
 

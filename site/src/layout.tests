@@ -53,15 +53,16 @@ test "each tin stands on its own desk at lunchtime, and in its own kitchen by ev
   expect tins_away_from(world, world.city.lunches.map(lunch => lunch.kitchen)) == 0
 }
 
-// A heap or a stack takes up room by the square root of its count. Any crate counts as full.
+// Only what's cut off makes a yard larger, by the square root of its count. Any crate counts as
+// full.
 fn is_where_it_says(world: World, tin: Tin) -> Bool {
   (traffic, network) = (world.traffic, world.traffic.network)
   at = world.layout.position_of(tin, traffic)
   match traffic.whereabouts(tin) {
     :indoors(door) => (at - network.position(door)).length() < 13
-    :waiting(site, to) => {
+    :waiting(site, _) => {
       count = traffic.yards.bays
-        .filter(bay => (bay.at, bay.to) == (site, to))
+        .filter(bay => (bay.at, bay.to) == (site, none))
         .sum(bay => traffic.ledger.contents[bay.heap].size + bay.crates.size * 50)
       (at - network.position(site)).length() < 25 + F32(count).sqrt() * 1.2
     }

@@ -11,6 +11,10 @@ pub const packed_pitch: F32 = 0.62
 pub const crate_half_size = vec2(3.35, 1.8)
 pub const crate_pitch = vec2(6.9, 3.8)
 
+// Heaps, crates and carriers are drawn at this share of their size. At full size, a busy link has
+// no room for its carriers unless they lie on each other, or on the yards.
+pub const outdoor_scale: F32 = 0.5
+
 // Turning by this much for each tin packs a heap evenly, like the seeds of a sunflower. A whole
 // turn is 2^32, so the angle stays exact however large the heap grows.
 const golden_turn: u32 = 1_640_531_527
@@ -19,12 +23,13 @@ const radians_a_step: F32 = 1.4629181e-9
 pub type Arrangement = lane | office | heap | crate
 
 // Where a holder is, and which way it's turned. It hides what has a lower `layer`, which runs from
-// 0 to 1.
+// 0 to 1. `scale` is the share of its full size at which it's drawn.
 pub data Stand {
   at: Vec2 = Vec2.zero(),
   facing: Vec2 = vec2(1, 0),
   arrangement: Arrangement = :heap,
   layer: F32 = 0.1,
+  scale: F32 = 1,
 }
 
 // Indoors a tin goes by its seat, and elsewhere by its slot.
@@ -36,12 +41,12 @@ pub fn Stand.place_of(self, slot: u32, seat: u32) -> Vec2 {
     :crate => vec2(F32(slot / 5) - 4.5, F32(slot % 5) - 2) * packed_pitch
   }
 
-  @at + offset.rotate(@facing)
+  @at + offset.rotate(@facing) * @scale
 }
 
 // Tins are drawn a little larger where they have more room.
 pub fn Stand.tin_radius(self) -> F32 {
-  if @arrangement is :lane | :office { 0.4 } else { 0.3 }
+  if @arrangement is :lane | :office { 0.4 } else { 0.3 * @scale }
 }
 
 pub fn heap_radius(count: F32) -> F32 { sqrt(count + 0.5) * packed_pitch * 0.61 }

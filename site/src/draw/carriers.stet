@@ -6,7 +6,7 @@ import ../geometry { to_box, to_segment }
 import ../layout { Layout }
 import ../loads { Load }
 import ../network { Carrier }
-import ../stowage { Stand, crate_half_size }
+import ../stowage { Stand, crate_half_size, outdoor_scale }
 import ./layers
 import ./look { Look }
 
@@ -30,22 +30,29 @@ pub fn draw(edit pass: RenderPass, layout: Layout, look: Look) {
     edit pass,
     gpu.Buffer.of(layout.loads.flat_map(vehicles)),
     vehicle => (vehicle.stand, vehicle.reach()),
-    (at, vehicle) => vehicle.color_at(at, look),
+    (at, vehicle) => vehicle.color_at(at, look.at_scale(outdoor_scale)),
   )
   layers.draw(
     edit pass,
     gpu.Buffer.of(layout.crates.map(crate => layout.stands[crate])),
-    crate => (crate, crate_half_size + look.pixel),
-    (at, _) => {
-      edge = to_box(at, crate_half_size, 0.12)
-      look.paint(look.paint(transparent, slats * look.light, edge), crate_floor, edge + 0.2)
-    },
+    crate => (crate, crate_half_size + look.pixel / crate.scale),
+    (at, crate) => crate_color(at, look.at_scale(crate.scale)),
   )
+}
+
+fn crate_color(at: Vec2, look: Look) -> Rgba {
+  edge = to_box(at, crate_half_size, 0.12)
+  look.paint(look.paint(transparent, slats * look.light, edge), crate_floor, edge + 0.2)
 }
 
 fn vehicles(load: Load) -> List<Vehicle> {
   List.filled_by(load.coaches(), coach => Vehicle {
-    stand: Stand { at: load.coach_position(coach), facing: load.facing, layer: load.layer },
+    stand: Stand {
+      at: load.coach_position(coach),
+      facing: load.facing,
+      layer: load.layer,
+      scale: outdoor_scale,
+    },
     carrier: load.carrier,
     is_in_front: coach == 0,
     loaded: load.loaded,
@@ -55,7 +62,7 @@ fn vehicles(load: Load) -> List<Vehicle> {
 fn Vehicle.reach(self) -> Vec2 {
   match @carrier {
     :bicycle => vec2(11, 3)
-    :handcart => vec2(20, 6.5)
+    :handcart => vec2(13, 10)
     :train => vec2(19, 10)
   }
 }
@@ -64,7 +71,7 @@ fn Vehicle.reach(self) -> Vec2 {
 fn Vehicle.color_at(self, at: Vec2, look: Look) -> Rgba {
   color = match @carrier {
     :bicycle => bicycle(at, look)
-    :handcart => handcart(at, @stand.at.dot(@stand.facing), look)
+    :handcart => handcart(at, @stand.at.dot(@stand.facing) / @stand.scale, look)
     :train => coach(at, @is_in_front, look)
   }
 
@@ -82,17 +89,14 @@ fn bicycle(at: Vec2, look: Look) -> Rgba {
 // One man pulls, and two push from behind. They bob with the distance that they've come.
 fn handcart(at: Vec2, stride: F32, look: Look) -> Rgba {
   mirrored = vec2(at.x, abs(at.y))
-  var color = look.paint(transparent, tire, to_box(mirrored - vec2(0, 4.9), vec2(4, 0.45), 0.3))
+  var color = look.paint(transparent, tire, to_box(mirrored - vec2(0, 8.5), vec2(4, 0.45), 0.3))
   grain = 1 + (fract(at.y * 0.7) - 0.5) * 0.5 * look.detail(1.4)
-  color = look.paint(color, planks * look.light * grain, to_box(at, vec2(14.3, 4.2), 0.4))
-  color = look.paint(
-    color,
-    slats * look.light,
-    to_segment(mirrored, vec2(14, 1.7), vec2(18.6, 1.5)) - 0.2,
-  )
+  color = look.paint(color, planks * look.light * grain, to_box(at, vec2(7.2, 7.9), 0.4))
+  color =
+    look.paint(color, slats * look.light, to_segment(mirrored, vec2(7, 1.7), vec2(11.5, 1.5)) - 0.2)
   bob = sin(stride * 0.9) * 0.25
-  color = porter(color, at - vec2(16.2 + bob, 0), look)
-  porter(color, mirrored - vec2(-16.8 - bob, 2.1), look)
+  color = porter(color, at - vec2(9.1 + bob, 0), look)
+  porter(color, mirrored - vec2(-9.7 - bob, 4.2), look)
 }
 
 // A man in white, with his arms out in front of him, and the carriers' white cap on his head.

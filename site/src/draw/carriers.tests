@@ -9,7 +9,7 @@ import ./look { seen_from }
 const close_up = Look(0.001, 0.001, 0, 12)
 
 fn paints(vehicle: Vehicle, at: Vec2) -> Bool {
-  on_vehicle = seen_from(at, vehicle.stand.at, vehicle.stand.facing)
+  on_vehicle = seen_from(at, vehicle.stand.at, vehicle.stand.facing) / vehicle.stand.scale
   on_vehicle.abs().x <= vehicle.reach().x
     and on_vehicle.abs().y <= vehicle.reach().y
     and vehicle.color_at(on_vehicle, close_up).a > 0
@@ -21,12 +21,12 @@ data Pile { stand: Stand, tins: Int, load: Int? = none }
 // No tin of the pile is farther than this from its middle.
 fn radius(pile: Pile) -> F32 {
   is_heap = pile.stand.arrangement == :heap
-  if is_heap { stowage.heap_radius(F32(pile.tins)) } else { 3.9 }
+  (if is_heap { stowage.heap_radius(F32(pile.tins)) } else { 3.9 }) * pile.stand.scale
 }
 
 fn covers(pile: Pile, at: Vec2) -> Bool {
   if pile.stand.arrangement == :heap { return (at - pile.stand.at).length() < radius(pile) }
-  to_box(seen_from(at, pile.stand.at, pile.stand.facing), crate_half_size, 0) < 0
+  to_box(seen_from(at, pile.stand.at, pile.stand.facing) / pile.stand.scale, crate_half_size, 0) < 0
 }
 
 fn has_tin_where(pile: Pile, is_there: fn(Vec2) -> Bool) -> Bool {
@@ -70,7 +70,7 @@ fn loads_at(place: Site, world: World) -> List<Int> {
 fn runs_into(coach: Vehicle, other: Vehicle) -> Bool {
   nose: F32 = if coach.is_in_front { 16.5 } else { 11 }
   [vec2(nose, 0), vec2(10.5, 7.8), vec2(10.5, -7.8), vec2(-10.5, 7.8), vec2(-10.5, -7.8)].any(
-    part => paints(other, coach.stand.at + part.rotate(coach.stand.facing))
+    part => paints(other, coach.stand.at + part.rotate(coach.stand.facing) * coach.stand.scale)
   )
 }
 
@@ -84,7 +84,7 @@ fn overlaps_at(place: Site, world: World) -> List<Overlap> {
   )
 
   for (index, vehicle) in fleet {
-    reach = vehicle.reach().length()
+    reach = vehicle.reach().length() * vehicle.stand.scale
     for pile in piles {
       is_close = (pile.stand.at - vehicle.stand.at).length() < radius(pile) + reach
       if is_close and pile.load != index and has_tin_where(pile, at => paints(vehicle, at)) {

@@ -89,7 +89,7 @@ pub fn for_cut_off(traffic: Traffic, look: Look) -> List<Outline> {
 
 // A ring around the followed tin, and a thread along the rest of its route.
 pub fn for_followed(followed: Follower, traffic: Traffic, look: Look) -> List<Outline> {
-  radius = max(8 * look.point, 0.46)
+  radius = max(8 * look.point, 0.46 * followed.scale)
   var outlines: List<Outline> = [
     Outline { ..ring(followed.at, radius, color: black.with_alpha(0.85)), width: 6 },
     ring(followed.at, radius),

@@ -12,6 +12,7 @@ pub fn project(camera: Camera2d, at: Vec2, layer: F32) -> Vec4 {
 
 // Draws a rectangle for each item, which reaches so far ahead and to the side of its stand. `color`
 // is given a point as the item sees it, with x pointing forward, and its answer is premultiplied.
+// Both go by the item's full size, whatever its stand's scale.
 pub needs_grant(gpu.each) fn draw<Item: Plain>(
   edit pass: RenderPass,
   items: gpu.Buffer<Item>,
@@ -27,7 +28,7 @@ pub needs_grant(gpu.each) fn draw<Item: Plain>(
     (corner, index) => {
       (stand, reach) = place(items.items()[index])
       offset = (vec2(F32(u32(corner) % 2), F32(u32(corner) / 2)) * 2 - 1) * reach
-      (project(camera, stand.at + offset.rotate(stand.facing), stand.layer), offset)
+      (project(camera, stand.at + offset.rotate(stand.facing) * stand.scale, stand.layer), offset)
     },
     (_, offset, index) => {
       painted = color(offset, items.items()[index])

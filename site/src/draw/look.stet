@@ -20,6 +20,11 @@ pub fn Look.new(pixel: F32, point: F32, seconds: F32, hour: F32) -> Look {
   Look { pixel, point, seconds, light, night, shadow }
 }
 
+// As it's seen by something that's drawn at this share of its size.
+pub fn Look.at_scale(self, scale: F32) -> Look {
+  Look { ..self, pixel: @pixel / scale, point: @point / scale }
+}
+
 // How much of a pixel is inside a shape, from its distance to the shape's edge.
 pub fn Look.cover(self, distance: F32) -> F32 { saturate(0.5 - distance / @pixel) }
 

@@ -4,6 +4,7 @@ import graphics { RenderPass }
 import shading { Quad, Rgb, Rgba, Vec2, abs, fract, smoothstep, srgb, transparent, vec2 }
 import ../geometry { to_segment }
 import ../network { Link }
+import ../plots { yard_radius }
 import ../world { World }
 import ./look { Look, seen_from }
 
@@ -13,8 +14,6 @@ const steel = srgb(0x9a9ba6)
 const road = srgb(0x5f5044)
 const chalk = srgb(0xe8dcc4)
 const paving = srgb(0x27242b)
-
-const yard_radius: F32 = 21
 
 type Kind = round | spare | road | railway
 
@@ -77,7 +76,7 @@ fn yards(world: World) -> List<Yard> {
 fn Route.half_width(self) -> F32 {
   match @kind {
     :round | :spare => 1
-    :road => 7.5
+    :road => 9
     :railway => 14.5
   }
 }

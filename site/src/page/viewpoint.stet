@@ -4,7 +4,7 @@ import extra/gestures { Motion }
 import ../camera { Camera }
 
 // Pixels to a unit of the map, at which a whole handcart fits in the window.
-const riding_scale: F32 = 9
+const riding_scale: F32 = 18
 
 pub var camera = Camera {}
 
