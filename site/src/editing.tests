@@ -128,6 +128,24 @@ test "a drag links its own two places, even after a stray tap on a third" {
   expect drawn_links(viewer) == [(:dadar, :bkc)]
 }
 
+test "a drag from a mark takes that place, though the one underneath is nearer" {
+  set_time_limit(30m)
+  viewer = Viewer(draws: false)
+  below_juhu = District.juhu.center() + vec2(0, 4) / viewer.camera.scale()
+  viewer.drag(District.bandra.center(), below_juhu)
+  (juhu, bandra) = (viewer.pixel_of(:juhu), viewer.pixel_of(:bandra))
+  expect (bandra - juhu - vec2(0, 4)).length() < 0.5
+
+  viewer.drag(below_juhu, below_juhu + vec2(0, 60) / viewer.camera.scale())
+  expect (viewer.pixel_of(:juhu) - juhu - vec2(0, 60)).length() < 1
+  expect viewer.pixel_of(:bandra) == bandra
+
+  make(viewer, :undo)
+  viewer.tab.click("Link")
+  viewer.drag(below_juhu, District.mahim.center())
+  expect drawn_links(viewer) == [(:juhu, :mahim)]
+}
+
 // What the Link tool can be asked to do. `wobble` is a tap that slips a little.
 type Stroke = tap(District) | wobble(District) | drag(District, District) | tap_sea
 
