@@ -5,6 +5,7 @@ A hundred thousand lunch tins cross a sketch of Mumbai by bicycle, handcart and 
     stet run    # serves it at http://127.0.0.1:8080
 
 - **Move** a sorting place, **link** two, or **cut** a link. The hierarchy is rebuilt as you go, and every lid is repainted. Undo takes a change back. Your map is saved in the browser, and is the same in every tab, until you reset it. The clock and Undo start afresh at each visit.
+  A press on a round mark takes the place whose mark shows there. Elsewhere it takes the nearest place within 20 pixels.
 - **Click a tin** to see its lid, its route, and the one mark that the next sorter will read. **Ride along** keeps the camera on it, until you drag the map or a place.
 - **Zoom in** to watch crates being unpacked, and further to read the lids.
 - **With a keyboard,** the arrows pan, and + and - zoom. Tab to the map, and Enter clicks on what's in the middle of the window, or picks up a place and puts it down.
@@ -50,6 +51,7 @@ The proofs stop there. They'd also hold of a city where no carrier ever left, an
 - Each tin is in the right one of the four counts, each lunch is rightly counted as on time or late, and a red ring marks each place or door where tins are cut off.
 - Each tin has the color of its desk's district, and each place that of most of its offices, on random maps and through a flood.
 - Every edit of the map is saved, and each tool does by the keys what it does by the mouse.
+- Where marks overlap, a press takes the place whose mark shows, by the mouse, a finger or Enter.
 - Each kind of thing is drawn where it should be, and the panels say what's so. site/src/app.tests looks at the picture, on a software GPU, which takes some minutes. Of the lettering on the drawn lids, it only tells one shape from another, before and after a change of the map. Nothing has been run on a real GPU.
 
 These are checked as it runs, and a breach is a panic: a link doesn't end at a door, a change of the map keeps the same doors and as many places, the planner attaches each site only once, and a crate that comes to a sorter isn't empty.

@@ -63,11 +63,11 @@ main:not(:has(canvas:focus-visible)) :is(.crosshair, .hint.keys) { display: none
 .story p { margin: 0; color: #a9c0ca; }
 .story button { min-height: 0; height: auto; padding: 0.25em 0.7em; font-size: 0.95em; color: var(--ink); background: none; border: 1px solid var(--edge); }
 
-/* The places' labels. The canvas under them hears the pointer. */
+/* The places' labels. The canvas under them hears the pointer, so labels.stet sets the marks' size. */
 .labels { position: fixed; inset: 0; margin: 0; padding: 0; list-style: none; overflow: hidden; pointer-events: none; }
 .labels li { position: absolute; margin: 0; }
 .labels li > * { position: absolute; translate: -50% -50%; white-space: nowrap; }
-.mark { display: grid; place-items: center; width: 1.45em; height: 1.45em; border-radius: 50%; color: #14121a; font-size: 0.9em; font-weight: 700; line-height: 1; box-shadow: 0 0 0 2px #14121a; }
+.mark { display: grid; place-items: center; width: var(--mark-width); height: var(--mark-width); border-radius: 50%; color: #14121a; font-size: calc(var(--mark-width) / 1.45); font-weight: 700; line-height: 1; box-shadow: 0 0 0 var(--rim) #14121a; }
 .labels .name { top: 1.75em; padding: 0 0.35em; border-radius: 0.4em; font-size: 0.8em; background: rgb(16 14 20 / 0.68); }
 .labels.crowded .name { display: none; }
 .labels .waiting { top: -2em; padding: 0.1em 0.5em; border-radius: 1em; font-size: 0.85em; font-weight: 600; color: #1c0604; background: var(--alarm); }

@@ -12,7 +12,12 @@ pub data Viewer { tab: BrowserTab, camera: Camera }
 // The city is paused before its first frame, so it's just as `World()` makes it. The GPU is drawn
 // in software, which is slow, so after that it only draws for `look`. A test that needs no picture
 // can do without the first ones too.
-pub fn Viewer.new(width: Int = 840, height: Int = 480, draws: Bool = true, has_touch: Bool = false) -> Viewer {
+pub fn Viewer.new(
+  width: Int = 840,
+  height: Int = 480,
+  draws: Bool = true,
+  has_touch: Bool = false,
+) -> Viewer {
   tab = open_blank_tab()
   tab.add_gpu()
   if has_touch { tab.add_touch_screen() }

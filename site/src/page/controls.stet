@@ -6,6 +6,7 @@ import ../network { Link }
 import ../sorting { Site }
 import ../world { World }
 import ./editor
+import ./labels
 import ./viewpoint
 
 // A place or a link can be picked up from this many pixels away.
@@ -43,7 +44,14 @@ fn aim_of(held: Grip, pointer: Vec2?) -> Aim {
 
 fn reach_on_map() -> F32 { reach / viewpoint.camera.scale() }
 
-fn place_near(at: Vec2) -> Site? { editor.plan.nearest_place(at, within: reach_on_map()) }
+// The place whose mark shows at this point, or else the nearest in reach.
+fn place_near(at: Vec2) -> Site? {
+  if labels.place_marked_at(at, editor.plan.places, viewpoint.camera) is some(place) {
+    return place
+  }
+
+  editor.plan.nearest_place(at, within: reach_on_map())
+}
 
 fn link_near(at: Vec2) -> Link? {
   link = try editor.plan.links.min_by(link => editor.plan.distance_to_link(at, link))
