@@ -7,19 +7,18 @@ A hundred thousand lunch tins cross a sketch of Mumbai by bicycle, handcart and 
 - **Move** a sorting place, **link** two, or **cut** a link. The hierarchy is rebuilt as you go, and every lid is repainted. Undo takes a change back. Your map is saved in the browser, and is the same in every tab, until you reset it. The clock and Undo start afresh at each visit.
   A press on a round mark takes the place whose mark shows there. Elsewhere it takes the nearest place within 20 pixels.
 - **Click a tin** to see its lid, its route, and the one mark that the next sorter will read. **Ride along** keeps the camera on it, until you drag the map or a place.
-- **Zoom in** to watch crates being unpacked, and further to read the lids.
+- **Zoom in** to watch crates being unpacked, and further to read the lids. A code of about 15 marks or more is too small to read on a drawn lid, and so is a shorter one in a badly jammed yard, but the card shows it.
 - **With a keyboard,** the arrows pan, and + and - zoom. Tab to the map, and Enter clicks on what's in the middle of the window, or picks up a place and puts it down.
 - Every second day a **cloudburst** closes a link for a while, unless you turn the monsoon off.
-
-## Questions for the owner
-- **Should an empty retrace its way out after the map has changed?** It goes home by the map as it is then, since its lid is all that a sorter reads. So the second day's flood alone makes about 24,000 tins come home by another way than they went. Retracing would need each tin to remember its stages.
-- **Should a cut or a flood stop a carrier that has set off?** It finishes its trip, so a train can be seen running with no track, or through the water. It could turn back instead.
-- **Should a tin that misses the morning's packing go out late?** One that isn't home by 8:20 waits for the next day, so a long cut costs it two lunches.
 
 ## How the marks work
 The places and the doors form a tree. Each has a mark that nothing else in its tier has, and a lid lists the marks from the hub down to a door, and then a seat's number. The hub reads only the first mark, the places below it only the second, and so on. If a sorter sees the mark of one of his branches, the tin goes down it, and otherwise it goes up. He packs crates in the order of that same mark, so tins that share their next stages travel together. The other side of the lid has the marks for home.
 
 The hub is the place whose tree of quickest ways gives the lids the shortest codes. A link that closes a loop is spare, and is dashed, but the links that you draw are used before the others. A door is served by the nearest place, if a bicycle can reach it. A lunch is on time if it's on its desk by one o'clock on the day that it was packed.
+
+- An empty goes home by the map as it is then, since a sorter reads only the lid. It retraces its way out if the map hasn't changed.
+- A carrier that has set off finishes its trip, even over a link that's since been cut or flooded.
+- A tin that isn't home by 8:20 am misses that day.
 
 ## The colors
 Each of the 13 office districts has a color for good. An office belongs to the district where it stands, whichever place serves it, or if none does, and its tins have that color, full or empty. A sorting place wears the color of the district in which it serves the most offices, and on a tie, of the one that comes first in the alphabet. A place that serves no office has no color.
