@@ -16,7 +16,7 @@ fn settle_at(edit world: World, edit tins: Tins, hour: Int) {
   show(edit tins, world)
 }
 
-test "the GPU brings every tin to where the layout has it, with the right side of its lid up" {
+test "the GPU brings every tin to where the layout has it, in its color, with the right side of its lid up" {
   set_time_limit(120s)
   var world = World(), tins = Tins(world.city.lunches)
 
@@ -30,6 +30,7 @@ test "the GPU brings every tin to where the layout has it, with the right side o
       corner = sprite.corner(u32(tin), 0, owners[tin], Look(1, 1, 0, 12))
       goal = world.traffic.lids.goal(tin)
       expect (Int(corner.door), Int(corner.seat)) == (goal.door, goal.seat)
+      expect sprite.color == srgb(world.paints[world.city.lunches[tin].desk.door])
       expect corner.is_full == (goal == world.city.lunches[tin].desk)
     }
   }
