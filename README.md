@@ -26,7 +26,7 @@ Each of the 13 office districts has a color for good. An office belongs to the d
 ## The yards
 Each way out of a yard has a wedge of its floor, with a heap toward the middle and rows of crates along the edge. What doesn't fit in its wedge is drawn smaller. Tins that are cut off are piled in the middle, and the yard spreads out around them. Carriers load and unload outside the yard, and they and their crates are drawn small enough to follow each other along a link. A train that leaves too soon after another, as one can when a flood begins or ends, sends the first down the middle of the line.
 
-Bicycles go straight to their doors, so they pass over the other carriers and each other. Where places or links are crowded together, carriers may overlap each other and the yards.
+Bicycles go straight to their doors, so they pass over the other carriers and each other, and over a yard that has spread as far as their doors. Where places or links are crowded together, carriers may overlap each other and the yards.
 
 ## The rules
 These are proved of the marks, for any hierarchy:
@@ -39,7 +39,7 @@ These are proved of the traffic, for any city, through any ticks and changes of 
 - **A tin comes to no door but its own.** It's only carried to the door that its lid shows, and the lid is only turned over once it has been handed in there (traffic.stet).
 - **A crate is opened only where its tins part ways,** or at their door. A tick opens only crates that arrive, and a change of the map only crates that are waiting. Any other keeps just the tins that it had (traffic.stet).
 - **No tin is lost or out of sight.** Each is in exactly one crate, heap or building (ledger.stet), which is at just one door, in just one bay or on just one carrier. A crate that's kept for reuse is empty, and the four counts of tins add up to all of them (traffic/counting.stet).
-- **A change of the map recolors no tin.** Each keeps its desk, and each door keeps its color (world.stet).
+- **A change of the map gives no tin another desk, and no door another color** (world.stet). That a tin is drawn in the color of its desk's door is only tested.
 
 The proofs stop there. They'd also hold of a city where no carrier ever left, and they say nothing of a call that panics. They end at a tin's door, and don't reach its seat or the picture. So these are only tested:
 - Every tin does get to its desk and back, and one that's cut off goes on once there's a way. This is tested on a village with random changes to its map, and on the whole city with floods and with ruinous maps.
