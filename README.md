@@ -14,11 +14,28 @@ A hundred thousand lunch tins cross a sketch of Mumbai by bicycle, handcart and 
 ## How the marks work
 The places and the doors form a tree. Each has a mark that nothing else in its tier has, and a lid lists the marks from the hub down to a door, and then a seat's number. The hub reads only the first mark, the places below it only the second, and so on. If a sorter sees the mark of one of his branches, the tin goes down it, and otherwise it goes up. He packs crates in the order of that same mark, so tins that share their next stages travel together. The other side of the lid has the marks for home.
 
-The hub is the place whose tree of quickest ways gives the lids the shortest codes. A link that closes a loop is spare, and is dashed, but the links that you draw are used before the others. A door is served by the nearest place, if a bicycle can reach it. A lunch is on time if it's on its desk by one o'clock on the day that it was packed.
+The hub is the place whose tree of quickest ways gives the lids the shortest codes. A link that closes a loop is spare, and is dashed, but the links that you draw are used before the others. A door is served by the nearest place, if a bicycle can reach it.
 
 - An empty goes home by the map as it is then, since a sorter reads only the lid. It retraces its way out if the map hasn't changed.
 - A carrier that has set off finishes its trip, even over a link that's since been cut or flooded.
-- A tin that isn't home by 8:20 am misses that day.
+
+## A morning
+A morning runs from 8:20 to one o'clock, and leaves each lunch as one of these:
+- **On time,** if it's on its desk by one o'clock on the day that it was packed.
+- **Missed,** if its tin wasn't home at 8:20.
+- **Late,** if it was packed, but wasn't on its desk by one o'clock, whether it has come since or not. It's counted only on that day.
+
+The panel shows any missed from 8:20, and any late from one o'clock, until the next 8:20. A journey runs from collection at the kitchen to handing in at the office. The average journey and the last arrival cover only the lunches on time, and with none they show a dash.
+
+**The day book** lists the last 14 mornings, newest first. A row is added at one o'clock, and never changes. Its three counts add up to 100,000. It says whether a flood closed a link that morning, and whether the map was changed during it. A change counts even if it's undone, or is another tab's, and so does a saved map that takes over on day 1.
+
+**The trial** tells how a whole morning would go on your map, with every tin home at 8:20 and no flood. A real morning with none missed, no flood and no change has exactly its figures, whatever happened before. It changes nothing in the running city.
+- The longest queue is the most tins that wait at once at one place for one link. A tie goes by the alphabet, first of the place and then of the link's other end. Tins that are cut off aren't a queue, but one that will be cut off farther on counts while it waits for a link.
+- Each figure stands beside that of the first map, or of the one that you last chose to compare with. It's better, worse or the same by the figures as shown. More on time is better. For the other four, less or earlier is, but they're judged only if both maps have as many on time. No queue is better than any.
+- While it's open, each link shows its load: how many lunches have it on their way to their desks, in either direction, in time or not. A lunch with no way to its desk isn't counted, and a link with no load shows no number. On the first map, no number covers a place's mark or name.
+- It follows every change of the map. Until it has caught up it says so, and shows no figures or loads for your map.
+
+The book and the comparison start afresh at each visit.
 
 ## The colors
 Each of the 13 office districts has a color for good. An office belongs to the district where it stands, whichever place serves it, or if none does, and its tins have that color, full or empty. A sorting place wears the color of the district in which it serves the most offices, and on a tie, of the one that comes first in the alphabet. A place that serves no office has no color.
