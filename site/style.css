@@ -34,7 +34,9 @@ main:not(:has(canvas:focus-visible)) :is(.crosshair, .hint.keys) { display: none
 
 .status-panel { width: 20.5em; }
 .clock { font: 600 1.7em/1.1 Georgia, "Liberation Serif", serif; font-variant-numeric: tabular-nums lining-nums; }
+.lapses { display: grid; align-self: center; justify-items: end; font-size: 0.9em; line-height: 1.03; white-space: nowrap; }
 .late { color: #ffb52e; }
+.missed { color: #ff8f85; }
 .home { --tone: #e0905f; }
 .moving { --tone: #f4ecdc; }
 .desk { --tone: #6fb1f5; }

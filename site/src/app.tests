@@ -225,8 +225,10 @@ test "cutting a link leaves tins waiting in plain sight, until a new link is dra
   expect viewer.figure("Longest code") == "5"
   expect is_near(viewer.color_at(between(:colaba, :ballard, 0.5, aside: -4)), road)
 
-  expect viewer.tab.count(css(".late")) == 0
-  viewer.run_until(() => viewer.tab.texts(css(".late")) == ["{stranded.with_commas()} late"])
+  // They're late from one o'clock, and aren't counted again as they come.
+  expect viewer.tab.texts(css(".late")) == ["{stranded.with_commas()} late"]
+  viewer.run_until(() => viewer.figure("In kitchens") == "100,000")
+  expect viewer.tab.texts(css(".late")) == ["{stranded.with_commas()} late"]
 }
 
 test "the followed tin is still pink after a cut, on the map and on its card" {

@@ -97,7 +97,7 @@ pub fn Doorstep.step(self, tick: Int, yards: Yards, edit lids: Lids, edit ledger
 
   time = clock.time_of_day(tick)
   is_visited = @is_visited(tick)
-  if is_visited { @collect(yards, edit lids, edit ledger) }
+  if is_visited { @collect(tick, yards, edit lids, edit ledger) }
 
   // A lunch that comes late is collected at the visit after next, so there's time to eat it.
   puts_out = match @kind {
@@ -120,13 +120,13 @@ fn Doorstep.is_visited(self, tick: Int) -> Bool {
   (tick + @site * 37) % (collection_ticks / @kind.seats.ceil_div(crate_size)) == 0
 }
 
-fn Doorstep.collect(self, yards: Yards, edit lids: Lids, edit ledger: Ledger) {
+fn Doorstep.collect(self, tick: Int, yards: Yards, edit lids: Lids, edit ledger: Ledger) {
   proved require yards.accounts_for(ledger) and yards.posts.get(@ready) == :indoors
   claim @only_sends_out(yards, old lids, old ledger, lids, ledger)
 
   for _ in 0..crate_size {
     tin = ledger.contents[@ready].last() else return
-    lids.turn_over(tin)
+    lids.turn_over(tin, tick)
     yards.sort_tin(@site, tin, lids, edit ledger)
   }
 }

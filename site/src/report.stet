@@ -1,5 +1,6 @@
 // What the page says about the world, as plain values.
 import ./monsoon { Flood }
+import ./morning { Tally }
 import ./signs
 import ./sorting { Site }
 import ./story { Story }
@@ -16,6 +17,7 @@ pub data Report {
   tick: Int,
   census: Census,
   score: Score,
+  tally: Tally,
   longest_code: Int,
   labels: List<Label>,
   flood: Flood?,
@@ -30,6 +32,7 @@ pub fn Report.new(world: World) -> Report {
     tick: traffic.tick,
     census: traffic.census(),
     score: traffic.score,
+    tally: traffic.morning.tally,
     longest_code: doors.map(door => door.code.size).max() else 0,
     labels: List.filled_by(traffic.network.places.size, place => label(world, place)),
     flood: world.flood,

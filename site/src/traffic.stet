@@ -3,6 +3,7 @@ import ./clock
 import ./doorsteps { Doorstep, are_at_own_doors }
 import ./ledger { Holder, Ledger, Tin }
 import ./lids { Lids, Lunch }
+import ./morning { Morning }
 import ./network { Carrier, Link, Network }
 import ./planner
 import ./routing
@@ -20,11 +21,10 @@ pub data Trip { from: Site, to: Site, carrier: Carrier, crates: List<Crate>, sta
 // When a bay last sent a carrier, and for how many ticks it has had something to send.
 data Departures { last: Int = 0, waited: Int = 0 }
 
-// What has happened since the lunches were packed. `opened` and `passed` count the crates that came
-// to a sorting place.
-pub data Score { on_time: Int = 0, late: Int = 0, opened: Int = 0, passed: Int = 0 }
+// The crates that have come to a sorting place since the lunches were packed.
+pub data Score { opened: Int = 0, passed: Int = 0 }
 
-// `is_stale` marks the lunches that were already out when the day's were packed.
+// `morning` is the one that last began.
 pub type Traffic {
   pub readonly network: Network,
   pub readonly ledger: Ledger,
@@ -34,8 +34,8 @@ pub type Traffic {
   pub readonly trips: List<Trip> = [],
   pub readonly tick: Int = clock.lunches_packed,
   pub readonly score: Score = Score {},
+  pub readonly morning: Morning,
   departures: List<Departures>,
-  is_stale: List<Bool>,
 }
   // No tin is in a spare crate. One that's waiting is in the bay for its next stage, and one that's
   // indoors is at its own door.
@@ -110,8 +110,8 @@ pub fn Traffic.new(take network: Network, take lunches: List<Lunch>) -> Traffic 
     doorsteps[lunch.kitchen.door - network.places.size].site == lunch.kitchen.door
   }
 
-  is_stale = List.filled(lunches.size, false)
-  Traffic { network, ledger, lids: Lids(lunches), yards, doorsteps, departures, is_stale }
+  morning = Morning(List.filled(lunches.size, true))
+  Traffic { network, ledger, lids: Lids(lunches), yards, doorsteps, morning, departures }
 }
 
 // The places may have moved and the links may have changed, but the sites are the same ones.
@@ -178,15 +178,24 @@ pub fn Traffic.step(edit self) {
 
   claim identical(@yards.hierarchy, old @yards.hierarchy)
 
-  if clock.time_of_day(@tick) == clock.lunches_packed {
-    @score = Score {}
-    @is_stale = @lids.shows_desk
-  }
-
   @visit_doors()
   @send_carriers()
   @tick += 1
   @end_trips()
+
+  // A tin that comes on the stroke of 8:20, or of one o'clock, is in time.
+  time = clock.time_of_day(@tick)
+  if time == clock.lunchtime { @morning.end() }
+  if time == clock.lunches_packed {
+    @score = Score {}
+    @morning = Morning(@which_are_home())
+  }
+}
+
+// For each tin, whether it's in its kitchen, to be put out with a fresh lunch.
+fn Traffic.which_are_home(self) -> List<Bool> {
+  kitchens = Set.of(@doorsteps.filter(door => door.kind == :lane).map(door => door.delivered))
+  @ledger.spots.map(spot => kitchens.has(spot.holder))
 }
 
 fn Traffic.visit_doors(edit self) {

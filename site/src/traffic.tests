@@ -1,6 +1,7 @@
 import shading { vec2 }
 import ./city
 import ./ledger { Tin }
+import ./morning { Tally }
 import ./village { tin_count }
 
 // The door that each tin is at, leaving out those that aren't at one.
@@ -84,12 +85,18 @@ fn are_all_home(traffic: Traffic) -> Bool {
   doors_holding(traffic) == List.filled_by(tin_count, tin => 5 + tin / 120)
 }
 
+// The lunches on time, late and missed.
+fn counts(traffic: Traffic) -> (Int, Int, Int) {
+  tally = traffic.morning.tally
+  (tally.on_time, tally.late, tally.missed)
+}
+
 test "each day, every tin is at its own desk for lunch, and in its own kitchen by evening" {
   var traffic = village.traffic()
   for day in 1..=2 {
     run_until(edit traffic, day, 13)
     expect are_all_at_their_desks(traffic)
-    expect (traffic.score.on_time, traffic.score.late) == (tin_count, 0)
+    expect counts(traffic) == (tin_count, 0, 0)
     expect traffic.score.opened > 0 and traffic.score.passed > 0
     run_until(edit traffic, day, 19)
     expect are_all_home(traffic)
@@ -124,21 +131,22 @@ test "tins that are cut off wait, and go on late once there's a way" {
   change(edit traffic, (edit network) => network.cut_link(3, 4))
   run_until(edit traffic, 1, 13)
   expect traffic.census() == Census { at_desks: 120, cut_off: 120 }
+  expect counts(traffic) == (120, 120, 0)
 
   change(edit traffic, (edit network) => network.draw_link(2, 4))
   run_until(edit traffic, 1, 22)
-  expect (traffic.score.on_time, traffic.score.late) == (120, 120)
+  expect counts(traffic) == (120, 120, 0)
   expect are_all_home(traffic)
 }
 
-test "a lunch that has waited overnight is late, even if it comes before one o'clock" {
+test "a tin that has waited overnight misses the day, even if it comes before one o'clock" {
   var traffic = village.traffic()
   change(edit traffic, (edit network) => network.cut_link(3, 4))
   run_until(edit traffic, 2, 9)
   change(edit traffic, (edit network) => network.draw_link(3, 4))
   run_until(edit traffic, 2, 13)
   expect are_all_at_their_desks(traffic)
-  expect (traffic.score.on_time, traffic.score.late) == (120, 120)
+  expect counts(traffic) == (120, 0, 120)
 }
 
 test "tins wait at their own door if no bicycle can reach it" {
@@ -257,31 +265,45 @@ test "on any map, each tin retraces its way out, or waits at the top of its own 
   }
 }
 
-// Keeps a score of its own, by watching the doors. `due` has each tin's deadline, which is one
-// o'clock on the day that it was last seen in its kitchen, until it's seen at its desk.
-data Watcher { due: List<Int?> = List.filled(tin_count, none), on_time: Int = 0, late: Int = 0 }
+// Keeps a tally of its own, by watching the doors. `due` has the lunches that were packed today and
+// haven't come yet, each with the tick when it was last seen in its kitchen.
+data Watcher {
+  due: Map<Tin, Int> = Map.of(List.filled_by(tin_count, tin => Int(tin)), tin => (tin, 0)),
+  tally: Tally = Tally {},
+}
+
+fn tins_at(doors: [Doorstep], traffic: Traffic) -> List<Tin> {
+  doors.flat_map(
+    door => traffic.ledger.contents[door.delivered] + traffic.ledger.contents[door.ready]
+  )
+}
 
 fn Watcher.step(edit self, edit traffic: Traffic) {
-  if clock.time_of_day(traffic.tick) == clock.at(8, 20) { (@on_time, @late) = (0, 0) }
-  one_oclock = clock.at((clock.day(traffic.tick) - 1) * 24 + 13, 0)
-  for door in traffic.doorsteps[..2] {
-    for tin in traffic.ledger.contents[door.ready] { @due[tin] = one_oclock }
+  for tin in tins_at(traffic.doorsteps[..2], traffic) {
+    if @due.has(tin) { @due[tin] = traffic.tick }
   }
 
   traffic.step()
-  for door in traffic.doorsteps[2..] {
-    for tin in traffic.ledger.contents[door.delivered] {
-      due = @due[tin].take() else continue
-      if traffic.tick <= due { @on_time += 1 } else { @late += 1 }
-    }
+  time = clock.time_of_day(traffic.tick)
+  for tin in tins_at(traffic.doorsteps[2..], traffic) {
+    collected = @due.swap_remove(tin) else continue
+    @tally.on_time += 1
+    @tally.journey_ticks += traffic.tick - collected
+    @tally.last_arrival = time
   }
 
-  expect (traffic.score.on_time, traffic.score.late) == (@on_time, @late)
+  if time == clock.at(13, 0) { @tally.late = replace(edit @due, Map()).size }
+  if time == clock.at(8, 20) {
+    @due = Map.of(tins_at(traffic.doorsteps[..2], traffic), tin => (tin, traffic.tick))
+    @tally = Tally { missed: tin_count - @due.size }
+  }
+
+  expect traffic.morning.tally == @tally
 }
 
 type Hours = Int where 0 <= it <= 30
 
-test "a lunch is on time just if it's at its desk by one on the day that it left its kitchen" (
+test "at every tick, the lunches on time, late and missed, and their journeys, are as the doors show" (
   before: Hours,
   meddlings: List<Meddling>,
   lasting: Hours,
@@ -293,4 +315,35 @@ test "a lunch is on time just if it's at its desk by one on the day that it left
   for _ in 0..clock.at(lasting, 0) { watcher.step(edit traffic) }
   change(edit traffic, (edit network) => { network = village.traffic().network })
   for _ in 0..clock.at(5, 0) { watcher.step(edit traffic) }
+}
+
+// The village's middle link is cut, and is mended at this tick. The watcher looks on until `end`.
+fn watch_mending(cut: Int, mended: Int, end: Int) -> Tally {
+  var traffic = village.traffic(), watcher = Watcher {}
+  while traffic.tick < end {
+    if traffic.tick == cut {
+      change(edit traffic, (edit network) => network.cut_link(1, 2))
+    }
+
+    if traffic.tick == mended {
+      change(edit traffic, (edit network) => network.draw_link(1, 2))
+    }
+
+    watcher.step(edit traffic)
+  }
+
+  watcher.tally
+}
+
+test "a lunch that comes on the stroke of one is on time, and one that comes a tick later is late" {
+  set_time_limit(120s)
+  tallies =
+    List.filled_by(360, k => watch_mending(clock.at(8, 20), clock.at(11, 30) + k, clock.at(13, 1)))
+  expect tallies[0].late == 0 and tallies.last()?.on_time == 0
+  expect tallies.filter_map(tally => tally.last_arrival).max() == clock.at(13, 0)
+}
+
+test "an empty that's still on its way home at 8:20 misses the day" {
+  tally = watch_mending(clock.at(13, 0), clock.at(24 + 8, 10), clock.at(24 + 14, 0))
+  expect tally == Tally { missed: tin_count }
 }

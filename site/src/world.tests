@@ -55,7 +55,7 @@ test "one long chain of places makes long codes and great jams, but loses nothin
 
   run_until(edit world, chain, 2, 13)
   expect Report(world).longest_code == 18
-  expect world.traffic.score.on_time < 90_000 and world.traffic.census().cut_off == 0
+  expect world.traffic.morning.tally.on_time < 90_000 and world.traffic.census().cut_off == 0
 
   run_until(edit world, first, 4, 13)
   expect world.traffic.census() == Census { at_desks: 100_000 }

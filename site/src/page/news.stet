@@ -18,7 +18,7 @@ pub fn announce(before: Report, now: Report) {
   }
 
   if clock.time_of_day(before.tick) <= clock.lunchtime < clock.time_of_day(now.tick) {
-    missing = tin_count - now.score.on_time
+    missing = tin_count - now.tally.on_time
     if missing <= 0 {
       toasts.show("It's one o'clock, and every lunch is on its desk.", kind: :success, duration: 8s)
     } else {

@@ -4,13 +4,15 @@ import ../report { Report }
 
 pub view Status(report: Report) {
   census = report.census
+  tally = report.tally
 
   <section class="panel status-panel" aria-label="The day so far">
     <header>
       <strong class="clock">{clock.text(report.tick)}</strong>
-      if report.score.late > 0 {
-        <span class="late">"{report.score.late.with_commas()} late"</span>
-      }
+      <div class="lapses">
+        if tally.missed > 0 { <span class="missed">"{tally.missed.with_commas()} missed"</span> }
+        if tally.late > 0 { <span class="late">"{tally.late.with_commas()} late"</span> }
+      </div>
       <span class="muted">"Day {clock.day(report.tick)}"</span>
     </header>
     <div class="shares" aria-hidden="true">
@@ -24,7 +26,7 @@ pub view Status(report: Report) {
       <Figure class="moving" name="On the way" count={census.on_the_way}/>
       <Figure class="desk" name="At desks" count={census.at_desks}/>
       <Figure class="stuck" name="Cut off" count={census.cut_off}/>
-      <Figure name="On time" count={report.score.on_time}/>
+      <Figure name="On time" count={tally.on_time}/>
       <Figure name="Crates opened" count={report.score.opened}/>
       <Figure name="Passed on shut" count={report.score.passed}/>
       <Figure name="Longest code" count={report.longest_code}/>

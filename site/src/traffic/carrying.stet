@@ -192,18 +192,10 @@ fn Traffic.end_trip(edit self, index: Int) {
 
     doorstep = @doorsteps[trip.to - @network.places.size]
     if doorstep.kind == :office {
-      @score.add_lunches(@ledger.contents[crate], @is_stale, @tick)
+      @morning.hand_in(@ledger.contents[crate], @lids.turned_at, @tick)
     }
 
     doorstep.hand_in(crate, @lids, edit @ledger)
     @yards.take_back(crate, @ledger)
-  }
-}
-
-// A lunch is on time if it comes by lunchtime on the day that it was packed.
-fn Score.add_lunches(edit self, tins: [Tin], is_stale: [Bool], tick: Int) {
-  is_morning = clock.lunches_packed < clock.time_of_day(tick) <= clock.lunchtime
-  for tin in tins {
-    if is_morning and not is_stale[tin] { @on_time += 1 } else { @late += 1 }
   }
 }
