@@ -1,4 +1,5 @@
 // What the page says about the world, as plain values.
+import ./day_book { Entry }
 import ./monsoon { Flood }
 import ./morning { Tally }
 import ./signs
@@ -18,6 +19,7 @@ pub data Report {
   census: Census,
   score: Score,
   tally: Tally,
+  entries: List<Entry>,
   longest_code: Int,
   labels: List<Label>,
   flood: Flood?,
@@ -33,6 +35,7 @@ pub fn Report.new(world: World) -> Report {
     census: traffic.census(),
     score: traffic.score,
     tally: traffic.morning.tally,
+    entries: world.book.entries,
     longest_code: doors.map(door => door.code.size).max() else 0,
     labels: List.filled_by(traffic.network.places.size, place => label(world, place)),
     flood: world.flood,

@@ -2,6 +2,7 @@
 import shading { Vec2 }
 import ./city { City }
 import ./clock
+import ./day_book { DayBook }
 import ./follower { Follower }
 import ./layout { Layout }
 import ./monsoon { Flood }
@@ -16,7 +17,8 @@ const opening_time = clock.at(9, 20)
 
 // `paints` has a color for each site, and a tin has that of its desk's door. `part_tick` is how far
 // it is to the next tick, from 0 to 1. `version` goes up whenever a tin may have changed holders.
-// `handling_seconds` is how long the porters had in the last frame.
+// `handling_seconds` is how long the porters had in the last frame. `planned_links` are the
+// user's, flooded or not.
 pub type World {
   pub readonly city: City,
   pub readonly traffic: Traffic,
@@ -27,6 +29,8 @@ pub type World {
   pub readonly flooded_links: List<Link> = [],
   pub readonly version: Int = 0,
   pub readonly handling_seconds: F32 = 0,
+  pub readonly book: DayBook = DayBook(),
+  planned_links: List<Link>,
   part_tick: F32 = 0,
 }
 
@@ -39,6 +43,7 @@ pub fn World.new() -> World {
   layout.update(traffic, 0, 0)
   World {
     paints: paints.for_sites(built, traffic.yards.hierarchy),
+    planned_links: built.network.links,
     city: built,
     followed: Follower(follower.most_interesting(traffic), traffic, layout),
     layout,
@@ -63,6 +68,11 @@ pub fn World.adopt(edit self, plan: Network, has_monsoon: Bool = true) {
   flood = if has_monsoon { monsoon.flood_at(@traffic.tick) } else { none }
   @flood = flood
   @flooded_links = plan.links.filter(link => flood is some(water) and water.closes(link, plan))
+
+  is_changed = plan.places != @traffic.network.places or plan.links != @planned_links
+  @book.note(@traffic.tick, is_flooded: not @flooded_links.is_empty(), is_changed: is_changed)
+  @planned_links = plan.links
+
   links = plan.links.filter(link => not @flooded_links.has(link))
   if plan.places == @traffic.network.places and links == @traffic.network.links { return }
 
@@ -79,6 +89,10 @@ pub fn World.advance(edit self, seconds: F32, pace: F32 = 1) {
   @part_tick += seconds * pace * ticks_a_second * @haste()
   while @part_tick >= 1 {
     @traffic.step()
+    if clock.time_of_day(@traffic.tick) == clock.lunchtime {
+      @book.add(clock.day(@traffic.tick), @traffic.morning.tally)
+    }
+
     @part_tick -= 1
     @version += 1
   }

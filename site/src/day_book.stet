@@ -1,0 +1,31 @@
+// The record of the last mornings.
+import ./clock
+import ./morning { Tally }
+
+const mornings_kept = 14
+
+// `had_flood` is true if a flood closed a link during the morning, and `was_changed` if the user
+// changed the map.
+pub data Entry { day: Int, tally: Tally, had_flood: Bool, was_changed: Bool }
+
+// The `entries` are newest first. The other fields are the notes for the next one.
+pub type DayBook {
+  pub readonly entries: List<Entry> = [],
+  had_flood: Bool = false,
+  was_changed: Bool = false,
+}
+
+pub fn DayBook.new() -> DayBook { DayBook {} }
+
+// What happens outside a morning isn't noted.
+pub fn DayBook.note(edit self, tick: Int, is_flooded: Bool, is_changed: Bool) {
+  if not (clock.lunches_packed <= clock.time_of_day(tick) < clock.lunchtime) { return }
+  if is_flooded { @had_flood = true }
+  if is_changed { @was_changed = true }
+}
+
+pub fn DayBook.add(edit self, day: Int, tally: Tally) {
+  @entries.insert(0, Entry { day, tally, had_flood: @had_flood, was_changed: @was_changed })
+  @entries.truncate(mornings_kept)
+  (@had_flood, @was_changed) = (false, false)
+}
