@@ -82,9 +82,12 @@ main button[aria-pressed="true"] { color: #14121a; background: var(--ink); }
 .toolbar .hint { flex-basis: 100%; margin: 0; text-align: center; pointer-events: none; }
 .hint span { padding: 0.2em 0.7em; border-radius: 1em; color: #c5d6dc; background: var(--glass); }
 
-.help { width: 48rem; max-width: calc(100vw - 2rem); font-size: 0.92rem; user-select: text; background: #0b1824; }
+.help, .book { width: 48rem; max-width: calc(100vw - 2rem); font-size: 0.92rem; user-select: text; background: #0b1824; }
 .help p { color: #d5e0e5; }
-.help h2 { outline: none; font-family: Georgia, "Liberation Serif", serif; }
+:is(.help, .book) h2 { outline: none; font-family: Georgia, "Liberation Serif", serif; }
+.book header { display: flex; align-items: center; justify-content: space-between; gap: 1em; }
+.book h2 { margin: 0; }
+.book tr { --row-background: #0b1824; }
 .help dl.shortcuts { display: grid; grid-template-columns: repeat(3, 1fr); column-gap: 2em; font-size: 0.9em; }
 
 /* A narrow window has no harbor to put the panels in, so they go above and below the map. */
@@ -92,7 +95,7 @@ main button[aria-pressed="true"] { color: #14121a; background: var(--ink); }
   .panel.title { padding-block: 0.3em; max-width: calc(100vw - 22.8em); }
   .title h1 { font-size: 1.35em; }
   .lid-card { position: fixed; inset: auto auto 7.4em 0.8em; }
-  .toasts { --toasts-inset: 11em 0.8em auto auto; }
+  main:not(:has(.book)) .toasts { --toasts-inset: 11em 0.8em auto auto; }
 }
 
 @media (max-width: 560px) {

@@ -5,6 +5,7 @@ import graphics
 import widgets/toasts
 import widgets/tooltips
 import ./draw/scene { Scene }
+import ./page/book { Book, BookButton }
 import ./page/controls
 import ./page/editor { HistoryButtons, ToolButtons }
 import ./page/help { Help, HelpButton }
@@ -110,12 +111,14 @@ view Page() {
       <ToolButtons on.choose={controls.choose_tool(value)}/>
       <HistoryButtons/>
       <PaceButtons/>
+      <div class="segmented"><BookButton/></div>
       <div class="segmented"><MonsoonButton/><HelpButton/></div>
     </div>
     <header class="panel title">
       <h1>"Lunch by Its Markings"</h1>
       <p>"100,000 tins cross Mumbai, and none has an address."</p>
     </header>
+    <Book entries={@report?.entries else []}/>
     <Help/>
     <toasts.ToastList/>
     <tooltips.Tooltips/>

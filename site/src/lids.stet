@@ -22,7 +22,11 @@ pub fn Lids.new(take lunches: List<Lunch>) -> Lids {
   claim result.lunches == old lunches
     and every tin, lunch in result.lunches { result.door_shown(tin) == lunch.kitchen.door }
 
-  Lids { shows_desk: List.filled(lunches.size, false), turned_at: List.filled(lunches.size, 0), lunches }
+  Lids {
+    shows_desk: List.filled(lunches.size, false),
+    turned_at: List.filled(lunches.size, 0),
+    lunches,
+  }
 }
 
 pub fn Lids.turn_over(edit self, tin: Tin, tick: Int) {

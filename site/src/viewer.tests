@@ -17,6 +17,7 @@ pub fn Viewer.new(
   height: Int = 480,
   draws: Bool = true,
   has_touch: Bool = false,
+  has_monsoon: Bool = true,
 ) -> Viewer {
   tab = open_blank_tab()
   tab.add_gpu()
@@ -26,6 +27,7 @@ pub fn Viewer.new(
   tab.set_frame_rate(10)
   tab.visit("/")
   tab.click("Pause")
+  if not has_monsoon { tab.click("Monsoon") }
   wait(250ms)
   Viewer { tab, camera: Camera { window: vec2(F32(width), F32(height)) } }
 }
@@ -43,6 +45,40 @@ pub fn Viewer.run_until(self, is_done: fn() -> Bool) {
   @tab.click("Fast")
   expect becomes_true(1m, is_done)
   @tab.click("Pause")
+}
+
+// The panel's day and time, as minutes since the midnight before day 1.
+fn Viewer.minutes(self) -> Int {
+  shown = "{@tab.texts(css(".status-panel .muted"))[0]} {@tab.texts(css(".clock"))[0]}"
+  words = shown.replace(":", " ").split(' ').list()
+  [day, hour, minute] = words.filter_map(word => word.to_int()) else panic("it's a day and a time")
+  ((day - 1) * 24 + hour % 12 + (if shown.ends_with("pm") { 12 } else { 0 })) * 60 + minute
+}
+
+// Pauses at this time of a working day, or up to four minutes after it.
+pub fn Viewer.run_to(self, day: Int, hour: Int, minute: Int) {
+  end = ((day - 1) * 24 + hour) * 60 + minute
+  @tab.set_gpu_drawing(false)
+  @tab.click("Fast")
+  while @minutes() < end {
+    wait(if end - @minutes() > 420 { 1s } else { 100ms })
+  }
+
+  @tab.click("Pause")
+}
+
+// The rows of the tables in this part of the page, with bars between their cells.
+pub fn Viewer.rows(self, part: Str) -> List<Text> {
+  List.filled_by(@tab.count(css("{part} tbody tr")), row => {
+    @tab.texts(css("{part} tbody tr:nth-child({row + 1}) td")).join(" | ")
+  })
+}
+
+pub fn Viewer.book(self) -> List<Text> {
+  @tab.click("Day book")
+  rows = @rows(".book")
+  @tab.click("Close")
+  rows
 }
 
 pub fn Viewer.has_news(self, words: Str) -> Bool {

@@ -3,12 +3,13 @@ import icons { Icon }
 import extra/gestures
 import widgets/dialog
 import widgets/shortcuts { Command }
+import ./book
 import ./controls
 import ./editor { Tool }
 import ./pace
 import ./viewpoint
 
-type Action = take_tool(Tool) | undo | redo | pause | ride | explain
+type Action = take_tool(Tool) | undo | redo | pause | ride | read_book | explain
 
 const commands: List<Command<Action>> = [
   Command { id: :take_tool(:move), label: "Move places", keys: "m" },
@@ -18,6 +19,7 @@ const commands: List<Command<Action>> = [
   Command { id: :redo, label: "Redo", keys: "mod+shift+z" },
   Command { id: :pause, label: "Pause", keys: "p" },
   Command { id: :ride, label: "Ride along", keys: "r" },
+  Command { id: :read_book, label: "Day book", keys: "b" },
   Command { id: :explain, label: "How it works", keys: "?" },
 ]
 
@@ -38,6 +40,7 @@ pub fn press_key(event: KeyEvent) {
     :redo => editor.go_forward()
     :pause => pace.toggle_pause()
     :ride => viewpoint.toggle_ride()
+    :read_book => book.open()
     :explain => @is_explaining = true
   }
 }

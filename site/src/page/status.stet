@@ -10,7 +10,9 @@ pub view Status(report: Report) {
     <header>
       <strong class="clock">{clock.text(report.tick)}</strong>
       <div class="lapses">
-        if tally.missed > 0 { <span class="missed">"{tally.missed.with_commas()} missed"</span> }
+        if tally.missed > 0 {
+          <span class="missed">"{tally.missed.with_commas()} missed"</span>
+        }
         if tally.late > 0 { <span class="late">"{tally.late.with_commas()} late"</span> }
       </div>
       <span class="muted">"Day {clock.day(report.tick)}"</span>
