@@ -13,7 +13,6 @@ import ./yards
 // that wait there with no way on.
 pub data Label { sign: Text?, paint: u32, cut_off: Int }
 
-// `longest_code` counts the marks that sorters read on a lid, which leaves out the seat's number.
 pub data Report {
   tick: Int,
   census: Census,
@@ -29,14 +28,13 @@ pub data Report {
 
 pub fn Report.new(world: World) -> Report {
   traffic = world.traffic
-  doors = traffic.yards.hierarchy.nodes[traffic.network.places.size..]
   Report {
     tick: traffic.tick,
     census: traffic.census(),
     score: traffic.score,
     tally: traffic.morning.tally,
     entries: world.book.entries,
-    longest_code: doors.map(door => door.code.size).max() else 0,
+    longest_code: traffic.longest_code(),
     labels: List.filled_by(traffic.network.places.size, place => label(world, place)),
     flood: world.flood,
     story: Story(world.followed.tin, traffic),

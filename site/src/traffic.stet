@@ -148,6 +148,11 @@ pub fn Traffic.uses(self, link: Link) -> Bool {
   nodes[link.from].parent == link.to or nodes[link.to].parent == link.from
 }
 
+// This counts the marks that sorters read on a lid, which leaves out the seat's number.
+pub fn Traffic.longest_code(self) -> Int {
+  @yards.hierarchy.nodes[@network.places.size..].map(door => door.code.size).max() else 0
+}
+
 pub fn Traffic.step(edit self) {
   // A tin stays at its site, or sets off for the next site of its route.
   claim every tin in 0..@ledger.spots.size {

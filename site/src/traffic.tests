@@ -2,7 +2,7 @@ import shading { vec2 }
 import ./city
 import ./ledger { Tin }
 import ./morning { Tally }
-import ./village { tin_count }
+import ./village { Meddling, tin_count }
 
 // The door that each tin is at, leaving out those that aren't at one.
 fn doors_holding(traffic: Traffic) -> List<Site> {
@@ -172,15 +172,8 @@ test "crates that are cut off stay shut when the map is mended, and go on as the
   expect are_all_home(traffic)
 }
 
-type SomePlace = Int where 0 <= it < 5
-type Meddling = draw(SomePlace, SomePlace) | cut(SomePlace, SomePlace) | move(SomePlace, u8, u8)
-
 fn meddle(edit traffic: Traffic, meddling: Meddling) {
-  change(edit traffic, (edit network) => match meddling {
-    :draw(from, to) => network.draw_link(from, to)
-    :cut(from, to) => network.cut_link(from, to)
-    :move(place, x, y) => network.places[place].at = vec2(F32(x) * 3, F32(y))
-  })
+  change(edit traffic, (edit network) => meddling.apply(edit network))
 }
 
 test "after any meddling, a mended network brings every tin to its desk and home" (

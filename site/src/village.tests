@@ -22,3 +22,14 @@ pub fn traffic() -> Traffic {
 }
 
 fn door(x: F32, kind: DoorKind) -> Door { Door { at: vec2(x, 30), facing: vec2(1, 0), kind } }
+
+pub type SomePlace = Int where 0 <= it < 5
+pub type Meddling = draw(SomePlace, SomePlace) | cut(SomePlace, SomePlace) | move(SomePlace, u8, u8)
+
+pub fn Meddling.apply(self, edit network: Network) {
+  match self {
+    :draw(from, to) => network.draw_link(from, to)
+    :cut(from, to) => network.cut_link(from, to)
+    :move(place, x, y) => network.places[place].at = vec2(F32(x) * 3, F32(y))
+  }
+}
