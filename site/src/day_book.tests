@@ -2,6 +2,7 @@ import shading { vec2 }
 import ./mumbai { District }
 import ./network { Network }
 import ./report { Report }
+import ./trial { Trial }
 import ./world { World }
 
 // The city, with the user's map and the monsoon's switch, as the page keeps them.
@@ -113,4 +114,31 @@ test "cutting a link that's under water is a change, and a flood that closes no 
   visit.run_until(4, 13)
   expect visit.entries().map(entry => (entry.had_flood, entry.was_changed))
     == [(false, false), (false, false), (true, true), (false, false)]
+}
+
+test "a cut that's undone in the night leaves no trace on the next morning" {
+  set_time_limit(2m)
+  var visit = Visit()
+  visit.cut(:dadar, :kurla)
+  visit.run_until(2, 3)
+  expect visit.world.traffic.census().at_home == 100_000
+  visit.reset()
+  visit.run_until(2, 14)
+  entry = visit.entries()[0]
+  expect counts(entry.tally) == (100_000, 0, 0) and times(entry.tally) == (958, "12:39 pm")
+  expect entry.tally == Trial.of(visit.plan).tally and not entry.was_changed
+}
+
+test "the first whole morning on a better map is as its trial says" {
+  set_time_limit(2m)
+  var visit = Visit()
+  for to in [District.goregaon, District.bhandup, District.churchgate, District.fort] {
+    visit.change((edit plan) => plan.draw_link(Int(District.dadar), Int(to)))
+  }
+
+  visit.run_until(2, 14)
+  entry = visit.entries()[0]
+  expect counts(entry.tally) == (100_000, 0, 0) and times(entry.tally) == (944, "12:22 pm")
+  expect entry.tally == Trial.of(visit.plan).tally
+  expect visit.entries().map(it => (it.day, it.was_changed)) == [(2, false), (1, true)]
 }

@@ -194,6 +194,10 @@ pub fn Traffic.step(edit self) {
   if time == clock.lunches_packed {
     @score = Score {}
     @morning = Morning(@which_are_home())
+
+    // With every tin home, the bays forget yesterday, so the morning depends on the map alone. A
+    // bay that a change of the map emptied would otherwise send its first carrier early.
+    if @morning.tally.missed == 0 { @departures.fill(Departures {}) }
   }
 }
 

@@ -132,3 +132,64 @@ test "on any map, the loads and the longest queue are what following each tin fi
   expect Map.of(trial.loads, it => ((it.from, it.to), it.lunches)) == counted
   expect trial.longest_queue.map(queue => (-queue.tins, queue.at, queue.to)) == queues.keys().min()
 }
+
+fn run_to_next(edit traffic: Traffic, time: Int) {
+  traffic.step()
+  while clock.time_of_day(traffic.tick) != time { traffic.step() }
+}
+
+// Runs the next morning. If none is missed, it has to be the trial's, and this returns true.
+fn checks_next_morning(edit traffic: Traffic) -> Bool {
+  run_to_next(edit traffic, clock.at(8, 20))
+  if traffic.morning.tally.missed > 0 { return false }
+
+  var longest_queue: Queue? = none
+  while clock.time_of_day(traffic.tick) < clock.at(13, 0) {
+    traffic.step()
+    watch_queues(traffic, edit longest_queue)
+  }
+
+  trial = Trial(traffic.network, traffic.lids.lunches)
+  expect (traffic.morning.tally, longest_queue) == (trial.tally, trial.longest_queue)
+  expect traffic.longest_code() == trial.longest_code
+  true
+}
+
+fn change(edit traffic: Traffic, make_change: fn(edit Network)) {
+  var map = traffic.network
+  make_change(edit map)
+  traffic.change_network(map)
+}
+
+test "whatever happened before, a morning with none missed is the trial's" (
+  steps: List<(u8, Meddling)>,
+) {
+  set_time_limit(120s)
+  var traffic = village.traffic()
+  for (minutes, meddling) in steps {
+    for _ in 0..clock.at(0, minutes) { traffic.step() }
+    change(edit traffic, (edit map) => meddling.apply(edit map))
+  }
+
+  _ = checks_next_morning(edit traffic)
+  change(edit traffic, (edit map) => { map = village.traffic().network })
+  _ = checks_next_morning(edit traffic)
+  expect checks_next_morning(edit traffic)
+}
+
+test "in the whole city, the morning after a day with a link cut is the trial's" {
+  set_time_limit(5m)
+  built = city.build()
+  var traffic = Traffic(built.network, built.lunches)
+  for (hour, from, to) in [
+    (9, District.dadar, District.kurla),
+    (10, District.dadar, District.byculla),
+    (15, District.kurla, District.saki_naka),
+  ] {
+    run_to_next(edit traffic, clock.at(hour, 20))
+    change(edit traffic, (edit map) => map.cut_link(Int(from), Int(to)))
+    run_to_next(edit traffic, clock.at(5, 0))
+    change(edit traffic, (edit map) => { map = built.network })
+    expect checks_next_morning(edit traffic)
+  }
+}
