@@ -11,6 +11,8 @@ main {
   --glass: rgb(9 20 31 / 0.88);
   --edge: rgb(244 236 220 / 0.14);
   --alarm: #ff5a4d;
+  --button-row: 3.2em;
+  --above-toolbar: calc(4.2em + var(--button-row));
   color: var(--ink);
   font-size: clamp(11px, 0.95vw, 17px);
   line-height: 1.35;
@@ -63,7 +65,26 @@ main:not(:has(canvas:focus-visible)) :is(.crosshair, .hint.keys) { display: none
 .lid .seat { font-size: 0.9em; opacity: 0.7; }
 .story { display: grid; grid-template-rows: auto 1fr auto; justify-items: start; align-self: stretch; gap: 0.2em; font-size: 0.9em; line-height: 1.25; }
 .story p { margin: 0; color: #a9c0ca; }
-.story button { min-height: 0; height: auto; padding: 0.25em 0.7em; font-size: 0.95em; color: var(--ink); background: none; border: 1px solid var(--edge); }
+.story button, .trial footer button { min-height: 0; height: auto; padding: 0.25em 0.7em; font-size: 0.95em; color: var(--ink); background: none; border: 1px solid var(--edge); }
+
+/* The trial takes the lid's place over the harbor, and the lid goes under the clock. */
+.panels:has(.trial) { display: grid; grid: "trial status" auto "trial lid" 1fr / auto 20.5em; }
+.trial { grid-area: trial; width: 27em; outline: none; }
+.trial ~ .status-panel { grid-area: status; }
+.trial ~ .lid-card { grid-area: lid; width: auto; }
+.trial h2 { margin: 0; font: 600 1.15em/1.2 Georgia, "Liberation Serif", serif; }
+.trial header p { margin: 0; font-size: 0.84em; color: #a9c0ca; }
+.trial .working { color: #ffb52e; }
+.trial table { font-size: 0.86em; font-variant-numeric: tabular-nums; }
+.trial tr { --row-background: transparent; }
+.trial :is(th, td) { height: auto; padding: 0.15em 0.35em; font-size: inherit; line-height: 1.25; vertical-align: top; background: none; }
+.trial small { display: block; font-size: 0.9em; line-height: 1.1; color: #a9c0ca; }
+.trial tbody tr:last-child td { height: 3.6em; border-bottom: none; }
+.trial footer { display: flex; justify-content: space-between; margin-top: 0.2em; font-size: 0.95em; }
+.trial :is(th, td):last-child { padding-left: 0.8em; }
+.verdict { color: #a9c0ca; }
+.verdict.better { color: #6fe38a; font-weight: 600; }
+.verdict.worse { color: #ff8f85; font-weight: 600; }
 
 /* The places' labels. The canvas under them hears the pointer, so labels.stet sets the marks' size. */
 .labels { position: fixed; inset: 0; margin: 0; padding: 0; list-style: none; overflow: hidden; pointer-events: none; }
@@ -82,6 +103,8 @@ main button[aria-pressed="true"] { color: #14121a; background: var(--ink); }
 .toolbar .hint { flex-basis: 100%; margin: 0; text-align: center; pointer-events: none; }
 .hint span { padding: 0.2em 0.7em; border-radius: 1em; color: #c5d6dc; background: var(--glass); }
 
+.toasts { --toasts-inset: auto 0.8em 3.4rem auto; }
+
 .help, .book { width: 48rem; max-width: calc(100vw - 2rem); font-size: 0.92rem; user-select: text; background: #0b1824; }
 .help p { color: #d5e0e5; }
 :is(.help, .book) h2 { outline: none; font-family: Georgia, "Liberation Serif", serif; }
@@ -94,11 +117,30 @@ main button[aria-pressed="true"] { color: #14121a; background: var(--ink); }
 @media (max-width: 820px) {
   .panel.title { padding-block: 0.3em; max-width: calc(100vw - 22.8em); }
   .title h1 { font-size: 1.35em; }
-  .lid-card { position: fixed; inset: auto auto 7.4em 0.8em; }
+  .lid-card { position: fixed; inset: auto auto var(--above-toolbar) 0.8em; }
+  .toolbar .extras button:not([aria-label]) { padding-inline: 0.6em; }
+  .toolbar .extras button:not([aria-label]) svg { display: none; }
   main:not(:has(.book)) .toasts { --toasts-inset: 11em 0.8em auto auto; }
 }
 
+/* A small window has room for the trial or the lid, but not for both. */
+@media (max-width: 820px), (max-height: 560px) {
+  .panels:has(.trial) { display: flex; }
+  .trial { position: fixed; inset: auto auto var(--above-toolbar) 0.8em; }
+  .trial ~ .lid-card { display: none; }
+}
+
+/* Here the toolbar takes two rows. */
+@media (max-width: 600px) {
+  main { --above-toolbar: calc(4.2em + 2 * var(--button-row)); }
+}
+
+/* A finger gets taller buttons. */
+@media (pointer: coarse) {
+  main { --button-row: 4.2em; }
+}
+
 @media (max-width: 560px) {
-  .lid-card { inset: auto 0.8em 10.6em; width: auto; min-height: 0; }
+  .lid-card, .trial { right: 0.8em; width: auto; min-height: 0; }
   .help dl.shortcuts { display: none; }
 }

@@ -14,6 +14,7 @@ import ./page/lid_card { LidCard }
 import ./page/news { MonsoonButton }
 import ./page/pace { PaceButtons }
 import ./page/status { Status }
+import ./page/trial_panel { TrialButton, TrialPanel }
 import ./page/viewpoint
 import ./report { Report }
 import ./world { World }
@@ -98,11 +99,14 @@ view Page() {
     <div class="crosshair"></div>
     if @report is some(report) {
       <Labels places={editor.plan.places} labels={report.labels} camera={viewpoint.camera}/>
-      <div class="panels">
+    }
+    <div class="panels">
+      if trial_panel.is_open { <TrialPanel/> }
+      if @report is some(report) {
         <LidCard story={report.story} paint={report.followed_paint}/>
         <Status report={report}/>
-      </div>
-    }
+      }
+    </div>
     <div class="toolbar">
       <p class="hint keys">
         <span>"Aim with the arrows, and press Enter to click, or to pick up and put down."</span>
@@ -111,8 +115,7 @@ view Page() {
       <ToolButtons on.choose={controls.choose_tool(value)}/>
       <HistoryButtons/>
       <PaceButtons/>
-      <div class="segmented"><BookButton/></div>
-      <div class="segmented"><MonsoonButton/><HelpButton/></div>
+      <div class="segmented extras"><TrialButton/><BookButton/><MonsoonButton/><HelpButton/></div>
     </div>
     <header class="panel title">
       <h1>"Lunch by Its Markings"</h1>

@@ -31,7 +31,7 @@ fn with_place_at(take plan: Network, moved: (Site, Vec2)?) -> Network {
   plan
 }
 
-fn first_plan() -> Network {
+pub fn first_plan() -> Network {
   Network { places: mumbai.places(), links: mumbai.links(), doors: [] }
 }
 

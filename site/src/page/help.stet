@@ -7,9 +7,10 @@ import ./book
 import ./controls
 import ./editor { Tool }
 import ./pace
+import ./trial_panel
 import ./viewpoint
 
-type Action = take_tool(Tool) | undo | redo | pause | ride | read_book | explain
+type Action = take_tool(Tool) | undo | redo | pause | ride | try_map | read_book | explain
 
 const commands: List<Command<Action>> = [
   Command { id: :take_tool(:move), label: "Move places", keys: "m" },
@@ -19,6 +20,7 @@ const commands: List<Command<Action>> = [
   Command { id: :redo, label: "Redo", keys: "mod+shift+z" },
   Command { id: :pause, label: "Pause", keys: "p" },
   Command { id: :ride, label: "Ride along", keys: "r" },
+  Command { id: :try_map, label: "Trial", keys: "t" },
   Command { id: :read_book, label: "Day book", keys: "b" },
   Command { id: :explain, label: "How it works", keys: "?" },
 ]
@@ -40,6 +42,7 @@ pub fn press_key(event: KeyEvent) {
     :redo => editor.go_forward()
     :pause => pace.toggle_pause()
     :ride => viewpoint.toggle_ride()
+    :try_map => trial_panel.toggle()
     :read_book => book.open()
     :explain => @is_explaining = true
   }

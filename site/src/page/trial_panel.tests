@@ -1,0 +1,202 @@
+import shading { Vec2, vec2 }
+import test_tabs { becomes_true, css, open_tab, wait }
+import ../mumbai { District }
+import ../viewer { Viewer, between }
+
+with test_tabs
+
+const on_first_map: List<Text> = [
+  "On time | 100,000 | 100,000 | the same",
+  "Average journey | 95.8 min | 95.8 min | the same",
+  "Last arrival | 12:39 pm | 12:39 pm | the same",
+  "Longest code | 4 | 4 | the same",
+  "Longest queue | 3,132 at Santacruz for Dadar | 3,132 at Santacruz for Dadar | the same",
+]
+
+// The window is large enough for the trial to hide no place.
+fn with_trial_open() -> Viewer {
+  viewer = Viewer(1440, 720, draws: false)
+  viewer.tab.click("Trial")
+  viewer
+}
+
+fn is_working(viewer: Viewer) -> Bool { viewer.tab.is_visible("Working it out…") }
+
+fn settled_rows(viewer: Viewer) -> List<Text> {
+  expect becomes_true(2s, () => not is_working(viewer))
+  viewer.rows(".trial")
+}
+
+fn link_dadar_to(viewer: Viewer, place: District) {
+  viewer.tab.click("Link")
+  viewer.drag(District.dadar.center(), place.center())
+}
+
+test "the trial gives the first map's figures, and leaves the city as it was" {
+  set_time_limit(30m)
+  viewer = with_trial_open()
+  expect settled_rows(viewer) == on_first_map and viewer.tab.is_visible("First map")
+  expect ["In kitchens", "On the way", "At desks"].map(name => viewer.figure(name))
+    == ["40,150", "59,637", "213"]
+  expect viewer.tab.is_visible("9:20 am") and viewer.book().is_empty()
+}
+
+test "a new link is judged against the first map, and then against one that's kept for this visit" {
+  set_time_limit(30m)
+  viewer = with_trial_open()
+  link_dadar_to(viewer, :sewri)
+  var wanted = on_first_map
+  wanted[1] = "Average journey | 94.1 min | 95.8 min | better"
+  expect settled_rows(viewer) == wanted
+
+  viewer.tab.click("Compare with this map")
+  viewer.tab.click("Undo")
+  wanted[1] = "Average journey | 95.8 min | 94.1 min | worse"
+  expect settled_rows(viewer) == wanted and not viewer.tab.is_visible("First map")
+
+  viewer.tab.click("Close the trial")
+  viewer.tab.click("Trial")
+  expect settled_rows(viewer) == wanted and viewer.tab.is_visible("Kept map")
+
+  viewer.reload()
+  viewer.tab.click("Trial")
+  expect settled_rows(viewer) == on_first_map
+}
+
+test "four links from Dadar are better by four figures" {
+  set_time_limit(30m)
+  viewer = with_trial_open()
+  for place in [District.goregaon, District.bhandup, District.churchgate, District.fort] {
+    link_dadar_to(viewer, place)
+  }
+
+  expect settled_rows(viewer) == [
+    "On time | 100,000 | 100,000 | the same",
+    "Average journey | 94.4 min | 95.8 min | better",
+    "Last arrival | 12:22 pm | 12:39 pm | better",
+    "Longest code | 3 | 4 | better",
+    "Longest queue | 2,100 at Goregaon for Dadar | 3,132 at Santacruz for Dadar | better",
+  ]
+}
+
+test "with fewer on time nothing else is judged, and the trial follows another tab and Reset" {
+  set_time_limit(30m)
+  viewer = with_trial_open()
+  viewer.tab.click("Cut")
+  viewer.tap(between(:dadar, :byculla, 0.5))
+  expect settled_rows(viewer) == [
+    "On time | 86,767 | 100,000 | worse",
+    "Average journey | 119.4 min | 95.8 min | not judged",
+    "Last arrival | 12:59 pm | 12:39 pm | not judged",
+    "Longest code | 5 | 4 | not judged",
+    "Longest queue | 16,568 at Dadar for Mahalaxmi | 3,132 at Santacruz for Dadar | not judged",
+  ]
+
+  viewer.tab.store(:local, "map", `{"pins":[],"lines":[]}`)
+  _ = settled_rows(viewer)
+  expect viewer.tab.texts(css(".trial td:nth-child(2)")) == ["0", "–", "–", "1", "–"]
+
+  viewer.tab.click("Reset the map")
+  viewer.tap(between(:fort, :ballard, 0.5))
+  expect settled_rows(viewer)[..2]
+    == ["On time | 92,400 | 100,000 | worse", "Average journey | 94.8 min | 95.8 min | not judged"]
+}
+
+test "until it has caught up the trial says so, and shows no figure from an earlier map" {
+  set_time_limit(30m)
+  viewer = with_trial_open()
+  link_dadar_to(viewer, :sewri)
+  _ = settled_rows(viewer)
+
+  // The second cut comes while the first one's trial is running.
+  viewer.tab.click("Cut")
+  for cut in [between(:dadar, :byculla, 0.5), between(:dadar, :mahalaxmi, 0.5)] {
+    viewer.point_at(cut)
+    viewer.tab.pointer_down()
+    viewer.tab.pointer_up()
+    wait(settling_time + 5ms)
+    expect is_working(viewer) and viewer.tab.is_disabled("Compare with this map")
+    expect viewer.tab.texts(css(".trial td:nth-child(2)")).all(cell => cell == "…")
+    expect viewer.tab.count(css(".verdict")) == 0
+  }
+
+  var plan = editor.first_plan()
+  plan.draw_link(Int(District.dadar), Int(District.sewri))
+  plan.cut_link(Int(District.dadar), Int(District.byculla))
+  plan.cut_link(Int(District.dadar), Int(District.mahalaxmi))
+  right = Figure.on_time.shown(Trial.of(plan))
+  on_time = css(".trial tr:first-child td:nth-child(2)")
+  always(
+    () => viewer.tab.texts(on_time) == [if is_working(viewer) { "…" } else { right[..] }],
+    () => wait(1s),
+  )
+  expect not is_working(viewer)
+}
+
+test "the trial is the same in a flood, and the city runs on while it's open" {
+  set_time_limit(30m)
+  viewer = Viewer(draws: false)
+  viewer.run_to(2, 10, 0)
+  expect viewer.has_news("cloudburst")
+  viewer.tab.click("Normal")
+  viewer.tab.click("Trial")
+  before = viewer.tab.texts(css(".clock"))
+  wait(1s)
+  expect settled_rows(viewer) == on_first_map and viewer.tab.texts(css(".clock")) != before
+
+  viewer.run_to(2, 13, 5)
+  expect viewer.book().map(row => row.ends_with(" | Yes | No")) == [true, false]
+}
+
+test "the keys open the trial, reach its buttons, and close it" {
+  set_time_limit(30m)
+  tab = open_tab("/")
+  tab.press_in("Trial", "enter")
+  wait(1s)
+
+  // The table is the first stop.
+  tab.press("tab")
+  tab.press("tab")
+  expect tab.is_focused("Compare with this map")
+  tab.press("enter")
+  expect tab.is_visible("Kept map")
+  tab.press("escape")
+  expect tab.count(css(".trial")) == 0 and tab.is_focused("Trial")
+
+  for count in [1, 0] {
+    tab.press("t")
+    expect tab.count(css(".trial")) == count
+  }
+}
+
+fn swipe(viewer: Viewer, from: Vec2, to: Vec2) {
+  viewer.tab.finger_down(css("canvas"), F64(from.x), F64(from.y))
+  viewer.tab.finger_move(css("canvas"), F64(to.x), F64(to.y))
+  viewer.tab.finger_up()
+  wait(100ms)
+}
+
+test "on a phone the trial and the book fit, and a finger can edit with the trial open" {
+  set_time_limit(30m)
+  (width, height) = each((390, 800), (360, 640), (667, 375))
+  viewer = Viewer(width, height, draws: false, has_touch: true)
+  tab = viewer.tab
+  tab.tap("Trial")
+  tab.tap("Link")
+  swipe(viewer, viewer.camera.window / 2 - vec2(0, 40), viewer.camera.window / 2 - vec2(0, 70))
+  swipe(viewer, viewer.pixel_of(:dadar), viewer.pixel_of(:sewri))
+  expect settled_rows(viewer)[1] == "Average journey | 94.1 min | 95.8 min | better"
+
+  boxes = [".title", ".status-panel", ".trial", ".toolbar"].map(part => tab.bounding_box(css(part)))
+  for index, box in boxes {
+    expect box.x >= 0 and box.x + box.width <= F64(width) and box.y >= 0
+    expect boxes[..index].all(other => not other.overlaps(box))
+  }
+
+  table = tab.bounding_box(css(".trial table"))
+  expect table.x + table.width <= boxes[2].x + boxes[2].width
+
+  tab.tap("Day book")
+  book = tab.bounding_box(css(".book"))
+  expect book.x >= 0 and book.x + book.width <= F64(width)
+}
