@@ -87,13 +87,15 @@ main:not(:has(canvas:focus-visible)) :is(.crosshair, .hint.keys) { display: none
 .verdict.worse { color: #ff8f85; font-weight: 600; }
 
 /* The places' labels. The canvas under them hears the pointer, so labels.stet sets the marks' size. */
-.labels { position: fixed; inset: 0; margin: 0; padding: 0; list-style: none; overflow: hidden; pointer-events: none; }
-.labels li { position: absolute; margin: 0; }
+.labels, .link-loads { position: fixed; inset: 0; margin: 0; padding: 0; list-style: none; overflow: hidden; pointer-events: none; }
+.labels li, .link-loads li { position: absolute; margin: 0; }
 .labels li > * { position: absolute; translate: -50% -50%; white-space: nowrap; }
 .mark { display: grid; place-items: center; width: var(--mark-width); height: var(--mark-width); border-radius: 50%; color: #14121a; font-size: calc(var(--mark-width) / 1.45); font-weight: 700; line-height: 1; box-shadow: 0 0 0 var(--rim) #14121a; }
 .labels .name { top: 1.75em; padding: 0 0.35em; border-radius: 0.4em; font-size: 0.8em; background: rgb(16 14 20 / 0.68); }
 .labels.crowded .name { display: none; }
 .labels .waiting { top: -2em; padding: 0.1em 0.5em; border-radius: 1em; font-size: 0.85em; font-weight: 600; color: #1c0604; background: var(--alarm); }
+.threads { position: fixed; inset: 0; width: 100%; height: 100%; fill: #ffe9a8; stroke: #ffe9a8; pointer-events: none; }
+.link-loads li { top: 0; left: 0; border-radius: 0.7em; font-size: 0.8em; font-weight: 600; text-align: center; white-space: nowrap; color: #14121a; background: #ffe9a8; }
 
 /* The toolbar */
 .toolbar { position: fixed; inset: auto 0.5em 0.7em; display: flex; flex-wrap: wrap; gap: 0.4em 0.7em; justify-content: center; align-items: center; pointer-events: none; }

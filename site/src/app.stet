@@ -9,7 +9,7 @@ import ./page/book { Book, BookButton }
 import ./page/controls
 import ./page/editor { HistoryButtons, ToolButtons }
 import ./page/help { Help, HelpButton }
-import ./page/labels { Labels }
+import ./page/labels { Labels, LinkLoads }
 import ./page/lid_card { LidCard }
 import ./page/news { MonsoonButton }
 import ./page/pace { PaceButtons }
@@ -98,6 +98,9 @@ view Page() {
     ></canvas>
     <div class="crosshair"></div>
     if @report is some(report) {
+      if trial_panel.is_open and trial_panel.current is some(trial) {
+        <LinkLoads loads={trial.loads} places={editor.plan.places} camera={viewpoint.camera}/>
+      }
       <Labels places={editor.plan.places} labels={report.labels} camera={viewpoint.camera}/>
     }
     <div class="panels">

@@ -1,5 +1,6 @@
 import shading { Vec2, vec2 }
-import test_tabs { becomes_true, css, open_tab, wait }
+import test_tabs { BoundingBox, becomes_true, css, open_tab, wait }
+import ../geometry
 import ../mumbai { District }
 import ../viewer { Viewer, between }
 
@@ -27,6 +28,18 @@ fn settled_rows(viewer: Viewer) -> List<Text> {
   viewer.rows(".trial")
 }
 
+// The number on a link, or "none".
+fn load(viewer: Viewer, a: District, b: District) -> Text {
+  for text in viewer.tab.texts(css(".link-loads li")) {
+    (link, number) = text.cut(':')
+    if link == "{a.title}–{b.title}" or link == "{b.title}–{a.title}" {
+      return (number else "").trim()
+    }
+  }
+
+  "none"
+}
+
 fn link_dadar_to(viewer: Viewer, place: District) {
   viewer.tab.click("Link")
   viewer.drag(District.dadar.center(), place.center())
@@ -39,6 +52,16 @@ test "the trial gives the first map's figures, and leaves the city as it was" {
   expect ["In kitchens", "On the way", "At desks"].map(name => viewer.figure(name))
     == ["40,150", "59,637", "213"]
   expect viewer.tab.is_visible("9:20 am") and viewer.book().is_empty()
+
+  expect [
+    load(viewer, :dadar, :kurla),
+    load(viewer, :dadar, :santacruz),
+    load(viewer, :fort, :ballard),
+  ] == ["40,292", "39,100", "7,600"]
+  expect load(viewer, :fort, :churchgate) == "none"
+    and viewer.tab.count(css(".link-loads li")) == 33
+  viewer.tab.click("Trial")
+  expect viewer.tab.count(css(".link-loads li")) == 0
 }
 
 test "a new link is judged against the first map, and then against one that's kept for this visit" {
@@ -48,6 +71,11 @@ test "a new link is judged against the first map, and then against one that's ke
   var wanted = on_first_map
   wanted[1] = "Average journey | 94.1 min | 95.8 min | better"
   expect settled_rows(viewer) == wanted
+  expect [
+    load(viewer, :dadar, :sewri),
+    load(viewer, :dadar, :byculla),
+    load(viewer, :byculla, :sewri),
+  ] == ["8,000", "29,200", "none"]
 
   viewer.tab.click("Compare with this map")
   viewer.tab.click("Undo")
@@ -92,14 +120,19 @@ test "with fewer on time nothing else is judged, and the trial follows another t
     "Longest queue | 16,568 at Dadar for Mahalaxmi | 3,132 at Santacruz for Dadar | not judged",
   ]
 
+  expect load(viewer, :dadar, :mahalaxmi) == "70,506"
+    and load(viewer, :fort, :churchgate) == "37,200"
+
   viewer.tab.store(:local, "map", `{"pins":[],"lines":[]}`)
   _ = settled_rows(viewer)
   expect viewer.tab.texts(css(".trial td:nth-child(2)")) == ["0", "–", "–", "1", "–"]
+  expect viewer.tab.count(css(".link-loads li")) == 0
 
   viewer.tab.click("Reset the map")
   viewer.tap(between(:fort, :ballard, 0.5))
   expect settled_rows(viewer)[..2]
     == ["On time | 92,400 | 100,000 | worse", "Average journey | 94.8 min | 95.8 min | not judged"]
+  expect load(viewer, :byculla, :fort) == "6,800"
 }
 
 test "until it has caught up the trial says so, and shows no figure from an earlier map" {
@@ -117,7 +150,7 @@ test "until it has caught up the trial says so, and shows no figure from an earl
     wait(settling_time + 5ms)
     expect is_working(viewer) and viewer.tab.is_disabled("Compare with this map")
     expect viewer.tab.texts(css(".trial td:nth-child(2)")).all(cell => cell == "…")
-    expect viewer.tab.count(css(".verdict")) == 0
+    expect viewer.tab.count(css(".verdict, .link-loads li")) == 0
   }
 
   var plan = editor.first_plan()
@@ -199,4 +232,57 @@ test "on a phone the trial and the book fit, and a finger can edit with the tria
   tab.tap("Day book")
   book = tab.bounding_box(css(".book"))
   expect book.x >= 0 and book.x + book.width <= F64(width)
+}
+
+fn boxes_of(viewer: Viewer, list: Str, part: Str) -> List<BoundingBox> {
+  List.filled_by(viewer.tab.count(css("{list} li {part}")), row => {
+    viewer.tab.bounding_box(css("{list} li:nth-child({row + 1}) {part}"))
+  })
+}
+
+fn is_near(a: Vec2, b: Vec2) -> Bool { (a - b).length() < 1 }
+
+// Each number has to be on its own link, or have a thread from the middle of it.
+fn check_numbers(viewer: Viewer, trial: Trial) {
+  threads = List.filled_by(viewer.tab.count(css(".threads path")), index => {
+    path = viewer.tab.attribute(css(".threads path:nth-of-type({index + 1})"), "d") else ""
+    [a, b, c, d] =
+      path.split(' ').list().filter_map(word => word.to_float()) else panic("it's a line")
+    (vec2(F32(a), F32(b)), vec2(F32(c), F32(d)))
+  })
+
+  has_names = viewer.tab.is_visible(css(".labels li:first-child .name"))
+  var taken = boxes_of(viewer, ".labels", ".mark")
+  if has_names { taken.append(boxes_of(viewer, ".labels", ".name")) }
+  for index, box in boxes_of(viewer, ".link-loads", "") {
+    expect not taken.any(other => other.overlaps(box))
+    taken.push(box)
+
+    link = trial.loads[index]
+    (from, to) = (viewer.pixel_of(District.all[link.from]), viewer.pixel_of(District.all[link.to]))
+    middle = vec2(F32(box.x + box.width / 2), F32(box.y + box.height / 2))
+    expect geometry.to_segment(middle, from, to) <= F32(box.height / 2) + 0.1
+      or threads.any(thread => is_near(thread.0, from.mix(to, 0.5)) and is_near(thread.1, middle))
+  }
+
+  expect taken.size == 33 + (if has_names { 68 } else { 34 })
+}
+
+test "on the first map, each number is by its link, and covers no mark, name or other number" {
+  set_time_limit(30m)
+  (viewer, trial) = (with_trial_open(), Trial.of(editor.first_plan()))
+  _ = settled_rows(viewer)
+  for (width, height) in [
+    (1440, 720), (1920, 1080), (1024, 768), (880, 480), (844, 390), (390, 800),
+  ] {
+    viewer.tab.resize(width, height)
+    wait(200ms)
+    check_numbers(viewer, trial)
+    expect viewer.tab.count(css(".threads path")) <= 3
+  }
+
+  // With the whole map on a phone, most links are shorter than their numbers.
+  viewer.tab.press("0")
+  wait(200ms)
+  check_numbers(viewer, trial)
 }
