@@ -109,7 +109,7 @@ main button[aria-pressed="true"] { color: #14121a; background: var(--ink); }
 
 .help, .book { width: 48rem; max-width: calc(100vw - 2rem); font-size: 0.92rem; user-select: text; background: #0b1824; }
 .help p { color: #d5e0e5; }
-:is(.help, .book) h2 { outline: none; font-family: Georgia, "Liberation Serif", serif; }
+:is(.help, .book) :is(h2, h3) { outline: none; font-family: Georgia, "Liberation Serif", serif; }
 .book header { display: flex; align-items: center; justify-content: space-between; gap: 1em; }
 .book h2 { margin: 0; }
 .book tr { --row-background: #0b1824; }

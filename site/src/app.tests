@@ -417,6 +417,8 @@ test "the keys choose tools, pause, and explain the marks" {
   expect tab.attribute("Pause", "aria-pressed") == "true"
   tab.press("?")
   expect tab.is_visible("How a few marks replace an address")
+  expect tab.has_text(css(".help"), "The day book lists")
+    and tab.has_text(css(".help"), "The trial runs")
   tab.click("Close")
   expect not tab.is_visible("How a few marks replace an address")
 }

@@ -76,6 +76,17 @@ pub view Help() {
         "Change the map, and every lid is repainted. Can you shorten the longest code, and still get every lunch there by one o'clock? "
         "Zoom all the way in to read the lids."
       </p>
+      <h3>"Did my change help?"</h3>
+      <p>
+        "A lunch is on time if it's on its desk by one o'clock, late if it isn't, and missed if its tin wasn't home at 8:20. "
+        "The day book lists the last 14 mornings, with the average journey from kitchen to office and the last arrival, which cover only the lunches on time."
+      </p>
+      <p>
+        "The trial runs a whole morning on your map, with every tin home and no flood, and follows your changes. "
+        "The longest queue is the most tins that wait at once for one link, and the number on a link is how many lunches take it. "
+        "Each figure stands beside the first map's, until you press “Compare with this map”. "
+        "Leaving lunches out flatters the other four, so they're judged only if both maps have as many on time."
+      </p>
       <p>
         "The arrow keys move the map, and + and - zoom. Tab to the map, and Enter clicks on whatever is in the middle."
       </p>
