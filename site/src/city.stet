@@ -30,6 +30,8 @@ pub data City {
 data Survey { network: Network, coast: List<Vec2> }
 
 pub fn build() -> City {
+  claim result.lunches.size == tin_count
+
   var network = Network { places: mumbai.places(), links: mumbai.links(), doors: [] }
   survey = Survey { network, coast: mumbai.coast() }
   blocks = District.all.flat_map(district => survey.grid_of(district))

@@ -40,6 +40,14 @@ fn Figure.amount(self, trial: Trial) -> Int {
 }
 
 pub fn Figure.judge(self, mine: Trial, other: Trial) -> Verdict {
+  spec my_lunches = mine.tally.on_time
+  spec other_lunches = other.tally.on_time
+  claim (result == :not_judged) == (self != :on_time and my_lunches != other_lunches)
+
+  // A map that has fewer on time is never called better, by any figure.
+  claim if result == :better { my_lunches >= other_lunches }
+  claim if result == :worse { my_lunches <= other_lunches }
+
   // Leaving lunches out flatters the other figures.
   if self != :on_time and mine.tally.on_time != other.tally.on_time { return :not_judged }
 

@@ -1,4 +1,5 @@
 // The record of the last mornings.
+import ./city { tin_count }
 import ./clock
 import ./morning { Tally }
 
@@ -14,6 +15,7 @@ pub type DayBook {
   had_flood: Bool = false,
   was_changed: Bool = false,
 }
+  claim every entry in @entries { entry.tally.accounts_for(tin_count) }
 
 pub fn DayBook.new() -> DayBook { DayBook {} }
 
@@ -25,6 +27,12 @@ pub fn DayBook.note(edit self, tick: Int, is_flooded: Bool, is_changed: Bool) {
 }
 
 pub fn DayBook.add(edit self, day: Int, tally: Tally) {
+  proved require tally.accounts_for(tin_count)
+
+  // The older entries stay as they were, until they're more than 14 mornings back.
+  claim @entries.first() is some(entry) and entry.day == day and entry.tally == tally
+  claim @entries[1..] == (old @entries)[..min(old @entries.size, 13)]
+
   @entries.insert(0, Entry { day, tally, had_flood: @had_flood, was_changed: @was_changed })
   @entries.truncate(mornings_kept)
   (@had_flood, @was_changed) = (false, false)

@@ -52,6 +52,7 @@ pub type Traffic {
   claim @yards.hierarchy.nodes.size == @network.site_count()
     and planner.hangs_from_places(@yards.hierarchy, @network)
   claim @lids.lunches.size == @ledger.spots.size and @doorsteps.size == @network.doors.size
+  claim @morning.lunch_count() == @ledger.spots.size
   // A crate that has left its bay is on just one carrier, which is going where the crate is bound.
   claim every trip in @trips {
     every crate in trip.crates { @yards.post_outside(crate) == :bound(trip.to) }
@@ -80,6 +81,8 @@ pub type Traffic {
 
 // It starts on the first morning, with every tin in its kitchen.
 pub fn Traffic.new(take network: Network, take lunches: List<Lunch>) -> Traffic {
+  claim result.lids.lunches == old lunches
+
   var ledger = Ledger(lunches.size, 1), doorsteps = List<Doorstep>()
   for site in network.places.size..network.site_count() {
     invariant doorsteps.size == site - network.places.size
@@ -182,6 +185,11 @@ pub fn Traffic.step(edit self) {
   }
 
   claim identical(@yards.hierarchy, old @yards.hierarchy)
+
+  // At one o'clock, every lunch is on time, late or missed.
+  claim if clock.time_of_day(@tick) == clock.lunchtime {
+    @morning.tally.accounts_for(@lids.lunches.size)
+  }
 
   @visit_doors()
   @send_carriers()

@@ -33,6 +33,7 @@ pub type World {
   planned_links: List<Link>,
   part_tick: F32 = 0,
 }
+  claim @traffic.lids.lunches.size == city.tin_count
 
 pub fn World.new() -> World {
   built = city.build()
@@ -64,6 +65,8 @@ pub fn World.adopt(edit self, plan: Network, has_monsoon: Bool = true) {
   claim every door in @traffic.network.places.size..@traffic.network.site_count() {
     @paints.get(door) == (old @paints).get(door)
   }
+
+  claim @book.entries == old @book.entries
 
   flood = if has_monsoon { monsoon.flood_at(@traffic.tick) } else { none }
   @flood = flood

@@ -60,7 +60,8 @@ pub view Badge(paint: u32, children: view()) {
   </span>
 }
 
-// The room that a label's text takes in a wide font, without a name's padding. A name and a load are both set at 0.8em.
+// The room that a label's text takes in a wide font, without a name's padding. A name and a load
+// are both set at 0.8em.
 fn text_size(text: Str, camera: Camera) -> Vec2 {
   vec2(F32(text.size) * 0.6 + 0.25, 1.35) * font_size(camera) * 0.8
 }
@@ -74,10 +75,7 @@ fn patches_for(loads: [LinkLoad], places: [Place], camera: Camera) -> List<Patch
   if camera.scale() >= least_named_scale {
     for site, place in places {
       center = pixels[site] + vec2(0, font_size(camera) * 1.4)
-      taken.push(Patch {
-        center,
-        size: text_size(place.name, camera) + vec2(font_size(camera), 1),
-      })
+      taken.push(Patch { center, size: text_size(place.name, camera) + vec2(font_size(camera), 1) })
     }
   }
 
@@ -98,7 +96,10 @@ pub view LinkLoads(loads: [LinkLoad], places: [Place], camera: Camera) {
   // A number that has no room on its link is tied to it by a thread.
   <svg class="threads" aria-hidden="true">
     for index, patch in @patches key index {
-      (from, to) = (camera.to_window(places[loads[index].from].at), camera.to_window(places[loads[index].to].at))
+      (from, to) = (
+        camera.to_window(places[loads[index].from].at),
+        camera.to_window(places[loads[index].to].at),
+      )
       (middle, center) = (from.mix(to, 0.5), origin + patch.center)
       if geometry.to_segment(center, from, to) > patch.size.y / 2 {
         <path d="M {middle.x} {middle.y} L {center.x} {center.y}"/>
