@@ -113,6 +113,7 @@ main button[aria-pressed="true"] { color: #14121a; background: var(--ink); }
 .book header { display: flex; align-items: center; justify-content: space-between; gap: 1em; }
 .book h2 { margin: 0; }
 .book tr { --row-background: #0b1824; }
+.book td { height: auto; padding-block: 0.3em; }
 .help dl.shortcuts { display: grid; grid-template-columns: repeat(3, 1fr); column-gap: 2em; font-size: 0.9em; }
 
 /* A narrow window has no harbor to put the panels in, so they go above and below the map. */

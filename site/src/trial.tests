@@ -5,7 +5,7 @@ import ./mumbai { District }
 import ./network { Door, Link, Place }
 import ./village { Meddling }
 
-pub fn trial_after(make_change: fn(edit Network)) -> Trial {
+fn trial_after(make_change: fn(edit Network)) -> Trial {
   var plan = Network { places: mumbai.places(), links: mumbai.links(), doors: [] }
   make_change(edit plan)
   Trial.of(plan)

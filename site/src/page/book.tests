@@ -63,3 +63,7 @@ test "the keys open and close the book, which says that it has no days yet" {
   tab.press_in("Close", "enter")
   expect not tab.is_visible(empty) and tab.is_focused("Day book")
 }
+
+test "a full book fits on the table's first page, which is the only one shown" {
+  expect data_table.Query {}.page_size >= 14
+}
