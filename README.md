@@ -9,6 +9,7 @@ A hundred thousand lunch tins cross a sketch of Mumbai by bicycle, handcart and 
 - **Click a tin** to see its lid, its route, and the one mark that the next sorter will read. **Ride along** keeps the camera on it, until you drag the map or a place.
 - **Zoom in** to watch crates being unpacked, and further to read the lids. A code of about 15 marks or more is too small to read on a drawn lid, and so is a shorter one in a badly jammed yard, but the card shows it.
 - **With a keyboard,** the arrows pan, and + and - zoom. Tab to the map, and Enter clicks on what's in the middle of the window, or picks up a place and puts it down.
+- **Trial** (T) tells how a morning would go on your map, and the **Day book** (B) how the last ones went.
 - Every second day a **cloudburst** closes a link for a while, unless you turn the monsoon off.
 
 ## How the marks work
@@ -32,8 +33,9 @@ The panel shows any missed from 8:20, and any late from one o'clock, until the n
 **The trial** tells how a whole morning would go on your map, with every tin home at 8:20 and no flood. A real morning with none missed, no flood and no change has exactly its figures, whatever happened before. It changes nothing in the running city.
 - The longest queue is the most tins that wait at once at one place for one link. A tie goes by the alphabet, first of the place and then of the link's other end. Tins that are cut off aren't a queue, but one that will be cut off farther on counts while it waits for a link.
 - Each figure stands beside that of the first map, or of the one that you last chose to compare with. It's better, worse or the same by the figures as shown. More on time is better. For the other four, less or earlier is, but they're judged only if both maps have as many on time. No queue is better than any.
-- While it's open, each link shows its load: how many lunches have it on their way to their desks, in either direction, in time or not. A lunch with no way to its desk isn't counted, and a link with no load shows no number. On the first map, no number covers a place's mark or name.
+- While it's open, each link shows its load: how many lunches have it on their way to their desks, in either direction, in time or not. A lunch with no way to its desk isn't counted, and a link with no load shows no number. No number covers a place's mark or name, so one that has no room on its link stands aside, tied to it by a thread.
 - It follows every change of the map. Until it has caught up it says so, and shows no figures or loads for your map.
+- In a small window it takes the place of the tin's card, until it's closed.
 
 The book and the comparison start afresh at each visit.
 
@@ -58,13 +60,21 @@ These are proved of the traffic, for any city, through any ticks and changes of 
 - **No tin is lost or out of sight.** Each is in exactly one crate, heap or building (ledger.stet), which is at just one door, in just one bay or on just one carrier. A crate that's kept for reuse is empty, and the four counts of tins add up to all of them (traffic/counting.stet).
 - **A change of the map gives no tin another desk, and no door another color** (world.stet). That a tin is drawn in the color of its desk's door is only tested.
 
+These are proved of the mornings:
+- **Each row of the day book adds up to 100,000,** and no count is below zero (day_book.stet). A lunch that has been counted as missed or late never becomes on time (morning.stet). Which count a lunch belongs in is only tested.
+- **A new row leaves the 13 before it as they were,** and a change of the map alters none (day_book.stet, world.stet).
+- **A map with fewer on time is never called better,** by any figure, and the other four figures are judged just when both maps have as many on time (comparison.stet).
+
 The proofs stop there. They'd also hold of a city where no carrier ever left, and they say nothing of a call that panics. They end at a tin's door, and don't reach its seat or the picture. So these are only tested:
 - Every tin does get to its desk and back, and one that's cut off goes on once there's a way. This is tested on a village with random changes to its map, and on the whole city with floods and with ruinous maps.
 - On a map that stays the same, every stage of every tin's day is the one that the tree gives, worked out without the marks. That's tested on the city's first map, and on random maps of the village.
 - Places that are linked end up in one tree, and tins travel only by links or on a door's bicycle. On small maps with no loops, no other hub gives shorter codes.
 - Each tin stands at its own seat, on its desk or in its kitchen, and each heap and crate stands in its yard or on its way. The loop that moves the tins on the GPU agrees, when it's run on the CPU.
 - On the first map, no train or handcart hides a waiting tin or another's load, no heap or waiting crate hides another, and no train runs into another. That's looked at every 70 seconds of the city's time, for eight days that have each kind of flood, once whatever was being carried across a yard has come to rest. However much is waiting, it stays in its own wedge.
-- Each tin is in the right one of the four counts, each lunch is rightly counted as on time or late, and a red ring marks each place or door where tins are cut off.
+- Each tin is in the right one of the four counts, and a red ring marks each place or door where tins are cut off.
+- Each lunch is rightly counted as on time, late or missed, with its journey. That's checked at every tick against a watcher at the village's doors, through random changes. The book's rows, floods and changes are tested on the whole city, over 15 days.
+- A real morning with none missed, no flood and no change has exactly the trial's figures. That's tested on the village after random changes, and on the whole city after cuts and new links. The loads and the longest queue are checked by following every tin, on random maps of the village.
+- The trial changes nothing in the running city, since it's given only a copy of the map. It follows each kind of edit, and shows no earlier map's figures meanwhile. Its numbers cover no mark or name of the first map, in six sizes of window.
 - Each tin has the color of its desk's district, and each place that of most of its offices, on random maps and through a flood.
 - Every edit of the map is saved, and each tool does by the keys what it does by the mouse.
 - Where marks overlap, a press takes the place whose mark shows, by the mouse, a finger or Enter.
@@ -73,6 +83,6 @@ The proofs stop there. They'd also hold of a city where no carrier ever left, an
 These are checked as it runs, and a breach is a panic: a link doesn't end at a door, a change of the map keeps the same doors and as many places, the planner attaches each site only once, and a crate that comes to a sorter isn't empty.
 
 ## The code
-It's all in site/src. The rules build up through sorting, hierarchy, routing, planner, ledger, yards and doorsteps to traffic, which runs one tick. yards/ and traffic/ hold further parts of those modules, and yards/terms.stet defines the words that their claims use. mumbai and city lay out the map, sketch is the user's map as it's saved, world runs the clock, and layout says where each crate and heap stands, with plots for the yards and loads for the carriers. draw/ has the shaders, and page/ has the controls. The CPU decides which holder each tin is in, and the GPU carries it there.
+It's all in site/src. The rules build up through sorting, hierarchy, routing, planner, ledger, yards, doorsteps and morning to traffic, which runs one tick. yards/ and traffic/ hold further parts of those modules, and yards/terms.stet defines the words that their claims use. mumbai and city lay out the map, sketch is the user's map as it's saved, world runs the clock, and layout says where each crate and heap stands, with plots for the yards and loads for the carriers. day_book keeps the mornings, trial runs one in a worker, comparison judges it, and tags finds room for its numbers. draw/ has the shaders, and page/ has the controls. The CPU decides which holder each tin is in, and the GPU carries it there.
 
-The page uses Stet's look, icons, dialog, toasts, tooltips and shortcuts, with storage, extra/gestures and extra/undo. It leaves extra/zoomable, which enlarges markup, because the canvas has to be drawn afresh at each scale. It leaves extra/tree_view because the map itself shows the hierarchy, and extra/data_table because the eight figures aren't rows to sort.
+The page uses Stet's look, icons, dialog, toasts, tooltips and shortcuts, with storage, worker, extra/data_table, extra/gestures and extra/undo. It leaves extra/zoomable, which enlarges markup, because the canvas has to be drawn afresh at each scale. It leaves extra/tree_view because the map itself shows the hierarchy. The trial isn't a dialog, since that would stop you editing, and the clock's eight figures are a list and not a table.
