@@ -6,6 +6,7 @@ A hundred thousand lunch tins cross a sketch of Mumbai by bicycle, handcart and 
 
 - **Move** a sorting place, **link** two, or **cut** a link. The hierarchy is rebuilt as you go, and every lid is repainted. Undo takes a change back. Your map is saved in the browser, and is the same in every tab, until you reset it. The clock and Undo start afresh at each visit.
   A press on a round mark takes the place whose mark shows there. Elsewhere it takes the nearest place within 20 pixels.
+- **Mark** (K) gives a sorting place a letter of your own, so that you can learn to read the lids.
 - **Click a tin** to see its lid, its route, and the one mark that the next sorter will read. **Ride along** keeps the camera on it, until you drag the map or a place.
 - **Zoom in** to watch crates being unpacked, and further to read the lids. A code of about 15 marks or more is too small to read on a drawn lid, and so is a shorter one in a badly jammed yard, but the card shows it.
 - **With a keyboard,** the arrows pan, and + and - zoom. Tab to the map, and Enter clicks on what's in the middle of the window, or picks up a place and puts it down.
@@ -19,6 +20,17 @@ The hub is the place whose tree of quickest ways gives the lids the shortest cod
 
 - An empty goes home by the map as it is then, since a sorter reads only the lid. It retraces its way out if the map hasn't changed.
 - A carrier that has set off finishes its trip, even over a link that's since been cut or flooded.
+
+## Your own letters
+With Mark, click a place, type a letter from A to Z, and confirm it. A small letter becomes a capital, and spaces around it are ignored. Anything else is refused, with the reason. An empty box takes your letter away, and cancelling changes nothing.
+
+Your letter is that place's mark at once, on the map, on both sides of the lids and on the card, and it stays through changes of the map and floods. A place at the top of a tree keeps its crown, and shows its letter whenever it's lower down. A letter only changes how a mark is written, so it alters no journey and no figure, and the day book doesn't count it as a change.
+
+No two places in a tier may share a mark, or a sorter couldn't tell them apart. So:
+- **A letter that you've given to one place is refused for another,** even in another tier, since a new link or a flood could bring them into the same one. So at most 26 places have letters.
+- **If the program had chosen that letter for another place in the same tier, that place gets a spare mark,** for as long as the two share a tier. Every other place keeps the mark that it would have had.
+
+Giving or taking away a letter is one step for Undo. Letters are saved with the map, and Reset takes them all away.
 
 ## A morning
 A morning runs from 8:20 to one o'clock, and leaves each lunch as one of these:
