@@ -3,6 +3,7 @@
 import json { Json }
 import shading { vec2 }
 import ./camera
+import ./letters { Letter, Letters }
 import ./mumbai { District }
 import ./network { Link, Network }
 
@@ -12,10 +13,12 @@ pub data Pin is Json { place: District, x: Coordinate, y: Coordinate }
 
 pub data Line is Json { from: District, to: District, is_drawn: Bool }
 
-// A place that has no pin is where it began.
-pub data Sketch is Json { pins: List<Pin>, lines: List<Line> }
+pub data Initial is Json { place: District, letter: Letter }
 
-pub fn Sketch.of(plan: Network) -> Sketch {
+// A place that has no pin is where it began.
+pub data Sketch is Json { pins: List<Pin>, lines: List<Line>, initials: List<Initial> = [] }
+
+pub fn Sketch.of(plan: Network, letters: Letters = Letters()) -> Sketch {
   Sketch {
     pins: District.all.map(place => {
       at = plan.position(Int(place))
@@ -26,6 +29,8 @@ pub fn Sketch.of(plan: Network) -> Sketch {
       to: District.all[link.to],
       is_drawn: link.is_drawn,
     }),
+    initials: District.all.filter_map(place => letters.at(Int(place))
+      .map(letter => Initial { place, letter })),
   }
 }
 
@@ -39,4 +44,14 @@ pub fn Sketch.plan(self) -> Network {
   links =
     @lines.map(line => Link { from: Int(line.from), to: Int(line.to), is_drawn: line.is_drawn })
   Network { places, links, doors: [] }
+}
+
+// The page never saves a letter twice. If it's been written twice by hand, the first place has it.
+pub fn Sketch.letters(self) -> Letters {
+  var given = Letters()
+  for initial in @initials {
+    given.give(Int(initial.place), initial.letter) catch _ { continue }
+  }
+
+  given
 }

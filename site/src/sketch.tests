@@ -20,3 +20,34 @@ test "a sketch whose place isn't at a number can't be read" {
   expect json.try_decode<Sketch>(`{"pins":[{"place":"dadar","x":1,"y":2}],"lines":[]}`) is not none
   expect json.try_decode<Sketch>(`{"pins":[{"place":"dadar","x":"NaN","y":2}],"lines":[]}`) is none
 }
+
+test "letters are saved and read back exactly" (gifts: List<(District, u8)>) {
+  var given = Letters()
+  for (place, number) in gifts {
+    given.give(Int(place), Letter.of(Char(65 + number % 27))) catch _ { continue }
+  }
+
+  plan = Network { places: mumbai.places(), links: mumbai.links(), doors: [] }
+  saved = json.decode<Sketch>(json.encode(Sketch.of(plan, letters: given)))
+  expect saved.letters() == given and saved.plan() == plan
+}
+
+test "a map that was saved before there were letters still loads, and has none" {
+  saved = json.decode<Sketch>(
+    `{"pins":[{"place":"fort","x":1,"y":2}],"lines":[{"from":"dadar","to":"fort","is_drawn":true}]}`
+  )
+
+  expect saved.plan().position(Int(District.fort)) == vec2(1, 2) and saved.plan().links.size == 1
+  expect saved.letters() == Letters()
+}
+
+fn with_initials(initials: Str) -> Sketch? {
+  json.try_decode<Sketch>(`{"pins":[],"lines":[],"initials":[` + initials + "]}")
+}
+
+test "a saved letter is one of A to Z, and one that's saved twice stays with the first place" {
+  expect with_initials(`{"place":"fort","letter":"7"}`) is none
+  twice = with_initials(`{"place":"fort","letter":"Z"},{"place":"dadar","letter":"Z"}`)
+  given = (twice else panic("it can be read")).letters()
+  expect given.at(Int(District.fort)) == 'Z' and given.at(Int(District.dadar)) is none
+}
