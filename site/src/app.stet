@@ -63,7 +63,7 @@ fn play_until_gpu_is_lost(canvas: HTMLCanvasElement, edit world: World) {
     graphics.resize_to_display(canvas)
     viewpoint.resize(canvas.client_width, canvas.client_height)
     advance(edit world, seconds)
-    scene.draw(canvas, world, viewpoint.camera, controls.aim, seconds)
+    scene.draw(canvas, world, editor.letters, viewpoint.camera, controls.aim, seconds)
   }
 }
 
@@ -74,7 +74,7 @@ fn advance(edit world: World, seconds: F32) {
   world.advance(seconds, pace: pace.factor)
   viewpoint.glide(followed_from, world.followed.at, seconds)
 
-  latest = Report(world)
+  latest = Report(world, letters: editor.letters)
   if @report is some(before) { news.announce(before, latest) }
   @report = latest
 }

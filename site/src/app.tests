@@ -1,6 +1,7 @@
 import shading { Vec2, vec2 }
 import test_tabs { css, open_tab, wait }
 import ./ledger { Tin }
+import ./letters { Letters }
 import ./loads { Load }
 import ./mumbai { District }
 import ./network { Carrier }
@@ -304,12 +305,13 @@ test "a click on a tin shows its lid, and the camera can ride along with it" {
   set_time_limit(30m)
   var viewer = Viewer()
   world = World()
-  first = Story(world.followed.tin, world.traffic)
+  signs = world.signs(Letters())
+  first = Story(world.followed.tin, world.traffic, signs)
   expect viewer.tab.is_visible(first.whereabouts) and viewer.tab.is_visible(first.decision)
   expect viewer.tab.texts(css(".lid .read")) == [first.marks[first.reading else -1]]
 
   tin = tin_at_home(world)
-  (at, story) = (world.layout.position_of(tin, world.traffic), Story(tin, world.traffic))
+  (at, story) = (world.layout.position_of(tin, world.traffic), Story(tin, world.traffic, signs))
   viewer.zoom_in(at, 20)
   viewer.look()
   expect is_near(viewer.color_at(at + vec2(-0.2, 0)), steel, within: 45)
@@ -334,12 +336,13 @@ test "closer still, each lid shows its own marks" {
   set_time_limit(30m)
   var viewer = Viewer()
   world = World()
+  signs = world.signs(Letters())
 
   // These two share a crate, and their codes begin with a disc and with a cross.
   tins = world.traffic.ledger.contents[world.traffic.ledger.spots[world.followed.tin].holder]
   lids = ["●", "✚"].map(sign => {
     tin = tins.first_where(tin => {
-      marks = Story(tin, world.traffic).marks
+      marks = Story(tin, world.traffic, signs).marks
       marks.size == 3 and marks[0] == sign
     })
 
@@ -360,16 +363,17 @@ test "closer still, each lid shows its own marks" {
 test "a change of the map repaints the drawn lids" {
   set_time_limit(30m)
   var viewer = Viewer(), world = World(), plan = copy world.traffic.network
-  before = copy world.traffic
+  (before, signs_before) = (copy world.traffic, world.signs(Letters()))
   viewer.tab.click("Cut")
   viewer.tap(between(:dadar, :santacruz, 0.5))
   plan.cut_link(Int(District.dadar), Int(District.santacruz))
   world.adopt(plan)
   world.advance(5, pace: 0)
+  signs = world.signs(Letters())
 
   // Chembur had the square, and now has the diamond. This tin is still at home there.
   tin = List.filled_by(100_000, tin => Int(tin)).first_where(tin => {
-    (was, now) = (Story(tin, before), Story(tin, world.traffic))
+    (was, now) = (Story(tin, before, signs_before), Story(tin, world.traffic, signs))
     (was.marks[0], now.marks[0], was.marks.size, now.marks.size) == ("■", "◆", 3, 3)
       and not now.is_full
   }) else panic("Chembur has many kitchens")

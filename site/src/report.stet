@@ -1,8 +1,9 @@
 // What the page says about the world, as plain values.
 import ./day_book { Entry }
+import ./letters { Letters }
 import ./monsoon { Flood }
 import ./morning { Tally }
-import ./signs
+import ./signs { Sign, Signs }
 import ./sorting { Site }
 import ./story { Story }
 import ./traffic { Census, Score }
@@ -11,7 +12,7 @@ import ./yards
 
 // A sorting place's label. A hub has no `sign`, since its code is empty. `cut_off` counts the tins
 // that wait there with no way on.
-pub data Label { sign: Text?, paint: u32, cut_off: Int }
+pub data Label { sign: Sign?, paint: u32, cut_off: Int }
 
 pub data Report {
   tick: Int,
@@ -26,8 +27,9 @@ pub data Report {
   followed_paint: u32,
 }
 
-pub fn Report.new(world: World) -> Report {
+pub fn Report.new(world: World, letters: Letters = Letters()) -> Report {
   traffic = world.traffic
+  signs = world.signs(letters)
   Report {
     tick: traffic.tick,
     census: traffic.census(),
@@ -35,18 +37,18 @@ pub fn Report.new(world: World) -> Report {
     tally: traffic.morning.tally,
     entries: world.book.entries,
     longest_code: traffic.longest_code(),
-    labels: List.filled_by(traffic.network.places.size, place => label(world, place)),
+    labels: List.filled_by(traffic.network.places.size, place => label(world, place, signs)),
     flood: world.flood,
-    story: Story(world.followed.tin, traffic),
+    story: Story(world.followed.tin, traffic, signs),
     followed_paint: world.paints[traffic.lids.lunches[world.followed.tin].desk.door],
   }
 }
 
-fn label(world: World, place: Site) -> Label {
+fn label(world: World, place: Site, signs: Signs) -> Label {
   node = world.traffic.yards.hierarchy.nodes[place]
   way_up = world.traffic.yards.bays[yards.bay_index(place, :up)]
   Label {
-    sign: node.mark().map(mark => signs.for_place(node.tier() - 1, mark)),
+    sign: signs.for_place(node),
     paint: world.paints[place],
     cut_off: if way_up.to is none { way_up.tin_count(world.traffic.ledger) } else { 0 },
   }

@@ -1,39 +1,104 @@
 // How marks are written. A sorting place's mark is a shape or a letter, and a door's is a number.
+import ./hierarchy { Hierarchy, Node }
+import ./letters { Letters }
 import ./sorting { Mark }
+
+pub type Sign = Char
 
 const shapes = "●▲■◆★✚▼◐✱✕"
 const capitals = "ABCDEFGHJKLMNPQRSTUVWXYZ"
 const small_letters = "abdefghkmnqrtuy"
 
-// There are more signs than places, so no two in a tier look alike.
-pub const signs: List<Text> = spell_out(shapes + capitals + small_letters)
+// The signs that the program chooses from. There are more of them than places.
+const stock: List<Sign> = spell_out(shapes + capitals + small_letters)
 
-fn spell_out(text: Str) -> List<Text> {
-  var letters = List<Text>()
-  for letter in text.chars { letters.push("{letter}") }
-  letters
+// The program never chooses I or O, which look like digits, but the user may.
+pub const all: List<Sign> = stock + spell_out("IO")
+
+fn spell_out(text: Str) -> List<Sign> {
+  var spelled = List<Sign>()
+  for sign in text.chars { spelled.push(sign) }
+  spelled
 }
 
 // The positions on a lid take turns to start from the shapes, the capitals and the small letters.
-pub fn sign_index(position: Int, mark: Mark) -> Int {
+fn usual_sign(position: Int, mark: Mark) -> Sign {
   first = [0, shapes.char_count(), shapes.char_count() + capitals.size][position % 3]
-  (first + mark) % signs.size
+  stock[(first + mark) % stock.size]
 }
 
-pub fn for_place(position: Int, mark: Mark) -> Text { signs[sign_index(position, mark)] }
+// A place's mark, and the position that it has on a lid.
+data Slot { position: Int, mark: Mark }
+
+// A place at the top of a tree has no mark.
+fn slot_of(node: Node) -> Slot? { Slot { position: node.tier() - 1, mark: try node.mark() } }
+
+// The sign for each place's mark. The map, the drawn lids and the card all read it from here.
+pub type Signs { written: Map<Slot, Sign> = Map() }
+  // No sign stands for two marks in the same position.
+  claim every slot, sign in @written {
+    every other_slot, other in @written {
+      slot == other_slot or slot.position != other_slot.position or sign != other
+    }
+  }
+
+// The user's letters come first, then the usual signs that they leave free, and then spares.
+pub fn Signs.new(hierarchy: Hierarchy, place_count: Size, letters: Letters) -> Signs {
+  var signs = Signs {}
+  slots = hierarchy.nodes[..place_count].map(slot_of)
+  for place, found in slots {
+    if (found, letters.at(place)) is (some(slot), some(letter)) { signs.offer(slot, letter) }
+  }
+
+  for found in slots {
+    if found is some(slot) { signs.offer(slot, usual_sign(slot.position, slot.mark)) }
+  }
+
+  for found in slots {
+    slot = found else continue
+    if signs.written.has(slot) { continue }
+
+    // Spares start after the tier's usual signs, so that none has just meant another place.
+    first = slots.count(other => other?.position == slot.position)
+    signs.written[slot] = signs.spare(slot.position, first)
+  }
+
+  signs
+}
+
+fn Signs.is_free(self, position: Int, sign: Sign) -> Bool {
+  not @written.any((slot, written) => slot.position == position and written == sign)
+}
+
+// The mark takes this sign, unless it has one already or another in its position has this one.
+fn Signs.offer(edit self, slot: Slot, sign: Sign) {
+  if not @written.has(slot) and @is_free(slot.position, sign) { @written[slot] = sign }
+}
+
+fn Signs.spare(self, position: Int, first: Mark) -> Sign {
+  for mark in first..first + stock.size {
+    sign = usual_sign(position, mark)
+    if @is_free(position, sign) { return sign }
+  }
+
+  panic("there are more signs than places")
+}
+
+// What a place shows on the map.
+pub fn Signs.for_place(self, node: Node) -> Sign? { @written[try slot_of(node)] }
+
+// The signs of the places on a lid. Its last mark is its door's, which is a number.
+pub fn Signs.on_lid(self, lid: [Mark]) -> List<Sign> {
+  List.filled_by(max(lid.size - 1, 0), position => @written[Slot { position, mark: lid[position] }])
+}
 
 pub fn door_number(mark: Mark) -> Int { mark + 1 }
 
-// The last mark on a lid is its door's.
-pub fn for_lid(lid: [Mark]) -> List<Text> {
-  List.filled_by(lid.size, position => {
-    if position == lid.size - 1 {
-      "{door_number(lid[position])}"
-    } else {
-      for_place(position, lid[position])
-    }
-  })
+// All of a lid's marks, as the card shows them.
+pub fn Signs.for_card(self, lid: [Mark]) -> List<Text> {
+  door = lid.last() else return []
+  @on_lid(lid).map(sign => "{sign}") + ["{door_number(door)}"]
 }
 
-expect for_lid([2, 1, 40]) == ["■", "B", "41"]
-expect [for_place(0, 1), for_place(1, 0), for_place(2, 0), for_place(2, 15)] == ["▲", "A", "a", "●"]
+expect [usual_sign(0, 1), usual_sign(1, 0), usual_sign(2, 0), usual_sign(2, 15)]
+  == ['▲', 'A', 'a', '●']

@@ -1,6 +1,6 @@
 // What's on a tin's lid, where the tin is, and what the next sorter will make of it.
 import ./ledger { Tin }
-import ./signs
+import ./signs { Signs, door_number }
 import ./sorting { Mark, Site }
 import ./traffic { Traffic }
 
@@ -15,12 +15,12 @@ pub data Story {
   decision: Text = "",
 }
 
-pub fn Story.new(tin: Tin, traffic: Traffic) -> Story {
+pub fn Story.new(tin: Tin, traffic: Traffic, signs: Signs) -> Story {
   (goal, is_full) = (traffic.lids.goal(tin), traffic.lids.shows_desk[tin])
   lid = traffic.lids.marks(tin, traffic.yards.hierarchy)
   seat = "{if is_full { "desk" } else { "kitchen" }} {goal.seat + 1}"
   address = "{seat}, {street(goal.door, traffic)}"
-  var story = Story { marks: signs.for_lid(lid), seat: goal.seat + 1, is_full }
+  var story = Story { marks: signs.for_card(lid), seat: goal.seat + 1, is_full }
 
   match traffic.whereabouts(tin) {
     :indoors(_) if is_full => {
@@ -72,7 +72,7 @@ fn name(site: Site, traffic: Traffic) -> Text {
   if not traffic.network.is_door(site) { return traffic.network.places[site].name }
   kind = traffic.network.door(site).kind
   mark = traffic.yards.hierarchy.nodes[site].mark() else return "an outlying {kind.name}"
-  "{kind.name} {signs.door_number(mark)}"
+  "{kind.name} {door_number(mark)}"
 }
 
 fn street(door: Site, traffic: Traffic) -> Text {

@@ -1,11 +1,12 @@
 import ./clock
+import ./letters { Letters }
 import ./village
 
 // Each different thing that's said of tin 1, up to this hour.
-fn tell(edit traffic: Traffic, hour: Int) -> List<Text> {
+fn tell(edit traffic: Traffic, hour: Int, letters: Letters = Letters()) -> List<Text> {
   var told = List<Text>()
   while traffic.tick < clock.at(hour, 0) {
-    story = Story(1, traffic)
+    story = Story(1, traffic, Signs(traffic.yards.hierarchy, 5, letters))
     line = "{story.marks.join("")}/{story.seat} {story.whereabouts} {story.decision}".trim()
     if told.last() != line { told.push(line) }
     traffic.step()
@@ -38,4 +39,19 @@ test "a tin that's cut off says so" {
   traffic.change_network(network)
   expect tell(edit traffic, 13).last()
     == "4/1 Cut off at P100. It will wait until there's a way to desk 1, office 4, P600."
+}
+
+test "a sorter sees the user's letter, whether or not it's his own" {
+  var traffic = village.traffic(), letters = Letters()
+  letters.give(4, 'A')
+  told = tell(edit traffic, 13, letters: letters)
+
+  // P0 had the A, and makes way.
+  expect told[0].starts_with("●C1/2 Home in kitchen 2, lane 1, P0.")
+  expect told.has(
+    "▲A2/1 On a handcart to P100. P100 reads only mark 2, and sees A, which isn't its own: on to P300."
+  )
+  expect told.has(
+    "▲A2/1 On a train to P500. P500 reads only mark 2, and sees A, a mark of its own: on to P600."
+  )
 }

@@ -5,9 +5,11 @@ import ./clock
 import ./day_book { DayBook }
 import ./follower { Follower }
 import ./layout { Layout }
+import ./letters { Letters }
 import ./monsoon { Flood }
 import ./network { Link, Network }
 import ./paints
+import ./signs { Signs }
 import ./traffic { Traffic }
 
 const ticks_a_second: F32 = 20
@@ -111,6 +113,11 @@ pub fn World.advance(edit self, seconds: F32, pace: F32 = 1) {
 fn World.haste(self) -> F32 {
   if not @traffic.trips.is_empty() or @traffic.census().on_the_way > 0 { return 1 }
   if 7.75 <= @hour() < 16 { 3 } else { 30 }
+}
+
+// The world keeps no letters, so they can't alter what happens in it, but only how it's written.
+pub fn World.signs(self, letters: Letters) -> Signs {
+  Signs(@traffic.yards.hierarchy, @traffic.network.places.size, letters)
 }
 
 pub fn World.hour(self) -> F32 {

@@ -4,7 +4,7 @@ import gpu
 import graphics { Sampler, Texture }
 import shading { Vec2, floor, log2, vec2 }
 import ../hierarchy { Hierarchy }
-import ../signs
+import ../signs { Sign, Signs }
 
 // The sheet has a cell for each digit, and then one for each sign.
 const cells_across = 8
@@ -31,7 +31,8 @@ fn write_sheet() -> Texture {
   pen.font = "bold 52px system-ui, sans-serif"
   pen.text_align = :center
   pen.text_baseline = :middle
-  for cell, text in List.filled_by(first_sign, digit => "{digit}") + signs.signs {
+  for cell, text in List.filled_by(first_sign, digit => "{digit}")
+      + signs.all.map(sign => "{sign}") {
     (column, row) = (cell % cells_across, cell / cells_across)
     pen.fill_text(
       text,
@@ -47,23 +48,25 @@ fn write_sheet() -> Texture {
 }
 
 // Spells out the code of each site. Only the doors' are ever on a lid.
-pub fn Lettering.repaint(edit self, hierarchy: Hierarchy) {
+pub fn Lettering.repaint(edit self, hierarchy: Hierarchy, written: Signs) {
   var spellings = List<Spelling>(), cells: List<u32> = [0]
   for node in hierarchy.nodes {
-    count = max(node.tier() - 1, 0)
+    on_lid = written.on_lid(node.code)
     door_number = node.mark().map(signs.door_number) else 0
     spellings.push(Spelling {
       first: u32(cells.size),
-      count: u32(count),
+      count: u32(on_lid.size),
       door_number: u32(door_number),
     })
 
-    for position, mark in node.code[..count] {
-      cells.push(u32(first_sign + signs.sign_index(position, mark)))
-    }
+    for sign in on_lid { cells.push(cell_of(sign)) }
   }
 
   (@spellings, @cells) = (gpu.Buffer.of(spellings), gpu.Buffer.of(cells))
+}
+
+fn cell_of(sign: Sign) -> u32 {
+  u32(first_sign + (signs.all.find(sign) else panic("every sign is on the sheet")))
 }
 
 // How much ink there is at a point on a lid. The places' marks are on the first line, the door's

@@ -4,6 +4,7 @@ import gpu
 import graphics { Frame }
 import shading { black, srgb }
 import ../camera { Camera }
+import ../letters { Letters }
 import ../world { World }
 import ./buildings { Building }
 import ./carriers
@@ -16,11 +17,13 @@ import ./rain
 import ./routes
 import ./tins { Tins }
 
+// `letters` are those that the lettering was last painted with.
 pub type Scene {
   ground: Ground,
   buildings: gpu.Buffer<Building>,
   tins: Tins,
   lettering: Lettering,
+  letters: Letters = Letters(),
   seconds: F32 = 0,
 }
 
@@ -38,13 +41,18 @@ pub fn Scene.draw(
   edit self,
   canvas: HTMLCanvasElement,
   world: World,
+  letters: Letters,
   camera: Camera,
   aim: Aim,
   seconds: F32,
 ) {
   @seconds = shading.modulo(@seconds + seconds, 3600)
   stands = gpu.Buffer.of(world.layout.stands)
-  if @tins.version != world.version { @lettering.repaint(world.traffic.yards.hierarchy) }
+  if @tins.version != world.version or @letters != letters {
+    @letters = letters
+    @lettering.repaint(world.traffic.yards.hierarchy, world.signs(letters))
+  }
+
   @tins.update(world, stands, gpu.Buffer.of(world.paints.map(srgb)))
 
   var frame = Frame.new(canvas)

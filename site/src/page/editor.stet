@@ -4,6 +4,7 @@ import shading { Vec2 }
 import storage
 import extra/undo
 import ../camera
+import ../letters { Letters }
 import ../mumbai
 import ../network { Link, Network }
 import ../sketch { Sketch }
@@ -25,6 +26,7 @@ var history = undo.History<Network>.new()
 var in_hand: (Site, Vec2)? = none
 
 pub live plan: Network = with_place_at(@saved.value.plan(), @in_hand)
+pub live letters: Letters = @saved.value.letters()
 
 fn with_place_at(take plan: Network, moved: (Site, Vec2)?) -> Network {
   if moved is some((place, at)) { plan.places[place].at = at }
@@ -70,7 +72,7 @@ fn change(make_change: fn(edit Network)) {
 fn revise(make_change: fn(edit Network)) {
   var revised = @saved.value.plan()
   make_change(edit revised)
-  @saved.set(Sketch.of(revised))
+  @saved.set(Sketch.of(revised, letters: @letters))
 }
 
 pub view ToolButtons(on.choose: Tool) {

@@ -40,7 +40,7 @@ pub view Labels(places: [Place], labels: [Label], camera: Camera) {
       <li style.translate="{at.x}px {at.y}px">
         <Badge paint={label.paint}>
           if label.sign is some(sign) {
-            {sign}
+            "{sign}"
           } else {
             <Icon name={icons.crown} aria-label="Hub"/>
           }

@@ -1,0 +1,109 @@
+import ./letters { Letter }
+import ./mumbai { District }
+import ./network { Link, Network }
+import ./planner
+
+const place_count = 34
+
+fn first_map() -> Network {
+  Network { places: mumbai.places(), links: mumbai.links(), doors: [] }
+}
+
+fn letters_of(gifts: [(District, Letter)]) -> Letters {
+  var letters = Letters()
+  for (place, letter) in gifts {
+    letters.give(Int(place), letter) catch _ { continue }
+  }
+
+  letters
+}
+
+fn on_map(hierarchy: Hierarchy, letters: Letters) -> List<Sign?> {
+  signs = Signs(hierarchy, place_count, letters)
+  hierarchy.nodes[..place_count].map(node => signs.for_place(node))
+}
+
+// The places on the first map that these letters give a new sign.
+fn changes(gifts: [(District, Letter)]) -> Text {
+  hierarchy = planner.plan(first_map())
+  (before, after) = (on_map(hierarchy, Letters()), on_map(hierarchy, letters_of(gifts)))
+  District.all
+    .filter(place => before[Int(place)] != after[Int(place)])
+    .map(place => "{place.title} {after[Int(place)] else '-'}")
+    .join(", ")
+}
+
+test "a letter changes one place's sign, and that of any in its tier which had the same" {
+  expect changes([(:fort, 'Z')]) == "Fort Z"
+  expect changes([(:fort, 'A')]) == "Bandra R, Fort A"
+  expect changes([(:bandra, 'Q')]) == "Bandra Q, Fort R"
+  expect changes([(:fort, 'A'), (:juhu, 'R')]) == "Bandra S, Juhu R, Fort A"
+  expect changes([(:fort, 'A'), (:bandra, 'Q')]) == "Bandra Q, Fort A"
+
+  // Kurla is in another tier than Bandra, and Dadar is in none.
+  expect changes([(:kurla, 'A')]) == "Kurla A"
+  expect changes([(:dadar, 'A')]) == ""
+}
+
+// Checks the ticket's rules, going by the places' parents and not by their marks.
+fn check(network: Network, letters: Letters) {
+  hierarchy = planner.plan(network)
+  signs = Signs(hierarchy, place_count, letters)
+  (shown, usual) = (on_map(hierarchy, letters), on_map(hierarchy, Letters()))
+  for place, node in hierarchy.nodes {
+    peers = List
+      .filled_by(place_count, other => Int(other))
+      .filter(other => other != place and hierarchy.nodes[other].tier() == node.tier())
+    if node.parent is none {
+      expect shown[place] is none
+      continue
+    }
+
+    sign = shown[place] else panic("a place below the top has a sign")
+    expect all.has(sign) and peers.all(other => shown[other] != sign)
+    if letters.at(place) is some(letter) {
+      expect sign == letter
+    } else if peers.all(other => letters.at(other) != usual[place]) {
+      expect sign == usual[place]
+    }
+
+    // This is the lid for a door of that place.
+    var way_down = List<Sign?>(), site = place
+    while hierarchy.nodes[site].parent is some(parent) {
+      way_down.insert(0, shown[site])
+      site = parent
+    }
+
+    expect signs.for_card(node.code + [40]) == way_down.map(it => "{it else '-'}") + ["41"]
+  }
+}
+
+const alphabet: List<Letter> =
+  List.filled_by(26, k => Letter.of(Char(u8(65 + k))) else panic("it's a capital"))
+
+test "on any map, a letter is its place's sign, on the lids too, and no two in a tier are alike" (
+  cut: List<u8>,
+  drawn: List<(District, District)>,
+  gifts: List<(District, u8)>,
+) {
+  var network = first_map()
+  for index in cut {
+    _ = network.links.remove(Int(index) % network.links.size)
+    if network.links.is_empty() { break }
+  }
+
+  for (from, to) in drawn { network.draw_link(Int(from), Int(to)) }
+  check(network, letters_of(gifts.map(((place, k)) => (place, alphabet[k % 26]))))
+}
+
+test "there are signs enough for the widest tier and the deepest tree, with up to 26 letters" {
+  star = List.filled_by(33, k => Link { from: 0, to: k + 1 })
+  chain = List.filled_by(33, k => Link { from: k, to: k + 1 })
+
+  // Of the hub's two branches, one has nearly all the places, so that tier starts from the
+  // capitals.
+  broom = List.filled_by(33, k => Link { from: if k < 3 { k } else { 3 }, to: k + 1 })
+  (links, count) = (each(star, chain, broom), each(0, 1, 13, 26))
+  gifts = List.filled_by(count, k => (District.all[33 - k], alphabet[k]))
+  check(Network { ..first_map(), links }, letters_of(gifts))
+}
