@@ -116,6 +116,11 @@ main button[aria-pressed="true"] { color: #14121a; background: var(--ink); }
 .book td { height: auto; padding-block: 0.3em; }
 .help dl.shortcuts { display: grid; grid-template-columns: repeat(3, 1fr); column-gap: 2em; font-size: 0.9em; }
 
+/* The box is high up, clear of a phone's keyboard. */
+.letter-box { width: 22rem; max-width: calc(100vw - 2rem); margin-block: 12vh auto; font-size: 0.92rem; background: #0b1824; }
+.letter-box input { font-size: 1.4rem; font-weight: 700; text-align: center; }
+.letter-box p { margin: 0; }
+
 /* A narrow window has no harbor to put the panels in, so they go above and below the map. */
 @media (max-width: 820px) {
   .panel.title { padding-block: 0.3em; max-width: calc(100vw - 22.8em); }

@@ -10,6 +10,7 @@ import ./page/controls
 import ./page/editor { HistoryButtons, ToolButtons }
 import ./page/help { Help, HelpButton }
 import ./page/labels { Labels, LinkLoads }
+import ./page/letter_box { LetterBox }
 import ./page/lid_card { LidCard }
 import ./page/news { MonsoonButton }
 import ./page/pace { PaceButtons }
@@ -125,6 +126,7 @@ view Page() {
       <p>"100,000 tins cross Mumbai, and none has an address."</p>
     </header>
     <Book entries={@report?.entries else []}/>
+    <LetterBox/>
     <Help/>
     <toasts.ToastList/>
     <tooltips.Tooltips/>

@@ -7,6 +7,7 @@ import ../sorting { Site }
 import ../world { World }
 import ./editor
 import ./labels
+import ./letter_box
 import ./viewpoint
 
 // A place or a link can be picked up from this many pixels away.
@@ -86,7 +87,7 @@ fn grab(at: Vec2) {
       from = if @grip is :linking(begun, _) { begun } else { place }
       @grip = :linking(from, pressed: place)
     }
-    :cut => {}
+    :cut | :mark => {}
   }
 }
 
@@ -125,6 +126,7 @@ fn release(at: Vec2, is_tap: Bool) {
 
   if is_tap and editor.tool == :move and @grip == :free { @tapped = at }
   if is_tap and editor.tool == :cut and link_near(at) is some(link) { editor.cut_link(link) }
+  if is_tap and editor.tool == :mark and place_near(at) is some(place) { letter_box.open(place) }
   let_go()
 }
 

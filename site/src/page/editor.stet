@@ -1,10 +1,10 @@
-// The user's plan of the places and links, and the buttons for changing it.
+// The user's plan of the places and links, their letters, and the buttons for changing them.
 import icons { Icon }
 import shading { Vec2 }
 import storage
 import extra/undo
 import ../camera
-import ../letters { Letters }
+import ../letters { Letter, Letters }
 import ../mumbai
 import ../network { Link, Network }
 import ../sketch { Sketch }
@@ -14,13 +14,17 @@ pub table Tool | label: Str | hint: Str {
   move         | "Move"     | "Drag a sorting place, or click a tin to follow it. Scroll to zoom in."
   link         | "Link"     | "Drag from one place to another. A long link gets a train."
   cut          | "Cut"      | "Click a link to cut it. A dashed one is spare, and may take over."
+  mark         | "Mark"     | "Click a sorting place to give it a letter of your own."
 }
+
+// All that Undo takes back.
+data Draft { plan: Network, letters: Letters }
 
 pub var tool = Tool.move
 
 // Undo would erase what another tab has done, so it starts afresh after that.
 live saved = storage.slot("map", Sketch.of(first_plan()), on.outside_change: @history.clear())
-var history = undo.History<Network>.new()
+var history = undo.History<Draft>.new()
 
 // A whole drag is one step to undo, so its place is only saved when it's put down.
 var in_hand: (Site, Vec2)? = none
@@ -43,15 +47,22 @@ pub fn move_place(place: Site, at: Vec2) { @in_hand = (place, camera.on_map(at))
 
 pub fn finish_move() {
   (place, at) = @in_hand.take() else return
-  change((edit it) => it.places[place].at = at)
+  change((edit it) => it.plan.places[place].at = at)
 }
 
-pub fn draw_link(from: Site, to: Site) { change((edit it) => it.draw_link(from, to)) }
+pub fn draw_link(from: Site, to: Site) { change((edit it) => it.plan.draw_link(from, to)) }
 
-pub fn cut_link(link: Link) { change((edit it) => it.cut_link(link.from, link.to)) }
+pub fn cut_link(link: Link) { change((edit it) => it.plan.cut_link(link.from, link.to)) }
+
+// With none, it takes the place's letter away.
+pub fn give_letter(place: Site, letter: Letter?) {
+  var given = @letters
+  given.give(place, letter)
+  change((edit it) => { it.letters = given })
+}
 
 fn start_over() {
-  change((edit it) => { it = first_plan() })
+  change((edit it) => { it = Draft { plan: first_plan(), letters: Letters() } })
 }
 
 pub fn go_back() {
@@ -65,14 +76,14 @@ pub fn go_forward() {
 }
 
 // Makes a change as one step to undo.
-fn change(make_change: fn(edit Network)) {
+fn change(make_change: fn(edit Draft)) {
   revise((edit it) => @history.change(edit it, make_change))
 }
 
-fn revise(make_change: fn(edit Network)) {
-  var revised = @saved.value.plan()
+fn revise(make_change: fn(edit Draft)) {
+  var revised = Draft { plan: @saved.value.plan(), letters: @letters }
   make_change(edit revised)
-  @saved.set(Sketch.of(revised, letters: @letters))
+  @saved.set(Sketch.of(revised.plan, letters: revised.letters))
 }
 
 pub view ToolButtons(on.choose: Tool) {
@@ -83,6 +94,7 @@ pub view ToolButtons(on.choose: Tool) {
           :move => <Icon name={icons.move}/>
           :link => <Icon name={icons.spline}/>
           :cut => <Icon name={icons.scissors}/>
+          :mark => <Icon name={icons.paintbrush}/>
         }
         {choice.label}
       </button>
@@ -111,7 +123,7 @@ pub view HistoryButtons() {
     <button
       aria-label="Reset the map"
       data-tip="Reset the map"
-      disabled={@plan == first_plan()}
+      disabled={@plan == first_plan() and @letters == Letters()}
       on.click={start_over()}
     >
       <Icon name={icons.rotate_ccw}/>

@@ -16,6 +16,7 @@ const commands: List<Command<Action>> = [
   Command { id: :take_tool(:move), label: "Move places", keys: "m" },
   Command { id: :take_tool(:link), label: "Draw links", keys: "l" },
   Command { id: :take_tool(:cut), label: "Cut links", keys: "c" },
+  Command { id: :take_tool(:mark), label: "Mark places", keys: "k" },
   Command { id: :undo, label: "Undo", keys: "mod+z" },
   Command { id: :redo, label: "Redo", keys: "mod+shift+z" },
   Command { id: :pause, label: "Pause", keys: "p" },

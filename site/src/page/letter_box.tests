@@ -1,0 +1,181 @@
+import shading { vec2 }
+import test_tabs { css, wait }
+import ../mumbai { District }
+import ../viewer { Viewer }
+
+with test_tabs
+
+fn calm_city() -> Viewer { Viewer(draws: false, has_monsoon: false) }
+
+fn is_open(viewer: Viewer) -> Bool { viewer.tab.count(css(".letter-box")) == 1 }
+
+// Opens a place's box, and types in it.
+fn type_for(viewer: Viewer, place: District, typed: Str) {
+  viewer.tab.click("Mark")
+  viewer.point_at(place.center())
+  viewer.tab.pointer_down()
+  viewer.tab.pointer_up()
+  viewer.tab.type("Your letter for {place.title}", typed)
+}
+
+fn click(viewer: Viewer, button: Str) {
+  viewer.tab.click(button)
+  wait(200ms)
+}
+
+fn give(viewer: Viewer, place: District, typed: Str) {
+  type_for(viewer, place, typed)
+  click(viewer, "Confirm")
+}
+
+fn card(viewer: Viewer) -> Text { viewer.tab.texts(css(".lid .code span")).join(" ") }
+
+fn reason(viewer: Viewer) -> List<Text> { viewer.tab.texts(css(".letter-box [role=alert]")) }
+
+fn crowned(viewer: Viewer) -> List<District> {
+  District.all.filter(
+    place => viewer.tab.count(css(".labels li:nth-child({Int(place) + 1}) svg")) == 1
+  )
+}
+
+test "a letter shows at once on the map and the card, is what a sorter sees, and changes no figure" {
+  set_time_limit(30m)
+  viewer = calm_city()
+  expect card(viewer) == "▼ Q q 220"
+  var marks = viewer.marks()
+  give(viewer, :fort, "z")
+  marks[Int(District.fort)] = "Z"
+  expect viewer.marks() == marks and card(viewer) == "▼ Z q 220" and not is_open(viewer)
+
+  viewer.run_until(() => viewer.tab.is_visible("On a train to Byculla."))
+  expect viewer.tab.is_visible(
+    "Byculla reads only mark 2, and sees Z, a mark of its own: on to Fort."
+  )
+  viewer.run_to(1, 13, 5)
+  expect viewer.book() == ["Day 1 | 100,000 | 0 | 0 | 95.8 min | 12:39 pm | No | No"]
+}
+
+test "I and O can be given, show on both sides of the lid, and leave the trial as it was" {
+  set_time_limit(30m)
+  viewer = calm_city()
+  give(viewer, :malad, "O")
+  give(viewer, :ballard, "I")
+  expect card(viewer) == "▼ Q I 220"
+  viewer.run_to(1, 14, 30)
+  expect card(viewer) == "● D O 32"
+
+  click(viewer, "Trial")
+  wait(2s)
+  expect viewer.rows(".trial").map(row => row.ends_with(" | the same")) == List.filled(5, true)
+}
+
+test "a letter stays through a new link, and is one step for Undo and Redo" {
+  set_time_limit(30m)
+  viewer = calm_city()
+  give(viewer, :fort, "Z")
+  viewer.tab.click("Link")
+  viewer.drag(District.dadar.center(), District.fort.center())
+  expect viewer.mark_of(:fort) == "Z" and viewer.tab.texts(css(".lid .code span")) is ["Z", _, _]
+
+  click(viewer, "Undo")
+  expect card(viewer) == "▼ Z q 220"
+  click(viewer, "Undo")
+  expect card(viewer) == "▼ Q q 220" and viewer.tab.is_disabled("Undo")
+  click(viewer, "Redo")
+  expect card(viewer) == "▼ Z q 220"
+}
+
+test "the hub keeps its crown, and shows its letter while a flood puts it lower down" {
+  set_time_limit(30m)
+  viewer = Viewer(draws: false)
+  give(viewer, :dadar, "W")
+  give(viewer, :fort, "Z")
+  expect crowned(viewer) == [:dadar]
+    and viewer.mark_of(:dadar) == ""
+    and card(viewer) == "▼ Z q 220"
+  viewer.run_to(2, 10, 0)
+  expect crowned(viewer) == [:mahalaxmi]
+  expect (viewer.mark_of(:dadar), viewer.mark_of(:fort)) == ("W", "Z")
+  viewer.run_to(2, 11, 0)
+  expect crowned(viewer) == [:dadar] and viewer.mark_of(:fort) == "Z"
+}
+
+test "what can't be used is refused with a reason, cancelling changes nothing, and an empty box takes a letter away" {
+  set_time_limit(30m)
+  viewer = calm_city()
+  not_a_letter = "Only the letters A to Z can be used."
+  for (typed, why) in [
+    ("7", not_a_letter),
+    ("ZZ", "A mark is just one letter."),
+    ("?", not_a_letter),
+    ("é", not_a_letter),
+  ] {
+    give(viewer, :fort, typed)
+    expect reason(viewer) == [why] and viewer.tab.is_focused("Your letter for Fort")
+    click(viewer, "Cancel")
+    expect viewer.mark_of(:fort) == "Q" and viewer.tab.is_disabled("Undo")
+  }
+
+  type_for(viewer, :fort, "Z")
+  click(viewer, "Cancel")
+  type_for(viewer, :fort, "Z")
+  viewer.tab.press("escape")
+  give(viewer, :fort, "")
+  expect viewer.mark_of(:fort) == "Q" and viewer.tab.is_disabled("Undo")
+
+  for (typed, shown) in [("Z", "Z"), ("Y", "Y"), ("y", "Y"), ("", "Q")] {
+    give(viewer, :fort, typed)
+    expect viewer.mark_of(:fort) == shown
+  }
+
+  expect viewer.tab.is_disabled("Reset the map")
+  for shown in ["Y", "Z", "Q"] {
+    click(viewer, "Undo")
+    expect viewer.mark_of(:fort) == shown
+  }
+}
+
+test "letters are the same in another tab and after a reload, aren't a change, and go with Reset" {
+  set_time_limit(30m)
+  (viewer, other) = (calm_city(), calm_city())
+  give(viewer, :fort, "Z")
+  expect other.mark_of(:fort) == "Z"
+  other.tab.close()
+
+  viewer.reload()
+  expect viewer.mark_of(:fort) == "Z"
+  viewer.run_to(1, 13, 5)
+  expect viewer.book() == ["Day 1 | 100,000 | 0 | 0 | 95.8 min | 12:39 pm | No | No"]
+  click(viewer, "Reset the map")
+  expect viewer.mark_of(:fort) == "Q"
+  click(viewer, "Undo")
+  expect viewer.mark_of(:fort) == "Z"
+}
+
+test "a letter that another place has is refused, even if another tab gave it while the box was open" {
+  set_time_limit(30m)
+  (viewer, other) = (calm_city(), calm_city())
+  type_for(viewer, :kurla, "a")
+  type_for(other, :fort, "a")
+  click(other, "Confirm")
+  click(viewer, "Confirm")
+  expect reason(viewer) is [why] and why.starts_with("You've given A to Fort.")
+  expect [District.kurla, District.fort, District.bandra].map(place => viewer.mark_of(place))
+    == ["▲", "A", "R"]
+
+  viewer.tab.type("Your letter for Kurla", "k")
+  expect reason(viewer).is_empty()
+  click(viewer, "Confirm")
+  expect (other.mark_of(:kurla), other.mark_of(:fort)) == ("K", "A")
+  expect other.marks() == viewer.marks()
+}
+
+test "with Mark, a drag from a place moves the map, and a click on the sea does nothing" {
+  set_time_limit(30m)
+  viewer = calm_city()
+  viewer.tab.click("Mark")
+  viewer.tap(vec2(1100, 850))
+  viewer.drag(District.fort.center(), District.dadar.center())
+  expect not is_open(viewer) and viewer.tab.is_disabled("Undo")
+  expect (viewer.pixel_of(:fort) - viewer.camera.to_window(District.dadar.center())).length() < 2
+}
