@@ -139,7 +139,7 @@ main button[aria-pressed="true"] { color: #14121a; background: var(--ink); }
 }
 
 /* Here the toolbar takes two rows. */
-@media (max-width: 600px) {
+@media (max-width: 660px) {
   main { --above-toolbar: calc(4.2em + 2 * var(--button-row)); }
 }
 

@@ -91,6 +91,8 @@ view Page() {
       on.pointerdown={controls.press(event)}
       on.pointermove={controls.move(event)}
       on.pointerup={controls.lift(event)}
+      // A browser follows a touch with a click, which would land on the box that it has opened.
+      on.touchend={if letter_box.is_open { event.prevent_default() }}
       on.pointercancel={controls.cancel(event)}
       on.pointerleave={controls.leave()}
       on.wheel.prevent={controls.turn_wheel(event)}

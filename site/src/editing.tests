@@ -193,20 +193,8 @@ test "someone who has only a keyboard can cut a link" {
     and not plan.has_link(Int(District.dadar), Int(District.kurla))
 }
 
-// Brings a point of the map near the middle of the window, at 20 pixels to each press of an arrow.
-fn aim_by_keys(edit viewer: Viewer, at: Vec2) {
-  for (key, way) in [
-    ("left", vec2(-1, 0)), ("right", vec2(1, 0)), ("up", vec2(0, -1)), ("down", vec2(0, 1)),
-  ] {
-    while (at - viewer.camera.center).dot(way) * viewer.camera.scale() > 10 {
-      viewer.tab.press(key)
-      viewer.camera.center += way * (20 / viewer.camera.scale())
-    }
-  }
-}
-
 fn click_by_keys(edit viewer: Viewer, at: Vec2) {
-  aim_by_keys(edit viewer, at)
+  viewer.aim_by_keys(at)
   viewer.tab.press("enter")
 }
 

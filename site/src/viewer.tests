@@ -193,6 +193,18 @@ pub fn Viewer.drag(self, from: Vec2, to: Vec2) {
 
 pub fn Viewer.tap(self, at: Vec2) { @drag(at, at) }
 
+// Brings a point of the map near the middle of the window, at 20 pixels to each press of an arrow.
+pub fn Viewer.aim_by_keys(edit self, at: Vec2) {
+  for (key, way) in [
+    ("left", vec2(-1, 0)), ("right", vec2(1, 0)), ("up", vec2(0, -1)), ("down", vec2(0, 1)),
+  ] {
+    while (at - @camera.center).dot(way) * @camera.scale() > 10 {
+      @tab.press(key)
+      @camera.center += way * (20 / @camera.scale())
+    }
+  }
+}
+
 pub fn Viewer.mark_of(self, district: District) -> Text { @marks()[Int(district)] }
 
 // Where a place's label is in the window.

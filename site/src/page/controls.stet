@@ -141,7 +141,11 @@ pub fn leave() { @pixel = none }
 pub fn press_key(event: KeyEvent) {
   if @pointers.count() > 0 { return }
   middle = viewpoint.camera.window / 2
-  if event.key == "Enter" and not event.repeat { return click(point_at(middle)) }
+  if event.key == "Enter" and not event.repeat {
+    // Otherwise the same press would confirm a box that it opens.
+    event.prevent_default()
+    return click(point_at(middle))
+  }
 
   // An arrow moves by a tenth of this frame, so it can't step over a place or a link.
   motion = gestures.key(event, F64(reach) * 10, F64(reach) * 10) else return

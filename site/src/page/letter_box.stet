@@ -7,6 +7,8 @@ import ./editor
 
 var asked: Site? = none
 
+pub live is_open: Bool = @asked is not none
+
 pub fn open(place: Site) { @asked = place }
 
 fn close() { @asked = none }

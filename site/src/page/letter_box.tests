@@ -1,5 +1,5 @@
 import shading { vec2 }
-import test_tabs { css, wait }
+import test_tabs { BoundingBox, css, wait }
 import ../mumbai { District }
 import ../viewer { Viewer }
 
@@ -7,7 +7,7 @@ with test_tabs
 
 fn calm_city() -> Viewer { Viewer(draws: false, has_monsoon: false) }
 
-fn is_open(viewer: Viewer) -> Bool { viewer.tab.count(css(".letter-box")) == 1 }
+fn shows_box(viewer: Viewer) -> Bool { viewer.tab.count(css(".letter-box")) == 1 }
 
 // Opens a place's box, and types in it.
 fn type_for(viewer: Viewer, place: District, typed: Str) {
@@ -45,7 +45,7 @@ test "a letter shows at once on the map and the card, is what a sorter sees, and
   var marks = viewer.marks()
   give(viewer, :fort, "z")
   marks[Int(District.fort)] = "Z"
-  expect viewer.marks() == marks and card(viewer) == "▼ Z q 220" and not is_open(viewer)
+  expect viewer.marks() == marks and card(viewer) == "▼ Z q 220" and not shows_box(viewer)
 
   viewer.run_until(() => viewer.tab.is_visible("On a train to Byculla."))
   expect viewer.tab.is_visible(
@@ -176,6 +176,74 @@ test "with Mark, a drag from a place moves the map, and a click on the sea does 
   viewer.tab.click("Mark")
   viewer.tap(vec2(1100, 850))
   viewer.drag(District.fort.center(), District.dadar.center())
-  expect not is_open(viewer) and viewer.tab.is_disabled("Undo")
+  expect not shows_box(viewer) and viewer.tab.is_disabled("Undo")
   expect (viewer.pixel_of(:fort) - viewer.camera.to_window(District.dadar.center())).length() < 2
+}
+
+test "the keys alone give a letter, and what's typed in the box isn't a shortcut" {
+  set_time_limit(30m)
+  var viewer = calm_city()
+  viewer.tab.press("k")
+  viewer.tab.focus(css("canvas"))
+  viewer.aim_by_keys(District.kurla.center())
+
+  // The box opens with the last letter selected, and a refused one is selected too.
+  for (keys, shown) in [
+    (["t", "enter"].list(), "T"),
+    (["7", "enter", "b", "enter"].list(), "B"),
+    (["m", "escape"].list(), "B"),
+    (["backspace", "enter"].list(), "▲"),
+  ] {
+    viewer.tab.key_down("enter")
+    viewer.tab.key_repeat("enter")
+    viewer.tab.key_up("enter")
+    expect viewer.tab.is_focused("Your letter for Kurla")
+    for key in keys { viewer.tab.press(key) }
+    wait(200ms)
+    expect viewer.mark_of(:kurla) == shown and viewer.tab.is_focused(css("canvas"))
+    expect viewer.tab.count(css(".trial, dialog")) == 0
+  }
+}
+
+fn fits(box: BoundingBox, width: Int, height: Int) -> Bool {
+  0 <= box.x <= F64(width) - box.width and 0 <= box.y <= F64(height) - box.height
+}
+
+test "on a phone a finger can give a letter, in a box that fits" {
+  set_time_limit(30m)
+  viewer = Viewer(360, 640, draws: false, has_touch: true)
+  (tab, kurla) = (viewer.tab, viewer.pixel_of(:kurla).to_f64())
+  tab.tap("Mark")
+  for (typed, shown) in [("Y", "Y"), ("", "▲")] {
+    tab.finger_down(css("canvas"), kurla.x, kurla.y)
+    tab.finger_up()
+    wait(200ms)
+    expect tab.is_focused("Your letter for Kurla")
+    expect fits(tab.bounding_box(css(".letter-box")), 360, 640)
+    tab.type("Your letter for Kurla", typed)
+    tab.tap("Confirm")
+    wait(200ms)
+    expect viewer.mark_of(:kurla) == shown
+  }
+
+  // The box doesn't open under this one, so a stray click after the touch would close it.
+  below = viewer.pixel_of(:mahalaxmi).to_f64()
+  tab.finger_down(css("canvas"), below.x, below.y)
+  tab.finger_up()
+  wait(200ms)
+  expect tab.is_focused("Your letter for Mahalaxmi")
+}
+
+test "the toolbar fits, clear of the card, in windows of each width" {
+  set_time_limit(30m)
+  viewer = Viewer(360, 640, draws: false, has_touch: each(true, false))
+  viewer.tab.click("Mark")
+  for width in [360, 390, 560, 601, 630, 660, 661, 667, 820, 821, 1024] {
+    viewer.tab.resize(width, 640)
+    wait(100ms)
+    lid = viewer.tab.bounding_box(css(".lid-card"))
+    for box in viewer.tab.bounding_boxes(css(".toolbar button, .hint:not(.keys) span")) {
+      expect (width, fits(box, width, 640), box.overlaps(lid)) == (width, true, false)
+    }
+  }
 }
