@@ -423,6 +423,7 @@ test "the keys choose tools, pause, and explain the marks" {
   expect tab.is_visible("How a few marks replace an address")
   expect tab.has_text(css(".help"), "The day book lists")
     and tab.has_text(css(".help"), "The trial runs")
+  expect tab.has_text(css(".help"), "Choose Mark") and tab.has_text(css(".help"), "Mark places")
   tab.click("Close")
   expect not tab.is_visible("How a few marks replace an address")
 }

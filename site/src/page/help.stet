@@ -77,6 +77,14 @@ pub view Help() {
         "Change the map, and every lid is repainted. Can you shorten the longest code, and still get every lunch there by one o'clock? "
         "Zoom all the way in to read the lids."
       </p>
+      <h3>"A letter of your own"</h3>
+      <p>
+        "Choose Mark, click a sorting place, type a letter from A to Z, and confirm it. "
+        "That's the place's mark on the map and on the lids, however the map changes, except while it wears a crown. "
+        "Confirm an empty box to take it away. "
+        "You can't give one letter to two places, and if another place in the same tier had yours, it gets a fresh mark. "
+        "A letter changes no tin's journey."
+      </p>
       <h3>"Did my change help?"</h3>
       <p>
         "A lunch is on time if it's on its desk by one o'clock, late if it isn't, and missed if its tin wasn't home at 8:20. "
