@@ -1,9 +1,12 @@
-import shading { vec2 }
+import shading { Vec2, vec2 }
 import test_tabs { BoundingBox, css, wait }
 import ../mumbai { District }
-import ../viewer { Viewer }
+import ../viewer { Viewer, is_near }
+import ../world { World }
 
 with test_tabs
+
+const ink: u32 = 0x17131c
 
 fn calm_city() -> Viewer { Viewer(draws: false, has_monsoon: false) }
 
@@ -67,6 +70,41 @@ test "I and O can be given, show on both sides of the lid, and leave the trial a
   click(viewer, "Trial")
   wait(2s)
   expect viewer.rows(".trial").map(row => row.ends_with(" | the same")) == List.filled(5, true)
+}
+
+// Whether there's ink in the middle of a drawn lid's third mark, and at the top of it.
+fn third_mark(viewer: Viewer, lid: Vec2, radius: F32) -> (Bool, Bool) {
+  viewer.look()
+  (
+    is_near(viewer.color_at(lid + vec2(0.464, -0.31) * radius), ink, within: 40),
+    is_near(viewer.color_at(lid + vec2(0.464, -0.49) * radius), ink, within: 40),
+  )
+}
+
+test "both sides of the drawn lids show a letter, and are repainted while paused" {
+  set_time_limit(30m)
+  var viewer = Viewer(has_monsoon: false)
+  world = World()
+  give(viewer, :malad, "O")
+  give(viewer, :ballard, "I")
+
+  // An I is solid from top to bottom, and a q is short and hollow.
+  viewer.zoom_in(world.followed.at, 260)
+  expect third_mark(viewer, world.followed.at, 0.15) == (true, true)
+  viewer.tab.click("Undo")
+  expect third_mark(viewer, world.followed.at, 0.15) == (false, false)
+
+  // This one is still at home in the same lane. An O is closed at the top, and a b isn't.
+  lane = world.city.lunches[world.followed.tin].kitchen.door
+  tin = List
+      .filled_by(100_000, tin => Int(tin))
+      .first_where(tin => world.traffic.lids.goal(tin).door == lane)
+    else panic("some are still there")
+  lid = world.layout.position_of(tin, world.traffic)
+  viewer.zoom_in(lid, 130)
+  expect third_mark(viewer, lid, 0.4) == (false, true)
+  viewer.tab.click("Undo")
+  expect third_mark(viewer, lid, 0.4) == (false, false)
 }
 
 test "a letter stays through a new link, and is one step for Undo and Redo" {
