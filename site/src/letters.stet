@@ -17,6 +17,11 @@ pub fn Letters.at(self, place: Site) -> Letter? { @given.get(place) }
 
 // With none, it takes the place's letter away.
 pub fn Letters.give(edit self, place: Site, letter: Letter?) {
+  spec is_taken = any owner, owned in old @given { owner != place and owned == letter }
+  claim fails == is_taken
+  claim if fails { identical(self, old self) } else { @at(place) == letter }
+  claim every other: Site { other == place or @at(other) == (old self).at(other) }
+
   wanted = letter else {
     _ = @given.swap_remove(place)
     return

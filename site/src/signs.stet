@@ -44,17 +44,50 @@ pub type Signs { written: Map<Slot, Sign> = Map() }
 
 // The user's letters come first, then the usual signs that they leave free, and then spares.
 pub fn Signs.new(hierarchy: Hierarchy, place_count: Size, letters: Letters) -> Signs {
+  require place_count <= hierarchy.nodes.size
+  spec nodes = hierarchy.nodes
+
+  // Every place has a sign, unless it's at the top of a tree.
+  claim every place in 0..place_count {
+    (result.for_place(nodes[place]) is none) == (nodes[place].parent is none)
+  }
+
+  // The sign is the user's letter, if the place has one.
+  claim every place in 0..place_count {
+    if nodes[place].parent is not none and letters.at(place) is some(letter) {
+      result.for_place(nodes[place]) == letter
+    }
+  }
+
+  // A sorter is never shown the same sign for two places.
+  claim every place in 0..place_count {
+    every other in 0..place_count {
+      if place != other and nodes[place].tier() == nodes[other].tier() > 0 {
+        result.for_place(nodes[place]) != result.for_place(nodes[other])
+      }
+    }
+  }
+
   var signs = Signs {}
   slots = hierarchy.nodes[..place_count].map(slot_of)
   for place, found in slots {
+    invariant signs.shows_letters(slots[..place], letters)
+    invariant every slot, sign in signs.written {
+      any done in 0..place { slots[done] == slot and letters.at(done) == sign }
+    }
+
     if (found, letters.at(place)) is (some(slot), some(letter)) { signs.offer(slot, letter) }
   }
 
   for found in slots {
+    invariant signs.shows_letters(slots, letters)
+
     if found is some(slot) { signs.offer(slot, usual_sign(slot.position, slot.mark)) }
   }
 
   for found in slots {
+    invariant signs.shows_letters(slots, letters)
+
     slot = found else continue
     if signs.written.has(slot) { continue }
 
@@ -64,6 +97,12 @@ pub fn Signs.new(hierarchy: Hierarchy, place_count: Size, letters: Letters) -> S
   }
 
   signs
+}
+
+spec fn Signs.shows_letters(self, slots: [Slot?], letters: Letters) -> Bool {
+  every place, found in slots {
+    if (found, letters.at(place)) is (some(slot), some(letter)) { @written.get(slot) == letter }
+  }
 }
 
 fn Signs.is_free(self, position: Int, sign: Sign) -> Bool {
@@ -85,10 +124,19 @@ fn Signs.spare(self, position: Int, first: Mark) -> Sign {
 }
 
 // What a place shows on the map.
-pub fn Signs.for_place(self, node: Node) -> Sign? { @written[try slot_of(node)] }
+pub fn Signs.for_place(self, node: Node) -> Sign? { @written.get(try slot_of(node)) }
 
 // The signs of the places on a lid. Its last mark is its door's, which is a number.
 pub fn Signs.on_lid(self, lid: [Mark]) -> List<Sign> {
+  claim result.size == max(lid.size - 1, 0)
+
+  // For each place whose code the lid begins with, it has the sign that the map shows.
+  claim every node: Node {
+    if 0 < node.tier() < lid.size and lid[..node.tier()] == node.code {
+      @for_place(node) == result[node.tier() - 1]
+    }
+  }
+
   List.filled_by(max(lid.size - 1, 0), position => @written[Slot { position, mark: lid[position] }])
 }
 
