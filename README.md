@@ -27,7 +27,7 @@ With Mark, click a place, type a letter from A to Z, and confirm it. A small let
 Your letter is that place's mark at once, on the map, on both sides of the lids and on the card, and it stays through changes of the map and floods. A place at the top of a tree keeps its crown, and shows its letter whenever it's lower down. A letter only changes how a mark is written, so it alters no journey and no figure, and the day book doesn't count it as a change.
 
 No two places in a tier may share a mark, or a sorter couldn't tell them apart. So:
-- **A letter that you've given to one place is refused for another,** even in another tier, since a new link or a flood could bring them into the same one. So at most 26 places have letters.
+- **A letter that you've given to one place is refused for another,** even in another tier, since a new link or a flood could bring them into the same one. That means that at most 26 places have letters.
 - **If the program had chosen that letter for another place in the same tier, that place gets a spare mark,** for as long as the two share a tier. Every other place keeps the mark that it would have had.
 
 Giving or taking away a letter is one step for Undo. Letters are saved with the map, and Reset takes them all away.
@@ -65,6 +65,11 @@ These are proved of the marks, for any hierarchy:
 - **The way home retraces the way out,** while the hierarchy stays the same (routing.stet).
 - **A sorter decides from one mark.** Two lids that agree in that mark go the same way (sorting.stet). He packs a heap in the order of that mark, and tins that agree in it stay in the order that they lay in (yards/loading.stet).
 
+These are proved of your letters, for any hierarchy:
+- **A letter is refused just when another place has it,** and then nothing changes. Giving one or taking it away alters no other place's letter (letters.stet).
+- **Your letter is your place's mark,** unless it's at the top of a tree, and every other place below a top has a mark too. **No two places in a tier are written with the same character** (signs.stet).
+- **A lid's marks are written as the map's are,** for each place whose code it begins with (signs.stet). Putting them on the map, the card and the drawn lids is only tested.
+
 These are proved of the traffic, for any city, through any ticks and changes of the map:
 - **A tin keeps to its route.** One that's waiting is in the bay that leads to the next site of its route, or to nowhere if there's none. In a tick it stays at its site or sets off for that next one. A change of the map moves it to no other site (traffic.stet).
 - **A tin comes to no door but its own.** It's only carried to the door that its lid shows, and the lid is only turned over once it has been handed in there (traffic.stet).
@@ -89,12 +94,14 @@ The proofs stop there. They'd also hold of a city where no carrier ever left, an
 - The trial changes nothing in the running city, since it's given only a copy of the map. It follows each kind of edit, and shows no earlier map's figures meanwhile. Its numbers cover no mark or name of the first map, in six sizes of window.
 - Each tin has the color of its desk's district, and each place that of most of its offices, on random maps and through a flood.
 - Every edit of the map is saved, and each tool does by the keys what it does by the mouse.
+- Only A to Z can be typed as a letter. Letters last through links, a flood and a reload, and follow Undo, Reset and another tab. On random maps, a place with no letter keeps its usual mark unless a letter in its tier has taken it.
+- A letter changes no journey, and no figure of the trial or the book, since none of those is given the letters.
 - Where marks overlap, a press takes the place whose mark shows, by the mouse, a finger or Enter.
-- Each kind of thing is drawn where it should be, and the panels say what's so. site/src/app.tests looks at the picture, on a software GPU, which takes some minutes. Of the lettering on the drawn lids, it only tells one shape from another, before and after a change of the map. Nothing has been run on a real GPU.
+- Each kind of thing is drawn where it should be, and the panels say what's so. site/src/app.tests looks at the picture, on a software GPU, which takes some minutes. Of the lettering on the drawn lids, it only tells one shape from another, before and after a change of the map, and page/letter_box.tests tells I from q and O from b. Nothing has been run on a real GPU.
 
-These are checked as it runs, and a breach is a panic: a link doesn't end at a door, a change of the map keeps the same doors and as many places, the planner attaches each site only once, and a crate that comes to a sorter isn't empty.
+These are checked as it runs, and a breach is a panic: a link doesn't end at a door, a change of the map keeps the same doors and as many places, the planner attaches each site only once, a spare mark can be found, a lid has only marks that can be drawn, and a crate that comes to a sorter isn't empty.
 
 ## The code
-It's all in site/src. The rules build up through sorting, hierarchy, routing, planner, ledger, yards, doorsteps and morning to traffic, which runs one tick. yards/ and traffic/ hold further parts of those modules, and yards/terms.stet defines the words that their claims use. mumbai and city lay out the map, sketch is the user's map as it's saved, world runs the clock, and layout says where each crate and heap stands, with plots for the yards and loads for the carriers. day_book keeps the mornings, trial runs one in a worker, comparison judges it, and tags finds room for its numbers. draw/ has the shaders, and page/ has the controls. The CPU decides which holder each tin is in, and the GPU carries it there.
+It's all in site/src. The rules build up through sorting, hierarchy, routing, planner, ledger, yards, doorsteps and morning to traffic, which runs one tick. yards/ and traffic/ hold further parts of those modules, and yards/terms.stet defines the words that their claims use. mumbai and city lay out the map, letters has the user's letters, signs says how each mark is written, sketch is the user's map as it's saved, world runs the clock, and layout says where each crate and heap stands, with plots for the yards and loads for the carriers. day_book keeps the mornings, trial runs one in a worker, comparison judges it, and tags finds room for its numbers. draw/ has the shaders, and page/ has the controls. The CPU decides which holder each tin is in, and the GPU carries it there.
 
 The page uses Stet's look, icons, dialog, toasts, tooltips and shortcuts, with storage, worker, extra/data_table, extra/gestures and extra/undo. It leaves extra/zoomable, which enlarges markup, because the canvas has to be drawn afresh at each scale. It leaves extra/tree_view because the map itself shows the hierarchy. The trial isn't a dialog, since that would stop you editing, and the clock's eight figures are a list and not a table.
