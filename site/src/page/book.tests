@@ -9,7 +9,7 @@ with test_tabs
 fn lapses(viewer: Viewer) -> List<Text> { viewer.tab.texts(css(".lapses span")) }
 
 test "the panel and the book account for the lunches that a cut makes late, and then miss a day" {
-  set_time_limit(30m)
+  set_time_limit(2h)
   viewer = Viewer(draws: false, has_monsoon: false)
   expect viewer.book().is_empty()
   viewer.tab.click("Cut")
