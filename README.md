@@ -61,28 +61,30 @@ Bicycles go straight to their doors, so they pass over the other carriers and ea
 
 ## The rules
 These are proved of the marks, for any hierarchy:
-- **The marks lead to the right door.** If a door is in the same tree, following the sorters reaches it, in no more stages than the two codes have marks. If not, it ends at the top of the tin's own tree (routing.stet).
+- **The marks lead to the right door,** if it's in the same tree as the tin. That takes no more stages than there are marks in the codes of the start and the door together. If the door is in another tree, they lead to the top of the tin's own (routing.stet).
 - **The way home retraces the way out,** while the hierarchy stays the same (routing.stet).
 - **A sorter decides from one mark.** Two lids that agree in that mark go the same way (sorting.stet). He packs a heap in the order of that mark, and tins that agree in it stay in the order that they lay in (yards/loading.stet).
 
 These are proved of your letters, for any hierarchy:
-- **A letter is refused just when another place has it,** and then nothing changes. Giving one or taking it away alters no other place's letter (letters.stet).
-- **Your letter is your place's mark,** unless it's at the top of a tree, and every other place below a top has a mark too. **No two places in a tier are written with the same character** (signs.stet).
-- **A lid's marks are written as the map's are,** for each place whose code it begins with (signs.stet). Putting them on the map, the card and the drawn lids is only tested.
+- **A letter from A to Z is refused only if you've given it to another place,** and then it always is, and nothing changes. Giving one or taking it away leaves your other letters as they were (letters.stet).
+- **Every place has a mark, unless it's at the top of a tree. If you gave it a letter, that's the mark** (signs.stet). Which marks the other places get isn't proved.
+- **No two places in a tier have the same mark** (signs.stet). Two can still look alike, as your X and the program's ✕ do.
+- **A lid and the map are given the same mark for a place** (signs.stet).
 
-These are proved of the traffic, for any city, through any ticks and changes of the map:
-- **A tin keeps to its route.** One that's waiting is in the bay that leads to the next site of its route, or to nowhere if there's none. In a tick it stays at its site or sets off for that next one. A change of the map moves it to no other site (traffic.stet).
+These are proved of the traffic, for any city, as time passes and the map changes:
+- **A tin keeps to its route.** It waits or sets off only for the next stop that its marks give, and if there's none it stays where it is. A change of the map leaves it where it's waiting, or bound for where it was being carried (traffic.stet).
 - **A tin comes to no door but its own.** It's only carried to the door that its lid shows, and the lid is only turned over once it has been handed in there (traffic.stet).
-- **A crate is opened only where its tins part ways,** or at their door. A tick opens only crates that arrive, and a change of the map only crates that are waiting. Any other keeps just the tins that it had (traffic.stet).
-- **No tin is lost or out of sight.** Each is in exactly one crate, heap or building (ledger.stet), which is at just one door, in just one bay or on just one carrier. A crate that's kept for reuse is empty, and the four counts of tins add up to all of them (traffic/counting.stet).
-- **A change of the map gives no tin another desk, and no door another color** (world.stet). That a tin is drawn in the color of its desk's door is only tested.
+- **A crate is opened only where its tins part ways,** or at their door. That happens as it arrives, or while it waits if a change of the map parts them there. Until then it keeps just the tins that it had (traffic.stet).
+- **No tin is lost or doubled.** Each is in exactly one crate, heap or building (ledger.stet), and that is at one door, in one yard or on one carrier. The counts in kitchens, on the way, at desks and cut off add up to all the tins (traffic/counting.stet).
+- **A change of the map gives no tin another desk, and no door another color** (world.stet).
 
 These are proved of the mornings:
-- **Each row of the day book adds up to 100,000,** and no count is below zero (day_book.stet). A lunch that has been counted as missed or late never becomes on time (morning.stet). Which count a lunch belongs in is only tested.
+- **Each row of the day book adds up to 100,000,** and no count is below zero (day_book.stet).
+- **A lunch that's missed or late never becomes on time.** That's proved within one morning (morning.stet). That yesterday's lunch isn't on time today, and which count a lunch belongs in, are only tested.
 - **A new row leaves the 13 before it as they were,** and a change of the map alters none (day_book.stet, world.stet).
-- **A map with fewer on time is never called better,** by any figure, and the other four figures are judged just when both maps have as many on time (comparison.stet).
+- **A map with fewer on time is never called better,** by any figure. The other four figures are judged when both maps have as many on time, and only then (comparison.stet). That they get the right verdict is only tested.
 
-The proofs stop there. They'd also hold of a city where no carrier ever left, and they say nothing of a call that panics. They end at a tin's door, and don't reach its seat or the picture. So these are only tested:
+The proofs stop there. They'd also hold of a city where no carrier ever left, so they don't say that a tin arrives, or how long it waits. They say nothing of a step that panics. They follow a tin to its door, but not to its seat. And they don't cover saving, or putting anything on the screen, such as a mark on the card or a lid, or the color of a tin. So these are only tested:
 - Every tin does get to its desk and back, and one that's cut off goes on once there's a way. This is tested on a village with random changes to its map, and on the whole city with floods and with ruinous maps.
 - On a map that stays the same, every stage of every tin's day is the one that the tree gives, worked out without the marks. That's tested on the city's first map, and on random maps of the village.
 - Places that are linked end up in one tree, and tins travel only by links or on a door's bicycle. On small maps with no loops, no other hub gives shorter codes.
