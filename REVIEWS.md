@@ -23,3 +23,26 @@ I found one small bug. I saw no lost tin, wrong figure or panic.
 - **Pictures:** the drawn lids with letters, the trial and the box at 640 by 360, and the trial, the book and a code of 18 marks at 360 by 640. The card shows all 18.
 
 I had no real GPU, phone or on-screen keyboard.
+
+## 2027-01-08, a second review, at 3197808
+I looked where the first review didn't, and found no new bug. The code hasn't changed since, so its bug and its questions are still open.
+
+### For the owner to decide
+1. **Drawing one of your links again can change the trial's figures.** Link Santacruz–Aarey, Aarey–Fort, Fort–Andheri and Andheri–Santacruz. The trial gives 99,840 on time, and 101.6 minutes. Draw Aarey–Fort again. The places and links are the same, but four marks change, and it gives 99,209 and 104.6. It's rare: the hierarchy changed for 9 of 3,000 random rings of three or four links. Should drawing a link that you've already drawn do nothing?
+2. **A flooded morning's row depends on the speed and the frame rate.** Run the first map to day 8, and touch nothing. It has 834 late at one tick to a frame, 964 with the frames of Fast at 60 a second, and 833 with those of Fast at 10. I saw this by running the world without the page. README.md promises exact figures only where there's no flood. Should a flooded day always give the same row?
+3. **A pan drops a link that's been begun.** At 360 by 640, Bhandup starts off the screen. With Link, tap Dadar, drag the map to bring Bhandup in, and tap it. No link is drawn, and that tap begins another, so a tap on Chembur then links Bhandup to Chembur. Should the first tap last through a pan?
+4. **Cut can take a link that wasn't aimed at.** At 844 by 390, two taps on the middle of Dadar–Wadala cut Dadar–Chembur too. Three other links do the like, and none does at 1280 by 720. A click on Dadar's crown, where seven links meet, cuts Dadar–Kurla. Undo brings each back.
+5. **A click on a tin within 20 pixels of a place does nothing,** though the hint says "click a tin to follow it". Until you zoom in, that's a whole yard at 1280 by 720. Cut Fort–Ballard Estate, run to noon, and click the pile at Dadar, 10 to 18 pixels from the crown: the card keeps the tin that it had. Should a press that moves no place follow the tin?
+6. **A flood's news outlasts the flood.** Pause as day 2's begins, and press Monsoon five times. It's off and the link is open, but for some seconds three toasts say that links "are closed until 10:50 am".
+
+### What I tried
+Most of it was on the built site in a live Chromium, with the drawing turned off except for pictures.
+- **Saved work:** a page brought back by Back from the browser's cache, and a frozen tab, each after another tab's edits. Both caught up, and nothing was lost. An idle Undo or a click in one tab left the other's Undo alone.
+- **The keys and the mouse:** shortcuts with nothing focused, with the focused button disabled, as capitals, and under the help. A place dropped on a panel or outside the window, and a second button pressed in a drag.
+- **The trial:** a drag with 25 pauses, after which it caught up in two seconds, and an edit after the server had gone.
+- **Windows:** 19 sizes, with a flood's toast, and with the trial open and closed. The panels hid each other or a button only at 320 by 256. Also 5120 by 1440 at double density, one pixel, and forced colors.
+- **Cut-off tins:** a picture of them at the hub, at a place with no links, and at doors that no place serves. All were ringed.
+- **Memory:** the page's heap stayed at 21 to 22 MB from day 2 to day 5.
+- **Two proved rules,** on the whole city without the page, for three days with a cut, a link and a move every 25 minutes. By the tree and not the marks, all 95,737 crates whose tins went on together stayed shut, and none came to a wrong door.
+
+I had no real GPU, phone or screen reader, and no browser but Chromium.
