@@ -8,7 +8,7 @@ with test_tabs
 
 const ink: u32 = 0x17131c
 
-fn calm_city() -> Viewer { Viewer(draws: false, has_monsoon: false) }
+pub fn calm_city() -> Viewer { Viewer(draws: false, has_monsoon: false) }
 
 fn shows_box(viewer: Viewer) -> Bool { viewer.tab.count(css(".letter-box")) == 1 }
 
@@ -26,12 +26,12 @@ fn click(viewer: Viewer, button: Str) {
   wait(200ms)
 }
 
-fn give(viewer: Viewer, place: District, typed: Str) {
+pub fn give(viewer: Viewer, place: District, typed: Str) {
   type_for(viewer, place, typed)
   click(viewer, "Confirm")
 }
 
-fn card(viewer: Viewer) -> Text { viewer.tab.texts(css(".lid .code span")).join(" ") }
+pub fn card(viewer: Viewer) -> Text { viewer.tab.texts(css(".lid .code span")).join(" ") }
 
 fn reason(viewer: Viewer) -> List<Text> { viewer.tab.texts(css(".letter-box [role=alert]")) }
 
@@ -243,7 +243,7 @@ test "the keys alone give a letter, and what's typed in the box isn't a shortcut
   }
 }
 
-fn fits(box: BoundingBox, width: Int, height: Int) -> Bool {
+pub fn fits(box: BoundingBox, width: Int, height: Int) -> Bool {
   0 <= box.x <= F64(width) - box.width and 0 <= box.y <= F64(height) - box.height
 }
 
