@@ -2,6 +2,7 @@
 import browser
 import gpu
 import graphics
+import widgets/dialog
 import widgets/toasts
 import widgets/tooltips
 import ./draw/scene { Scene }
@@ -22,6 +23,9 @@ import ./world { World }
 
 // A hidden tab gets no frames, so a longer gap than this counts as this long.
 const longest_frame_seconds = 0.1
+
+// Whichever button or key leads to it, the user's map is only reset once they've confirmed that.
+claim before editor.start_over() { dialog.confirm returned true }
 
 var screen: HTMLCanvasElement? = none
 var has_gpu: Bool? = none

@@ -61,7 +61,7 @@ pub fn give_letter(place: Site, letter: Letter?) {
   change((edit it) => { it.letters = given })
 }
 
-fn start_over() {
+pub fn start_over() {
   change((edit it) => { it = Draft { plan: first_plan(), letters: Letters() } })
 }
 
