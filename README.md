@@ -6,6 +6,7 @@ A hundred thousand lunch tins cross a sketch of Mumbai by bicycle, handcart and 
 
 - **Move** a sorting place, **link** two, or **cut** a link. The hierarchy is rebuilt as you go, and every lid is repainted. Undo takes a change back. Your map is saved in the browser, and is the same in every tab, until you reset it. The clock and Undo start afresh at each visit.
   A press on a round mark takes the place whose mark shows there. Elsewhere it takes the nearest place within 20 pixels.
+- **Reset** asks first, and takes away your moves, links, cuts and letters only once you confirm. That's one step for Undo.
 - **Mark** (K) gives a sorting place a letter of your own, so that you can learn to read the lids.
 - **Click a tin** to see its lid, its route, and the one mark that the next sorter will read. **Ride along** keeps the camera on it, until you drag the map or a place.
 - **Zoom in** to watch crates being unpacked, and further to read the lids. A code of about 15 marks or more is too small to read on a drawn lid, and so is a shorter one in a badly jammed yard, but the card shows it.
@@ -84,6 +85,9 @@ These are proved of the mornings:
 - **A new row leaves the 13 before it as they were,** and a change of the map alters none (day_book.stet, world.stet).
 - **A map with fewer on time is never called better,** by any figure. The other four figures are judged when both maps have as many on time, and only then (comparison.stet). That they get the right verdict is only tested.
 
+This is proved of the page:
+- **Reset runs only after its question has been confirmed,** whichever button or key leads to it (app.stet).
+
 The proofs stop there. They'd also hold of a city where no carrier ever left, so they don't say that a tin arrives, or how long it waits. They say nothing of a step that panics. They follow a tin to its door, but not to its seat. And they don't cover saving, or putting anything on the screen, such as a mark on the card or a lid, or the color of a tin. So these are only tested:
 - Every tin does get to its desk and back, and one that's cut off goes on once there's a way. This is tested on a village with random changes to its map, and on the whole city with floods and with ruinous maps.
 - On a map that stays the same, every stage of every tin's day is the one that the tree gives, worked out without the marks. That's tested on the city's first map, and on random maps of the village.
@@ -96,6 +100,7 @@ The proofs stop there. They'd also hold of a city where no carrier ever left, so
 - The trial changes nothing in the running city, since it's given only a copy of the map. It follows each kind of edit, and shows no earlier map's figures meanwhile. Its numbers cover no mark or name of the first map, in six sizes of window.
 - Each tin has the color of its desk's district, and each place that of most of its offices, on random maps and through a flood.
 - Every edit of the map is saved, and each tool does by the keys what it does by the mouse.
+- Cancel, Escape, a double click or tap and a second Enter don't confirm Reset, and leave the map, Undo and Redo as they were. Its question fits in 20 sizes of window.
 - Only A to Z can be typed as a letter. Letters last through links, a flood and a reload, and follow Undo, Reset and another tab. On random maps, a place with no letter keeps its usual mark unless a letter in its tier has taken it.
 - A letter changes no journey, and no figure of the trial or the book, since none of those is given the letters.
 - Where marks overlap, a press takes the place whose mark shows, by the mouse, a finger or Enter.

@@ -116,6 +116,8 @@ main button[aria-pressed="true"] { color: #14121a; background: var(--ink); }
 .book td { height: auto; padding-block: 0.3em; }
 .help dl.shortcuts { display: grid; grid-template-columns: repeat(3, 1fr); column-gap: 2em; font-size: 0.9em; }
 
+dialog.confirm { background: #0b1824; }
+
 /* The box is high up, clear of a phone's keyboard. */
 .letter-box { width: 22rem; max-width: calc(100vw - 2rem); margin-block: 12vh auto; font-size: 0.92rem; background: #0b1824; }
 .letter-box input { font-size: 1.4rem; font-weight: 700; text-align: center; }

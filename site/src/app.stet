@@ -134,6 +134,7 @@ view Page() {
     <Book entries={@report?.entries else []}/>
     <LetterBox/>
     <Help/>
+    <dialog.ConfirmDialog/>
     <toasts.ToastList/>
     <tooltips.Tooltips/>
     if @has_gpu == false {

@@ -285,8 +285,7 @@ test "redrawing the links gives the places fresh marks" {
   ring = viewer.colors_around(District.colaba.center() + vec2(17, 0) / viewer.camera.scale(), 1)
   expect ring.any(color => is_near(color, chalk))
 
-  viewer.tab.click("Reset the map")
-  wait(200ms)
+  viewer.reset()
   expect (viewer.mark_of(:bkc), viewer.mark_of(:chembur)) == ("E", "■")
 }
 

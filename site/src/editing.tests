@@ -38,7 +38,7 @@ fn make(viewer: Viewer, change: Edit) {
     }
     :undo => viewer.tab.click("Undo")
     :redo => viewer.tab.click("Redo")
-    :reset => viewer.tab.click("Reset the map")
+    :reset => viewer.reset()
   }
 
   wait(200ms)
@@ -169,7 +169,7 @@ test "whatever came before, a drag links its two ends, and two taps link their p
     for second in strokes {
       viewer.tab.click("Link")
       draw(viewer, first)
-      if not viewer.tab.is_disabled("Reset the map") { viewer.tab.click("Reset the map") }
+      if not viewer.tab.is_disabled("Reset the map") { viewer.reset() }
       draw(viewer, second)
       wanted: List<(District, District)> = match (first, second) {
         (_, :drag(from, to)) => [(from, to)]

@@ -215,6 +215,12 @@ pub fn Viewer.pixel_of(self, district: District) -> Vec2 {
 
 pub fn Viewer.marks(self) -> List<Text> { @tab.texts(css(".labels .mark")) }
 
+pub fn Viewer.reset(self) {
+  @tab.click("Reset the map")
+  @tab.click("Reset")
+  wait(200ms)
+}
+
 pub fn Viewer.reload(self) {
   @tab.reload()
   @tab.click("Pause")

@@ -3,6 +3,7 @@ import icons { Icon }
 import shading { Vec2 }
 import storage
 import extra/undo
+import widgets/dialog
 import ../camera
 import ../letters { Letter, Letters }
 import ../mumbai
@@ -59,6 +60,20 @@ pub fn give_letter(place: Site, letter: Letter?) {
   var given = @letters
   given.give(place, letter)
   change((edit it) => { it.letters = given })
+}
+
+// A destructive question starts with the focus on Cancel, so a second Enter doesn't confirm it.
+action ask_to_start_over() {
+  skip if running
+
+  is_confirmed = await dialog.confirm(
+    "Reset the map?",
+    detail: "Your moves, links, cuts and letters will go.",
+    accept: "Reset",
+    is_destructive: true,
+  )
+
+  if is_confirmed { start_over() }
 }
 
 pub fn start_over() {
@@ -124,7 +139,7 @@ pub view HistoryButtons() {
       aria-label="Reset the map"
       data-tip="Reset the map"
       disabled={@plan == first_plan() and @letters == Letters()}
-      on.click={start_over()}
+      on.click={ask_to_start_over()}
     >
       <Icon name={icons.rotate_ccw}/>
     </button>

@@ -184,7 +184,7 @@ test "letters are the same in another tab and after a reload, aren't a change, a
   expect viewer.mark_of(:fort) == "Z"
   viewer.run_to(1, 13, 5)
   expect viewer.book() == ["Day 1 | 100,000 | 0 | 0 | 95.8 min | 12:39 pm | No | No"]
-  click(viewer, "Reset the map")
+  viewer.reset()
   expect viewer.mark_of(:fort) == "Q"
   click(viewer, "Undo")
   expect viewer.mark_of(:fort) == "Z"

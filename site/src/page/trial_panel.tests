@@ -128,7 +128,7 @@ test "with fewer on time nothing else is judged, and the trial follows another t
   expect viewer.tab.texts(css(".trial td:nth-child(2)")) == ["0", "–", "–", "1", "–"]
   expect viewer.tab.count(css(".link-loads li")) == 0
 
-  viewer.tab.click("Reset the map")
+  viewer.reset()
   viewer.tap(between(:fort, :ballard, 0.5))
   expect settled_rows(viewer)[..2]
     == ["On time | 92,400 | 100,000 | worse", "Average journey | 94.8 min | 95.8 min | not judged"]
