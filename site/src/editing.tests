@@ -114,7 +114,7 @@ fn saved_plan(viewer: Viewer) -> Network? {
   json.decode<Sketch>(try viewer.tab.stored(:local, "map")).plan()
 }
 
-fn drawn_links(viewer: Viewer) -> List<(District, District)> {
+pub fn drawn_links(viewer: Viewer) -> List<(District, District)> {
   drawn = (saved_plan(viewer) else return []).links.filter(link => link.is_drawn)
   drawn.map(link => (District.all[link.from], District.all[link.to]))
 }
