@@ -51,3 +51,116 @@ test "a link that's been begun lasts through a pan, and is one step for Undo" {
   viewer.tab.tap("Undo")
   expect drawn_links(viewer) == [] and viewer.tab.is_disabled("Undo")
 }
+
+// The ways to move the camera. A pinch may begin on a place, and may even slip off it before the
+// second finger lands.
+type Steering =
+  | swipe
+  | interrupted_swipe
+  | pinch
+  | pinch_from(District)
+  | slip_and_pinch(District)
+  | mouse_drag
+  | wheel
+  | key_on_map(Text)
+  | key_on_button(Text)
+
+const steerings: List<Steering> = [
+  :swipe, :interrupted_swipe, :pinch, :pinch_from(:dadar), :pinch_from(:wadala),
+  :slip_and_pinch(:wadala), :mouse_drag, :wheel, :key_on_map("left"), :key_on_map("-"),
+  :key_on_button("left"),
+]
+
+// Each of these leaves Dadar and BKC in sight, and the open water open.
+fn steer(viewer: Viewer, steering: Steering) {
+  (tab, canvas) = (viewer.tab, css("canvas"))
+  match steering {
+    :swipe => swipe(viewer, open_water, open_water + vec2(20, 10))
+    :interrupted_swipe => {
+      touch(viewer, open_water)
+      slide(viewer, open_water + vec2(20, 10))
+      tab.cancel_touch()
+    }
+    :pinch => {
+      touch(viewer, open_water)
+      pinch_to_mahim(viewer)
+    }
+    :pinch_from(place) => {
+      touch(viewer, viewer.pixel_of(place))
+      pinch_to_mahim(viewer)
+    }
+    :slip_and_pinch(place) => {
+      touch(viewer, viewer.pixel_of(place))
+      slide(viewer, viewer.pixel_of(:chembur))
+      pinch_to_mahim(viewer)
+    }
+    :mouse_drag => {
+      tab.point_at(canvas, F64(open_water.x), F64(open_water.y))
+      tab.pointer_down()
+      tab.point_at(canvas, F64(open_water.x) + 20, F64(open_water.y) + 10)
+      tab.pointer_up()
+    }
+    :wheel => tab.scroll_by(canvas, 0.0, 40.0)
+    :key_on_map(key) => tab.press_in(canvas, key)
+    :key_on_button(key) => tab.press_in("Pause", key)
+  }
+
+  wait(200ms)
+}
+
+// The second finger begins and ends on a place, where a tap would finish the link.
+fn pinch_to_mahim(viewer: Viewer) {
+  mahim = viewer.pixel_of(:mahim)
+  touch(viewer, mahim, finger: 2)
+  slide(viewer, mahim + vec2(0, 12), finger: 2)
+  viewer.tab.finger_up()
+  viewer.tab.finger_up(finger: 2)
+}
+
+// What's done after the first tap, and after the camera has moved.
+type Ending = tap_place | tap_sea | change_tool | drag_link
+
+test "however the camera is moved, it neither begins, finishes nor drops a link" {
+  set_time_limit(30m)
+  viewer = phone_with_link()
+  viewer.tab.set_frame_rate(5)
+  for steering in steerings {
+    for (is_begun, ending) in [(false, Ending.tap_place)] + Ending.all.map(it => (true, it)) {
+      // A window that turns tall starts afresh, at the same zoom.
+      viewer.tab.press("0")
+      for height in [300, 640] {
+        viewer.tab.resize(360, height)
+        wait(200ms)
+      }
+
+      viewer.tab.tap("Link")
+      if is_begun { tap(viewer, viewer.pixel_of(:dadar)) }
+      before = viewer.pixel_of(:bkc)
+      steer(viewer, steering)
+      expect viewer.pixel_of(:bkc) != before and drawn_links(viewer) == []
+
+      match ending {
+        :tap_place | :drag_link => {}
+        :tap_sea => tap(viewer, vec2(300, 130))
+        :change_tool => for tool in ["Cut", "Link"] { viewer.tab.tap(tool) }
+      }
+
+      bkc = viewer.pixel_of(:bkc)
+      if ending == :drag_link {
+        swipe(viewer, viewer.pixel_of(:mahim), bkc)
+      } else {
+        tap(viewer, bkc)
+      }
+
+      wanted: List<(District, District)> = match ending {
+        :tap_place if is_begun => [(:dadar, :bkc)]
+        :drag_link => [(:mahim, :bkc)]
+        else => []
+      }
+
+      expect (steering, ending, drawn_links(viewer)) == (steering, ending, wanted)
+      if not wanted.is_empty() { viewer.tab.tap("Undo") }
+      expect viewer.tab.is_disabled("Undo")
+    }
+  }
+}
