@@ -5,6 +5,7 @@ A hundred thousand lunch tins cross a sketch of Mumbai by bicycle, handcart and 
     stet run    # serves it at http://127.0.0.1:8080
 
 - **Move** a sorting place, **link** two, or **cut** a link. The hierarchy is rebuilt as you go, and every lid is repainted. Undo takes a change back. Your map is saved in the browser, and is the same in every tab, until you reset it. The clock and Undo start afresh at each visit.
+  A link is drawn by a drag from one place to another, or by a tap on each. The first place stays ringed through any pan, pinch or zoom between the taps. A tap on empty ground, a change of tool, or a drag from a place that ends on no other, drops it.
   A press on a round mark takes the place whose mark shows there. Elsewhere it takes the nearest place within 20 pixels.
 - **Reset** asks first, and takes away your moves, links, cuts and letters only once you confirm. That's one step for Undo.
 - **Mark** (K) gives a sorting place a letter of your own, so that you can learn to read the lids.
@@ -103,6 +104,7 @@ The proofs stop there. They'd also hold of a city where no carrier ever left, so
 - Cancel, Escape, a double click or tap and a second Enter don't confirm Reset, and leave the map, Undo and Redo as they were. Its question fits in 20 sizes of window.
 - Only A to Z can be typed as a letter. Letters last through links, a flood and a reload, and follow Undo, Reset and another tab. On random maps, a place with no letter keeps its usual mark unless a letter in its tier has taken it.
 - A letter changes no journey, and no figure of the trial or the book, since none of those is given the letters.
+- Moving the camera, by the mouse, fingers or keys, neither begins, finishes nor drops a link.
 - Where marks overlap, a press takes the place whose mark shows, by the mouse, a finger or Enter.
 - Each kind of thing is drawn where it should be, and the panels say what's so. site/src/app.tests looks at the picture, on a software GPU, which takes some minutes. Of the lettering on the drawn lids, it only tells one shape from another, before and after a change of the map, and page/letter_box.tests tells I from q and O from b. Nothing has been run on a real GPU.
 

@@ -3,7 +3,7 @@ import shading { Vec2, vec2 }
 import test_tabs { css, wait }
 import ./editing { drawn_links }
 import ./mumbai { District }
-import ./viewer { Viewer }
+import ./viewer { Viewer, is_near }
 
 with test_tabs
 
@@ -71,7 +71,7 @@ const steerings: List<Steering> = [
   :key_on_button("left"),
 ]
 
-// Each of these leaves Dadar and BKC in sight, and the open water open.
+// Each of these leaves BKC and Chembur in sight.
 fn steer(viewer: Viewer, steering: Steering) {
   (tab, canvas) = (viewer.tab, css("canvas"))
   match steering {
@@ -83,16 +83,16 @@ fn steer(viewer: Viewer, steering: Steering) {
     }
     :pinch => {
       touch(viewer, open_water)
-      pinch_to_mahim(viewer)
+      pinch_at_kurla(viewer)
     }
     :pinch_from(place) => {
       touch(viewer, viewer.pixel_of(place))
-      pinch_to_mahim(viewer)
+      pinch_at_kurla(viewer)
     }
     :slip_and_pinch(place) => {
       touch(viewer, viewer.pixel_of(place))
       slide(viewer, viewer.pixel_of(:chembur))
-      pinch_to_mahim(viewer)
+      pinch_at_kurla(viewer)
     }
     :mouse_drag => {
       tab.point_at(canvas, F64(open_water.x), F64(open_water.y))
@@ -109,10 +109,10 @@ fn steer(viewer: Viewer, steering: Steering) {
 }
 
 // The second finger begins and ends on a place, where a tap would finish the link.
-fn pinch_to_mahim(viewer: Viewer) {
-  mahim = viewer.pixel_of(:mahim)
-  touch(viewer, mahim, finger: 2)
-  slide(viewer, mahim + vec2(0, 12), finger: 2)
+fn pinch_at_kurla(viewer: Viewer) {
+  kurla = viewer.pixel_of(:kurla)
+  touch(viewer, kurla, finger: 2)
+  slide(viewer, kurla - vec2(12, 0), finger: 2)
   viewer.tab.finger_up()
   viewer.tab.finger_up(finger: 2)
 }
@@ -147,14 +147,14 @@ test "however the camera is moved, it neither begins, finishes nor drops a link"
 
       bkc = viewer.pixel_of(:bkc)
       if ending == :drag_link {
-        swipe(viewer, viewer.pixel_of(:mahim), bkc)
+        swipe(viewer, viewer.pixel_of(:chembur), bkc)
       } else {
         tap(viewer, bkc)
       }
 
       wanted: List<(District, District)> = match ending {
         :tap_place if is_begun => [(:dadar, :bkc)]
-        :drag_link => [(:mahim, :bkc)]
+        :drag_link => [(:chembur, :bkc)]
         else => []
       }
 
@@ -163,4 +163,32 @@ test "however the camera is moved, it neither begins, finishes nor drops a link"
       expect viewer.tab.is_disabled("Undo")
     }
   }
+}
+
+fn is_ringed(viewer: Viewer, place: District) -> Bool {
+  viewer.look()
+  viewer.tab.set_gpu_drawing(false)
+  center = viewer.pixel_of(place).to_f64()
+  [(17.0, 0.0), (-17.0, 0.0), (0.0, -17.0)].all(((x, y)) => {
+    is_near(viewer.tab.color_at(css("canvas"), center.x + x, center.y + y), 0xfff6e0)
+  })
+}
+
+test "a link's first place is ringed during a pan and a pinch, and until a tap on the sea" {
+  set_time_limit(30m)
+  viewer = phone_with_link()
+  tap(viewer, viewer.pixel_of(:dadar))
+  touch(viewer, open_water)
+  slide(viewer, open_water + vec2(30, 0))
+  expect is_ringed(viewer, :dadar)
+
+  touch(viewer, viewer.pixel_of(:kurla), finger: 2)
+  slide(viewer, viewer.pixel_of(:kurla) - vec2(12, 0), finger: 2)
+  expect is_ringed(viewer, :dadar)
+
+  for finger in [1, 2] { viewer.tab.finger_up(finger: finger) }
+  expect is_ringed(viewer, :dadar)
+
+  tap(viewer, vec2(300, 130))
+  expect not is_ringed(viewer, :dadar)
 }

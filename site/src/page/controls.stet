@@ -20,6 +20,14 @@ type Grip = free | moving(place: Site, offset: Vec2) | linking(from: Site, press
 var pointers = Pointers()
 var grip = Grip.free
 
+// The first place of a link that's being drawn by two taps. The map may be moved between them.
+var begun: Site? = none
+
+live link_start: Site? = if @grip is :linking(from, _) { from } else { @begun }
+
+// A pointer that's down and holds nothing pans or pinches, unless it turns out to be a tap.
+live is_steering: Bool = @grip == :free and @pointers.count() > 0
+
 // A point of the map where the user has asked for a tin.
 var tapped: Vec2? = none
 
@@ -27,18 +35,18 @@ var tapped: Vec2? = none
 var pixel: Vec2? = none
 
 // What a press would act on, or what the pointer is doing.
-pub live aim: Aim = aim_of(@grip, @pixel)
+pub live aim: Aim = aim_of(@grip, @link_start, @pixel)
 
-fn aim_of(held: Grip, pointer: Vec2?) -> Aim {
-  // A link that has been begun still shows after a finger is lifted.
-  if pointer is none and held is :linking(from, _) { return :place(from) }
+fn aim_of(held: Grip, start: Site?, pointer: Vec2?) -> Aim {
+  // A link that has been begun still shows after a finger is lifted, and while the map is moved.
+  if start is some(from) and (pointer is none or @is_steering) { return :place(from) }
 
   at = viewpoint.camera.to_map(pointer else return :nothing)
-  match (held, editor.tool) {
-    (:moving(place, _), _) => :moving(place)
-    (:linking(from, _), :link) =>
+  match (held, start, editor.tool) {
+    (:moving(place, _), _, _) => :moving(place)
+    (_, some(from), :link) =>
       :linking(from, to: place_near(at).map(place => editor.plan.position(place)) else at)
-    (_, :cut) => link_near(at).map(link => Aim.link(link)) else :nothing
+    (_, _, :cut) => link_near(at).map(link => Aim.link(link)) else :nothing
     else => place_near(at).map(place => Aim.place(place)) else :nothing
   }
 }
@@ -74,19 +82,16 @@ pub fn press(event: PointerEvent) {
   at = track(event)
 
   // A second finger means a pinch.
-  if @pointers.count() > 1 { let_go() } else { grab(at) }
+  if @pointers.count() > 1 { loosen_grip() } else { grab(at) }
 }
 
 fn grab(at: Vec2) {
   // The keys may have left a place in hand.
   editor.finish_move()
-  place = place_near(at) else return let_go()
+  place = place_near(at) else return loosen_grip()
   match editor.tool {
     :move => @grip = :moving(place, offset: editor.plan.position(place) - at)
-    :link => {
-      from = if @grip is :linking(begun, _) { begun } else { place }
-      @grip = :linking(from, pressed: place)
-    }
+    :link => @grip = :linking(from: @begun else place, pressed: place)
     :cut | :mark => {}
   }
 }
@@ -114,13 +119,18 @@ fn carry(place: Site, to: Vec2) {
 
 pub fn lift(event: PointerEvent) {
   at = track(event)
-  release(at, @pointers.lift(event))
+  was_steering = @is_steering
+  is_tap = @pointers.lift(event)
+  if is_tap or not was_steering { release(at, is_tap) }
 }
 
 fn release(at: Vec2, is_tap: Bool) {
-  if @grip is :linking(from, _) and place_near(at) is some(to) {
-    // A link can also be drawn by two taps, so it stays in hand after the first.
-    if to == from and is_tap { return }
+  if @link_start is some(from) and place_near(at) is some(to) {
+    if to == from and is_tap {
+      @begun = from
+      return loosen_grip()
+    }
+
     if to != from { editor.draw_link(from, to) }
   }
 
@@ -132,7 +142,7 @@ fn release(at: Vec2, is_tap: Bool) {
 
 pub fn cancel(event: PointerEvent) {
   @pointers.cancel(event)
-  let_go()
+  loosen_grip()
 }
 
 pub fn leave() { @pixel = none }
@@ -172,6 +182,12 @@ pub fn choose_tool(tool: editor.Tool) {
 }
 
 fn let_go() {
+  @begun = none
+  loosen_grip()
+}
+
+// This keeps a link that a tap has begun.
+fn loosen_grip() {
   @grip = :free
   editor.finish_move()
 }
