@@ -142,3 +142,30 @@ test "the first whole morning on a better map is as its trial says" {
   expect entry.tally == Trial.of(visit.plan).tally
   expect visit.entries().map(it => (it.day, it.was_changed)) == [(2, false), (1, true)]
 }
+
+// One frame of the page.
+fn Visit.watch(edit self, seconds: F32, pace: F32) {
+  @world.adopt(@plan, has_monsoon: @has_monsoon)
+  @world.advance(seconds, pace: pace)
+}
+
+test "eight days of the monsoon give the same book at Normal and at Fast, at any frame rate" {
+  set_time_limit(10m)
+  speeds: List<(F32, F32)> = [(1, 20), (4, 60), (4, 10)]
+  (pace, frame_rate) = speeds[each(0..3)]
+  var visit = Visit(has_monsoon: true)
+  while visit.world.traffic.tick < clock.at(7 * 24 + 13, 0) { visit.watch(1 / frame_rate, pace) }
+
+  expect visit.entries().size == 8
+  for entry in visit.entries() {
+    wanted: ((Int, Int, Int), (Int?, Text?)) = match entry.day {
+      2 => ((100_000, 0, 0), (1154, "12:52 pm"))
+      4 => ((99_995, 5, 0), (1091, "12:59 pm"))
+      8 => ((99_166, 834, 0), (1043, "1:00 pm"))
+      else => ((100_000, 0, 0), (958, "12:39 pm"))
+    }
+
+    expect (entry.day, (counts(entry.tally), times(entry.tally))) == (entry.day, wanted)
+    expect entry.had_flood == [2, 4, 8].has(entry.day) and not entry.was_changed
+  }
+}
