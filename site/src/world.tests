@@ -1,3 +1,4 @@
+import random
 import shading { vec2 }
 import ./mumbai { District }
 import ./report { Report }
@@ -99,4 +100,37 @@ test "the longest code is that of some tin's lid, as more and more places are dr
 
     expect Report(world).longest_code == lids.max()
   }
+}
+
+// A plain model, with no frames: before each tick, just the links that are dry then are open.
+fn run_tick_by_tick(edit traffic: Traffic, plan: Network, end: Int) {
+  loop {
+    links = plan.links.filter(
+      link => not (monsoon.flood_at(traffic.tick) is some(flood) and flood.closes(link, plan))
+    )
+    if links != traffic.network.links { traffic.change_network(Network { ..plan, links }) }
+    if traffic.tick == end { return }
+    traffic.step()
+  }
+}
+
+test "through any frames, speeds and pauses, floods come and go on their very ticks" {
+  set_time_limit(10m)
+  var rng = random.new(each(1, 2, 3)), world = World(), plan = copy world.city.network
+  for _ in 0..4 {
+    plan.draw_link(rng.below(plan.places.size), rng.below(plan.places.size))
+  }
+
+  var model = copy world.traffic, floods = Set<Int>()
+  paces: List<F32> = [0, 0.15, 1, 4]
+  while world.traffic.tick < clock.at(8 * 24, 0) {
+    world.adopt(plan)
+    world.advance(F32(rng.float()) * 0.1, pace: paces[rng.below(paces.size)])
+    run_tick_by_tick(edit model, plan, world.traffic.tick)
+    expect (world.traffic.tick, world.traffic.network.links) == (model.tick, model.network.links)
+    expect world.traffic.morning.tally == model.morning.tally
+    if not world.flooded_links.is_empty() { floods.add(clock.day(model.tick)) }
+  }
+
+  expect floods.keys() == [2, 4, 6, 8] and world.traffic.ledger.spots == model.ledger.spots
 }
