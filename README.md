@@ -13,7 +13,7 @@ A hundred thousand lunch tins cross a sketch of Mumbai by bicycle, handcart and 
 - **Zoom in** to watch crates being unpacked, and further to read the lids. A code of about 15 marks or more is too small to read on a drawn lid, and so is a shorter one in a badly jammed yard, but the card shows it.
 - **With a keyboard,** the arrows pan, and + and - zoom. Tab to the map, and Enter clicks on what's in the middle of the window, or picks up a place and puts it down.
 - **Trial** (T) tells how a morning would go on your map, and the **Day book** (B) how the last ones went.
-- Every second day a **cloudburst** closes a link for a while, unless you turn the monsoon off.
+- Every second day a **cloudburst** closes a link for a while, unless you turn the monsoon off. The link closes at exactly the time that the flood begins, and opens at exactly the time that it ends, so a map that you leave alone gives the same day book at any speed and frame rate, and through any pauses.
 
 ## How the marks work
 The places and the doors form a tree. Each has a mark that nothing else in its tier has, and a lid lists the marks from the hub down to a door, and then a seat's number. The hub reads only the first mark, the places below it only the second, and so on. If a sorter sees the mark of one of his branches, the tin goes down it, and otherwise it goes up. He packs crates in the order of that same mark, so tins that share their next stages travel together. The other side of the lid has the marks for home.
@@ -79,6 +79,7 @@ These are proved of the traffic, for any city, as time passes and the map change
 - **A crate is opened only where its tins part ways,** or at their door. That happens as it arrives, or while it waits if a change of the map parts them there. Until then it keeps just the tins that it had (traffic.stet).
 - **No tin is lost or doubled.** Each is in exactly one crate, heap or building (ledger.stet), and that is at one door, in one yard or on one carrier. The counts in kitchens, on the way, at desks and cut off add up to all the tins (traffic/counting.stet).
 - **A change of the map gives no tin another desk, and no door another color** (world.stet).
+- **After each tick, and each change of the map, the open links are just those of yours that no flood closes at that time** (world.stet). When and where the floods come is only tested.
 
 These are proved of the mornings:
 - **Each row of the day book adds up to 100,000,** and no count is below zero (day_book.stet).
@@ -97,6 +98,7 @@ The proofs stop there. They'd also hold of a city where no carrier ever left, so
 - On the first map, no train or handcart hides a waiting tin or another's load, no heap or waiting crate hides another, and no train runs into another. That's looked at every 70 seconds of the city's time, for eight days that have each kind of flood, once whatever was being carried across a yard has come to rest. However much is waiting, it stays in its own wedge.
 - Each tin is in the right one of the four counts, and a red ring marks each place or door where tins are cut off.
 - Each lunch is rightly counted as on time, late or missed, with its journey. That's checked at every tick against a watcher at the village's doors, through random changes. The book's rows, floods and changes are tested on the whole city, over 15 days.
+- The book doesn't depend on the speed, the frame rate or pauses. Eight days of the monsoon are run on the first map at three speeds, and on random maps with random frames, against a model that has no frames.
 - A real morning with none missed, no flood and no change has exactly the trial's figures. That's tested on the village after random changes, and on the whole city after cuts and new links. The loads and the longest queue are checked by following every tin, on random maps of the village.
 - The trial changes nothing in the running city, since it's given only a copy of the map. It follows each kind of edit, and shows no earlier map's figures meanwhile. Its numbers cover no mark or name of the first map, in six sizes of window.
 - Each tin has the color of its desk's district, and each place that of most of its offices, on random maps and through a flood.

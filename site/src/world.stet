@@ -19,8 +19,8 @@ const opening_time = clock.at(9, 20)
 
 // `paints` has a color for each site, and a tin has that of its desk's door. `part_tick` is how far
 // it is to the next tick, from 0 to 1. `version` goes up whenever a tin may have changed holders.
-// `handling_seconds` is how long the porters had in the last frame. `planned_links` are the
-// user's, flooded or not.
+// `handling_seconds` is how long the porters had in the last frame. `plan` has all the user's
+// links, flooded or not.
 pub type World {
   pub readonly city: City,
   pub readonly traffic: Traffic,
@@ -32,7 +32,8 @@ pub type World {
   pub readonly version: Int = 0,
   pub readonly handling_seconds: F32 = 0,
   pub readonly book: DayBook = DayBook(),
-  planned_links: List<Link>,
+  plan: Network,
+  has_monsoon: Bool = false,
   part_tick: F32 = 0,
 }
   claim @traffic.lids.lunches.size == city.tin_count
@@ -46,7 +47,7 @@ pub fn World.new() -> World {
   layout.update(traffic, 0, 0)
   World {
     paints: paints.for_sites(built, traffic.yards.hierarchy),
-    planned_links: built.network.links,
+    plan: built.network,
     city: built,
     followed: Follower(follower.most_interesting(traffic), traffic, layout),
     layout,
@@ -60,7 +61,7 @@ pub fn World.follow_tin_near(edit self, at: Vec2, within: F32) {
   @followed = Follower(tin, @traffic, @layout)
 }
 
-// Takes up the plan's places, and those of its links that aren't flooded, if they've changed.
+// Takes up the user's map and the monsoon's switch, which hold until the next call.
 pub fn World.adopt(edit self, plan: Network, has_monsoon: Bool = true) {
   // No tin changes color, since each keeps its desk, and each door keeps its paint.
   claim @traffic.lids.lunches == old @traffic.lids.lunches
@@ -69,19 +70,34 @@ pub fn World.adopt(edit self, plan: Network, has_monsoon: Bool = true) {
   }
 
   claim @book.entries == old @book.entries
+  claim @runs_on_dry_links(plan, has_monsoon)
 
-  flood = if has_monsoon { monsoon.flood_at(@traffic.tick) } else { none }
-  @flood = flood
-  @flooded_links = plan.links.filter(link => flood is some(water) and water.closes(link, plan))
-
-  is_changed = plan.places != @traffic.network.places or plan.links != @planned_links
+  is_changed = plan.places != @plan.places or plan.links != @plan.links
+  (@plan, @has_monsoon) = (plan, has_monsoon)
+  @follow_plan()
   @book.note(@traffic.tick, is_flooded: not @flooded_links.is_empty(), is_changed: is_changed)
-  @planned_links = plan.links
+}
 
-  links = plan.links.filter(link => not @flooded_links.has(link))
-  if plan.places == @traffic.network.places and links == @traffic.network.links { return }
+// The traffic has just those of the plan's links that no flood closes at this very tick.
+spec fn World.runs_on_dry_links(self, plan: Network, has_monsoon: Bool) -> Bool {
+  every link: Link {
+    is_closed =
+      has_monsoon and monsoon.flood_at(@traffic.tick) is some(flood) and flood.closes(link, plan)
+    @traffic.network.links.has(link) == (plan.links.has(link) and not is_closed)
+  }
+}
 
-  @traffic.change_network(Network { places: plan.places, links, doors: @traffic.network.doors })
+// Gives the traffic the plan's places, and those of its links that aren't flooded now.
+fn World.follow_plan(edit self) {
+  claim @runs_on_dry_links(old @plan, old @has_monsoon)
+
+  @flood = if @has_monsoon { monsoon.flood_at(@traffic.tick) } else { none }
+  @flooded_links = @plan.links.filter(link => @flood is some(water) and water.closes(link, @plan))
+
+  links = @plan.links.filter(link => not @flooded_links.has(link))
+  if @plan.places == @traffic.network.places and links == @traffic.network.links { return }
+
+  @traffic.change_network(Network { places: @plan.places, links, doors: @traffic.network.doors })
   for place in 0..@traffic.network.places.size {
     @paints[place] = paints.of_place(place, @city, @traffic.yards.hierarchy)
   }
@@ -89,17 +105,26 @@ pub fn World.adopt(edit self, plan: Network, has_monsoon: Bool = true) {
   @version += 1
 }
 
+// All that happens by the city's clock happens here, so it can't depend on how long a frame is.
+fn World.step(edit self) {
+  claim @runs_on_dry_links(old @plan, old @has_monsoon)
+
+  @traffic.step()
+  if clock.time_of_day(@traffic.tick) == clock.lunchtime {
+    @book.add(clock.day(@traffic.tick), @traffic.morning.tally)
+  }
+
+  @follow_plan()
+  @book.note(@traffic.tick, is_flooded: not @flooded_links.is_empty(), is_changed: false)
+  @version += 1
+}
+
 // `seconds` have really passed, and the clock runs at `pace` times its usual speed.
 pub fn World.advance(edit self, seconds: F32, pace: F32 = 1) {
   @part_tick += seconds * pace * ticks_a_second * @haste()
   while @part_tick >= 1 {
-    @traffic.step()
-    if clock.time_of_day(@traffic.tick) == clock.lunchtime {
-      @book.add(clock.day(@traffic.tick), @traffic.morning.tally)
-    }
-
+    @step()
     @part_tick -= 1
-    @version += 1
   }
 
   // While the clock is stopped, whatever is in midair still comes to rest.
