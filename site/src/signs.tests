@@ -45,6 +45,14 @@ test "a letter changes one place's sign, and that of any in its tier which had t
   expect changes([(:dadar, 'A')]) == ""
 }
 
+test "a place keeps its spare while another letter comes and goes" {
+  hierarchy = planner.plan(first_map())
+  both = on_map(hierarchy, letters_of([(:fort, 'B'), (:worli, 'A')]))
+  (juhu, bandra) = (Int(District.juhu), Int(District.bandra))
+  expect on_map(hierarchy, letters_of([(:fort, 'B')]))[juhu] == both[juhu]
+  expect on_map(hierarchy, letters_of([(:worli, 'A')]))[bandra] == both[bandra]
+}
+
 // Checks the ticket's rules, going by the places' parents and not by their marks.
 fn check(network: Network, letters: Letters) {
   hierarchy = planner.plan(network)
