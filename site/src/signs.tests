@@ -1,3 +1,4 @@
+import random
 import ./letters { Letter }
 import ./mumbai { District }
 import ./network { Link, Network }
@@ -94,6 +95,10 @@ test "on any map, a letter is its place's sign, on the lids too, and no two in a
   drawn: List<(District, District)>,
   gifts: List<(District, u8)>,
 ) {
+  check(redrawn(cut, drawn), letters_of(gifts.map(((place, k)) => (place, alphabet[k % 26]))))
+}
+
+fn redrawn(cut: [u8], drawn: [(District, District)]) -> Network {
   var network = first_map()
   for index in cut {
     _ = network.links.remove(Int(index) % network.links.size)
@@ -101,7 +106,7 @@ test "on any map, a letter is its place's sign, on the lids too, and no two in a
   }
 
   for (from, to) in drawn { network.draw_link(Int(from), Int(to)) }
-  check(network, letters_of(gifts.map(((place, k)) => (place, alphabet[k % 26]))))
+  network
 }
 
 test "there are signs enough for the widest tier and the deepest tree, with up to 26 letters" {
@@ -114,4 +119,41 @@ test "there are signs enough for the widest tier and the deepest tree, with up t
   (links, count) = (each(star, chain, broom), each(0, 1, 13, 26))
   gifts = List.filled_by(count, k => (District.all[33 - k], alphabet[k]))
   check(Network { ..first_map(), links }, letters_of(gifts))
+}
+
+// Gives, changes and takes away letters at random. Each time, it checks who else has a new sign.
+fn check_changes(hierarchy: Hierarchy, seed: Int) {
+  usual = on_map(hierarchy, Letters())
+  tiers = hierarchy.nodes[..place_count].map(node => node.tier())
+  var rng = random.new(seed), letters = Letters(), before = usual
+  for _ in 0..60 {
+    (place, letter) = (rng.below(place_count), alphabet.get(rng.below(32)))
+    letters.give(place, letter) catch _ { continue }
+    after = on_map(hierarchy, letters)
+    for other, tier in tiers {
+      if other == place or after[other] == before[other] { continue }
+
+      expect tier == tiers[place]
+      was_displaced = letter is some(given) and before[other] == given
+      is_crowded = tiers.count(it => it == tier) > 24
+      expect was_displaced or after[other] == usual[other] or is_crowded
+    }
+
+    before = after
+  }
+}
+
+test "on any map, a letter changes another place's sign only by taking it or giving it back" (
+  cut: List<u8>,
+  drawn: List<(District, District)>,
+  seed: u16,
+) {
+  check_changes(planner.plan(redrawn(cut, drawn)), seed)
+}
+
+test "so it is in a tier of any size up to 24, whichever signs that tier starts from" {
+  (stem, width) = (each(0..4), each(1..=24))
+  var hierarchy = Hierarchy(place_count)
+  for place in 1..=stem + width { hierarchy.attach(place, min(place - 1, stem)) }
+  check_changes(hierarchy, width)
 }
