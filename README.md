@@ -31,6 +31,7 @@ Your letter is that place's mark at once, on the map, on both sides of the lids 
 No two places in a tier may share a mark, or a sorter couldn't tell them apart. So:
 - **A letter that you've given to one place is refused for another,** even in another tier, since a new link or a flood could bring them into the same one. That means that at most 26 places have letters.
 - **If the program had chosen that letter for another place in the same tier, that place gets a spare mark,** for as long as the two share a tier. Every other place keeps the mark that it would have had.
+- **A spare stays the same while the map does.** Giving, changing or taking away a letter alters only that place's mark, that of a place in its tier which was showing the new letter, and that of one which gets its usual mark back. Each place has a spare of its own, a small letter or a shape, which you can't take. That holds in a tier of up to 24 places. In a larger one the spares run short, so a letter may change other spares there too.
 
 Giving or taking away a letter is one step for Undo. Letters are saved with the map, and Reset takes them all away.
 

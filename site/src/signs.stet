@@ -27,6 +27,11 @@ fn usual_sign(position: Int, mark: Mark) -> Sign {
   stock[(first + mark) % stock.size]
 }
 
+// A mark's own spare is this far along the stock from its usual sign. So a capital's spare is never
+// a capital, which the user could take, and in a tier of up to 24 places it's no other place's
+// sign.
+const spare_offset = stock.size - capitals.size
+
 // A place's mark, and the position that it has on a lid.
 data Slot { position: Int, mark: Mark }
 
@@ -90,10 +95,7 @@ pub fn Signs.new(hierarchy: Hierarchy, place_count: Size, letters: Letters) -> S
 
     slot = found else continue
     if signs.written.has(slot) { continue }
-
-    // Spares start after the tier's usual signs, so that none has just meant another place.
-    first = slots.count(other => other?.position == slot.position)
-    signs.written[slot] = signs.spare(slot.position, first)
+    signs.written[slot] = signs.spare(slot.position, slot.mark + spare_offset)
   }
 
   signs

@@ -36,9 +36,9 @@ fn changes(gifts: [(District, Letter)]) -> Text {
 
 test "a letter changes one place's sign, and that of any in its tier which had the same" {
   expect changes([(:fort, 'Z')]) == "Fort Z"
-  expect changes([(:fort, 'A')]) == "Bandra R, Fort A"
-  expect changes([(:bandra, 'Q')]) == "Bandra Q, Fort R"
-  expect changes([(:fort, 'A'), (:juhu, 'R')]) == "Bandra S, Juhu R, Fort A"
+  expect changes([(:fort, 'A')]) == "Bandra b, Fort A"
+  expect changes([(:bandra, 'Q')]) == "Bandra Q, Fort ●"
+  expect changes([(:fort, 'A'), (:juhu, 'R')]) == "Bandra b, Juhu R, Fort A"
   expect changes([(:fort, 'A'), (:bandra, 'Q')]) == "Bandra Q, Fort A"
 
   // Kurla is in another tier than Bandra, and Dadar is in none.

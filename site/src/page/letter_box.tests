@@ -199,13 +199,38 @@ test "a letter that another place has is refused, even if another tab gave it wh
   click(viewer, "Confirm")
   expect reason(viewer) is [why] and why.starts_with("You've given A to Fort.")
   expect [District.kurla, District.fort, District.bandra].map(place => viewer.mark_of(place))
-    == ["▲", "A", "R"]
+    == ["▲", "A", "b"]
 
   viewer.tab.type("Your letter for Kurla", "k")
   expect reason(viewer).is_empty()
   click(viewer, "Confirm")
   expect (other.mark_of(:kurla), other.mark_of(:fort)) == ("K", "A")
   expect other.marks() == viewer.marks()
+}
+
+// The places whose marks change as this letter is given, with their new marks.
+fn changes(viewer: Viewer, place: District, typed: Str) -> List<Text> {
+  before = viewer.marks()
+  give(viewer, place, typed)
+  after = viewer.marks()
+  District.all
+    .filter(it => before[Int(it)] != after[Int(it)])
+    .map(it => "{it.title} {after[Int(it)]}")
+}
+
+test "a spare stays as other letters come and go, and is the same in another tab and after a reload" {
+  set_time_limit(30m)
+  viewer = calm_city()
+  expect changes(viewer, :fort, "B") == ["Juhu d", "Fort B"]
+  expect changes(viewer, :worli, "A") == ["Bandra b", "Worli A"]
+  (marks, other) = (viewer.marks(), calm_city())
+  viewer.reload()
+  expect viewer.marks() == marks and other.marks() == marks
+  other.tab.close()
+
+  expect changes(viewer, :fort, "") == ["Juhu B", "Fort Q"]
+  expect changes(viewer, :fort, "B") == ["Juhu d", "Fort B"]
+  expect changes(viewer, :worli, "") == ["Bandra A", "Worli K"]
 }
 
 test "with Mark, a drag from a place moves the map, and a click on the sea does nothing" {
