@@ -70,7 +70,8 @@ These are proved of the marks, for any hierarchy:
 
 These are proved of your letters, for any hierarchy:
 - **A letter from A to Z is refused only if you've given it to another place,** and then it always is, and nothing changes. Giving one or taking it away leaves your other letters as they were (letters.stet).
-- **Every place has a mark, unless it's at the top of a tree. If you gave it a letter, that's the mark** (signs.stet). Which marks the other places get isn't proved.
+- **Every place has a mark, unless it's at the top of a tree. If you gave it a letter, that's the mark** (signs.stet).
+- **A letter alters another place's mark only if that place is in its tier, and was showing the letter or gets its usual mark back** (signs/steadiness.stet). That's proved where the places of the other's tier have none but its first 24 marks. That they do, in a tier of up to 24 places, is only tested.
 - **No two places in a tier have the same mark** (signs.stet). Two can still look alike, as your X and the program's ✕ do.
 - **A lid and the map are given the same mark for a place** (signs.stet).
 
@@ -105,7 +106,7 @@ The proofs stop there. They'd also hold of a city where no carrier ever left, so
 - Each tin has the color of its desk's district, and each place that of most of its offices, on random maps and through a flood.
 - Every edit of the map is saved, and each tool does by the keys what it does by the mouse.
 - Cancel, Escape, a double click or tap and a second Enter don't confirm Reset, and leave the map, Undo and Redo as they were. Its question fits in 20 sizes of window.
-- Only A to Z can be typed as a letter. Letters last through links, a flood and a reload, and follow Undo, Reset and another tab. On random maps, a place with no letter keeps its usual mark unless a letter in its tier has taken it.
+- Only A to Z can be typed as a letter. Letters last through links, a flood and a reload, and follow Undo, Reset and another tab. On random maps, a place with no letter keeps its usual mark unless a letter in its tier has taken it, and a spare stays as other letters come and go.
 - A letter changes no journey, and no figure of the trial or the book, since none of those is given the letters.
 - Moving the camera, by the mouse, fingers or keys, neither begins, finishes nor drops a link.
 - Where marks overlap, a press takes the place whose mark shows, by the mouse, a finger or Enter.
@@ -114,6 +115,6 @@ The proofs stop there. They'd also hold of a city where no carrier ever left, so
 These are checked as it runs, and a breach is a panic: a link doesn't end at a door, a change of the map keeps the same doors and as many places, the planner attaches each site only once, a spare mark can be found, a lid has only marks that can be drawn, and a crate that comes to a sorter isn't empty.
 
 ## The code
-It's all in site/src. The rules build up through sorting, hierarchy, routing, planner, ledger, yards, doorsteps and morning to traffic, which runs one tick. yards/ and traffic/ hold further parts of those modules, and yards/terms.stet defines the words that their claims use. mumbai and city lay out the map, letters has the user's letters, signs says how each mark is written, sketch is the user's map as it's saved, world runs the clock, and layout says where each crate and heap stands, with plots for the yards and loads for the carriers. day_book keeps the mornings, trial runs one in a worker, comparison judges it, and tags finds room for its numbers. draw/ has the shaders, and page/ has the controls. The CPU decides which holder each tin is in, and the GPU carries it there.
+It's all in site/src. The rules build up through sorting, hierarchy, routing, planner, ledger, yards, doorsteps and morning to traffic, which runs one tick. yards/, traffic/ and signs/ hold further parts of those modules, and yards/terms.stet defines the words that their claims use. mumbai and city lay out the map, letters has the user's letters, signs says how each mark is written, sketch is the user's map as it's saved, world runs the clock, and layout says where each crate and heap stands, with plots for the yards and loads for the carriers. day_book keeps the mornings, trial runs one in a worker, comparison judges it, and tags finds room for its numbers. draw/ has the shaders, and page/ has the controls. The CPU decides which holder each tin is in, and the GPU carries it there.
 
 The page uses Stet's look, icons, dialog, toasts, tooltips and shortcuts, with storage, worker, extra/data_table, extra/gestures and extra/undo. It leaves extra/zoomable, which enlarges markup, because the canvas has to be drawn afresh at each scale. It leaves extra/tree_view because the map itself shows the hierarchy. The trial isn't a dialog, since that would stop you editing, and the clock's eight figures are a list and not a table.

@@ -1,7 +1,9 @@
 // How marks are written. A sorting place's mark is a shape or a letter, and a door's is a number.
 import ./hierarchy { Hierarchy, Node }
 import ./letters { Letters }
-import ./sorting { Mark }
+import ./sorting { Mark, Site }
+
+part signs/steadiness
 
 pub type Sign = Char
 
@@ -73,6 +75,9 @@ pub fn Signs.new(hierarchy: Hierarchy, place_count: Size, letters: Letters) -> S
     }
   }
 
+  // In a tier that has room for its spares, each place has the sign that's due to it.
+  claim result.are_due(nodes[..place_count].map(slot_of), letters)
+
   var signs = Signs {}
   slots = hierarchy.nodes[..place_count].map(slot_of)
   for place, found in slots {
@@ -84,17 +89,25 @@ pub fn Signs.new(hierarchy: Hierarchy, place_count: Size, letters: Letters) -> S
     if (found, letters.at(place)) is (some(slot), some(letter)) { signs.offer(slot, letter) }
   }
 
-  for found in slots {
-    invariant signs.shows_letters(slots, letters)
+  for place, found in slots {
+    invariant signs.shows_letters(slots, letters) and signs.are_due(slots, letters)
+    invariant every done in slots[..place] { signs.is_settled(done, slots, letters) }
 
-    if found is some(slot) { signs.offer(slot, usual_sign(slot.position, slot.mark)) }
+    slot = found else continue
+    proof due_sign_is_free(signs, slots, letters, place)
+    signs.offer(slot, usual_sign(slot.position, slot.mark))
   }
 
-  for found in slots {
-    invariant signs.shows_letters(slots, letters)
+  for place, found in slots {
+    invariant signs.shows_letters(slots, letters) and signs.are_due(slots, letters)
+    invariant every other in slots { signs.is_settled(other, slots, letters) }
+    invariant every done in slots[..place] {
+      if done is some(slot) { signs.written.has(slot) }
+    }
 
     slot = found else continue
     if signs.written.has(slot) { continue }
+    proof due_sign_is_free(signs, slots, letters, place)
     signs.written[slot] = signs.spare(slot.position, slot.mark + spare_offset)
   }
 
@@ -117,7 +130,12 @@ fn Signs.offer(edit self, slot: Slot, sign: Sign) {
 }
 
 fn Signs.spare(self, position: Int, first: Mark) -> Sign {
+  claim @is_free(position, result)
+  claim if @is_free(position, usual_sign(position, first)) { result == usual_sign(position, first) }
+
   for mark in first..first + stock.size {
+    invariant mark == first or not @is_free(position, usual_sign(position, first))
+
     sign = usual_sign(position, mark)
     if @is_free(position, sign) { return sign }
   }
