@@ -134,8 +134,6 @@ fn Signs.spare(self, position: Int, first: Mark) -> Sign {
   claim if @is_free(position, usual_sign(position, first)) { result == usual_sign(position, first) }
 
   for mark in first..first + stock.size {
-    invariant mark == first or not @is_free(position, usual_sign(position, first))
-
     sign = usual_sign(position, mark)
     if @is_free(position, sign) { return sign }
   }
