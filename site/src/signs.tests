@@ -167,3 +167,18 @@ test "Sewri, the tenth place in its tier, has no cross to be mistaken for Bycull
   shown = on_map(planner.plan(network), letters_of([(:byculla, 'X')]))
   expect shown[Int(District.byculla)] == 'X' and shown[Int(District.sewri)] != '✕'
 }
+
+// Letters and digits, each with the symbols that people take for it.
+const look_alikes: List<(Char, Text)> = [
+  ('A', "△∆∧⋀⟁"), ('C', "☾⊂◜"), ('D', "◗☽⫐"), ('E', "∈☰≡€"), ('H', "⊢⧦♓"), ('I', "|│┃▮▯❙❚"),
+  ('J', "♪⌡"), ('L', "∟└⌞"), ('O', "○◯◦◎⭕⬭□◇"), ('P', "⚐⚑¶"), ('S', "§∫$⚡"), ('T', "⊤┬✝†"),
+  ('U', "∪⊔"), ('V', "∨▽✓✔"), ('X', "×✕✖✗✘╳⨯☓❌⧖⧗"), ('Y', "⅄♈"), ('Z', "☡"), ('0', "∅⌀"),
+  ('7', "⌝┐"), ('8', "∞"),
+]
+
+test "none of the program's signs is a digit, or is known to look like a letter or a digit" {
+  for sign in stock {
+    expect not sign.is_digit()
+    expect (sign, look_alikes.filter(((_, symbols)) => symbols.contains("{sign}"))) == (sign, [])
+  }
+}
