@@ -16,7 +16,7 @@ A hundred thousand lunch tins cross a sketch of Mumbai by bicycle, handcart and 
 - Every second day a **cloudburst** closes a link for a while, unless you turn the monsoon off. The link closes at exactly the time that the flood begins, and opens at exactly the time that it ends, so a map that you leave alone gives the same day book at any speed and frame rate, and through any pauses.
 
 ## How the marks work
-The places and the doors form a tree. Each has a mark that nothing else in its tier has, and a lid lists the marks from the hub down to a door, and then a seat's number. The hub reads only the first mark, the places below it only the second, and so on. If a sorter sees the mark of one of his branches, the tin goes down it, and otherwise it goes up. He packs crates in the order of that same mark, so tins that share their next stages travel together. The other side of the lid has the marks for home.
+The places and the doors form a tree. Each has a mark that nothing else in its tier has, and a lid lists the marks from the hub down to a door, and then a seat's number. The hub reads only the first mark, the places below it only the second, and so on. If a sorter sees the mark of one of his branches, the tin goes down it, and otherwise it goes up. He packs crates in the order of that same mark, so tins that share their next stages travel together. The other side of the lid has the marks for home. The program writes a place's mark as a letter, or as one of the shapes ● ▲ ■ ◆ ★ ✚ ▼ ◐ ✱ ♞.
 
 The hub is the place whose tree of quickest ways gives the lids the shortest codes. A link that closes a loop is spare, and is dashed, but the links that you draw are used before the others. A door is served by the nearest place, if a bicycle can reach it.
 
@@ -72,7 +72,7 @@ These are proved of your letters, for any hierarchy:
 - **A letter from A to Z is refused only if you've given it to another place,** and then it always is, and nothing changes. Giving one or taking it away leaves your other letters as they were (letters.stet).
 - **Every place has a mark, unless it's at the top of a tree. If you gave it a letter, that's the mark** (signs.stet).
 - **A letter alters another place's mark only if that place is in its tier, and was showing the letter or gets its usual mark back** (signs/steadiness.stet). That's proved where the places of the other's tier have none but its first 24 marks. That they do, in a tier of up to 24 places, is only tested.
-- **No two places in a tier have the same mark** (signs.stet). Two can still look alike, as your X and the program's ✕ do.
+- **No two places in a tier have the same mark** (signs.stet). How alike two marks look isn't proved.
 - **A lid and the map are given the same mark for a place** (signs.stet).
 
 These are proved of the traffic, for any city, as time passes and the map changes:
@@ -107,10 +107,11 @@ The proofs stop there. They'd also hold of a city where no carrier ever left, so
 - Every edit of the map is saved, and each tool does by the keys what it does by the mouse.
 - Cancel, Escape, a double click or tap and a second Enter don't confirm Reset, and leave the map, Undo and Redo as they were. Its question fits in 20 sizes of window.
 - Only A to Z can be typed as a letter. Letters last through links, a flood and a reload, and follow Undo, Reset and another tab. On random maps, a place with no letter keeps its usual mark unless a letter in its tier has taken it, and a spare stays as other letters come and go.
+- None of the program's shapes is on a list of symbols that look like a letter or a digit. That they can be told from each other was judged by eye, in Chromium on Linux.
 - A letter changes no journey, and no figure of the trial or the book, since none of those is given the letters.
 - Moving the camera, by the mouse, fingers or keys, neither begins, finishes nor drops a link.
 - Where marks overlap, a press takes the place whose mark shows, by the mouse, a finger or Enter.
-- Each kind of thing is drawn where it should be, and the panels say what's so. site/src/app.tests looks at the picture, on a software GPU, which takes some minutes. Of the lettering on the drawn lids, it only tells one shape from another, before and after a change of the map, and page/letter_box.tests tells I from q and O from b. Nothing has been run on a real GPU.
+- Each kind of thing is drawn where it should be, and the panels say what's so. site/src/app.tests looks at the picture, on a software GPU, which takes some minutes. Of the lettering on the drawn lids, it only tells one shape from another, before and after a change of the map, and page/letter_box.tests tells I from q, O from b and ♞ from a cross. Nothing has been run on a real GPU.
 
 These are checked as it runs, and a breach is a panic: a link doesn't end at a door, a change of the map keeps the same doors and as many places, the planner attaches each site only once, a spare mark can be found, a lid has only marks that can be drawn, and a crate that comes to a sorter isn't empty.
 

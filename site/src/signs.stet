@@ -7,7 +7,7 @@ part signs/steadiness
 
 pub type Sign = Char
 
-const shapes = "●▲■◆★✚▼◐✱✕"
+const shapes = "●▲■◆★✚▼◐✱♞"
 const capitals = "ABCDEFGHJKLMNPQRSTUVWXYZ"
 const small_letters = "abdefghkmnqrtuy"
 

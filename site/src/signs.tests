@@ -158,14 +158,14 @@ test "so it is in a tier of any size up to 24, whichever signs that tier starts 
   check_changes(hierarchy, width)
 }
 
-test "Sewri, the tenth place in its tier, has no cross to be mistaken for Byculla's X" {
+test "Sewri, the tenth place in its tier, has a knight, which can be told from Byculla's X" {
   var network = first_map()
   for to in [District.bandra, District.worli, District.sewri] {
     network.draw_link(Int(District.dadar), Int(to))
   }
 
   shown = on_map(planner.plan(network), letters_of([(:byculla, 'X')]))
-  expect shown[Int(District.byculla)] == 'X' and shown[Int(District.sewri)] != '✕'
+  expect shown[Int(District.byculla)] == 'X' and shown[Int(District.sewri)] == '♞'
 }
 
 // Letters and digits, each with the symbols that people take for it.

@@ -1,6 +1,8 @@
+import json
 import shading { Vec2, vec2 }
 import test_tabs { BoundingBox, css, wait }
 import ../mumbai { District }
+import ../sketch { Sketch }
 import ../viewer { Viewer, is_near }
 import ../world { World }
 
@@ -105,6 +107,35 @@ test "both sides of the drawn lids show a letter, and are repainted while paused
   expect third_mark(viewer, lid, 0.4) == (false, true)
   viewer.tab.click("Undo")
   expect third_mark(viewer, lid, 0.4) == (false, false)
+}
+
+test "beside the user's X, Sewri shows a knight, on the map, the card and a drawn lid" {
+  set_time_limit(30m)
+  var viewer = Viewer(has_monsoon: false), world = World(), plan = copy world.city.network
+  for to in [District.bandra, District.worli, District.sewri] {
+    plan.draw_link(Int(District.dadar), Int(to))
+  }
+
+  viewer.tab.set_gpu_drawing(false)
+  viewer.tab.store(:local, "map", json.encode(Sketch.of(plan)))
+  give(viewer, :byculla, "X")
+  expect card(viewer) == "X M q 220" and viewer.mark_of(:sewri) == "♞"
+
+  world.adopt(plan)
+  world.advance(5, pace: 0)
+  traffic = world.traffic
+  tin = traffic.ledger.contents[traffic.ledger.spots[world.followed.tin].holder].first_where(
+    tin => traffic.yards.hierarchy.nodes[traffic.lids.goal(tin).door].parent == Int(District.sewri)
+  ) else panic("the followed tin's crate is well mixed")
+  lid = world.layout.position_of(tin, traffic)
+  viewer.zoom_in(lid, 260)
+  viewer.tap(lid)
+  expect card(viewer).starts_with("♞ ")
+
+  // A cross would be open between its feet, and have an arm at the top right.
+  viewer.look()
+  expect is_near(viewer.color_at(lid + vec2(0.02, -0.21) * 0.15), ink, within: 40)
+  expect not is_near(viewer.color_at(lid + vec2(0.12, -0.46) * 0.15), ink, within: 40)
 }
 
 test "a letter stays through a new link, and is one step for Undo and Redo" {
