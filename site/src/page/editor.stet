@@ -76,6 +76,7 @@ action ask_to_start_over() {
   if is_confirmed { start_over() }
 }
 
+// It's public so that app.stet can claim when it's called.
 pub fn start_over() {
   change((edit it) => { it = Draft { plan: first_plan(), letters: Letters() } })
 }
