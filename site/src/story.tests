@@ -47,7 +47,7 @@ test "a sorter sees the user's letter, whether or not it's his own" {
   told = tell(edit traffic, 13, letters: letters)
 
   // P0 had the A, and makes way.
-  expect told[0].starts_with("●C1/2 Home in kitchen 2, lane 1, P0.")
+  expect told[0].starts_with("●b1/2 Home in kitchen 2, lane 1, P0.")
   expect told.has(
     "▲A2/1 On a handcart to P100. P100 reads only mark 2, and sees A, which isn't its own: on to P300."
   )
