@@ -18,9 +18,10 @@ A hundred thousand lunch tins cross a sketch of Mumbai by bicycle, handcart and 
 ## How the marks work
 The places and the doors form a tree. Each has a mark that nothing else in its tier has, and a lid lists the marks from the hub down to a door, and then a seat's number. The hub reads only the first mark, the places below it only the second, and so on. If a sorter sees the mark of one of his branches, the tin goes down it, and otherwise it goes up. He packs crates in the order of that same mark, so tins that share their next stages travel together. The other side of the lid has the marks for home. The program writes a place's mark as a letter, or as one of the shapes ● ▲ ■ ◆ ★ ✚ ▼ ◐ ✱ ♞.
 
-The hub is the place whose tree of quickest ways gives the lids the shortest codes. A link that closes a loop is spare, and is dashed, but the links that you draw are used before the others. A door is served by the nearest place, if a bicycle can reach it.
+The hub is the place whose tree of quickest ways gives the lids the shortest codes. A link that closes a loop is spare, and is dashed, but the links that you draw are used before the others. Where two ways are as quick, the order in which their links were drawn can break the tie, so drawing a link again can change the hierarchy. A door is served by the nearest place, if a bicycle can reach it.
 
 - An empty goes home by the map as it is then, since a sorter reads only the lid. It retraces its way out if the map hasn't changed.
+- A queue isn't first come, first served. Crates leave in turn, but loose tins are packed in the order of their marks, so at a busy link a few can be passed over for hours.
 - A carrier that has set off finishes its trip, even over a link that's since been cut or flooded.
 
 ## Your own letters
@@ -43,7 +44,7 @@ A morning runs from 8:20 to one o'clock, and leaves each lunch as one of these:
 
 The panel shows any missed from 8:20, and any late from one o'clock, until the next 8:20. A journey runs from collection at the kitchen to handing in at the office. The average journey and the last arrival cover only the lunches on time, and with none they show a dash.
 
-**The day book** lists the last 14 mornings, newest first. A row is added at one o'clock, and never changes. Its three counts add up to 100,000. It says whether a flood closed a link that morning, and whether the map was changed during it. A change counts even if it's undone, or is another tab's, and so does a saved map that takes over on day 1.
+**The day book** lists the last 14 mornings, newest first. A row is added at one o'clock, and never changes. Its three counts add up to 100,000. It says whether a flood closed a link that morning, and whether the map was changed during it. A change counts even if it's undone, or is another tab's, and so does a saved map that takes over on day 1. But a hidden tab's book misses another tab's change, if that's undone before the tab is shown.
 
 **The trial** tells how a whole morning would go on your map, with every tin home at 8:20 and no flood. A real morning with none missed, no flood and no change has exactly its figures, whatever happened before. It changes nothing in the running city.
 - The longest queue is the most tins that wait at once at one place for one link. A tie goes by the alphabet, first of the place and then of the link's other end. Tins that are cut off aren't a queue, but one that will be cut off farther on counts while it waits for a link.
