@@ -7,16 +7,14 @@ import ./mumbai { District }
 import ./network { Carrier }
 import ./story { Story }
 import ./stowage { outdoor_scale }
-import ./viewer { Viewer, between, is_near }
+import ./viewer { Viewer, between, chalk, ink, is_near, middle_of }
 
 with test_tabs
 
 const ballast: u32 = 0x201e24
 const road: u32 = 0x5f5044
 const alarm: u32 = 0xff5a4d
-const ink: u32 = 0x17131c
 const steel: u32 = 0xc4c9d1
-const chalk: u32 = 0xfff6e0
 const crate_slats: u32 = 0xa9794a
 
 test "the first screen shows the island, its links and its tins" {
@@ -72,9 +70,8 @@ test "the page tells the time, counts the tins, and labels each place with its m
   expect (viewer.figure("Cut off"), viewer.figure("Longest code")) == ("0", "4")
 
   expect viewer.tab.texts(css(".labels .mark"))[..7] == ["", "●", "A", "B", "C", "D", "a"]
-  badge = viewer.tab.bounding_box(css(".labels .mark", text: "▲"))
-  middle = vec2(F32(badge.x + badge.width / 2), F32(badge.y + badge.height / 2))
-  expect (middle - viewer.camera.to_window(District.kurla.center())).length() < 1
+  middle = middle_of(viewer.tab.bounding_box(css(".labels .mark", text: "▲")))
+  expect (middle - viewer.pixel_at(District.kurla.center())).length() < 1
 
   viewer.run("Normal", 3s)
   wait(3s)
@@ -185,8 +182,7 @@ test "the colors separate by lunchtime and mingle by evening, and then come nigh
   water = viewer.color_at(vec2(1030, 480))
   expect water.b > water.r + 25
 
-  viewer.tab.click("Monsoon")
-  wait(200ms)
+  viewer.click_button("Monsoon")
   expect viewer.mark_of(:byculla) == "▼"
 }
 
@@ -202,8 +198,7 @@ fn stranded_by_cutting(from: District, to: District) -> Int {
 test "cutting a link leaves tins waiting in plain sight, until a new link is drawn" {
   set_time_limit(30m)
   viewer = Viewer()
-  viewer.tab.click("Cut")
-  viewer.tap(between(:fort, :ballard, 0.5))
+  viewer.cut_link(:fort, :ballard)
   viewer.run_until(() => viewer.has_news("one o'clock"))
   viewer.look()
 
@@ -219,8 +214,7 @@ test "cutting a link leaves tins waiting in plain sight, until a new link is dra
   expect ring.any(color => is_near(color, alarm))
   expect not is_near(viewer.color_at(between(:fort, :ballard, 0.5, aside: -4)), road)
 
-  viewer.tab.click("Link")
-  viewer.drag(District.colaba.center(), District.ballard.center())
+  viewer.draw_link(:colaba, :ballard)
   viewer.look()
   expect viewer.figure("Cut off") == "0" and viewer.tab.count(css(".waiting")) == 0
   expect viewer.figure("Longest code") == "5"
@@ -235,12 +229,11 @@ test "cutting a link leaves tins waiting in plain sight, until a new link is dra
 test "the followed tin is still pink after a cut, on the map and on its card" {
   set_time_limit(30m)
   var viewer = Viewer()
-  (at, marks) = (World().followed.at, viewer.tab.texts(css(".lid .code span")))
-  viewer.tab.click("Cut")
-  viewer.tap(between(:fort, :ballard, 0.5))
+  (at, marks) = (World().followed.at, viewer.card())
+  viewer.cut_link(:fort, :ballard)
   viewer.zoom_in(at, 40)
   viewer.look()
-  expect viewer.tab.texts(css(".lid .code span")) != marks
+  expect viewer.card() != marks
   expect viewer.paints_around(at, reach: 0) == [0xff8fb8]
   expect viewer.tab.attribute(css(".lid"), "style") is some(style) and style.contains("255 143 184")
 }
@@ -248,8 +241,8 @@ test "the followed tin is still pink after a cut, on the map and on its card" {
 test "moving a place moves its yard and its links, and Undo takes it back" {
   set_time_limit(30m)
   viewer = Viewer()
-  (home, at_sea) = (District.wadala.center(), vec2(1000, 190))
-  viewer.drag(home, at_sea)
+  at_sea = vec2(1000, 190)
+  viewer.move_place(:wadala, at_sea)
   viewer.look()
 
   // The link is long enough to be a railway now. Bicycles hide parts of it.
@@ -269,13 +262,13 @@ test "redrawing the links gives the places fresh marks" {
   set_time_limit(30m)
   viewer = Viewer()
   viewer.tab.click("Link")
-  viewer.tap(District.dadar.center())
-  viewer.tap(District.bkc.center())
+  viewer.click(viewer.pixel_of(:dadar))
+  viewer.click(viewer.pixel_of(:bkc))
   expect (viewer.mark_of(:bkc), viewer.mark_of(:chembur)) == ("■", "◆")
 
   // A link that's being drawn follows the pointer.
-  viewer.tap(District.colaba.center())
-  viewer.point_at(vec2(1650, 400))
+  viewer.click(viewer.pixel_of(:colaba))
+  viewer.point_at(viewer.pixel_at(vec2(1650, 400)))
   viewer.look()
   expect is_near(viewer.color_at(District.colaba.center().mix(vec2(1650, 400), 0.8)), chalk)
 
@@ -314,7 +307,7 @@ test "a click on a tin shows its lid, and the camera can ride along with it" {
   viewer.zoom_in(at, 20)
   viewer.look()
   expect is_near(viewer.color_at(at + vec2(-0.2, 0)), steel, within: 45)
-  viewer.tap(at)
+  viewer.click(viewer.pixel_at(at))
   expect viewer.tab.texts(css(".lid .code span")) == story.marks
   expect viewer.tab.texts(css(".lid .seat")) == ["{world.city.lunches[tin].kitchen.seat + 1}"]
   expect viewer.tab.is_visible(story.whereabouts)
@@ -363,8 +356,7 @@ test "a change of the map repaints the drawn lids" {
   set_time_limit(30m)
   var viewer = Viewer(), world = World(), plan = copy world.traffic.network
   (before, signs_before) = (copy world.traffic, world.signs(Letters()))
-  viewer.tab.click("Cut")
-  viewer.tap(between(:dadar, :santacruz, 0.5))
+  viewer.cut_link(:dadar, :santacruz)
   plan.cut_link(Int(District.dadar), Int(District.santacruz))
   world.adopt(plan)
   world.advance(5, pace: 0)

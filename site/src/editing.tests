@@ -1,47 +1,32 @@
 // Changing the map and steering the camera, on the page. These go by the labels, not the picture.
-import json
 import shading { Vec2, vec2 }
 import test_tabs { css, wait }
 import ./mumbai { District }
-import ./network { Network }
-import ./sketch { Sketch }
-import ./viewer { Viewer, between }
+import ./viewer { Viewer, between, in_label }
 
 with test_tabs
 
 test "the user's map is still there after a reload" {
   set_time_limit(30m)
   viewer = Viewer(draws: false)
-  viewer.drag(District.wadala.center(), vec2(1000, 190))
-  viewer.tab.click("Link")
-  viewer.drag(District.dadar.center(), District.bkc.center())
+  viewer.move_place(:wadala, vec2(1000, 190))
+  viewer.draw_link(:dadar, :bkc)
   viewer.reload()
   expect viewer.mark_of(:bkc) == "■"
-  expect (viewer.pixel_of(:wadala) - viewer.camera.to_window(vec2(1000, 190))).length() < 1.5
+  expect (viewer.pixel_of(:wadala) - viewer.pixel_at(vec2(1000, 190))).length() < 1.5
 }
 
 type Edit = move | link | cut | undo | redo | reset
 
 fn make(viewer: Viewer, change: Edit) {
   match change {
-    :move => {
-      viewer.tab.click("Move")
-      viewer.drag(District.worli.center(), vec2(1000, 790))
-    }
-    :link => {
-      viewer.tab.click("Link")
-      viewer.drag(District.dadar.center(), District.bkc.center())
-    }
-    :cut => {
-      viewer.tab.click("Cut")
-      viewer.tap(between(:fort, :ballard, 0.5))
-    }
-    :undo => viewer.tab.click("Undo")
-    :redo => viewer.tab.click("Redo")
+    :move => viewer.move_place(:worli, vec2(1000, 790))
+    :link => viewer.draw_link(:dadar, :bkc)
+    :cut => viewer.cut_link(:fort, :ballard)
+    :undo => viewer.click_button("Undo")
+    :redo => viewer.click_button("Redo")
     :reset => viewer.reset()
   }
-
-  wait(200ms)
 }
 
 // Each kind of edit changes the marks, or else where Worli is.
@@ -95,7 +80,7 @@ test "a place's mark takes the color of the offices that it takes over, until Un
   (amber, no_color) = ("255, 181, 46", "207, 200, 189")
   expect wearing(viewer, amber) == [:powai] and wearing(viewer, no_color).size == 21
 
-  viewer.drag(District.powai.center(), vec2(160, 410))
+  viewer.move_place(:powai, vec2(160, 410))
   expect wearing(viewer, amber) == [:aarey, :saki_naka, :bhandup]
   expect wearing(viewer, no_color).has(:powai)
 
@@ -105,45 +90,36 @@ test "a place's mark takes the color of the offices that it takes over, until Un
 
 fn wearing(viewer: Viewer, color: Str) -> List<District> {
   District.all.filter(place => {
-    style = viewer.tab.attribute(css(".labels li:nth-child({Int(place) + 1}) .mark"), "style")
+    style = viewer.tab.attribute(in_label(place, ".mark"), "style")
     style is some(text) and text.contains(color)
   })
-}
-
-fn saved_plan(viewer: Viewer) -> Network? {
-  json.decode<Sketch>(try viewer.tab.stored(:local, "map")).plan()
-}
-
-pub fn drawn_links(viewer: Viewer) -> List<(District, District)> {
-  drawn = (saved_plan(viewer) else return []).links.filter(link => link.is_drawn)
-  drawn.map(link => (District.all[link.from], District.all[link.to]))
 }
 
 test "a drag links its own two places, even after a stray tap on a third" {
   set_time_limit(30m)
   viewer = Viewer(draws: false)
   viewer.tab.click("Link")
-  viewer.tap(District.colaba.center())
-  viewer.drag(District.dadar.center(), District.bkc.center())
-  expect drawn_links(viewer) == [(:dadar, :bkc)]
+  viewer.click(viewer.pixel_of(:colaba))
+  viewer.drag(viewer.pixel_of(:dadar), viewer.pixel_of(:bkc))
+  expect viewer.drawn_links() == [(:dadar, :bkc)]
 }
 
 test "a drag from a mark takes that place, though the one underneath is nearer" {
   set_time_limit(30m)
   viewer = Viewer(draws: false)
-  below_juhu = District.juhu.center() + vec2(0, 4) / viewer.camera.scale()
-  viewer.drag(District.bandra.center(), below_juhu)
+  below_juhu = viewer.pixel_of(:juhu) + vec2(0, 4)
+  viewer.drag(viewer.pixel_of(:bandra), below_juhu)
   (juhu, bandra) = (viewer.pixel_of(:juhu), viewer.pixel_of(:bandra))
   expect (bandra - juhu - vec2(0, 4)).length() < 0.5
 
-  viewer.drag(below_juhu, below_juhu + vec2(0, 60) / viewer.camera.scale())
+  viewer.drag(below_juhu, below_juhu + vec2(0, 60))
   expect (viewer.pixel_of(:juhu) - juhu - vec2(0, 60)).length() < 1
   expect viewer.pixel_of(:bandra) == bandra
 
   make(viewer, :undo)
   viewer.tab.click("Link")
-  viewer.drag(below_juhu, District.mahim.center())
-  expect drawn_links(viewer) == [(:juhu, :mahim)]
+  viewer.drag(below_juhu, viewer.pixel_of(:mahim))
+  expect viewer.drawn_links() == [(:juhu, :mahim)]
 }
 
 // What the Link tool can be asked to do. `wobble` is a tap that slips a little.
@@ -155,10 +131,10 @@ const strokes: List<Stroke> = [
 
 fn draw(viewer: Viewer, stroke: Stroke) {
   match stroke {
-    :tap(place) => viewer.tap(place.center())
-    :wobble(place) => viewer.drag(place.center(), place.center() + vec2(0, 30))
-    :drag(from, to) => viewer.drag(from.center(), to.center())
-    :tap_sea => viewer.tap(vec2(1100, 850))
+    :tap(place) => viewer.click(viewer.pixel_of(place))
+    :wobble(place) => viewer.drag(viewer.pixel_of(place), viewer.pixel_of(place) + vec2(0, 14.5))
+    :drag(from, to) => viewer.drag(viewer.pixel_of(from), viewer.pixel_of(to))
+    :tap_sea => viewer.click(viewer.pixel_at(vec2(1100, 850)))
   }
 }
 
@@ -177,7 +153,7 @@ test "whatever came before, a drag links its two ends, and two taps link their p
         else => []
       }
 
-      expect drawn_links(viewer) == wanted
+      expect viewer.drawn_links() == wanted
     }
   }
 }
@@ -189,7 +165,7 @@ test "someone who has only a keyboard can cut a link" {
   // The middle of the window is just beside the railway from Dadar to Kurla.
   viewer.tab.press("c")
   viewer.tab.press_in(css("canvas"), "enter")
-  expect saved_plan(viewer) is some(plan)
+  expect viewer.saved_plan() is some(plan)
     and not plan.has_link(Int(District.dadar), Int(District.kurla))
 }
 
@@ -207,12 +183,12 @@ test "each tool does by the keys what it does by the mouse, in one step to undo"
     (Edit.cut, "c", [between(:fort, :ballard, 0.5)].list()),
   ] {
     make(viewer, change)
-    wanted = saved_plan(viewer) else panic("the mouse works")
+    wanted = viewer.saved_plan() else panic("the mouse works")
     make(viewer, :undo)
 
     viewer.tab.press_in(css("canvas"), key)
     for point in points { click_by_keys(edit viewer, point) }
-    plan = saved_plan(viewer) else panic("it was saved before")
+    plan = viewer.saved_plan() else panic("it was saved before")
     expect plan.links == wanted.links
 
     // A place is put down to within one press of an arrow.
@@ -238,7 +214,7 @@ test "Enter follows the same tin as a click there would" {
   by_key = viewer.tab.texts(lid)
 
   viewer.reload()
-  viewer.tap(viewer.camera.center)
+  viewer.click(viewer.camera.window / 2)
   expect by_key != first and by_key == viewer.tab.texts(lid)
 }
 
@@ -249,12 +225,12 @@ test "a place that the keys hold is put down when the focus leaves, or the mouse
   click_by_keys(edit viewer, District.dadar.center())
   viewer.tab.press("up")
   viewer.tab.press("tab")
-  expect saved_plan(viewer)?.places.get(0)?.at.y.round() == 439
+  expect viewer.saved_plan()?.places.get(0)?.at.y.round() == 439
 
   viewer.tab.press_in(css("canvas"), "enter")
   viewer.tab.press("down")
-  viewer.drag(District.worli.center(), vec2(1000, 790))
-  plan = saved_plan(viewer) else panic("it was saved before")
+  viewer.drag(viewer.pixel_of(:worli), viewer.pixel_at(vec2(1000, 790)))
+  plan = viewer.saved_plan() else panic("it was saved before")
   expect plan.places[0].at.y.round() == 480
   expect plan.position(Int(District.worli)) != District.worli.center()
 }

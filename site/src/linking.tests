@@ -1,9 +1,8 @@
 // Drawing a link by two taps in a phone's window, where the map has to be moved between them.
-import shading { Vec2, vec2 }
+import shading { vec2 }
 import test_tabs { css, wait }
-import ./editing { drawn_links }
 import ./mumbai { District }
-import ./viewer { Viewer, is_near }
+import ./viewer { Viewer, chalk, is_near }
 
 with test_tabs
 
@@ -16,40 +15,19 @@ fn phone_with_link() -> Viewer {
   viewer
 }
 
-fn touch(viewer: Viewer, at: Vec2, finger: Int = 1) {
-  viewer.tab.finger_down(css("canvas"), F64(at.x), F64(at.y), finger: finger)
-}
-
-fn slide(viewer: Viewer, to: Vec2, finger: Int = 1) {
-  viewer.tab.finger_move(css("canvas"), F64(to.x), F64(to.y), finger: finger)
-}
-
-fn tap(viewer: Viewer, at: Vec2) {
-  touch(viewer, at)
-  viewer.tab.finger_up()
-  wait(200ms)
-}
-
-fn swipe(viewer: Viewer, from: Vec2, to: Vec2) {
-  touch(viewer, from)
-  slide(viewer, to)
-  viewer.tab.finger_up()
-  wait(200ms)
-}
-
 test "a link that's been begun lasts through a pan, and is one step for Undo" {
   set_time_limit(30m)
   viewer = phone_with_link()
   expect viewer.pixel_of(:bhandup).x < 0
-  tap(viewer, viewer.pixel_of(:dadar))
-  swipe(viewer, open_water, open_water + vec2(100, 0))
-  tap(viewer, viewer.pixel_of(:bhandup))
-  expect drawn_links(viewer) == [(:dadar, :bhandup)]
+  viewer.tap(viewer.pixel_of(:dadar))
+  viewer.swipe(open_water, open_water + vec2(100, 0))
+  viewer.tap(viewer.pixel_of(:bhandup))
+  expect viewer.drawn_links() == [(:dadar, :bhandup)]
 
-  tap(viewer, viewer.pixel_of(:chembur))
-  expect drawn_links(viewer) == [(:dadar, :bhandup)]
+  viewer.tap(viewer.pixel_of(:chembur))
+  expect viewer.drawn_links() == [(:dadar, :bhandup)]
   viewer.tab.tap("Undo")
-  expect drawn_links(viewer) == [] and viewer.tab.is_disabled("Undo")
+  expect viewer.drawn_links() == [] and viewer.tab.is_disabled("Undo")
 }
 
 // The ways to move the camera. A pinch may begin on a place, and may even slip off it before the
@@ -75,30 +53,28 @@ const steerings: List<Steering> = [
 fn steer(viewer: Viewer, steering: Steering) {
   (tab, canvas) = (viewer.tab, css("canvas"))
   match steering {
-    :swipe => swipe(viewer, open_water, open_water + vec2(20, 10))
+    :swipe => viewer.swipe(open_water, open_water + vec2(20, 10))
     :interrupted_swipe => {
-      touch(viewer, open_water)
-      slide(viewer, open_water + vec2(20, 10))
+      viewer.finger_down(open_water)
+      viewer.finger_move(open_water + vec2(20, 10))
       tab.cancel_touch()
     }
     :pinch => {
-      touch(viewer, open_water)
+      viewer.finger_down(open_water)
       pinch_at_kurla(viewer)
     }
     :pinch_from(place) => {
-      touch(viewer, viewer.pixel_of(place))
+      viewer.finger_down(viewer.pixel_of(place))
       pinch_at_kurla(viewer)
     }
     :slip_and_pinch(place) => {
-      touch(viewer, viewer.pixel_of(place))
-      slide(viewer, viewer.pixel_of(:chembur))
+      viewer.finger_down(viewer.pixel_of(place))
+      viewer.finger_move(viewer.pixel_of(:chembur))
       pinch_at_kurla(viewer)
     }
     :mouse_drag => {
-      tab.point_at(canvas, F64(open_water.x), F64(open_water.y))
-      tab.pointer_down()
-      tab.point_at(canvas, F64(open_water.x) + 20, F64(open_water.y) + 10)
-      tab.pointer_up()
+      viewer.mouse_down(open_water)
+      viewer.mouse_up(open_water + vec2(20, 10))
     }
     :wheel => tab.scroll_by(canvas, 0.0, 40.0)
     :key_on_map(key) => tab.press_in(canvas, key)
@@ -111,8 +87,8 @@ fn steer(viewer: Viewer, steering: Steering) {
 // The second finger begins and ends on a place, where a tap would finish the link.
 fn pinch_at_kurla(viewer: Viewer) {
   kurla = viewer.pixel_of(:kurla)
-  touch(viewer, kurla, finger: 2)
-  slide(viewer, kurla - vec2(12, 0), finger: 2)
+  viewer.finger_down(kurla, finger: 2)
+  viewer.finger_move(kurla - vec2(12, 0), finger: 2)
   viewer.tab.finger_up()
   viewer.tab.finger_up(finger: 2)
 }
@@ -134,22 +110,22 @@ test "however the camera is moved, it neither begins, finishes nor drops a link"
       }
 
       viewer.tab.tap("Link")
-      if is_begun { tap(viewer, viewer.pixel_of(:dadar)) }
+      if is_begun { viewer.tap(viewer.pixel_of(:dadar)) }
       before = viewer.pixel_of(:bkc)
       steer(viewer, steering)
-      expect viewer.pixel_of(:bkc) != before and drawn_links(viewer) == []
+      expect viewer.pixel_of(:bkc) != before and viewer.drawn_links() == []
 
       match ending {
         :tap_place | :drag_link => {}
-        :tap_sea => tap(viewer, vec2(300, 130))
+        :tap_sea => viewer.tap(vec2(300, 130))
         :change_tool => for tool in ["Cut", "Link"] { viewer.tab.tap(tool) }
       }
 
       bkc = viewer.pixel_of(:bkc)
       if ending == :drag_link {
-        swipe(viewer, viewer.pixel_of(:chembur), bkc)
+        viewer.swipe(viewer.pixel_of(:chembur), bkc)
       } else {
-        tap(viewer, bkc)
+        viewer.tap(bkc)
       }
 
       wanted: List<(District, District)> = match ending {
@@ -158,7 +134,7 @@ test "however the camera is moved, it neither begins, finishes nor drops a link"
         else => []
       }
 
-      expect (steering, ending, drawn_links(viewer)) == (steering, ending, wanted)
+      expect (steering, ending, viewer.drawn_links()) == (steering, ending, wanted)
       if not wanted.is_empty() { viewer.tab.tap("Undo") }
       expect viewer.tab.is_disabled("Undo")
     }
@@ -170,25 +146,25 @@ fn is_ringed(viewer: Viewer, place: District) -> Bool {
   viewer.tab.set_gpu_drawing(false)
   center = viewer.pixel_of(place).to_f64()
   [(17.0, 0.0), (-17.0, 0.0), (0.0, -17.0)].all(((x, y)) => {
-    is_near(viewer.tab.color_at(css("canvas"), center.x + x, center.y + y), 0xfff6e0)
+    is_near(viewer.tab.color_at(css("canvas"), center.x + x, center.y + y), chalk)
   })
 }
 
 test "a link's first place is ringed during a pan and a pinch, and until a tap on the sea" {
   set_time_limit(30m)
   viewer = phone_with_link()
-  tap(viewer, viewer.pixel_of(:dadar))
-  touch(viewer, open_water)
-  slide(viewer, open_water + vec2(30, 0))
+  viewer.tap(viewer.pixel_of(:dadar))
+  viewer.finger_down(open_water)
+  viewer.finger_move(open_water + vec2(30, 0))
   expect is_ringed(viewer, :dadar)
 
-  touch(viewer, viewer.pixel_of(:kurla), finger: 2)
-  slide(viewer, viewer.pixel_of(:kurla) - vec2(12, 0), finger: 2)
+  viewer.finger_down(viewer.pixel_of(:kurla), finger: 2)
+  viewer.finger_move(viewer.pixel_of(:kurla) - vec2(12, 0), finger: 2)
   expect is_ringed(viewer, :dadar)
 
   for finger in [1, 2] { viewer.tab.finger_up(finger: finger) }
   expect is_ringed(viewer, :dadar)
 
-  tap(viewer, vec2(300, 130))
+  viewer.tap(vec2(300, 130))
   expect not is_ringed(viewer, :dadar)
 }

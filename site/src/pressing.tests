@@ -1,11 +1,9 @@
 // Which place a press takes, where marks overlap. The marks are measured on the page itself.
-import json
 import shading { Vec2, vec2 }
 import test_tabs { css }
 import ./mumbai { District }
 import ./network { Network }
-import ./sketch { Sketch }
-import ./viewer { Viewer, is_near }
+import ./viewer { Viewer, chalk, is_near }
 
 with test_tabs
 
@@ -24,7 +22,7 @@ fn huddle(viewer: Viewer, shift: F32) -> Network {
     plan.places[Int(place)].at = viewer.camera.to_map(pixel)
   }
 
-  viewer.tab.store(:local, "map", json.encode(Sketch.of(plan)))
+  viewer.save_plan(plan)
   plan
 }
 
@@ -43,37 +41,24 @@ fn under_middle(viewer: Viewer) -> (District?, District?) {
 
 // Takes hold of what's in the middle of the window, and lets go at Thane.
 fn pull(viewer: Viewer, input: Input) {
-  (tab, canvas) = (viewer.tab, css("canvas"))
-  (from, to) = ((viewer.camera.window / 2).to_f64(), viewer.pixel_of(:thane).to_f64())
+  (from, to) = (viewer.camera.window / 2, viewer.pixel_of(:thane))
   match input {
-    :mouse => {
-      tab.point_at(canvas, from.x, from.y)
-      tab.pointer_down()
-      tab.point_at(canvas, to.x, to.y)
-      tab.pointer_up()
-    }
-    :finger => {
-      tab.finger_down(canvas, from.x, from.y)
-      tab.finger_move(canvas, to.x, to.y)
-      tab.finger_up()
-    }
+    :mouse => viewer.drag(from, to)
+    :finger => viewer.swipe(from, to)
     :enter => {
-      tab.press_in(canvas, "enter")
-      tab.press("up")
-      thane = viewer.pixel_of(:thane).to_f64()
-      tab.point_at(canvas, thane.x, thane.y)
-      tab.pointer_down()
-      tab.pointer_up()
+      viewer.tab.press_in(css("canvas"), "enter")
+      viewer.tab.press("up")
+      viewer.click(viewer.pixel_of(:thane))
     }
   }
 
   // The map may have been panned.
-  tab.press("0")
+  viewer.tab.press("0")
 }
 
 // The place that has been moved, or linked to Thane.
 fn taken(viewer: Viewer, before: Network) -> District? {
-  after = json.decode<Sketch>(viewer.tab.stored(:local, "map") else panic("it was stored")).plan()
+  after = viewer.saved_plan() else panic("it was stored")
   District.all.first_where(place => {
     after.position(Int(place)) != before.position(Int(place))
       or after.links.any(link => link.from == Int(place))
@@ -113,12 +98,12 @@ test "the ring is around the place whose mark the pointer is on" {
   viewer = Viewer()
   plan = huddle(viewer, 1)
   expect under_middle(viewer) == (some(District.juhu), some(District.bandra))
-  viewer.point_at(viewer.camera.center)
+  viewer.point_at(viewer.camera.window / 2)
   viewer.look()
   ringed = [District.bandra, District.juhu].filter(place => {
     [vec2(17, 0), vec2(-17, 0), vec2(0, 17), vec2(0, -17)].all(offset => {
       at = plan.position(Int(place)) + offset / viewer.camera.scale()
-      viewer.colors_around(at, 1).any(color => is_near(color, 0xfff6e0))
+      viewer.colors_around(at, 1).any(color => is_near(color, chalk))
     })
   })
 

@@ -17,12 +17,12 @@ fn riding_at_malad() -> Viewer {
   viewer
 }
 
-// Drags in four steps, with frames between them. This goes by the window's pixels.
-fn drag(viewer: Viewer, from: Vec2, by_pixels: Vec2) {
-  for step in 0..=4 {
-    at = (from + by_pixels * (F32(step) / 4)).to_f64()
-    viewer.tab.point_at(css("canvas"), at.x, at.y)
-    if step == 0 { viewer.tab.pointer_down() } else { wait(200ms) }
+// Drags in four steps, with frames between them in which a riding camera could move.
+fn drag_slowly(viewer: Viewer, from: Vec2, to: Vec2) {
+  viewer.mouse_down(from)
+  for step in 1..=4 {
+    viewer.point_at(from.mix(to, F32(step) / 4))
+    wait(200ms)
   }
 
   viewer.tab.pointer_up()
@@ -32,7 +32,7 @@ test "a place goes only as far as it's dragged, while the camera rides with a ti
   set_time_limit(30m)
   viewer = riding_at_malad()
   before = viewer.pixel_of(:malad) - viewer.pixel_of(:dadar)
-  drag(viewer, viewer.pixel_of(:malad), vec2(40, 0))
+  drag_slowly(viewer, viewer.pixel_of(:malad), viewer.pixel_of(:malad) + vec2(40, 0))
   expect (viewer.pixel_of(:malad) - viewer.pixel_of(:dadar) - before - vec2(40, 0)).length() < 2
 }
 
@@ -70,14 +70,14 @@ test "a ride ends just when something is dragged, and a drag moves only what it 
     match gesture {
       :scroll_down => tab.scroll_by(css("canvas"), 0.0, 20.0)
       :scroll_sideways => tab.scroll_by(css("canvas"), -20.0, 0.0)
-      :tap_place => drag(viewer, malad, vec2(0, 0))
+      :tap_place => drag_slowly(viewer, malad, malad)
       :drag_place => {
-        drag(viewer, malad, vec2(-60, -40))
+        drag_slowly(viewer, malad, malad + vec2(-60, -40))
         expect (viewer.pixel_of(:malad) - malad - vec2(-60, -40)).length() < 2
         expect (viewer.pixel_of(:dadar) - dadar).length() < 2
       }
       :drag_map => {
-        drag(viewer, vec2(100, 300), vec2(60, 40))
+        drag_slowly(viewer, vec2(100, 300), vec2(160, 340))
         expect (viewer.pixel_of(:malad) - malad - vec2(60, 40)).length() < 2
         expect (viewer.pixel_of(:dadar) - dadar - vec2(60, 40)).length() < 2
       }

@@ -1,8 +1,7 @@
 import shading { vec2 }
 import test_tabs { css, open_tab }
 import ../morning { Tally }
-import ../mumbai { District }
-import ../viewer { Viewer, between }
+import ../viewer { Viewer, calm_city }
 
 with test_tabs
 
@@ -10,10 +9,9 @@ fn lapses(viewer: Viewer) -> List<Text> { viewer.tab.texts(css(".lapses span")) 
 
 test "the panel and the book account for the lunches that a cut makes late, and then miss a day" {
   set_time_limit(2h)
-  viewer = Viewer(draws: false, has_monsoon: false)
+  viewer = calm_city()
   expect viewer.book().is_empty()
-  viewer.tab.click("Cut")
-  viewer.tap(between(:fort, :ballard, 0.5))
+  viewer.cut_link(:fort, :ballard)
   viewer.run_to(1, 12, 55)
   expect lapses(viewer).is_empty() and viewer.book().is_empty()
 
@@ -36,7 +34,7 @@ test "the panel and the book account for the lunches that a cut makes late, and 
 test "a saved map that takes over on day 1 is a change, and the book starts afresh at each visit" {
   set_time_limit(30m)
   viewer = Viewer(draws: false)
-  viewer.drag(District.wadala.center(), vec2(950, 345))
+  viewer.move_place(:wadala, vec2(950, 345))
   viewer.reload()
   viewer.run_to(1, 13, 5)
   expect viewer.book() is [row] and row.ends_with(" | No | Yes")

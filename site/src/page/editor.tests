@@ -1,7 +1,5 @@
 import test_tabs { css, wait }
-import ../mumbai { District }
-import ../viewer { Viewer }
-import ./letter_box { calm_city, card, fits, give }
+import ../viewer { Viewer, calm_city, fits }
 
 with test_tabs
 
@@ -11,28 +9,25 @@ fn is_asking(viewer: Viewer) -> Bool { viewer.tab.count(css("dialog.confirm")) =
 
 // Links Dadar to Fort, and gives Fort a letter.
 fn do_some_work(viewer: Viewer) {
-  viewer.tab.click("Link")
-  viewer.drag(District.dadar.center(), District.fort.center())
-  give(viewer, :fort, "Z")
+  viewer.draw_link(:dadar, :fort)
+  viewer.give_letter(:fort, "Z")
 }
 
 // The link puts Fort's mark first on the card.
 fn shows_the_work(viewer: Viewer) -> Bool {
-  viewer.mark_of(:fort) == "Z" and card(viewer).starts_with("Z ")
+  viewer.mark_of(:fort) == "Z" and viewer.card().starts_with("Z ")
 }
 
 test "Reset asks first, and the map is still there in another tab, after Cancel and after a reload" {
   set_time_limit(30m)
   (viewer, other) = (calm_city(), calm_city())
   do_some_work(viewer)
-  viewer.tab.click(reset)
-  wait(200ms)
+  viewer.click_button(reset)
   expect shows_the_work(viewer) and shows_the_work(other)
   expect is_asking(viewer)
   expect viewer.tab.has_text(css("dialog"), "Your moves, links, cuts and letters will go.")
 
-  viewer.tab.click("Cancel")
-  wait(200ms)
+  viewer.click_button("Cancel")
   expect shows_the_work(viewer) and not is_asking(viewer)
   viewer.reload()
   expect shows_the_work(viewer)
@@ -76,7 +71,7 @@ test "a Reset that isn't confirmed leaves the map, Undo and Redo as they were" {
   set_time_limit(30m)
   viewer = calm_city()
   do_some_work(viewer)
-  give(viewer, :worli, "W")
+  viewer.give_letter(:worli, "W")
   viewer.tab.click("Undo")
   (before, fort) = (viewer.tab.stored(:local, "map"), viewer.pixel_of(:fort))
   for slip in Slip.all {
@@ -87,8 +82,7 @@ test "a Reset that isn't confirmed leaves the map, Undo and Redo as they were" {
     expect viewer.tab.attribute("Mark", "aria-pressed") == "true"
   }
 
-  viewer.tab.click("Redo")
-  wait(200ms)
+  viewer.click_button("Redo")
   expect viewer.mark_of(:worli) == "W"
   for _ in 0..3 { viewer.tab.click("Undo") }
   expect viewer.tab.is_disabled("Undo") and viewer.tab.is_disabled(reset)
@@ -152,7 +146,7 @@ test "a confirmed Reset is one step for Undo, by the mouse, the keys alone or a 
     }
 
     wait(200ms)
-    expect (way, viewer.mark_of(:fort), card(viewer)) == (way, "Q", "▼ Q q 220")
+    expect (way, viewer.mark_of(:fort), viewer.card()) == (way, "Q", "▼ Q q 220")
     expect tab.is_disabled(reset) and not is_asking(viewer)
     if way == "keys" { tab.press("ctrl+z") } else { tab.tap("Undo") }
     wait(200ms)

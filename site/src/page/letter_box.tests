@@ -1,56 +1,23 @@
-import json
 import shading { Vec2, vec2 }
-import test_tabs { BoundingBox, css, wait }
+import test_tabs { css, wait }
 import ../mumbai { District }
-import ../sketch { Sketch }
-import ../viewer { Viewer, is_near }
+import ../viewer { Viewer, calm_city, fits, ink, is_near }
 import ../world { World }
 
 with test_tabs
 
-const ink: u32 = 0x17131c
-
-pub fn calm_city() -> Viewer { Viewer(draws: false, has_monsoon: false) }
-
 fn shows_box(viewer: Viewer) -> Bool { viewer.tab.count(css(".letter-box")) == 1 }
 
-// Opens a place's box, and types in it.
-fn type_for(viewer: Viewer, place: District, typed: Str) {
-  viewer.tab.click("Mark")
-  viewer.point_at(place.center())
-  viewer.tab.pointer_down()
-  viewer.tab.pointer_up()
-  viewer.tab.type("Your letter for {place.title}", typed)
-}
-
-fn click(viewer: Viewer, button: Str) {
-  viewer.tab.click(button)
-  wait(200ms)
-}
-
-pub fn give(viewer: Viewer, place: District, typed: Str) {
-  type_for(viewer, place, typed)
-  click(viewer, "Confirm")
-}
-
-pub fn card(viewer: Viewer) -> Text { viewer.tab.texts(css(".lid .code span")).join(" ") }
-
 fn reason(viewer: Viewer) -> List<Text> { viewer.tab.texts(css(".letter-box [role=alert]")) }
-
-fn crowned(viewer: Viewer) -> List<District> {
-  District.all.filter(
-    place => viewer.tab.count(css(".labels li:nth-child({Int(place) + 1}) svg")) == 1
-  )
-}
 
 test "a letter shows at once on the map and the card, is what a sorter sees, and changes no figure" {
   set_time_limit(30m)
   viewer = calm_city()
-  expect card(viewer) == "▼ Q q 220"
+  expect viewer.card() == "▼ Q q 220"
   var marks = viewer.marks()
-  give(viewer, :fort, "z")
+  viewer.give_letter(:fort, "z")
   marks[Int(District.fort)] = "Z"
-  expect viewer.marks() == marks and card(viewer) == "▼ Z q 220" and not shows_box(viewer)
+  expect viewer.marks() == marks and viewer.card() == "▼ Z q 220" and not shows_box(viewer)
 
   viewer.run_until(() => viewer.tab.is_visible("On a train to Byculla."))
   expect viewer.tab.is_visible(
@@ -63,13 +30,13 @@ test "a letter shows at once on the map and the card, is what a sorter sees, and
 test "I and O can be given, show on both sides of the lid, and leave the trial as it was" {
   set_time_limit(30m)
   viewer = calm_city()
-  give(viewer, :malad, "O")
-  give(viewer, :ballard, "I")
-  expect card(viewer) == "▼ Q I 220"
+  viewer.give_letter(:malad, "O")
+  viewer.give_letter(:ballard, "I")
+  expect viewer.card() == "▼ Q I 220"
   viewer.run_to(1, 14, 30)
-  expect card(viewer) == "● D O 32"
+  expect viewer.card() == "● D O 32"
 
-  click(viewer, "Trial")
+  viewer.click_button("Trial")
   wait(2s)
   expect viewer.rows(".trial").map(row => row.ends_with(" | the same")) == List.filled(5, true)
 }
@@ -87,8 +54,8 @@ test "both sides of the drawn lids show a letter, and are repainted while paused
   set_time_limit(30m)
   var viewer = Viewer(has_monsoon: false)
   world = World()
-  give(viewer, :malad, "O")
-  give(viewer, :ballard, "I")
+  viewer.give_letter(:malad, "O")
+  viewer.give_letter(:ballard, "I")
 
   // An I is solid from top to bottom, and a q is short and hollow.
   viewer.zoom_in(world.followed.at, 260)
@@ -117,9 +84,9 @@ test "beside the user's X, Sewri shows a knight, on the map, the card and a draw
   }
 
   viewer.tab.set_gpu_drawing(false)
-  viewer.tab.store(:local, "map", json.encode(Sketch.of(plan)))
-  give(viewer, :byculla, "X")
-  expect card(viewer) == "X M q 220" and viewer.mark_of(:sewri) == "♞"
+  viewer.save_plan(plan)
+  viewer.give_letter(:byculla, "X")
+  expect viewer.card() == "X M q 220" and viewer.mark_of(:sewri) == "♞"
 
   world.adopt(plan)
   world.advance(5, pace: 0)
@@ -129,8 +96,8 @@ test "beside the user's X, Sewri shows a knight, on the map, the card and a draw
   ) else panic("the followed tin's crate is well mixed")
   lid = world.layout.position_of(tin, traffic)
   viewer.zoom_in(lid, 260)
-  viewer.tap(lid)
-  expect card(viewer).starts_with("♞ ")
+  viewer.click(viewer.pixel_at(lid))
+  expect viewer.card().starts_with("♞ ")
 
   // A cross would be open between its feet, and have an arm at the top right.
   viewer.look()
@@ -141,32 +108,31 @@ test "beside the user's X, Sewri shows a knight, on the map, the card and a draw
 test "a letter stays through a new link, and is one step for Undo and Redo" {
   set_time_limit(30m)
   viewer = calm_city()
-  give(viewer, :fort, "Z")
-  viewer.tab.click("Link")
-  viewer.drag(District.dadar.center(), District.fort.center())
+  viewer.give_letter(:fort, "Z")
+  viewer.draw_link(:dadar, :fort)
   expect viewer.mark_of(:fort) == "Z" and viewer.tab.texts(css(".lid .code span")) is ["Z", _, _]
 
-  click(viewer, "Undo")
-  expect card(viewer) == "▼ Z q 220"
-  click(viewer, "Undo")
-  expect card(viewer) == "▼ Q q 220" and viewer.tab.is_disabled("Undo")
-  click(viewer, "Redo")
-  expect card(viewer) == "▼ Z q 220"
+  viewer.click_button("Undo")
+  expect viewer.card() == "▼ Z q 220"
+  viewer.click_button("Undo")
+  expect viewer.card() == "▼ Q q 220" and viewer.tab.is_disabled("Undo")
+  viewer.click_button("Redo")
+  expect viewer.card() == "▼ Z q 220"
 }
 
 test "the hub keeps its crown, and shows its letter while a flood puts it lower down" {
   set_time_limit(30m)
   viewer = Viewer(draws: false)
-  give(viewer, :dadar, "W")
-  give(viewer, :fort, "Z")
-  expect crowned(viewer) == [:dadar]
+  viewer.give_letter(:dadar, "W")
+  viewer.give_letter(:fort, "Z")
+  expect viewer.crowned() == [:dadar]
     and viewer.mark_of(:dadar) == ""
-    and card(viewer) == "▼ Z q 220"
+    and viewer.card() == "▼ Z q 220"
   viewer.run_to(2, 10, 0)
-  expect crowned(viewer) == [:mahalaxmi]
+  expect viewer.crowned() == [:mahalaxmi]
   expect (viewer.mark_of(:dadar), viewer.mark_of(:fort)) == ("W", "Z")
   viewer.run_to(2, 11, 0)
-  expect crowned(viewer) == [:dadar] and viewer.mark_of(:fort) == "Z"
+  expect viewer.crowned() == [:dadar] and viewer.mark_of(:fort) == "Z"
 }
 
 test "what can't be used is refused with a reason, cancelling changes nothing, and an empty box takes a letter away" {
@@ -179,27 +145,27 @@ test "what can't be used is refused with a reason, cancelling changes nothing, a
     ("?", not_a_letter),
     ("é", not_a_letter),
   ] {
-    give(viewer, :fort, typed)
+    viewer.give_letter(:fort, typed)
     expect reason(viewer) == [why] and viewer.tab.is_focused("Your letter for Fort")
-    click(viewer, "Cancel")
+    viewer.click_button("Cancel")
     expect viewer.mark_of(:fort) == "Q" and viewer.tab.is_disabled("Undo")
   }
 
-  type_for(viewer, :fort, "Z")
-  click(viewer, "Cancel")
-  type_for(viewer, :fort, "Z")
+  viewer.type_letter(:fort, "Z")
+  viewer.click_button("Cancel")
+  viewer.type_letter(:fort, "Z")
   viewer.tab.press("escape")
-  give(viewer, :fort, "")
+  viewer.give_letter(:fort, "")
   expect viewer.mark_of(:fort) == "Q" and viewer.tab.is_disabled("Undo")
 
   for (typed, shown) in [("Z", "Z"), ("Y", "Y"), ("y", "Y"), ("", "Q")] {
-    give(viewer, :fort, typed)
+    viewer.give_letter(:fort, typed)
     expect viewer.mark_of(:fort) == shown
   }
 
   expect viewer.tab.is_disabled("Reset the map")
   for shown in ["Y", "Z", "Q"] {
-    click(viewer, "Undo")
+    viewer.click_button("Undo")
     expect viewer.mark_of(:fort) == shown
   }
 }
@@ -207,7 +173,7 @@ test "what can't be used is refused with a reason, cancelling changes nothing, a
 test "letters are the same in another tab and after a reload, aren't a change, and go with Reset" {
   set_time_limit(30m)
   (viewer, other) = (calm_city(), calm_city())
-  give(viewer, :fort, "Z")
+  viewer.give_letter(:fort, "Z")
   expect other.mark_of(:fort) == "Z"
   other.tab.close()
 
@@ -217,24 +183,24 @@ test "letters are the same in another tab and after a reload, aren't a change, a
   expect viewer.book() == ["Day 1 | 100,000 | 0 | 0 | 95.8 min | 12:39 pm | No | No"]
   viewer.reset()
   expect viewer.mark_of(:fort) == "Q"
-  click(viewer, "Undo")
+  viewer.click_button("Undo")
   expect viewer.mark_of(:fort) == "Z"
 }
 
 test "a letter that another place has is refused, even if another tab gave it while the box was open" {
   set_time_limit(30m)
   (viewer, other) = (calm_city(), calm_city())
-  type_for(viewer, :kurla, "a")
-  type_for(other, :fort, "a")
-  click(other, "Confirm")
-  click(viewer, "Confirm")
+  viewer.type_letter(:kurla, "a")
+  other.type_letter(:fort, "a")
+  other.click_button("Confirm")
+  viewer.click_button("Confirm")
   expect reason(viewer) is [why] and why.starts_with("You've given A to Fort.")
   expect [District.kurla, District.fort, District.bandra].map(place => viewer.mark_of(place))
     == ["▲", "A", "b"]
 
   viewer.tab.type("Your letter for Kurla", "k")
   expect reason(viewer).is_empty()
-  click(viewer, "Confirm")
+  viewer.click_button("Confirm")
   expect (other.mark_of(:kurla), other.mark_of(:fort)) == ("K", "A")
   expect other.marks() == viewer.marks()
 }
@@ -242,7 +208,7 @@ test "a letter that another place has is refused, even if another tab gave it wh
 // The places whose marks change as this letter is given, with their new marks.
 fn changes(viewer: Viewer, place: District, typed: Str) -> List<Text> {
   before = viewer.marks()
-  give(viewer, place, typed)
+  viewer.give_letter(place, typed)
   after = viewer.marks()
   District.all
     .filter(it => before[Int(it)] != after[Int(it)])
@@ -268,10 +234,10 @@ test "with Mark, a drag from a place moves the map, and a click on the sea does 
   set_time_limit(30m)
   viewer = calm_city()
   viewer.tab.click("Mark")
-  viewer.tap(vec2(1100, 850))
-  viewer.drag(District.fort.center(), District.dadar.center())
+  viewer.click(viewer.pixel_at(vec2(1100, 850)))
+  viewer.drag(viewer.pixel_of(:fort), viewer.pixel_of(:dadar))
   expect not shows_box(viewer) and viewer.tab.is_disabled("Undo")
-  expect (viewer.pixel_of(:fort) - viewer.camera.to_window(District.dadar.center())).length() < 2
+  expect (viewer.pixel_of(:fort) - viewer.pixel_at(District.dadar.center())).length() < 2
 }
 
 test "the keys alone give a letter, and what's typed in the box isn't a shortcut" {
@@ -299,19 +265,13 @@ test "the keys alone give a letter, and what's typed in the box isn't a shortcut
   }
 }
 
-pub fn fits(box: BoundingBox, width: Int, height: Int) -> Bool {
-  0 <= box.x <= F64(width) - box.width and 0 <= box.y <= F64(height) - box.height
-}
-
 test "on a phone a finger can give a letter, in a box that fits" {
   set_time_limit(30m)
   viewer = Viewer(360, 640, draws: false, has_touch: true)
-  (tab, kurla) = (viewer.tab, viewer.pixel_of(:kurla).to_f64())
+  (tab, kurla) = (viewer.tab, viewer.pixel_of(:kurla))
   tab.tap("Mark")
   for (typed, shown) in [("Y", "Y"), ("", "▲")] {
-    tab.finger_down(css("canvas"), kurla.x, kurla.y)
-    tab.finger_up()
-    wait(200ms)
+    viewer.tap(kurla)
     expect tab.is_focused("Your letter for Kurla")
     expect fits(tab.bounding_box(css(".letter-box")), 360, 640)
     tab.type("Your letter for Kurla", typed)
@@ -321,10 +281,7 @@ test "on a phone a finger can give a letter, in a box that fits" {
   }
 
   // The box doesn't open under this one, so a stray click after the touch would close it.
-  below = viewer.pixel_of(:mahalaxmi).to_f64()
-  tab.finger_down(css("canvas"), below.x, below.y)
-  tab.finger_up()
-  wait(200ms)
+  viewer.tap(viewer.pixel_of(:mahalaxmi))
   expect tab.is_focused("Your letter for Mahalaxmi")
 }
 

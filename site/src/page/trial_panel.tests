@@ -2,7 +2,7 @@ import shading { Vec2, vec2 }
 import test_tabs { BoundingBox, becomes_true, css, open_tab, wait }
 import ../geometry
 import ../mumbai { District }
-import ../viewer { Viewer, between }
+import ../viewer { Viewer, between, middle_of }
 
 with test_tabs
 
@@ -40,11 +40,6 @@ fn load(viewer: Viewer, a: District, b: District) -> Text {
   "none"
 }
 
-fn link_dadar_to(viewer: Viewer, place: District) {
-  viewer.tab.click("Link")
-  viewer.drag(District.dadar.center(), place.center())
-}
-
 test "the trial gives the first map's figures, and leaves the city as it was" {
   set_time_limit(30m)
   viewer = with_trial_open()
@@ -67,7 +62,7 @@ test "the trial gives the first map's figures, and leaves the city as it was" {
 test "a new link is judged against the first map, and then against one that's kept for this visit" {
   set_time_limit(30m)
   viewer = with_trial_open()
-  link_dadar_to(viewer, :sewri)
+  viewer.draw_link(:dadar, :sewri)
   var wanted = on_first_map
   wanted[1] = "Average journey | 94.1 min | 95.8 min | better"
   expect settled_rows(viewer) == wanted
@@ -95,7 +90,7 @@ test "four links from Dadar are better by four figures" {
   set_time_limit(30m)
   viewer = with_trial_open()
   for place in [District.goregaon, District.bhandup, District.churchgate, District.fort] {
-    link_dadar_to(viewer, place)
+    viewer.draw_link(:dadar, place)
   }
 
   expect settled_rows(viewer) == [
@@ -110,8 +105,7 @@ test "four links from Dadar are better by four figures" {
 test "with fewer on time nothing else is judged, and the trial follows another tab and Reset" {
   set_time_limit(30m)
   viewer = with_trial_open()
-  viewer.tab.click("Cut")
-  viewer.tap(between(:dadar, :byculla, 0.5))
+  viewer.cut_link(:dadar, :byculla)
   expect settled_rows(viewer) == [
     "On time | 86,767 | 100,000 | worse",
     "Average journey | 119.4 min | 95.8 min | not judged",
@@ -129,7 +123,7 @@ test "with fewer on time nothing else is judged, and the trial follows another t
   expect viewer.tab.count(css(".link-loads li")) == 0
 
   viewer.reset()
-  viewer.tap(between(:fort, :ballard, 0.5))
+  viewer.click(viewer.pixel_at(between(:fort, :ballard, 0.5)))
   expect settled_rows(viewer)[..2]
     == ["On time | 92,400 | 100,000 | worse", "Average journey | 94.8 min | 95.8 min | not judged"]
   expect load(viewer, :byculla, :fort) == "6,800"
@@ -138,15 +132,13 @@ test "with fewer on time nothing else is judged, and the trial follows another t
 test "until it has caught up the trial says so, and shows no figure from an earlier map" {
   set_time_limit(30m)
   viewer = with_trial_open()
-  link_dadar_to(viewer, :sewri)
+  viewer.draw_link(:dadar, :sewri)
   _ = settled_rows(viewer)
 
   // The second cut comes while the first one's trial is running.
   viewer.tab.click("Cut")
   for cut in [between(:dadar, :byculla, 0.5), between(:dadar, :mahalaxmi, 0.5)] {
-    viewer.point_at(cut)
-    viewer.tab.pointer_down()
-    viewer.tab.pointer_up()
+    viewer.click_and_stay(viewer.pixel_at(cut))
     wait(settling_time + 5ms)
     expect is_working(viewer) and viewer.tab.is_disabled("Compare with this map")
     expect viewer.tab.texts(css(".trial td:nth-child(2)")).all(cell => cell == "…")
@@ -202,13 +194,6 @@ test "the keys open the trial, reach its buttons, and close it" {
   }
 }
 
-fn swipe(viewer: Viewer, from: Vec2, to: Vec2) {
-  viewer.tab.finger_down(css("canvas"), F64(from.x), F64(from.y))
-  viewer.tab.finger_move(css("canvas"), F64(to.x), F64(to.y))
-  viewer.tab.finger_up()
-  wait(100ms)
-}
-
 test "on a phone the trial and the book fit, and a finger can edit with the trial open" {
   set_time_limit(30m)
   (width, height) = each((390, 800), (360, 640), (667, 375))
@@ -216,8 +201,8 @@ test "on a phone the trial and the book fit, and a finger can edit with the tria
   tab = viewer.tab
   tab.tap("Trial")
   tab.tap("Link")
-  swipe(viewer, viewer.camera.window / 2 - vec2(0, 40), viewer.camera.window / 2 - vec2(0, 70))
-  swipe(viewer, viewer.pixel_of(:dadar), viewer.pixel_of(:sewri))
+  viewer.swipe(viewer.camera.window / 2 - vec2(0, 40), viewer.camera.window / 2 - vec2(0, 70))
+  viewer.swipe(viewer.pixel_of(:dadar), viewer.pixel_of(:sewri))
   expect settled_rows(viewer)[1] == "Average journey | 94.1 min | 95.8 min | better"
 
   boxes = [".title", ".status-panel", ".trial", ".toolbar"].map(part => tab.bounding_box(css(part)))
@@ -260,7 +245,7 @@ fn check_numbers(viewer: Viewer, trial: Trial) {
 
     link = trial.loads[index]
     (from, to) = (viewer.pixel_of(District.all[link.from]), viewer.pixel_of(District.all[link.to]))
-    middle = vec2(F32(box.x + box.width / 2), F32(box.y + box.height / 2))
+    middle = middle_of(box)
     expect geometry.to_segment(middle, from, to) <= F32(box.height / 2) + 0.1
       or threads.any(thread => is_near(thread.0, from.mix(to, 0.5)) and is_near(thread.1, middle))
   }
