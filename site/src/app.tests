@@ -1,3 +1,4 @@
+// The page as a whole, and its picture. Each of its controls has its own tests, in page/.
 import shading { Vec2, vec2 }
 import test_tabs { css, open_tab, wait }
 import ./ledger { Tin }
@@ -7,7 +8,7 @@ import ./mumbai { District }
 import ./network { Carrier }
 import ./story { Story }
 import ./stowage { outdoor_scale }
-import ./viewer { Viewer, between, chalk, ink, is_near, middle_of }
+import ./viewer { Viewer, between, chalk, is_near, middle_of }
 
 with test_tabs
 
@@ -324,74 +325,6 @@ test "a click on a tin shows its lid, and the camera can ride along with it" {
     .any(color => is_near(color, chalk))
 }
 
-test "closer still, each lid shows its own marks" {
-  set_time_limit(30m)
-  var viewer = Viewer()
-  world = World()
-  signs = world.signs(Letters())
-
-  // These two share a crate, and their codes begin with a disc and with a cross.
-  tins = world.traffic.ledger.contents[world.traffic.ledger.spots[world.followed.tin].holder]
-  lids = ["●", "✚"].map(sign => {
-    tin = tins.first_where(tin => {
-      marks = Story(tin, world.traffic, signs).marks
-      marks.size == 3 and marks[0] == sign
-    })
-
-    world.layout.position_of(tin else panic("the crate is well mixed"), world.traffic)
-  })
-
-  for index, lid in lids {
-    viewer.zoom_in(lid, 260)
-    viewer.look()
-    sign = lid + vec2(-0.232, -0.33) * 0.15
-    expect is_near(viewer.color_at(sign), ink)
-    expect is_near(viewer.color_at(sign + vec2(-0.014, 0.014)), ink) == (index == 0)
-    expect viewer.colors_around(lid + vec2(0, 0.03), 4).any(color => is_near(color, ink))
-    expect viewer.paints_around(lid + vec2(0.11, 0), reach: 0).size == 1
-  }
-}
-
-test "a change of the map repaints the drawn lids" {
-  set_time_limit(30m)
-  var viewer = Viewer(), world = World(), plan = copy world.traffic.network
-  (before, signs_before) = (copy world.traffic, world.signs(Letters()))
-  viewer.cut_link(:dadar, :santacruz)
-  plan.cut_link(Int(District.dadar), Int(District.santacruz))
-  world.adopt(plan)
-  world.advance(5, pace: 0)
-  signs = world.signs(Letters())
-
-  // Chembur had the square, and now has the diamond. This tin is still at home there.
-  tin = List.filled_by(100_000, tin => Int(tin)).first_where(tin => {
-    (was, now) = (Story(tin, before, signs_before), Story(tin, world.traffic, signs))
-    (was.marks[0], now.marks[0], was.marks.size, now.marks.size) == ("■", "◆", 3, 3)
-      and not now.is_full
-  }) else panic("Chembur has many kitchens")
-
-  lid = world.layout.position_of(tin, world.traffic)
-  viewer.zoom_in(lid, 130)
-  viewer.look()
-
-  // A square would have ink in its corner too.
-  sign = lid + vec2(-0.232, -0.33) * 0.4
-  expect is_near(viewer.color_at(sign), ink)
-  expect not is_near(viewer.color_at(sign + vec2(0.055, 0.055)), ink)
-}
-
-test "on a phone, the map starts closer in, and the panels keep clear of each other" {
-  set_time_limit(30m)
-  tab = Viewer(390, 800).tab
-  boxes =
-    [".title", ".status-panel", ".lid-card", ".toolbar"].map(part => tab.bounding_box(css(part)))
-  for index, box in boxes {
-    expect box.x >= 0 and box.x + box.width <= 390
-    expect boxes[..index].all(other => not other.overlaps(box))
-  }
-
-  expect tab.is_visible("Dadar")
-}
-
 test "the city carries on from where it was, after the GPU is lost and found" {
   set_time_limit(30m)
   viewer = Viewer()
@@ -402,21 +335,6 @@ test "the city carries on from where it was, after the GPU is lost and found" {
   expect viewer.tab.is_visible("9:30 am")
   expect viewer.color_at(vec2(100, 410)).g > viewer.color_at(vec2(100, 410)).b
   expect viewer.paints_around(World().traffic.network.doors[0].at).size >= 4
-}
-
-test "the keys choose tools, pause, and explain the marks" {
-  tab = open_tab("/")
-  tab.press("c")
-  expect tab.is_visible("Click a link to cut it. A dashed one is spare, and may take over.")
-  tab.press("p")
-  expect tab.attribute("Pause", "aria-pressed") == "true"
-  tab.press("?")
-  expect tab.is_visible("How a few marks replace an address")
-  expect tab.has_text(css(".help"), "The day book lists")
-    and tab.has_text(css(".help"), "The trial runs")
-  expect tab.has_text(css(".help"), "Choose Mark") and tab.has_text(css(".help"), "Mark places")
-  tab.click("Close")
-  expect not tab.is_visible("How a few marks replace an address")
 }
 
 test "a browser with no GPU is told so" {

@@ -1,4 +1,7 @@
 // What the page's tests share: a tab that has a GPU, and the ways to work it and to read it.
+//
+// That GPU is software, so on a busy machine even a short test overruns Stet's 30 seconds. A longer
+// limit has to be a literal in the test's own block, so each test with a Viewer sets its own.
 import json
 import shading { Vec2, vec2 }
 import test_tabs { BoundingBox, BrowserTab, TestColor, becomes_true, css, open_blank_tab, wait }
@@ -182,6 +185,20 @@ pub fn Viewer.give_letter(self, place: District, typed: Str) {
 pub fn Viewer.reset(self) {
   @tab.click("Reset the map")
   @click_button("Reset")
+}
+
+// One sample of each kind of edit.
+pub type Edit = move | link | cut | undo | redo | reset
+
+pub fn Viewer.make(self, change: Edit) {
+  match change {
+    :move => @move_place(:worli, vec2(1000, 790))
+    :link => @draw_link(:dadar, :bkc)
+    :cut => @cut_link(:fort, :ballard)
+    :undo => @click_button("Undo")
+    :redo => @click_button("Redo")
+    :reset => @reset()
+  }
 }
 
 // The saved map

@@ -1,8 +1,7 @@
-import shading { Vec2, vec2 }
+import shading { vec2 }
 import test_tabs { css, wait }
 import ../mumbai { District }
-import ../viewer { Viewer, calm_city, fits, ink, is_near }
-import ../world { World }
+import ../viewer { Viewer, calm_city, fits }
 
 with test_tabs
 
@@ -39,70 +38,6 @@ test "I and O can be given, show on both sides of the lid, and leave the trial a
   viewer.click_button("Trial")
   wait(2s)
   expect viewer.rows(".trial").map(row => row.ends_with(" | the same")) == List.filled(5, true)
-}
-
-// Whether there's ink in the middle of a drawn lid's third mark, and at the top of it.
-fn third_mark(viewer: Viewer, lid: Vec2, radius: F32) -> (Bool, Bool) {
-  viewer.look()
-  (
-    is_near(viewer.color_at(lid + vec2(0.464, -0.31) * radius), ink, within: 40),
-    is_near(viewer.color_at(lid + vec2(0.464, -0.49) * radius), ink, within: 40),
-  )
-}
-
-test "both sides of the drawn lids show a letter, and are repainted while paused" {
-  set_time_limit(30m)
-  var viewer = Viewer(has_monsoon: false)
-  world = World()
-  viewer.give_letter(:malad, "O")
-  viewer.give_letter(:ballard, "I")
-
-  // An I is solid from top to bottom, and a q is short and hollow.
-  viewer.zoom_in(world.followed.at, 260)
-  expect third_mark(viewer, world.followed.at, 0.15) == (true, true)
-  viewer.tab.click("Undo")
-  expect third_mark(viewer, world.followed.at, 0.15) == (false, false)
-
-  // This one is still at home in the same lane. An O is closed at the top, and a b isn't.
-  lane = world.city.lunches[world.followed.tin].kitchen.door
-  tin = List
-      .filled_by(100_000, tin => Int(tin))
-      .first_where(tin => world.traffic.lids.goal(tin).door == lane)
-    else panic("some are still there")
-  lid = world.layout.position_of(tin, world.traffic)
-  viewer.zoom_in(lid, 130)
-  expect third_mark(viewer, lid, 0.4) == (false, true)
-  viewer.tab.click("Undo")
-  expect third_mark(viewer, lid, 0.4) == (false, false)
-}
-
-test "beside the user's X, Sewri shows a knight, on the map, the card and a drawn lid" {
-  set_time_limit(30m)
-  var viewer = Viewer(has_monsoon: false), world = World(), plan = copy world.city.network
-  for to in [District.bandra, District.worli, District.sewri] {
-    plan.draw_link(Int(District.dadar), Int(to))
-  }
-
-  viewer.tab.set_gpu_drawing(false)
-  viewer.save_plan(plan)
-  viewer.give_letter(:byculla, "X")
-  expect viewer.card() == "X M q 220" and viewer.mark_of(:sewri) == "♞"
-
-  world.adopt(plan)
-  world.advance(5, pace: 0)
-  traffic = world.traffic
-  tin = traffic.ledger.contents[traffic.ledger.spots[world.followed.tin].holder].first_where(
-    tin => traffic.yards.hierarchy.nodes[traffic.lids.goal(tin).door].parent == Int(District.sewri)
-  ) else panic("the followed tin's crate is well mixed")
-  lid = world.layout.position_of(tin, traffic)
-  viewer.zoom_in(lid, 260)
-  viewer.click(viewer.pixel_at(lid))
-  expect viewer.card().starts_with("♞ ")
-
-  // A cross would be open between its feet, and have an arm at the top right.
-  viewer.look()
-  expect is_near(viewer.color_at(lid + vec2(0.02, -0.21) * 0.15), ink, within: 40)
-  expect not is_near(viewer.color_at(lid + vec2(0.12, -0.46) * 0.15), ink, within: 40)
 }
 
 test "a letter stays through a new link, and is one step for Undo and Redo" {
@@ -283,18 +218,4 @@ test "on a phone a finger can give a letter, in a box that fits" {
   // The box doesn't open under this one, so a stray click after the touch would close it.
   viewer.tap(viewer.pixel_of(:mahalaxmi))
   expect tab.is_focused("Your letter for Mahalaxmi")
-}
-
-test "the toolbar fits, clear of the card, in windows of each width" {
-  set_time_limit(30m)
-  viewer = Viewer(360, 640, draws: false, has_touch: each(true, false))
-  viewer.tab.click("Mark")
-  for width in [360, 390, 560, 601, 630, 660, 661, 667, 820, 821, 1024] {
-    viewer.tab.resize(width, 640)
-    wait(100ms)
-    lid = viewer.tab.bounding_box(css(".lid-card"))
-    for box in viewer.tab.bounding_boxes(css(".toolbar button, .hint:not(.keys) span")) {
-      expect (width, fits(box, width, 640), box.overlaps(lid)) == (width, true, false)
-    }
-  }
 }

@@ -174,7 +174,6 @@ test "the trial is the same in a flood, and the city runs on while it's open" {
 }
 
 test "the keys open the trial, reach its buttons, and close it" {
-  set_time_limit(30m)
   tab = open_tab("/")
   tab.press_in("Trial", "enter")
   wait(1s)

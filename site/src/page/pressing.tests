@@ -1,9 +1,9 @@
 // Which place a press takes, where marks overlap. The marks are measured on the page itself.
 import shading { Vec2, vec2 }
 import test_tabs { css }
-import ./mumbai { District }
-import ./network { Network }
-import ./viewer { Viewer, chalk, is_near }
+import ../mumbai { District }
+import ../network { Network }
+import ../viewer { Viewer, chalk, is_near }
 
 with test_tabs
 
@@ -108,4 +108,22 @@ test "the ring is around the place whose mark the pointer is on" {
   })
 
   expect ringed == [:juhu]
+}
+
+test "a drag from a mark takes that place, though the one underneath is nearer" {
+  set_time_limit(30m)
+  viewer = Viewer(draws: false)
+  below_juhu = viewer.pixel_of(:juhu) + vec2(0, 4)
+  viewer.drag(viewer.pixel_of(:bandra), below_juhu)
+  (juhu, bandra) = (viewer.pixel_of(:juhu), viewer.pixel_of(:bandra))
+  expect (bandra - juhu - vec2(0, 4)).length() < 0.5
+
+  viewer.drag(below_juhu, below_juhu + vec2(0, 60))
+  expect (viewer.pixel_of(:juhu) - juhu - vec2(0, 60)).length() < 1
+  expect viewer.pixel_of(:bandra) == bandra
+
+  viewer.click_button("Undo")
+  viewer.tab.click("Link")
+  viewer.drag(below_juhu, viewer.pixel_of(:mahim))
+  expect viewer.drawn_links() == [(:juhu, :mahim)]
 }

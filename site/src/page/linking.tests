@@ -1,12 +1,57 @@
-// Drawing a link by two taps in a phone's window, where the map has to be moved between them.
+// Drawing a link, by a drag or by two taps. On a phone, the map has to be moved between the taps.
 import shading { vec2 }
 import test_tabs { css, wait }
-import ./mumbai { District }
-import ./viewer { Viewer, chalk, is_near }
+import ../mumbai { District }
+import ../viewer { Viewer, chalk, is_near }
 
 with test_tabs
 
-// This pixel is in the harbor, out of reach of any place.
+test "a drag links its own two places, even after a stray tap on a third" {
+  set_time_limit(30m)
+  viewer = Viewer(draws: false)
+  viewer.tab.click("Link")
+  viewer.click(viewer.pixel_of(:colaba))
+  viewer.drag(viewer.pixel_of(:dadar), viewer.pixel_of(:bkc))
+  expect viewer.drawn_links() == [(:dadar, :bkc)]
+}
+
+// What the Link tool can be asked to do. `wobble` is a tap that slips a little.
+type Stroke = tap(District) | wobble(District) | drag(District, District) | tap_sea
+
+const strokes: List<Stroke> = [
+  :tap(:thane), :wobble(:worli), :drag(:worli, :colaba), :drag(:colaba, :thane), :tap_sea,
+]
+
+fn draw(viewer: Viewer, stroke: Stroke) {
+  match stroke {
+    :tap(place) => viewer.click(viewer.pixel_of(place))
+    :wobble(place) => viewer.drag(viewer.pixel_of(place), viewer.pixel_of(place) + vec2(0, 14.5))
+    :drag(from, to) => viewer.drag(viewer.pixel_of(from), viewer.pixel_of(to))
+    :tap_sea => viewer.click(viewer.pixel_at(vec2(1100, 850)))
+  }
+}
+
+test "whatever came before, a drag links its two ends, and two taps link their places" {
+  set_time_limit(30m)
+  viewer = Viewer(draws: false)
+  for first in strokes {
+    for second in strokes {
+      viewer.tab.click("Link")
+      draw(viewer, first)
+      if not viewer.tab.is_disabled("Reset the map") { viewer.reset() }
+      draw(viewer, second)
+      wanted: List<(District, District)> = match (first, second) {
+        (_, :drag(from, to)) => [(from, to)]
+        (:tap(from), :tap(to) | :wobble(to)) if from != to => [(from, to)]
+        else => []
+      }
+
+      expect viewer.drawn_links() == wanted
+    }
+  }
+}
+
+// In a phone's window, this pixel is in the harbor, out of reach of any place.
 const open_water = vec2(220, 165)
 
 fn phone_with_link() -> Viewer {

@@ -1,3 +1,4 @@
+// Reset, and the question that it asks first.
 import test_tabs { css, wait }
 import ../viewer { Viewer, calm_city, fits }
 

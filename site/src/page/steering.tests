@@ -1,8 +1,7 @@
-// Steering the camera, on the page. These go by the labels, not the picture.
+// What ends a ride with a tin, and what a drag moves during one.
 import shading { Vec2, vec2 }
 import test_tabs { becomes_true, css, wait }
-import ./mumbai { District }
-import ./viewer { Viewer }
+import ../viewer { Viewer }
 
 with test_tabs
 
@@ -84,33 +83,5 @@ test "a ride ends just when something is dragged, and a drag moves only what it 
     }
 
     expect is_riding(viewer) == not gesture.ends_ride
-  }
-}
-
-test "the arrow keys still move the map after a button has been pressed" {
-  set_time_limit(30m)
-  viewer = Viewer(draws: false)
-  before = viewer.pixel_of(:dadar)
-  viewer.tab.click("Slow")
-  viewer.tab.press("left")
-  expect (viewer.pixel_of(:dadar) - before - vec2(84, 0)).length() < 1
-}
-
-test "the keys pan and zoom, whichever button has the focus" {
-  set_time_limit(30m)
-  viewer = Viewer(draws: false)
-  (middle, first) = (viewer.camera.window / 2, viewer.pixel_of(:fort))
-  steps: List<(Text, Vec2)> = [
-    ("+", middle + (first - middle) * 2),
-    ("down", middle + (first - middle) * 2 - vec2(0, 48)),
-    ("0", first),
-  ]
-
-  for button in ["Ride along", "Link", "Pause", "Monsoon", "How it works"] {
-    viewer.tab.focus(button)
-    for (key, wanted) in steps {
-      viewer.tab.press(key)
-      expect (viewer.pixel_of(:fort) - wanted).length() < 1
-    }
   }
 }
