@@ -1,6 +1,7 @@
 // The page as a whole, and its picture. Each of its controls has its own tests, in page/.
 import shading { Vec2, vec2 }
 import test_tabs { css, open_tab, wait }
+import ./clock
 import ./ledger { Tin }
 import ./letters { Letters }
 import ./loads { Load }
@@ -9,6 +10,7 @@ import ./network { Carrier }
 import ./story { Story }
 import ./stowage { outdoor_scale }
 import ./viewer { Viewer, between, chalk, is_near, middle_of }
+import ./visit { Visit }
 
 with test_tabs
 
@@ -189,11 +191,10 @@ test "the colors separate by lunchtime and mingle by evening, and then come nigh
 
 // How many tins are cut off at lunchtime, if this link is cut as the page opens.
 fn stranded_by_cutting(from: District, to: District) -> Int {
-  var world = World(), plan = copy world.traffic.network
-  plan.cut_link(Int(from), Int(to))
-  world.adopt(plan)
-  while world.hour() < 13 { world.advance(0.1) }
-  world.traffic.census().cut_off
+  var visit = Visit()
+  visit.cut_link(from, to)
+  visit.run_until(clock.lunchtime)
+  visit.world.traffic.census().cut_off
 }
 
 test "cutting a link leaves tins waiting in plain sight, until a new link is drawn" {

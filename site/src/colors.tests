@@ -1,12 +1,13 @@
 // The colors that the tins and the places wear, as the map changes.
 import random
-import shading { Vec2, vec2 }
+import shading { vec2 }
 import ./clock
 import ./mumbai { District }
 import ./network { Network }
 import ./paints { unpainted }
 import ./report { Report }
 import ./sorting { Site }
+import ./visit { Visit }
 import ./world { World }
 
 const forest = vec2(160, 410)
@@ -36,12 +37,6 @@ fn place_colors(world: World) -> List<u32> { Report(world).labels.map(label => l
 
 fn color_of(world: World, place: District) -> u32 { place_colors(world)[Int(place)] }
 
-fn drag(edit world: World, place: District, to: Vec2) {
-  var plan = copy world.traffic.network
-  plan.places[Int(place)].at = to
-  world.adopt(plan)
-}
-
 // The district where a door stands, worked out from the map alone.
 fn district_of(door: Site, network: Network) -> District {
   District.all.min_by(district => (district.center() - network.position(door)).length())
@@ -68,71 +63,69 @@ test "on the first map, each office district's place has its color, and the othe
 }
 
 test "a cut repaints the marks, and changes no color" {
-  var world = World(), plan = copy world.city.network
-  (tins, places, before) = (tin_colors(world), place_colors(world), Report(world))
-  plan.cut_link(Int(District.fort), Int(District.ballard))
-  world.adopt(plan)
-  expect Report(world).story.marks != before.story.marks
-  expect Report(world).followed_paint == first_color(:ballard)
-  expect tin_colors(world) == tins and place_colors(world) == places
+  var visit = Visit()
+  (tins, places, before) = (tin_colors(visit.world), place_colors(visit.world), Report(visit.world))
+  visit.cut_link(:fort, :ballard)
+  expect Report(visit.world).story.marks != before.story.marks
+  expect Report(visit.world).followed_paint == first_color(:ballard)
+  expect tin_colors(visit.world) == tins and place_colors(visit.world) == places
 }
 
 test "no color changes when a flood begins or ends" {
   set_time_limit(2m)
-  var world = World()
-  (plan, tins, places) = (copy world.city.network, tin_colors(world), place_colors(world))
+  var visit = Visit(has_monsoon: true)
+  (tins, places) = (tin_colors(visit.world), place_colors(visit.world))
   for (hour, is_flooded) in [(9, false), (10, true), (11, false)] {
-    while world.traffic.tick < clock.at(24 + hour, 0) {
-      world.adopt(plan)
-      world.advance(0.1, pace: 4)
-    }
-
-    expect world.flooded_links.is_empty() != is_flooded
-    expect place_colors(world) == places and tin_colors(world) == tins
+    visit.run_until(clock.on_day(2, hour, 0))
+    expect visit.world.flooded_links.is_empty() != is_flooded
+    expect place_colors(visit.world) == places and tin_colors(visit.world) == tins
   }
 }
 
 test "a district's color stays with its offices, and goes to the place that comes to serve them" {
-  var world = World()
-  tins = tin_colors(world)
-  drag(edit world, :fort, forest)
-  expect color_of(world, :fort) == unpainted
-  expect tin_colors(world) == tins and tins.count(color => color == first_color(:fort)) == 6800
+  var visit = Visit()
+  tins = tin_colors(visit.world)
+  visit.move_place(:fort, forest)
+  expect color_of(visit.world, :fort) == unpainted
+  expect tin_colors(visit.world) == tins
+    and tins.count(color => color == first_color(:fort)) == 6800
 
   heirs: List<District> = [:ballard, :churchgate, :mazgaon]
-  expect servers(world, :fort).all(server => server is some(place) and heirs.has(place))
-  expect heirs.all(place => color_of(world, place) == first_color(place))
+  expect servers(visit.world, :fort).all(server => server is some(place) and heirs.has(place))
+  expect heirs.all(place => color_of(visit.world, place) == first_color(place))
 
-  drag(edit world, :wadala, District.fort.center())
-  expect color_of(world, :wadala) == first_color(:fort)
+  visit.move_place(:wadala, District.fort.center())
+  expect color_of(visit.world, :wadala) == first_color(:fort)
 }
 
 test "places that share a district's offices all wear its color, until they give them back" {
-  var world = World()
+  var visit = Visit()
   heirs: List<District> = [:bhandup, :aarey, :saki_naka]
-  drag(edit world, :powai, forest)
-  expect servers(world, :powai).count(server => server is some(place) and heirs.has(place)) == 22
-  expect heirs.all(place => color_of(world, place) == first_color(:powai))
+  visit.move_place(:powai, forest)
+  expect servers(visit.world, :powai).count(server => server is some(place) and heirs.has(place))
+    == 22
+  expect heirs.all(place => color_of(visit.world, place) == first_color(:powai))
 
-  drag(edit world, :powai, District.powai.center())
-  expect heirs.all(place => color_of(world, place) == unpainted)
+  visit.move_place(:powai, District.powai.center())
+  expect heirs.all(place => color_of(visit.world, place) == unpainted)
 }
 
 test "an office that no place serves keeps its color, and a place goes by most of its offices" {
-  var world = World()
-  tins = tin_colors(world)
+  var visit = Visit()
+  tins = tin_colors(visit.world)
   for place in [District.colaba, District.nariman, District.churchgate] {
-    drag(edit world, place, forest)
+    visit.move_place(place, forest)
   }
 
-  expect servers(world, :nariman) == List.filled(17, none)
-  expect tin_colors(world) == tins and tins.count(color => color == first_color(:nariman)) == 6800
+  expect servers(visit.world, :nariman) == List.filled(17, none)
+  expect tin_colors(visit.world) == tins
+    and tins.count(color => color == first_color(:nariman)) == 6800
 
-  expect servers(world, :fort).count(server => server == :fort) == 17
-  expect servers(world, :churchgate).count(server => server == :fort) == 8
-  expect color_of(world, :fort) == first_color(:fort)
-  expect servers(world, :churchgate).count(server => server == :malabar) == 5
-  expect color_of(world, :malabar) == first_color(:churchgate)
+  expect servers(visit.world, :fort).count(server => server == :fort) == 17
+  expect servers(visit.world, :churchgate).count(server => server == :fort) == 8
+  expect color_of(visit.world, :fort) == first_color(:fort)
+  expect servers(visit.world, :churchgate).count(server => server == :malabar) == 5
+  expect color_of(visit.world, :malabar) == first_color(:churchgate)
 }
 
 const alphabet: List<District> = [

@@ -1,44 +1,11 @@
 import shading { vec2 }
+import ./morning { counts }
 import ./mumbai { District }
-import ./network { Network }
 import ./report { Report }
 import ./trial { Trial }
-import ./world { World }
-
-// The city, with the user's map and the monsoon's switch, as the page keeps them.
-data Visit { world: World, plan: Network, has_monsoon: Bool }
-
-fn Visit.new(has_monsoon: Bool = false) -> Visit {
-  world = World()
-  Visit { plan: world.city.network, world, has_monsoon }
-}
-
-// The last frames are short enough to stop on the very tick, even at night.
-fn Visit.run_until(edit self, day: Int, hour: Int, minute: Int = 0, ticks: Int = 0) {
-  end = clock.at((day - 1) * 24 + hour, minute) + ticks
-  while @world.traffic.tick < end {
-    @world.adopt(@plan, has_monsoon: @has_monsoon)
-    @world.advance(if end - @world.traffic.tick > 60 { 0.1 } else { 0.0016 })
-  }
-}
-
-fn Visit.change(edit self, make_change: fn(edit Network)) {
-  make_change(edit @plan)
-  @world.adopt(@plan, has_monsoon: @has_monsoon)
-}
-
-fn Visit.cut(edit self, from: District, to: District) {
-  @change((edit plan) => plan.cut_link(Int(from), Int(to)))
-}
-
-fn Visit.reset(edit self) {
-  first = copy @world.city.network
-  @change((edit plan) => { plan = first })
-}
+import ./visit { Visit }
 
 fn Visit.entries(self) -> List<Entry> { Report(@world).entries }
-
-fn counts(tally: Tally) -> (Int, Int, Int) { (tally.on_time, tally.late, tally.missed) }
 
 fn times(tally: Tally) -> (Int?, Text?) {
   (tally.average_journey(), tally.last_arrival.map(clock.text))
@@ -47,22 +14,22 @@ fn times(tally: Tally) -> (Int?, Text?) {
 test "lunches that are cut off are late on one day, and miss the next" {
   set_time_limit(2m)
   var visit = Visit()
-  visit.cut(:fort, :ballard)
-  visit.run_until(1, 13, ticks: -1)
+  visit.cut_link(:fort, :ballard)
+  visit.run_until(clock.on_day(1, 13, 0) - 1)
   expect visit.entries().is_empty() and Report(visit.world).tally.late == 0
 
-  visit.run_until(1, 13)
+  visit.run_until(clock.on_day(1, 13, 0))
   first = visit.entries()[0]
   expect (first.day, counts(first.tally), first.was_changed) == (1, (92_415, 7585, 0), true)
 
-  visit.run_until(2, 8, minute: 20, ticks: -1)
+  visit.run_until(clock.on_day(2, 8, 20) - 1)
   expect Report(visit.world).tally == first.tally
-  visit.run_until(2, 8, minute: 20)
+  visit.run_until(clock.on_day(2, 8, 20))
   expect counts(Report(visit.world).tally) == (0, 0, 7600)
 
-  visit.run_until(2, 9)
+  visit.run_until(clock.on_day(2, 9, 0))
   visit.reset()
-  visit.run_until(3, 14)
+  visit.run_until(clock.on_day(3, 14, 0))
   [third, second, oldest] = visit.entries() else panic("three mornings have passed")
   expect oldest == first
   expect (counts(second.tally), second.was_changed) == ((92_400, 0, 7600), true)
@@ -73,14 +40,14 @@ test "lunches that are cut off are late on one day, and miss the next" {
 test "the book has the last 14 mornings, and says which had a flood" {
   set_time_limit(5m)
   var visit = Visit(has_monsoon: true)
-  visit.run_until(6, 17)
+  visit.run_until(clock.on_day(6, 17, 0))
   entries = visit.entries()
   expect entries.map(entry => entry.day) == [6, 5, 4, 3, 2, 1]
   expect entries.filter(entry => entry.had_flood).map(entry => entry.day) == [4, 2]
   expect entries[4].tally.average_journey() is some(1140..=1170)
   expect entries[3].tally.average_journey() == 958
 
-  visit.run_until(15, 14)
+  visit.run_until(clock.on_day(15, 14, 0))
   expect visit.entries().map(entry => entry.day) == List.filled_by(14, back => 15 - back)
   expect visit.entries()[9..] == entries[..5]
   expect visit.entries().filter(entry => entry.had_flood).map(entry => entry.day)
@@ -91,27 +58,32 @@ test "the book has the last 14 mornings, and says which had a flood" {
 test "a change counts from the stroke of 8:20 until one o'clock, even if it's undone at once" {
   set_time_limit(2m)
   var visit = Visit()
-  for (day, hour, minute, ticks) in [(1, 13, 0, 0), (2, 8, 20, -1), (3, 8, 20, 0), (4, 13, 0, -1)] {
-    visit.run_until(day, hour, minute: minute, ticks: ticks)
-    visit.change((edit plan) => plan.places[0].at += vec2(1, 0))
+  for tick in [
+    clock.on_day(1, 13, 0),
+    clock.on_day(2, 8, 20) - 1,
+    clock.on_day(3, 8, 20),
+    clock.on_day(4, 13, 0) - 1,
+  ] {
+    visit.run_until(tick)
+    visit.edit_plan((edit plan) => plan.places[0].at += vec2(1, 0))
     visit.reset()
   }
 
-  visit.run_until(5, 13)
+  visit.run_until(clock.on_day(5, 13, 0))
   expect visit.entries().filter(entry => entry.was_changed).map(entry => entry.day) == [4, 3]
 }
 
 test "cutting a link that's under water is a change, and a flood that closes no link isn't noted" {
   set_time_limit(2m)
   var visit = Visit(has_monsoon: true)
-  visit.run_until(2, 10)
+  visit.run_until(clock.on_day(2, 10, 0))
   for link in copy visit.world.flooded_links {
-    visit.cut(District.all[link.from], District.all[link.to])
+    visit.cut_link(District.all[link.from], District.all[link.to])
   }
 
-  visit.run_until(3, 14)
-  visit.change((edit plan) => plan.links.clear())
-  visit.run_until(4, 13)
+  visit.run_until(clock.on_day(3, 14, 0))
+  visit.edit_plan((edit plan) => plan.links.clear())
+  visit.run_until(clock.on_day(4, 13, 0))
   expect visit.entries().map(entry => (entry.had_flood, entry.was_changed))
     == [(false, false), (false, false), (true, true), (false, false)]
 }
@@ -119,11 +91,11 @@ test "cutting a link that's under water is a change, and a flood that closes no 
 test "a cut that's undone in the night leaves no trace on the next morning" {
   set_time_limit(2m)
   var visit = Visit()
-  visit.cut(:dadar, :kurla)
-  visit.run_until(2, 3)
+  visit.cut_link(:dadar, :kurla)
+  visit.run_until(clock.on_day(2, 3, 0))
   expect visit.world.traffic.census().at_home == 100_000
   visit.reset()
-  visit.run_until(2, 14)
+  visit.run_until(clock.on_day(2, 14, 0))
   entry = visit.entries()[0]
   expect counts(entry.tally) == (100_000, 0, 0) and times(entry.tally) == (958, "12:39 pm")
   expect entry.tally == Trial.of(visit.plan).tally and not entry.was_changed
@@ -133,20 +105,14 @@ test "the first whole morning on a better map is as its trial says" {
   set_time_limit(2m)
   var visit = Visit()
   for to in [District.goregaon, District.bhandup, District.churchgate, District.fort] {
-    visit.change((edit plan) => plan.draw_link(Int(District.dadar), Int(to)))
+    visit.draw_link(:dadar, to)
   }
 
-  visit.run_until(2, 14)
+  visit.run_until(clock.on_day(2, 14, 0))
   entry = visit.entries()[0]
   expect counts(entry.tally) == (100_000, 0, 0) and times(entry.tally) == (944, "12:22 pm")
   expect entry.tally == Trial.of(visit.plan).tally
   expect visit.entries().map(it => (it.day, it.was_changed)) == [(2, false), (1, true)]
-}
-
-// One frame of the page.
-fn Visit.watch(edit self, seconds: F32, pace: F32) {
-  @world.adopt(@plan, has_monsoon: @has_monsoon)
-  @world.advance(seconds, pace: pace)
 }
 
 test "eight days of the monsoon give the same book at Normal and at Fast, at any frame rate" {
@@ -154,7 +120,7 @@ test "eight days of the monsoon give the same book at Normal and at Fast, at any
   speeds: List<(F32, F32)> = [(1, 20), (4, 60), (4, 10)]
   (pace, frame_rate) = speeds[each(0..3)]
   var visit = Visit(has_monsoon: true)
-  while visit.world.traffic.tick < clock.at(7 * 24 + 13, 0) { visit.watch(1 / frame_rate, pace) }
+  while visit.tick() < clock.on_day(8, 13, 0) { visit.frame(1 / frame_rate, pace: pace) }
 
   expect visit.entries().size == 8
   for entry in visit.entries() {

@@ -1,11 +1,13 @@
 import ./clock
 import ./geometry
 import ./lids { Address }
+import ./visit { Visit }
 import ./world { World }
 
 test "no two tins stand in the same place indoors, and each is inside its own building" {
-  var world = World()
-  while world.traffic.tick < clock.lunchtime { world.advance(0.1) }
+  var visit = Visit()
+  visit.run_until(clock.lunchtime)
+  world = visit.world
 
   var taken = Set<(Int, Int)>()
   for tin, lunch in world.city.lunches {
@@ -45,12 +47,12 @@ fn tins_away_from(world: World, seats: [Address]) -> Int {
 }
 
 test "each tin stands on its own desk at lunchtime, and in its own kitchen by evening" {
-  var world = World()
-  while world.traffic.tick < clock.lunchtime { world.advance(0.1) }
-  expect tins_away_from(world, world.city.lunches.map(lunch => lunch.desk)) == 0
+  var visit = Visit()
+  visit.run_until(clock.lunchtime)
+  expect tins_away_from(visit.world, visit.world.city.lunches.map(lunch => lunch.desk)) == 0
 
-  while world.traffic.tick < clock.at(18, 0) { world.advance(0.1) }
-  expect tins_away_from(world, world.city.lunches.map(lunch => lunch.kitchen)) == 0
+  visit.run_until(clock.at(18, 0))
+  expect tins_away_from(visit.world, visit.world.city.lunches.map(lunch => lunch.kitchen)) == 0
 }
 
 // Only what's cut off makes a yard larger, by the square root of its count. Any crate counts as
@@ -75,15 +77,15 @@ fn is_where_it_says(world: World, tin: Tin) -> Bool {
 
 test "each holder that has tins is laid out at its door, in its yard or on its way" {
   set_time_limit(120s)
-  var world = World(), plan = copy world.city.network
+  var visit = Visit()
 
   // Cutting more and more of the links strands heaps, and crates that are already packed.
   for (hour, links_left) in [(10, 32), (11, 28), (14, 20), (15, 0)] {
-    while world.traffic.tick < clock.at(hour, 0) { world.advance(0.1) }
-    plan.links.truncate(Size(links_left))
-    world.adopt(plan)
-    world.advance(5, pace: 0)
+    visit.run_until(clock.at(hour, 0))
+    visit.edit_plan((edit plan) => plan.links.truncate(Size(links_left)))
+    visit.settle()
 
+    world = visit.world
     (ledger, drawn) = (world.traffic.ledger, Set.of(world.layout.crates))
     for holder, tins in ledger.contents {
       is_crate = world.traffic.yards.bays.any(bay => bay.crates.has(holder))
@@ -93,7 +95,7 @@ test "each holder that has tins is laid out at its door, in its yard or on its w
     }
   }
 
-  expect world.traffic.yards.bays.any(bay => bay.to is none and not bay.crates.is_empty())
+  expect visit.world.traffic.yards.bays.any(bay => bay.to is none and not bay.crates.is_empty())
 }
 
 test "crates that wait are stacked without overlapping" {

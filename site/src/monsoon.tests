@@ -1,7 +1,7 @@
 import ./mumbai
 
 fn flood_on(day: Int, hour: Int, minute: Int) -> Flood? {
-  flood_at(clock.at((day - 1) * 24 + hour, minute))
+  flood_at(clock.on_day(day, hour, minute))
 }
 
 test "a flood comes every second day, and lasts an hour and a half" {

@@ -54,7 +54,8 @@ test "a place keeps its spare while another letter comes and goes" {
   expect on_map(hierarchy, letters_of([(:worli, 'A')]))[bandra] == both[bandra]
 }
 
-// Checks the ticket's rules, going by the places' parents and not by their marks.
+// Checks that each place shows its letter, or else its usual sign unless a letter has taken that,
+// and that the card agrees. It goes by the places' parents, and not by their marks.
 fn check(network: Network, letters: Letters) {
   hierarchy = planner.plan(network)
   signs = Signs(hierarchy, place_count, letters)

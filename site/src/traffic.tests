@@ -1,8 +1,8 @@
 import shading { vec2 }
 import ./city
 import ./ledger { Tin }
-import ./morning { Tally }
-import ./village { Meddling, tin_count }
+import ./morning { Tally, counts }
+import ./village { Meddling, change_map, tin_count }
 
 // The door that each tin is at, leaving out those that aren't at one.
 fn doors_holding(traffic: Traffic) -> List<Site> {
@@ -62,18 +62,16 @@ fn checked_step(edit traffic: Traffic) {
   check_crates(traffic, waiting + riding)
 }
 
-fn run_until(edit traffic: Traffic, day: Int, hour: Int) {
-  while traffic.tick < clock.at((day - 1) * 24 + hour, 0) { checked_step(edit traffic) }
+fn checked_steps_to(edit traffic: Traffic, end: Int) {
+  while traffic.tick < end { checked_step(edit traffic) }
 }
 
 // A change of the map sorts the crates that are waiting, and no others.
-fn change(edit traffic: Traffic, make_change: fn(edit Network)) {
+fn checked_change(edit traffic: Traffic, make_change: fn(edit Network)) {
   waiting = traffic.yards.bays.flat_map(bay => packed(traffic, bay.crates, bay.at))
   riding = traffic.trips.flat_map(trip => packed(traffic, trip.crates, none))
 
-  var network = traffic.network
-  make_change(edit network)
-  traffic.change_network(network)
+  change_map(edit traffic, make_change)
   check_crates(traffic, waiting + riding)
 }
 
@@ -85,27 +83,21 @@ fn are_all_home(traffic: Traffic) -> Bool {
   doors_holding(traffic) == List.filled_by(tin_count, tin => 5 + tin / 120)
 }
 
-// The lunches on time, late and missed.
-fn counts(traffic: Traffic) -> (Int, Int, Int) {
-  tally = traffic.morning.tally
-  (tally.on_time, tally.late, tally.missed)
-}
-
 test "each day, every tin is at its own desk for lunch, and in its own kitchen by evening" {
   var traffic = village.traffic()
   for day in 1..=2 {
-    run_until(edit traffic, day, 13)
+    checked_steps_to(edit traffic, clock.on_day(day, 13, 0))
     expect are_all_at_their_desks(traffic)
-    expect counts(traffic) == (tin_count, 0, 0)
+    expect counts(traffic.morning.tally) == (tin_count, 0, 0)
     expect traffic.score.opened > 0 and traffic.score.passed > 0
-    run_until(edit traffic, day, 19)
+    checked_steps_to(edit traffic, clock.on_day(day, 19, 0))
     expect are_all_home(traffic)
   }
 }
 
 test "a lane is collected room by room, on later days too" {
   var traffic = village.traffic()
-  run_until(edit traffic, 2, 8)
+  checked_steps_to(edit traffic, clock.on_day(2, 8, 0))
   while traffic.doorsteps[0].tin_count(traffic.ledger) == 120 { traffic.step() }
   expect traffic.ledger.contents[traffic.doorsteps[0].ready]
     == List.filled_by(70, seat => Int(seat))
@@ -128,52 +120,52 @@ test "an empty comes home by the stages that it went out by" {
 
 test "tins that are cut off wait, and go on late once there's a way" {
   var traffic = village.traffic()
-  change(edit traffic, (edit network) => network.cut_link(3, 4))
-  run_until(edit traffic, 1, 13)
+  checked_change(edit traffic, (edit network) => network.cut_link(3, 4))
+  checked_steps_to(edit traffic, clock.on_day(1, 13, 0))
   expect traffic.census() == Census { at_desks: 120, cut_off: 120 }
-  expect counts(traffic) == (120, 120, 0)
+  expect counts(traffic.morning.tally) == (120, 120, 0)
 
-  change(edit traffic, (edit network) => network.draw_link(2, 4))
-  run_until(edit traffic, 1, 22)
-  expect counts(traffic) == (120, 120, 0)
+  checked_change(edit traffic, (edit network) => network.draw_link(2, 4))
+  checked_steps_to(edit traffic, clock.on_day(1, 22, 0))
+  expect counts(traffic.morning.tally) == (120, 120, 0)
   expect are_all_home(traffic)
 }
 
 test "a tin that has waited overnight misses the day, even if it comes before one o'clock" {
   var traffic = village.traffic()
-  change(edit traffic, (edit network) => network.cut_link(3, 4))
-  run_until(edit traffic, 2, 9)
-  change(edit traffic, (edit network) => network.draw_link(3, 4))
-  run_until(edit traffic, 2, 13)
+  checked_change(edit traffic, (edit network) => network.cut_link(3, 4))
+  checked_steps_to(edit traffic, clock.on_day(2, 9, 0))
+  checked_change(edit traffic, (edit network) => network.draw_link(3, 4))
+  checked_steps_to(edit traffic, clock.on_day(2, 13, 0))
   expect are_all_at_their_desks(traffic)
-  expect counts(traffic) == (120, 0, 120)
+  expect counts(traffic.morning.tally) == (120, 0, 120)
 }
 
 test "tins wait at their own door if no bicycle can reach it" {
   var traffic = village.traffic()
-  change(edit traffic, (edit network) => {
+  checked_change(edit traffic, (edit network) => {
     for place in 0..2 { network.places[place].at = vec2(260, F32(place) * -20) }
   })
 
-  run_until(edit traffic, 1, 13)
+  checked_steps_to(edit traffic, clock.on_day(1, 13, 0))
   expect traffic.census() == Census { at_desks: 120, cut_off: 120 }
   expect traffic.yards.bays[yards.bay_index(5, :up)].tin_count(traffic.ledger) == 120
 }
 
 test "crates that are cut off stay shut when the map is mended, and go on as they are" {
   var traffic = village.traffic()
-  change(edit traffic, (edit network) => network.cut_link(1, 2))
-  run_until(edit traffic, 1, 12)
+  checked_change(edit traffic, (edit network) => network.cut_link(1, 2))
+  checked_steps_to(edit traffic, clock.on_day(1, 12, 0))
   expect traffic.yards.bays.sum(bay => bay.crates.size) > 0
 
-  change(edit traffic, (edit network) => network.draw_link(1, 3))
+  checked_change(edit traffic, (edit network) => network.draw_link(1, 3))
   expect traffic.yards.bays.sum(bay => bay.crates.size) > 0
-  run_until(edit traffic, 1, 22)
+  checked_steps_to(edit traffic, clock.on_day(1, 22, 0))
   expect are_all_home(traffic)
 }
 
 fn meddle(edit traffic: Traffic, meddling: Meddling) {
-  change(edit traffic, (edit network) => meddling.apply(edit network))
+  checked_change(edit traffic, (edit network) => meddling.apply(edit network))
 }
 
 test "after any meddling, a mended network brings every tin to its desk and home" (
@@ -186,11 +178,11 @@ test "after any meddling, a mended network brings every tin to its desk and home
     meddle(edit traffic, meddling)
   }
 
-  change(edit traffic, (edit network) => { network = village.traffic().network })
+  checked_change(edit traffic, (edit network) => { network = village.traffic().network })
   day = clock.day(traffic.tick) + 2
-  run_until(edit traffic, day, 13)
+  checked_steps_to(edit traffic, clock.on_day(day, 13, 0))
   expect are_all_at_their_desks(traffic)
-  run_until(edit traffic, day, 19)
+  checked_steps_to(edit traffic, clock.on_day(day, 19, 0))
   expect are_all_home(traffic)
 }
 
@@ -198,7 +190,7 @@ test "after any meddling, a mended network brings every tin to its desk and home
 // checks that each carrier leaves from where its tins are, by a link or on a door's round.
 fn journeys(edit traffic: Traffic) -> List<List<Site>> {
   var visited = traffic.lids.lunches.map(lunch => [lunch.kitchen.door].list())
-  while traffic.tick < clock.at(24 + 8, 0) {
+  while traffic.tick < clock.on_day(2, 8, 0) {
     traffic.step()
     for trip in traffic.trips {
       if trip.start != traffic.tick - 1 { continue }
@@ -306,7 +298,7 @@ test "at every tick, the lunches on time, late and missed, and their journeys, a
   for _ in 0..clock.at(before, 0) { watcher.step(edit traffic) }
   for meddling in meddlings { meddle(edit traffic, meddling) }
   for _ in 0..clock.at(lasting, 0) { watcher.step(edit traffic) }
-  change(edit traffic, (edit network) => { network = village.traffic().network })
+  checked_change(edit traffic, (edit network) => { network = village.traffic().network })
   for _ in 0..clock.at(5, 0) { watcher.step(edit traffic) }
 }
 
@@ -315,11 +307,11 @@ fn watch_mending(cut: Int, mended: Int, end: Int) -> Tally {
   var traffic = village.traffic(), watcher = Watcher {}
   while traffic.tick < end {
     if traffic.tick == cut {
-      change(edit traffic, (edit network) => network.cut_link(1, 2))
+      checked_change(edit traffic, (edit network) => network.cut_link(1, 2))
     }
 
     if traffic.tick == mended {
-      change(edit traffic, (edit network) => network.draw_link(1, 2))
+      checked_change(edit traffic, (edit network) => network.draw_link(1, 2))
     }
 
     watcher.step(edit traffic)
@@ -337,6 +329,6 @@ test "a lunch that comes on the stroke of one is on time, and one that comes a t
 }
 
 test "an empty that's still on its way home at 8:20 misses the day" {
-  tally = watch_mending(clock.at(13, 0), clock.at(24 + 8, 10), clock.at(24 + 14, 0))
+  tally = watch_mending(clock.at(13, 0), clock.on_day(2, 8, 10), clock.on_day(2, 14, 0))
   expect tally == Tally { missed: tin_count }
 }

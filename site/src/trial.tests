@@ -3,7 +3,7 @@ import ./figures
 import ./lids { Address }
 import ./mumbai { District }
 import ./network { Door, Link, Place }
-import ./village { Meddling }
+import ./village { Meddling, change_map }
 
 fn trial_after(make_change: fn(edit Network)) -> Trial {
   var plan = Network { places: mumbai.places(), links: mumbai.links(), doors: [] }
@@ -102,7 +102,7 @@ test "on any map, the loads and the longest queue are what following each tin fi
   var traffic = Traffic(map, first.lids.lunches), queues = Set<(Int, Text, Text)>()
   var ridden = List.filled(village.tin_count, List<(Site, Site)>())
   var counted = Map<(Site, Site), Int>()
-  while traffic.tick < clock.at(24 + 8, 0) {
+  while traffic.tick < clock.on_day(2, 8, 0) {
     traffic.step()
     for trip in traffic.trips {
       if trip.start != traffic.tick - 1 { continue }
@@ -155,12 +155,6 @@ fn checks_next_morning(edit traffic: Traffic) -> Bool {
   true
 }
 
-fn change(edit traffic: Traffic, make_change: fn(edit Network)) {
-  var map = traffic.network
-  make_change(edit map)
-  traffic.change_network(map)
-}
-
 test "whatever happened before, a morning with none missed is the trial's" (
   steps: List<(u8, Meddling)>,
 ) {
@@ -168,11 +162,11 @@ test "whatever happened before, a morning with none missed is the trial's" (
   var traffic = village.traffic()
   for (minutes, meddling) in steps {
     for _ in 0..clock.at(0, minutes) { traffic.step() }
-    change(edit traffic, (edit map) => meddling.apply(edit map))
+    change_map(edit traffic, (edit map) => meddling.apply(edit map))
   }
 
   _ = checks_next_morning(edit traffic)
-  change(edit traffic, (edit map) => { map = village.traffic().network })
+  change_map(edit traffic, (edit map) => { map = village.traffic().network })
   _ = checks_next_morning(edit traffic)
   expect checks_next_morning(edit traffic)
 }
@@ -187,9 +181,9 @@ test "in the whole city, the morning after a day with a link cut is the trial's"
     (15, District.kurla, District.saki_naka),
   ] {
     run_to_next(edit traffic, clock.at(hour, 20))
-    change(edit traffic, (edit map) => map.cut_link(Int(from), Int(to)))
+    change_map(edit traffic, (edit map) => map.cut_link(Int(from), Int(to)))
     run_to_next(edit traffic, clock.at(5, 0))
-    change(edit traffic, (edit map) => { map = built.network })
+    change_map(edit traffic, (edit map) => { map = built.network })
     expect checks_next_morning(edit traffic)
   }
 }

@@ -7,6 +7,7 @@ import shading { Vec2, vec2 }
 import test_tabs { BoundingBox, BrowserTab, TestColor, becomes_true, css, open_blank_tab, wait }
 import extra/gestures
 import ./camera { Camera }
+import ./clock
 import ./mumbai { District }
 import ./network { Network }
 import ./paints
@@ -63,21 +64,21 @@ pub fn Viewer.run_until(self, is_done: fn() -> Bool) {
   @tab.click("Pause")
 }
 
-// The panel's day and time, as minutes since the midnight before day 1.
-fn Viewer.minutes(self) -> Int {
+// The tick at which the panel's day and minute began.
+fn Viewer.tick(self) -> Int {
   shown = "{@tab.texts(css(".status-panel .muted"))[0]} {@tab.texts(css(".clock"))[0]}"
   words = shown.replace(":", " ").split(' ').list()
   [day, hour, minute] = words.filter_map(word => word.to_int()) else panic("it's a day and a time")
-  ((day - 1) * 24 + hour % 12 + (if shown.ends_with("pm") { 12 } else { 0 })) * 60 + minute
+  clock.on_day(day, hour % 12 + (if shown.ends_with("pm") { 12 } else { 0 }), minute)
 }
 
 // Pauses at this time of a working day, or up to four minutes after it.
 pub fn Viewer.run_to(self, day: Int, hour: Int, minute: Int) {
-  end = ((day - 1) * 24 + hour) * 60 + minute
+  end = clock.on_day(day, hour, minute)
   @tab.set_gpu_drawing(false)
   @tab.click("Fast")
-  while @minutes() < end {
-    wait(if end - @minutes() > 420 { 1s } else { 100ms })
+  while @tick() < end {
+    wait(if end - @tick() > 7 * clock.ticks_an_hour { 1s } else { 100ms })
   }
 
   @tab.click("Pause")

@@ -33,3 +33,10 @@ pub fn Meddling.apply(self, edit network: Network) {
     :move(place, x, y) => network.places[place].at = vec2(F32(x) * 3, F32(y))
   }
 }
+
+// Changes the map under a traffic, whether the village's or the city's.
+pub fn change_map(edit running: Traffic, make_change: fn(edit Network)) {
+  var map = running.network
+  make_change(edit map)
+  running.change_network(map)
+}

@@ -3,23 +3,13 @@ import shading { vec2 }
 import ./mumbai { District }
 import ./report { Report }
 import ./traffic { Census }
-
-// Runs as the page does, until the clock shows this hour of this day.
-fn run_until(edit world: World, plan: Network, day: Int, hour: Int, has_monsoon: Bool = false) {
-  while world.traffic.tick < clock.at((day - 1) * 24 + hour, 0) {
-    world.adopt(plan, has_monsoon: has_monsoon)
-    world.advance(0.1, pace: 4)
-    census = Report(world).census
-    expect census.at_home + census.on_the_way + census.at_desks + census.cut_off == 100_000
-    expect world.followed.at.is_finite()
-  }
-}
+import ./visit { Visit }
 
 test "the night passes in seconds" {
-  var world = World(), seconds = 0
-  run_until(edit world, copy world.city.network, 1, 19)
-  while world.traffic.tick < clock.at(24 + 7, 0) {
-    world.advance(1)
+  var visit = Visit(), seconds = 0
+  visit.run_until(clock.at(19, 0))
+  while visit.tick() < clock.on_day(2, 7, 0) {
+    visit.frame(1)
     seconds += 1
   }
 
@@ -28,46 +18,48 @@ test "the night passes in seconds" {
 
 test "with every link cut, or every place in one corner, the tins wait, and all go on afterward" {
   set_time_limit(5m)
-  var world = World()
-  first = copy world.city.network
-  run_until(edit world, Network { ..first, links: [] }, 2, 12)
-  expect world.traffic.census().on_the_way == 0 and world.traffic.census().cut_off > 90_000
+  var visit = Visit()
+  visit.edit_plan((edit plan) => plan.links.clear())
+  visit.run_until(clock.on_day(2, 12, 0))
+  census = visit.world.traffic.census()
+  expect census.on_the_way == 0 and census.cut_off > 90_000
 
-  cornered = Network {
-    ..first,
-    places: first.places.map(place => network.Place { ..place, at: vec2(0, 0) }),
-  }
+  first_links = copy visit.world.city.network.links
+  visit.edit_plan((edit plan) => {
+    plan.links = first_links
+    for edit place in plan.places { place.at = vec2(0, 0) }
+  })
 
-  run_until(edit world, cornered, 3, 12)
-  expect world.traffic.census().cut_off == 100_000
+  visit.run_until(clock.on_day(3, 12, 0))
+  expect visit.world.traffic.census().cut_off == 100_000
 
-  run_until(edit world, first, 5, 13)
-  expect world.traffic.census() == Census { at_desks: 100_000 }
+  visit.reset()
+  visit.run_until(clock.on_day(5, 13, 0))
+  expect visit.world.traffic.census() == Census { at_desks: 100_000 }
 }
 
 test "one long chain of places makes long codes and great jams, but loses nothing" {
   set_time_limit(5m)
-  var world = World()
-  first = copy world.city.network
-  chain = Network {
-    ..first,
-    links: List.filled_by(first.places.size - 1, from => Link { from, to: from + 1 }),
-  }
+  var visit = Visit()
+  visit.edit_plan((edit plan) => {
+    plan.links = List.filled_by(plan.places.size - 1, from => Link { from, to: from + 1 })
+  })
 
-  run_until(edit world, chain, 2, 13)
-  expect Report(world).longest_code == 18
-  expect world.traffic.morning.tally.on_time < 90_000 and world.traffic.census().cut_off == 0
+  visit.run_until(clock.on_day(2, 13, 0))
+  report = Report(visit.world)
+  expect report.longest_code == 18 and report.tally.on_time < 90_000 and report.census.cut_off == 0
 
-  run_until(edit world, first, 4, 13)
-  expect world.traffic.census() == Census { at_desks: 100_000 }
+  visit.reset()
+  visit.run_until(clock.on_day(4, 13, 0))
+  expect visit.world.traffic.census() == Census { at_desks: 100_000 }
 }
 
 test "after each kind of flood, every tin is home before morning" {
   set_time_limit(5m)
-  var world = World()
+  var visit = Visit(has_monsoon: true)
   for day in [3, 5, 7, 9] {
-    run_until(edit world, copy world.city.network, day, 5, has_monsoon: true)
-    expect world.traffic.census() == Census { at_home: 100_000 }
+    visit.run_until(clock.on_day(day, 5, 0))
+    expect visit.world.traffic.census() == Census { at_home: 100_000 }
   }
 }
 
@@ -123,7 +115,7 @@ test "through any frames, speeds and pauses, floods come and go on their very ti
 
   var model = copy world.traffic, floods = Set<Int>()
   paces: List<F32> = [0, 0.15, 1, 4]
-  while world.traffic.tick < clock.at(8 * 24, 0) {
+  while world.traffic.tick < clock.on_day(9, 0, 0) {
     world.adopt(plan)
     world.advance(F32(rng.float()) * 0.1, pace: paces[rng.below(paces.size)])
     run_tick_by_tick(edit model, plan, world.traffic.tick)

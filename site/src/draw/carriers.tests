@@ -3,6 +3,7 @@ import ../clock
 import ../ledger { Holder }
 import ../mumbai { District }
 import ../sorting { Site }
+import ../visit { Visit }
 import ../world { World }
 import ./look { seen_from }
 
@@ -111,34 +112,27 @@ fn overlaps_at(place: Site, world: World) -> List<Overlap> {
   found.keys()
 }
 
-// Runs as the page does, and then pauses until whatever was in midair has come to rest.
-fn run_until(edit world: World, tick: Int) {
-  while world.traffic.tick < tick {
-    world.adopt(copy world.city.network)
-    world.advance(0.05 * F32(min(tick - world.traffic.tick, 8)))
-  }
-
-  world.advance(5, pace: 0)
-}
-
 test "nothing hides the sorting at Dadar, at 9:20, at 10:30, or as the empties come through" {
-  var world = World()
+  var visit = Visit(has_monsoon: true)
   for tick in [clock.at(9, 20), clock.at(10, 30), clock.at(14, 45)] {
-    run_until(edit world, tick)
-    expect piles_at(Int(District.dadar), world).count(pile => pile.load is none) > 5
-    expect overlaps_at(Int(District.dadar), world) == []
+    visit.run_until(tick)
+    visit.settle()
+    expect piles_at(Int(District.dadar), visit.world).count(pile => pile.load is none) > 5
+    expect overlaps_at(Int(District.dadar), visit.world) == []
   }
 }
 
 test "on the first map, nothing is hidden in any yard at any hour, through each kind of flood" {
   set_time_limit(10m)
-  var world = World(), busy_moments = 0
-  while world.traffic.tick < clock.at(8 * 24, 0) {
-    run_until(edit world, world.traffic.tick + 7)
-    if not world.traffic.trips.is_empty() { busy_moments += 1 }
+  var visit = Visit(has_monsoon: true), busy_moments = 0
+  while visit.tick() < clock.on_day(9, 0, 0) {
+    // Each frame is seven ticks long, unless the clock is hurrying.
+    visit.frame(0.35)
+    visit.settle()
+    if not visit.world.traffic.trips.is_empty() { busy_moments += 1 }
     for place in District.all {
-      expect (place, world.traffic.tick, overlaps_at(Int(place), world))
-        == (place, world.traffic.tick, [])
+      expect (place, visit.tick(), overlaps_at(Int(place), visit.world))
+        == (place, visit.tick(), [])
     }
   }
 

@@ -4,9 +4,8 @@ import ../village
 
 // The middles of the steady red rings at lunchtime, if the village's map is changed at dawn.
 fn alarms(make_change: fn(edit Network)) -> List<Vec2> {
-  var traffic = village.traffic(), network = copy traffic.network
-  make_change(edit network)
-  traffic.change_network(network)
+  var traffic = village.traffic()
+  village.change_map(edit traffic, make_change)
   while traffic.tick < clock.lunchtime { traffic.step() }
 
   // Half a second in, the spreading ring is paler than the steady one.

@@ -5,6 +5,7 @@ import ../letters { Letters }
 import ../mumbai { District }
 import ../story { Story }
 import ../viewer { Viewer, ink, is_near }
+import ../visit { Visit }
 import ../world { World }
 
 with test_tabs
@@ -39,12 +40,12 @@ test "closer still, each lid shows its own marks" {
 
 test "a change of the map repaints the drawn lids" {
   set_time_limit(30m)
-  var viewer = Viewer(), world = World(), plan = copy world.traffic.network
-  (before, signs_before) = (copy world.traffic, world.signs(Letters()))
+  var viewer = Viewer(), visit = Visit()
+  (before, signs_before) = (copy visit.world.traffic, visit.world.signs(Letters()))
   viewer.cut_link(:dadar, :santacruz)
-  plan.cut_link(Int(District.dadar), Int(District.santacruz))
-  world.adopt(plan)
-  world.advance(5, pace: 0)
+  visit.cut_link(:dadar, :santacruz)
+  visit.settle()
+  world = visit.world
   signs = world.signs(Letters())
 
   // Chembur had the square, and now has the diamond. This tin is still at home there.
@@ -101,19 +102,20 @@ test "both sides of the drawn lids show a letter, and are repainted while paused
 
 test "beside the user's X, Sewri shows a knight, on the map, the card and a drawn lid" {
   set_time_limit(30m)
-  var viewer = Viewer(has_monsoon: false), world = World(), plan = copy world.city.network
-  for to in [District.bandra, District.worli, District.sewri] {
-    plan.draw_link(Int(District.dadar), Int(to))
-  }
+  var viewer = Viewer(has_monsoon: false), visit = Visit()
+  visit.edit_plan((edit plan) => {
+    for to in [District.bandra, District.worli, District.sewri] {
+      plan.draw_link(Int(District.dadar), Int(to))
+    }
+  })
 
   viewer.tab.set_gpu_drawing(false)
-  viewer.save_plan(plan)
+  viewer.save_plan(visit.plan)
   viewer.give_letter(:byculla, "X")
   expect viewer.card() == "X M q 220" and viewer.mark_of(:sewri) == "♞"
 
-  world.adopt(plan)
-  world.advance(5, pace: 0)
-  traffic = world.traffic
+  visit.settle()
+  (world, traffic) = (visit.world, visit.world.traffic)
   tin = traffic.ledger.contents[traffic.ledger.spots[world.followed.tin].holder].first_where(
     tin => traffic.yards.hierarchy.nodes[traffic.lids.goal(tin).door].parent == Int(District.sewri)
   ) else panic("the followed tin's crate is well mixed")
