@@ -88,6 +88,28 @@ test "cutting a link that's under water is a change, and a flood that closes no 
     == [(false, false), (false, false), (true, true), (false, false)]
 }
 
+// The signs that Dadar and Byculla show. A hub has none.
+fn Visit.signs_by_hindmata(self) -> List<Char?> {
+  labels = Report(@world).labels
+  [District.dadar, District.byculla].map(place => labels[Int(place)].sign)
+}
+
+test "turning the monsoon off ends a flood at once, and the book has the flood and no change" {
+  set_time_limit(2m)
+  var visit = Visit(has_monsoon: true)
+  visit.run_until(clock.on_day(2, 9, 30))
+  expect visit.signs_by_hindmata() == [some('●'), some('n')]
+
+  visit.has_monsoon = false
+  visit.frame(0.1, pace: 0)
+  expect visit.signs_by_hindmata() == [none, some('▼')]
+
+  visit.run_until(clock.on_day(2, 13, 5))
+  entry = visit.entries()[0]
+  expect (entry.day, entry.tally.on_time) == (2, 100_000)
+  expect entry.had_flood and not entry.was_changed
+}
+
 test "a cut that's undone in the night leaves no trace on the next morning" {
   set_time_limit(2m)
   var visit = Visit()

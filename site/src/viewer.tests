@@ -13,6 +13,9 @@ import ./network { Network }
 import ./paints
 import ./sketch { Sketch }
 
+// This point of the map is out of reach of any place.
+pub const open_sea = vec2(1100, 850)
+
 // `camera` is kept in step with the page's by `zoom_in` and `aim_by_keys`.
 pub data Viewer { tab: BrowserTab, camera: Camera }
 

@@ -43,6 +43,21 @@ test "a saved map that takes over on day 1 is a change, and the book starts afre
   expect viewer.book().is_empty()
 }
 
+test "a hidden tab's book misses another tab's change that's undone before it's shown" {
+  set_time_limit(30m)
+  viewer = calm_city()
+  viewer.tab.hide()
+  other = calm_city()
+  other.draw_link(:dadar, :fort)
+  expect other.drawn_links() == [(:dadar, :fort)]
+  other.click_button("Undo")
+  other.tab.close()
+
+  viewer.tab.show()
+  viewer.run_to(1, 13, 5)
+  expect viewer.book() == ["Day 1 | 100,000 | 0 | 0 | 95.8 min | 12:39 pm | No | No"]
+}
+
 test "a flooded morning with no lunch on time has dashes" {
   row = Row(Entry { day: 2, tally: Tally { late: 100_000 }, had_flood: true, was_changed: false })
   expect [row.journey, row.arrival, row.flood, row.changed] == ["–", "–", "Yes", "No"]

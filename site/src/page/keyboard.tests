@@ -2,7 +2,7 @@
 import shading { Vec2, vec2 }
 import test_tabs { css, open_tab, wait }
 import ../mumbai { District }
-import ../viewer { Edit, Viewer, between }
+import ../viewer { Edit, Viewer, between, calm_city }
 
 with test_tabs
 
@@ -124,4 +124,20 @@ test "a place that the keys hold is put down when the focus leaves, or the mouse
   plan = viewer.saved_plan() else panic("it was saved before")
   expect plan.places[0].at.y.round() == 480
   expect plan.position(Int(District.worli)) != District.worli.center()
+}
+
+test "a shortcut in the middle of a drag puts the place down there, as one step for Undo" {
+  set_time_limit(30m)
+  viewer = calm_city()
+  home = viewer.pixel_of(:worli)
+  viewer.mouse_down(home)
+  viewer.point_at(home + vec2(0, 60))
+  viewer.tab.press("c")
+  viewer.tab.pointer_up()
+  wait(200ms)
+  expect (viewer.pixel_of(:worli) - home - vec2(0, 60)).length() < 1
+  expect viewer.tab.attribute("Cut", "aria-pressed") == "true"
+
+  viewer.click_button("Undo")
+  expect viewer.pixel_of(:worli) == home and viewer.tab.is_disabled("Undo")
 }

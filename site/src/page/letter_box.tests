@@ -1,7 +1,6 @@
-import shading { vec2 }
 import test_tabs { css, wait }
 import ../mumbai { District }
-import ../viewer { Viewer, calm_city, fits }
+import ../viewer { Viewer, calm_city, fits, open_sea }
 
 with test_tabs
 
@@ -165,11 +164,20 @@ test "a spare stays as other letters come and go, and is the same in another tab
   expect changes(viewer, :worli, "") == ["Bandra A", "Worli K"]
 }
 
+test "a place whose letter is taken away gets its spare, if its usual mark has been given since" {
+  set_time_limit(30m)
+  viewer = calm_city()
+  expect changes(viewer, :fort, "K") == ["Worli q", "Fort K"]
+  expect changes(viewer, :bandra, "Q") == ["Bandra Q"]
+  expect changes(viewer, :fort, "") == ["Worli K", "Fort ●"]
+  expect viewer.card() == "▼ ● q 220"
+}
+
 test "with Mark, a drag from a place moves the map, and a click on the sea does nothing" {
   set_time_limit(30m)
   viewer = calm_city()
   viewer.tab.click("Mark")
-  viewer.click(viewer.pixel_at(vec2(1100, 850)))
+  viewer.click(viewer.pixel_at(open_sea))
   viewer.drag(viewer.pixel_of(:fort), viewer.pixel_of(:dadar))
   expect not shows_box(viewer) and viewer.tab.is_disabled("Undo")
   expect (viewer.pixel_of(:fort) - viewer.pixel_at(District.dadar.center())).length() < 2

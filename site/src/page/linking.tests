@@ -2,7 +2,7 @@
 import shading { vec2 }
 import test_tabs { css, wait }
 import ../mumbai { District }
-import ../viewer { Viewer, chalk, is_near }
+import ../viewer { Viewer, calm_city, chalk, is_near, open_sea }
 
 with test_tabs
 
@@ -13,6 +13,19 @@ test "a drag links its own two places, even after a stray tap on a third" {
   viewer.click(viewer.pixel_of(:colaba))
   viewer.drag(viewer.pixel_of(:dadar), viewer.pixel_of(:bkc))
   expect viewer.drawn_links() == [(:dadar, :bkc)]
+}
+
+test "a drag from a place to the open sea drops a link that's been begun" {
+  set_time_limit(30m)
+  viewer = calm_city()
+  viewer.tab.click("Link")
+  viewer.click(viewer.pixel_of(:dadar))
+  viewer.drag(viewer.pixel_of(:worli), viewer.pixel_at(open_sea))
+  viewer.click(viewer.pixel_of(:bkc))
+  expect viewer.drawn_links() == [] and viewer.tab.is_disabled("Undo")
+
+  viewer.click(viewer.pixel_of(:dadar))
+  expect viewer.drawn_links() == [(:bkc, :dadar)] and viewer.mark_of(:bkc) == "■"
 }
 
 // What the Link tool can be asked to do. `wobble` is a tap that slips a little.
@@ -27,7 +40,7 @@ fn draw(viewer: Viewer, stroke: Stroke) {
     :tap(place) => viewer.click(viewer.pixel_of(place))
     :wobble(place) => viewer.drag(viewer.pixel_of(place), viewer.pixel_of(place) + vec2(0, 14.5))
     :drag(from, to) => viewer.drag(viewer.pixel_of(from), viewer.pixel_of(to))
-    :tap_sea => viewer.click(viewer.pixel_at(vec2(1100, 850)))
+    :tap_sea => viewer.click(viewer.pixel_at(open_sea))
   }
 }
 
@@ -52,7 +65,7 @@ test "whatever came before, a drag links its two ends, and two taps link their p
 }
 
 // In a phone's window, this pixel is in the harbor, out of reach of any place.
-const open_water = vec2(220, 165)
+const harbor_pixel = vec2(220, 165)
 
 fn phone_with_link() -> Viewer {
   viewer = Viewer(360, 640, draws: false, has_touch: true, has_monsoon: false)
@@ -65,7 +78,7 @@ test "a link that's been begun lasts through a pan, and is one step for Undo" {
   viewer = phone_with_link()
   expect viewer.pixel_of(:bhandup).x < 0
   viewer.tap(viewer.pixel_of(:dadar))
-  viewer.swipe(open_water, open_water + vec2(100, 0))
+  viewer.swipe(harbor_pixel, harbor_pixel + vec2(100, 0))
   viewer.tap(viewer.pixel_of(:bhandup))
   expect viewer.drawn_links() == [(:dadar, :bhandup)]
 
@@ -98,14 +111,14 @@ const steerings: List<Steering> = [
 fn steer(viewer: Viewer, steering: Steering) {
   (tab, canvas) = (viewer.tab, css("canvas"))
   match steering {
-    :swipe => viewer.swipe(open_water, open_water + vec2(20, 10))
+    :swipe => viewer.swipe(harbor_pixel, harbor_pixel + vec2(20, 10))
     :interrupted_swipe => {
-      viewer.finger_down(open_water)
-      viewer.finger_move(open_water + vec2(20, 10))
+      viewer.finger_down(harbor_pixel)
+      viewer.finger_move(harbor_pixel + vec2(20, 10))
       tab.cancel_touch()
     }
     :pinch => {
-      viewer.finger_down(open_water)
+      viewer.finger_down(harbor_pixel)
       pinch_at_kurla(viewer)
     }
     :pinch_from(place) => {
@@ -118,8 +131,8 @@ fn steer(viewer: Viewer, steering: Steering) {
       pinch_at_kurla(viewer)
     }
     :mouse_drag => {
-      viewer.mouse_down(open_water)
-      viewer.mouse_up(open_water + vec2(20, 10))
+      viewer.mouse_down(harbor_pixel)
+      viewer.mouse_up(harbor_pixel + vec2(20, 10))
     }
     :wheel => tab.scroll_by(canvas, 0.0, 40.0)
     :key_on_map(key) => tab.press_in(canvas, key)
@@ -199,8 +212,8 @@ test "a link's first place is ringed during a pan and a pinch, and until a tap o
   set_time_limit(30m)
   viewer = phone_with_link()
   viewer.tap(viewer.pixel_of(:dadar))
-  viewer.finger_down(open_water)
-  viewer.finger_move(open_water + vec2(30, 0))
+  viewer.finger_down(harbor_pixel)
+  viewer.finger_move(harbor_pixel + vec2(30, 0))
   expect is_ringed(viewer, :dadar)
 
   viewer.finger_down(viewer.pixel_of(:kurla), finger: 2)

@@ -154,3 +154,17 @@ test "a confirmed Reset is one step for Undo, by the mouse, the keys alone or a 
     expect shows_the_work(viewer)
   }
 }
+
+test "Reset takes a letter that another tab gave while it was asking, and one Undo brings all back" {
+  set_time_limit(30m)
+  (viewer, other) = (calm_city(), calm_city())
+  viewer.draw_link(:dadar, :fort)
+  viewer.tab.click(reset)
+  other.give_letter(:fort, "Z")
+  viewer.click_button("Reset")
+  expect [viewer.card(), other.card()] == ["▼ Q q 220", "▼ Q q 220"]
+
+  viewer.click_button("Undo")
+  expect viewer.drawn_links() == [(:dadar, :fort)]
+  expect [viewer.card(), other.card()] == ["Z Q 292", "Z Q 292"]
+}

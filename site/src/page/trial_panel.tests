@@ -102,6 +102,28 @@ test "four links from Dadar are better by four figures" {
   ]
 }
 
+// The column for the user's map.
+fn own_figures(viewer: Viewer) -> List<Text> {
+  _ = settled_rows(viewer)
+  viewer.tab.texts(css(".trial td:nth-child(2)"))
+}
+
+test "the order in which links were drawn can break a tie, and is kept through a reload" {
+  set_time_limit(30m)
+  viewer = with_trial_open()
+  ring: List<District> = [:santacruz, :aarey, :fort, :andheri, :santacruz]
+  for stage in 1..ring.size { viewer.draw_link(ring[stage - 1], ring[stage]) }
+  expect own_figures(viewer) == ["99,840", "101.6 min", "12:56 pm", "5", "2,613 at Kurla for Dadar"]
+
+  viewer.draw_link(:aarey, :fort)
+  redrawn = own_figures(viewer)
+  expect redrawn == ["99,209", "104.6 min", "12:59 pm", "5", "6,503 at Santacruz for Andheri"]
+
+  viewer.reload()
+  viewer.tab.click("Trial")
+  expect own_figures(viewer) == redrawn
+}
+
 test "with fewer on time nothing else is judged, and the trial follows another tab and Reset" {
   set_time_limit(30m)
   viewer = with_trial_open()
@@ -118,8 +140,7 @@ test "with fewer on time nothing else is judged, and the trial follows another t
     and load(viewer, :fort, :churchgate) == "37,200"
 
   viewer.tab.store(:local, "map", `{"pins":[],"lines":[]}`)
-  _ = settled_rows(viewer)
-  expect viewer.tab.texts(css(".trial td:nth-child(2)")) == ["0", "–", "–", "1", "–"]
+  expect own_figures(viewer) == ["0", "–", "–", "1", "–"]
   expect viewer.tab.count(css(".link-loads li")) == 0
 
   viewer.reset()
