@@ -8,25 +8,21 @@ import ../world { World }
 import ./editor
 import ./labels
 import ./letter_box
+import ./new_link { NewLink }
 import ./viewpoint
 
 // A place or a link can be picked up from this many pixels away.
 const reach: F32 = 20
 
-// A place that's held keeps its `offset` from the pointer, so that it doesn't jump. A link may
-// be `from` a place that was tapped before the one that was last `pressed`.
-type Grip = free | moving(place: Site, offset: Vec2) | linking(from: Site, pressed: Site)
+// A place that's being moved keeps its `offset` from the pointer, so that it doesn't jump.
+data Grip { place: Site, offset: Vec2 }
 
 var pointers = Pointers()
-var grip = Grip.free
-
-// The first place of a link that's being drawn by two taps. The map may be moved between them.
-var begun: Site? = none
-
-live link_start: Site? = if @grip is :linking(from, _) { from } else { @begun }
+var grip: Grip? = none
+var new_link = NewLink()
 
 // A pointer that's down and holds nothing pans or pinches, unless it turns out to be a tap.
-live is_steering: Bool = @grip == :free and @pointers.count() > 0
+live is_steering: Bool = @pointers.count() > 0 and @grip is none and not @new_link.is_pressed()
 
 // A point of the map where the user has asked for a tin.
 var tapped: Vec2? = none
@@ -35,20 +31,21 @@ var tapped: Vec2? = none
 var pixel: Vec2? = none
 
 // What a press would act on, or what the pointer is doing.
-pub live aim: Aim = aim_of(@grip, @link_start, @pixel)
+pub live aim: Aim = find_aim()
 
-fn aim_of(held: Grip, start: Site?, pointer: Vec2?) -> Aim {
+fn find_aim() -> Aim {
   // A link that has been begun still shows after a finger is lifted, and while the map is moved.
-  if start is some(from) and (pointer is none or @is_steering) { return :place(from) }
+  start = @new_link.start()
+  if start is some(from) and (@pixel is none or @is_steering) { return :place(from) }
 
-  at = viewpoint.camera.to_map(pointer else return :nothing)
-  match (held, start, editor.tool) {
-    (:moving(place, _), _, _) => :moving(place)
-    (_, some(from), :link) =>
-      :linking(from, to: place_near(at).map(place => editor.plan.position(place)) else at)
-    (_, _, :cut) => link_near(at).map(link => Aim.link(link)) else :nothing
-    else => place_near(at).map(place => Aim.place(place)) else :nothing
+  at = viewpoint.camera.to_map(@pixel else return :nothing)
+  if @grip is some(grip) { return :moving(grip.place) }
+  if start is some(from) {
+    return :linking(from, to: place_near(at).map(place => editor.plan.position(place)) else at)
   }
+
+  if editor.tool == :cut { return link_near(at).map(link => Aim.link(link)) else :nothing }
+  place_near(at).map(place => Aim.place(place)) else :nothing
 }
 
 fn reach_on_map() -> F32 { reach / viewpoint.camera.scale() }
@@ -82,16 +79,16 @@ pub fn press(event: PointerEvent) {
   at = track(event)
 
   // A second finger means a pinch.
-  if @pointers.count() > 1 { loosen_grip() } else { grab(at) }
+  if @pointers.count() > 1 { forget_press() } else { grab(at) }
 }
 
 fn grab(at: Vec2) {
   // The keys may have left a place in hand.
-  editor.finish_move()
-  place = place_near(at) else return loosen_grip()
+  forget_press()
+  place = place_near(at) else return
   match editor.tool {
-    :move => @grip = :moving(place, offset: editor.plan.position(place) - at)
-    :link => @grip = :linking(from: @begun else place, pressed: place)
+    :move => @grip = Grip { place, offset: editor.plan.position(place) - at }
+    :link => @new_link.press_on(place)
     :cut | :mark => {}
   }
 }
@@ -99,22 +96,16 @@ fn grab(at: Vec2) {
 pub fn move(event: PointerEvent) {
   at = track(event)
   motion = @pointers.move(event) else return
-  match @grip {
-    :free => viewpoint.steer(motion)
-    :moving(place, offset) => carry(place, at + offset)
-
-    // A drag is a link of its own, whatever was tapped before it.
-    :linking(_, pressed) => if place_near(at) != pressed {
-      @grip = :linking(from: pressed, pressed)
-    }
-  }
+  if @is_steering { return viewpoint.steer(motion) }
+  if @new_link.is_pressed() { @new_link.slide(place_near(at)) } else { carry_place(at) }
 }
 
-// This ends a ride. Otherwise the camera could follow the place, while the place follows the
-// camera.
-fn carry(place: Site, to: Vec2) {
+// A place that's held follows the pointer. That ends a ride, or the camera could follow the place
+// while the place follows the camera.
+fn carry_place(at: Vec2) {
+  held = @grip else return
   viewpoint.hold_still()
-  editor.move_place(place, to)
+  editor.move_place(held.place, at + held.offset)
 }
 
 pub fn lift(event: PointerEvent) {
@@ -125,24 +116,19 @@ pub fn lift(event: PointerEvent) {
 }
 
 fn release(at: Vec2, is_tap: Bool) {
-  if @link_start is some(from) and place_near(at) is some(to) {
-    if to == from and is_tap {
-      @begun = from
-      return loosen_grip()
+  match editor.tool {
+    :move => if @grip is not none { put_down_place() } else if is_tap { @tapped = at }
+    :link => if @new_link.lift(place_near(at), is_tap) is some((from, to)) {
+      editor.draw_link(from, to)
     }
-
-    if to != from { editor.draw_link(from, to) }
+    :cut => if is_tap and link_near(at) is some(link) { editor.cut_link(link) }
+    :mark => if is_tap and place_near(at) is some(place) { letter_box.open(place) }
   }
-
-  if is_tap and editor.tool == :move and @grip == :free { @tapped = at }
-  if is_tap and editor.tool == :cut and link_near(at) is some(link) { editor.cut_link(link) }
-  if is_tap and editor.tool == :mark and place_near(at) is some(place) { letter_box.open(place) }
-  let_go()
 }
 
 pub fn cancel(event: PointerEvent) {
   @pointers.cancel(event)
-  loosen_grip()
+  forget_press()
 }
 
 pub fn leave() { @pixel = none }
@@ -161,35 +147,33 @@ pub fn press_key(event: KeyEvent) {
   motion = gestures.key(event, F64(reach) * 10, F64(reach) * 10) else return
   event.stop_propagation()
   viewpoint.steer(Motion { ..motion, x: F64(middle.x), y: F64(middle.y) })
-  at = point_at(middle)
-  if @grip is :moving(place, offset) { carry(place, at + offset) }
+  carry_place(point_at(middle))
 }
 
 // Enter is a tap, except that it keeps hold of a place until it's pressed again.
 fn click(at: Vec2) {
-  if @grip is :moving(_, _) { return let_go() }
+  if @grip is not none { return put_down_place() }
   grab(at)
-  if @grip is :moving(_, _) { viewpoint.hold_still() } else { release(at, true) }
+  if @grip is not none { viewpoint.hold_still() } else { release(at, true) }
 }
 
-pub fn lose_focus() {
-  if @grip is :moving(_, _) { let_go() }
-}
+pub fn lose_focus() { put_down_place() }
 
 pub fn choose_tool(tool: editor.Tool) {
-  let_go()
+  put_down_place()
+  @new_link.abandon()
   editor.choose(tool)
 }
 
-fn let_go() {
-  @begun = none
-  loosen_grip()
+fn put_down_place() {
+  @grip = none
+  editor.finish_move()
 }
 
-// This keeps a link that a tap has begun.
-fn loosen_grip() {
-  @grip = :free
-  editor.finish_move()
+// A link that a tap has begun is kept.
+fn forget_press() {
+  put_down_place()
+  @new_link.forget_press()
 }
 
 pub fn turn_wheel(event: PointerEvent) {
