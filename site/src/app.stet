@@ -10,6 +10,7 @@ import ./page/book { Book, BookButton }
 import ./page/controls
 import ./page/editor { HistoryButtons, ToolButtons }
 import ./page/help { Help, HelpButton }
+import ./page/keyboard { Shortcuts }
 import ./page/labels { Labels, LinkLoads }
 import ./page/letter_box { LetterBox }
 import ./page/lid_card { LidCard }
@@ -85,7 +86,7 @@ fn advance(edit world: World, seconds: F32) {
 }
 
 view Page() {
-  <main class="dark" on.keydown={help.press_key(event)}>
+  <main class="dark" on.keydown={keyboard.press(event)}>
     <canvas
       role="application"
       tabindex="0"
@@ -100,7 +101,7 @@ view Page() {
       on.pointercancel={controls.cancel(event)}
       on.pointerleave={controls.leave()}
       on.wheel.prevent={controls.turn_wheel(event)}
-      on.keydown={controls.press_key(event)}
+      on.keydown={keyboard.press_on_map(event)}
       on.blur={controls.lose_focus()}
     ></canvas>
     <div class="crosshair"></div>
@@ -133,7 +134,7 @@ view Page() {
     </header>
     <Book entries={@report?.entries else []}/>
     <LetterBox/>
-    <Help/>
+    <Help><Shortcuts/></Help>
     <dialog.ConfirmDialog/>
     <toasts.ToastList/>
     <tooltips.Tooltips/>

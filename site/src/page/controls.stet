@@ -1,6 +1,6 @@
 // What the pointer does on the map. The keyboard's pointer is the middle of the window.
 import shading { Vec2, vec2 }
-import extra/gestures { Motion, Pointers }
+import extra/gestures { Pointers }
 import ../draw/highlights { Aim }
 import ../network { Link }
 import ../sorting { Site }
@@ -12,7 +12,7 @@ import ./new_link { NewLink }
 import ./viewpoint
 
 // A place or a link can be picked up from this many pixels away.
-const reach: F32 = 20
+pub const reach: F32 = 20
 
 // A place that's being moved keeps its `offset` from the pointer, so that it doesn't jump.
 data Grip { place: Site, offset: Vec2 }
@@ -21,8 +21,10 @@ var pointers = Pointers()
 var grip: Grip? = none
 var new_link = NewLink()
 
+pub live is_pointer_down: Bool = @pointers.count() > 0
+
 // A pointer that's down and holds nothing pans or pinches, unless it turns out to be a tap.
-live is_steering: Bool = @pointers.count() > 0 and @grip is none and not @new_link.is_pressed()
+live is_steering: Bool = @is_pointer_down and @grip is none and not @new_link.is_pressed()
 
 // A point of the map where the user has asked for a tin.
 var tapped: Vec2? = none
@@ -44,7 +46,10 @@ fn find_aim() -> Aim {
     return :linking(from, to: place_near(at).map(place => editor.plan.position(place)) else at)
   }
 
-  if editor.tool == :cut { return link_near(at).map(link => Aim.link(link)) else :nothing }
+  if editor.tool == :cut {
+    return link_near(at).map(link => Aim.link(link)) else :nothing
+  }
+
   place_near(at).map(place => Aim.place(place)) else :nothing
 }
 
@@ -133,25 +138,12 @@ pub fn cancel(event: PointerEvent) {
 
 pub fn leave() { @pixel = none }
 
-// Hears the keys while the map has the focus, unless it's being dragged.
-pub fn press_key(event: KeyEvent) {
-  if @pointers.count() > 0 { return }
-  middle = viewpoint.camera.window / 2
-  if event.key == "Enter" and not event.repeat {
-    // Otherwise the same press would confirm a box that it opens.
-    event.prevent_default()
-    return click(point_at(middle))
-  }
-
-  // An arrow moves by a tenth of this frame, so it can't step over a place or a link.
-  motion = gestures.key(event, F64(reach) * 10, F64(reach) * 10) else return
-  event.stop_propagation()
-  viewpoint.steer(Motion { ..motion, x: F64(middle.x), y: F64(middle.y) })
-  carry_place(point_at(middle))
-}
+// The keys have moved the map under the middle of the window.
+pub fn point_at_middle() { carry_place(point_at(viewpoint.camera.window / 2)) }
 
 // Enter is a tap, except that it keeps hold of a place until it's pressed again.
-fn click(at: Vec2) {
+pub fn click_in_middle() {
+  at = point_at(viewpoint.camera.window / 2)
   if @grip is not none { return put_down_place() }
   grab(at)
   if @grip is not none { viewpoint.hold_still() } else { release(at, true) }

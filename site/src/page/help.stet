@@ -1,63 +1,21 @@
-// The keyboard's shortcuts, and the dialog that explains the world.
+// The dialog that explains the world, and its button.
 import icons { Icon }
-import extra/gestures
 import widgets/dialog
-import widgets/shortcuts { Command }
-import ./book
-import ./controls
-import ./editor { Tool }
-import ./pace
-import ./trial_panel
-import ./viewpoint
 
-type Action = take_tool(Tool) | undo | redo | pause | ride | try_map | read_book | explain
+var is_open = false
 
-const commands: List<Command<Action>> = [
-  Command { id: :take_tool(:move), label: "Move places", keys: "m" },
-  Command { id: :take_tool(:link), label: "Draw links", keys: "l" },
-  Command { id: :take_tool(:cut), label: "Cut links", keys: "c" },
-  Command { id: :take_tool(:mark), label: "Mark places", keys: "k" },
-  Command { id: :undo, label: "Undo", keys: "mod+z" },
-  Command { id: :redo, label: "Redo", keys: "mod+shift+z" },
-  Command { id: :pause, label: "Pause", keys: "p" },
-  Command { id: :ride, label: "Ride along", keys: "r" },
-  Command { id: :try_map, label: "Trial", keys: "t" },
-  Command { id: :read_book, label: "Day book", keys: "b" },
-  Command { id: :explain, label: "How it works", keys: "?" },
-]
-
-var listener = shortcuts.Listener()
-var is_explaining = false
-
-pub fn press_key(event: KeyEvent) {
-  window = viewpoint.camera.window.to_f64()
-
-  // No button has a use for the keys that steer, so they're the page's wherever the focus is.
-  steering = gestures.key(KeyEvent { ..event, target_is_self: true }, window.x, window.y)
-  if steering is some(motion) { return viewpoint.steer(motion) }
-
-  chosen = @listener.press(event, commands) else return
-  match chosen {
-    :take_tool(tool) => controls.choose_tool(tool)
-    :undo => editor.go_back()
-    :redo => editor.go_forward()
-    :pause => pace.toggle_pause()
-    :ride => viewpoint.toggle_ride()
-    :try_map => trial_panel.toggle()
-    :read_book => book.open()
-    :explain => @is_explaining = true
-  }
-}
+pub fn open() { @is_open = true }
 
 pub view HelpButton() {
-  <button aria-label="How it works" data-tip="How it works" on.click={@is_explaining = true}>
+  <button aria-label="How it works" data-tip="How it works" on.click={open()}>
     <Icon name={icons.circle_question_mark}/>
   </button>
 }
 
-pub view Help() {
-  if @is_explaining {
-    <dialog.Dialog class="help" aria-label="How it works" on.close={@is_explaining = false}>
+// The `children` list the shortcuts.
+pub view Help(children: view()) {
+  if @is_open {
+    <dialog.Dialog class="help" aria-label="How it works" on.close={@is_open = false}>
       <h2 tabindex="-1" autofocus>"How a few marks replace an address"</h2>
       <p>
         "The sorting places form a tree, with a crown on its hub. Each place has a mark that no other in its tier has. "
@@ -99,9 +57,9 @@ pub view Help() {
       <p>
         "The arrow keys move the map, and + and - zoom. Tab to the map, and Enter clicks on whatever is in the middle."
       </p>
-      <shortcuts.Sheet commands={commands}/>
+      children()
       <footer>
-        <button class="primary" on.click={@is_explaining = false}>"Close"</button>
+        <button class="primary" on.click={@is_open = false}>"Close"</button>
       </footer>
     </dialog.Dialog>
   }
