@@ -114,9 +114,9 @@ The proofs stop there. They'd also hold of a city where no carrier ever left, so
 - Where marks overlap, a press takes the place whose mark shows, by the mouse, a finger or Enter.
 - Each kind of thing is drawn where it should be, and the panels say what's so. site/src/app.tests looks at the picture, on a software GPU, which takes some minutes. Of the lettering on the drawn lids, it only tells one shape from another, before and after a change of the map, and page/letter_box.tests tells I from q, O from b and ♞ from a cross. Nothing has been run on a real GPU.
 
-These are checked as it runs, and a breach is a panic: a link doesn't end at a door, a change of the map keeps the same doors and as many places, the planner attaches each site only once, a spare mark can be found, a lid has only marks that can be drawn, and a crate that comes to a sorter isn't empty.
+These are checked as it runs, and a breach is a panic: a link doesn't end at a door, a change of the map keeps the same doors and as many places, the tree builder attaches each site only once, a spare mark can be found, a lid has only marks that can be drawn, and a crate that comes to a sorter isn't empty.
 
 ## The code
-It's all in site/src. The rules build up through sorting, hierarchy, routing, planner, ledger, yards, doorsteps and morning to traffic, which runs one tick. yards/, traffic/ and signs/ hold further parts of those modules, and yards/terms.stet defines the words that their claims use. mumbai and city lay out the map, letters has the user's letters, signs says how each mark is written, sketch is the user's map as it's saved, world runs the clock, and layout says where each crate and heap stands, with plots for the yards and loads for the carriers. day_book keeps the mornings, trial runs one in a worker, comparison judges it, and tags finds room for its numbers. draw/ has the shaders, and page/ has the controls. The CPU decides which holder each tin is in, and the GPU carries it there.
+It's all in site/src. The rules build up through sorting, hierarchy, routing, tree_builder, ledger, yards, doorsteps and morning to traffic, which runs one tick. yards/, traffic/ and signs/ hold further parts of those modules, and yards/terms.stet defines the words that their claims use. mumbai and city lay out the map, letters has the user's letters, signs says how each mark is written, sketch is the user's map as it's saved, world runs the clock, and layout says where each crate and heap stands, with plots for the yards and loads for the carriers. day_book keeps the mornings, trial runs one in a worker, comparison judges it, and tags finds room for its numbers. draw/ has the shaders, and page/ has the controls. The CPU decides which holder each tin is in, and the GPU carries it there.
 
 The page uses Stet's look, icons, dialog, toasts, tooltips and shortcuts, with storage, worker, extra/data_table, extra/gestures and extra/undo. It leaves extra/zoomable, which enlarges markup, because the canvas has to be drawn afresh at each scale. It leaves extra/tree_view because the map itself shows the hierarchy. The trial isn't a dialog, since that would stop you editing, and the clock's eight figures are a list and not a table.

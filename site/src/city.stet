@@ -15,7 +15,7 @@ const block_pitch: F32 = 22
 const district_reach = 8
 
 // A piece of ground to build on, and the direction of its street.
-pub data Plot { at: Vec2, facing: Vec2, district: District }
+pub data Lot { at: Vec2, facing: Vec2, district: District }
 
 // `districts` says where each of the network's doors stands. `houses` fill the gaps between the
 // doors, and send and receive no lunches.
@@ -23,7 +23,7 @@ pub data City {
   network: Network,
   districts: List<District>,
   lunches: List<Lunch>,
-  houses: List<Plot>,
+  houses: List<Lot>,
 }
 
 // What has to be kept clear of buildings.
@@ -36,7 +36,7 @@ pub fn build() -> City {
   survey = Survey { network, coast: mumbai.coast() }
   blocks = District.all.flat_map(district => survey.grid_of(district))
 
-  var taken = List<Plot>()
+  var taken = List<Lot>()
   for kind in DoorKind.all {
     best = blocks
       .filter(block => block.district.doors == kind and survey.has_room(block, 11))
@@ -51,52 +51,52 @@ pub fn build() -> City {
     .filter(block => is_in_district(block, -8) and not taken.has(block))
     .flat_map(quarters)
     .filter(house => survey.has_room(house, 5))
-  City { lunches: match_up(network), network, districts: taken.map(plot => plot.district), houses }
+  City { lunches: match_up(network), network, districts: taken.map(lot => lot.district), houses }
 }
 
 // Each district has a grid of streets, which lines up with one of its links.
-fn Survey.grid_of(self, district: District) -> List<Plot> {
+fn Survey.grid_of(self, district: District) -> List<Lot> {
   link = @network.links.first_where(link => Int(district) == link.from or Int(district) == link.to)
     else panic("every district begins linked")
   facing = (@network.position(link.to) - @network.position(link.from)).normalize_or_zero()
 
-  var blocks = List<Plot>()
+  var blocks = List<Lot>()
   for row in -district_reach..district_reach {
     for column in -district_reach..district_reach {
       // The rows stand back from the link on both sides, to leave an avenue for it.
       setback: F32 = if row < 0 { -8 } else { 8 }
       offset = vec2(F32(column) + 0.5, F32(row) + 0.5) * block_pitch + vec2(0, setback)
-      blocks.push(Plot { at: district.center() + offset.rotate(facing), facing, district })
+      blocks.push(Lot { at: district.center() + offset.rotate(facing), facing, district })
     }
   }
 
   blocks
 }
 
-fn quarters(block: Plot) -> List<Plot> {
+fn quarters(block: Lot) -> List<Lot> {
   corners = [vec2(-1, -1), vec2(1, -1), vec2(-1, 1), vec2(1, 1)]
-  corners.map(corner => Plot { ..block, at: block.at + corner.rotate(block.facing) * 4.8 })
+  corners.map(corner => Lot { ..block, at: block.at + corner.rotate(block.facing) * 4.8 })
 }
 
-fn Survey.has_room(self, plot: Plot, radius: F32) -> Bool {
-  is_in_district(plot, radius + 0.5)
-    and mumbai.depth_in_forest(plot.at) < -radius
-    and (plot.at - plot.district.center()).length() > radius + 20
-    and @network.links.all(link => @network.distance_to_link(plot.at, link) > radius + 6)
-    and geometry.to_outline(plot.at, @coast) < -radius - 6
+fn Survey.has_room(self, lot: Lot, radius: F32) -> Bool {
+  is_in_district(lot, radius + 0.5)
+    and mumbai.depth_in_forest(lot.at) < -radius
+    and (lot.at - lot.district.center()).length() > radius + 20
+    and @network.links.all(link => @network.distance_to_link(lot.at, link) > radius + 6)
+    and geometry.to_outline(lot.at, @coast) < -radius - 6
 }
 
 // A building keeps back from its district's border, since the next one's grid runs another way.
-fn is_in_district(plot: Plot, margin: F32) -> Bool {
-  center = plot.district.center()
+fn is_in_district(lot: Lot, margin: F32) -> Bool {
+  center = lot.district.center()
   District.all.all(other => {
     toward_other = (other.center() - center).normalize_or_zero()
-    other == plot.district or (center.mix(other.center(), 0.5) - plot.at).dot(toward_other) > margin
+    other == lot.district or (center.mix(other.center(), 0.5) - lot.at).dot(toward_other) > margin
   })
 }
 
 // Offices crowd around their sorting places, and kitchens are more scattered.
-fn remoteness(block: Plot) -> F32 {
+fn remoteness(block: Lot) -> F32 {
   distance = (block.district.center() - block.at).length()
   if block.district.doors == :office { distance } else { distance + noise(block.at * 0.06) * 50 }
 }

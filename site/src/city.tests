@@ -1,5 +1,5 @@
 import ./clock
-import ./planner
+import ./tree_builder
 import ./traffic { Census, Traffic }
 
 test "each of a hundred thousand tins has a kitchen and a desk of its own" {
@@ -11,7 +11,7 @@ test "each of a hundred thousand tins has a kitchen and a desk of its own" {
 }
 
 test "the city begins with one hub, Dadar, and no door's code has more than four marks" {
-  nodes = planner.plan(build().network).nodes
+  nodes = tree_builder.hierarchy_for(build().network).nodes
   expect nodes.count(node => node.parent is none) == 1
   expect nodes[Int(District.dadar)].parent is none
   expect nodes.map(node => node.tier()).max() == 4

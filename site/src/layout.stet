@@ -3,7 +3,7 @@ import shading { Vec2, clamp, exp, mix, vec2 }
 import ./ledger { Tin }
 import ./loads { Load }
 import ./network { Network }
-import ./plots { Queue }
+import ./plots { Backlog }
 import ./sorting { Site }
 import ./stowage { Stand, crate_pitch, heap_radius, outdoor_scale }
 import ./traffic { Traffic }
@@ -64,8 +64,8 @@ pub fn Layout.update(edit self, traffic: Traffic, part_tick: F32, seconds: F32) 
   for index, trip in traffic.trips {
     load =
       Load(traffic.trips, index, traffic.network, edges, F32(traffic.tick - trip.start) + part_tick)
-    for slot, crate in trip.crates {
-      @carry(crate, load.crate_stand(slot), traffic, max(easing, load.loaded.powi(3)))
+    for berth, crate in trip.crates {
+      @carry(crate, load.crate_stand(berth), traffic, max(easing, load.loaded.powi(3)))
     }
 
     @loads.push(load)
@@ -76,7 +76,7 @@ pub fn Layout.update(edit self, traffic: Traffic, part_tick: F32, seconds: F32) 
 // have no way out, so they're piled in the middle.
 fn Layout.lay_out_yard(edit self, place: Site, bays: [Int], traffic: Traffic, easing: F32) -> F32 {
   center = traffic.network.position(place)
-  var cut_off_radius: F32 = 0, ways = List<(Int, Queue)>()
+  var cut_off_radius: F32 = 0, ways = List<(Int, Backlog)>()
   for index in bays {
     bay = traffic.yards.bays[index]
     to = bay.to else {
@@ -85,23 +85,23 @@ fn Layout.lay_out_yard(edit self, place: Site, bays: [Int], traffic: Traffic, ea
     }
 
     way = traffic.network.position(to) - center
-    queue = Queue {
+    backlog = Backlog {
       bearing: way.y.atan2(way.x),
       carrier: traffic.network.carrier(place, to),
       loose: traffic.ledger.contents[bay.heap].size,
       crates: bay.crates.size,
     }
 
-    ways.push((index, queue))
+    ways.push((index, backlog))
   }
 
-  ways.sort_by(((_, queue)) => queue.bearing)
-  for k, plot in plots.share_out(center, cut_off_radius, ways.map(((_, queue)) => queue)) {
-    (index, queue) = ways[k]
+  ways.sort_by(((_, backlog)) => backlog.bearing)
+  for k, plot in plots.share_out(center, cut_off_radius, ways.map(((_, backlog)) => backlog)) {
+    (index, backlog) = ways[k]
     bay = traffic.yards.bays[index]
-    (heap, crates) = plot.arrange(queue)
+    (heap, crates) = plot.arrange(backlog)
     @stands[bay.heap] = heap
-    for slot, crate in bay.crates { @carry(crate, crates[slot], traffic, easing) }
+    for berth, crate in bay.crates { @carry(crate, crates[berth], traffic, easing) }
   }
 
   plots.edge(cut_off_radius)

@@ -1,8 +1,8 @@
-import ./planner
+import ./tree_builder
 
 test "each office district has a color of its own, which its offices share" {
   built = city.build()
-  hierarchy = planner.plan(built.network)
+  hierarchy = tree_builder.hierarchy_for(built.network)
   paints = for_sites(built, hierarchy)
   districts = District.all.filter(district => district.doors == :office)
   colors = Set.of(districts.map(district => paints[Int(district)]))

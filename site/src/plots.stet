@@ -16,7 +16,7 @@ const clear_radius: F32 = 4
 const least_depth: F32 = 18
 
 // What waits for one way out, whose `bearing` is an angle.
-pub data Queue { bearing: F32, carrier: Carrier, loose: Int, crates: Int }
+pub data Backlog { bearing: F32, carrier: Carrier, loose: Int, crates: Int }
 
 // The wedge that's `width` radians wide about `bearing`, between two distances from `center`.
 pub data Plot { center: Vec2, bearing: F32, width: F32, inner: F32, outer: F32 }
@@ -31,44 +31,44 @@ table usual_share(carrier: Carrier) -> F32 {
 }
 
 // A wedge keeps its usual share from hour to hour, unless a jam has more than 400 tins for each.
-fn Queue.share(self) -> F32 {
+fn Backlog.share(self) -> F32 {
   max(usual_share(@carrier), F32(@loose + @crates * crate_size) / 400)
 }
 
-// A plot for each queue, as near to its bearing as can be. The queues come sorted by bearing.
-pub fn share_out(center: Vec2, cut_off_radius: F32, queues: [Queue]) -> List<Plot> {
-  whole = queues.sum(queue => queue.share())
+// A plot for each backlog, as near to its bearing as can be. The backlogs come sorted by bearing.
+pub fn share_out(center: Vec2, cut_off_radius: F32, backlogs: [Backlog]) -> List<Plot> {
+  whole = backlogs.sum(backlog => backlog.share())
   (inner, outer) = (max(cut_off_radius, clear_radius), edge(cut_off_radius))
   var plots = List<Plot>(), start: F32 = 0, turn: F32 = 0
-  for queue in queues {
-    width = queue.share() / whole * tau
+  for backlog in backlogs {
+    width = backlog.share() / whole * tau
     plots.push(Plot { center, bearing: start + width / 2, width, inner, outer })
-    turn += (queue.bearing - start - width / 2) * width / tau
+    turn += (backlog.bearing - start - width / 2) * width / tau
     start += width
   }
 
   plots.map(plot => Plot { ..plot, bearing: plot.bearing + turn })
 }
 
-// Stands for a queue's heap and its crates. They're drawn smaller if they wouldn't fit.
-pub fn Plot.arrange(self, queue: Queue) -> (Stand, List<Stand>) {
+// Stands for a backlog's heap and its crates. They're drawn smaller if they wouldn't fit.
+pub fn Plot.arrange(self, backlog: Backlog) -> (Stand, List<Stand>) {
   var scale = outdoor_scale
   loop {
-    if @arrange_at(scale, queue) is some(stands) { return stands }
+    if @arrange_at(scale, backlog) is some(stands) { return stands }
     scale *= 0.9
   }
 }
 
-fn Plot.arrange_at(self, scale: F32, queue: Queue) -> (Stand, List<Stand>)? {
+fn Plot.arrange_at(self, scale: F32, backlog: Backlog) -> (Stand, List<Stand>)? {
   pitch = crate_pitch * scale
   var crates = List<Stand>(), free_to = @outer
-  while crates.size < queue.crates {
+  while crates.size < backlog.crates {
     free_to -= pitch.x
     if free_to < @inner { return none }
 
     step = pitch.y / free_to
     in_row = (@width / step).to_int_clamped()
-    for k in 0..min(in_row, queue.crates - crates.size) {
+    for k in 0..min(in_row, backlog.crates - crates.size) {
       facing = direction(@bearing + (F32(k) - F32(in_row - 1) / 2) * step)
       at = @center + facing * (free_to + pitch.x / 2)
       crates.push(Stand { at, facing, arrangement: :crate, layer: 0.2, scale })
@@ -76,8 +76,8 @@ fn Plot.arrange_at(self, scale: F32, queue: Queue) -> (Stand, List<Stand>)? {
   }
 
   // The heap goes as far into the point of the wedge as it can.
-  radius = (heap_radius(F32(queue.loose)) + 0.5) * scale
+  radius = (heap_radius(F32(backlog.loose)) + 0.5) * scale
   distance = max(@inner + radius, radius / sin(min(@width, pi) / 2))
-  if queue.loose > 0 and distance + radius > free_to { return none }
+  if backlog.loose > 0 and distance + radius > free_to { return none }
   (Stand { at: @center + direction(@bearing) * distance, layer: 0.15, scale }, crates)
 }

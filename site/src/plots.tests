@@ -21,25 +21,25 @@ test "however much is waiting, it lies in its own wedge, inside the yard and cle
   ways: List<(Degrees, Carrier, Tins, Crates)>,
   cut_off_radius: Radius,
 ) {
-  queues = ways.sorted_by(way => way.0).map(((degrees, carrier, loose, crates)) => Queue {
+  backlogs = ways.sorted_by(way => way.0).map(((degrees, carrier, loose, crates)) => Backlog {
     bearing: F32(degrees) * pi / 180,
     carrier,
     loose,
     crates,
   })
 
-  plots = share_out(Vec2.zero(), F32(cut_off_radius), queues)
-  expect plots.size == queues.size and plots.sum(plot => plot.width) < tau + 1e-3
+  plots = share_out(Vec2.zero(), F32(cut_off_radius), backlogs)
+  expect plots.size == backlogs.size and plots.sum(plot => plot.width) < tau + 1e-3
   for index, plot in plots {
     if plots.get(index + 1) is some(next) {
       expect next.bearing - plot.bearing > (plot.width + next.width) / 2 - 1e-3
     }
 
-    queue = queues[index]
-    (heap, crates) = plot.arrange(queue)
-    expect crates.size == queue.crates
-    for stand in (if queue.loose > 0 { crates + [heap] } else { crates }) {
-      for at in outline(stand, queue.loose) {
+    backlog = backlogs[index]
+    (heap, crates) = plot.arrange(backlog)
+    expect crates.size == backlog.crates
+    for stand in (if backlog.loose > 0 { crates + [heap] } else { crates }) {
+      for at in outline(stand, backlog.loose) {
         expect F32(cut_off_radius) < at.length() < edge(F32(cut_off_radius)) + 0.05
         ahead = direction(plot.bearing)
         expect ahead.cross(at).atan2(ahead.dot(at)).abs() < plot.width / 2 + 1e-3
@@ -49,16 +49,16 @@ test "however much is waiting, it lies in its own wedge, inside the yard and cle
 }
 
 test "each plot faces its own way out, and what fits in it isn't made smaller" {
-  queues = List.filled_by(4, k => Queue {
+  backlogs = List.filled_by(4, k => Backlog {
     bearing: (F32(k) - 1.8) * pi / 2,
     carrier: :train,
     loose: 500,
     crates: 20,
   })
 
-  for index, plot in share_out(Vec2.zero(), 0, queues) {
-    expect (plot.bearing - queues[index].bearing).abs() < 1e-3
-    (heap, crates) = plot.arrange(queues[index])
+  for index, plot in share_out(Vec2.zero(), 0, backlogs) {
+    expect (plot.bearing - backlogs[index].bearing).abs() < 1e-3
+    (heap, crates) = plot.arrange(backlogs[index])
     expect (crates + [heap]).all(stand => stand.scale == outdoor_scale)
   }
 }

@@ -35,17 +35,19 @@ fn usual_sign(position: Int, mark: Mark) -> Sign {
 const spare_offset = stock.size - capitals.size
 
 // A place's mark, and the position that it has on a lid.
-data Slot { position: Int, mark: Mark }
+data PlaceMark { position: Int, number: Mark }
 
 // A place at the top of a tree has no mark.
-fn slot_of(node: Node) -> Slot? { Slot { position: node.tier() - 1, mark: try node.mark() } }
+fn place_mark_of(node: Node) -> PlaceMark? {
+  PlaceMark { position: node.tier() - 1, number: try node.mark() }
+}
 
 // The sign for each place's mark. The map, the drawn lids and the card all read it from here.
-pub type Signs { written: Map<Slot, Sign> = Map() }
+pub type Signs { written: Map<PlaceMark, Sign> = Map() }
   // No sign stands for two marks in the same position.
-  claim every slot, sign in @written {
-    every other_slot, other in @written {
-      slot == other_slot or slot.position != other_slot.position or sign != other
+  claim every mark, sign in @written {
+    every other_mark, other in @written {
+      mark == other_mark or mark.position != other_mark.position or sign != other
     }
   }
 
@@ -76,57 +78,57 @@ pub fn Signs.new(hierarchy: Hierarchy, place_count: Size, letters: Letters) -> S
   }
 
   // In a tier that has room for its spares, each place has the sign that's due to it.
-  claim result.are_due(nodes[..place_count].map(slot_of), letters)
+  claim result.are_due(nodes[..place_count].map(place_mark_of), letters)
 
   var signs = Signs {}
-  slots = hierarchy.nodes[..place_count].map(slot_of)
-  for place, found in slots {
-    invariant signs.shows_letters(slots[..place], letters)
-    invariant every slot, sign in signs.written {
-      any done in 0..place { slots[done] == slot and letters.at(done) == sign }
+  marks = hierarchy.nodes[..place_count].map(place_mark_of)
+  for place, found in marks {
+    invariant signs.shows_letters(marks[..place], letters)
+    invariant every mark, sign in signs.written {
+      any done in 0..place { marks[done] == mark and letters.at(done) == sign }
     }
 
-    if (found, letters.at(place)) is (some(slot), some(letter)) { signs.offer(slot, letter) }
+    if (found, letters.at(place)) is (some(mark), some(letter)) { signs.offer(mark, letter) }
   }
 
-  for place, found in slots {
-    invariant signs.shows_letters(slots, letters) and signs.are_due(slots, letters)
-    invariant every done in slots[..place] { signs.is_settled(done, slots, letters) }
+  for place, found in marks {
+    invariant signs.shows_letters(marks, letters) and signs.are_due(marks, letters)
+    invariant every done in marks[..place] { signs.is_settled(done, marks, letters) }
 
-    slot = found else continue
-    proof due_sign_is_free(signs, slots, letters, place)
-    signs.offer(slot, usual_sign(slot.position, slot.mark))
+    mark = found else continue
+    proof due_sign_is_free(signs, marks, letters, place)
+    signs.offer(mark, usual_sign(mark.position, mark.number))
   }
 
-  for place, found in slots {
-    invariant signs.shows_letters(slots, letters) and signs.are_due(slots, letters)
-    invariant every other in slots { signs.is_settled(other, slots, letters) }
-    invariant every done in slots[..place] {
-      if done is some(slot) { signs.written.has(slot) }
+  for place, found in marks {
+    invariant signs.shows_letters(marks, letters) and signs.are_due(marks, letters)
+    invariant every other in marks { signs.is_settled(other, marks, letters) }
+    invariant every done in marks[..place] {
+      if done is some(mark) { signs.written.has(mark) }
     }
 
-    slot = found else continue
-    if signs.written.has(slot) { continue }
-    proof due_sign_is_free(signs, slots, letters, place)
-    signs.written[slot] = signs.spare(slot.position, slot.mark + spare_offset)
+    mark = found else continue
+    if signs.written.has(mark) { continue }
+    proof due_sign_is_free(signs, marks, letters, place)
+    signs.written[mark] = signs.spare(mark.position, mark.number + spare_offset)
   }
 
   signs
 }
 
-spec fn Signs.shows_letters(self, slots: [Slot?], letters: Letters) -> Bool {
-  every place, found in slots {
-    if (found, letters.at(place)) is (some(slot), some(letter)) { @written.get(slot) == letter }
+spec fn Signs.shows_letters(self, marks: [PlaceMark?], letters: Letters) -> Bool {
+  every place, found in marks {
+    if (found, letters.at(place)) is (some(mark), some(letter)) { @written.get(mark) == letter }
   }
 }
 
 fn Signs.is_free(self, position: Int, sign: Sign) -> Bool {
-  not @written.any((slot, written) => slot.position == position and written == sign)
+  not @written.any((mark, written) => mark.position == position and written == sign)
 }
 
 // The mark takes this sign, unless it has one already or another in its position has this one.
-fn Signs.offer(edit self, slot: Slot, sign: Sign) {
-  if not @written.has(slot) and @is_free(slot.position, sign) { @written[slot] = sign }
+fn Signs.offer(edit self, mark: PlaceMark, sign: Sign) {
+  if not @written.has(mark) and @is_free(mark.position, sign) { @written[mark] = sign }
 }
 
 fn Signs.spare(self, position: Int, first: Mark) -> Sign {
@@ -142,7 +144,7 @@ fn Signs.spare(self, position: Int, first: Mark) -> Sign {
 }
 
 // What a place shows on the map.
-pub fn Signs.for_place(self, node: Node) -> Sign? { @written.get(try slot_of(node)) }
+pub fn Signs.for_place(self, node: Node) -> Sign? { @written.get(try place_mark_of(node)) }
 
 // The signs of the places on a lid. Its last mark is its door's, which is a number.
 pub fn Signs.on_lid(self, lid: [Mark]) -> List<Sign> {
@@ -155,7 +157,10 @@ pub fn Signs.on_lid(self, lid: [Mark]) -> List<Sign> {
     }
   }
 
-  List.filled_by(max(lid.size - 1, 0), position => @written[Slot { position, mark: lid[position] }])
+  List.filled_by(
+    max(lid.size - 1, 0),
+    position => @written[PlaceMark { position, number: lid[position] }],
+  )
 }
 
 pub fn door_number(mark: Mark) -> Int { mark + 1 }

@@ -2,7 +2,7 @@ import random
 import ./letters { Letter }
 import ./mumbai { District }
 import ./network { Link, Network }
-import ./planner
+import ./tree_builder
 
 const place_count = 34
 
@@ -26,7 +26,7 @@ fn on_map(hierarchy: Hierarchy, letters: Letters) -> List<Sign?> {
 
 // The places on the first map that these letters give a new sign.
 fn changes(gifts: [(District, Letter)]) -> Text {
-  hierarchy = planner.plan(first_map())
+  hierarchy = tree_builder.hierarchy_for(first_map())
   (before, after) = (on_map(hierarchy, Letters()), on_map(hierarchy, letters_of(gifts)))
   District.all
     .filter(place => before[Int(place)] != after[Int(place)])
@@ -47,7 +47,7 @@ test "a letter changes one place's sign, and that of any in its tier which had t
 }
 
 test "a place keeps its spare while another letter comes and goes" {
-  hierarchy = planner.plan(first_map())
+  hierarchy = tree_builder.hierarchy_for(first_map())
   both = on_map(hierarchy, letters_of([(:fort, 'B'), (:worli, 'A')]))
   (juhu, bandra) = (Int(District.juhu), Int(District.bandra))
   expect on_map(hierarchy, letters_of([(:fort, 'B')]))[juhu] == both[juhu]
@@ -57,7 +57,7 @@ test "a place keeps its spare while another letter comes and goes" {
 // Checks that each place shows its letter, or else its usual sign unless a letter has taken that,
 // and that the card agrees. It goes by the places' parents, and not by their marks.
 fn check(network: Network, letters: Letters) {
-  hierarchy = planner.plan(network)
+  hierarchy = tree_builder.hierarchy_for(network)
   signs = Signs(hierarchy, place_count, letters)
   (shown, usual) = (on_map(hierarchy, letters), on_map(hierarchy, Letters()))
   for place, node in hierarchy.nodes {
@@ -149,7 +149,7 @@ test "on any map, a letter changes another place's sign only by taking it or giv
   drawn: List<(District, District)>,
   seed: u16,
 ) {
-  check_changes(planner.plan(redrawn(cut, drawn)), seed)
+  check_changes(tree_builder.hierarchy_for(redrawn(cut, drawn)), seed)
 }
 
 test "so it is in a tier of any size up to 24, whichever signs that tier starts from" {
@@ -165,7 +165,7 @@ test "Sewri, the tenth place in its tier, has a knight, which can be told from B
     network.draw_link(Int(District.dadar), Int(to))
   }
 
-  shown = on_map(planner.plan(network), letters_of([(:byculla, 'X')]))
+  shown = on_map(tree_builder.hierarchy_for(network), letters_of([(:byculla, 'X')]))
   expect shown[Int(District.byculla)] == 'X' and shown[Int(District.sewri)] == '♞'
 }
 

@@ -1,4 +1,4 @@
-import ./planner
+import ./tree_builder
 
 test "a plan is saved and read back exactly" (
   moves: List<(District, u16, u16)>,
@@ -10,10 +10,10 @@ test "a plan is saved and read back exactly" (
   expect json.decode<Sketch>(json.encode(Sketch.of(plan))).plan() == plan
 }
 
-test "any sketch puts every place on the map, and can be planned" (sketch: Sketch) {
+test "any sketch puts every place on the map, and has a hierarchy" (sketch: Sketch) {
   plan = sketch.plan()
   expect plan.places.all(place => 0 <= place.at.x <= 1680 and 0 <= place.at.y <= 900)
-  expect planner.plan(plan).nodes.size == District.all.size
+  expect tree_builder.hierarchy_for(plan).nodes.size == District.all.size
 }
 
 test "a sketch whose place isn't at a number can't be read" {

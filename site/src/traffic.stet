@@ -5,7 +5,7 @@ import ./ledger { Holder, Ledger, Tin }
 import ./lids { Lids, Lunch }
 import ./morning { Morning }
 import ./network { Carrier, Link, Network }
-import ./planner
+import ./tree_builder
 import ./routing
 import ./sorting { Site }
 import ./yards { Crate, Yards, are_distinct, crate_size }
@@ -50,7 +50,7 @@ pub type Traffic {
   }
   // The parts are all of the same city.
   claim @yards.hierarchy.nodes.size == @network.site_count()
-    and planner.hangs_from_places(@yards.hierarchy, @network)
+    and tree_builder.hangs_from_places(@yards.hierarchy, @network)
   claim @lids.lunches.size == @ledger.spots.size and @doorsteps.size == @network.doors.size
   claim @morning.lunch_count() == @ledger.spots.size
   // A crate that has left its bay is on just one carrier, which is going where the crate is bound.
@@ -107,7 +107,7 @@ pub fn Traffic.new(take network: Network, take lunches: List<Lunch>) -> Traffic 
     ledger.move(tin, doorsteps[lunch.kitchen.door - network.places.size].delivered)
   }
 
-  yards = Yards(planner.plan(network), edit ledger)
+  yards = Yards(tree_builder.hierarchy_for(network), edit ledger)
   departures = List.filled(yards.bays.size, Departures {})
   prove every lunch in lunches {
     doorsteps[lunch.kitchen.door - network.places.size].site == lunch.kitchen.door
@@ -137,7 +137,7 @@ pub fn Traffic.change_network(edit self, take network: Network) {
     every crate in trip.crates { @ledger.contents[crate] == (old @ledger).contents[crate] }
   }
 
-  hierarchy = planner.plan(network)
+  hierarchy = tree_builder.hierarchy_for(network)
   @network = network
   if hierarchy != @yards.hierarchy { @yards.rebuild(hierarchy, @lids, edit @ledger) }
 }

@@ -21,7 +21,7 @@ type Use = lane | office | house
 pub data Building { at: Vec2, facing: Vec2, use: Use }
 
 pub fn of(city: City) -> gpu.Buffer<Building> {
-  houses = city.houses.map(plot => Building { at: plot.at, facing: plot.facing, use: :house })
+  houses = city.houses.map(lot => Building { at: lot.at, facing: lot.facing, use: :house })
   doors = city.network.doors.map(door => Building {
     at: door.at,
     facing: door.facing,
@@ -102,7 +102,7 @@ fn Building.rooms(self, at: Vec2, look: Look) -> Rgba {
   look.paint(color, leaves * look.light, (at - vec2(1.8, 0)).length() - 1.3 - noise(at * 3) * 0.5)
 }
 
-// Some of the houses' plots have a tree instead.
+// Some of the houses' lots have a tree instead.
 fn Building.roof(self, at: Vec2, look: Look) -> Rgba {
   (chance, shade) = (noise(@at * 7), noise(@at * 11))
   if chance < 0.33 {

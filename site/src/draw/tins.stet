@@ -18,11 +18,11 @@ const ink = srgb(0x17131c)
 pub data Owner { kitchen_door: u32, kitchen_seat: u32, desk_door: u32, desk_seat: u32 }
 
 // What the ledger and the lid say of a tin.
-pub data Entry { holder: u32, slot: u32, shows_desk: Bool }
+pub data TinState { holder: u32, slot: u32, shows_desk: Bool }
 
 // A tin as it's drawn. `lag` is how far it still is from where it belongs.
 pub data Sprite {
-  entry: Entry = Entry { holder: 0, slot: 0, shows_desk: false },
+  state: TinState = TinState { holder: 0, slot: 0, shows_desk: false },
   at: Vec2 = Vec2.zero(),
   lag: Vec2 = Vec2.zero(),
   layer: F32 = 0,
@@ -30,10 +30,10 @@ pub data Sprite {
   color: Rgb = shading.black,
 }
 
-// `version` is that of the traffic that `entries` came from.
+// `version` is that of the traffic that `states` came from.
 pub type Tins {
   owners: gpu.Buffer<Owner>,
-  entries: gpu.Buffer<u32>,
+  states: gpu.Buffer<u32>,
   pub readonly sprites: gpu.Buffer<Sprite>,
   pub readonly version: Int? = none,
 }
@@ -48,29 +48,27 @@ pub fn Tins.new(lunches: [Lunch]) -> Tins {
 
   Tins {
     owners: gpu.Buffer.of(owners),
-    entries: gpu.Buffer.of(List<u32>()),
+    states: gpu.Buffer.of(List<u32>()),
     sprites: gpu.Buffer.filled_by(lunches.size, _ => Sprite {}),
   }
 }
 
 pub fn Tins.update(edit self, world: World, stands: gpu.Buffer<Stand>, paints: gpu.Buffer<Rgb>) {
   (is_first, seconds) = (@version is none, world.handling_seconds)
-  if replace(edit @version, world.version) != world.version {
-    @entries = entry_words(world.traffic)
-  }
+  if replace(edit @version, world.version) != world.version { @states = state_words(world.traffic) }
 
   @sprites.each((tin, edit sprite) => {
-    (owner, entry) = (@owners.items()[tin], Entry.read(@entries.items(), u32.wrap(tin)))
-    stand = stands.items()[entry.holder]
+    (owner, state) = (@owners.items()[tin], TinState.read(@states.items(), u32.wrap(tin)))
+    stand = stands.items()[state.holder]
     target = stand.place_of(
-      entry.slot,
-      if entry.shows_desk { owner.desk_seat } else { owner.kitchen_seat },
+      state.slot,
+      if state.shows_desk { owner.desk_seat } else { owner.kitchen_seat },
     )
-    if entry != sprite.entry { sprite.lag = sprite.at - target }
+    if state != sprite.state { sprite.lag = sprite.at - target }
 
     remaining = if is_first { 0 } else { stowage.lag_left(tin, seconds) }
     sprite.lag = stowage.catch_up(sprite.lag, tin, remaining)
-    sprite.entry = entry
+    sprite.state = state
     sprite.at = target + sprite.lag
 
     // A tin that's being handed across a yard passes over everything.
@@ -81,7 +79,7 @@ pub fn Tins.update(edit self, world: World, stands: gpu.Buffer<Stand>, paints: g
 }
 
 // Plain words are much quicker to send than records, and these are sent at every tick.
-fn entry_words(traffic: Traffic) -> gpu.Buffer<u32> {
+fn state_words(traffic: Traffic) -> gpu.Buffer<u32> {
   var words = List.filled(traffic.ledger.spots.size * 2, u32(0))
   for tin, spot in traffic.ledger.spots {
     words[tin * 2] = u32(spot.holder)
@@ -91,9 +89,9 @@ fn entry_words(traffic: Traffic) -> gpu.Buffer<u32> {
   gpu.Buffer.of(words)
 }
 
-fn Entry.read(words: [u32], tin: u32) -> Entry {
+fn TinState.read(words: [u32], tin: u32) -> TinState {
   (first, second) = (words[tin *% 2], words[tin *% 2 +% 1])
-  Entry { holder: first, slot: second / 2, shows_desk: second % 2 == 1 }
+  TinState { holder: first, slot: second / 2, shows_desk: second % 2 == 1 }
 }
 
 // A corner of the triangle that a tin is cut out of. `on_lid` is in radii from the lid's middle.
@@ -123,7 +121,7 @@ fn Sprite.corner(self, tin: u32, index: u32, owner: Owner, look: Look) -> Corner
   // colors would blur into gray. Some are shaded, so that a mass of one color still has a grain.
   least_radius = look.point * mix(0.85, 0.6, smoothstep(0.3, 0.4, @radius))
   shade = max(random(tin) - 0.5, 0) * (1 - look.detail(@radius))
-  is_full = @entry.shows_desk
+  is_full = @state.shows_desk
   Corner {
     on_lid: direction(F32(index) * (tau / 3)) * 2,
     radius: max(@radius, least_radius),

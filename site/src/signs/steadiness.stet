@@ -5,7 +5,7 @@ part of signs
 // same tier, and only if that was showing the new letter, or gets its usual sign back. `was` and
 // `now` are as Signs.new claims to make them, from the letters `before` and `after`.
 pub proof fn other_signs_stay(
-  slots: [Slot?],
+  marks: [PlaceMark?],
   was: Signs,
   now: Signs,
   before: Letters,
@@ -13,57 +13,57 @@ pub proof fn other_signs_stay(
   place: Site,
   other: Site,
 ) {
-  require 0 <= place < slots.size and 0 <= other < slots.size and other != place
-  require every site in 0..slots.size { site == place or before.at(site) == after.at(site) }
-  require was.are_due(slots, before) and now.are_due(slots, after)
-  claim if slots[other] is some(slot)
-      and has_room(slots, slot.position)
-      and (was.written.get(slot), now.written.get(slot)) is (some(old_sign), some(new_sign))
+  require 0 <= place < marks.size and 0 <= other < marks.size and other != place
+  require every site in 0..marks.size { site == place or before.at(site) == after.at(site) }
+  require was.are_due(marks, before) and now.are_due(marks, after)
+  claim if marks[other] is some(mark)
+      and has_room(marks, mark.position)
+      and (was.written.get(mark), now.written.get(mark)) is (some(old_sign), some(new_sign))
       and new_sign != old_sign {
-    slots[place]?.position == slot.position
-      and (after.at(place) == old_sign or new_sign == usual_sign(slot.position, slot.mark))
+    marks[place]?.position == mark.position
+      and (after.at(place) == old_sign or new_sign == usual_sign(mark.position, mark.number))
   }
 }
 
 // The places in this position have none but its first 24 marks.
-spec fn has_room(slots: [Slot?], position: Int) -> Bool {
-  position >= 0 and every found in slots {
-    if found is some(slot) and slot.position == position { 0 <= slot.mark < 24 }
+spec fn has_room(marks: [PlaceMark?], position: Int) -> Bool {
+  position >= 0 and every found in marks {
+    if found is some(mark) and mark.position == position { 0 <= mark.number < 24 }
   }
 }
 
-// The user has given this slot's usual sign to a place in its tier.
-spec fn is_displaced(slot: Slot, slots: [Slot?], letters: Letters) -> Bool {
-  any place, found in slots {
+// The user has given this mark's usual sign to a place in its tier.
+spec fn is_displaced(mark: PlaceMark, marks: [PlaceMark?], letters: Letters) -> Bool {
+  any place, found in marks {
     found is some(other)
-      and other.position == slot.position
-      and letters.at(place) == usual_sign(slot.position, slot.mark)
+      and other.position == mark.position
+      and letters.at(place) == usual_sign(mark.position, mark.number)
   }
 }
 
-spec fn due_sign(place: Site, slots: [Slot?], letters: Letters) -> Sign? {
-  slot = try slots[place]
-  if not has_room(slots, slot.position) { return none }
+spec fn due_sign(place: Site, marks: [PlaceMark?], letters: Letters) -> Sign? {
+  mark = try marks[place]
+  if not has_room(marks, mark.position) { return none }
   if letters.at(place) is some(letter) { return letter }
-  if is_displaced(slot, slots, letters) {
-    return usual_sign(slot.position, slot.mark + spare_offset)
+  if is_displaced(mark, marks, letters) {
+    return usual_sign(mark.position, mark.number + spare_offset)
   }
 
-  usual_sign(slot.position, slot.mark)
+  usual_sign(mark.position, mark.number)
 }
 
-spec fn Signs.are_due(self, slots: [Slot?], letters: Letters) -> Bool {
-  (every slot, _ in @written { slots.has(slot) }) and every place, found in slots {
-    if found is some(slot) and has_room(slots, slot.position) and @written.get(slot) is some(sign) {
-      sign == due_sign(place, slots, letters)
+spec fn Signs.are_due(self, marks: [PlaceMark?], letters: Letters) -> Bool {
+  (every mark, _ in @written { marks.has(mark) }) and every place, found in marks {
+    if found is some(mark) and has_room(marks, mark.position) and @written.get(mark) is some(sign) {
+      sign == due_sign(place, marks, letters)
     }
   }
 }
 
-// The slot has its sign, or else is waiting for its spare.
-spec fn Signs.is_settled(self, found: Slot?, slots: [Slot?], letters: Letters) -> Bool {
-  slot = found else return true
-  @written.has(slot) or not has_room(slots, slot.position) or is_displaced(slot, slots, letters)
+// The mark has its sign, or else is waiting for its spare.
+spec fn Signs.is_settled(self, found: PlaceMark?, marks: [PlaceMark?], letters: Letters) -> Bool {
+  mark = found else return true
+  @written.has(mark) or not has_room(marks, mark.position) or is_displaced(mark, marks, letters)
 }
 
 proof fn stock_is_apart(position: Int, mark: Mark, other: Mark) {
@@ -76,37 +76,37 @@ proof fn stock_is_apart(position: Int, mark: Mark, other: Mark) {
   claim not ('A' <= usual <= 'Z' and 'A' <= spare <= 'Z')
 }
 
-spec fn are_rivals(slots: [Slot?], place: Site, other: Site) -> Bool {
-  (slots[place], slots[other]) is (some(a), some(b))
+spec fn are_rivals(marks: [PlaceMark?], place: Site, other: Site) -> Bool {
+  (marks[place], marks[other]) is (some(a), some(b))
     and a.position == b.position
-    and a.mark != b.mark
-    and has_room(slots, a.position)
+    and a.number != b.number
+    and has_room(marks, a.position)
 }
 
-proof fn due_signs_differ(slots: [Slot?], letters: Letters, place: Site, other: Site) {
-  require 0 <= place < slots.size and 0 <= other < slots.size
-  claim if are_rivals(slots, place, other) {
-    due_sign(place, slots, letters) != due_sign(other, slots, letters)
+proof fn due_signs_differ(marks: [PlaceMark?], letters: Letters, place: Site, other: Site) {
+  require 0 <= place < marks.size and 0 <= other < marks.size
+  claim if are_rivals(marks, place, other) {
+    due_sign(place, marks, letters) != due_sign(other, marks, letters)
   }
 
-  if (slots[place], slots[other]) is (some(a), some(b)) and are_rivals(slots, place, other) {
-    stock_is_apart(a.position, a.mark, b.mark)
-    stock_is_apart(a.position, b.mark, a.mark)
+  if (marks[place], marks[other]) is (some(a), some(b)) and are_rivals(marks, place, other) {
+    stock_is_apart(a.position, a.number, b.number)
+    stock_is_apart(a.position, b.number, a.number)
   }
 }
 
-proof fn due_sign_is_free(signs: Signs, slots: [Slot?], letters: Letters, place: Site) {
-  require 0 <= place < slots.size and signs.are_due(slots, letters)
-  claim if slots[place] is some(slot)
-      and not signs.written.has(slot)
-      and due_sign(place, slots, letters) is some(sign) {
-    signs.is_free(slot.position, sign)
+proof fn due_sign_is_free(signs: Signs, marks: [PlaceMark?], letters: Letters, place: Site) {
+  require 0 <= place < marks.size and signs.are_due(marks, letters)
+  claim if marks[place] is some(mark)
+      and not signs.written.has(mark)
+      and due_sign(place, marks, letters) is some(sign) {
+    signs.is_free(mark.position, sign)
   }
 
-  prove every other in 0..slots.size {
-    not are_rivals(slots, place, other)
-      or due_sign(place, slots, letters) != due_sign(other, slots, letters)
+  prove every other in 0..marks.size {
+    not are_rivals(marks, place, other)
+      or due_sign(place, marks, letters) != due_sign(other, marks, letters)
   } by {
-    due_signs_differ(slots, letters, place, other)
+    due_signs_differ(marks, letters, place, other)
   }
 }

@@ -11,7 +11,7 @@ data Reach { parent: Site?, tier: Int, ticks: Int }
 
 type Tree = Map<Site, Reach>
 
-pub fn plan(network: Network) -> Hierarchy {
+pub fn hierarchy_for(network: Network) -> Hierarchy {
   require network.links_only_places()
   claim result.nodes.size == network.site_count()
 
@@ -21,17 +21,17 @@ pub fn plan(network: Network) -> Hierarchy {
   served_by = network.doors.map(door => network.nearest_place(door.at, within: bicycle_range))
   servers = Set.of(served_by.filter_map(server => server))
 
-  var hierarchy = Hierarchy(network.site_count()), planned = List<Site>()
+  var hierarchy = Hierarchy(network.site_count()), attached = List<Site>()
   for place in 0..network.places.size {
     invariant hierarchy.nodes.size == network.site_count() and hangs_from_places(hierarchy, network)
-    invariant every site in planned { not network.is_door(site) }
+    invariant every site in attached { not network.is_door(site) }
 
-    if planned.has(place) { continue }
+    if attached.has(place) { continue }
     hub = best_hub(network, servers, place)
-    attach_branches(edit hierarchy, network, grow(network, hub), hub, edit planned)
+    attach_branches(edit hierarchy, network, grow(network, hub), hub, edit attached)
   }
 
-  attach_doors(edit hierarchy, network, planned, served_by)
+  attach_doors(edit hierarchy, network, attached, served_by)
   hierarchy
 }
 
@@ -102,19 +102,19 @@ fn attach_branches(
   network: Network,
   tree: Tree,
   parent: Site,
-  edit planned: List<Site>,
+  edit attached: List<Site>,
 ) {
   proved require not network.is_door(parent) and every site, _ in tree { not network.is_door(site) }
   proved require hangs_from_places(hierarchy, network)
-    and every site in planned { not network.is_door(site) }
+    and every site in attached { not network.is_door(site) }
   claim hierarchy.nodes.size == old hierarchy.nodes.size and hangs_from_places(hierarchy, network)
-  claim every site in planned { not network.is_door(site) }
+  claim every site in attached { not network.is_door(site) }
 
-  planned.push(parent)
+  attached.push(parent)
   for place in tree.keys().sorted() {
     if tree.get(place)?.parent != parent { continue }
     hierarchy.attach(place, parent)
-    attach_branches(edit hierarchy, network, tree, place, edit planned)
+    attach_branches(edit hierarchy, network, tree, place, edit attached)
   }
 }
 

@@ -11,7 +11,9 @@ fn row(links: [(Site, Site)], doors_at: [F32] = []) -> Network {
   }
 }
 
-fn parents(network: Network) -> List<Site> { plan(network).nodes.map(node => node.parent else -1) }
+fn parents(network: Network) -> List<Site> {
+  hierarchy_for(network).nodes.map(node => node.parent else -1)
+}
 
 test "the hub is the place that keeps the codes shortest" {
   expect parents(row([(0, 1), (1, 2), (2, 3), (3, 4)])) == [1, 2, -1, 2, 3]
@@ -55,7 +57,7 @@ test "a tin arrives just when links lead there, and only travels by links" (
     }
   }
 
-  route = routing.route(plan(network), from, goal)
+  route = routing.route(hierarchy_for(network), from, goal)
   expect (route.last() == goal) == linked.has(goal)
   for stage in 1..route.size { expect network.has_link(route[stage - 1], route[stage]) }
 }
@@ -84,6 +86,6 @@ test "no other hub would give the lids shorter codes, whichever places have door
   network =
     row(List.filled_by(4, k => (above[k], k + 1)), doors_at: servers.map(place => F32(place) * 200))
 
-  expect (plan(network).nodes[5..].map(door => door.code.size).max() else 0)
+  expect (hierarchy_for(network).nodes[5..].map(door => door.code.size).max() else 0)
     == List.filled_by(5, hub => longest_lid(above, servers, hub)).min()
 }
