@@ -6,7 +6,7 @@ import ./ledger { Tin }
 import ./letters { Letters }
 import ./loads { Load }
 import ./mumbai { District }
-import ./network { Carrier }
+import ./network { Carrier, nearest_place }
 import ./story { Story }
 import ./stowage { outdoor_scale }
 import ./viewer { Viewer, between, chalk, is_near, middle_of }
@@ -288,7 +288,8 @@ test "redrawing the links gives the places fresh marks" {
 fn tin_at_home(world: World) -> Tin {
   (network, lunches) = (world.traffic.network, world.city.lunches)
   for tin, lunch in lunches {
-    is_remote = network.nearest_place(network.position(lunch.kitchen.door), within: 70) is none
+    is_remote =
+      nearest_place(network.places, network.position(lunch.kitchen.door), within: 70) is none
     if is_remote and not world.traffic.lids.shows_desk[tin] { return tin }
   }
 

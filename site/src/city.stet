@@ -5,6 +5,7 @@ import ./geometry
 import ./lids { Address, Lunch }
 import ./mumbai { District }
 import ./network { Door, DoorKind, Network }
+import ./plan { Plan }
 
 pub const tin_count = 100_000
 
@@ -27,16 +28,15 @@ pub data City {
 }
 
 // What has to be kept clear of buildings.
-data Survey { network: Network, coast: List<Vec2> }
+data Survey { plan: Plan, coast: List<Vec2> }
 
 pub fn build() -> City {
   claim result.lunches.size == tin_count
 
-  var network = Network { places: mumbai.places(), links: mumbai.links(), doors: [] }
-  survey = Survey { network, coast: mumbai.coast() }
+  survey = Survey { plan: mumbai.first_plan, coast: mumbai.coast() }
   blocks = District.all.flat_map(district => survey.grid_of(district))
 
-  var taken = List<Lot>()
+  var network = survey.plan.with_doors([]), taken = List<Lot>()
   for kind in DoorKind.all {
     best = blocks
       .filter(block => block.district.doors == kind and survey.has_room(block, 11))
@@ -56,9 +56,9 @@ pub fn build() -> City {
 
 // Each district has a grid of streets, which lines up with one of its links.
 fn Survey.grid_of(self, district: District) -> List<Lot> {
-  link = @network.links.first_where(link => Int(district) == link.from or Int(district) == link.to)
+  link = @plan.links.first_where(link => Int(district) == link.from or Int(district) == link.to)
     else panic("every district begins linked")
-  facing = (@network.position(link.to) - @network.position(link.from)).normalize_or_zero()
+  facing = (@plan.position(link.to) - @plan.position(link.from)).normalize_or_zero()
 
   var blocks = List<Lot>()
   for row in -district_reach..district_reach {
@@ -82,7 +82,7 @@ fn Survey.has_room(self, lot: Lot, radius: F32) -> Bool {
   is_in_district(lot, radius + 0.5)
     and mumbai.depth_in_forest(lot.at) < -radius
     and (lot.at - lot.district.center()).length() > radius + 20
-    and @network.links.all(link => @network.distance_to_link(lot.at, link) > radius + 6)
+    and @plan.links.all(link => @plan.distance_to_link(lot.at, link) > radius + 6)
     and geometry.to_outline(lot.at, @coast) < -radius - 6
 }
 

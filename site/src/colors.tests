@@ -149,8 +149,9 @@ fn leaders(world: World) -> List<List<District>> {
 
 test "on any map, a tin has its own district's color, and a place that of most of its offices" {
   set_time_limit(2m)
-  var world = World(), plan = copy world.city.network, rng = random.new(11), ties = 0
-  wanted = world.city.lunches.map(lunch => first_color(district_of(lunch.desk.door, plan)))
+  var world = World(), plan = mumbai.first_plan, rng = random.new(11), ties = 0
+  wanted =
+    world.city.lunches.map(lunch => first_color(district_of(lunch.desk.door, world.city.network)))
   for _ in 0..500 {
     (place, other) = (rng.below(plan.places.size), rng.below(plan.places.size))
     match rng.below(4) {

@@ -2,7 +2,8 @@
 // it.
 import shading { Vec2, vec2 }
 import ./clock
-import ./network { Link, Network }
+import ./network { Link }
+import ./plan { Plan }
 
 pub const flood_radius: F32 = 46
 const flood_ticks = 90 * clock.ticks_a_minute
@@ -32,6 +33,6 @@ pub fn flood_at(tick: Int) -> Flood? {
 
 pub fn Flood.center(self) -> Vec2 { vec2(@spot.x, @spot.y) }
 
-pub fn Flood.closes(self, link: Link, network: Network) -> Bool {
-  network.distance_to_link(@center(), link) < flood_radius
+pub fn Flood.closes(self, link: Link, plan: Plan) -> Bool {
+  plan.distance_to_link(@center(), link) < flood_radius
 }

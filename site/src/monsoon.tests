@@ -12,8 +12,8 @@ test "a flood comes every second day, and lasts an hour and a half" {
 }
 
 test "each low spot lies on just one of the first links" {
-  network = Network { places: mumbai.places(), links: mumbai.links(), doors: [] }
+  plan = mumbai.first_plan
   for spot in LowSpot.all {
-    expect network.links.count(link => Flood { spot, start: 0, end: 1 }.closes(link, network)) == 1
+    expect plan.links.count(link => Flood { spot, start: 0, end: 1 }.closes(link, plan)) == 1
   }
 }

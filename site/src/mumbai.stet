@@ -3,6 +3,7 @@
 import json { Json }
 import shading { Vec2, vec2 }
 import ./network { DoorKind, Link, Place }
+import ./plan { Plan }
 
 pub const map_size = vec2(1680, 900)
 
@@ -48,10 +49,6 @@ District is Json
 
 pub fn District.center(self) -> Vec2 { vec2(@x, @y) }
 
-pub fn places() -> List<Place> {
-  District.all.map(district => Place { name: district.title, at: district.center() })
-}
-
 // Each place, and those that it's linked to. The last few links close loops, so they begin spare.
 const neighbors: List<(District, List<District>)> = [
   (:dadar, [:santacruz, :kurla, :chembur, :wadala, :mahim, :mahalaxmi, :byculla]),
@@ -68,8 +65,13 @@ const neighbors: List<(District, List<District>)> = [
   (:ghatkopar, [:trombay]),
 ]
 
-pub fn links() -> List<Link> {
-  neighbors.flat_map(((from, others)) => others.map(to => Link { from: Int(from), to: Int(to) }))
+// The map as the city begins with it, and as Reset leaves it.
+pub const first_plan = Plan {
+  places: District.all.map(district => Place { name: district.title, at: district.center() }),
+  links: neighbors.flat_map(((from, others)) => others.map(to => Link {
+    from: Int(from),
+    to: Int(to),
+  })),
 }
 
 // The corners of the coast: down the sea side from Gorai to Colaba, and back by the harbor.

@@ -1,6 +1,5 @@
 // The sorting places, the links between them, and the doors that they serve.
 import shading { Vec2 }
-import ./geometry
 import ./sorting { Site }
 
 // A door that's farther than this from every sorting place has no bicycle.
@@ -19,6 +18,16 @@ pub table Carrier | crates: Size | speed: F32 | headway: Int | patience: Int {
 
 pub data Place { name: Text, at: Vec2 }
 
+pub fn nearest_place(places: [Place], at: Vec2, within: F32) -> Site? {
+  var nearest: Site? = none, least = within * within
+  for site, place in places {
+    squared = (place.at - at).length_squared()
+    if squared < least { (nearest, least) = (site, squared) }
+  }
+
+  nearest
+}
+
 // `is_drawn` is true of a link that the user drew, and false of one that the city began with.
 pub data Link { from: Site, to: Site, is_drawn: Bool = false }
 
@@ -35,7 +44,7 @@ pub table DoorKind | seats: Size {
 // `facing` is the direction of the street that the building stands on.
 pub data Door { at: Vec2, facing: Vec2, kind: DoorKind }
 
-// The places are the first sites, and the doors follow them.
+// What the traffic runs on. The places are the first sites, and the doors follow them.
 pub data Network { places: List<Place>, links: List<Link>, doors: List<Door> }
 
 pub fn Network.site_count(self) -> Size { @places.size + @doors.size }
@@ -49,20 +58,6 @@ pub fn Network.position(self, site: Site) -> Vec2 {
 }
 
 pub fn Network.distance(self, a: Site, b: Site) -> F32 { (@position(a) - @position(b)).length() }
-
-pub fn Network.distance_to_link(self, at: Vec2, link: Link) -> F32 {
-  geometry.to_segment(at, @position(link.from), @position(link.to))
-}
-
-pub fn Network.nearest_place(self, at: Vec2, within: F32) -> Site? {
-  var nearest: Site? = none, least = within * within
-  for site, place in @places {
-    squared = (place.at - at).length_squared()
-    if squared < least { (nearest, least) = (site, squared) }
-  }
-
-  nearest
-}
 
 pub fn Network.carrier(self, a: Site, b: Site) -> Carrier {
   if @is_door(a) or @is_door(b) { return :bicycle }
@@ -78,10 +73,3 @@ pub fn Network.has_link(self, a: Site, b: Site) -> Bool { @links.any(link => lin
 pub fn Network.links_only_places(self) -> Bool {
   @links.all(link => not @is_door(link.from) and not @is_door(link.to))
 }
-
-pub fn Network.draw_link(edit self, from: Site, to: Site) {
-  @cut_link(from, to)
-  if from != to { @links.push(Link { from, to, is_drawn: true }) }
-}
-
-pub fn Network.cut_link(edit self, a: Site, b: Site) { @links.retain(link => not link.joins(a, b)) }

@@ -1,14 +1,13 @@
 import random
 import ./letters { Letter }
-import ./mumbai { District }
-import ./network { Link, Network }
+import ./mumbai { District, first_plan }
+import ./network { Link }
+import ./plan { Plan }
 import ./tree_builder
 
 const place_count = 34
 
-fn first_map() -> Network {
-  Network { places: mumbai.places(), links: mumbai.links(), doors: [] }
-}
+fn hierarchy_of(plan: Plan) -> Hierarchy { tree_builder.hierarchy_for(plan.with_doors([])) }
 
 fn letters_of(gifts: [(District, Letter)]) -> Letters {
   var letters = Letters()
@@ -26,7 +25,7 @@ fn on_map(hierarchy: Hierarchy, letters: Letters) -> List<Sign?> {
 
 // The places on the first map that these letters give a new sign.
 fn changes(gifts: [(District, Letter)]) -> Text {
-  hierarchy = tree_builder.hierarchy_for(first_map())
+  hierarchy = hierarchy_of(first_plan)
   (before, after) = (on_map(hierarchy, Letters()), on_map(hierarchy, letters_of(gifts)))
   District.all
     .filter(place => before[Int(place)] != after[Int(place)])
@@ -47,7 +46,7 @@ test "a letter changes one place's sign, and that of any in its tier which had t
 }
 
 test "a place keeps its spare while another letter comes and goes" {
-  hierarchy = tree_builder.hierarchy_for(first_map())
+  hierarchy = hierarchy_of(first_plan)
   both = on_map(hierarchy, letters_of([(:fort, 'B'), (:worli, 'A')]))
   (juhu, bandra) = (Int(District.juhu), Int(District.bandra))
   expect on_map(hierarchy, letters_of([(:fort, 'B')]))[juhu] == both[juhu]
@@ -56,8 +55,8 @@ test "a place keeps its spare while another letter comes and goes" {
 
 // Checks that each place shows its letter, or else its usual sign unless a letter has taken that,
 // and that the card agrees. It goes by the places' parents, and not by their marks.
-fn check(network: Network, letters: Letters) {
-  hierarchy = tree_builder.hierarchy_for(network)
+fn check(plan: Plan, letters: Letters) {
+  hierarchy = hierarchy_of(plan)
   signs = Signs(hierarchy, place_count, letters)
   (shown, usual) = (on_map(hierarchy, letters), on_map(hierarchy, Letters()))
   for place, node in hierarchy.nodes {
@@ -99,15 +98,15 @@ test "on any map, a letter is its place's sign, on the lids too, and no two in a
   check(redrawn(cut, drawn), letters_of(gifts.map(((place, k)) => (place, alphabet[k % 26]))))
 }
 
-fn redrawn(cut: [u8], drawn: [(District, District)]) -> Network {
-  var network = first_map()
+fn redrawn(cut: [u8], drawn: [(District, District)]) -> Plan {
+  var plan = first_plan
   for index in cut {
-    _ = network.links.remove(Int(index) % network.links.size)
-    if network.links.is_empty() { break }
+    _ = plan.links.remove(Int(index) % plan.links.size)
+    if plan.links.is_empty() { break }
   }
 
-  for (from, to) in drawn { network.draw_link(Int(from), Int(to)) }
-  network
+  for (from, to) in drawn { plan.draw_link(Int(from), Int(to)) }
+  plan
 }
 
 test "there are signs enough for the widest tier and the deepest tree, with up to 26 letters" {
@@ -119,7 +118,7 @@ test "there are signs enough for the widest tier and the deepest tree, with up t
   broom = List.filled_by(33, k => Link { from: if k < 3 { k } else { 3 }, to: k + 1 })
   (links, count) = (each(star, chain, broom), each(0, 1, 13, 26))
   gifts = List.filled_by(count, k => (District.all[33 - k], alphabet[k]))
-  check(Network { ..first_map(), links }, letters_of(gifts))
+  check(Plan { ..first_plan, links }, letters_of(gifts))
 }
 
 // Gives, changes and takes away letters at random. Each time, it checks who else has a new sign.
@@ -149,7 +148,7 @@ test "on any map, a letter changes another place's sign only by taking it or giv
   drawn: List<(District, District)>,
   seed: u16,
 ) {
-  check_changes(tree_builder.hierarchy_for(redrawn(cut, drawn)), seed)
+  check_changes(hierarchy_of(redrawn(cut, drawn)), seed)
 }
 
 test "so it is in a tier of any size up to 24, whichever signs that tier starts from" {
@@ -160,12 +159,12 @@ test "so it is in a tier of any size up to 24, whichever signs that tier starts 
 }
 
 test "Sewri, the tenth place in its tier, has a knight, which can be told from Byculla's X" {
-  var network = first_map()
+  var plan = first_plan
   for to in [District.bandra, District.worli, District.sewri] {
-    network.draw_link(Int(District.dadar), Int(to))
+    plan.draw_link(Int(District.dadar), Int(to))
   }
 
-  shown = on_map(tree_builder.hierarchy_for(network), letters_of([(:byculla, 'X')]))
+  shown = on_map(hierarchy_of(plan), letters_of([(:byculla, 'X')]))
   expect shown[Int(District.byculla)] == 'X' and shown[Int(District.sewri)] == '♞'
 }
 

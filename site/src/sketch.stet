@@ -5,7 +5,8 @@ import shading { vec2 }
 import ./camera
 import ./letters { Letter, Letters }
 import ./mumbai { District }
-import ./network { Link, Network }
+import ./network { Link }
+import ./plan { Plan }
 
 pub type Coordinate = F32 where it.is_finite()
 
@@ -18,7 +19,7 @@ pub data Initial is Json { place: District, letter: Letter }
 // A place that has no pin is where it began.
 pub data Sketch is Json { pins: List<Pin>, lines: List<Line>, initials: List<Initial> = [] }
 
-pub fn Sketch.of(plan: Network, letters: Letters = Letters()) -> Sketch {
+pub fn Sketch.of(plan: Plan, letters: Letters = Letters()) -> Sketch {
   Sketch {
     pins: District.all.map(place => {
       at = plan.position(Int(place))
@@ -34,16 +35,15 @@ pub fn Sketch.of(plan: Network, letters: Letters = Letters()) -> Sketch {
   }
 }
 
-// A plan has no doors, since the user can't change those.
-pub fn Sketch.plan(self) -> Network {
-  var places = mumbai.places()
+pub fn Sketch.plan(self) -> Plan {
+  var places = mumbai.first_plan.places
   for pin in @pins {
     places[Int(pin.place)].at = camera.on_map(vec2(pin.x, pin.y))
   }
 
   links =
     @lines.map(line => Link { from: Int(line.from), to: Int(line.to), is_drawn: line.is_drawn })
-  Network { places, links, doors: [] }
+  Plan { places, links }
 }
 
 // The page never saves a letter twice. If it's been written twice by hand, the first place has it.

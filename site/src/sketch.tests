@@ -4,7 +4,7 @@ test "a plan is saved and read back exactly" (
   moves: List<(District, u16, u16)>,
   drawn: List<(District, District)>,
 ) {
-  var plan = Network { places: mumbai.places(), links: mumbai.links(), doors: [] }
+  var plan = mumbai.first_plan
   for (place, x, y) in moves { plan.places[Int(place)].at = vec2(F32(x) / 41, F32(y) / 73) }
   for (from, to) in drawn { plan.draw_link(Int(from), Int(to)) }
   expect json.decode<Sketch>(json.encode(Sketch.of(plan))).plan() == plan
@@ -13,7 +13,7 @@ test "a plan is saved and read back exactly" (
 test "any sketch puts every place on the map, and has a hierarchy" (sketch: Sketch) {
   plan = sketch.plan()
   expect plan.places.all(place => 0 <= place.at.x <= 1680 and 0 <= place.at.y <= 900)
-  expect tree_builder.hierarchy_for(plan).nodes.size == District.all.size
+  expect tree_builder.hierarchy_for(plan.with_doors([])).nodes.size == District.all.size
 }
 
 test "a sketch whose place isn't at a number can't be read" {
@@ -27,7 +27,7 @@ test "letters are saved and read back exactly" (gifts: List<(District, u8)>) {
     given.give(Int(place), Letter.of(Char(65 + number % 27))) catch _ { continue }
   }
 
-  plan = Network { places: mumbai.places(), links: mumbai.links(), doors: [] }
+  plan = mumbai.first_plan
   saved = json.decode<Sketch>(json.encode(Sketch.of(plan, letters: given)))
   expect saved.letters() == given and saved.plan() == plan
 }

@@ -35,7 +35,7 @@ test "a tin's story says which mark each sorter reads, and what he does about it
 
 test "a tin that's cut off says so" {
   var traffic = village.traffic()
-  village.change_map(edit traffic, (edit network) => network.cut_link(3, 4))
+  village.change_map(edit traffic, (edit plan) => plan.cut_link(3, 4))
   expect tell(edit traffic, 13).last()
     == "4/1 Cut off at P100. It will wait until there's a way to desk 1, office 4, P600."
 }

@@ -2,6 +2,7 @@ import shading { vec2 }
 import ./city
 import ./ledger { Tin }
 import ./morning { Tally, counts }
+import ./plan { Plan }
 import ./village { Meddling, change_map, tin_count }
 
 // The door that each tin is at, leaving out those that aren't at one.
@@ -67,7 +68,7 @@ fn checked_steps_to(edit traffic: Traffic, end: Int) {
 }
 
 // A change of the map sorts the crates that are waiting, and no others.
-fn checked_change(edit traffic: Traffic, make_change: fn(edit Network)) {
+fn checked_change(edit traffic: Traffic, make_change: fn(edit Plan)) {
   waiting = traffic.yards.bays.flat_map(bay => packed(traffic, bay.crates, bay.at))
   riding = traffic.trips.flat_map(trip => packed(traffic, trip.crates, none))
 
@@ -120,12 +121,12 @@ test "an empty comes home by the stages that it went out by" {
 
 test "tins that are cut off wait, and go on late once there's a way" {
   var traffic = village.traffic()
-  checked_change(edit traffic, (edit network) => network.cut_link(3, 4))
+  checked_change(edit traffic, (edit plan) => plan.cut_link(3, 4))
   checked_steps_to(edit traffic, clock.on_day(1, 13, 0))
   expect traffic.census() == Census { at_desks: 120, cut_off: 120 }
   expect counts(traffic.morning.tally) == (120, 120, 0)
 
-  checked_change(edit traffic, (edit network) => network.draw_link(2, 4))
+  checked_change(edit traffic, (edit plan) => plan.draw_link(2, 4))
   checked_steps_to(edit traffic, clock.on_day(1, 22, 0))
   expect counts(traffic.morning.tally) == (120, 120, 0)
   expect are_all_home(traffic)
@@ -133,9 +134,9 @@ test "tins that are cut off wait, and go on late once there's a way" {
 
 test "a tin that has waited overnight misses the day, even if it comes before one o'clock" {
   var traffic = village.traffic()
-  checked_change(edit traffic, (edit network) => network.cut_link(3, 4))
+  checked_change(edit traffic, (edit plan) => plan.cut_link(3, 4))
   checked_steps_to(edit traffic, clock.on_day(2, 9, 0))
-  checked_change(edit traffic, (edit network) => network.draw_link(3, 4))
+  checked_change(edit traffic, (edit plan) => plan.draw_link(3, 4))
   checked_steps_to(edit traffic, clock.on_day(2, 13, 0))
   expect are_all_at_their_desks(traffic)
   expect counts(traffic.morning.tally) == (120, 0, 120)
@@ -143,8 +144,8 @@ test "a tin that has waited overnight misses the day, even if it comes before on
 
 test "tins wait at their own door if no bicycle can reach it" {
   var traffic = village.traffic()
-  checked_change(edit traffic, (edit network) => {
-    for place in 0..2 { network.places[place].at = vec2(260, F32(place) * -20) }
+  checked_change(edit traffic, (edit plan) => {
+    for place in 0..2 { plan.places[place].at = vec2(260, F32(place) * -20) }
   })
 
   checked_steps_to(edit traffic, clock.on_day(1, 13, 0))
@@ -154,18 +155,18 @@ test "tins wait at their own door if no bicycle can reach it" {
 
 test "crates that are cut off stay shut when the map is mended, and go on as they are" {
   var traffic = village.traffic()
-  checked_change(edit traffic, (edit network) => network.cut_link(1, 2))
+  checked_change(edit traffic, (edit plan) => plan.cut_link(1, 2))
   checked_steps_to(edit traffic, clock.on_day(1, 12, 0))
   expect traffic.yards.bays.sum(bay => bay.crates.size) > 0
 
-  checked_change(edit traffic, (edit network) => network.draw_link(1, 3))
+  checked_change(edit traffic, (edit plan) => plan.draw_link(1, 3))
   expect traffic.yards.bays.sum(bay => bay.crates.size) > 0
   checked_steps_to(edit traffic, clock.on_day(1, 22, 0))
   expect are_all_home(traffic)
 }
 
 fn meddle(edit traffic: Traffic, meddling: Meddling) {
-  checked_change(edit traffic, (edit network) => meddling.apply(edit network))
+  checked_change(edit traffic, (edit plan) => meddling.apply(edit plan))
 }
 
 test "after any meddling, a mended network brings every tin to its desk and home" (
@@ -178,7 +179,7 @@ test "after any meddling, a mended network brings every tin to its desk and home
     meddle(edit traffic, meddling)
   }
 
-  checked_change(edit traffic, (edit network) => { network = village.traffic().network })
+  checked_change(edit traffic, (edit plan) => { plan = village.first_plan() })
   day = clock.day(traffic.tick) + 2
   checked_steps_to(edit traffic, clock.on_day(day, 13, 0))
   expect are_all_at_their_desks(traffic)
@@ -298,7 +299,7 @@ test "at every tick, the lunches on time, late and missed, and their journeys, a
   for _ in 0..clock.at(before, 0) { watcher.step(edit traffic) }
   for meddling in meddlings { meddle(edit traffic, meddling) }
   for _ in 0..clock.at(lasting, 0) { watcher.step(edit traffic) }
-  checked_change(edit traffic, (edit network) => { network = village.traffic().network })
+  checked_change(edit traffic, (edit plan) => { plan = village.first_plan() })
   for _ in 0..clock.at(5, 0) { watcher.step(edit traffic) }
 }
 
@@ -307,11 +308,11 @@ fn watch_mending(cut: Int, mended: Int, end: Int) -> Tally {
   var traffic = village.traffic(), watcher = Watcher {}
   while traffic.tick < end {
     if traffic.tick == cut {
-      checked_change(edit traffic, (edit network) => network.cut_link(1, 2))
+      checked_change(edit traffic, (edit plan) => plan.cut_link(1, 2))
     }
 
     if traffic.tick == mended {
-      checked_change(edit traffic, (edit network) => network.draw_link(1, 2))
+      checked_change(edit traffic, (edit plan) => plan.draw_link(1, 2))
     }
 
     watcher.step(edit traffic)

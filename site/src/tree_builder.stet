@@ -1,6 +1,6 @@
 // Builds the hierarchy for a network. Whatever it chooses, a Hierarchy keeps its own rules.
 import ./hierarchy { Hierarchy }
-import ./network { Network, bicycle_range }
+import ./network { Network, bicycle_range, nearest_place }
 import ./sorting { Site }
 
 // Each stage costs this many ticks on top of the ride, for waiting and for sorting.
@@ -18,7 +18,8 @@ pub fn hierarchy_for(network: Network) -> Hierarchy {
   // Nothing hangs from a door, so no tin is sent to one on its way to somewhere else.
   claim hangs_from_places(result, network)
 
-  served_by = network.doors.map(door => network.nearest_place(door.at, within: bicycle_range))
+  served_by =
+    network.doors.map(door => nearest_place(network.places, door.at, within: bicycle_range))
   servers = Set.of(served_by.filter_map(server => server))
 
   var hierarchy = Hierarchy(network.site_count()), attached = List<Site>()

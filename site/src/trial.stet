@@ -5,6 +5,7 @@ import ./hierarchy { Hierarchy }
 import ./lids { Lunch }
 import ./morning { Tally }
 import ./network { Network }
+import ./plan { Plan }
 import ./routing
 import ./sorting { Site }
 import ./traffic { Traffic }
@@ -19,9 +20,9 @@ pub data LinkLoad { from: Site, to: Site, lunches: Int }
 pub data Trial { tally: Tally, longest_code: Int, longest_queue: Queue?, loads: List<LinkLoad> }
 
 // It builds a city of its own, so it can't disturb the one that's running.
-pub fn Trial.of(plan: Network) -> Trial {
+pub fn Trial.of(plan: Plan) -> Trial {
   built = city.build()
-  Trial(Network { ..plan, doors: built.network.doors }, built.lunches)
+  Trial(plan.with_doors(built.network.doors), built.lunches)
 }
 
 pub fn Trial.new(take network: Network, take lunches: List<Lunch>) -> Trial {

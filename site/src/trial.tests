@@ -5,8 +5,8 @@ import ./mumbai { District }
 import ./network { Door, Link, Place }
 import ./village { Meddling, change_map }
 
-fn trial_after(make_change: fn(edit Network)) -> Trial {
-  var plan = Network { places: mumbai.places(), links: mumbai.links(), doors: [] }
+fn trial_after(make_change: fn(edit Plan)) -> Trial {
+  var plan = mumbai.first_plan
   make_change(edit plan)
   Trial.of(plan)
 }
@@ -26,7 +26,8 @@ test "the first map's trial" {
   trial = trial_after((edit _) => {})
   expect summary(trial) == "100000, 95.8 min, 12:39 pm, 4, 3132 at Santacruz for Dadar"
   expect load(trial, :dadar, :kurla) == 40_292 and load(trial, :dadar, :santacruz) == 39_100
-  expect load(trial, :fort, :ballard) == 7600 and trial.loads.size == mumbai.links().size - 3
+  expect load(trial, :fort, :ballard) == 7600
+    and trial.loads.size == mumbai.first_plan.links.size - 3
   expect load(trial, :fort, :churchgate) is none and load(trial, :saki_naka, :andheri) is none
   expect load(trial, :ghatkopar, :trombay) is none
 }
@@ -95,8 +96,9 @@ test "on any map, the loads and the longest queue are what following each tin fi
 ) {
   set_time_limit(120s)
   first = village.traffic()
-  var map = copy first.network
-  for meddling in meddlings { meddling.apply(edit map) }
+  var plan = village.first_plan()
+  for meddling in meddlings { meddling.apply(edit plan) }
+  map = plan.with_doors(first.network.doors)
   trial = Trial(map, first.lids.lunches)
 
   var traffic = Traffic(map, first.lids.lunches), queues = Set<(Int, Text, Text)>()
@@ -162,11 +164,11 @@ test "whatever happened before, a morning with none missed is the trial's" (
   var traffic = village.traffic()
   for (minutes, meddling) in steps {
     for _ in 0..clock.at(0, minutes) { traffic.step() }
-    change_map(edit traffic, (edit map) => meddling.apply(edit map))
+    change_map(edit traffic, (edit plan) => meddling.apply(edit plan))
   }
 
   _ = checks_next_morning(edit traffic)
-  change_map(edit traffic, (edit map) => { map = village.traffic().network })
+  change_map(edit traffic, (edit plan) => { plan = village.first_plan() })
   _ = checks_next_morning(edit traffic)
   expect checks_next_morning(edit traffic)
 }
@@ -181,9 +183,9 @@ test "in the whole city, the morning after a day with a link cut is the trial's"
     (15, District.kurla, District.saki_naka),
   ] {
     run_to_next(edit traffic, clock.at(hour, 20))
-    change_map(edit traffic, (edit map) => map.cut_link(Int(from), Int(to)))
+    change_map(edit traffic, (edit plan) => plan.cut_link(Int(from), Int(to)))
     run_to_next(edit traffic, clock.at(5, 0))
-    change_map(edit traffic, (edit map) => { map = built.network })
+    change_map(edit traffic, (edit plan) => { plan = mumbai.first_plan })
     expect checks_next_morning(edit traffic)
   }
 }

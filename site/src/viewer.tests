@@ -9,8 +9,8 @@ import extra/gestures
 import ./camera { Camera }
 import ./clock
 import ./mumbai { District }
-import ./network { Network }
 import ./paints
+import ./plan { Plan }
 import ./sketch { Sketch }
 
 // This point of the map is out of reach of any place.
@@ -208,11 +208,11 @@ pub fn Viewer.make(self, change: Edit) {
 // The saved map
 
 // The page hears of it as it would of another tab's edit.
-pub fn Viewer.save_plan(self, plan: Network) {
+pub fn Viewer.save_plan(self, plan: Plan) {
   @tab.store(:local, "map", json.encode(Sketch.of(plan)))
 }
 
-pub fn Viewer.saved_plan(self) -> Network? {
+pub fn Viewer.saved_plan(self) -> Plan? {
   json.decode<Sketch>(try @tab.stored(:local, "map")).plan()
 }
 

@@ -1,16 +1,15 @@
 // Runs the world as the page does, but with no page.
 import shading { Vec2 }
 import ./mumbai { District }
-import ./network { Network }
+import ./plan { Plan }
 import ./report { Report }
 import ./world { World }
 
 // The city, with the user's map and the monsoon's switch, as the page keeps them.
-pub data Visit { world: World, plan: Network, has_monsoon: Bool }
+pub data Visit { world: World, plan: Plan, has_monsoon: Bool }
 
 pub fn Visit.new(has_monsoon: Bool = false) -> Visit {
-  world = World()
-  Visit { plan: world.city.network, world, has_monsoon }
+  Visit { world: World(), plan: mumbai.first_plan, has_monsoon }
 }
 
 pub fn Visit.tick(self) -> Int { @world.traffic.tick }
@@ -35,7 +34,7 @@ pub fn Visit.run_until(edit self, end: Int) {
 pub fn Visit.settle(edit self) { @frame(5, pace: 0) }
 
 // The world takes up the new map at once.
-pub fn Visit.edit_plan(edit self, make_change: fn(edit Network)) {
+pub fn Visit.edit_plan(edit self, make_change: fn(edit Plan)) {
   make_change(edit @plan)
   @world.adopt(@plan, has_monsoon: @has_monsoon)
 }
@@ -53,6 +52,5 @@ pub fn Visit.cut_link(edit self, from: District, to: District) {
 }
 
 pub fn Visit.reset(edit self) {
-  first = copy @world.city.network
-  @edit_plan((edit plan) => { plan = first })
+  @edit_plan((edit plan) => { plan = mumbai.first_plan })
 }

@@ -7,8 +7,10 @@ import ./follower { Follower }
 import ./layout { Layout }
 import ./letters { Letters }
 import ./monsoon { Flood }
+import ./mumbai
 import ./network { Link, Network }
 import ./paints
+import ./plan { Plan }
 import ./signs { Signs }
 import ./traffic { Traffic }
 
@@ -32,7 +34,7 @@ pub type World {
   pub readonly version: Int = 0,
   pub readonly handling_seconds: F32 = 0,
   pub readonly book: DayBook = DayBook(),
-  plan: Network,
+  plan: Plan,
   has_monsoon: Bool = false,
   part_tick: F32 = 0,
 }
@@ -47,7 +49,7 @@ pub fn World.new() -> World {
   layout.update(traffic, 0, 0)
   World {
     paints: paints.for_sites(built, traffic.yards.hierarchy),
-    plan: built.network,
+    plan: mumbai.first_plan,
     city: built,
     followed: Follower(follower.most_interesting(traffic), traffic, layout),
     layout,
@@ -62,7 +64,7 @@ pub fn World.follow_tin_near(edit self, at: Vec2, within: F32) {
 }
 
 // Takes up the user's map and the monsoon's switch, which hold until the next call.
-pub fn World.adopt(edit self, plan: Network, has_monsoon: Bool = true) {
+pub fn World.adopt(edit self, plan: Plan, has_monsoon: Bool = true) {
   // No tin changes color, since each keeps its desk, and each door keeps its paint.
   claim @traffic.lids.lunches == old @traffic.lids.lunches
   claim every door in @traffic.network.places.size..@traffic.network.site_count() {
@@ -72,14 +74,14 @@ pub fn World.adopt(edit self, plan: Network, has_monsoon: Bool = true) {
   claim @book.entries == old @book.entries
   claim @runs_on_dry_links(plan, has_monsoon)
 
-  is_changed = plan.places != @plan.places or plan.links != @plan.links
+  is_changed = plan != @plan
   (@plan, @has_monsoon) = (plan, has_monsoon)
   @follow_plan()
   @book.note(@traffic.tick, is_flooded: not @flooded_links.is_empty(), is_changed: is_changed)
 }
 
 // The traffic has just those of the plan's links that no flood closes at this very tick.
-spec fn World.runs_on_dry_links(self, plan: Network, has_monsoon: Bool) -> Bool {
+spec fn World.runs_on_dry_links(self, plan: Plan, has_monsoon: Bool) -> Bool {
   every link: Link {
     is_closed =
       has_monsoon and monsoon.flood_at(@traffic.tick) is some(flood) and flood.closes(link, plan)

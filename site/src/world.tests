@@ -24,9 +24,8 @@ test "with every link cut, or every place in one corner, the tins wait, and all 
   census = visit.world.traffic.census()
   expect census.on_the_way == 0 and census.cut_off > 90_000
 
-  first_links = copy visit.world.city.network.links
   visit.edit_plan((edit plan) => {
-    plan.links = first_links
+    plan = mumbai.first_plan
     for edit place in plan.places { place.at = vec2(0, 0) }
   })
 
@@ -64,7 +63,7 @@ test "after each kind of flood, every tin is home before morning" {
 }
 
 test "places that serve no door make no code longer" {
-  var world = World(), plan = copy world.city.network
+  var world = World(), plan = mumbai.first_plan
 
   // These three are dragged out to sea, where they hang from Churchgate in a string.
   (colaba, nariman, ballard) = (Int(District.colaba), Int(District.nariman), Int(District.ballard))
@@ -81,7 +80,7 @@ test "places that serve no door make no code longer" {
 }
 
 test "the longest code is that of some tin's lid, as more and more places are dragged out to sea" {
-  var world = World(), plan = copy world.city.network
+  var world = World(), plan = mumbai.first_plan
   for place in reverse 0..plan.places.size {
     plan.places[place].at = vec2(1680, 0)
     world.adopt(plan)
@@ -95,12 +94,15 @@ test "the longest code is that of some tin's lid, as more and more places are dr
 }
 
 // A plain model, with no frames: before each tick, just the links that are dry then are open.
-fn run_tick_by_tick(edit traffic: Traffic, plan: Network, end: Int) {
+fn run_tick_by_tick(edit traffic: Traffic, plan: Plan, end: Int) {
   loop {
     links = plan.links.filter(
       link => not (monsoon.flood_at(traffic.tick) is some(flood) and flood.closes(link, plan))
     )
-    if links != traffic.network.links { traffic.change_network(Network { ..plan, links }) }
+    if links != traffic.network.links {
+      traffic.change_network(Network { places: plan.places, links, doors: traffic.network.doors })
+    }
+
     if traffic.tick == end { return }
     traffic.step()
   }
@@ -108,7 +110,7 @@ fn run_tick_by_tick(edit traffic: Traffic, plan: Network, end: Int) {
 
 test "through any frames, speeds and pauses, floods come and go on their very ticks" {
   set_time_limit(10m)
-  var rng = random.new(each(1, 2, 3)), world = World(), plan = copy world.city.network
+  var rng = random.new(each(1, 2, 3)), world = World(), plan = mumbai.first_plan
   for _ in 0..4 {
     plan.draw_link(rng.below(plan.places.size), rng.below(plan.places.size))
   }

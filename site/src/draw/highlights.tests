@@ -1,9 +1,10 @@
 import shading { vec2 }
 import ../clock
+import ../plan { Plan }
 import ../village
 
 // The middles of the steady red rings at lunchtime, if the village's map is changed at dawn.
-fn alarms(make_change: fn(edit Network)) -> List<Vec2> {
+fn alarms(make_change: fn(edit Plan)) -> List<Vec2> {
   var traffic = village.traffic()
   village.change_map(edit traffic, make_change)
   while traffic.tick < clock.lunchtime { traffic.step() }
@@ -15,14 +16,14 @@ fn alarms(make_change: fn(edit Network)) -> List<Vec2> {
 
 test "a red ring marks each place or door where tins are cut off, and nowhere else" {
   expect alarms((edit _) => {}) == []
-  expect alarms((edit network) => network.cut_link(3, 4)) == [vec2(100, 0)]
+  expect alarms((edit plan) => plan.cut_link(3, 4)) == [vec2(100, 0)]
 
   // Each lane's tins get no farther than its own place.
-  expect alarms((edit network) => network.links.clear()) == [vec2(0, 0), vec2(100, 0)]
+  expect alarms((edit plan) => plan.links.clear()) == [vec2(0, 0), vec2(100, 0)]
 
   // No bicycle reaches the first lane.
-  moved = alarms((edit network) => {
-    for place in 0..2 { network.places[place].at = vec2(260, F32(place) * -20) }
+  moved = alarms((edit plan) => {
+    for place in 0..2 { plan.places[place].at = vec2(260, F32(place) * -20) }
   })
 
   expect moved == [vec2(0, 30)]

@@ -2,7 +2,7 @@
 import shading { Vec2, vec2 }
 import extra/gestures { Pointers }
 import ../draw/highlights { Aim }
-import ../network { Link }
+import ../network { Link, nearest_place }
 import ../sorting { Site }
 import ../world { World }
 import ./editor
@@ -61,7 +61,7 @@ fn place_near(at: Vec2) -> Site? {
     return place
   }
 
-  editor.plan.nearest_place(at, within: reach_on_map())
+  nearest_place(editor.plan.places, at, within: reach_on_map())
 }
 
 fn link_near(at: Vec2) -> Link? {

@@ -6,8 +6,9 @@ import extra/undo
 import widgets/dialog
 import ../camera
 import ../letters { Letter, Letters }
-import ../mumbai
-import ../network { Link, Network }
+import ../mumbai { first_plan }
+import ../network { Link }
+import ../plan { Plan }
 import ../sketch { Sketch }
 import ../sorting { Site }
 
@@ -19,27 +20,23 @@ pub table Tool | label: Str | hint: Str {
 }
 
 // All that Undo takes back.
-data Draft { plan: Network, letters: Letters }
+data Draft { plan: Plan, letters: Letters }
 
 pub var tool = Tool.move
 
 // Undo would erase what another tab has done, so it starts afresh after that.
-live saved = storage.slot("map", Sketch.of(first_plan()), on.outside_change: @history.clear())
+live saved = storage.slot("map", Sketch.of(first_plan), on.outside_change: @history.clear())
 var history = undo.History<Draft>.new()
 
 // A whole drag is one step to undo, so its place is only saved when it's put down.
 var in_hand: (Site, Vec2)? = none
 
-pub live plan: Network = with_place_at(@saved.value.plan(), @in_hand)
+pub live plan: Plan = with_place_at(@saved.value.plan(), @in_hand)
 pub live letters: Letters = @saved.value.letters()
 
-fn with_place_at(take plan: Network, moved: (Site, Vec2)?) -> Network {
+fn with_place_at(take plan: Plan, moved: (Site, Vec2)?) -> Plan {
   if moved is some((place, at)) { plan.places[place].at = at }
   plan
-}
-
-pub fn first_plan() -> Network {
-  Network { places: mumbai.places(), links: mumbai.links(), doors: [] }
 }
 
 pub fn choose(chosen: Tool) { @tool = chosen }
@@ -78,7 +75,7 @@ action ask_to_start_over() {
 
 // It's public so that app.stet can claim when it's called.
 pub fn start_over() {
-  change((edit it) => { it = Draft { plan: first_plan(), letters: Letters() } })
+  change((edit it) => { it = Draft { plan: first_plan, letters: Letters() } })
 }
 
 pub fn go_back() {
@@ -139,7 +136,7 @@ pub view HistoryButtons() {
     <button
       aria-label="Reset the map"
       data-tip="Reset the map"
-      disabled={@plan == first_plan() and @letters == Letters()}
+      disabled={@plan == first_plan and @letters == Letters()}
       on.click={ask_to_start_over()}
     >
       <Icon name={icons.rotate_ccw}/>

@@ -57,7 +57,7 @@ test "someone who has only a keyboard can cut a link" {
   viewer.tab.press("c")
   viewer.tab.press_in(css("canvas"), "enter")
   expect viewer.saved_plan() is some(plan)
-    and not plan.has_link(Int(District.dadar), Int(District.kurla))
+    and not plan.links.any(link => link.joins(Int(District.dadar), Int(District.kurla)))
 }
 
 fn click_by_keys(edit viewer: Viewer, at: Vec2) {

@@ -2,7 +2,7 @@
 import shading { Vec2, vec2 }
 import test_tabs { css }
 import ../mumbai { District }
-import ../network { Network }
+import ../plan { Plan }
 import ../viewer { Viewer, chalk, is_near }
 
 with test_tabs
@@ -11,8 +11,8 @@ type Input = mouse | finger | enter
 
 // Puts three places in a huddle, this many pixels to the right of the middle of the window. Dadar
 // is moved out of their way.
-fn huddle(viewer: Viewer, shift: F32) -> Network {
-  var plan = Network { places: mumbai.places(), links: [], doors: [] }
+fn huddle(viewer: Viewer, shift: F32) -> Plan {
+  var plan = Plan { ..mumbai.first_plan, links: [] }
   plan.places[Int(District.dadar)].at = vec2(900, 100)
   offsets: List<(District, Vec2)> = [
     (:bandra, vec2(0, 1)), (:juhu, vec2(-5, -3)), (:malad, vec2(9, 0)),
@@ -57,7 +57,7 @@ fn pull(viewer: Viewer, input: Input) {
 }
 
 // The place that has been moved, or linked to Thane.
-fn taken(viewer: Viewer, before: Network) -> District? {
+fn taken(viewer: Viewer, before: Plan) -> District? {
   after = viewer.saved_plan() else panic("it was stored")
   District.all.first_where(place => {
     after.position(Int(place)) != before.position(Int(place))

@@ -4,7 +4,8 @@ import icons { Icon }
 import worker
 import extra/data_table { column }
 import ../comparison { Figure }
-import ../network { Network }
+import ../mumbai { first_plan }
+import ../plan { Plan }
 import ../trial { Trial }
 import ./editor
 
@@ -17,13 +18,13 @@ var first_trial: Trial? = none
 var kept_trial: Trial? = none
 
 // A trial is kept with its map, so that it can't be taken for another's.
-var latest: (Network, Trial)? = none
+var latest: (Plan, Trial)? = none
 
 // This is none until the trial has caught up with the map.
 pub live current: Trial? = trial_of(editor.plan)
 
-fn trial_of(plan: Network) -> Trial? {
-  if plan == editor.first_plan() { return @first_trial }
+fn trial_of(plan: Plan) -> Trial? {
+  if plan == first_plan { return @first_trial }
   (tried, trial) = try @latest
   if tried == plan { trial } else { none }
 }
@@ -31,11 +32,11 @@ fn trial_of(plan: Network) -> Trial? {
 task try_first_map {
   run while @is_open and @first_trial is none
 
-  @first_trial = await run_trial(editor.first_plan())
+  @first_trial = await run_trial(first_plan)
 }
 
 task try_users_map {
-  run while @is_open and @current is none and editor.plan != editor.first_plan()
+  run while @is_open and @current is none and editor.plan != first_plan
   restart on editor.plan
 
   plan = editor.plan
@@ -45,9 +46,7 @@ task try_users_map {
 
 // It runs on another core, so the city keeps moving. If the worker's script can't be loaded, as
 // when the network has gone, the city has to wait for it.
-fn run_trial(plan: Network) -> Trial {
-  (await worker.run(() => Trial.of(plan))) else Trial.of(plan)
-}
+fn run_trial(plan: Plan) -> Trial { (await worker.run(() => Trial.of(plan))) else Trial.of(plan) }
 
 pub fn toggle() { @is_open = not @is_open }
 

@@ -166,7 +166,7 @@ test "until it has caught up the trial says so, and shows no figure from an earl
     expect viewer.tab.count(css(".verdict, .link-loads li")) == 0
   }
 
-  var plan = editor.first_plan()
+  var plan = first_plan
   plan.draw_link(Int(District.dadar), Int(District.sewri))
   plan.cut_link(Int(District.dadar), Int(District.byculla))
   plan.cut_link(Int(District.dadar), Int(District.mahalaxmi))
@@ -275,7 +275,7 @@ fn check_numbers(viewer: Viewer, trial: Trial) {
 
 test "on the first map, each number is by its link, and covers no mark, name or other number" {
   set_time_limit(30m)
-  (viewer, trial) = (with_trial_open(), Trial.of(editor.first_plan()))
+  (viewer, trial) = (with_trial_open(), Trial.of(first_plan))
   _ = settled_rows(viewer)
   for (width, height) in [
     (1440, 720), (1920, 1080), (1024, 768), (880, 480), (844, 390), (390, 800),
