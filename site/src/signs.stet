@@ -23,19 +23,27 @@ fn spell_out(text: Str) -> List<Sign> {
   spelled
 }
 
-// The positions on a lid take turns to start from the shapes, the capitals and the small letters.
-fn usual_sign(position: Int, mark: Mark) -> Sign {
+// The sign that's so many steps along the stock, going round from where this position starts. The
+// positions on a lid take turns to start from the shapes, the capitals and the small letters.
+fn stock_sign(position: Int, steps: Int) -> Sign {
   first = [0, shapes.char_count(), shapes.char_count() + capitals.size][position % 3]
-  stock[(first + mark) % stock.size]
+  stock[(first + steps) % stock.size]
 }
 
-// A mark's own spare is this far along the stock from its usual sign. So a capital's spare is never
-// a capital, which the user could take, and in a tier of up to 24 places it's no other place's
-// sign.
+// A mark's own spare is this far along the stock from its usual sign. That's too far for both to
+// be capitals, so the user can't take the spare of a place whose usual sign they've taken.
 const spare_offset = stock.size - capitals.size
+
+// In a tier of more places than this, the last ones' spares would come round the end of the stock,
+// and be the first ones' usual signs. It's the number of capitals.
+const widest_steady_tier = stock.size - spare_offset
 
 // A place's mark, and the position that it has on a lid.
 data PlaceMark { position: Int, number: Mark }
+
+fn PlaceMark.usual_sign(self) -> Sign { stock_sign(@position, @number) }
+
+fn PlaceMark.own_spare(self) -> Sign { stock_sign(@position, @number + spare_offset) }
 
 // A place at the top of a tree has no mark.
 fn place_mark_of(node: Node) -> PlaceMark? {
@@ -80,8 +88,19 @@ pub fn Signs.new(hierarchy: Hierarchy, place_count: Size, letters: Letters) -> S
   // In a tier that has room for its spares, each place has the sign that's due to it.
   claim result.are_due(nodes[..place_count].map(place_mark_of), letters)
 
-  var signs = Signs {}
   marks = hierarchy.nodes[..place_count].map(place_mark_of)
+  var signs = Signs.of_letters(marks, letters)
+  signs.add_usual_signs(marks, letters)
+  signs.add_spares(marks, letters)
+  signs
+}
+
+// Each place that has a letter gets it.
+fn Signs.of_letters(marks: [PlaceMark?], letters: Letters) -> Signs {
+  proved require are_all_different(marks)
+  claim result.shows_letters(marks, letters) and result.are_due(marks, letters)
+
+  var signs = Signs {}
   for place, found in marks {
     invariant signs.shows_letters(marks[..place], letters)
     invariant every mark, sign in signs.written {
@@ -91,29 +110,53 @@ pub fn Signs.new(hierarchy: Hierarchy, place_count: Size, letters: Letters) -> S
     if (found, letters.at(place)) is (some(mark), some(letter)) { signs.offer(mark, letter) }
   }
 
+  signs
+}
+
+// Each other place gets its usual sign, unless a letter has taken that. Here and in `add_spares`,
+// only the proof reads `letters`.
+fn Signs.add_usual_signs(edit self, marks: [PlaceMark?], letters: Letters) {
+  proved require @shows_letters(marks, letters) and @are_due(marks, letters)
+  claim @shows_letters(marks, letters) and @are_due(marks, letters)
+  claim every found in marks { @is_settled(found, marks, letters) }
+
   for place, found in marks {
-    invariant signs.shows_letters(marks, letters) and signs.are_due(marks, letters)
-    invariant every done in marks[..place] { signs.is_settled(done, marks, letters) }
+    invariant @shows_letters(marks, letters) and @are_due(marks, letters)
+    invariant every done in marks[..place] { @is_settled(done, marks, letters) }
 
     mark = found else continue
-    proof due_sign_is_free(signs, marks, letters, place)
-    signs.offer(mark, usual_sign(mark.position, mark.number))
+    proof due_sign_is_free(self, marks, letters, place)
+    @offer(mark, mark.usual_sign())
+  }
+}
+
+// Each place that's left gets a spare.
+fn Signs.add_spares(edit self, marks: [PlaceMark?], letters: Letters) {
+  proved require @shows_letters(marks, letters) and @are_due(marks, letters)
+  proved require every found in marks { @is_settled(found, marks, letters) }
+  claim @shows_letters(marks, letters) and @are_due(marks, letters)
+  claim every found in marks {
+    if found is some(mark) { @written.has(mark) }
   }
 
   for place, found in marks {
-    invariant signs.shows_letters(marks, letters) and signs.are_due(marks, letters)
-    invariant every other in marks { signs.is_settled(other, marks, letters) }
+    invariant @shows_letters(marks, letters) and @are_due(marks, letters)
+    invariant every other in marks { @is_settled(other, marks, letters) }
     invariant every done in marks[..place] {
-      if done is some(mark) { signs.written.has(mark) }
+      if done is some(mark) { @written.has(mark) }
     }
 
     mark = found else continue
-    if signs.written.has(mark) { continue }
-    proof due_sign_is_free(signs, marks, letters, place)
-    signs.written[mark] = signs.spare(mark.position, mark.number + spare_offset)
+    if @written.has(mark) { continue }
+    proof due_sign_is_free(self, marks, letters, place)
+    @written[mark] = @free_spare(mark)
   }
+}
 
-  signs
+spec fn are_all_different(marks: [PlaceMark?]) -> Bool {
+  every place, found in marks {
+    every earlier in 0..place { found is none or found != marks[earlier] }
+  }
 }
 
 spec fn Signs.shows_letters(self, marks: [PlaceMark?], letters: Letters) -> Bool {
@@ -131,13 +174,15 @@ fn Signs.offer(edit self, mark: PlaceMark, sign: Sign) {
   if not @written.has(mark) and @is_free(mark.position, sign) { @written[mark] = sign }
 }
 
-fn Signs.spare(self, position: Int, first: Mark) -> Sign {
-  claim @is_free(position, result)
-  claim if @is_free(position, usual_sign(position, first)) { result == usual_sign(position, first) }
+// A mark's own spare is always free, unless its tier is wider than `widest_steady_tier`. Only then
+// does the search go on, to the next sign that's free.
+fn Signs.free_spare(self, mark: PlaceMark) -> Sign {
+  claim @is_free(mark.position, result)
+  claim if @is_free(mark.position, mark.own_spare()) { result == mark.own_spare() }
 
-  for mark in first..first + stock.size {
-    sign = usual_sign(position, mark)
-    if @is_free(position, sign) { return sign }
+  for beyond in 0..stock.size {
+    sign = stock_sign(mark.position, mark.number + spare_offset + beyond)
+    if @is_free(mark.position, sign) { return sign }
   }
 
   panic("there are more signs than places")
@@ -171,5 +216,5 @@ pub fn Signs.for_card(self, lid: [Mark]) -> List<Text> {
   @on_lid(lid).map(sign => "{sign}") + ["{door_number(door)}"]
 }
 
-expect [usual_sign(0, 1), usual_sign(1, 0), usual_sign(2, 0), usual_sign(2, 15)]
+expect [stock_sign(0, 1), stock_sign(1, 0), stock_sign(2, 0), stock_sign(2, 15)]
   == ['▲', 'A', 'a', '●']

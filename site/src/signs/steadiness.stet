@@ -21,14 +21,17 @@ pub proof fn other_signs_stay(
       and (was.written.get(mark), now.written.get(mark)) is (some(old_sign), some(new_sign))
       and new_sign != old_sign {
     marks[place]?.position == mark.position
-      and (after.at(place) == old_sign or new_sign == usual_sign(mark.position, mark.number))
+      and (after.at(place) == old_sign or new_sign == mark.usual_sign())
   }
 }
 
-// The places in this position have none but its first 24 marks.
+// README.md promises this number, so a change to the stock mustn't quietly lower it.
+claim widest_steady_tier == 24
+
+// The places in this position have none but the marks of a steady tier.
 spec fn has_room(marks: [PlaceMark?], position: Int) -> Bool {
   position >= 0 and every found in marks {
-    if found is some(mark) and mark.position == position { 0 <= mark.number < 24 }
+    if found is some(mark) and mark.position == position { 0 <= mark.number < widest_steady_tier }
   }
 }
 
@@ -37,7 +40,7 @@ spec fn is_displaced(mark: PlaceMark, marks: [PlaceMark?], letters: Letters) -> 
   any place, found in marks {
     found is some(other)
       and other.position == mark.position
-      and letters.at(place) == usual_sign(mark.position, mark.number)
+      and letters.at(place) == mark.usual_sign()
   }
 }
 
@@ -45,11 +48,9 @@ spec fn due_sign(place: Site, marks: [PlaceMark?], letters: Letters) -> Sign? {
   mark = try marks[place]
   if not has_room(marks, mark.position) { return none }
   if letters.at(place) is some(letter) { return letter }
-  if is_displaced(mark, marks, letters) {
-    return usual_sign(mark.position, mark.number + spare_offset)
-  }
+  if is_displaced(mark, marks, letters) { return mark.own_spare() }
 
-  usual_sign(mark.position, mark.number)
+  mark.usual_sign()
 }
 
 spec fn Signs.are_due(self, marks: [PlaceMark?], letters: Letters) -> Bool {
@@ -66,13 +67,16 @@ spec fn Signs.is_settled(self, found: PlaceMark?, marks: [PlaceMark?], letters: 
   @written.has(mark) or not has_room(marks, mark.position) or is_displaced(mark, marks, letters)
 }
 
-proof fn stock_is_apart(position: Int, mark: Mark, other: Mark) {
-  require position >= 0 and 0 <= mark < 24 and 0 <= other < 24
+// In a steady tier, no two marks share a usual sign or a spare, and a capital's spare is no
+// capital.
+proof fn stock_is_apart(mark: PlaceMark, other: PlaceMark) {
+  require mark.position == other.position >= 0
+  require 0 <= mark.number < widest_steady_tier and 0 <= other.number < widest_steady_tier
 
-  spec (usual, spare) = (usual_sign(position, mark), usual_sign(position, mark + spare_offset))
-  claim mark == other or usual != usual_sign(position, other)
-  claim mark == other or spare != usual_sign(position, other + spare_offset)
-  claim spare != usual_sign(position, other)
+  spec (usual, spare) = (mark.usual_sign(), mark.own_spare())
+  claim mark == other or usual != other.usual_sign()
+  claim mark == other or spare != other.own_spare()
+  claim spare != other.usual_sign()
   claim not ('A' <= usual <= 'Z' and 'A' <= spare <= 'Z')
 }
 
@@ -90,8 +94,8 @@ proof fn due_signs_differ(marks: [PlaceMark?], letters: Letters, place: Site, ot
   }
 
   if (marks[place], marks[other]) is (some(a), some(b)) and are_rivals(marks, place, other) {
-    stock_is_apart(a.position, a.number, b.number)
-    stock_is_apart(a.position, b.number, a.number)
+    stock_is_apart(a, b)
+    stock_is_apart(b, a)
   }
 }
 
