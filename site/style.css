@@ -8,9 +8,12 @@ canvas.aiming { cursor: pointer; }
 
 main {
   --ink: #f4ecdc;
+  --muted-ink: #a9c0ca;
+  --dialog-background: #0b1824;
   --glass: rgb(9 20 31 / 0.88);
   --edge: rgb(244 236 220 / 0.14);
   --alarm: #ff5a4d;
+  --serif: Georgia, "Liberation Serif", serif;
   --button-row: 3.2em;
   --above-toolbar: calc(4.2em + var(--button-row));
   color: var(--ink);
@@ -26,8 +29,8 @@ main:not(:has(canvas:focus-visible)) :is(.crosshair, .hint.keys) { display: none
 
 /* The title */
 .panel.title { position: fixed; top: 0.8em; left: 0.8em; padding-block: 0.4em 0.5em; pointer-events: none; }
-.title h1 { margin: 0; font: italic 600 1.6em/1.1 Georgia, "Liberation Serif", serif; letter-spacing: 0; }
-.title p { margin: 0.1em 0 0; font-size: 0.9em; color: #a9c0ca; }
+.title h1 { margin: 0; font: italic 600 1.6em/1.1 var(--serif); letter-spacing: 0; }
+.title p { margin: 0.1em 0 0; font-size: 0.9em; color: var(--muted-ink); }
 
 /* The panels, which float over the harbor */
 .panels { position: fixed; top: 0.8em; right: 0.8em; display: flex; gap: 0.6em; align-items: start; pointer-events: none; }
@@ -35,7 +38,7 @@ main:not(:has(canvas:focus-visible)) :is(.crosshair, .hint.keys) { display: none
 .panel header { display: flex; align-items: baseline; justify-content: space-between; gap: 0.5em; }
 
 .status-panel { width: 20.5em; }
-.clock { font: 600 1.7em/1.1 Georgia, "Liberation Serif", serif; font-variant-numeric: tabular-nums lining-nums; }
+.clock { font: 600 1.7em/1.1 var(--serif); font-variant-numeric: tabular-nums lining-nums; }
 .lapses { display: grid; align-self: center; justify-items: end; font-size: 0.9em; line-height: 1.03; white-space: nowrap; }
 .late { color: #ffb52e; }
 .missed { color: #ff8f85; }
@@ -47,7 +50,7 @@ main:not(:has(canvas:focus-visible)) :is(.crosshair, .hint.keys) { display: none
 .shares span { background: var(--tone); }
 .status-panel dl { display: grid; grid: repeat(4, auto) / 1fr 1.15fr; grid-auto-flow: column; gap: 0.2em 1.1em; margin: 0; font-size: 0.84em; }
 .status-panel dl div { display: flex; justify-content: space-between; gap: 0.4em; white-space: nowrap; }
-.status-panel dt { color: var(--tone, #a9c0ca); font: inherit; }
+.status-panel dt { color: var(--tone, var(--muted-ink)); font: inherit; }
 .status-panel dd { margin: 0; font-variant-numeric: tabular-nums; }
 .status-panel .nothing { opacity: 0.55; }
 
@@ -64,7 +67,7 @@ main:not(:has(canvas:focus-visible)) :is(.crosshair, .hint.keys) { display: none
 .lid .code .read { color: #fff; background: #17131c; }
 .lid .seat { font-size: 0.9em; opacity: 0.7; }
 .story { display: grid; grid-template-rows: auto 1fr auto; justify-items: start; align-self: stretch; gap: 0.2em; font-size: 0.9em; line-height: 1.25; }
-.story p { margin: 0; color: #a9c0ca; }
+.story p { margin: 0; color: var(--muted-ink); }
 .story button, .trial footer button { min-height: 0; height: auto; padding: 0.25em 0.7em; font-size: 0.95em; color: var(--ink); background: none; border: 1px solid var(--edge); }
 
 /* The trial takes the lid's place over the harbor, and the lid goes under the clock. */
@@ -72,17 +75,17 @@ main:not(:has(canvas:focus-visible)) :is(.crosshair, .hint.keys) { display: none
 .trial { grid-area: trial; width: 27em; outline: none; }
 .trial ~ .status-panel { grid-area: status; }
 .trial ~ .lid-card { grid-area: lid; width: auto; }
-.trial h2 { margin: 0; font: 600 1.15em/1.2 Georgia, "Liberation Serif", serif; }
-.trial header p { margin: 0; font-size: 0.84em; color: #a9c0ca; }
+.trial h2 { margin: 0; font: 600 1.15em/1.2 var(--serif); }
+.trial header p { margin: 0; font-size: 0.84em; color: var(--muted-ink); }
 .trial .working { color: #ffb52e; }
 .trial table { font-size: 0.86em; font-variant-numeric: tabular-nums; }
 .trial tr { --row-background: transparent; }
 .trial :is(th, td) { height: auto; padding: 0.15em 0.35em; font-size: inherit; line-height: 1.25; vertical-align: top; background: none; }
-.trial small { display: block; font-size: 0.9em; line-height: 1.1; color: #a9c0ca; }
+.trial small { display: block; font-size: 0.9em; line-height: 1.1; color: var(--muted-ink); }
 .trial tbody tr:last-child td { height: 3.6em; border-bottom: none; }
 .trial footer { display: flex; justify-content: space-between; margin-top: 0.2em; font-size: 0.95em; }
 .trial :is(th, td):last-child { padding-left: 0.8em; }
-.verdict { color: #a9c0ca; }
+.verdict { color: var(--muted-ink); }
 .verdict.better { color: #6fe38a; font-weight: 600; }
 .verdict.worse { color: #ff8f85; font-weight: 600; }
 
@@ -107,19 +110,19 @@ main button[aria-pressed="true"] { color: #14121a; background: var(--ink); }
 
 .toasts { --toasts-inset: auto 0.8em 3.4rem auto; }
 
-.help, .book { width: 48rem; max-width: calc(100vw - 2rem); font-size: 0.92rem; user-select: text; background: #0b1824; }
+.help, .book { width: 48rem; max-width: calc(100vw - 2rem); font-size: 0.92rem; user-select: text; background: var(--dialog-background); }
 .help p { color: #d5e0e5; }
-:is(.help, .book) :is(h2, h3) { outline: none; font-family: Georgia, "Liberation Serif", serif; }
+:is(.help, .book) :is(h2, h3) { outline: none; font-family: var(--serif); }
 .book header { display: flex; align-items: center; justify-content: space-between; gap: 1em; }
 .book h2 { margin: 0; }
-.book tr { --row-background: #0b1824; }
+.book tr { --row-background: var(--dialog-background); }
 .book td { height: auto; padding-block: 0.3em; }
 .help dl.shortcuts { display: grid; grid-template-columns: repeat(3, 1fr); column-gap: 2em; font-size: 0.9em; }
 
-dialog.confirm { background: #0b1824; }
+dialog.confirm { background: var(--dialog-background); }
 
 /* The box is high up, clear of a phone's keyboard. */
-.letter-box { width: 22rem; max-width: calc(100vw - 2rem); margin-block: 12vh auto; font-size: 0.92rem; background: #0b1824; }
+.letter-box { width: 22rem; max-width: calc(100vw - 2rem); margin-block: 12vh auto; font-size: 0.92rem; background: var(--dialog-background); }
 .letter-box input { font-size: 1.4rem; font-weight: 700; text-align: center; }
 .letter-box p { margin: 0; }
 

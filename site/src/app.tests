@@ -237,7 +237,7 @@ test "the followed tin is still pink after a cut, on the map and on its card" {
   viewer.look()
   expect viewer.card() != marks
   expect viewer.paints_around(at, reach: 0) == [0xff8fb8]
-  expect viewer.tab.attribute(css(".lid"), "style") is some(style) and style.contains("255 143 184")
+  expect viewer.tab.attribute(css(".lid"), "style") is some(style) and style.contains("#ff8fb8ff")
 }
 
 test "moving a place moves its yard and its links, and Undo takes it back" {

@@ -1,4 +1,5 @@
 // The color of each office district, which its offices, their tins and their sorting places wear.
+import colors { Color }
 import ./city { City }
 import ./hierarchy { Hierarchy }
 import ./mumbai { District }
@@ -24,6 +25,11 @@ pub table of_district(district: District) -> u32 {
   :fort       => 0xf255e8
   :ballard    => 0xff8fb8
   else        => unpainted
+}
+
+// A paint as the page's styles take it.
+pub fn css_color(paint: u32) -> Color {
+  colors.rgb(u8.wrap(paint >> 16), u8.wrap(paint >> 8), u8.wrap(paint))
 }
 
 // The color of the district in which a place serves the most offices. A tie goes by the alphabet.

@@ -13,3 +13,5 @@ test "each office district has a color of its own, which its offices share" {
   expect paints[last_office]
     == paints[hierarchy.nodes[last_office].parent else panic("it's served")]
 }
+
+expect "{css_color(0x1fd9b0)}" == "#1fd9b0"

@@ -50,6 +50,6 @@ fn label(world: World, place: Site, signs: Signs) -> Label {
   Label {
     sign: signs.for_place(node),
     paint: world.paints[place],
-    cut_off: if way_up.to is none { way_up.tin_count(world.traffic.ledger) } else { 0 },
+    cut_off: way_up.cut_off_count(world.traffic.ledger),
   }
 }

@@ -112,6 +112,11 @@ pub fn Bay.tin_count(self, ledger: Ledger) -> Int {
   ledger.contents[@heap].size + @crates.sum(crate => ledger.contents[crate].size)
 }
 
+// The tins here that have no way on.
+pub fn Bay.cut_off_count(self, ledger: Ledger) -> Int {
+  if @to is none { @tin_count(ledger) } else { 0 }
+}
+
 fn Yards.sorter(self, site: Site) -> read Sorter { @hierarchy.nodes[site].sorter }
 
 // Puts a loose tin on the heap for its next stage.

@@ -76,7 +76,7 @@ pub fn for_cut_off(traffic: Traffic, look: Look) -> List<Outline> {
   spread = fract(look.seconds * 0.7)
   var rings = List<Outline>()
   for bay in traffic.yards.bays {
-    count = if bay.to is none { bay.tin_count(traffic.ledger) } else { 0 }
+    count = bay.cut_off_count(traffic.ledger)
     if count == 0 { continue }
 
     (at, radius) = (traffic.network.position(bay.at), heap_radius(F32(count)) * 1.5 + 4)

@@ -4,6 +4,7 @@ import shading { Vec2, clamp, vec2 }
 import ../camera { Camera }
 import ../geometry
 import ../network { Place }
+import ../paints
 import ../report { Label }
 import ../sorting { Site }
 import ../tags { Patch }
@@ -55,7 +56,7 @@ pub view Labels(places: [Place], labels: [Label], camera: Camera) {
 }
 
 pub view Badge(paint: u32, children: view()) {
-  <span class="mark" style.background-color="rgb({paint >> 16} {(paint >> 8) & 255} {paint & 255})">
+  <span class="mark" style.background-color="{paints.css_color(paint)}">
     children()
   </span>
 }

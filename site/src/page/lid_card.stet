@@ -1,5 +1,6 @@
 // The lid of the tin that's being followed, and its story.
 import icons { Icon }
+import ../paints
 import ../story { Story }
 import ./viewpoint
 
@@ -9,7 +10,7 @@ pub view LidCard(story: Story, paint: u32) {
       class="lid"
       class.turned={not story.is_full}
       class.long={story.marks.size > 5}
-      style.--paint="rgb({paint >> 16} {(paint >> 8) & 255} {paint & 255})"
+      style.--paint="{paints.css_color(paint)}"
     >
       <p class="code">
         for position, mark in story.marks key position {
