@@ -5,7 +5,7 @@ import ./loads { Load }
 import ./network { Network }
 import ./plots { Backlog }
 import ./sorting { Site }
-import ./stowage { Stand, crate_pitch, heap_radius, outdoor_scale }
+import ./stowage { Stand, crate_pitch, heap_layer, heap_radius, outdoor_scale, waiting_crate_layer }
 import ./traffic { Traffic }
 import ./yards { Bay, Crate }
 
@@ -120,9 +120,15 @@ fn Layout.pile_up(
   reach = offsets.map(offset => (offset.abs() + crate_pitch / 2).length()).max() else radius
   scale = clamp(largest_full_pile / reach, outdoor_scale, 1)
 
-  @stands[bay.heap] = Stand { at: center, layer: 0.15, scale }
+  @stands[bay.heap] = Stand { at: center, layer: heap_layer, scale }
   for index, crate in bay.crates {
-    stand = Stand { at: center + offsets[index] * scale, arrangement: :crate, layer: 0.2, scale }
+    stand = Stand {
+      at: center + offsets[index] * scale,
+      arrangement: :crate,
+      layer: waiting_crate_layer,
+      scale,
+    }
+
     @carry(crate, stand, traffic, easing)
   }
 

@@ -38,15 +38,15 @@ pub fn Load.new(trips: [Trip], index: Int, network: Network, edges: [F32], elaps
   (first, last) = (from + facing * (start * squeeze), to - facing * (stop * squeeze))
   aside = if is_chased(trip, trips[index + 1..]) { 0 } else { shape.keep_left }
 
-  // A later trip passes over an earlier one, and a bicycle over whatever crosses its way.
-  lowest: F32 = if trip.carrier == :bicycle { 0.5 } else { 0.3 }
+  // A bicycle passes over whatever crosses its way.
+  lowest = if trip.carrier == :bicycle { stowage.bicycle_layer } else { stowage.link_layer }
   Load {
     at: first.mix(last, progress(trip, elapsed)) + left_of(facing) * aside,
     facing,
     carrier: trip.carrier,
     crates: trip.crates.size,
     loaded: saturate(elapsed / loading_ticks),
-    layer: lowest + F32(index) * 1e-5,
+    layer: lowest + F32(index) * stowage.trip_layer_step,
   }
 }
 
@@ -92,7 +92,7 @@ pub fn Load.crate_stand(self, index: Int) -> Stand {
     at: @coach_position(row / rows) + offset.rotate(@facing) * outdoor_scale,
     facing: @facing,
     arrangement: :crate,
-    layer: @layer + 3e-6,
+    layer: @layer + stowage.resting_layer_step,
     scale: outdoor_scale,
   }
 }

@@ -3,7 +3,7 @@
 import math { pi, tau }
 import shading { Vec2, direction, sin }
 import ./network { Carrier }
-import ./stowage { Stand, crate_pitch, heap_radius, outdoor_scale }
+import ./stowage { Stand, crate_pitch, heap_layer, heap_radius, outdoor_scale, waiting_crate_layer }
 import ./yards { crate_size }
 
 // The nearest buildings begin just beyond this.
@@ -71,7 +71,7 @@ fn Plot.arrange_at(self, scale: F32, backlog: Backlog) -> (Stand, List<Stand>)? 
     for k in 0..min(in_row, backlog.crates - crates.size) {
       facing = direction(@bearing + (F32(k) - F32(in_row - 1) / 2) * step)
       at = @center + facing * (free_to + pitch.x / 2)
-      crates.push(Stand { at, facing, arrangement: :crate, layer: 0.2, scale })
+      crates.push(Stand { at, facing, arrangement: :crate, layer: waiting_crate_layer, scale })
     }
   }
 
@@ -79,5 +79,5 @@ fn Plot.arrange_at(self, scale: F32, backlog: Backlog) -> (Stand, List<Stand>)? 
   radius = (heap_radius(F32(backlog.loose)) + 0.5) * scale
   distance = max(@inner + radius, radius / sin(min(@width, pi) / 2))
   if backlog.loose > 0 and distance + radius > free_to { return none }
-  (Stand { at: @center + direction(@bearing) * distance, layer: 0.15, scale }, crates)
+  (Stand { at: @center + direction(@bearing) * distance, layer: heap_layer, scale }, crates)
 }

@@ -20,15 +20,33 @@ pub const outdoor_scale: F32 = 0.5
 const golden_turn: u32 = 1_640_531_527
 const radians_a_step: F32 = 1.4629181e-9
 
+// The layers, from 0 at the ground to 1 at the top. Each thing hides what's in a lower one.
+pub const indoor_layer: F32 = 0.1
+pub const heap_layer: F32 = 0.15
+pub const waiting_crate_layer: F32 = 0.2
+pub const link_layer: F32 = 0.3  // Trains and handcarts.
+pub const bicycle_layer: F32 = 0.5
+pub const midair_layer: F32 = 0.9
+
+// Each trip is this much above the one before, so a later carrier passes over an earlier one.
+pub const trip_layer_step: F32 = 1e-5
+
+// A crate is this much above its carrier, and a tin this much above whatever holds it. That's
+// enough for the GPU to tell them apart, and the two together are less than a trip's step, so a
+// passing carrier hides all of another's load.
+pub const resting_layer_step: F32 = 3e-6
+
+expect resting_layer_step * 2 < trip_layer_step
+
 pub type Arrangement = lane | office | heap | crate
 
-// Where a holder is, and which way it's turned. It hides what has a lower `layer`, which runs from
-// 0 to 1. `scale` is the share of its full size at which it's drawn.
+// Where a holder is, and which way it's turned. `scale` is the share of its full size at which
+// it's drawn.
 pub data Stand {
   at: Vec2 = Vec2.zero(),
   facing: Vec2 = vec2(1, 0),
   arrangement: Arrangement = :heap,
-  layer: F32 = 0.1,
+  layer: F32 = indoor_layer,
   scale: F32 = 1,
 }
 

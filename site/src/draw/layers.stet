@@ -1,5 +1,4 @@
-// Drawing in layers, so that a carrier hides the tins that it passes over. A layer is a number from
-// 0 at the ground to 1 at the top.
+// Drawing in layers, so that a carrier hides the tins that it passes over. stowage.stet lists them.
 import gpu
 import graphics { RenderPass }
 import shading { Camera2d, Rgba, Vec2, Vec4, vec2, vec4 }

@@ -72,7 +72,12 @@ pub fn Tins.update(edit self, world: World, stands: gpu.Buffer<Stand>, paints: g
     sprite.at = target + sprite.lag
 
     // A tin that's being handed across a yard passes over everything.
-    sprite.layer = if sprite.lag.length() > 0.3 { 0.9 } else { stand.layer + 3e-6 }
+    sprite.layer = if sprite.lag.length() > 0.3 {
+      stowage.midair_layer
+    } else {
+      stand.layer + stowage.resting_layer_step
+    }
+
     sprite.radius = mix(stand.tin_radius(), sprite.radius, remaining)
     sprite.color = paints.items()[owner.desk_door]
   })

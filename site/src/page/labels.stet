@@ -56,9 +56,7 @@ pub view Labels(places: [Place], labels: [Label], camera: Camera) {
 }
 
 pub view Badge(paint: u32, children: view()) {
-  <span class="mark" style.background-color="{paints.css_color(paint)}">
-    children()
-  </span>
+  <span class="mark" style.background-color="{paints.css_color(paint)}">children()</span>
 }
 
 // The room that a label's text takes in a wide font, without a name's padding. A name and a load
