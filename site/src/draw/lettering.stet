@@ -49,7 +49,7 @@ fn write_sheet() -> Texture {
 
 // Spells out the code of each site. Only the doors' are ever on a lid.
 pub fn Lettering.repaint(edit self, hierarchy: Hierarchy, written: Signs) {
-  var spellings = List<Spelling>(), cells: List<u32> = [0]
+  var spellings = List<Spelling>(), cells = List<u32>()
   for node in hierarchy.nodes {
     on_lid = written.on_lid(node.code)
     door_number = node.mark().map(signs.door_number) else 0

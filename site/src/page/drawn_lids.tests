@@ -3,6 +3,7 @@ import shading { Vec2, vec2 }
 import test_tabs
 import ../letters { Letters }
 import ../mumbai { District }
+import ../plan { Plan }
 import ../story { Story }
 import ../viewer { Viewer, ink, is_near }
 import ../visit { Visit }
@@ -63,6 +64,17 @@ test "a change of the map repaints the drawn lids" {
   sign = lid + vec2(-0.232, -0.33) * 0.4
   expect is_near(viewer.color_at(sign), ink)
   expect not is_near(viewer.color_at(sign + vec2(0.055, 0.055)), ink)
+}
+
+test "with no links, no lid has a place's mark, and each still shows its door's number" {
+  set_time_limit(30m)
+  var viewer = Viewer()
+  lid = World().followed.at
+  viewer.zoom_in(lid, 260)
+  viewer.save_plan(Plan { ..mumbai.first_plan, links: [] })
+  viewer.look()
+  expect viewer.colors_around(lid + vec2(0, 0.03), 4).any(color => is_near(color, ink))
+  expect not viewer.colors_around(lid - vec2(0, 0.05), 4).any(color => is_near(color, ink))
 }
 
 // Whether there's ink in the middle of a drawn lid's third mark, and at the top of it.
