@@ -86,6 +86,22 @@ test "a new link is judged against the first map, and then against one that's ke
   expect settled_rows(viewer) == on_first_map
 }
 
+test "README.md's example runs as shown, without a pause" {
+  set_time_limit(30m)
+  viewer = Viewer(1440, 720, draws: false)
+  viewer.tab.click("Normal")
+  expect viewer.card() == "▼ Q q 220" and viewer.tab.texts(css(".lid .seat")) == ["153"]
+  expect viewer.crowned() == [:dadar]
+  expect [District.byculla, District.fort, District.ballard].map(place => viewer.mark_of(place))
+    == ["▼", "Q", "q"]
+
+  viewer.draw_link(:dadar, :sewri)
+  viewer.tab.click("Trial")
+  expect settled_rows(viewer)[..2]
+    == ["On time | 100,000 | 100,000 | the same", "Average journey | 94.1 min | 95.8 min | better"]
+  expect load(viewer, :dadar, :sewri) == "8,000" and load(viewer, :byculla, :sewri) == "none"
+}
+
 test "four links from Dadar are better by four figures" {
   set_time_limit(30m)
   viewer = with_trial_open()
