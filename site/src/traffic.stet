@@ -109,6 +109,8 @@ pub fn Traffic.new(take network: Network, take lunches: List<Lunch>) -> Traffic 
 
   yards = Yards(tree_builder.hierarchy_for(network), edit ledger)
   departures = List.filled(yards.bays.size, Departures {})
+
+  // So each tin starts at its own door.
   prove every lunch in lunches {
     doorsteps[lunch.kitchen.door - network.places.size].site == lunch.kitchen.door
   }

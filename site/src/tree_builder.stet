@@ -25,6 +25,8 @@ pub fn hierarchy_for(network: Network) -> Hierarchy {
   var hierarchy = Hierarchy(network.site_count()), attached = List<Site>()
   for place in 0..network.places.size {
     invariant hierarchy.nodes.size == network.site_count() and hangs_from_places(hierarchy, network)
+
+    // The doors will hang from these.
     invariant every site in attached { not network.is_door(site) }
 
     if attached.has(place) { continue }
