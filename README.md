@@ -18,7 +18,7 @@ The sorting places and the doors form a tree, with a crown on its hub. Each has 
 
 The hub reads only the first mark, the places below it only the second, and so on. If a sorter sees the mark of one of his branches, the tin goes down it, and otherwise it goes up. He packs crates in the order of that mark, so tins that share their next stages travel together. That means a queue isn't first come, first served, and at a busy link a few tins can be passed over for hours.
 
-The hub is the place whose tree of quickest ways gives the shortest codes. A link that closes a loop is spare, and is dashed, but your own links are used before the others. The order in which links were drawn can break a tie, so drawing one again can change the tree. A door is served by the nearest place, if a bicycle can reach it.
+Places that are linked make one tree, and tins travel only by its links or on a door's bicycle. The hub is the place whose tree of quickest ways gives the shortest codes. A link that closes a loop is spare, and is dashed, but your own links are used before the others. The order in which links were drawn can break a tie, so drawing one again can change the tree. A door is served by the nearest place, if a bicycle can reach it.
 
 When the map changes, the tree is rebuilt and every lid is repainted, so an empty goes home by the map as it is then. A carrier that has set off finishes its trip, even if its link is cut or flooded. A tin with no way on is cut off, and waits in a red ring until there is one.
 
@@ -51,7 +51,7 @@ The **Day book** (B) gains a row at one o'clock, and lists the last 14, newest f
 The **Trial** (T) tells how a morning would go on your map, with every tin home at 8:20 and no flood, and it doesn't disturb the running city. A real morning with none missed, no flood and no change has exactly its figures.
 - It follows every change. Until it has caught up it says so, and shows no figures or loads for your map.
 - Each figure stands beside that of the first map, or of the one that you last chose to compare with, and is judged as it's shown. More on time is better. For the other four, less or earlier is better, and no queue is best.
-- The longest queue is the most tins that wait at once at one place for one link. A tie goes by the alphabet, first of the place and then of the link's other end. Tins that are cut off aren't a queue, but those that will be cut off farther on are.
+- The longest queue is the most tins that wait at once at one place for one link. A tie goes by the alphabet, first of the place and then of the link's other end. Tins that are cut off aren't a queue, but one that will be cut off farther on counts while it waits for a link.
 - While it's open, each link shows its load, if it has any. That's how many lunches have it on their way to their desks, in either direction, in time or not. A lunch with no way to its desk isn't counted. A number that would cover a mark or a name stands aside, tied to its link by a thread.
 - In a small window it takes the place of the tin's card.
 
